@@ -1,0 +1,30 @@
+# Notes
+
+## Open questions
+- **Is an hour that's both owed and inked paid twice?** A late change from 8:30–3:30 to 8:30–12:00 leaves all seven hours owed, and the substitute may then accept the morning too. We count each minute of a day once, so that comes to seven hours and not ten and a half. The month's statement shows what was taken off as "Overlap".
+- **Do holidays move the cutoff?** The book knows only that Saturday and Sunday aren't school days.
+- **What if a substitute doesn't turn up?** The office can't take agreed hours away after the cutoff. It can write a remark in the margin, and the substitute can withdraw, even afterward.
+
+## Rules that always hold
+### Who may see and do what
+- A **substitute** sees only their own entries and totals. They accept or decline what's in pencil, withdraw from what's in ink, and write remarks on their own entries.
+- The **office** sees every entry and total. It offers, changes and cancels bookings, writes remarks, and invites and disables substitutes.
+- The **head** does all that the office does, and also sets the cutoff, gives out roles, corrects names and loads the sample school.
+- A visitor sees nothing, and nobody joins without an invitation.
+- Nobody answers for a substitute, and nobody is the office for a booking of their own.
+
+### The book
+- Nobody can rewrite or remove a margin note, or change a booking without leaving one.
+- A margin note has the name of whoever wrote it, and the server's time.
+- A booking turns to ink only when its substitute accepts the wording that's in pencil.
+- An acceptance of anything but the latest wording is refused, and changes nothing.
+- Changing the date or hours puts a booking back in pencil.
+- Canceling or changing an inked booking after its cutoff leaves the agreed hours owed. Nothing else does.
+- Nobody is inked into two bookings that overlap.
+- Nobody's total counts the same minute twice.
+
+## Other rules
+- The cutoff is a time of day, some school days before the booking, and is never later than the booking's start. A change at the very moment of the cutoff is in time.
+- Each wording keeps the cutoff that applied when it was penciled, whatever the head sets later.
+- Dates and times are the school's. Its time zone is fixed once the book has an entry.
+- A booking lies within one day, and within a year of today. One may begin as another ends.
