@@ -9,3 +9,23 @@ pub fn minute_of(clock: time.TimeOfDay) -> Minute { clock.hour * 60 + clock.minu
 pub fn clock_at(minute: Minute) -> time.TimeOfDay {
   time.TimeOfDay.from_ms_since_midnight(minute * 60_000)
 }
+
+// The minute `end` isn't part of the slot, so another may begin then.
+pub data Slot { date: time.Date, start: Minute, end: Minute } where start < end
+
+pub fn Slot.minutes(self) -> Int { @end - @start }
+
+pub fn Slot.covers(self, date: time.Date, minute: Int) -> Bool {
+  @date == date and @start <= minute < @end
+}
+
+pub fn Slot.overlaps(self, other: Slot) -> Bool {
+  // Slots overlap just when some minute is in both.
+  claim if result {
+    other.covers(@date, max(@start, other.start)) and @covers(@date, max(@start, other.start))
+  } else {
+    every minute in @start..@end { not other.covers(@date, minute) }
+  }
+
+  @date == other.date and @start < other.end and other.start < @end
+}

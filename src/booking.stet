@@ -1,0 +1,156 @@
+// A booking is its margin notes. Each says what someone did and how that left the booking, so the
+// latest is how it stands.
+import ../share/slots { Slot }
+
+pub type Label = Text
+  where not it.is_blank() and it.char_count() <= 80, "Enter up to 80 characters."
+
+pub type Remark = Text where it.char_count() <= 300, "Keep the remark to 300 characters."
+
+// Whose class needs covering.
+pub data Cover { teacher: Label, lesson: Label }
+
+// What a substitute is asked to agree to. The instants are worked out when it's penciled, so a
+// later change of the school's settings can't move them.
+pub data Wording { slot: Slot, cutoff: Moment, ends_at: Moment }
+
+pub type Act = offered | accepted | declined | withdrew | changed | canceled | remarked
+pub type Standing = penciled | inked | declined | withdrawn | canceled
+
+// The name is as it was at the time.
+pub data Signature { author_id: Text, name: Text, at: Moment }
+
+// `revision` counts the notes that aren't just remarks. `owed` has the agreed hours, if this note
+// called them off too late.
+pub data Note {
+  act: Act,
+  signature: Signature,
+  remark: Remark,
+  wording: Wording,
+  standing: Standing,
+  revision: Int,
+  owed: Slot?,
+}
+
+pub data Booking { cover: Cover, earlier: List<Note>, latest: Note }
+
+// What can be done to a booking once it has been offered.
+pub type Step = accept | decline | withdraw | change(Wording) | cancel | remark
+
+pub type Refusal = stale | not_in_pencil | not_in_ink | closed | lapsed | unchanged
+
+pub fn Booking.offered(
+  cover: Cover,
+  wording: Wording,
+  signature: Signature,
+  remark: Remark,
+) -> Booking {
+  latest = Note {
+    act: :offered,
+    signature,
+    remark,
+    wording,
+    standing: :penciled,
+    revision: 1,
+    owed: none,
+  }
+
+  Booking { cover, earlier: [], latest }
+}
+
+// Returns the booking with one more note. `seen_revision` is the one that its author had in view.
+pub fn Booking.after(
+  self,
+  step: Step,
+  seen_revision: Int,
+  signature: Signature,
+  remark: Remark,
+) -> Booking {
+  // An acceptance works just when it's of the latest wording, and that is still on offer.
+  claim if step is :accept {
+    succeeds
+      == (seen_revision == @latest.revision
+        and @latest.standing is :penciled
+        and not @has_lapsed(signature.at))
+  }
+
+  // Whatever someone had in view is stale after any step but a remark.
+  claim if succeeds and step is not :remark { result.latest.revision > seen_revision }
+
+  // After the cutoff, a substitute loses agreed hours only by withdrawing.
+  claim if succeeds and @inked_slot() is some(agreed) and signature.at > @latest.wording.cutoff {
+    step is :withdraw or result.inked_slot() == agreed or result.latest.owed == agreed
+  }
+
+  // The school never owes for hours that weren't agreed, or that it called off in time.
+  claim if succeeds and result.latest.owed is not none {
+    result.latest.owed == @inked_slot() and signature.at > @latest.wording.cutoff
+  }
+
+  if seen_revision != @latest.revision { fail Refusal.stale }
+  if @refusal(step, signature.at) is some(refusal) { fail refusal }
+
+  latest = Note {
+    act: act_of(step),
+    signature,
+    remark,
+    wording: if step is :change(wording) { wording } else { @latest.wording },
+    standing: standing_after(step) else @latest.standing,
+    revision: if step is :remark { @latest.revision } else { @latest.revision + 1 },
+    owed: if step is :change(_) | :cancel { @owed_if_called_off(signature.at) } else { none },
+  }
+
+  Booking { cover: @cover, earlier: @notes(), latest }
+}
+
+table act_of(step: Step) -> Act {
+  :accept    => :accepted
+  :decline   => :declined
+  :withdraw  => :withdrew
+  :change(_) => :changed
+  :cancel    => :canceled
+  :remark    => :remarked
+}
+
+table standing_after(step: Step) -> Standing? {
+  :accept    => :inked
+  :decline   => :declined
+  :withdraw  => :withdrawn
+  :change(_) => :penciled
+  :cancel    => :canceled
+  :remark    => none
+}
+
+// Returns why a step can't be taken now, or none if it can.
+pub fn Booking.refusal(self, step: Step, now: Moment) -> Refusal? {
+  standing = @latest.standing
+  match step {
+    :accept | :decline if standing is not :penciled => :not_in_pencil
+    :accept | :decline if @has_lapsed(now) => :lapsed
+    :withdraw if standing is not :inked => :not_in_ink
+    :change(_) | :cancel if standing is not :penciled | :inked => :closed
+    :change(wording) if wording.slot == @slot() and not @has_lapsed(now) => :unchanged
+    else => none
+  }
+}
+
+// The notes, oldest first.
+pub fn Booking.notes(self) -> List<Note> { @earlier + [@latest] }
+
+pub fn Booking.slot(self) -> Slot { @latest.wording.slot }
+
+pub fn Booking.inked_slot(self) -> Slot? {
+  if @latest.standing is :inked { @slot() } else { none }
+}
+
+pub fn Booking.owed_if_called_off(self, now: Moment) -> Slot? {
+  if now > @latest.wording.cutoff { @inked_slot() } else { none }
+}
+
+// An offer lapses when its hours end, so that nobody can claim a day by accepting it afterward. One
+// that was penciled after they had ended is the office's record of work done, and stays open.
+pub fn Booking.has_lapsed(self, now: Moment) -> Bool {
+  ends_at = @latest.wording.ends_at
+  if @latest.standing is not :penciled or now < ends_at { return false }
+  @notes().any(note => note.revision == @latest.revision and note.signature.at < ends_at)
+}

@@ -1,0 +1,59 @@
+import ./school { moment, new_york, slot_on }
+
+// This is for Wednesday, March 3, so its cutoff is noon on Tuesday.
+fn full_day() -> Wording { new_york().wording_for(slot_on(3, 8, 15)) }
+fn next_week() -> Wording { new_york().wording_for(slot_on(10, 8, 12)) }
+fn monday() -> Moment { moment("2027-03-01T09:00:00-05:00") }
+
+fn offered_at(at: Moment) -> Booking {
+  signature = Signature { author_id: "olga", name: "Olga", at }
+  Booking.offered(Cover { teacher: "Mr. Reed", lesson: "Math" }, full_day(), signature, "")
+}
+
+fn then(booking: Booking, step: Step, at: Moment) -> Booking {
+  booking.after(step, booking.latest.revision, Signature { author_id: "", name: "", at }, "")
+}
+
+fn inked() -> Booking { then(offered_at(monday()), :accept, monday()) }
+
+test "calling off at the cutoff is in time, and a moment later owes the agreed hours" {
+  step = each(Step.cancel, Step.change(next_week()))
+  expect then(inked(), step, full_day().cutoff).latest.owed is none
+  expect then(inked(), step, full_day().cutoff + 1ms).latest.owed == full_day().slot
+}
+
+test "nothing is owed for pencil, a withdrawal or a remark" {
+  late = full_day().cutoff + 1h
+  expect then(offered_at(monday()), :cancel, late).latest.owed is none
+  expect then(inked(), each(Step.withdraw, Step.remark), late).latest.owed is none
+}
+
+test "a wording that's changed and changed back is still stale" {
+  moved = then(offered_at(monday()), :change(next_week()), monday())
+  restored = then(moved, :change(full_day()), monday())
+  expect restored.after(:accept, 1, restored.latest.signature, "") fails Refusal.stale
+}
+
+test "an offer lapses when its hours end, and a remark doesn't revive it" {
+  end = full_day().ends_at
+  expect then(offered_at(monday()), :accept, end - 1ms).latest.standing is :inked
+  expect then(offered_at(monday()), :accept, end) fails Refusal.lapsed
+  expect then(then(offered_at(monday()), :remark, end + 1h), :accept, end + 2h) fails Refusal.lapsed
+}
+
+test "hours that are written up afterward can still be accepted" {
+  end = full_day().ends_at
+  expect then(offered_at(end + 1h), :accept, end + 100h).latest.standing is :inked
+
+  penciled_again = then(offered_at(monday()), :change(full_day()), end + 1h)
+  expect then(penciled_again, :accept, end + 2h).latest.standing is :inked
+}
+
+test "a step that doesn't suit how the booking stands is refused" {
+  expect then(inked(), each(Step.accept, Step.decline), monday()) fails Refusal.not_in_pencil
+  expect then(offered_at(monday()), :withdraw, monday()) fails Refusal.not_in_ink
+  expect then(inked(), :change(full_day()), monday()) fails Refusal.unchanged
+
+  canceled = then(inked(), :cancel, monday())
+  expect then(canceled, each(Step.cancel, Step.change(next_week())), monday()) fails Refusal.closed
+}
