@@ -36,7 +36,12 @@ export mutation open_book(staff: Staff, edit db: State, your_name: UserName, cho
 
 export mutation update(staff: Staff, edit db: State, change: Edit<Settings>) -> Settings {
   access.check_head(staff)
-  changed = checked(change.over(shown(access.school_of(db))))
+  saved = access.school_of(db)
+  changed = checked(change.over(shown(saved)))
+  if changed.zone_name != saved.zone_name and db.bookings.size() > 0 {
+    fail calls.invalid("The book has entries, so its time zone can't be changed.")
+  }
+
   db.school = changed
   shown(changed)
 }

@@ -1,8 +1,12 @@
 // What the server saves, and the rules that it follows. Rows are held in memory, and each change is
 // synced to a log on disk before the reply is sent.
+import time
 import server/members
+import server/private_rows { Private }
 import server/saved_state
 import server/store
+import ./book_rules
+import ./booking { Booking }
 import ./roles { Role }
 import ./school { School }
 
@@ -10,10 +14,27 @@ import ./school { School }
 pub type UserName = Text
   where not it.is_blank() and it.char_count() <= 100, "Enter a name of up to 100 characters."
 
+// The substitute's id, and a number that counts only their bookings, so it tells them nothing about
+// anyone else's.
+pub type BookingKey = (Text, Int)
+
+// `days` has every date that a booking has ever been for, so a page can show what was moved off it.
+pub data BookingIndexes { days: store.Index<time.Date>, penciled: store.Index<time.Date> }
+
+pub BookingIndexes is store.Indexes<BookingKey, Private<Booking>> {
+  fn add_keys(edit self, _key: BookingKey, stored: Private<Booking>) {
+    row = stored.read_for_index(@days)
+    for note in row.notes() { @days.add(note.wording.slot.date) }
+    if row.latest.standing is :penciled { @penciled.add(row.slot().date) }
+  }
+}
+
 pub type State {
   // By user id. Show these to others, and not email addresses.
   pub names: store.Table<Text, UserName> = store.Table(),
   pub school: School? = none,  // none until the head opens the book
+  pub bookings: store.Table<BookingKey, Private<Booking>, store.InMemory, BookingIndexes> =
+    store.Table(),
 }
 
 pub State is store.Tables
@@ -38,7 +59,7 @@ pub State is saved_state.Stored {
   // This runs after every change, whichever mutation, job or sign-up made it. If a rule is broken,
   // nothing is saved.
   fn rules(before: State, after: State, edit tx: saved_state.Tx) {
-    State { names, school } = after
+    State { names, school, bookings } = after
 
     only_own_name = names.all_changes(before.names, (member_id, _, _) => member_id == tx.user_id)
     tx.guard_rule(
@@ -49,5 +70,97 @@ pub State is saved_state.Stored {
     by_head = school == before.school or tx.role >= Role.head.rank()
     kept_by_head = tx.keeps_rule("only the head changes the school's settings", by_head)
     proved require kept_by_head
+
+    is_blank = before.school is none or before.bookings.size() == 0
+    same_zone = is_blank or school?.zone_name == before.school?.zone_name
+    kept_zone = tx.keeps_rule("the time zone is fixed once the book has an entry", same_zone)
+    proved require kept_zone
+
+    stays_theirs = bookings.all_changes(before.bookings, (key, _, row) => row?.owner == key.0)
+    kept_theirs = tx.keeps_rule("a booking is never removed or given to another", stays_theirs)
+    proved require kept_theirs
+
+    only_grows = each_change(before, after, (_, was, row) => book_rules.adds_one_note(was, row))
+    kept_history = tx.keeps_rule("each change adds a note and rewrites none", only_grows)
+    proved require kept_history
+
+    name = names.get(tx.user_id) else ""
+    is_signed =
+      each_change(before, after, (_, _, row) => book_rules.is_signed(row, tx.user_id, name, tx.now))
+    kept_signed = tx.keeps_rule("a note has its author's name and the server's time", is_signed)
+    proved require kept_signed
+
+    is_office = tx.role >= Role.office.rank()
+    by_right_side = each_change(before, after, (key, _, row) => {
+      book_rules.is_by_right_side(row, key.0 == tx.user_id, is_office)
+    })
+
+    kept_sides = tx.keeps_rule("the office books, and only the substitute answers", by_right_side)
+    proved require kept_sides
+
+    is_truthful =
+      each_change(before, after, (_, was, row) => book_rules.does_what_it_says(was, row))
+    kept_truthful = tx.keeps_rule("a note does just what it says", is_truthful)
+    proved require kept_truthful
+
+    marks_owed =
+      each_change(before, after, (_, was, row) => book_rules.marks_what_is_owed(was, row))
+    kept_owed = tx.keeps_rule("just the ink that's called off late is owed", marks_owed)
+    proved require kept_owed
+
+    is_clear = each_change(before, after, (key, was, row) => {
+      row.latest.standing is not :inked
+        or was?.latest.standing == :inked
+        or after.has_room_for(key, row)
+    })
+
+    tx.guard_rule("nobody is inked into overlapping bookings", is_clear)
+    if not tx.skips_proof {
+      proved require if before.has_no_double_booking() { after.has_no_double_booking() }
+    }
   }
+}
+
+// Whether `rule` holds of each booking that was added or edited, as it was and as it is.
+fn each_change(
+  before: State,
+  after: State,
+  rule: fn(BookingKey, Booking?, Booking) -> Bool,
+) -> Bool {
+  after.bookings.all_changes(before.bookings, (key, old_row, new_row) => {
+    row = new_row else return true
+    if old_row is some(was) {
+      rule(key, opened(was), opened(row))
+    } else {
+      rule(key, none, opened(row))
+    }
+  })
+}
+
+fn State.has_room_for(self, key: BookingKey, row: Booking) -> Bool {
+  @bookings.all().under(key.0).to_list().all(((other_key, other)) => {
+    other_key == key or not book_rules.are_double_booked(row, opened(other))
+  })
+}
+
+spec fn State.has_no_double_booking(self) -> Bool {
+  every a: BookingKey {
+    every b: BookingKey {
+      if a.0 == b.0
+          and a != b
+          and @bookings.row(a) is some(one)
+          and @bookings.row(b) is some(other) {
+        not book_rules.are_double_booked(opened(one), opened(other))
+      }
+    }
+  }
+}
+
+pub proof fn a_new_book_has_no_double_booking() { claim State {}.has_no_double_booking() }
+
+// Only the rules use this. Everything else looks inside a booking through access.stet.
+fn opened(stored: Private<Booking>) -> read Booking {
+  from stored
+
+  stored.read(private_rows.read_as(stored.owner)) else never
 }

@@ -1,23 +1,106 @@
 // These tests break each rule in `State.rules` on purpose. The mutations never do, so nothing else
 // would notice if a rule were weakened or removed.
+import ./booking { Cover, Signature, Step }
+import ./school { moment, new_york, slot_on }
 
-// Returns whether the rules let `user_id` make this edit.
-fn is_allowed(user_id: Str, role: Int = 0, make_edit: fn(edit State)) -> Bool {
-  before = State {}
-  var after = copy before, tx = saved_state.fake_tx(user_id, Moment.epoch(), role)
+// Olga works in the office. Sam has two offers for the same hours, and has accepted the first.
+fn sample_state() -> State {
+  var sample = State { school: new_york() }
+  for id in ["olga", "sam", "tia"] { sample.names.put(id, id) }
+  cover = Cover { teacher: "Mr. Reed", lesson: "Math" }
+  offer = Booking.offered(cover, new_york().wording_for(slot_on(3, 8, 15)), signed("olga"), "")
+  sample.bookings.put(("sam", 1), Private("sam", offer.after(:accept, 1, signed("sam"), "")))
+  sample.bookings.put(("sam", 2), Private("sam", offer))
+  sample
+}
+
+fn after_the_cutoff() -> Moment { moment("2027-03-02T18:00:00-05:00") }
+
+fn signed(id: Str) -> Signature {
+  Signature { author_id: id, name: id, at: after_the_cutoff() }
+}
+
+table role_of(user_id: Str) -> Role {
+  "hal"  => :head
+  "olga" => :office
+  else   => :substitute
+}
+
+// Returns the name of the rule that stops `user_id` from making this edit, or "" if none does.
+fn broken_by(user_id: Str, make_edit: fn(edit State)) -> Text {
+  before = sample_state()
+  var after = copy before
+  var tx = saved_state.fake_tx(user_id, after_the_cutoff(), role_of(user_id).rank())
   make_edit(edit after)
   saved_state.run_rules(before, after, edit tx)
-  tx.broken_rule is none  // It's an Error, whose text() is the rule's message, or else its name.
+  if tx.broken_rule is some(rule) { "{rule.text()}" } else { "" }
+}
+
+// The same for a step on one of Sam's bookings, whose result is then tampered with.
+fn broken_by_step(user_id: Str, number: Int, step: Step, tamper: fn(edit Booking)) -> Text {
+  stored = sample_state().bookings.get(("sam", number)) else panic("Sam has two")
+  var row = opened(stored).after(step, opened(stored).latest.revision, signed(user_id), "")
+  tamper(edit row)
+  broken_by(user_id, current => current.bookings.put(("sam", number), Private("sam", row)))
 }
 
 test "only the office can set someone else's name" {
-  expect is_allowed("ann", current => current.names.put("ann", "Ann"))
-  expect not is_allowed("bo", current => current.names.put("ann", "Ann"))
-  expect is_allowed("bo", Role.office.rank(), current => current.names.put("ann", "Ann"))
+  expect broken_by(each("sam", "olga"), current => current.names.put("sam", "Sam")) == ""
+  expect broken_by("tia", current => current.names.put("sam", "Sam")).contains("else's name")
 }
 
-test "only the head changes the school's settings" {
-  elm = School { name: "Elm", zone_name: "UTC", cutoff_days: 1, cutoff_minute: 720 }
-  expect is_allowed("hal", Role.head.rank(), current => { current.school = elm })
-  expect not is_allowed("olga", Role.office.rank(), current => { current.school = elm })
+test "only the head changes the school's settings, and not its time zone" {
+  expect broken_by("hal", current => { current.school = new_york(2) }) == ""
+  expect broken_by("olga", current => { current.school = new_york(2) }).contains("only the head")
+
+  moved = School { ..new_york(), zone_name: "UTC" }
+  expect broken_by("hal", current => { current.school = moved }).contains("time zone is fixed")
+}
+
+test "not even the head can remove a booking" {
+  expect broken_by("hal", current => current.bookings.remove(("sam", 1))).contains("never removed")
+}
+
+test "history can't be rewritten or shortened" {
+  rule = "each change adds a note and rewrites none"
+  expect broken_by_step("olga", 1, :remark, _ => {}) == ""
+  expect broken_by_step("olga", 1, :remark, row => { row.earlier[0].remark = "x" }) == rule
+  expect broken_by_step("olga", 1, :remark, row => row.earlier.truncate(1)) == rule
+  expect broken_by_step("olga", 1, :remark, row => { row.cover.lesson = "Art" }) == rule
+}
+
+test "a note can't be backdated or put in another's name" {
+  rule = "a note has its author's name and the server's time"
+  expect broken_by_step("olga", 1, :remark, row => { row.latest.signature.at -= 1ms }) == rule
+  expect broken_by_step("olga", 1, :remark, row => { row.latest.signature = signed("sam") }) == rule
+  expect broken_by_step("olga", 1, :remark, row => { row.latest.signature.name = "sam" }) == rule
+}
+
+test "the office books, and only the substitute answers" {
+  rule = "the office books, and only the substitute answers"
+  expect broken_by_step("sam", 1, :withdraw, _ => {}) == ""
+  expect broken_by_step(each("olga", "tia"), 1, :withdraw, _ => {}) == rule
+  expect broken_by_step("olga", 2, :accept, _ => {}) == rule
+  expect broken_by_step("sam", 1, :cancel, _ => {}) == rule
+  expect broken_by_step("tia", 1, :remark, _ => {}) == rule
+}
+
+test "a remark can't ink or reword a booking, and a change can't stay in ink" {
+  rule = "a note does just what it says"
+  other = new_york().wording_for(slot_on(4, 8, 15))
+  expect broken_by_step("olga", 2, :remark, row => { row.latest.standing = :inked }) == rule
+  expect broken_by_step("olga", 1, :remark, row => { row.latest.wording = other }) == rule
+  expect broken_by_step("sam", 2, :accept, row => { row.latest.wording = other }) == rule
+  expect broken_by_step("olga", 1, :change(other), row => { row.latest.standing = :inked }) == rule
+}
+
+test "what's owed can't be left out or made up" {
+  rule = "just the ink that's called off late is owed"
+  expect broken_by_step("olga", 1, :cancel, _ => {}) == ""
+  expect broken_by_step("olga", 1, :cancel, row => { row.latest.owed = none }) == rule
+  expect broken_by_step("olga", 2, :cancel, row => { row.latest.owed = slot_on(3, 8, 15) }) == rule
+}
+
+test "nobody is inked into overlapping bookings" {
+  expect broken_by_step("sam", 2, :accept, _ => {}) == "nobody is inked into overlapping bookings"
 }

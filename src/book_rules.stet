@@ -1,0 +1,55 @@
+// What has to be true of each change to a booking. `State.rules` holds every mutation to these.
+// They check the code in booking.stet, so they deliberately call none of it. `before` is none for a
+// booking that's new.
+import ./booking { Booking }
+
+pub fn adds_one_note(before: Booking?, after: Booking) -> Bool {
+  was = before else return after.earlier.is_empty()
+  after.cover == was.cover and after.earlier == was.earlier + [was.latest]
+}
+
+pub fn is_signed(after: Booking, author_id: Str, name: Str, now: Moment) -> Bool {
+  signature = after.latest.signature
+  signature.author_id == author_id and signature.name == name and signature.at == now
+}
+
+pub fn is_by_right_side(after: Booking, is_substitute: Bool, is_office: Bool) -> Bool {
+  match after.latest.act {
+    :accepted | :declined | :withdrew => is_substitute
+    :offered | :changed | :canceled => is_office and not is_substitute
+    :remarked => is_office or is_substitute
+  }
+}
+
+// A note does just what it says. In particular, only accepting what's in pencil makes ink.
+pub fn does_what_it_says(before: Booking?, after: Booking) -> Bool {
+  note = after.latest
+  was = before?.latest else return note.act is :offered and note.standing is :penciled
+  keeps_wording = note.wording == was.wording
+  match note.act {
+    :offered => false
+    :accepted => keeps_wording and was.standing is :penciled and note.standing is :inked
+    :declined => keeps_wording and note.standing is :declined
+    :withdrew => keeps_wording and note.standing is :withdrawn
+    :changed => note.standing is :penciled
+    :canceled => keeps_wording and note.standing is :canceled
+    :remarked => keeps_wording and note.standing == was.standing
+  }
+}
+
+pub fn marks_what_is_owed(before: Booking?, after: Booking) -> Bool {
+  note = after.latest
+  was = before?.latest else return note.owed is none
+  calls_off_ink = was.standing is :inked and note.act is :changed | :canceled
+  if calls_off_ink and note.signature.at > was.wording.cutoff {
+    note.owed == was.wording.slot
+  } else {
+    note.owed is none
+  }
+}
+
+pub fn are_double_booked(one: Booking, other: Booking) -> Bool {
+  (a, b) = (one.latest.wording.slot, other.latest.wording.slot)
+  are_apart = a.date != b.date or a.end <= b.start or b.end <= a.start
+  one.latest.standing is :inked and other.latest.standing is :inked and not are_apart
+}
