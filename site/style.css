@@ -17,8 +17,7 @@
 
   --background: var(--paper);
   --card: var(--paper);
-  --popover: #fffdf5;
-  --muted-foreground: #625c50;
+  --popover: var(--paper);
   --radius: 5px;
   --font-heading: "Iowan Old Style", "Palatino Linotype", Palatino, Georgia, "Liberation Serif", serif;
 }

@@ -25,6 +25,8 @@ pub fn School.time_zone(self) -> zone.Zone {
 pub fn School.today(self, now: Moment) -> time.Date { @time_zone().to_local(now).date }
 
 pub fn School.wording_for(self, slot: Slot) -> Wording {
+  claim result.slot == slot
+
   here = @time_zone()
   cutoff = instant(here, plus_school_days(slot.date, -@cutoff_days), @cutoff_minute)
   Wording {

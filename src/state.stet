@@ -5,6 +5,7 @@ import server/members
 import server/private_rows { Private }
 import server/saved_state
 import server/store
+import ../share/slots { Slot }
 import ./book_rules
 import ./booking { Booking }
 import ./roles { Role }
@@ -143,7 +144,30 @@ fn State.has_room_for(self, key: BookingKey, row: Booking) -> Bool {
   })
 }
 
-spec fn State.has_no_double_booking(self) -> Bool {
+// Whether all that has happened since `before` is one note on this booking, which keeps the rules.
+pub spec fn State.has_one_fair_note(
+  self,
+  before: State,
+  key: BookingKey,
+  tx: saved_state.Tx,
+) -> Bool {
+  was = before.bookings.row(key) else return false
+  row = @bookings.row(key) else return false
+  identical(self, State { ..before, bookings: @bookings })
+    and @bookings.differs_only_at(before.bookings, key)
+    and row.owner == key.0
+    and book_rules.adds_one_note(opened(was), opened(row))
+    and book_rules.is_signed(opened(row), tx.user_id, @names.row(tx.user_id) else "", tx.now)
+    and book_rules.is_by_right_side(opened(row), key.0 == tx.user_id, tx.role >= Role.office.rank())
+    and book_rules.does_what_it_says(opened(was), opened(row))
+    and book_rules.marks_what_is_owed(opened(was), opened(row))
+}
+
+pub spec fn State.inked_at(self, key: BookingKey) -> Slot? {
+  opened(try @bookings.row(key)).inked_slot()
+}
+
+pub spec fn State.has_no_double_booking(self) -> Bool {
   every a: BookingKey {
     every b: BookingKey {
       if a.0 == b.0

@@ -1,0 +1,111 @@
+// What the office and the substitutes do to bookings.
+import calls { Seen }
+import time
+import server/backend { Staff, Tx }
+import ../share/slots { Slot }
+import ./access
+import ./access { Viewer }
+import ./booking { Booking, Cover, Remark, Step, Wording }
+import ./register
+import ./school { School }
+import ./state { BookingKey, State }
+
+pub data EntryId { substitute_id: Text, number: Int }
+
+pub fn EntryId.new(key: BookingKey) -> EntryId { EntryId { substitute_id: key.0, number: key.1 } }
+pub fn EntryId.key(self) -> BookingKey { (@substitute_id, @number) }
+
+// What someone had in view when they decided. `would_be_owed` is for the office, whose decision to
+// call a booking off depends on whether the cutoff has passed.
+pub data Version { id: EntryId, revision: Int, slot: Slot, would_be_owed: Bool }
+
+pub fn version(viewer: Viewer, key: BookingKey, saved: Booking, now: Moment) -> Version {
+  Version {
+    id: EntryId(key),
+    revision: saved.latest.revision,
+    slot: saved.slot(),
+    would_be_owed: access.may_take(viewer, key, :cancel)
+      and saved.owed_if_called_off(now) is not none,
+  }
+}
+
+// A date and hours as they were typed. Hours that are over need `is_already_worked`, so that a
+// mistyped date isn't paid for.
+pub data Hours {
+  date: time.Date,
+  start: time.TimeOfDay,
+  end: time.TimeOfDay,
+  is_already_worked: Bool = false,
+}
+
+export mutation offer(
+  _: Staff,
+  edit db: State,
+  edit tx: Tx,
+  substitute_id: Text,
+  cover: Cover,
+  hours: Hours,
+  remark: Remark,
+) -> EntryId {
+  wording = wording_for(access.school_of(db), hours, tx.now)
+  EntryId(register.offer(edit db, tx, substitute_id, cover, wording, remark))
+}
+
+export mutation change(
+  _: Staff,
+  edit db: State,
+  edit tx: Tx,
+  seen: Seen<Version>,
+  hours: Hours,
+  remark: Remark,
+) {
+  wording = wording_for(access.school_of(db), hours, tx.now)
+  decide(edit db, tx, seen, :change(wording), remark)
+}
+
+export mutation cancel(_: Staff, edit db: State, edit tx: Tx, seen: Seen<Version>, remark: Remark) {
+  decide(edit db, tx, seen, :cancel, remark)
+}
+
+export mutation accept(edit db: State, edit tx: Tx, seen: Seen<Version>) {
+  decide(edit db, tx, seen, :accept, "")
+}
+
+export mutation decline(edit db: State, edit tx: Tx, seen: Seen<Version>, remark: Remark) {
+  decide(edit db, tx, seen, :decline, remark)
+}
+
+export mutation withdraw(edit db: State, edit tx: Tx, seen: Seen<Version>, remark: Remark) {
+  decide(edit db, tx, seen, :withdraw, remark)
+}
+
+fn decide(edit db: State, tx: Tx, seen: Seen<Version>, step: Step, remark: Remark) {
+  (author, key) = (access.author(tx), seen.value.id.key())
+  current = version(author, key, access.booking(db, author, key), tx.now)
+  is_same_wording = current.revision == seen.value.revision and current.slot == seen.value.slot
+  seen.check_unchanged(
+    current,
+    if is_same_wording { cutoff_passed } else { register.explain(:stale) },
+  )
+  register.take_step(edit db, tx, key, seen.value.revision, step, remark)
+}
+
+const cutoff_passed = "The cutoff has passed since you looked, so the agreed hours would still be owed. Nothing was saved."
+
+fn wording_for(school: School, hours: Hours, now: Moment) -> Wording {
+  (start, end) = (slots.minute_of(hours.start), slots.minute_of(hours.end))
+  if end <= start {
+    fail calls.invalid("The end has to be after the start.", field: "end")
+  }
+
+  if time.days_between(school.today(now), hours.date).abs() > 366 {
+    fail calls.invalid("Choose a date within a year of today.", field: "date")
+  }
+
+  wording = school.wording_for(Slot { date: hours.date, start, end })
+  if wording.ends_at <= now and not hours.is_already_worked {
+    fail calls.invalid("Those hours are over. If they were worked, check the box that says so.")
+  }
+
+  wording
+}

@@ -1,0 +1,53 @@
+// The people in most scenes, and short ways for them to act.
+import calls { Seen }
+import server/scenarios { TestClient }
+import ../share/slots
+import ./account { signed_in }
+import ./booking { Cover }
+import ./bookings { EntryId, Hours, Version }
+import ./entries { Entry }
+import ./people { invited }
+import ./school { march }
+import ./setup { elm_street }
+
+// Hal is the head, Olga is the office, and Sam and Tia are substitutes.
+pub data Cast { hal: TestClient, olga: TestClient, sam: TestClient, tia: TestClient }
+
+pub fn open_school() -> Cast {
+  hal = signed_in("admin")
+  hal.send(Server.setup.open_book("Hal", elm_street()))
+  Cast { hal, olga: invited("Olga", :office).0, sam: invited("Sam").0, tia: invited("Tia").0 }
+}
+
+pub fn id_of(person: TestClient) -> Text { person.send(Server.account.me()).id }
+
+pub fn math() -> Cover { Cover { teacher: "Mr. Reed", lesson: "Math" } }
+
+// These are on a day in March.
+pub fn hours(day: Int, from_hour: Int, to_hour: Int) -> Hours {
+  Hours { date: march(day), start: slots.clock_at(from_hour * 60), end: slots.clock_at(to_hour * 60) }
+}
+
+pub fn entry(person: TestClient, id: EntryId) -> Entry { person.send(Server.entries.one(id)) }
+
+pub fn seen(person: TestClient, id: EntryId) -> Seen<Version> { Seen.of(entry(person, id).version) }
+
+pub fn accept(substitute: TestClient, id: EntryId) {
+  substitute.send(Server.bookings.accept(seen(substitute, id)))
+}
+
+pub fn Cast.pencil(self, substitute: TestClient, when: Hours) -> EntryId {
+  @olga.send(Server.bookings.offer(id_of(substitute), math(), when, ""))
+}
+
+pub fn Cast.ink(self, substitute: TestClient, when: Hours) -> EntryId {
+  id = @pencil(substitute, when)
+  accept(substitute, id)
+  id
+}
+
+pub fn Cast.change(self, id: EntryId, when: Hours) {
+  @olga.send(Server.bookings.change(seen(@olga, id), when, ""))
+}
+
+pub fn Cast.cancel(self, id: EntryId) { @olga.send(Server.bookings.cancel(seen(@olga, id), "")) }

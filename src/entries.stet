@@ -1,0 +1,65 @@
+// A booking as it's shown to one person.
+import server/backend { Now, User }
+import ../share/slots { Slot }
+import ./access
+import ./access { Viewer }
+import ./account
+import ./booking { Booking, Cover, Standing, Step }
+import ./bookings { EntryId, Version }
+import ./margin { Line }
+import ./state { BookingKey, State }
+
+// For an entry in pencil, `clash` has any inked hours that stop it from being accepted.
+pub data Entry {
+  key id: EntryId,
+  version: Version,
+  substitute: Text,
+  cover: Cover,
+  standing: Standing,
+  has_lapsed: Bool,
+  cutoff: Text,
+  clash: Slot?,
+  lines: List<Line>,
+  may_answer: Bool,
+  may_withdraw: Bool,
+  may_call_off: Bool,
+}
+
+export query one(user: User, now: Now, db: State, id: EntryId) -> Entry {
+  viewer = access.viewer(user)
+  shown(db, viewer, now, [(id.key(), access.booking(db, viewer, id.key()))])[0]
+}
+
+pub fn shown(db: State, viewer: Viewer, now: Moment, rows: [(BookingKey, Booking)]) -> List<Entry> {
+  here = access.school_of(db).time_zone()
+  rows.map(((key, saved)) => Entry {
+    id: EntryId(key),
+    version: bookings.version(viewer, key, saved, now),
+    substitute: account.name_of(db, key.0),
+    cover: saved.cover,
+    standing: saved.latest.standing,
+    has_lapsed: saved.has_lapsed(now),
+    cutoff: margin.stamp(saved.latest.wording.cutoff, here),
+    clash: clash(db, viewer, key, saved),
+    lines: margin.lines(saved, here),
+    may_answer: is_open_to(viewer, key, saved, :accept, now),
+    may_withdraw: is_open_to(viewer, key, saved, :withdraw, now),
+    may_call_off: is_open_to(viewer, key, saved, :cancel, now),
+  })
+}
+
+fn is_open_to(viewer: Viewer, key: BookingKey, saved: Booking, step: Step, now: Moment) -> Bool {
+  access.may_take(viewer, key, step) and saved.refusal(step, now) is none
+}
+
+// A page has many entries, so this looks only at the one day. What refuses an acceptance is the
+// proved search in register.stet.
+fn clash(db: State, viewer: Viewer, key: BookingKey, saved: Booking) -> Slot? {
+  if saved.latest.standing is not :penciled { return none }
+
+  slot = saved.slot()
+  access.bookings_between(db, viewer, slot.date, slot.date)
+    .filter(((other_key, _)) => other_key.0 == key.0)
+    .filter_map(((_, other)) => other.inked_slot())
+    .first_where(inked => inked.overlaps(slot))
+}

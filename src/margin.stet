@@ -1,0 +1,66 @@
+// A booking's history as the page draws it: a line for each wording, with its notes beside it.
+import zone
+import ../share/slots { Slot }
+import ../share/words
+import ./booking { Act, Booking, Note }
+
+pub data Line { slot: Slot, was_inked: Bool = false, is_struck: Bool = false, is_owed: Bool = false, notes: List<MarginNote> = [] }
+
+// `number` counts from 1. Only a note that calls off inked hours has a verdict.
+pub data MarginNote { key number: Int, act: Act, name: Text, at: Text, remark: Text, verdict: Verdict? }
+
+// `distance` is how far the note was from the cutoff, as in "2 h after".
+pub data Verdict { is_late: Bool, distance: Text, cutoff: Text }
+
+pub fn lines(saved: Booking, here: zone.Zone) -> List<Line> {
+  notes = saved.notes()
+  var drawn = List<Line>()
+  for index, note in notes {
+    if note.act is :changed | :canceled | :declined | :withdrew {
+      edit struck = drawn[drawn.size - 1]
+      struck.is_struck = true
+      struck.is_owed = note.owed is not none
+    }
+
+    if note.act is :offered | :changed { drawn.push(Line { slot: note.wording.slot }) }
+
+    edit line = drawn[drawn.size - 1]
+    if note.act is :accepted { line.was_inked = true }
+    line.notes.push(note_at(notes, index, here))
+  }
+
+  drawn
+}
+
+pub fn note_at(notes: [Note], index: Int, here: zone.Zone) -> MarginNote {
+  note = notes[index]
+  MarginNote {
+    number: index + 1,
+    act: note.act,
+    name: note.signature.name,
+    at: stamp(note.signature.at, here),
+    remark: note.remark,
+    verdict: if index > 0 { verdict(notes[index - 1], note, here) } else { none },
+  }
+}
+
+fn verdict(previous: Note, note: Note, here: zone.Zone) -> Verdict? {
+  if previous.standing is not :inked or note.act is not :changed | :canceled { return none }
+
+  (at, cutoff) = (note.signature.at, previous.wording.cutoff)
+  is_late = note.owed is not none
+  distance = if is_late { "{roughly(at - cutoff)} after" } else { "{roughly(cutoff - at)} before" }
+  Verdict { is_late, distance, cutoff: stamp(cutoff, here) }
+}
+
+fn roughly(gap: Duration) -> Text {
+  if gap < 1m { return "less than a minute" }
+  if gap < 48h { words.length(gap.ms() / 60_000) } else { "{gap.ms() / 86_400_000} days" }
+}
+
+pub fn stamp(at: Moment, here: zone.Zone) -> Text {
+  local = here.to_local(at)
+  "{words.day(local.date)}, {words.clock(slots.minute_of(local.time))}"
+}
+
+expect [59s, 61m, 71h].map(gap => roughly(gap)) == ["less than a minute", "1 h 1 min", "2 days"]
