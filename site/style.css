@@ -1,4 +1,5 @@
 @import "stet/look";
+@import "./book.css";
 
 @palette { color: #1f3566; gray: warm }
 

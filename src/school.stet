@@ -38,6 +38,10 @@ pub fn School.wording_for(self, slot: Slot) -> Wording {
 
 pub fn is_school_day(date: time.Date) -> Bool { date.weekday() <= 5 }
 
+pub fn school_day_from(date: time.Date) -> time.Date {
+  if is_school_day(date) { date } else { plus_school_days(date, 1) }
+}
+
 // This goes back if `count` is negative.
 pub fn plus_school_days(date: time.Date, count: Int) -> time.Date {
   direction = if count < 0 { -1 } else { 1 }

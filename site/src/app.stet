@@ -5,9 +5,10 @@ import site
 import ./layout { Layout }
 import ./account_screen
 import ./daybook_screen
+import ./entry_screen
 import ./people_screen
 import ./reset_screens
-import ./school_screen
+import ./school_screen { UnopenedBook }
 import ./sign_in { SignInForm }
 
 // The page's settings, which an ordinary app leaves as they are.
@@ -19,6 +20,8 @@ view ErrorPage(error: CallError) at else in Layout {
   // If a session has just ended, the layout is already offering a sign-in.
   if error.kind is :signed_out and not Server.session_ended {
     <main class="desk"><SignInForm/></main>
+  } else if error.code == "not_open" {
+    <UnopenedBook/>
   } else {
     <main class="flow narrow">
       <h1>{error.message}</h1>

@@ -30,6 +30,7 @@ pub view Shell(children: view()) in Layout {
     <header>
       <a class="brand" href="/"><Icon name={icons.notebook_pen}/>"The Cover Book"</a>
       <nav>
+        <NavLink section=""><Icon name={icons.book_open}/>"Daybook"</NavLink>
         if @me.is_office {
           <NavLink section="people"><Icon name={icons.users}/>"People"</NavLink>
         }

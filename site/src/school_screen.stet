@@ -5,6 +5,7 @@ import text_search
 import widgets/combobox
 import widgets/toasts
 import ../../share/slots
+import ../../src/account
 import ../../src/setup { Settings }
 import ./layout { Field, Shell }
 
@@ -20,6 +21,22 @@ view SchoolScreen() at "/school" in Shell {
       <h1>"Open the book"</h1>
       <OpeningForm/>
     }
+  </main>
+}
+
+// This takes the place of the book's screens until it has been opened.
+pub view UnopenedBook() {
+  live me = Server.account.me()
+
+  <main class="desk">
+    <div class="card stack">
+      <h1>"A new Cover Book"</h1>
+      <p>"Before anything can be booked, the head has to name the school and set its cutoff."</p>
+      <div class="row">
+        if @me?.is_head == true { <a class="button primary" href="/school">"Set up the school"</a> }
+        <button class="ghost" on.click={Server.sign_out("/")}>"Sign out"</button>
+      </div>
+    </div>
   </main>
 }
 

@@ -1,0 +1,23 @@
+// One entry on a page of its own, which is where the links to its margin notes lead.
+import ../../share/words
+import ../../src/bookings { EntryId }
+import ../../src/entries
+import ./entry { WrittenEntry }
+import ./layout { Shell }
+
+view EntryScreen(substitute_id: Text, number: Int, note: Int? = none) at "/entries/{substitute_id}/{number}" in Shell {
+  live shown = await Server.entries.one(EntryId { substitute_id, number })
+  live date = @shown.version.slot.date
+
+  <title>"{@shown.substitute}, {words.day(@date)}"</title>
+  <main class="flow sheet">
+    <header>
+      <hgroup>
+        <h1>"{words.weekday(@date)}, {words.month_and_day(@date)}, {@date.year}"</h1>
+        <p>"Entry {number} for {@shown.substitute}"</p>
+      </hgroup>
+      <a class="button tools" href="/?date={@date}">"See that week"</a>
+    </header>
+    <div class="ruled"><WrittenEntry entry={@shown} marked_note={note}/></div>
+  </main>
+}

@@ -1,0 +1,58 @@
+// The book's pages, a week at a time.
+import calls
+import time
+import server/backend { Now, User }
+import ../share/slots { Slot }
+import ./access
+import ./bookings { EntryId }
+import ./entries
+import ./entries { Entry }
+import ./school
+import ./state { State }
+
+pub data Week { monday: time.Date, today: time.Date, days: List<Day> }
+
+pub data Day { key date: time.Date, entries: List<Entry>, moved: List<Moved> }
+
+// What's left on a day when its booking is moved to another.
+pub data Moved { key id: EntryId, substitute: Text, slot: Slot, to: time.Date, is_owed: Bool }
+
+// With no date this is the current week, or on a weekend the coming one. With a `substitute_id`, it
+// has only their entries.
+export query week(user: User, now: Now, db: State, date: time.Date?, substitute_id: Text) -> Week {
+  (viewer, today) = (access.viewer(user), access.school_of(db).today(now))
+  monday = (date else school.school_day_from(today)).monday()
+  sunday = monday.plus_days(6) else fail calls.not_found("The book doesn't go that far.")
+  rows = access.bookings_between(db, viewer, monday, sunday)
+    .filter(((key, _)) => substitute_id.is_empty() or key.0 == substitute_id)
+
+  listed = in_order(entries.shown(db, viewer, now, rows))
+  days = monday.through(sunday).map(day => Day {
+    date: day,
+    entries: listed.filter(entry => entry.version.slot.date == day),
+    moved: listed.filter_map(entry => moved_off(day, entry)),
+  })
+
+  Week {
+    monday,
+    today,
+    days: days.filter(day => school.is_school_day(day.date) or day.has_writing()),
+  }
+}
+
+fn Day.has_writing(self) -> Bool { not (@entries.is_empty() and @moved.is_empty()) }
+
+fn in_order(listed: [Entry]) -> List<Entry> {
+  listed.sorted_by(
+    entry => (entry.version.slot.date, entry.version.slot.start, entry.substitute[..])
+  )
+}
+
+fn moved_off(day: time.Date, entry: Entry) -> Moved? {
+  to = entry.version.slot.date
+  if to == day { return none }
+
+  on_day = entry.lines.filter(line => line.slot.date == day)
+  line = on_day.last_where(it => it.is_owed) else try on_day.last()
+  Moved { id: entry.id, substitute: entry.substitute, slot: line.slot, to, is_owed: line.is_owed }
+}

@@ -1,0 +1,88 @@
+import test_tabs { BrowserTab, css }
+import server/scenarios { becomes_true, wait }
+import ./account { signed_in }
+import ./cast { hours, open_school }
+import ./main { play }
+
+with scenarios
+
+fn names_on(tab: BrowserTab, day: Str) -> List<Text> {
+  tab.texts(css(`[aria-label="` + day + `"] h3 a`))
+}
+
+test "a new book asks the head to set it up" with test_tabs {
+  play(() => {
+    tab = signed_in("admin").open_tab("/")
+    tab.click("Set up the school")
+    expect tab.address() == "/school"
+  })
+}
+
+test "the office sees each day's entries in order, and a substitute only theirs" with test_tabs {
+  play(() => {
+    all = open_school()
+    _ = all.ink(all.sam, hours(3, 12, 15))
+    _ = all.pencil(all.tia, hours(3, 8, 15))
+    _ = all.pencil(all.tia, hours(7, 9, 11))
+    _ = all.pencil(all.sam, hours(8, 9, 10))
+
+    office = all.olga.open_tab("/")
+    expect office.texts(css(".day h2"))
+      == ["Monday 1", "Tuesday 2", "Wednesday 3", "Thursday 4", "Friday 5", "Sunday 7"]
+    expect names_on(office, "Wed, Mar 3") == ["Tia", "Sam"] and office.count(css(".blank")) == 4
+    expect office.texts(css(".ink")) == ["Wed, Mar 3, 12:00 pm – 3:00 pm"]
+    expect office.texts(css(".standing"))[0] == "In pencil · cutoff Tue, Mar 2, 12:00 pm"
+    office.click("Next week")
+    expect office.texts(css(".wording")) == ["Mon, Mar 8, 9:00 am – 10:00 am"]
+
+    expect all.sam.open_tab("/").texts(css("h3")) == ["Sam for Mr. Reed, Math"]
+    expect all.sam.open_tab("/?who={cast.id_of(all.tia)}").count(css(".entry")) == 0
+  })
+}
+
+test "a change strikes out the old wording, and the margin says if it was in time" with test_tabs {
+  play(() => {
+    all = open_school()
+    id = all.ink(all.sam, hours(3, 8, 15))
+    all.change(id, hours(2, 8, 14))
+    cast.accept(all.sam, id)
+    wait(10h)
+    tab = all.sam.open_tab("/")
+    all.change(id, hours(5, 8, 12))
+
+    expect becomes_true(15s, () => tab.texts(css(".pencil")) == ["Fri, Mar 5, 8:00 am – 12:00 pm"])
+    expect tab.texts(css(".ink del"))
+      == ["Wed, Mar 3, 8:00 am – 3:00 pm", "Tue, Mar 2, 8:00 am – 2:00 pm"]
+    expect tab.texts(css(".entry .stamp")) == ["6 h still owed"]
+    expect tab.texts(css(".signature")).last() == "Olga changed Mon, Mar 1, 2:00 pm"
+    expect tab.texts(css(".verdict")) == [
+      "In time: 31 h 59 min before the cutoff of Tue, Mar 2, 12:00 pm",
+      "Late: 2 h after the cutoff of Mon, Mar 1, 12:00 pm",
+    ]
+
+    expect tab.texts(css(".moved del")) == ["Sam, 8:00 am – 2:00 pm", "Sam, 8:00 am – 3:00 pm"]
+    expect tab.texts(css(".moved .stamp")) == ["6 h still owed"]
+  })
+}
+
+test "pencil is flagged if it overlaps that substitute's ink" with test_tabs {
+  play(() => {
+    all = open_school()
+    _ = all.ink(all.sam, hours(3, 8, 12))
+    _ = all.pencil(all.sam, hours(3, 11, 15))
+    _ = all.pencil(all.sam, hours(3, 12, 15))
+    _ = all.pencil(all.tia, hours(3, 11, 15))
+    expect all.olga.open_tab("/").texts(css(".clash"))
+      == ["This overlaps 8:00 am – 12:00 pm, which is already in ink."]
+  })
+}
+
+test "another's entry and a week past the calendar's end aren't found" with test_tabs {
+  play(() => {
+    all = open_school()
+    id = all.pencil(all.sam, hours(3, 8, 12))
+    expect all.tia.open_tab("/entries/{id.substitute_id}/1")
+      .is_visible("There's no such entry in your book.")
+    expect all.tia.open_tab("/?date=9999-12-31").is_visible("The book doesn't go that far.")
+  })
+}
