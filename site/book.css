@@ -47,6 +47,12 @@ del { text-decoration: line-through 1.5px var(--red-ink) }
 .moved del { margin-right: 0.8rem; color: var(--pencil); font: 1.05rem var(--font-heading) }
 .standing, .clash { color: var(--pencil); font-size: 0.8rem }
 .clash { color: var(--red-ink) }
+.actions { --gap: 0.4rem; padding-inline: 1.1rem }
+.actions:not(:has(button)) { display: none }
+@media (min-width: 72rem) {
+  .entry { position: relative }
+  .actions { position: absolute; right: var(--margin-width); bottom: 0.8rem }
+}
 .stamp {
   display: inline-block;
   padding: 0.1rem 0.45rem;
@@ -79,7 +85,7 @@ q { color: var(--ink); font: italic 0.98rem/1.3 var(--font-heading) }
   .day h2 { display: block; font-size: 1.3rem }
   .day h2 b { font-size: inherit }
   .ruled, .day .ruled { border-left: 0; background: none }
-  .writing, .blank { padding-inline: 0 }
+  .writing, .blank, .actions { padding-inline: 0 }
   .margin { margin-block: 0.5rem; border-left: 1px solid var(--margin-line) }
 }
 

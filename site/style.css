@@ -62,5 +62,8 @@ h1 { color: var(--ink); font-size: 2rem }
 .sign-in-again > .row { order: -1 }
 .sign-in-again::backdrop { background: var(--desk) }
 
+/* A dialog hangs from the top, so that its buttons stay put when a message comes or goes. */
+dialog { margin-top: min(12vh, 6rem); max-height: 86dvh }
+
 /* Fields that share a line */
 .fields { display: grid; grid-template-columns: repeat(auto-fit, minmax(8rem, 1fr)); gap: 0.75rem }

@@ -95,7 +95,7 @@ const cutoff_passed = "The cutoff has passed since you looked, so the agreed hou
 fn wording_for(school: School, hours: Hours, now: Moment) -> Wording {
   (start, end) = (slots.minute_of(hours.start), slots.minute_of(hours.end))
   if end <= start {
-    fail calls.invalid("The end has to be after the start.", field: "end")
+    fail calls.invalid("The end has to be after the start.")
   }
 
   if time.days_between(school.today(now), hours.date).abs() > 366 {

@@ -1,4 +1,5 @@
 // A booking as it's shown to one person.
+import time
 import server/backend { Now, User }
 import ../share/slots { Slot }
 import ./access
@@ -18,6 +19,7 @@ pub data Entry {
   standing: Standing,
   has_lapsed: Bool,
   cutoff: Text,
+  today: time.Date,
   clash: Slot?,
   lines: List<Line>,
   may_answer: Bool,
@@ -40,6 +42,7 @@ pub fn shown(db: State, viewer: Viewer, now: Moment, rows: [(BookingKey, Booking
     standing: saved.latest.standing,
     has_lapsed: saved.has_lapsed(now),
     cutoff: margin.stamp(saved.latest.wording.cutoff, here),
+    today: here.to_local(now).date,
     clash: clash(db, viewer, key, saved),
     lines: margin.lines(saved, here),
     may_answer: is_open_to(viewer, key, saved, :accept, now),

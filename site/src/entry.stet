@@ -4,6 +4,7 @@ import ../../share/words
 import ../../src/bookings { EntryId }
 import ../../src/entries { Entry }
 import ../../src/margin { Line, MarginNote }
+import ./entry_actions { EntryActions }
 
 pub fn address_of(id: EntryId) -> Href { "/entries/{id.substitute_id}/{id.number}" }
 
@@ -24,6 +25,7 @@ pub view WrittenEntry(entry: Entry, marked_note: Int? = none) {
         </ol>
       </div>
     }
+    <EntryActions entry={entry}/>
   </article>
 }
 

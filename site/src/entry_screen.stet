@@ -18,6 +18,6 @@ view EntryScreen(substitute_id: Text, number: Int, note: Int? = none) at "/entri
       </hgroup>
       <a class="button tools" href="/?date={@date}">"See that week"</a>
     </header>
-    <div class="ruled"><WrittenEntry entry={@shown} marked_note={note}/></div>
+    <div class="ruled"><WrittenEntry entry={@shown} key={@shown.id} marked_note={note}/></div>
   </main>
 }

@@ -3,6 +3,7 @@ import icons { Icon }
 import router
 import widgets/toasts
 import ../../src/account
+import ./accept_dialog { AcceptDialog }
 import ./sign_in { SignInAgain }
 
 // Goes around every screen.
@@ -44,6 +45,7 @@ pub view Shell(children: view()) in Layout {
       </div>
     </header>
     children()
+    <AcceptDialog/>
   </div>
 }
 

@@ -1,0 +1,95 @@
+// These scenes press an entry's buttons.
+import test_tabs { css }
+import server/scenarios { becomes_true, wait }
+import ./cast { entry, hours, open_school }
+import ./main { play }
+
+with scenarios, test_tabs
+
+const tuesday = "Sam, Tue, Mar 2, 8:00 am – 3:00 pm"
+
+test "accepting turns pencil to ink once, on both screens, whatever the network does" {
+  play(() => {
+    all = open_school()
+    id = all.pencil(all.sam, hours(2, 8, 15))
+    (office, phone) = (all.olga.open_tab("/"), all.sam.open_tab("/"))
+    expect office.texts(css(".actions button")) == ["Change", "Cancel"]
+    expect phone.texts(css(".actions button")) == ["Accept", "Decline"]
+
+    phone.click("Accept {tuesday}")
+    phone.set_network(each(:ok, :lost_request(1), :lost_reply(1), :repeat(5s)))
+    phone.click("Ink it in")
+    wait(45s)
+    expect office.texts(css(".ink")) == ["Tue, Mar 2, 8:00 am – 3:00 pm"]
+    expect phone.texts(css(".actions button")) == ["Withdraw"]
+    expect entry(all.sam, id).lines[0].notes.size == 2
+  })
+}
+
+test "a substitute who accepts while the office changes the wording is told, and isn't inked" {
+  play(() => {
+    all = open_school()
+    id = all.pencil(all.sam, hours(2, 8, 15))
+    phone = all.sam.open_tab("/")
+    phone.click("Accept {tuesday}")
+    all.change(id, hours(each(2, 4), 8, 17))
+    expect becomes_true(15s, () => phone.count(css(".wording")) == 2)
+    phone.click("Ink it in")
+    expect phone.has_text(css("body"), "This booking has changed since you saw it")
+    expect entry(all.sam, id).standing is :penciled
+  })
+}
+
+test "a substitute declines one booking, and withdraws late from another, which isn't owed" {
+  play(() => {
+    all = open_school()
+    _ = all.pencil(all.sam, hours(2, 8, 15))
+    _ = all.ink(all.sam, hours(1, 8, 15))
+    tab = all.sam.open_tab("/")
+    tab.click("Decline {tuesday}")
+    tab.type("Reason, for the margin (optional)", "Dentist")
+    tab.click("Decline it")
+    tab.click("Withdraw Sam, Mon, Mar 1, 8:00 am – 3:00 pm")
+    tab.click("Withdraw from it")
+    expect tab.texts(css(".standing")) == ["Withdrawn", "Declined"]
+    expect tab.texts(css("q")) == ["Dentist"] and tab.count(css(".stamp")) == 0
+  })
+}
+
+test "the office changes the hours in time, after a mistake" {
+  play(() => {
+    all = open_school()
+    _ = all.ink(all.sam, hours(2, 8, 15))
+    tab = all.olga.open_tab("/")
+    tab.click("Change {tuesday}")
+    expect tab.has_text(css("dialog"), "You're in time. The cutoff is Mon, Mar 1, 12:00 pm")
+    tab.type("Until", "07:00")
+    tab.click("Pencil in the change")
+    expect tab.is_visible("The end has to be after the start.")
+
+    tab.click("Morning")
+    tab.click("Pencil in the change")
+    expect tab.texts(css(".pencil")) == ["Tue, Mar 2, 8:30 am – 12:00 pm"]
+    expect tab.count(css(".stamp")) == 0 and tab.count(css("dialog")) == 0
+  })
+}
+
+test "if the cutoff passes while the dialog is open, the office is warned before it owes" {
+  play(() => {
+    all = open_school()
+    id = all.ink(all.sam, hours(2, 8, 15))
+    wait(7h + 58m)
+    tab = all.olga.open_tab("/")
+    tab.click("Cancel {tuesday}")
+    expect tab.has_text(css("dialog"), "You're in time.")
+    wait(5m)
+    tab.click("Strike it out")
+    expect tab.has_text(css("dialog"), "has changed since")
+    expect tab.has_text(css("dialog"), "so the agreed 7 h will still be owed.")
+    expect entry(all.sam, id).standing is :inked
+
+    tab.click("Strike it out")
+    expect tab.texts(css(".stamp")) == ["7 h still owed"]
+    expect tab.is_visible("Late: 3 min after the cutoff of Mon, Mar 1, 12:00 pm")
+  })
+}
