@@ -18,6 +18,7 @@ main.sheet {
 .day > header { display: flex; flex-direction: column; align-items: start; gap: 0.25rem; padding-block: 0.75rem }
 .day h2 { display: grid; color: var(--ink); font-size: 1rem; font-weight: 400; line-height: 1.1 }
 .day h2 b { font-size: 2.3rem; font-weight: 400 }
+.day > header button { color: var(--pencil); font-size: 0.8rem; text-decoration: none }
 .today h2, .today > header small { color: var(--red-ink) }
 .day .ruled { border-left: 3px double var(--margin-line) }
 

@@ -5,12 +5,16 @@ import time
 import ../../share/words
 import ../../src/account
 import ../../src/daybook { Day, Moved }
+import ../../src/roster
 import ./entry { OwedStamp, WrittenEntry, address_of }
 import ./layout { Shell }
+import ./offer_dialog { OfferDialog }
 
 view DaybookScreen(date: time.Date? = none, edit who: Text = "") at "/" in Shell {
   live me = await Server.account.me()
   live week = await Server.daybook.week(date, @who)
+  var offering_on: time.Date? = none
+  live next_day = @week.days.first_where(day => day.date >= @week.today)?.date else @week.monday
 
   <title>"Daybook"</title>
   <main class="flow sheet">
@@ -20,13 +24,31 @@ view DaybookScreen(date: time.Date? = none, edit who: Text = "") at "/" in Shell
         <p>{@me.school_name else ""}</p>
       </hgroup>
       <div class="row tools">
+        if @me.is_office { <SubstituteFilter date={@week.today} who={edit @who}/> }
         <WeekTurner monday={@week.monday} who={@who}/>
+        if @me.is_office {
+          <button class="primary" on.click={@offering_on = @next_day}><Icon name={icons.pencil}/>"Offer a booking"</button>
+        }
       </div>
     </header>
     <div class="days">
-      for day in @week.days { <DayPage day={day} is_today={day.date == @week.today}/> }
+      for day in @week.days {
+        <DayPage day={day} is_today={day.date == @week.today} may_offer={@me.is_office} on.offer={@offering_on = day.date}/>
+      }
     </div>
   </main>
+  if @offering_on is some(chosen) {
+    <OfferDialog key={chosen} date={chosen} today={@week.today} on.close={@offering_on = none}/>
+  }
+}
+
+view SubstituteFilter(date: time.Date, edit who: Text) {
+  live everyone = Server.roster.on_day(date)
+
+  <select aria-label="Whose entries" value={edit @who}>
+    <option value="">"Everyone"</option>
+    for substitute in @everyone else [] { <option value={substitute.id}>{substitute.name}</option> }
+  </select>
 }
 
 view WeekTurner(monday: time.Date, who: Str) {
@@ -41,11 +63,14 @@ view WeekTurner(monday: time.Date, who: Str) {
   </nav>
 }
 
-view DayPage(day: Day, is_today: Bool) {
+view DayPage(day: Day, is_today: Bool, may_offer: Bool, on.offer) {
   <section class="day" class.today={is_today} aria-label={words.day(day.date)}>
     <header>
       <h2><span>"{words.weekday(day.date)} "</span><b>"{day.date.day}"</b></h2>
       if is_today { <small>"Today"</small> }
+      if may_offer {
+        <button class="link" aria-label="Offer {words.day(day.date)}" on.click={on.offer()}>"+ Offer"</button>
+      }
     </header>
     <div class="ruled">
       for entry in day.entries { <WrittenEntry entry={entry}/> }

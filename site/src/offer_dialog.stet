@@ -1,0 +1,68 @@
+// The form with which the office pencils in a new booking.
+import calls
+import router
+import time
+import widgets/dialog
+import widgets/toasts
+import ../../share/slots { Slot }
+import ../../share/words
+import ../../src/bookings
+import ../../src/roster { Substitute }
+import ./hours_fields { HoursFields, TypedHours }
+import ./layout { Field }
+
+pub view OfferDialog(date: time.Date, today: time.Date, on.close) {
+  var typed = TypedHours(hours_fields.full_day(date))
+  live latest = Server.roster.on_day(@typed.date else date)
+  live everyone = calls.keep_previous(@latest)
+
+  <dialog.Dialog aria-label="Offer a booking" on.close={on.close()}>
+    <hgroup>
+      <h2>"Offer a booking"</h2>
+      <p>"It stays in pencil until the substitute accepts."</p>
+    </hgroup>
+    <form
+      on.submit={
+        _ = await Server.bookings.offer(form)
+        toasts.show("It's penciled in.", kind: :success)
+        router.replace("/?date={@typed.date else date}")
+        on.close()
+      }
+    >
+      <div class="fields">
+        <Field label="Covering for" name="teacher" placeholder="Mr. Reed" required autofocus/>
+        <Field label="Class" name="lesson" placeholder="Grade 4, room 12" required/>
+      </div>
+      <HoursFields typed={edit @typed} today={today}/>
+      <SubstituteField substitutes={(@everyone.value else []).filter(it => it.can_be_booked)} wanted={@typed.slot()}/>
+      <Field label="Remark, for the margin (optional)" name="remark" autocomplete="off"/>
+      <footer>
+        <button type="button" on.click={on.close()}>"Leave it"</button>
+        <button class="primary">"Pencil it in"</button>
+      </footer>
+    </form>
+  </dialog.Dialog>
+}
+
+view SubstituteField(substitutes: List<Substitute>, wanted: Slot?) {
+  <div>
+    <label>
+      "Substitute"
+      <select name="substitute_id" required>
+        <option value="">{if substitutes.is_empty() { "Invite one under People first" } else { "Choose someone" }}</option>
+        for substitute in substitutes {
+          <option value={substitute.id}>{substitute.name + availability(substitute, wanted)}</option>
+        }
+      </select>
+    </label>
+  </div>
+}
+
+fn availability(substitute: Substitute, wanted: Slot?) -> Text {
+  slot = wanted else return ""
+  if substitute.inked.first_where(it => it.overlaps(slot)) is some(inked) {
+    return " (already inked {words.hours(inked)})"
+  }
+
+  if substitute.penciled.any(it => it.overlaps(slot)) { " (has another offer)" } else { " (free)" }
+}
