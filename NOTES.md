@@ -28,3 +28,8 @@
 - Each wording keeps the cutoff that applied when it was penciled, whatever the head sets later.
 - Dates and times are the school's. Its time zone is fixed once the book has an entry.
 - A booking lies within one day, and within a year of today. One may begin as another ends.
+- An offer lapses when its hours end. The office can write up hours that were already worked, or pencil a lapsed offer in again as worked, and the substitute still has to accept them.
+- The office may offer hours that overlap someone's ink. It's warned, and they can't accept until the ink is gone.
+- A booking's substitute, teacher and class don't change. Once it's canceled, declined or withdrawn from, it stays struck out.
+- Withdrawing leaves nothing owed, but doesn't undo what an earlier late change left owed.
+- The office's changes are refused too if the booking has changed, or its cutoff has passed, since they looked.

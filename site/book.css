@@ -12,6 +12,20 @@ main.sheet {
 .tools, .tools nav { --gap: 0.4rem }
 .tools select { width: auto }
 
+/* A slip of paper tucked into the book. */
+.slip {
+  display: flex;
+  align-items: center;
+  gap: 0.6rem;
+  width: fit-content;
+  padding: 0.6rem 1.1rem;
+  background: #fbeea5;
+  box-shadow: 1px 2px 4px #0003;
+  color: var(--ink);
+  font: italic 1.15rem var(--font-heading);
+  rotate: -0.7deg;
+}
+
 .days { border-bottom: 3px double var(--ink) }
 .day { display: grid; grid-template-columns: 7.5rem 1fr; border-top: 1px solid var(--ink) }
 .day:first-child { border-top: 3px double var(--ink) }

@@ -41,6 +41,9 @@ h1 { color: var(--ink); font-size: 2rem }
 }
 .shell > header nav { background: var(--cloth) }
 .brand { color: var(--gilt); font-family: var(--font-heading); font-size: 1.25rem }
+.shell > header nav a { position: relative }
+.count { min-width: 1.2rem; padding-inline: 0.3rem; border-radius: 1rem; background: var(--gilt); color: var(--cloth); font: 700 0.75rem/1.2rem var(--font-sans); text-align: center }
+@media (max-width: 48rem) { .count { position: absolute; top: 0.2rem; left: calc(50% + 0.6rem) } }
 
 /* Signing in */
 .desk { display: grid; place-items: center; min-height: 100dvh; padding: 1rem }

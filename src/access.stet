@@ -52,6 +52,10 @@ pub fn bookings_between(db: State, viewer: Viewer, first: time.Date, last: time.
   visible(db, viewer, db.bookings.all_by(it => it.days).from(first).through(last).keys())
 }
 
+pub fn penciled_bookings(db: State, viewer: Viewer) -> List<(BookingKey, Booking)> {
+  visible(db, viewer, db.bookings.all_by(it => it.penciled).keys())
+}
+
 // A booking that has been moved is in the index under each of its dates, and is returned once.
 fn visible(db: State, viewer: Viewer, keys: [BookingKey]) -> List<(BookingKey, Booking)> {
   var found = List<(BookingKey, Booking)>()

@@ -40,6 +40,15 @@ export query week(user: User, now: Now, db: State, date: time.Date?, substitute_
   }
 }
 
+// The office also gets the offers that have lapsed, so that it can cancel them or write them up.
+export query in_pencil(user: User, now: Now, db: State) -> List<Entry> {
+  if db.school is none { return [] }
+
+  viewer = access.viewer(user)
+  listed = entries.shown(db, viewer, now, access.penciled_bookings(db, viewer))
+  in_order(listed.filter(entry => entry.may_answer or entry.may_call_off))
+}
+
 fn Day.has_writing(self) -> Bool { not (@entries.is_empty() and @moved.is_empty()) }
 
 fn in_order(listed: [Entry]) -> List<Entry> {

@@ -86,3 +86,27 @@ test "another's entry and a week past the calendar's end aren't found" with test
     expect all.tia.open_tab("/?date=9999-12-31").is_visible("The book doesn't go that far.")
   })
 }
+
+test "unanswered offers are listed by date, and lapsed ones only for the office" with test_tabs {
+  play(() => {
+    all = open_school()
+    expect all.sam.open_tab("/pencil").is_visible("Nothing is waiting for an answer.")
+    for when in [hours(24, 8, 15), hours(1, 5, 6), hours(3, 8, 12)] {
+      _ = all.pencil(all.sam, when)
+    }
+
+    _ = all.pencil(all.tia, hours(4, 8, 15))
+    _ = all.ink(all.sam, hours(5, 8, 15))
+    wait(3h)
+
+    phone = all.sam.open_tab("/")
+    phone.click("You have 2 offers to answer")
+    expect phone.texts(css(".wording"))
+      == ["Wed, Mar 3, 8:00 am – 12:00 pm", "Wed, Mar 24, 8:00 am – 3:00 pm"]
+
+    office = all.olga.open_tab("/pencil")
+    expect office.texts(css("h3 a")) == ["Sam", "Sam", "Tia", "Sam"]
+    expect office.texts(css(".standing"))[0] == "Lapsed without an answer"
+    expect office.texts(css(".count")) == ["4"] and phone.texts(css(".count")) == ["2"]
+  })
+}

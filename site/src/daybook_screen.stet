@@ -13,6 +13,8 @@ import ./offer_dialog { OfferDialog }
 view DaybookScreen(date: time.Date? = none, edit who: Text = "") at "/" in Shell {
   live me = await Server.account.me()
   live week = await Server.daybook.week(date, @who)
+  live waiting = await Server.daybook.in_pencil()
+  live to_answer = @waiting.count(entry => entry.may_answer)
   var offering_on: time.Date? = none
   live next_day = @week.days.first_where(day => day.date >= @week.today)?.date else @week.monday
 
@@ -31,6 +33,9 @@ view DaybookScreen(date: time.Date? = none, edit who: Text = "") at "/" in Shell
         }
       </div>
     </header>
+    if @to_answer > 0 {
+      <a class="slip" href="/pencil">"You have {@to_answer.with_noun("offer", "offers")} to answer"<Icon name={icons.arrow_right}/></a>
+    }
     <div class="days">
       for day in @week.days {
         <DayPage day={day} is_today={day.date == @week.today} may_offer={@me.is_office} on.offer={@offering_on = day.date}/>

@@ -3,6 +3,7 @@ import icons { Icon }
 import router
 import widgets/toasts
 import ../../src/account
+import ../../src/daybook
 import ./accept_dialog { AcceptDialog }
 import ./sign_in { SignInAgain }
 
@@ -24,6 +25,7 @@ pub view Layout(children: view()) {
 // Goes around the screens that need an account.
 pub view Shell(children: view()) in Layout {
   live me = await Server.account.me()
+  live waiting = await Server.daybook.in_pencil()
 
   task live { await Server.follow_changes() }
 
@@ -32,6 +34,11 @@ pub view Shell(children: view()) in Layout {
       <a class="brand" href="/"><Icon name={icons.notebook_pen}/>"The Cover Book"</a>
       <nav>
         <NavLink section=""><Icon name={icons.book_open}/>"Daybook"</NavLink>
+        <NavLink section="pencil">
+          <Icon name={icons.pencil}/>
+          "In pencil"
+          if not @waiting.is_empty() { <span class="count">"{@waiting.size}"</span> }
+        </NavLink>
         if @me.is_office {
           <NavLink section="people"><Icon name={icons.users}/>"People"</NavLink>
         }
