@@ -33,3 +33,4 @@
 - A booking's substitute, teacher and class don't change. Once it's canceled, declined or withdrawn from, it stays struck out.
 - Withdrawing leaves nothing owed, but doesn't undo what an earlier late change left owed.
 - The office's changes are refused too if the booking has changed, or its cutoff has passed, since they looked.
+- A remark isn't part of the wording. Each person may write 20 on an entry, of up to 300 characters.

@@ -88,6 +88,7 @@ del { text-decoration: line-through 1.5px var(--red-ink) }
 .signature b { font-weight: 600 }
 .signature time { color: var(--pencil) }
 q { color: var(--ink); font: italic 0.98rem/1.3 var(--font-heading) }
+.remark-form { max-width: 32rem }
 .verdict { color: #2b6140 }
 .verdict.late { color: var(--red-ink) }
 

@@ -79,6 +79,19 @@ export mutation withdraw(edit db: State, edit tx: Tx, seen: Seen<Version>, remar
   decide(edit db, tx, seen, :withdraw, remark)
 }
 
+// Nothing is ever removed, so this keeps one person from filling the server with remarks.
+const max_remarks = 20
+
+// A remark decides nothing, so it needs no Version, and makes nobody's stale.
+export mutation add_remark(edit db: State, edit tx: Tx, id: EntryId, remark: Remark) {
+  saved = access.booking(db, access.author(tx), id.key())
+  if remark.is_blank() { fail calls.invalid("Write a remark first.", field: "remark") }
+
+  written = saved.notes().count(note => note.act is :remarked and note.signature.author_id == tx.user_id)
+  if written >= max_remarks { fail calls.invalid("There's no room for more of your remarks here.") }
+  register.take_step(edit db, tx, id.key(), saved.latest.revision, :remark, remark)
+}
+
 fn decide(edit db: State, tx: Tx, seen: Seen<Version>, step: Step, remark: Remark) {
   (author, key) = (access.author(tx), seen.value.id.key())
   current = version(author, key, access.booking(db, author, key), tx.now)

@@ -93,3 +93,25 @@ test "if the cutoff passes while the dialog is open, the office is warned before
     expect tab.is_visible("Late: 3 min after the cutoff of Mon, Mar 1, 12:00 pm")
   })
 }
+
+test "either side can write a remark, which doesn't make an offer stale" {
+  play(() => {
+    all = open_school()
+    id = all.pencil(all.sam, hours(2, 8, 15))
+    offer = cast.seen(all.sam, id)
+    tab = all.olga.open_tab("/")
+    tab.click(css("h3 a"))
+    tab.type("Remark", "Park by the gym.")
+    tab.click("Write in the margin")
+    expect tab.texts(css("q")) == ["Park by the gym."] and tab.value("Remark") == ""
+    all.sam.send(Server.bookings.accept(offer))
+
+    thanking = Server.bookings.add_remark(id, "Thanks")
+    expect all.tia.send(thanking) fails e and e.kind is :not_found
+    expect all.sam.send(Server.bookings.add_remark(id, " ")) fails e and e.field == "remark"
+    for _ in 0..20 { all.sam.send(thanking) }
+    expect all.sam.send(thanking) fails e and e.message.contains("no room")
+    all.olga.send(thanking)
+    expect entry(all.sam, id).standing is :inked
+  })
+}

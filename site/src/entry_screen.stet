@@ -19,5 +19,23 @@ view EntryScreen(substitute_id: Text, number: Int, note: Int? = none) at "/entri
       <a class="button tools" href="/?date={@date}">"See that week"</a>
     </header>
     <div class="ruled"><WrittenEntry entry={@shown} key={@shown.id} marked_note={note}/></div>
+    <RemarkForm key={@shown.id} id={@shown.id}/>
   </main>
+}
+
+view RemarkForm(id: EntryId) {
+  <form
+    class="remark-form"
+    on.submit={
+      await Server.bookings.add_remark(id, form)
+      form.reset()
+    }
+  >
+    <label>
+      "Remark"
+      <textarea name="remark" aria-label="Remark" required></textarea>
+      <small>"Both the office and the substitute can read it, and nobody can erase it."</small>
+    </label>
+    <footer><button>"Write in the margin"</button></footer>
+  </form>
 }
