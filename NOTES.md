@@ -34,3 +34,4 @@
 - Withdrawing leaves nothing owed, but doesn't undo what an earlier late change left owed.
 - The office's changes are refused too if the booking has changed, or its cutoff has passed, since they looked.
 - A remark isn't part of the wording. Each person may write 20 on an entry, of up to 300 characters.
+- A month's total has the hours that are in ink, including days still to come, and those that are owed. Owed hours belong to the month in which they were to be worked.

@@ -6,6 +6,7 @@ import ./account_mail
 import ./bookings
 import ./daybook
 import ./entries
+import ./months
 import ./people
 import ./reset
 import ./roster
@@ -25,6 +26,7 @@ pub fn add(edit router: backend.Router) {
   bookings.add_routes(edit router)
   daybook.add_routes(edit router)
   entries.add_routes(edit router)
+  months.add_routes(edit router)
   people.add_routes(edit router)
   reset.add_routes(edit router)
   roster.add_routes(edit router)

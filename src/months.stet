@@ -1,0 +1,97 @@
+// What each substitute is due for a month, with the margin note behind every figure.
+import time
+import zone
+import server/backend { Now, User }
+import ../share/slots { Slot }
+import ./access
+import ./account
+import ./booking { Booking, Cover }
+import ./bookings { EntryId }
+import ./margin { MarginNote }
+import ./state { BookingKey, State }
+import ./tally
+
+pub data Month { month: time.YearMonth, statements: List<Statement> }
+
+// `unanswered` is how many of their entries are still in pencil, and so aren't counted.
+pub data Statement {
+  key substitute_id: Text,
+  name: Text,
+  items: List<Item>,
+  totals: Totals,
+  unanswered: Int,
+}
+
+// Hours that count, and the note that inked them or left them owed. `overlap` is how many of their
+// minutes another item has counted.
+pub data Item {
+  id: EntryId,
+  cover: Cover,
+  slot: Slot,
+  is_owed: Bool,
+  note: MarginNote,
+  overlap: Int = 0,
+}
+
+// These are in minutes.
+pub data Totals { inked: Int, owed: Int, overlap: Int, total: Int }
+
+// With no month this is the current one. A substitute gets only their own statement.
+export query statements(user: User, now: Now, db: State, chosen: time.YearMonth?) -> Month {
+  here = access.school_of(db).time_zone()
+  month = chosen else here.to_local(now).date.year_month()
+  rows = access.bookings_between(db, access.viewer(user), month.first_day(), month.last_day())
+
+  var found = List<Statement>()
+  for substitute_id in Set.of(rows.map(((key, _)) => key.0)) {
+    theirs = rows.filter(((key, _)) => key.0 == substitute_id)
+    all_items = theirs.flat_map(((key, saved)) => items_of(key, saved, here))
+    items = with_overlaps(all_items.filter(item => item.slot.date.year_month() == month))
+    unanswered = theirs.count(((_, saved)) => is_penciled_in(month, saved))
+    name = account.name_of(db, substitute_id)
+    found.push(Statement { substitute_id, name, totals: totals_of(items), items, unanswered })
+  }
+
+  Month { month, statements: found.sorted_by(statement => statement.name[..]) }
+}
+
+fn is_penciled_in(month: time.YearMonth, saved: Booking) -> Bool {
+  saved.latest.standing is :penciled and saved.slot().date.year_month() == month
+}
+
+fn items_of(key: BookingKey, saved: Booking, here: zone.Zone) -> List<Item> {
+  notes = saved.notes()
+  var items = List<Item>()
+  for index, note in notes {
+    still_stands = note.act is :accepted and note.revision == saved.latest.revision
+    if not still_stands and note.owed is none { continue }
+
+    items.push(Item {
+      id: EntryId(key),
+      cover: saved.cover,
+      slot: note.owed else note.wording.slot,
+      is_owed: note.owed is not none,
+      note: margin.note_at(notes, index, here),
+    })
+  }
+
+  items
+}
+
+// Each day's ink goes first, so that any overlap comes off what's owed.
+fn with_overlaps(unsorted: [Item]) -> List<Item> {
+  var items = unsorted.sorted_by(item => (item.slot.date, item.is_owed, item.slot.start))
+  booked = items.map(item => item.slot)
+  for index in 0..items.size {
+    items[index].overlap = tally.overlap(booked[index], booked[..index])
+  }
+
+  items
+}
+
+fn totals_of(items: [Item]) -> Totals {
+  inked = items.filter(item => not item.is_owed).sum(item => item.slot.minutes())
+  owed = items.filter(item => item.is_owed).sum(item => item.slot.minutes())
+  overlap = items.sum(item => item.overlap)
+  Totals { inked, owed, overlap, total: inked + owed - overlap }
+}

@@ -1,0 +1,48 @@
+import server/scenarios { TestClient, wait }
+import ./bookings { Hours }
+import ./cast { Cast, hours, open_school }
+import ./main { play }
+
+with scenarios
+
+// Sam has 5 + 4 hours in ink. He's owed 7 and 6, of which 4 are also in ink. Tia has 3 in ink.
+fn busy_month() -> Cast {
+  all = open_school()
+  _ = all.ink(all.sam, hours(31, 8, 13))
+  _ = all.ink(all.tia, hours(1, 9, 12))
+  _ = all.pencil(all.sam, hours(10, 8, 15))
+  all.cancel(all.ink(all.sam, hours(9, 8, 15)))
+  all.cancel(all.ink(all.sam, hours(1, 8, 15)))
+
+  shortened = all.ink(all.sam, hours(2, 8, 14))
+  wait(9h)
+  all.change(shortened, hours(2, 8, 12))
+  cast.accept(all.sam, shortened)
+  all
+}
+
+fn totals_in(person: TestClient, month: time.Month) -> List<Totals> {
+  found = person.send(Server.months.statements(time.YearMonth { year: 2027, month }))
+  found.statements.map(statement => statement.totals)
+}
+
+test "a month counts ink and what's owed, once each, and a substitute gets only theirs" {
+  play(() => {
+    all = busy_month()
+    sams = Totals { inked: 9 * 60, owed: 13 * 60, overlap: 4 * 60, total: 18 * 60 }
+    tias = Totals { inked: 3 * 60, owed: 0, overlap: 0, total: 3 * 60 }
+    expect totals_in(all.olga, 3) == [sams, tias]
+    expect totals_in(all.tia, 3) == [tias] and totals_in(all.olga, 4).is_empty()
+  })
+}
+
+test "hours that are moved late to another month are owed in the one that they left" {
+  play(() => {
+    all = open_school()
+    id = all.ink(all.sam, hours(1, 8, 15))
+    all.change(id, Hours { ..hours(1, 8, 10), date: time.Date { year: 2027, month: 4, day: 1 } })
+    cast.accept(all.sam, id)
+    expect totals_in(all.olga, 3) == [Totals { inked: 0, owed: 420, overlap: 0, total: 420 }]
+    expect totals_in(all.olga, 4) == [Totals { inked: 120, owed: 0, overlap: 0, total: 120 }]
+  })
+}
