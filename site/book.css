@@ -92,6 +92,19 @@ q { color: var(--ink); font: italic 0.98rem/1.3 var(--font-heading) }
 .verdict { color: #2b6140 }
 .verdict.late { color: var(--red-ink) }
 
+/* The month's end */
+.sheet .stats { padding-block: 1rem; border-top: 3px double var(--ink); border-bottom: 1px solid var(--ink) }
+.stats dd { color: var(--ink); font-family: var(--font-heading); font-weight: 400 }
+.stats .total dd { font-weight: 700; text-decoration: underline double 1px; text-underline-offset: 0.3rem }
+.owed, .stats .owed dd { color: var(--red-ink) }
+.ledger td { height: auto; padding-block: 0.6rem; border-color: var(--ruling); white-space: normal }
+.ledger small { display: block; color: var(--pencil) }
+.late-links { display: grid; gap: 0.2rem }
+.cited { display: block; max-width: 24rem; color: inherit; font-size: 0.8rem; text-decoration: none }
+.cited .signature { justify-content: start }
+.cited time { color: var(--ink); text-decoration: underline }
+.footnote { max-width: 44rem; color: var(--pencil); font: italic 1rem/1.4 var(--font-heading) }
+
 /* A phone has no room for a margin at the side, so the notes go under their wording. */
 @media screen and (max-width: 48rem) {
   main.sheet { width: 100%; margin: 0; padding: 1.25rem 1rem 2rem; background: var(--paper); box-shadow: none }

@@ -48,7 +48,12 @@ pub fn booking(db: State, viewer: Viewer, key: BookingKey) -> Booking {
 const no_such_entry = "There's no such entry in your book."
 
 // The bookings that the viewer may see which are, or once were, for one of these dates.
-pub fn bookings_between(db: State, viewer: Viewer, first: time.Date, last: time.Date) -> List<(BookingKey, Booking)> {
+pub fn bookings_between(
+  db: State,
+  viewer: Viewer,
+  first: time.Date,
+  last: time.Date,
+) -> List<(BookingKey, Booking)> {
   visible(db, viewer, db.bookings.all_by(it => it.days).from(first).through(last).keys())
 }
 
@@ -60,7 +65,9 @@ pub fn penciled_bookings(db: State, viewer: Viewer) -> List<(BookingKey, Booking
 fn visible(db: State, viewer: Viewer, keys: [BookingKey]) -> List<(BookingKey, Booking)> {
   var found = List<(BookingKey, Booking)>()
   for key in Set.of(keys) {
-    if db.bookings.get(key) is some(stored) and open(viewer, stored) is some(row) { found.push((key, row)) }
+    if db.bookings.get(key) is some(stored) and open(viewer, stored) is some(row) {
+      found.push((key, row))
+    }
   }
 
   found

@@ -87,8 +87,12 @@ export mutation add_remark(edit db: State, edit tx: Tx, id: EntryId, remark: Rem
   saved = access.booking(db, access.author(tx), id.key())
   if remark.is_blank() { fail calls.invalid("Write a remark first.", field: "remark") }
 
-  written = saved.notes().count(note => note.act is :remarked and note.signature.author_id == tx.user_id)
-  if written >= max_remarks { fail calls.invalid("There's no room for more of your remarks here.") }
+  written =
+    saved.notes().count(note => note.act is :remarked and note.signature.author_id == tx.user_id)
+  if written >= max_remarks {
+    fail calls.invalid("There's no room for more of your remarks here.")
+  }
+
   register.take_step(edit db, tx, id.key(), saved.latest.revision, :remark, remark)
 }
 
@@ -107,9 +111,7 @@ const cutoff_passed = "The cutoff has passed since you looked, so the agreed hou
 
 fn wording_for(school: School, hours: Hours, now: Moment) -> Wording {
   (start, end) = (slots.minute_of(hours.start), slots.minute_of(hours.end))
-  if end <= start {
-    fail calls.invalid("The end has to be after the start.")
-  }
+  if end <= start { fail calls.invalid("The end has to be after the start.") }
 
   if time.days_between(school.today(now), hours.date).abs() > 366 {
     fail calls.invalid("Choose a date within a year of today.", field: "date")

@@ -124,7 +124,8 @@ test "a booking keeps its cutoff when the head sets a later one, and the zone ca
 test "hours that are backward, far off or over are refused" {
   play(() => {
     all = open_school()
-    expect all.pencil(all.sam, hours(3, 12, each(8, 12))) fails e and e.message.contains("after the start")
+    expect all.pencil(all.sam, hours(3, 12, each(8, 12))) fails e
+      and e.message.contains("after the start")
     for year in [0, 2029, 9999] {
       far_off = Hours { ..hours(3, 8, 15), date: time.Date { year, month: 1, day: 1 } }
       expect all.pencil(all.sam, far_off) fails e and e.field == "date"

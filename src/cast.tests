@@ -25,7 +25,11 @@ pub fn math() -> Cover { Cover { teacher: "Mr. Reed", lesson: "Math" } }
 
 // These are on a day in March.
 pub fn hours(day: Int, from_hour: Int, to_hour: Int) -> Hours {
-  Hours { date: march(day), start: slots.clock_at(from_hour * 60), end: slots.clock_at(to_hour * 60) }
+  Hours {
+    date: march(day),
+    start: slots.clock_at(from_hour * 60),
+    end: slots.clock_at(to_hour * 60),
+  }
 }
 
 pub fn entry(person: TestClient, id: EntryId) -> Entry { person.send(Server.entries.one(id)) }

@@ -4,10 +4,23 @@ import ../share/slots { Slot }
 import ../share/words
 import ./booking { Act, Booking, Note }
 
-pub data Line { slot: Slot, was_inked: Bool = false, is_struck: Bool = false, is_owed: Bool = false, notes: List<MarginNote> = [] }
+pub data Line {
+  slot: Slot,
+  was_inked: Bool = false,
+  is_struck: Bool = false,
+  is_owed: Bool = false,
+  notes: List<MarginNote> = [],
+}
 
 // `number` counts from 1. Only a note that calls off inked hours has a verdict.
-pub data MarginNote { key number: Int, act: Act, name: Text, at: Text, remark: Text, verdict: Verdict? }
+pub data MarginNote {
+  key number: Int,
+  act: Act,
+  name: Text,
+  at: Text,
+  remark: Text,
+  verdict: Verdict?,
+}
 
 // `distance` is how far the note was from the cutoff, as in "2 h after".
 pub data Verdict { is_late: Bool, distance: Text, cutoff: Text }

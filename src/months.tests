@@ -1,3 +1,4 @@
+import test_tabs { css }
 import server/scenarios { TestClient, wait }
 import ./bookings { Hours }
 import ./cast { Cast, hours, open_school }
@@ -44,5 +45,41 @@ test "hours that are moved late to another month are owed in the one that they l
     cast.accept(all.sam, id)
     expect totals_in(all.olga, 3) == [Totals { inked: 0, owed: 420, overlap: 0, total: 420 }]
     expect totals_in(all.olga, 4) == [Totals { inked: 120, owed: 0, overlap: 0, total: 120 }]
+  })
+}
+
+test "the office's totals link to the notes that left hours owed" with test_tabs {
+  play(() => {
+    tab = busy_month().olga.open_tab("/months")
+    expect tab.texts(css(".stats dd")) == ["12 h", "13 h", "4 h", "21 h"]
+    expect tab.is_visible("Not counted: 1 entry still in pencil")
+    expect tab.texts(css("tbody tr:has(a)"))
+      == ["Sam Mon, Mar 1, canceled Tue, Mar 2, changed 9 h 13 h 4 h 18 h", "Tia — 3 h — — 3 h"]
+
+    tab.click("Download for payroll")
+    expect tab.downloads()[0].text().lines()[1..]
+      == ["Sam,9.00,13.00,4.00,18.00", "Tia,3.00,0.00,0.00,3.00"]
+
+    tab.click("Tue, Mar 2, changed")
+    expect tab.texts(css(".margin [aria-current] .signature"))
+      == ["Olga changed Mon, Mar 1, 1:00 pm"]
+    tab.back()
+    tab.click("Tia")
+    expect tab.texts(css(".stats dd")) == ["3 h", "0 h", "0 h", "3 h"]
+  })
+}
+
+test "a substitute's statement lists the hours that count, each with its note" with test_tabs {
+  play(() => {
+    tab = busy_month().sam.open_tab("/months")
+    expect tab.texts(css(".stats dd")) == ["9 h", "13 h", "4 h", "18 h"]
+    expect tab.texts(css("td div > b")) == ["7 h", "4 h", "2 h", "5 h"]
+    expect tab.texts(css(".signature span"))
+      == ["Olga canceled", "Sam accepted", "Olga changed", "Sam accepted"]
+    expect tab.is_visible("after 4 h of overlap")
+
+    tab.click("Next month")
+    expect tab.is_visible("April 2027")
+      and tab.is_visible("No hours are in ink or owed this month.")
   })
 }

@@ -22,9 +22,12 @@ pub view AcceptDialog() {
       <p>"For {entry.cover.teacher}, {entry.cover.lesson}"</p>
     </hgroup>
     <p class="ink">{words.day_and_hours(slot)}</p>
-    <p>"If the office cancels or changes it after {entry.cutoff}, you're still owed the {words.length(slot.minutes())}."</p>
+    <p>
+      "If the office cancels or changes it after {entry.cutoff}, you're still owed the {words.length(slot.minutes())}."
+    </p>
     <form
       on.submit={
+        // allow(unchecked-edit): No refresh can change the copy that this dialog shows.
         await Server.bookings.accept(Seen.of(entry.version))
         toasts.show("You're inked in for {words.day(slot.date)}.", kind: :success)
         @asked = none

@@ -6,6 +6,7 @@ import ./layout { Layout }
 import ./account_screen
 import ./daybook_screen
 import ./entry_screen
+import ./month_screens
 import ./pencil_screen
 import ./people_screen
 import ./reset_screens

@@ -1,6 +1,5 @@
 // The first screen, which is one week of the book.
 import icons { Icon }
-import router
 import time
 import ../../share/words
 import ../../src/account
@@ -29,16 +28,26 @@ view DaybookScreen(date: time.Date? = none, edit who: Text = "") at "/" in Shell
         if @me.is_office { <SubstituteFilter date={@week.today} who={edit @who}/> }
         <WeekTurner monday={@week.monday} who={@who}/>
         if @me.is_office {
-          <button class="primary" on.click={@offering_on = @next_day}><Icon name={icons.pencil}/>"Offer a booking"</button>
+          <button class="primary" on.click={@offering_on = @next_day}>
+            <Icon name={icons.pencil}/>"Offer a booking"
+          </button>
         }
       </div>
     </header>
     if @to_answer > 0 {
-      <a class="slip" href="/pencil">"You have {@to_answer.with_noun("offer", "offers")} to answer"<Icon name={icons.arrow_right}/></a>
+      <a class="slip" href="/pencil">
+        "You have {@to_answer.with_noun("offer", "offers")} to answer"
+        <Icon name={icons.arrow_right}/>
+      </a>
     }
     <div class="days">
       for day in @week.days {
-        <DayPage day={day} is_today={day.date == @week.today} may_offer={@me.is_office} on.offer={@offering_on = day.date}/>
+        <DayPage
+          day={day}
+          is_today={day.date == @week.today}
+          may_offer={@me.is_office}
+          on.offer={@offering_on = day.date}
+        />
       }
     </div>
   </main>
@@ -59,11 +68,15 @@ view SubstituteFilter(date: time.Date, edit who: Text) {
 view WeekTurner(monday: time.Date, who: Str) {
   <nav class="row" aria-label="Weeks">
     if monday.plus_days(-7) is some(earlier) {
-      <a class="button icon" aria-label="Previous week" href="/?date={earlier}&who={who}"><Icon name={icons.chevron_left}/></a>
+      <a class="button icon" aria-label="Previous week" href="/?date={earlier}&who={who}">
+        <Icon name={icons.chevron_left}/>
+      </a>
     }
     <a class="button" href="/?who={who}">"This week"</a>
     if monday.plus_days(7) is some(later) {
-      <a class="button icon" aria-label="Next week" href="/?date={later}&who={who}"><Icon name={icons.chevron_right}/></a>
+      <a class="button icon" aria-label="Next week" href="/?date={later}&who={who}">
+        <Icon name={icons.chevron_right}/>
+      </a>
     }
   </nav>
 }
@@ -74,7 +87,9 @@ view DayPage(day: Day, is_today: Bool, may_offer: Bool, on.offer) {
       <h2><span>"{words.weekday(day.date)} "</span><b>"{day.date.day}"</b></h2>
       if is_today { <small>"Today"</small> }
       if may_offer {
-        <button class="link" aria-label="Offer {words.day(day.date)}" on.click={on.offer()}>"+ Offer"</button>
+        <button class="link" aria-label="Offer {words.day(day.date)}" on.click={on.offer()}>
+          "+ Offer"
+        </button>
       }
     </header>
     <div class="ruled">

@@ -20,7 +20,9 @@ pub view WrittenEntry(entry: Entry, marked_note: Int? = none) {
         </div>
         <ol class="margin" aria-label="Margin notes">
           for note in line.notes {
-            <li aria-current={if note.number == marked_note { "true" }}><NoteText note={note}/></li>
+            <li aria-current={if note.number == marked_note { "true" }}>
+              <NoteText note={note}/>
+            </li>
           }
         </ol>
       </div>

@@ -9,11 +9,11 @@ import ./accept_dialog
 import ./hours_fields { HoursFields, TypedHours }
 import ./layout { Field }
 
-table Decision | label: Str | title: Str | confirmation: Str {
-  decline | "Decline" | "Decline this offer" | "Decline it"
-  withdraw | "Withdraw" | "Withdraw from this booking" | "Withdraw from it"
-  change | "Change" | "Change the date or hours" | "Pencil in the change"
-  cancel | "Cancel" | "Cancel this booking" | "Strike it out"
+table Decision | label: Str | title: Str                   | confirmation: Str {
+  decline      | "Decline"  | "Decline this offer"         | "Decline it"
+  withdraw     | "Withdraw" | "Withdraw from this booking" | "Withdraw from it"
+  change       | "Change"   | "Change the date or hours"   | "Pencil in the change"
+  cancel       | "Cancel"   | "Cancel this booking"        | "Strike it out"
 }
 
 pub view EntryActions(entry: Entry) {
@@ -22,13 +22,23 @@ pub view EntryActions(entry: Entry) {
 
   <div class="row actions">
     if entry.may_answer {
-      <button class="primary small" aria-label="Accept {@subject}" on.click={accept_dialog.ask(entry)}>
+      <button
+        class="primary small"
+        aria-label="Accept {@subject}"
+        on.click={accept_dialog.ask(entry)}
+      >
         <Icon name={icons.pen_tool}/>
         "Accept"
       </button>
     }
     for decision in Decision.all if is_open(decision, entry) {
-      <button class="small" aria-label="{decision.label} {@subject}" on.click={@deciding = decision}>{decision.label}</button>
+      <button
+        class="small"
+        aria-label="{decision.label} {@subject}"
+        on.click={@deciding = decision}
+      >
+        {decision.label}
+      </button>
     }
   </div>
   if @deciding is some(decision) {
@@ -56,7 +66,12 @@ view DecisionDialog(entry: Entry, decision: Decision, on.close) {
     </hgroup>
     <p class="alert" class.danger={entry.version.would_be_owed}>{consequence(decision, entry)}</p>
     if decision is :change {
-      <form on.submit={await Server.bookings.change(@shown.seen, form); on.close()}>
+      <form
+        on.submit={
+          await Server.bookings.change(@shown.seen, form)
+          on.close()
+        }
+      >
         <HoursFields typed={edit @typed} today={entry.today}/>
         <FormEnd decision={decision} on.close={on.close()}/>
       </form>
@@ -81,19 +96,25 @@ view FormEnd(decision: Decision, on.close) {
   <Field label="Reason, for the margin (optional)" name="remark" autocomplete="off"/>
   <footer>
     <button type="button" on.click={on.close()}>"Leave it"</button>
-    <button class={if decision is :change { "primary" } else { "danger" }}>{decision.confirmation}</button>
+    <button class={if decision is :change { "primary" } else { "danger" }}>
+      {decision.confirmation}
+    </button>
   </footer>
 }
 
 fn consequence(decision: Decision, entry: Entry) -> Text {
   agreed = words.length(entry.version.slot.minutes())
-  if not is_open(decision, entry) { return "This booking has moved on, so that can't be done now." }
+  if not is_open(decision, entry) {
+    return "This booking has moved on, so that can't be done now."
+  }
 
   match decision {
     :decline => "The offer will be struck out, so that the office can ask someone else."
     :withdraw => "You won't be owed the {agreed}. If it's soon, please call the office too."
-    _ if entry.version.would_be_owed => "The cutoff was {entry.cutoff}, so the agreed {agreed} will still be owed."
-    _ if entry.standing is :inked => "You're in time. The cutoff is {entry.cutoff}, so these hours won't be owed."
+    _ if entry.version.would_be_owed =>
+      "The cutoff was {entry.cutoff}, so the agreed {agreed} will still be owed."
+    _ if entry.standing is :inked =>
+      "You're in time. The cutoff is {entry.cutoff}, so these hours won't be owed."
     else => "These hours are only in pencil, so they won't be owed."
   }
 }

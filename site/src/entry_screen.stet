@@ -5,7 +5,11 @@ import ../../src/entries
 import ./entry { WrittenEntry }
 import ./layout { Shell }
 
-view EntryScreen(substitute_id: Text, number: Int, note: Int? = none) at "/entries/{substitute_id}/{number}" in Shell {
+view EntryScreen(
+  substitute_id: Text,
+  number: Int,
+  note: Int? = none,
+) at "/entries/{substitute_id}/{number}" in Shell {
   live shown = await Server.entries.one(EntryId { substitute_id, number })
   live date = @shown.version.slot.date
 

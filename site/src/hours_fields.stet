@@ -15,10 +15,10 @@ pub fn TypedHours.slot(self) -> Slot? {
   if start < end { Slot { date: try @date, start, end } } else { none }
 }
 
-table Session | label: Str | start: slots.Minute | end: slots.Minute {
-  full_day | "Full day" | 8 * 60 + 30 | 15 * 60 + 30
-  morning | "Morning" | 8 * 60 + 30 | 12 * 60
-  afternoon | "Afternoon" | 12 * 60 | 15 * 60 + 30
+table Session | label: Str  | start: slots.Minute | end: slots.Minute {
+  full_day    | "Full day"  | 8 * 60 + 30         | 15 * 60 + 30
+  morning     | "Morning"   | 8 * 60 + 30         | 12 * 60
+  afternoon   | "Afternoon" | 12 * 60             | 15 * 60 + 30
 }
 
 pub fn full_day(date: time.Date) -> Slot {
@@ -34,7 +34,11 @@ pub view HoursFields(edit typed: TypedHours, today: time.Date) {
   <div class="segmented" role="group" aria-label="Usual hours">
     for session in Session.all {
       (start, end) = (slots.clock_at(session.start), slots.clock_at(session.end))
-      <button type="button" aria-pressed={@typed.start == start and @typed.end == end} on.click={@typed = TypedHours { date: @typed.date, start, end }}>
+      <button
+        type="button"
+        aria-pressed={@typed.start == start and @typed.end == end}
+        on.click={@typed = TypedHours { date: @typed.date, start, end }}
+      >
         {session.label}
       </button>
     }

@@ -39,6 +39,7 @@ pub view Shell(children: view()) in Layout {
           "In pencil"
           if not @waiting.is_empty() { <span class="count">"{@waiting.size}"</span> }
         </NavLink>
+        <NavLink section="months"><Icon name={icons.sigma}/>"Month's end"</NavLink>
         if @me.is_office {
           <NavLink section="people"><Icon name={icons.users}/>"People"</NavLink>
         }

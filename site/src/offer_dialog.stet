@@ -23,6 +23,7 @@ pub view OfferDialog(date: time.Date, today: time.Date, on.close) {
     </hgroup>
     <form
       on.submit={
+        // allow(unchecked-edit): This adds a booking, and only suggests its date and hours.
         _ = await Server.bookings.offer(form)
         toasts.show("It's penciled in.", kind: :success)
         router.replace("/?date={@typed.date else date}")
@@ -34,7 +35,10 @@ pub view OfferDialog(date: time.Date, today: time.Date, on.close) {
         <Field label="Class" name="lesson" placeholder="Grade 4, room 12" required/>
       </div>
       <HoursFields typed={edit @typed} today={today}/>
-      <SubstituteField substitutes={(@everyone.value else []).filter(it => it.can_be_booked)} wanted={@typed.slot()}/>
+      <SubstituteField
+        substitutes={(@everyone.value else []).filter(it => it.can_be_booked)}
+        wanted={@typed.slot()}
+      />
       <Field label="Remark, for the margin (optional)" name="remark" autocomplete="off"/>
       <footer>
         <button type="button" on.click={on.close()}>"Leave it"</button>
@@ -49,9 +53,13 @@ view SubstituteField(substitutes: List<Substitute>, wanted: Slot?) {
     <label>
       "Substitute"
       <select name="substitute_id" required>
-        <option value="">{if substitutes.is_empty() { "Invite one under People first" } else { "Choose someone" }}</option>
+        <option value="">
+          {if substitutes.is_empty() { "Invite one under People first" } else { "Choose someone" }}
+        </option>
         for substitute in substitutes {
-          <option value={substitute.id}>{substitute.name + availability(substitute, wanted)}</option>
+          <option value={substitute.id}>
+            {substitute.name + availability(substitute, wanted)}
+          </option>
         }
       </select>
     </label>

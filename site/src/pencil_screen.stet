@@ -12,7 +12,13 @@ view PencilScreen() at "/pencil" in Shell {
   <main class="flow sheet">
     <hgroup>
       <h1>"In pencil"</h1>
-      <p>if @me.is_office { "Offers that nobody has answered" } else { "Offers that are waiting for your answer" }</p>
+      <p>
+        if @me.is_office {
+          "Offers that nobody has answered"
+        } else {
+          "Offers that are waiting for your answer"
+        }
+      </p>
     </hgroup>
     <div class="ruled">
       for entry in @waiting { <WrittenEntry entry={entry}/> }

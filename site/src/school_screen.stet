@@ -33,7 +33,9 @@ pub view UnopenedBook() {
       <h1>"A new Cover Book"</h1>
       <p>"Before anything can be booked, the head has to name the school and set its cutoff."</p>
       <div class="row">
-        if @me?.is_head == true { <a class="button primary" href="/school">"Set up the school"</a> }
+        if @me?.is_head == true {
+          <a class="button primary" href="/school">"Set up the school"</a>
+        }
         <button class="ghost" on.click={Server.sign_out("/")}>"Sign out"</button>
       </div>
     </div>

@@ -1,0 +1,86 @@
+// The month's end. The office has everyone's totals, and each leads to that substitute's statement.
+import icons { Icon }
+import time
+import ../../share/words
+import ../../src/account
+import ../../src/months { Month }
+import ./layout { Shell }
+import ./month_tables { Figures, ItemTable, TotalsTable }
+import ./payroll_sheet
+
+view MonthScreen(month: time.YearMonth? = none) at "/months" in Shell {
+  live me = await Server.account.me()
+  live found = await Server.months.statements(month)
+
+  if @me.is_office {
+    <OfficeMonth found={@found}/>
+  } else {
+    <StatementSheet found={@found} substitute_id={@me.id}/>
+  }
+}
+
+view StatementScreen(
+  substitute_id: Text,
+  month: time.YearMonth? = none,
+) at "/months/{substitute_id}" in Shell {
+  live found = await Server.months.statements(month)
+
+  <StatementSheet found={@found} substitute_id={substitute_id}/>
+}
+
+view OfficeMonth(found: Month) {
+  <main class="flow sheet">
+    <MonthHeader month={found.month} subtitle="What each substitute is due">
+      <button on.click={payroll_sheet.download(found)}>
+        <Icon name={icons.download}/>"Download for payroll"
+      </button>
+    </MonthHeader>
+    <Figures statements={found.statements}/>
+    <TotalsTable found={found}/>
+    <Footnote/>
+  </main>
+}
+
+view StatementSheet(found: Month, substitute_id: Str) {
+  live theirs = found.statements.filter(statement => statement.substitute_id == substitute_id)
+  live subtitle = if @theirs.first() is some(statement) {
+    "Statement for {statement.name}"
+  } else {
+    "Statement"
+  }
+
+  <main class="flow sheet">
+    <MonthHeader month={found.month} subtitle={@subtitle}>
+      <button on.click={Window.print()}><Icon name={icons.printer}/>"Print"</button>
+    </MonthHeader>
+    <Figures statements={@theirs}/>
+    <ItemTable items={@theirs.flat_map(statement => statement.items)}/>
+    <Footnote/>
+  </main>
+}
+
+view MonthHeader(month: time.YearMonth, subtitle: Str, children: view()) {
+  <title>{words.month(month)}</title>
+  <header>
+    <hgroup><h1>{words.month(month)}</h1><p>{subtitle}</p></hgroup>
+    <div class="row tools">
+      if month.plus_months(-1) is some(earlier) {
+        <a class="button icon" aria-label="Previous month" href="?month={earlier}">
+          <Icon name={icons.chevron_left}/>
+        </a>
+      }
+      if month.plus_months(1) is some(later) {
+        <a class="button icon" aria-label="Next month" href="?month={later}">
+          <Icon name={icons.chevron_right}/>
+        </a>
+      }
+      children()
+    </div>
+  </header>
+}
+
+view Footnote() {
+  <p class="footnote">
+    "Hours are still owed if they were in ink, and were canceled or changed after the cutoff. Where they overlap the same substitute's other hours, that time is counted once."
+  </p>
+}

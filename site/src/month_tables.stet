@@ -1,0 +1,139 @@
+// The figures and tables of a month's end.
+import fields
+import time
+import extra/data_table
+import ../../share/words
+import ../../src/months { Item, Month, Statement }
+import ./entry { NoteText, address_of }
+
+pub view Figures(statements: List<Statement>) {
+  live unanswered = statements.sum(it => it.unanswered)
+
+  <dl class="stats">
+    <Figure label="In ink" minutes={statements.sum(it => it.totals.inked)}/>
+    <Figure label="Still owed" minutes={statements.sum(it => it.totals.owed)} class="owed"/>
+    <Figure label="Less overlap" minutes={statements.sum(it => it.totals.overlap)}/>
+    <Figure label="Total" minutes={statements.sum(it => it.totals.total)} class="total"/>
+  </dl>
+  if @unanswered > 0 {
+    <p>
+      <a href="/pencil">
+        "Not counted: {@unanswered.with_noun("entry", "entries")} still in pencil"
+      </a>
+    </p>
+  }
+}
+
+view Figure(label: Str, minutes: Int, ...div) {
+  <div ...><dt>{label}</dt><dd>{words.length(minutes)}</dd></div>
+}
+
+// A table's rows are flat, so that it can sort them. `position` leads back to the statement.
+data TotalsRow { position: Int, name: Text, inked: Int, owed: Int, overlap: Int, total: Int }
+
+TotalsRow is fields.Fields
+
+fn TotalsRow.new(position: Int, statement: Statement) -> TotalsRow {
+  months.Totals { inked, owed, overlap, total } = statement.totals
+  TotalsRow { position, name: statement.name, inked, owed, overlap, total }
+}
+
+pub view TotalsTable(found: Month) {
+  live rows = List.filled_by(found.statements.size, i => TotalsRow(i, found.statements[i]))
+  live columns = [
+    data_table.column("name", "Substitute"),
+    data_table.column("notes", "Called off late", sortable: false, has_data: false),
+    data_table.column("inked", "In ink", numeric: true),
+    data_table.column("owed", "Still owed", numeric: true),
+    data_table.column("overlap", "Overlap", numeric: true),
+    data_table.column("total", "Total", numeric: true),
+  ]
+  live table = data_table.table(@rows, row => "{row.position}", @columns, is_paged: false)
+
+  <data_table.Table
+    table={@table}
+    label="Totals"
+    empty="Nobody was booked this month."
+    class="ledger"
+  >
+    view cell(row, field) {
+      statement = found.statements.get(row.position) else return
+      address: Href = "/months/{statement.substitute_id}?month={found.month}"
+      match field {
+        "name" => <a href={address}>{row.name}</a>
+        "notes" => <LateLinks items={statement.items.filter(item => item.is_owed)}/>
+        "inked" => "{length_or_dash(row.inked)}"
+        "owed" => <span class.owed={row.owed > 0}>{length_or_dash(row.owed)}</span>
+        "overlap" => "{length_or_dash(row.overlap)}"
+        else => <a href={address}><b>{words.length(row.total)}</b></a>
+      }
+    }
+  </data_table.Table>
+}
+
+view LateLinks(items: List<Item>) {
+  <div class="late-links">
+    for i, item in items key i {
+      <a class="owed" href={note_address(item)}>
+        "{words.day(item.slot.date)}, {item.note.act.name}"
+      </a>
+    }
+    if items.is_empty() { "—" }
+  </div>
+}
+
+data ItemRow { position: Int, date: time.Date, counted: Int }
+
+ItemRow is fields.Fields
+
+fn ItemRow.new(position: Int, item: Item) -> ItemRow {
+  ItemRow { position, date: item.slot.date, counted: item.slot.minutes() - item.overlap }
+}
+
+pub view ItemTable(items: List<Item>) {
+  live rows = List.filled_by(items.size, i => ItemRow(i, items[i]))
+  live columns = [
+    data_table.column("date", "Date"),
+    data_table.column("hours", "Hours", sortable: false, has_data: false),
+    data_table.column("note", "Margin note", sortable: false, has_data: false),
+    data_table.column("counted", "Counted", numeric: true),
+  ]
+  live table = data_table.table(@rows, row => "{row.position}", @columns, is_paged: false)
+
+  <data_table.Table
+    table={@table}
+    label="Statement"
+    empty="No hours are in ink or owed this month."
+    class="ledger"
+  >
+    view cell(row, field) {
+      item = items.get(row.position) else return
+      match field {
+        "date" => "{words.day(row.date)}"
+        "hours" => <ItemHours item={item}/>
+        "note" => <a class="cited" href={note_address(item)}><NoteText note={item.note}/></a>
+        else => {
+          <div>
+            <b class.owed={item.is_owed}>{words.length(row.counted)}</b>
+            if item.overlap > 0 {
+              <small>"after {words.length(item.overlap)} of overlap"</small>
+            }
+          </div>
+        }
+      }
+    }
+  </data_table.Table>
+}
+
+view ItemHours(item: Item) {
+  <div>
+    if item.is_owed { <del>{words.hours(item.slot)}</del> } else { {words.hours(item.slot)} }
+    <small>"{item.cover.teacher}, {item.cover.lesson}"</small>
+  </div>
+}
+
+fn note_address(item: Item) -> Href { "{address_of(item.id)}?note={item.note.number}" }
+
+fn length_or_dash(minutes: Int) -> Text {
+  if minutes == 0 { "—" } else { words.length(minutes) }
+}
