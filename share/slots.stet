@@ -29,3 +29,12 @@ pub fn Slot.overlaps(self, other: Slot) -> Bool {
 
   @date == other.date and @start < other.end and other.start < @end
 }
+
+// The hours that most bookings are for.
+pub table Session | label: Str  | start: Minute | end: Minute {
+  full_day        | "Full day"  | 8 * 60 + 30   | 15 * 60 + 30
+  morning         | "Morning"   | 8 * 60 + 30   | 12 * 60
+  afternoon       | "Afternoon" | 12 * 60       | 15 * 60 + 30
+}
+
+pub fn Session.on(self, date: time.Date) -> Slot { Slot { date, start: @start, end: @end } }

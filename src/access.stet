@@ -18,7 +18,7 @@ pub fn viewer(user: User) -> Viewer {
 }
 
 pub fn author(tx: Tx) -> Viewer {
-  Viewer { id: tx.user_id, is_office: tx.role >= Role.office.rank() }
+  Viewer { id: tx.user_id, is_office: roles.is_by_office(tx) }
 }
 
 pub fn check_head(staff: Staff) {

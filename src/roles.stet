@@ -1,6 +1,7 @@
 // Each account has one role, which is saved as its rank (`user.role`). An export that takes `Staff`
-// in place of `User` refuses anyone whose rank is below the staff's.
+// in place of `User` refuses anyone whose rank is below the office's.
 import calls
+import server/saved_state { Tx }
 
 pub type Role = substitute | office | head
 
@@ -17,4 +18,9 @@ pub fn with_rank(rank: Int) -> Role {
 
 pub fn check_at_least(rank: Int, least: Role) {
   if rank < least.rank() { fail calls.forbidden("You aren't allowed to do that.") }
+}
+
+// A job that acts for someone, as the sample's does, has no `tx.role`, so their account decides.
+pub fn is_by_office(tx: Tx) -> Bool {
+  max(tx.role, tx.members.get(tx.user_id)?.role else 0) >= Role.office.rank()
 }

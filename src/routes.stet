@@ -10,6 +10,7 @@ import ./months
 import ./people
 import ./reset
 import ./roster
+import ./sample
 import ./setup
 import ./state { database }
 
@@ -30,8 +31,10 @@ pub fn add(edit router: backend.Router) {
   people.add_routes(edit router)
   reset.add_routes(edit router)
   roster.add_routes(edit router)
+  sample.add_routes(edit router)
   setup.add_routes(edit router)
   backend.add_sign_out(edit router, database)
+  sample.add_player(edit router)
   router.background(() => account_mail.send_links(database))
 }
 

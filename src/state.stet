@@ -91,7 +91,7 @@ pub State is saved_state.Stored {
     kept_signed = tx.keeps_rule("a note has its author's name and the server's time", is_signed)
     proved require kept_signed
 
-    is_office = tx.role >= Role.office.rank()
+    is_office = roles.is_by_office(tx)
     by_right_side = each_change(before, after, (key, _, row) => {
       book_rules.is_by_right_side(row, key.0 == tx.user_id, is_office)
     })
@@ -158,7 +158,7 @@ pub spec fn State.has_one_fair_note(
     and row.owner == key.0
     and book_rules.adds_one_note(opened(was), opened(row))
     and book_rules.is_signed(opened(row), tx.user_id, @names.row(tx.user_id) else "", tx.now)
-    and book_rules.is_by_right_side(opened(row), key.0 == tx.user_id, tx.role >= Role.office.rank())
+    and book_rules.is_by_right_side(opened(row), key.0 == tx.user_id, roles.is_by_office(tx))
     and book_rules.does_what_it_says(opened(was), opened(row))
     and book_rules.marks_what_is_owed(opened(was), opened(row))
 }

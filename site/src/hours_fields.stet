@@ -1,6 +1,6 @@
 // The fields for a booking's date and hours, which the forms that offer and change one share.
 import time
-import ../../share/slots { Slot }
+import ../../share/slots { Session, Slot }
 import ./layout { Field }
 
 // The fields' values so far. Each is none while it's blank.
@@ -13,16 +13,6 @@ pub fn TypedHours.new(slot: Slot) -> TypedHours {
 pub fn TypedHours.slot(self) -> Slot? {
   (start, end) = (slots.minute_of(try @start), slots.minute_of(try @end))
   if start < end { Slot { date: try @date, start, end } } else { none }
-}
-
-table Session | label: Str  | start: slots.Minute | end: slots.Minute {
-  full_day    | "Full day"  | 8 * 60 + 30         | 15 * 60 + 30
-  morning     | "Morning"   | 8 * 60 + 30         | 12 * 60
-  afternoon   | "Afternoon" | 12 * 60             | 15 * 60 + 30
-}
-
-pub fn full_day(date: time.Date) -> Slot {
-  Slot { date, start: Session.full_day.start, end: Session.full_day.end }
 }
 
 pub view HoursFields(edit typed: TypedHours, today: time.Date) {

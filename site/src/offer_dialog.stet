@@ -12,7 +12,7 @@ import ./hours_fields { HoursFields, TypedHours }
 import ./layout { Field }
 
 pub view OfferDialog(date: time.Date, today: time.Date, on.close) {
-  var typed = TypedHours(hours_fields.full_day(date))
+  var typed = TypedHours(slots.Session.full_day.on(date))
   live latest = Server.roster.on_day(@typed.date else date)
   live everyone = calls.keep_previous(@latest)
 

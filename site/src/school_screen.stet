@@ -1,16 +1,25 @@
 // Where the head opens the book, and changes the school's cutoff.
 import editing { Draft }
 import locale
+import router
 import text_search
 import widgets/combobox
 import widgets/toasts
 import ../../share/slots
 import ../../src/account
+import ../../src/sample
 import ../../src/setup { Settings }
 import ./layout { Field, Shell }
 
 view SchoolScreen() at "/school" in Shell {
   live saved = await Server.setup.settings()
+  var was_unopened = @saved is none
+
+  task go_to_the_new_book {
+    run while @was_unopened and @saved is not none
+
+    router.replace("/")
+  }
 
   <title>"School"</title>
   <main class="flow narrow">
@@ -20,6 +29,7 @@ view SchoolScreen() at "/school" in Shell {
     } else {
       <h1>"Open the book"</h1>
       <OpeningForm/>
+      <SampleForm/>
     }
   </main>
 }
@@ -53,6 +63,23 @@ view OpeningForm() {
     <Field label="Your name, for the margin" name="your_name" required autocomplete="name"/>
     <SettingsFields draft={edit @draft}/>
     <button class="primary">"Open the book"</button>
+  </form>
+}
+
+view SampleForm() {
+  <form class="card" on.submit={await Server.sample.load(locale.zone_name() else "UTC", form)}>
+    <h2>"Or try a sample school"</h2>
+    <p>
+      "It has a secretary, ruth@example.com, and four substitutes, such as dana@example.com. You can sign in as any of them. Nothing is ever removed from a book, so don't load it on a server that's meant for real bookings."
+    </p>
+    <Field
+      label="A password for the sample people"
+      name="password"
+      type="password"
+      required
+      autocomplete="new-password"
+    />
+    <button>"Load the sample school"</button>
   </form>
 }
 
