@@ -8,9 +8,10 @@ main.sheet {
   background: linear-gradient(90deg, #d9cca6, #f6eed6 0.6rem, var(--paper) 2.2rem);
   box-shadow: 1px 1px 0 #cdc19f, 3px 3px 0 var(--paper), 4px 4px 0 #cdc19f, 0 0.6rem 1.6rem #4b3d1a2b;
 }
-.sheet hgroup p { font-family: var(--font-heading); font-size: 1.1rem; font-style: italic }
+main.sheet.narrow { max-width: 38rem }
+.sheet > :is(hgroup, header) p { font-family: var(--font-heading); font-size: 1.1rem; font-style: italic }
 .tools, .tools nav { --gap: 0.4rem }
-.tools select { width: auto }
+.tools :is(select, input) { width: auto }
 
 /* A slip of paper tucked into the book. */
 .slip {
@@ -29,8 +30,8 @@ main.sheet {
 .days { border-bottom: 3px double var(--ink) }
 .day { display: grid; grid-template-columns: 7.5rem 1fr; border-top: 1px solid var(--ink) }
 .day:first-child { border-top: 3px double var(--ink) }
-.day > header { display: flex; flex-direction: column; align-items: start; gap: 0.25rem; padding-block: 0.75rem }
-.day h2 { display: grid; color: var(--ink); font-size: 1rem; font-weight: 400; line-height: 1.1 }
+.day > header { display: flex; flex-direction: column; place-content: start; align-items: start; gap: 0.25rem; padding-block: 0.75rem }
+.day h2 { display: grid; flex: none; font-size: 1.1rem; font-weight: 400; line-height: 1.1 }
 .day h2 b { font-size: 2.3rem; font-weight: 400 }
 .day > header button { color: var(--pencil); font-size: 0.8rem; text-decoration: none }
 .today h2, .today > header small { color: var(--red-ink) }
@@ -48,19 +49,19 @@ main.sheet {
 .entry, .moved { padding-block: 0.7rem }
 .with-margin { display: grid; grid-template-columns: minmax(0, 1fr) var(--margin-width); overflow-wrap: anywhere }
 .entry > * + * { margin-top: 0.35rem }
-.writing { padding-inline: 1.1rem }
+.writing { margin: 0; padding-inline: 1.1rem }
 .blank { padding: 0.9rem 1.1rem; color: var(--pencil); font-family: var(--font-heading); font-style: italic }
 
-.entry h3 { font-size: 1.08rem; font-weight: 400 }
+.entry h3 { margin: 0; font-size: 1.12rem; font-weight: 400 }
 .entry h3 a { color: var(--foreground); font-weight: 700; text-decoration-color: #0003 }
 .wording { display: flex; flex-wrap: wrap; align-items: center; gap: 0.2rem 0.8rem; margin-block: 0.15rem }
 .ink { color: var(--ink); font: 700 1.25rem/1.45 var(--font-heading) }
 .pencil { color: var(--pencil); font: italic 1.2rem/1.5 "Segoe Print", "Bradley Hand", var(--font-heading) }
 .pencil > span { border-bottom: 1px dashed #a39f94 }
 .ink del { font-weight: 400 }
-del { text-decoration: line-through 1.5px var(--red-ink) }
+del { text-decoration: line-through 1px var(--red-ink) }
 .moved del { margin-right: 0.8rem; color: var(--pencil); font: 1.05rem var(--font-heading) }
-.standing, .clash { color: var(--pencil); font-size: 0.8rem }
+.standing, .clash { margin: 0; color: var(--pencil); font-size: 0.8rem }
 .clash { color: var(--red-ink) }
 .actions { --gap: 0.4rem; padding-inline: 1.1rem }
 .actions:not(:has(button)) { display: none }
@@ -82,18 +83,19 @@ del { text-decoration: line-through 1.5px var(--red-ink) }
 }
 
 .margin { margin: 0; padding: 0.15rem 0 0 0.9rem; font-size: 0.8rem; line-height: 1.45; list-style: none }
-.margin li { margin: 0 0 0.2rem }
+.margin li { margin: 0 0 0.3rem }
 .margin [aria-current] { background: #fbeea5; box-shadow: 0 0 0 0.25rem #fbeea5 }
-.signature { display: flex; flex-wrap: wrap; justify-content: space-between; column-gap: 0.6rem }
+.signature { display: flex; flex-wrap: wrap; justify-content: space-between; column-gap: 0.6rem; margin: 0 }
 .signature b { font-weight: 600 }
 .signature time { color: var(--pencil) }
 q { color: var(--ink); font: italic 0.98rem/1.3 var(--font-heading) }
 .remark-form { max-width: 32rem }
-.verdict { color: #2b6140 }
+.verdict { margin: 0; color: #2b6140 }
 .verdict.late { color: var(--red-ink) }
 
 /* The month's end */
 .sheet .stats { padding-block: 1rem; border-top: 3px double var(--ink); border-bottom: 1px solid var(--ink) }
+.stats > div { padding-block: 0; border: 0 }
 .stats dd { color: var(--ink); font-family: var(--font-heading); font-weight: 400 }
 .stats .total dd { font-weight: 700; text-decoration: underline double 1px; text-underline-offset: 0.3rem }
 .owed, .stats .owed dd { color: var(--red-ink) }
@@ -108,6 +110,10 @@ q { color: var(--ink); font: italic 0.98rem/1.3 var(--font-heading) }
 /* A phone has no room for a margin at the side, so the notes go under their wording. */
 @media screen and (max-width: 48rem) {
   main.sheet { width: 100%; margin: 0; padding: 1.25rem 1rem 2rem; background: var(--paper); box-shadow: none }
+  .light .shell { background: var(--paper) }
+  .ledger td { padding-block: 0.1rem }
+  .ledger td:has(.cited, .late-links) { grid-column: 1 / -1; order: 1 }
+  .ledger td:has(.hours) { grid-column: span 2 }
   .sheet h1 { font-size: 1.6rem }
   .day, .with-margin { display: block }
   .day > header { flex-direction: row; align-items: baseline; gap: 0.6rem; padding-bottom: 0 }

@@ -19,19 +19,28 @@
   --background: var(--paper);
   --card: var(--paper);
   --popover: var(--paper);
+  --secondary: light-dark(#efe6cc, #333);
+  --accent: light-dark(#f5edd5, #333);
+  --muted: light-dark(#f5edd5, #222);
+  --primary-text: var(--ink);
   --radius: 5px;
   --font-heading: "Iowan Old Style", "Palatino Linotype", Palatino, Georgia, "Liberation Serif", serif;
 }
 
-@media screen { body { background: var(--desk) } }
+@media screen { .light, .shell { min-height: 100dvh; background: var(--desk) } }
 
+h1, h2, h3 { font-family: var(--font-heading) }
 h1 { color: var(--ink); font-size: 2rem }
+h2 { color: var(--ink); font-size: 1.35rem }
 
 /* The binding */
 .shell > header {
   --foreground: #fdf8e9;
   --muted-foreground: #d3dccf;
+  --primary: var(--gilt);
+  --primary-foreground: var(--cloth);
   --primary-text: var(--gilt);
+  --ring: var(--gilt);
   --accent: #35574f;
   --muted: #35574f;
   --accent-foreground: #fdf8e9;
@@ -40,13 +49,22 @@ h1 { color: var(--ink); font-size: 2rem }
   border-bottom: 3px double var(--gilt);
 }
 .shell > header nav { background: var(--cloth) }
-.brand { color: var(--gilt); font-family: var(--font-heading); font-size: 1.25rem }
+.brand { color: var(--gilt); font-family: var(--font-heading); font-size: 1.25rem; white-space: nowrap }
 .shell > header nav a { position: relative }
-.count { min-width: 1.2rem; padding-inline: 0.3rem; border-radius: 1rem; background: var(--gilt); color: var(--cloth); font: 700 0.75rem/1.2rem var(--font-sans); text-align: center }
+.count {
+  min-width: 1.2rem;
+  padding-inline: 0.3rem;
+  border-radius: 1rem;
+  background: var(--gilt);
+  color: var(--cloth);
+  font: 700 0.75rem/1.2rem var(--font-sans);
+  text-align: center;
+}
 @media (max-width: 48rem) { .count { position: absolute; top: 0.2rem; left: calc(50% + 0.6rem) } }
 
 /* Signing in */
 .desk { display: grid; place-items: center; min-height: 100dvh; padding: 1rem }
+.desk > .card { max-width: 28rem }
 .book-cover {
   display: grid;
   gap: 2rem;
@@ -60,13 +78,13 @@ h1 { color: var(--ink); font-size: 2rem }
 .bookplate :is(h1, p) { color: var(--gilt); font-family: var(--font-heading) }
 .bookplate p { font-size: 1.1rem; font-style: italic }
 .signed-out { visibility: hidden }
-.sign-in-again { width: 30rem; border: 0; background: none; box-shadow: none }
+.sign-in-again { width: 30rem; margin-top: auto; max-height: 100dvh; border: 0; background: none; box-shadow: none }
 .sign-in-again[open] { display: grid; gap: 1rem }
 .sign-in-again > .row { order: -1 }
 .sign-in-again::backdrop { background: var(--desk) }
 
 /* A dialog hangs from the top, so that its buttons stay put when a message comes or goes. */
-dialog { margin-top: min(12vh, 6rem); max-height: 86dvh }
+dialog { width: 32rem; margin-top: min(12vh, 6rem); max-height: 86dvh }
 
 /* Fields that share a line */
 .fields { display: grid; grid-template-columns: repeat(auto-fit, minmax(8rem, 1fr)); gap: 0.75rem }

@@ -34,6 +34,10 @@ test "the office sees each day's entries in order, and a substitute only theirs"
     expect office.texts(css(".standing"))[0] == "In pencil · cutoff Tue, Mar 2, 12:00 pm"
     office.click("Next week")
     expect office.texts(css(".wording")) == ["Mon, Mar 8, 9:00 am – 10:00 am"]
+    office.click("Find a date")
+    office.type("Turn to", "2027-06-10")
+    office.click("Go")
+    expect office.is_visible("Week of June 7, 2027")
 
     expect all.sam.open_tab("/").texts(css("h3")) == ["Sam for Mr. Reed, Math"]
     expect all.sam.open_tab("/?who={cast.id_of(all.tia)}").count(css(".entry")) == 0

@@ -6,10 +6,9 @@ view AccountScreen() at "/account" in Shell {
   var is_changed = false
 
   <title>"Your account"</title>
-  <main class="flow narrow">
+  <main class="flow sheet narrow">
     <h1>"Your account"</h1>
     <form
-      class="card"
       on.submit={
         @is_changed = false
         await Server.account.change_password(form)

@@ -1,12 +1,14 @@
 // The first screen, which is one week of the book.
 import icons { Icon }
+import router
 import time
+import widgets/menus
 import ../../share/words
 import ../../src/account
 import ../../src/daybook { Day, Moved }
 import ../../src/roster
 import ./entry { OwedStamp, WrittenEntry, address_of }
-import ./layout { Shell }
+import ./layout { Field, Shell }
 import ./offer_dialog { OfferDialog }
 
 view DaybookScreen(date: time.Date? = none, edit who: Text = "") at "/" in Shell {
@@ -67,6 +69,7 @@ view SubstituteFilter(date: time.Date, edit who: Text) {
 
 view WeekTurner(monday: time.Date, who: Str) {
   <nav class="row" aria-label="Weeks">
+    <DateFinder who={who}/>
     if monday.plus_days(-7) is some(earlier) {
       <a class="button icon" aria-label="Previous week" href="/?date={earlier}&who={who}">
         <Icon name={icons.chevron_left}/>
@@ -79,6 +82,21 @@ view WeekTurner(monday: time.Date, who: Str) {
       </a>
     }
   </nav>
+}
+
+view DateFinder(who: Str) {
+  fn turn_to(date: time.Date) {
+    menus.close_popover()
+    router.push("/?date={date}&who={who}")
+  }
+
+  <menus.Popover class="icon" aria-label="Find a date" popup_label="Turn to a date">
+    view label() { <Icon name={icons.calendar}/> }
+    <form on.submit={turn_to(form)}>
+      <Field label="Turn to" name="date" type="date" required/>
+      <button>"Go"</button>
+    </form>
+  </menus.Popover>
 }
 
 view DayPage(day: Day, is_today: Bool, may_offer: Bool, on.offer) {

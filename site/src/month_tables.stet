@@ -16,11 +16,7 @@ pub view Figures(statements: List<Statement>) {
     <Figure label="Total" minutes={statements.sum(it => it.totals.total)} class="total"/>
   </dl>
   if @unanswered > 0 {
-    <p>
-      <a href="/pencil">
-        "Not counted: {@unanswered.with_noun("entry", "entries")} still in pencil"
-      </a>
-    </p>
+    <p class="footnote">"Not counted: {@unanswered.with_noun("entry", "entries")} still in pencil"</p>
   }
 }
 
@@ -126,7 +122,7 @@ pub view ItemTable(items: List<Item>) {
 }
 
 view ItemHours(item: Item) {
-  <div>
+  <div class="hours">
     if item.is_owed { <del>{words.hours(item.slot)}</del> } else { {words.hours(item.slot)} }
     <small>"{item.cover.teacher}, {item.cover.lesson}"</small>
   </div>

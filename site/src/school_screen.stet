@@ -22,7 +22,7 @@ view SchoolScreen() at "/school" in Shell {
   }
 
   <title>"School"</title>
-  <main class="flow narrow">
+  <main class="flow sheet narrow">
     if @saved is some(settings) {
       <h1>"School"</h1>
       <SettingsForm settings={settings}/>
@@ -59,7 +59,7 @@ view OpeningForm() {
     new.cutoff_time.set(slots.clock_at(12 * 60))
   })
 
-  <form class="card" edits={edit @draft} key={1} on.submit={await Server.setup.open_book(form)}>
+  <form edits={edit @draft} key={1} on.submit={await Server.setup.open_book(form)}>
     <Field label="Your name, for the margin" name="your_name" required autocomplete="name"/>
     <SettingsFields draft={edit @draft}/>
     <button class="primary">"Open the book"</button>
@@ -87,7 +87,6 @@ view SettingsForm(settings: Settings) {
   var draft = Draft.of(settings)
 
   <form
-    class="card"
     edits={edit @draft}
     key={1}
     on.submit={
