@@ -1,12 +1,14 @@
 import test_tabs { open_tab }
 import server/scenarios { TestClient, anonymous, checkpoint }
 import ./account { mailed_code, signed_in }
+import ./cast
 import ./main { play }
 import ./people
 import ./reset
 import ./roles { Role }
+import ./bookings
 
-// Returns someone whom the admin has invited, and their account's id.
+// Returns someone whom the head has invited, and their account's id.
 pub fn invited(name: Str, role: Role = :substitute) -> (TestClient, Text) {
   (admin, since) = (signed_in("admin"), checkpoint())
   admin.send(Server.people.invite(name, "{name.lower_ascii()}@example.com", role))
@@ -20,11 +22,12 @@ fn id_of(staff: TestClient, name: Str) -> Text {
     else panic("not listed")).id
 }
 
-test "an admin invites someone as staff, demotes them, and disables them"
+test "the head invites someone to the office, demotes them, and disables them"
     with scenarios, test_tabs {
   play(() => {
     (office, since) = (signed_in("admin").open_tab("/account"), checkpoint())
     office.click("People")
+    office.click("Invite someone")
     office.type("Their name", "ann")
     office.type("Their email", "ann@example.com")
     office.type("Their role", "office")
@@ -33,14 +36,17 @@ test "an admin invites someone as staff, demotes them, and disables them"
 
     ann = signed_in("ann")
     expect ann.send(Server.people.list()).size == 2
-    office.click("Make ann@example.com substitute")
+    office.click("Manage ann@example.com")
+    office.click("Make substitute")
     expect ann.send(Server.people.list()) fails e and e.kind is :forbidden
-    office.click("Disable ann@example.com")
+    office.click("Manage ann@example.com")
+    office.click("Disable")
+    expect office.is_visible("substitute, disabled")
     expect ann.send(Server.people.list()) fails e and e.kind is :signed_out
   })
 }
 
-test "staff can't give a role, or change their equals or an admin" with scenarios {
+test "the office can't give a role, or change their equals or a head" with scenarios {
   play(() => {
     ((ann, _), _) = (invited("ann", :office), invited("bo", :office))
     inviting = Server.people.invite("cy", "cy@example.com", :office)
@@ -51,11 +57,44 @@ test "staff can't give a role, or change their equals or an admin" with scenario
   })
 }
 
-test "an admin can disable another, even the first, but not themselves" with scenarios {
+test "a head can disable another, even the first, but not themselves" with scenarios {
   play(() => {
     ((ann, ann_id), first) = (invited("ann", :head), signed_in("admin"))
     ann.send(Server.people.set_disabled(id_of(ann, "admin"), true))
     expect first.send(Server.people.list()) fails e and e.kind is :signed_out
     expect ann.send(Server.people.set_disabled(ann_id, true)) fails e and e.kind is :forbidden
+  })
+}
+
+test "the head corrects a name, and the margin keeps the old one" with scenarios, test_tabs {
+  play(() => {
+    all = cast.open_school()
+    id = all.ink(all.sam, cast.hours(3, 8, 15))
+    tab = all.hal.open_tab("/people")
+    tab.click("Manage sam@example.com")
+    tab.click("Correct the name")
+    tab.type("Their name", "Samuel")
+    tab.click("Save")
+    entry = cast.entry(all.olga, id)
+    expect entry.substitute == "Samuel" and entry.lines[0].notes[1].name == "Sam"
+
+    renaming = Server.people.rename(id.substitute_id, Edit.of("Samuel", "Sammy"))
+    expect all.olga.send(renaming) fails e and e.kind is :forbidden
+  })
+}
+
+test "an invitation can be withdrawn only until they have an entry" with scenarios {
+  play(() => {
+    office = cast.open_school().olga
+    for name in ["una", "val"] {
+      office.send(Server.people.invite(name, "{name}@example.com", :substitute))
+    }
+
+    _ = office.send(
+      Server.bookings.offer(id_of(office, "una"), cast.math(), cast.hours(3, 8, 15), "")
+    )
+    office.send(Server.people.withdraw(id_of(office, "val")))
+    expect office.send(Server.people.withdraw(id_of(office, "una"))) fails e
+      and e.message.contains("disable them instead")
   })
 }
