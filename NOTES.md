@@ -36,3 +36,4 @@
 - A remark isn't part of the wording. Each person may write 20 on an entry, of up to 300 characters.
 - A month's total has the hours that are in ink, including days still to come, and those that are owed. Owed hours belong to the month in which they were to be worked.
 - Someone who has entries can be disabled but not removed. Their entries stand, and the margin keeps each name as it was signed.
+- A substitute is mailed when the office offers, changes or cancels their booking. What's owed goes by the note's time, and not the mail's.

@@ -6,6 +6,7 @@ import ../share/slots { Slot }
 import ./access
 import ./access { Viewer }
 import ./booking { Booking, Cover, Remark, Step, Wording }
+import ./notices
 import ./register
 import ./school { School }
 import ./state { BookingKey, State }
@@ -48,7 +49,9 @@ export mutation offer(
   remark: Remark,
 ) -> EntryId {
   wording = wording_for(access.school_of(db), hours, tx.now)
-  EntryId(register.offer(edit db, tx, substitute_id, cover, wording, remark))
+  key = register.offer(edit db, tx, substitute_id, cover, wording, remark)
+  notices.tell_substitute(db, edit tx, key)
+  EntryId(key)
 }
 
 export mutation change(
@@ -61,10 +64,12 @@ export mutation change(
 ) {
   wording = wording_for(access.school_of(db), hours, tx.now)
   decide(edit db, tx, seen, :change(wording), remark)
+  notices.tell_substitute(db, edit tx, seen.value.id.key())
 }
 
 export mutation cancel(_: Staff, edit db: State, edit tx: Tx, seen: Seen<Version>, remark: Remark) {
   decide(edit db, tx, seen, :cancel, remark)
+  notices.tell_substitute(db, edit tx, seen.value.id.key())
 }
 
 export mutation accept(edit db: State, edit tx: Tx, seen: Seen<Version>) {

@@ -7,6 +7,7 @@ import ./bookings
 import ./daybook
 import ./entries
 import ./months
+import ./notices
 import ./people
 import ./reset
 import ./roster
@@ -36,6 +37,7 @@ pub fn add(edit router: backend.Router) {
   backend.add_sign_out(edit router, database)
   sample.add_player(edit router)
   router.background(() => account_mail.send_links(database))
+  router.background(() => notices.send_queued())
 }
 
 // Says who sent each request.
