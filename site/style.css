@@ -19,8 +19,8 @@
   --background: var(--paper);
   --card: var(--paper);
   --popover: var(--paper);
-  --secondary: light-dark(#efe6cc, #333);
-  --accent: light-dark(#f5edd5, #333);
+  --secondary: light-dark(#f3ebd3, #222);
+  --accent: light-dark(#f5edd5, #222);
   --muted: light-dark(#f5edd5, #222);
   --primary-text: var(--ink);
   --radius: 5px;

@@ -17,9 +17,7 @@ pub fn viewer(user: User) -> Viewer {
   Viewer { id: user.id, is_office: user.role >= Role.office.rank() }
 }
 
-pub fn author(tx: Tx) -> Viewer {
-  Viewer { id: tx.user_id, is_office: roles.is_by_office(tx) }
-}
+pub fn author(tx: Tx) -> Viewer { Viewer { id: tx.user_id, is_office: roles.is_by_office(tx) } }
 
 pub fn check_head(staff: Staff) {
   if staff.role < Role.head.rank() { fail calls.forbidden("Only the head can do that.") }

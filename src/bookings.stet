@@ -73,6 +73,15 @@ export mutation cancel(_: Staff, edit db: State, edit tx: Tx, seen: Seen<Version
 }
 
 export mutation accept(edit db: State, edit tx: Tx, seen: Seen<Version>) {
+  spec key = seen.value.id.key()
+
+  // A stale acceptance is refused, and a refusal changes nothing.
+  claim if (old db).booking_at(key)?.latest.revision != seen.value.revision { fails }
+  claim if fails { identical(db, old db) }
+
+  // Nobody is inked into hours other than those that they were looking at.
+  claim if succeeds { db.inked_at(key) == seen.value.slot }
+
   decide(edit db, tx, seen, :accept, "")
 }
 

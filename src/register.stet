@@ -17,6 +17,9 @@ pub fn offer(
   wording: Wording,
   remark: Remark,
 ) -> BookingKey {
+  claim if succeeds { db.has_one_fair_note(old db, result, tx) }
+  claim if (old db).has_no_double_booking() { db.has_no_double_booking() }
+
   access.check_may_offer(tx, substitute_id)
   key: BookingKey = (substitute_id, db.bookings.count_under(substitute_id) + 1)
   offered = Booking.offered(cover, wording, signature(db, tx), remark)
@@ -34,6 +37,8 @@ pub fn take_step(
 ) {
   claim if fails { identical(db, old db) } else { db.has_one_fair_note(old db, key, tx) }
   claim if (old db).has_no_double_booking() { db.has_no_double_booking() }
+  claim if succeeds { (old db).booking_at(key)?.latest.revision == seen_revision }
+  claim if succeeds and step is :accept { db.inked_at(key) == (old db).booking_at(key)?.slot() }
 
   author = access.author(tx)
   saved = access.booking(db, author, key)
@@ -42,6 +47,12 @@ pub fn take_step(
   written = saved.after(step, seen_revision, signature(db, tx), remark) catch refusal {
     fail calls.invalid(explain(refusal))
   }
+
+  save_unless_clashing(edit db, author, key, written)
+}
+
+fn save_unless_clashing(edit db: State, author: Viewer, key: BookingKey, written: Booking) {
+  claim if (old db).has_no_double_booking() { db.has_no_double_booking() }
 
   if written.inked_slot() is some(slot) and clash(db, author, key, slot) is some(other) {
     fail calls.invalid(

@@ -151,17 +151,19 @@ pub spec fn State.has_one_fair_note(
   key: BookingKey,
   tx: saved_state.Tx,
 ) -> Bool {
-  was = before.bookings.row(key) else return false
+  was = before.booking_at(key)
   row = @bookings.row(key) else return false
   identical(self, State { ..before, bookings: @bookings })
     and @bookings.differs_only_at(before.bookings, key)
     and row.owner == key.0
-    and book_rules.adds_one_note(opened(was), opened(row))
+    and book_rules.adds_one_note(was, opened(row))
     and book_rules.is_signed(opened(row), tx.user_id, @names.row(tx.user_id) else "", tx.now)
     and book_rules.is_by_right_side(opened(row), key.0 == tx.user_id, roles.is_by_office(tx))
-    and book_rules.does_what_it_says(opened(was), opened(row))
-    and book_rules.marks_what_is_owed(opened(was), opened(row))
+    and book_rules.does_what_it_says(was, opened(row))
+    and book_rules.marks_what_is_owed(was, opened(row))
 }
+
+pub spec fn State.booking_at(self, key: BookingKey) -> Booking? { opened(try @bookings.row(key)) }
 
 pub spec fn State.inked_at(self, key: BookingKey) -> Slot? {
   opened(try @bookings.row(key)).inked_slot()

@@ -49,7 +49,9 @@ pub view Shell(children: view()) in Layout {
       </nav>
       <div class="row">
         <a class="wide-only" href="/account">{@me.name}</a>
-        <a class="narrow-only" href="/account" aria-label="Your account"><Icon name={icons.circle_user}/></a>
+        <a class="narrow-only" href="/account" aria-label="Your account">
+          <Icon name={icons.circle_user}/>
+        </a>
         <button class="ghost small" on.click={Server.sign_out("/")}>"Sign out"</button>
       </div>
     </header>

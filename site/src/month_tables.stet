@@ -16,7 +16,9 @@ pub view Figures(statements: List<Statement>) {
     <Figure label="Total" minutes={statements.sum(it => it.totals.total)} class="total"/>
   </dl>
   if @unanswered > 0 {
-    <p class="footnote">"Not counted: {@unanswered.with_noun("entry", "entries")} still in pencil"</p>
+    <p class="footnote">
+      "Not counted: {@unanswered.with_noun("entry", "entries")} still in pencil"
+    </p>
   }
 }
 

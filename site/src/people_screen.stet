@@ -19,11 +19,15 @@ view PeopleScreen() at "/people" in Shell {
   <main class="flow sheet">
     <header>
       <hgroup><h1>"People"</h1><p>"Everyone who has been invited to the book"</p></hgroup>
-      <button class="primary" on.click={@is_inviting = true}><Icon name={icons.user_plus}/>"Invite someone"</button>
+      <button class="primary" on.click={@is_inviting = true}>
+        <Icon name={icons.user_plus}/>"Invite someone"
+      </button>
     </header>
     <PeopleTable everyone={@everyone} is_head={@me.is_head}/>
   </main>
-  if @is_inviting { <InviteDialog is_head={@me.is_head} on.close={@is_inviting = false}/> }
+  if @is_inviting {
+    <InviteDialog is_head={@me.is_head} on.close={@is_inviting = false}/>
+  }
 }
 
 view PeopleTable(everyone: List<Person>, is_head: Bool) {
@@ -34,7 +38,8 @@ view PeopleTable(everyone: List<Person>, is_head: Bool) {
     data_table.column("role", "Role"),
     data_table.actions_column("Manage"),
   ]
-  live table = data_table.table(everyone, person => person.id, @columns, default_sort: "name", is_paged: false)
+  live table =
+    data_table.table(everyone, person => person.id, @columns, default_sort: "name", is_paged: false)
 
   <data_table.Table table={@table} label="Accounts" class="ledger">
     view cell(person, field) {
@@ -60,16 +65,24 @@ view PersonMenu(person: Person, is_head: Bool, on.rename) {
 
   <menus.Menu class="ghost icon" aria-label="Manage {person.email}">
     view label() { <Icon name={icons.ellipsis}/> }
-    if is_head { <menus.MenuItem on.click={on.rename()}>"Correct the name"</menus.MenuItem> }
+    if is_head {
+      <menus.MenuItem on.click={on.rename()}>"Correct the name"</menus.MenuItem>
+    }
     if person.may_change {
       for role in Role.all.filter(it => is_head and it != person.role) key role {
-        <menus.MenuItem on.click={await Server.people.set_role(person.id, role)}>"Make {role.name}"</menus.MenuItem>
+        <menus.MenuItem on.click={await Server.people.set_role(person.id, role)}>
+          "Make {role.name}"
+        </menus.MenuItem>
       }
-      <menus.MenuItem on.click={await Server.people.set_disabled(person.id, not person.is_disabled)}>
+      <menus.MenuItem
+        on.click={await Server.people.set_disabled(person.id, not person.is_disabled)}
+      >
         if person.is_disabled { "Enable" } else { "Disable" }
       </menus.MenuItem>
       if person.may_withdraw {
-        <menus.MenuItem on.click={await Server.people.withdraw(person.id)}>"Withdraw the invitation"</menus.MenuItem>
+        <menus.MenuItem on.click={await Server.people.withdraw(person.id)}>
+          "Withdraw the invitation"
+        </menus.MenuItem>
       }
     }
   </menus.Menu>
@@ -77,7 +90,9 @@ view PersonMenu(person: Person, is_head: Bool, on.rename) {
 
 view InviteDialog(is_head: Bool, on.close) {
   <dialog.Dialog aria-label="Send an invitation" on.close={on.close()}>
-    <hgroup><h2>"Send an invitation"</h2><p>"They'll get a link to choose their own password."</p></hgroup>
+    <hgroup>
+      <h2>"Send an invitation"</h2><p>"They'll get a link to choose their own password."</p>
+    </hgroup>
     <form
       on.submit={
         await Server.people.invite(form)
@@ -95,7 +110,9 @@ view InviteDialog(is_head: Bool, on.close) {
           }
         </select>
       </label>
-      if is_head { <p class="muted">"A head can demote or disable any other head, including you."</p> }
+      if is_head {
+        <p class="muted">"A head can demote or disable any other head, including you."</p>
+      }
       <footer>
         <button type="button" on.click={on.close()}>"Leave it"</button>
         <button class="primary">"Invite"</button>
@@ -108,8 +125,17 @@ view RenameDialog(person: Person, on.close) {
   var draft = Draft.of(person.name)
 
   <dialog.Dialog aria-label="Correct a name" on.close={on.close()}>
-    <hgroup><h2>"Correct a name"</h2><p>"Margin notes keep the name that they were signed with."</p></hgroup>
-    <form edits={edit @draft} key={person.id} on.submit={await Server.people.rename(person.id, form); on.close()}>
+    <hgroup>
+      <h2>"Correct a name"</h2><p>"Margin notes keep the name that they were signed with."</p>
+    </hgroup>
+    <form
+      edits={edit @draft}
+      key={person.id}
+      on.submit={
+        await Server.people.rename(person.id, form)
+        on.close()
+      }
+    >
       <Field label="Their name" value={edit @draft} required/>
       <footer>
         <button type="button" on.click={on.close()}>"Leave it"</button>
