@@ -1,24 +1,61 @@
+import calls { Edit, Seen }
 import server/access_test { Customer }
-import server/scenarios { anonymous }
+import server/scenarios { TestClient, anonymous }
 import server/two_worlds
 import ./account { signed_in }
+import ./bookings { EntryId, Version }
+import ./cast { hours, id_of, math, seen }
 import ./main { play }
 import ./people { invited }
+import ./setup { elm_street }
+import ./entries
+import ./daybook
+import ./months
 
-// This fails if a user can see or change what's another's, or use what's only for staff. It finds
-// each export by itself, so keep it when you replace the example. If the app is meant to share
-// something, list that here.
+// This fails if a substitute can see or change what's another's, or use what's only for the office.
+// It finds each export by itself.
 test "each route keeps users apart" with scenarios {
   set_time_limit(5m)
-  access_test.run(play, set_up_users, [:shared("/_calls/reset/*")])
+  access_test.run(play_with_open_book, set_up_users, [
+    :shared("/_calls/reset/*"),
+    :untested("/_calls/setup/open_book"),  // It works only once, so setup.tests covers it.
+  ])
 }
 
-// The test above lets a `:shared` route send anything. This one plays a scene twice, changing only
-// a secret, and fails if any route then sends an outsider something different. Copy it for each
-// thing that your app hides, such as a private title or a bid.
-test "only staff can tell what a member's email address is" with scenarios {
+fn play_with_open_book(scene: fn()) {
+  play(() => {
+    signed_in("admin").send(Server.setup.open_book("Hal", elm_street()))
+    scene()
+  })
+}
+
+// The next two play a scene twice, changing only a secret, and fail if any route then sends an
+// outsider something different.
+test "a substitute can't tell that another has been booked" with scenarios {
   set_time_limit(5m)
   two_worlds.run(play, worlds => {
+    all = cast.open_school()
+    (own, sam_id) = (all.pencil(all.tia, hours(1, 8, 15)), id_of(all.sam))
+    secret = EntryId { substitute_id: sam_id, number: 1 }
+    _ = worlds.secretly(owner: all.olga, outsiders: [copy all.tia, anonymous()], () => {
+      reply = all.olga.post_call(Server.bookings.offer(sam_id, math(), hours(1, 8, 15), ""))
+      cast.accept(all.sam, secret)
+      reply
+    })
+
+    guess = Seen.of(Version { ..cast.entry(all.tia, own).version, id: secret, revision: 2 })
+    _ = all.tia.post_call(Server.entries.one(secret))
+    _ = all.tia.post_call(Server.bookings.withdraw(guess, ""))
+    _ = all.tia.post_call(Server.daybook.week(none, sam_id))
+    _ = all.tia.post_call(Server.months.statements(none))
+    cast.accept(all.tia, own)
+    _ = all.ink(all.tia, hours(2, 8, 15))
+  })
+}
+
+test "only the office can tell what a member's email address is" with scenarios {
+  set_time_limit(5m)
+  two_worlds.run(play_with_open_book, worlds => {
     (admin, (bo, _)) = (signed_in("admin"), invited("bo"))
     _ = worlds.secretly_either(
       owner: admin,
@@ -26,12 +63,16 @@ test "only staff can tell what a member's email address is" with scenarios {
       () => admin.post_call(Server.people.invite("Ann", "ann@example.com", :substitute)),
       () => admin.post_call(Server.people.invite("Ann", "amy@example.com", :substitute)),
     )
+
+    _ = bo.post_call(Server.daybook.week(none, ""))
+    _ = bo.post_call(Server.months.statements(none))
   })
 }
 
 // List what a lower role may use after `except`, so that a route that's added later is refused too.
-const only_for_admins = """
-  /_calls/setup/* /_calls/people/* except /_calls/people/list /_calls/people/invite /_calls/people/withdraw
+const only_for_heads = """
+  /_calls/setup/* /_calls/sample/*
+  /_calls/people/* except /_calls/people/list /_calls/people/invite /_calls/people/withdraw
   /_calls/people/set_disabled
   """
 
@@ -42,11 +83,36 @@ fn set_up_users(name: Str) -> Customer {
   expect signed_out.post("/_calls/sign_out", "").status() == 204
   ((clerk, _), (leaver, leaver_id)) =
     (invited("clerk-{name}", :office), invited("left-{name}", :office))
+  fill_book(admin, user, name)
   Customer {
     people: [user],
     staff: [copy admin, copy clerk],  // They may see every user's data.
-    staff_only: ["/_calls/people/*", "/_calls/setup/*"],
-    refused: [(signed_out, "/_calls/account/me"), (clerk, only_for_admins)],
+    staff_only: [
+      "/_calls/people/*", "/_calls/setup/*", "/_calls/sample/*", "/_calls/roster/*",
+      "/_calls/bookings/offer", "/_calls/bookings/change", "/_calls/bookings/cancel",
+    ],
+    refused: [(signed_out, "/_calls/account/me"), (clerk, only_for_heads)],
     leavers: [(leaver, admin.new_call(Server.people.set_disabled(leaver_id, true)))],
   }
+}
+
+// Gives a substitute entries in pencil and in ink, with their name in them so that a leak shows.
+fn fill_book(head: TestClient, substitute: TestClient, name: Str) {
+  _ = head.send(Server.setup.update(Edit.of(elm_street(), elm_street())))
+
+  for day in 2..=5 {
+    id = head.send(
+      Server.bookings.offer(id_of(substitute), math(), hours(day, 8, 12), "For {name}")
+    )
+    if day == 2 {
+      head.send(Server.bookings.change(seen(head, id), hours(day, 8, 15), ""))
+    }
+
+    if day >= 4 { cast.accept(substitute, id) }
+    if day == 5 {
+      substitute.send(Server.bookings.withdraw(seen(substitute, id), ""))
+    }
+  }
+
+  _ = substitute.send(Server.months.statements(school.march(1).year_month()))
 }
