@@ -10,6 +10,8 @@ pub fn month(month: time.YearMonth) -> Text { "{time.month_names[month.month - 1
 
 pub fn month_and_day(date: time.Date) -> Text { "{time.month_names[date.month - 1]} {date.day}" }
 
+pub fn full_date(date: time.Date) -> Text { "{weekday(date)}, {month_and_day(date)}, {date.year}" }
+
 pub fn day(date: time.Date) -> Text {
   "{weekday(date).first_bytes(3)}, {time.month_names[date.month - 1].first_bytes(3)} {date.day}"
 }

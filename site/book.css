@@ -31,10 +31,10 @@ main.sheet.narrow { max-width: 38rem }
 .day { display: grid; grid-template-columns: 7.5rem 1fr; border-top: 1px solid var(--ink) }
 .day:first-child { border-top: 3px double var(--ink) }
 .day > header { display: flex; flex-direction: column; place-content: start; align-items: start; gap: 0.25rem; padding-block: 0.75rem }
-.day h2 { display: grid; flex: none; font-size: 1.1rem; font-weight: 400; line-height: 1.1 }
-.day h2 b { font-size: 2.3rem; font-weight: 400 }
+.day > header h2 { display: grid; flex: none; font-size: 1.1rem; font-weight: 400; line-height: 1.1 }
+.day > header h2 b { font-size: 2.3rem; font-weight: 400 }
 .day > header button { color: var(--pencil); font-size: 0.8rem; text-decoration: none }
-.today h2, .today > header small { color: var(--red-ink) }
+.today > header :is(h2, small) { color: var(--red-ink) }
 .day .ruled { border-left: 3px double var(--margin-line) }
 
 /* The margin's line is part of the paper, so it runs on where nothing is written. */
@@ -48,7 +48,7 @@ main.sheet.narrow { max-width: 38rem }
 .ruled > * + * { border-top: 1px solid var(--ruling) }
 .entry, .moved { padding-block: 0.7rem }
 .with-margin { display: grid; grid-template-columns: minmax(0, 1fr) var(--margin-width); overflow-wrap: anywhere }
-.entry > * + * { margin-top: 0.35rem }
+.entry > div + div { margin-top: 0.35rem }
 .writing { margin: 0; padding-inline: 1.1rem }
 .blank { padding: 0.9rem 1.1rem; color: var(--pencil); font-family: var(--font-heading); font-style: italic }
 
@@ -117,8 +117,8 @@ q { color: var(--ink); font: italic 0.98rem/1.3 var(--font-heading) }
   .sheet h1 { font-size: 1.6rem }
   .day, .with-margin { display: block }
   .day > header { flex-direction: row; align-items: baseline; gap: 0.6rem; padding-bottom: 0 }
-  .day h2 { display: block; font-size: 1.3rem }
-  .day h2 b { font-size: inherit }
+  .day > header h2 { display: block; font-size: 1.3rem }
+  .day > header h2 b { font-size: inherit }
   .ruled, .day .ruled { border-left: 0; background: none }
   .writing, .blank, .actions { padding-inline: 0 }
   .margin { margin-block: 0.5rem; border-left: 1px solid var(--margin-line) }

@@ -27,7 +27,10 @@
   --font-heading: "Iowan Old Style", "Palatino Linotype", Palatino, Georgia, "Liberation Serif", serif;
 }
 
-@media screen { .light, .shell { min-height: 100dvh; background: var(--desk) } }
+@media screen {
+  .light { display: flow-root }
+  .light, .shell { min-height: 100dvh; background: var(--desk) }
+}
 
 h1, h2, h3 { font-family: var(--font-heading) }
 h1 { color: var(--ink); font-size: 2rem }

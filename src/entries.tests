@@ -17,6 +17,8 @@ test "accepting turns pencil to ink once, on both screens, whatever the network 
     expect phone.texts(css(".actions button")) == ["Accept", "Decline"]
 
     phone.click("Accept {tuesday}")
+    expect phone.has_text(css("dialog"), "Tuesday, March 2, 2027")
+    expect phone.has_text(css("dialog"), "after Mon, Mar 1, 12:00 pm, you're still owed the 7 h.")
     phone.set_network(each(:ok, :lost_request(1), :lost_reply(1), :repeat(5s)))
     phone.click("Ink it in")
     wait(45s)
@@ -56,7 +58,7 @@ test "a substitute declines one booking, and withdraws late from another, which 
   })
 }
 
-test "the office changes the hours in time, after a mistake" {
+test "the office changes the date and hours in time, after a mistake" {
   play(() => {
     all = open_school()
     _ = all.ink(all.sam, hours(2, 8, 15))
@@ -68,8 +70,10 @@ test "the office changes the hours in time, after a mistake" {
     expect tab.is_visible("The end has to be after the start.")
 
     tab.click("Morning")
+    tab.type("Date", "2027-03-04")
     tab.click("Pencil in the change")
-    expect tab.texts(css(".pencil")) == ["Tue, Mar 2, 8:30 am – 12:00 pm"]
+    expect tab.texts(css(".pencil")) == ["Thu, Mar 4, 8:30 am – 12:00 pm"]
+    expect tab.is_visible("Moved to Thu, Mar 4")
     expect tab.count(css(".stamp")) == 0 and tab.count(css("dialog")) == 0
   })
 }

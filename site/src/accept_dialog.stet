@@ -21,7 +21,7 @@ pub view AcceptDialog() {
       <h2>"Accept this booking"</h2>
       <p>"For {entry.cover.teacher}, {entry.cover.lesson}"</p>
     </hgroup>
-    <p class="ink">{words.day_and_hours(slot)}</p>
+    <p class="ink">{words.full_date(slot.date)}<br/>{words.hours(slot)}</p>
     <p>
       "If the office cancels or changes it after {entry.cutoff}, you're still owed the {words.length(slot.minutes())}."
     </p>

@@ -17,7 +17,7 @@ view EntryScreen(
   <main class="flow sheet">
     <header>
       <hgroup>
-        <h1>"{words.weekday(@date)}, {words.month_and_day(@date)}, {@date.year}"</h1>
+        <h1>{words.full_date(@date)}</h1>
         <p>"Entry {number} for {@shown.substitute}"</p>
       </hgroup>
       <a class="button tools" href="/?date={@date}">"See that week"</a>
