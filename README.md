@@ -13,7 +13,7 @@ A head gives out roles, and can demote or disable another head. People choose th
 `stet prove` shows these for every mutation and job, taking Stet's store on trust.
 - No booking is removed. Each change to one adds a margin note, and leaves the earlier ones as they were.
 - A note has the name of the account that it was written for, and the server's time.
-- Only the office offers, changes or cancels, and never for itself. Only the booking's substitute accepts, declines or withdraws.
+- Only the office offers, changes or cancels, and never for itself. Only the booking's substitute accepts, declines or withdraws. Telling from their role who is the office is only tested.
 - Only accepting what's in pencil makes ink, and a change of wording is always in pencil.
 - A stale acceptance is refused and changes nothing. One that succeeds inks just the hours that were sent with it.
 - A note marks the agreed hours as owed exactly when it cancels or changes ink after that wording's cutoff. Working out the cutoff is only tested.
