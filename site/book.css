@@ -112,8 +112,8 @@ q { color: var(--ink); font: italic 0.98rem/1.3 var(--font-heading) }
   main.sheet { width: 100%; margin: 0; padding: 1.25rem 1rem 2rem; background: var(--paper); box-shadow: none }
   .light .shell { background: var(--paper) }
   .ledger td { padding-block: 0.1rem }
-  .ledger td:has(.cited, .late-links) { grid-column: 1 / -1; order: 1 }
-  .ledger td:has(.hours) { grid-column: span 2 }
+  .ledger td:has(.cited, .late-links) { flex: 1 0 100%; order: 1 }
+  .ledger td:has(.hours) { flex: 1 0 55% }
   .sheet h1 { font-size: 1.6rem }
   .day, .with-margin { display: block }
   .day > header { flex-direction: row; align-items: baseline; gap: 0.6rem; padding-bottom: 0 }

@@ -64,6 +64,12 @@ h2 { color: var(--ink); font-size: 1.35rem }
   text-align: center;
 }
 @media (max-width: 48rem) { .count { position: absolute; top: 0.2rem; left: calc(50% + 0.6rem) } }
+.account { display: flex; align-items: center; gap: 0.4rem; padding: 0.4rem }
+@media (max-width: 66rem) { .account span { display: none } }
+@media (48rem < width < 66rem) {
+  .shell > header { padding-inline: 1rem }
+  .shell > header nav svg { display: none }
+}
 
 /* Signing in */
 .desk { display: grid; place-items: center; min-height: 100dvh; padding: 1rem }

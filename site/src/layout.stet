@@ -48,9 +48,9 @@ pub view Shell(children: view()) in Layout {
         }
       </nav>
       <div class="row">
-        <a class="wide-only" href="/account">{@me.name}</a>
-        <a class="narrow-only" href="/account" aria-label="Your account">
+        <a class="account" href="/account" aria-label="{@me.name}'s account">
           <Icon name={icons.circle_user}/>
+          <span>{@me.name}</span>
         </a>
         <button class="ghost small" on.click={Server.sign_out("/")}>"Sign out"</button>
       </div>
