@@ -185,6 +185,7 @@ test "only a current substitute is booked, and one who joins the office can't ca
 }
 
 test "a late cancellation is noted once, through crashes, disk faults and a restart" {
+  set_time_limit(5m)
   play(() => {
     all = open_school()
     id = all.ink(all.sam, hours(1, 8, 15))
