@@ -1,7 +1,8 @@
 import test_tabs { css }
 import server/scenarios { TestClient, wait }
+import ./booking { Standing }
 import ./bookings { Hours }
-import ./cast { Cast, hours, open_school }
+import ./cast { Cast, hours, open_school, seen }
 import ./main { play }
 
 with scenarios
@@ -45,6 +46,64 @@ test "hours that are moved late to another month are owed in the one that they l
     cast.accept(all.sam, id)
     expect totals_in(all.olga, 3) == [Totals { inked: 0, owed: 420, overlap: 0, total: 420 }]
     expect totals_in(all.olga, 4) == [Totals { inked: 120, owed: 0, overlap: 0, total: 120 }]
+  })
+}
+
+// Sam's items for March, each as the note that it links to, its day and its length in hours.
+fn sams_items(all: Cast) -> List<Text> {
+  found = all.sam.send(Server.months.statements(time.YearMonth { year: 2027, month: 3 }))
+  found.statements[0].items.map(item => {
+    "{item.note.number} {item.note.act.name}: day {item.slot.date.day}, {item.slot.minutes() / 60} h"
+  })
+}
+
+test "a remark takes nothing out of the total, whether the hours are inked or owed" {
+  play(() => {
+    all = open_school()
+    (inked, owed) = (all.ink(all.sam, hours(3, 8, 12)), all.ink(all.sam, hours(1, 8, 15)))
+    all.cancel(owed)
+    for id in [inked, owed] {
+      all.sam.send(Server.bookings.add_remark(id, "Which room?"))
+      all.olga.send(Server.bookings.add_remark(id, "Room 4."))
+    }
+
+    expect totals_in(all.olga, 3) == [Totals { inked: 240, owed: 420, overlap: 0, total: 660 }]
+    expect sams_items(all) == ["3 canceled: day 1, 7 h", "2 accepted: day 3, 4 h"]
+  })
+}
+
+test "what a late change left owed stays owed, however the booking ends" {
+  play(() => {
+    all = open_school()
+    id = all.ink(all.sam, hours(1, 8, 15))
+    all.change(id, hours(10, 8, 12))
+    match each(Standing.all) {
+      :penciled => {}
+      :inked => cast.accept(all.sam, id)
+      :declined => all.sam.send(Server.bookings.decline(seen(all.sam, id), ""))
+      :canceled => all.cancel(id)
+      :withdrawn => {
+        cast.accept(all.sam, id)
+        all.sam.send(Server.bookings.withdraw(seen(all.sam, id), ""))
+      }
+    }
+
+    inked = if cast.entry(all.sam, id).standing is :inked { 240 } else { 0 }
+    expect totals_in(all.olga, 3) == [Totals { inked, owed: 420, overlap: 0, total: inked + 420 }]
+    expect sams_items(all)[0] == "3 changed: day 1, 7 h"
+  })
+}
+
+test "a booking that's inked and called off late twice is owed both times" {
+  play(() => {
+    all = open_school()
+    id = all.ink(all.sam, hours(1, 8, 15))
+    all.change(id, hours(2, 8, 12))
+    cast.accept(all.sam, id)
+    wait(9h)
+    all.cancel(id)
+    expect totals_in(all.olga, 3) == [Totals { inked: 0, owed: 660, overlap: 0, total: 660 }]
+    expect sams_items(all) == ["3 changed: day 1, 7 h", "5 canceled: day 2, 4 h"]
   })
 }
 
