@@ -29,12 +29,25 @@ pub fn does_what_it_says(before: Booking?, after: Booking) -> Bool {
   match note.act {
     :offered => false
     :accepted => keeps_wording and was.standing is :penciled and note.standing is :inked
-    :declined => keeps_wording and note.standing is :declined
-    :withdrew => keeps_wording and note.standing is :withdrawn
+    :declined => keeps_wording and was.standing is :penciled and note.standing is :declined
+    :withdrew => keeps_wording and was.standing is :inked and note.standing is :withdrawn
     :changed => note.standing is :penciled
     :canceled => keeps_wording and note.standing is :canceled
     :remarked => keeps_wording and note.standing == was.standing
   }
+}
+
+// Once a booking is canceled, declined or withdrawn from, only a remark can be added to it.
+pub fn stays_struck_out(before: Booking?, after: Booking) -> Bool {
+  was = before?.latest else return true
+  was.standing is :penciled | :inked or after.latest.act is :remarked
+}
+
+// The revision is what shows that an answer is stale, and which acceptance a month's total counts.
+pub fn counts_revisions(before: Booking?, after: Booking) -> Bool {
+  note = after.latest
+  was = before?.latest else return note.revision == 1
+  if note.act is :remarked { note.revision == was.revision } else { note.revision > was.revision }
 }
 
 pub fn marks_what_is_owed(before: Booking?, after: Booking) -> Bool {

@@ -74,6 +74,21 @@ pub fn Booking.after(
         and not @has_lapsed(signature.at))
   }
 
+  // A booking that has been struck out never comes back, and never costs the school anything more.
+  claim if succeeds and @latest.standing is :declined | :withdrawn | :canceled {
+    result.latest.standing == @latest.standing and result.latest.owed is none
+  }
+
+  // Nobody is trapped. Ink can be withdrawn from, and whatever isn't struck out can be called off.
+  claim if seen_revision == @latest.revision and @latest.standing is :penciled | :inked {
+    match step {
+      :withdraw => succeeds == (@latest.standing is :inked)
+      :change(wording) => succeeds or wording.slot == @latest.wording.slot
+      :cancel | :remark => succeeds
+      :accept | :decline => true
+    }
+  }
+
   // Whatever someone had in view is stale after any step but a remark.
   claim if succeeds and step is not :remark { result.latest.revision > seen_revision }
 

@@ -57,3 +57,24 @@ test "a step that doesn't suit how the booking stands is refused" {
   canceled = then(inked(), :cancel, monday())
   expect then(canceled, each(Step.cancel, Step.change(next_week())), monday()) fails Refusal.closed
 }
+
+test "a booking that's canceled, declined or withdrawn from takes only remarks" {
+  struck = each(
+    then(offered_at(monday()), :decline, monday()),
+    then(offered_at(monday()), :cancel, monday()),
+    then(inked(), :withdraw, monday()),
+    then(inked(), :cancel, monday()),
+  )
+
+  remarked = then(struck, :remark, monday())
+  expect remarked.latest.standing == struck.latest.standing
+  for closed in [struck, remarked] {
+    for step in [Step.cancel, :change(next_week()), :change(full_day())] {
+      expect then(closed, step, monday()) fails Refusal.closed
+    }
+
+    expect then(closed, :accept, monday()) fails Refusal.not_in_pencil
+    expect then(closed, :decline, monday()) fails Refusal.not_in_pencil
+    expect then(closed, :withdraw, monday()) fails Refusal.not_in_ink
+  }
+}

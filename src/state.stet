@@ -104,6 +104,15 @@ pub State is saved_state.Stored {
     kept_truthful = tx.keeps_rule("a note does just what it says", is_truthful)
     proved require kept_truthful
 
+    stays_struck =
+      each_change(before, after, (_, was, row) => book_rules.stays_struck_out(was, row))
+    kept_struck = tx.keeps_rule("what's struck out stays struck out", stays_struck)
+    proved require kept_struck
+
+    is_counted = each_change(before, after, (_, was, row) => book_rules.counts_revisions(was, row))
+    kept_counted = tx.keeps_rule("each note but a remark is a new revision", is_counted)
+    proved require kept_counted
+
     marks_owed =
       each_change(before, after, (_, was, row) => book_rules.marks_what_is_owed(was, row))
     kept_owed = tx.keeps_rule("just the ink that's called off late is owed", marks_owed)
@@ -160,6 +169,8 @@ pub spec fn State.has_one_fair_note(
     and book_rules.is_signed(opened(row), tx.user_id, @names.row(tx.user_id) else "", tx.now)
     and book_rules.is_by_right_side(opened(row), key.0 == tx.user_id, roles.is_by_office(tx))
     and book_rules.does_what_it_says(was, opened(row))
+    and book_rules.stays_struck_out(was, opened(row))
+    and book_rules.counts_revisions(was, opened(row))
     and book_rules.marks_what_is_owed(was, opened(row))
 }
 

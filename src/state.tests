@@ -1,16 +1,21 @@
 // These tests break each rule in `State.rules` on purpose. The mutations never do, so nothing else
 // would notice if a rule were weakened or removed.
-import ./booking { Cover, Signature, Step }
+import ./booking { Act, Cover, Signature, Standing, Step }
 import ./school { moment, new_york, slot_on }
 
-// Olga works in the office. Sam has two offers for the same hours, and has accepted the first.
+// Olga works in the office. Sam has had five offers for the same hours. He has accepted the first,
+// the second is in pencil, and the rest were declined, withdrawn from and canceled.
 fn sample_state() -> State {
   var sample = State { school: new_york() }
   for id in ["olga", "sam", "tia"] { sample.names.put(id, id) }
   cover = Cover { teacher: "Mr. Reed", lesson: "Math" }
   offer = Booking.offered(cover, new_york().wording_for(slot_on(3, 8, 15)), signed("olga"), "")
-  sample.bookings.put(("sam", 1), Private("sam", offer.after(:accept, 1, signed("sam"), "")))
+  inked = offer.after(:accept, 1, signed("sam"), "")
+  sample.bookings.put(("sam", 1), Private("sam", inked))
   sample.bookings.put(("sam", 2), Private("sam", offer))
+  sample.bookings.put(("sam", 3), Private("sam", offer.after(:decline, 1, signed("sam"), "")))
+  sample.bookings.put(("sam", 4), Private("sam", inked.after(:withdraw, 2, signed("sam"), "")))
+  sample.bookings.put(("sam", 5), Private("sam", offer.after(:cancel, 1, signed("olga"), "")))
   sample
 }
 
@@ -38,10 +43,19 @@ fn broken_by(user_id: Str, make_edit: fn(edit State)) -> Text {
 
 // The same for a step on one of Sam's bookings, whose result is then tampered with.
 fn broken_by_step(user_id: Str, number: Int, step: Step, tamper: fn(edit Booking)) -> Text {
-  stored = sample_state().bookings.get(("sam", number)) else panic("Sam has two")
+  stored = sample_state().bookings.get(("sam", number)) else panic("Sam has five")
   var row = opened(stored).after(step, opened(stored).latest.revision, signed(user_id), "")
   tamper(edit row)
   broken_by(user_id, current => current.bookings.put(("sam", number), Private("sam", row)))
+}
+
+// The same for a note that `Booking.after` would have refused to write.
+fn broken_by_note(user_id: Str, number: Int, act: Act, standing: Standing) -> Text {
+  broken_by_step(user_id, number, :remark, row => {
+    row.latest.act = act
+    row.latest.standing = standing
+    row.latest.revision += 1
+  })
 }
 
 test "only the office can set someone else's name" {
@@ -92,6 +106,32 @@ test "a remark can't ink or reword a booking, and a change can't stay in ink" {
   expect broken_by_step("olga", 1, :remark, row => { row.latest.wording = other }) == rule
   expect broken_by_step("sam", 2, :accept, row => { row.latest.wording = other }) == rule
   expect broken_by_step("olga", 1, :change(other), row => { row.latest.standing = :inked }) == rule
+}
+
+test "only pencil is answered, and only ink is withdrawn from" {
+  rule = "a note does just what it says"
+  expect broken_by_note("sam", 2, :declined, :declined) == ""
+  for number in [1, 3, 4, 5] {
+    expect broken_by_note("sam", number, :accepted, :inked) == rule
+    expect broken_by_note("sam", number, :declined, :declined) == rule
+  }
+
+  for number in 2..=5 {
+    expect broken_by_note("sam", number, :withdrew, :withdrawn) == rule
+  }
+}
+
+test "what's declined, withdrawn from or canceled can't be penciled in or canceled again" {
+  (act, standing) = each((Act.changed, Standing.penciled), (Act.canceled, Standing.canceled))
+  expect broken_by_note("olga", 2, act, standing) == ""
+  expect broken_by_note("olga", each(3..=5), act, standing) == "what's struck out stays struck out"
+}
+
+test "a change can't keep its revision, and a remark can't have a new one" {
+  rule = "each note but a remark is a new revision"
+  other = new_york().wording_for(slot_on(4, 8, 15))
+  expect broken_by_step("olga", 2, :change(other), row => { row.latest.revision -= 1 }) == rule
+  expect broken_by_step("olga", 1, :remark, row => { row.latest.revision += 1 }) == rule
 }
 
 test "what's owed can't be left out or made up" {
