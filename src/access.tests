@@ -1,5 +1,6 @@
 import calls { Edit, Seen }
 import server/access_test { Customer }
+import server/request_search
 import server/scenarios { TestClient, anonymous }
 import server/two_worlds
 import ./account { signed_in }
@@ -11,6 +12,7 @@ import ./setup { elm_street }
 import ./entries
 import ./daybook
 import ./months
+import ./sample
 
 // This fails if a substitute can see or change what's another's, or use what's only for the office.
 // It finds each export by itself.
@@ -22,6 +24,19 @@ test "each route keeps users apart" with scenarios {
   ])
 }
 
+test "no request breaks a rule, or gets a 500" (seed: request_search.Seed) with scenarios {
+  set_time_limit(5m)
+
+  // The search can't get these to save, since they need an open invitation or an unopened book.
+  never_saved: [Str] = [
+    "POST /_calls/people/withdraw",
+    "POST /_calls/reset/set_password",
+    "POST /_calls/sample/load",
+    "POST /_calls/setup/open_book",
+  ]
+  request_search.run(play_with_open_book, seed, set_up_users, except: never_saved)
+}
+
 fn play_with_open_book(scene: fn()) {
   play(() => {
     signed_in("admin").send(Server.setup.open_book("Hal", elm_street()))
@@ -29,7 +44,7 @@ fn play_with_open_book(scene: fn()) {
   })
 }
 
-// The next two play a scene twice, changing only a secret, and fail if any route then sends an
+// The next three play a scene twice, changing only a secret, and fail if any route then sends an
 // outsider something different.
 test "a substitute can't tell that another has been booked" with scenarios {
   set_time_limit(5m)
@@ -53,19 +68,66 @@ test "a substitute can't tell that another has been booked" with scenarios {
   })
 }
 
+test "a substitute can't tell how another's booking went, or what they're owed" with scenarios {
+  set_time_limit(5m)
+  two_worlds.run(play, worlds => {
+    all = cast.open_school()
+    (own, secret) = (all.pencil(all.tia, hours(1, 8, 15)), all.pencil(all.sam, hours(1, 8, 15)))
+
+    // This is up to date in the second world, and stale in the first.
+    guess = seen(all.sam, secret)
+    _ = worlds.secretly(owner: all.sam, outsiders: [copy all.tia, anonymous()], () => {
+      cast.accept(all.sam, secret)
+      all.change(secret, hours(2, 8, 12))
+      cast.accept(all.sam, secret)
+      for _ in 0..19 { all.sam.send(Server.bookings.add_remark(secret, "Private")) }
+      all.sam.post_call(Server.bookings.add_remark(secret, "The last that there's room for"))
+    })
+
+    for call in [
+      Server.bookings.accept(guess),
+      Server.bookings.decline(guess, ""),
+      Server.bookings.withdraw(guess, ""),
+      Server.bookings.cancel(guess, ""),
+      Server.bookings.change(guess, hours(2, 8, 12), ""),
+      Server.bookings.add_remark(secret, "Hello"),
+      Server.bookings.add_remark(secret, ""),
+    ] {
+      _ = all.tia.post_call(call)
+    }
+
+    _ = all.tia.post_call(Server.entries.one(secret))
+    _ = all.tia.post_call(Server.daybook.week(none, secret.substitute_id))
+    _ = all.tia.post_call(Server.months.statements(none))
+    all.change(own, hours(2, 8, 12))
+  })
+}
+
 test "only the office can tell what a member's email address is" with scenarios {
   set_time_limit(5m)
   two_worlds.run(play_with_open_book, worlds => {
-    (admin, (bo, _)) = (signed_in("admin"), invited("bo"))
+    (admin, (bo, bo_id)) = (signed_in("admin"), invited("bo"))
     _ = worlds.secretly_either(
       owner: admin,
-      outsiders: [bo, anonymous()],
+      outsiders: [copy bo, anonymous()],
       () => admin.post_call(Server.people.invite("Ann", "ann@example.com", :substitute)),
-      () => admin.post_call(Server.people.invite("Ann", "amy@example.com", :substitute)),
+      () => admin.post_call(Server.people.invite("Ann", "dana@example.com", :substitute)),
     )
 
     _ = bo.post_call(Server.daybook.week(none, ""))
     _ = bo.post_call(Server.months.statements(none))
+
+    // Booking someone mails them, and loading the sample would find that Dana's address is taken.
+    ann_id = admin.send(Server.people.list())[2].id
+    for who in [ann_id, bo_id] {
+      offering = Server.bookings.offer(who, math(), hours(3, 8, 15), "")
+      shown = seen(admin, admin.send(offering))
+      for outsider in [copy bo, anonymous()] {
+        _ = outsider.post_call(offering)
+        _ = outsider.post_call(Server.bookings.change(shown, hours(4, 8, 15), ""))
+        _ = outsider.post_call(Server.sample.load("UTC", "a-password"))
+      }
+    }
   })
 }
 
@@ -83,6 +145,11 @@ fn set_up_users(name: Str) -> Customer {
   expect signed_out.post("/_calls/sign_out", "").status() == 204
   ((clerk, _), (leaver, leaver_id)) =
     (invited("clerk-{name}", :office), invited("left-{name}", :office))
+
+  // This invitation is left open, so that there's one to withdraw.
+  admin.send(Server.people.invite("new-{name}", "new-{name}@example.com", :substitute))
+  _ = admin.send(Server.people.list())
+
   fill_book(admin, user, name)
   Customer {
     people: [user],
@@ -104,10 +171,6 @@ fn fill_book(head: TestClient, substitute: TestClient, name: Str) {
     id = head.send(
       Server.bookings.offer(id_of(substitute), math(), hours(day, 8, 12), "For {name}")
     )
-    if day == 2 {
-      head.send(Server.bookings.change(seen(head, id), hours(day, 8, 15), ""))
-    }
-
     if day >= 4 { cast.accept(substitute, id) }
     if day == 5 {
       substitute.send(Server.bookings.withdraw(seen(substitute, id), ""))
@@ -115,4 +178,8 @@ fn fill_book(head: TestClient, substitute: TestClient, name: Str) {
   }
 
   _ = substitute.send(Server.months.statements(school.march(1).year_month()))
+
+  // A change to the same hours works only once, so it comes last, and the others try it first.
+  first = EntryId { substitute_id: id_of(substitute), number: 1 }
+  head.send(Server.bookings.change(seen(head, first), hours(2, 8, 15), ""))
 }

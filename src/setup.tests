@@ -40,6 +40,7 @@ test "the book is opened once, by the head, in a real time zone" with scenarios 
   play(() => {
     (head, (office, _)) = (signed_in("admin"), invited("olga", :office))
     opening = Server.setup.open_book("Hal", elm_street())
+    expect scenarios.anonymous().send(opening) fails e and e.kind is :signed_out
     expect invited("sam").0.send(opening) fails e and e.kind is :forbidden
     expect office.send(opening) fails e and e.message == "Only the head can do that."
 
