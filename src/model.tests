@@ -1,0 +1,269 @@
+// Plays a few days of a school's life on the server and in a plain book, and compares the two. The
+// plain book is written from NOTES.md, in whole hours, and calls none of the server's logic.
+import calls { Edit, Seen }
+import random
+import time
+import server/scenarios { TestClient, kill, start, wait }
+import ../share/slots
+import ./booking { Act, Standing }
+import ./bookings { EntryId, Hours, Version }
+import ./cast { Cast }
+import ./daybook
+import ./main { play }
+import ./months { Totals }
+import ./roster
+import ./school { march }
+import ./setup { Settings, elm_street }
+
+type Who = sam | tia
+
+// Days count from Monday, March 1, and `from` and `to` are hours of that day.
+data Span { day: Int, from: Int, to: Int }
+
+// Hours to pay for, and the number of the margin note that says so.
+data Due { span: Span, note: Int, is_owed: Bool }
+
+// Times are in hours from the start of March 1. `stale` is how it looked before its latest step.
+data PlainEntry {
+  id: EntryId,
+  who: Who,
+  span: Span,
+  cutoff: Int,
+  penciled_at: Int,
+  standing: Standing = :penciled,
+  acts: List<Act> = [:offered],
+  dues: List<Due> = [],
+  stale: Version? = none,
+}
+
+// The server's clock is always a moment past `now`.
+data PlainBook { entries: List<PlainEntry> = [], now: Int = 4, cutoff_days: Int = 1 }
+
+fn PlainBook.cutoff_for(self, span: Span) -> Int {
+  var day = span.day
+  for _ in 0..@cutoff_days {
+    day -= 1
+    while day.floor_mod(7) >= 5 { day -= 1 }
+  }
+
+  min(day * 24 + 12, span.day * 24 + span.from)
+}
+
+fn PlainBook.has_lapsed(self, entry: PlainEntry) -> Bool {
+  entry.standing is :penciled and entry.penciled_at < entry.span.day * 24 + entry.span.to <= @now
+}
+
+fn Span.each_hour(self) -> List<Int> { List.filled_by(@to - @from, i => @day * 24 + @from + i) }
+
+fn PlainBook.is_busy(self, who: Who, span: Span) -> Bool {
+  inked = @entries.filter(entry => entry.who == who and entry.standing is :inked)
+  inked.flat_map(entry => entry.span.each_hour()).any(hour => span.each_hour().has(hour))
+}
+
+// `span` matters only to a change.
+fn PlainBook.allows(self, entry: PlainEntry, act: Act, span: Span) -> Bool {
+  is_on_offer = entry.standing is :penciled and not @has_lapsed(entry)
+  is_live = entry.standing is :penciled | :inked
+  match act {
+    :accepted => is_on_offer and not @is_busy(entry.who, entry.span)
+    :declined => is_on_offer
+    :withdrew => entry.standing is :inked
+    :changed => is_live and (span != entry.span or @has_lapsed(entry))
+    :canceled => is_live
+    :remarked => true
+    :offered => false
+  }
+}
+
+fn PlainBook.write(edit self, index: Int, act: Act, span: Span) {
+  (now, cutoff) = (@now, @cutoff_for(span))
+  edit entry = @entries[index]
+  entry.acts.push(act)
+  if act is :remarked { return }
+
+  entry.dues.retain(due => due.is_owed)
+  is_owed = act is :changed | :canceled and entry.standing is :inked and now >= entry.cutoff
+  if is_owed or act is :accepted {
+    entry.dues.push(Due { span: entry.span, note: entry.acts.size, is_owed })
+  }
+
+  entry.standing = match act {
+    :accepted => :inked
+    :declined => :declined
+    :withdrew => :withdrawn
+    :canceled => :canceled
+    else => :penciled
+  }
+
+  if act is :changed {
+    entry.span = span
+    entry.cutoff = cutoff
+    entry.penciled_at = now
+  }
+}
+
+fn date_of(day: Int) -> time.Date { march(1).plus_days(day) else panic("it's near March") }
+
+fn Span.typed(self) -> Hours {
+  Hours { ..cast.hours(1, @from, @to), date: date_of(@day), is_already_worked: true }
+}
+
+fn span_of(slot: slots.Slot) -> Span {
+  Span { day: time.days_between(march(1), slot.date), from: slot.start / 60, to: slot.end / 60 }
+}
+
+fn client(all: Cast, who: Who) -> TestClient {
+  if who is :sam { all.sam } else { all.tia }
+}
+
+fn offer(all: Cast, edit book: PlainBook, who: Who, span: Span) {
+  id = all.pencil(client(all, who), span.typed())
+  book.entries.push(PlainEntry {
+    id,
+    who,
+    span,
+    cutoff: book.cutoff_for(span),
+    penciled_at: book.now,
+  })
+}
+
+// Expects the server to take the step just if the plain book allows it.
+fn try_step(all: Cast, edit book: PlainBook, index: Int, act: Act, span: Span, is_slow: Bool) {
+  entry = copy book.entries[index]
+  author = if act is :changed | :canceled { copy all.olga } else { client(all, entry.who) }
+  current = cast.entry(author, entry.id).version
+  stale = if is_slow and act is not :remarked { entry.stale } else { none }
+  seen = Seen.of(stale else current)
+  reply = author.post_call(match act {
+    :accepted => Server.bookings.accept(seen)
+    :declined => Server.bookings.decline(seen, "")
+    :withdrew => Server.bookings.withdraw(seen, "")
+    :changed => Server.bookings.change(seen, span.typed(), "")
+    :canceled => Server.bookings.cancel(seen, "")
+    :remarked => Server.bookings.add_remark(entry.id, "Noted.")
+    :offered => panic("an offer isn't a step")
+  })
+
+  is_allowed = stale is none and book.allows(entry, act, span)
+  expect (reply.status() == 200) == is_allowed and reply.status() < 500
+  if is_allowed {
+    book.write(index, act, span)
+    if act is not :remarked { book.entries[index].stale = current }
+  }
+}
+
+fn compare_entries(all: Cast, book: PlainBook) {
+  for entry in book.entries {
+    shown = cast.entry(client(all, entry.who), entry.id)
+    expect (shown.standing, span_of(shown.version.slot)) == (entry.standing, entry.span)
+    expect shown.lines.flat_map(line => line.notes.map(note => note.act)) == entry.acts
+    expect shown.lines.filter(line => line.is_owed).map(line => span_of(line.slot))
+      == entry.dues.filter(due => due.is_owed).map(due => due.span)
+    expect shown.has_lapsed == book.has_lapsed(entry)
+    expect shown.may_answer == book.allows(entry, :declined, entry.span)
+    expect shown.may_withdraw == book.allows(entry, :withdrew, entry.span)
+    expect (shown.clash is not none)
+      == (entry.standing is :penciled and book.is_busy(entry.who, entry.span))
+  }
+}
+
+fn compare_day(all: Cast, book: PlainBook, who: Who, day: Int) {
+  theirs = book.entries.filter(entry => entry.who == who and entry.span.day == day)
+  week = client(all, who).send(Server.daybook.week(date_of(day), ""))
+  listed = week.days.filter(it => it.date == date_of(day)).flat_map(it => it.entries)
+  expect listed.map(entry => entry.id.number).sorted() == theirs.map(entry => entry.id.number)
+
+  on_roster = all.olga.send(Server.roster.on_day(date_of(day)))[Int(who)]
+  expect on_roster.inked.size == theirs.count(entry => entry.standing is :inked)
+  expect on_roster.penciled.size == theirs.count(entry => entry.standing is :penciled)
+}
+
+fn compare_month(all: Cast, book: PlainBook, who: Who, month: time.YearMonth) {
+  var items = List<(Int, Due)>(), hours = Set<Int>(), inked = 0, owed = 0, unanswered = 0
+  for entry in book.entries.filter(it => it.who == who) {
+    if entry.standing is :penciled and date_of(entry.span.day).year_month() == month {
+      unanswered += 1
+    }
+
+    for due in entry.dues.filter(it => date_of(it.span.day).year_month() == month) {
+      items.push((entry.id.number, due))
+      for hour in due.span.each_hour() {
+        hours.add(hour)
+        if due.is_owed { owed += 60 } else { inked += 60 }
+      }
+    }
+  }
+
+  own = client(all, who).send(Server.months.statements(month)).statements
+  everyones = all.olga.send(Server.months.statements(month)).statements
+  expect own == everyones.filter(statement => statement.name.lower_ascii() == who.name)
+
+  total = hours.size * 60
+  totals = own.first()?.totals else Totals { inked: 0, owed: 0, overlap: 0, total: 0 }
+  expect totals == Totals { inked, owed, overlap: inked + owed - total, total }
+  expect own.sum(statement => statement.unanswered) == unanswered
+
+  linked = own.flat_map(statement => statement.items).map(item => {
+    (
+      item.id.number,
+      Due { span: span_of(item.slot), note: item.note.number, is_owed: item.is_owed },
+    )
+  })
+
+  expect linked.sorted_by(((number, due)) => (number, due.note)) == items
+}
+
+// Most are early in the week, so that hours overlap and cutoffs pass. The rest are at March's ends.
+const days = [-1, 0, 0, 1, 1, 1, 2, 2, 7, 30, 31]
+
+// Accepting and changing come most often, so that histories grow long before they're struck out.
+const acts: List<Act> = [
+  :accepted, :accepted, :accepted, :accepted, :accepted, :changed, :changed, :changed,
+  :remarked, :remarked, :declined, :withdrew, :canceled,
+]
+
+fn set_cutoff(all: Cast, edit book: PlainBook, cutoff_days: Int) {
+  was = Settings { ..elm_street(), cutoff_days: book.cutoff_days }
+  _ = all.hal.send(Server.setup.update(Edit.of(was, Settings { ..was, cutoff_days })))
+  book.cutoff_days = cutoff_days
+}
+
+test "the server agrees with a plain book" (seed: u32) with scenarios {
+  set_time_limit(5m)
+  play(() => {
+    all = cast.open_school()
+    var book = PlainBook {}, rng = random.new(seed)
+    for turn in 0..60 {
+      from = 8 + rng.below(4)
+      span = Span { day: days[rng.below(days.size)], from, to: from + 1 + rng.below(4) }
+      if turn % 10 == 0 {
+        offer(all, edit book, if rng.below(4) == 0 { :tia } else { :sam }, span)
+      }
+
+      match rng.below(30) {
+        0 => {
+          kill()
+          start([])
+        }
+        1 => set_cutoff(all, edit book, rng.below(6))
+        2..=6 => {
+          passed = 1 + rng.below(8)
+          wait(1h * passed)
+          book.now += passed
+        }
+        else => {
+          (index, act) = (rng.below(book.entries.size), acts[rng.below(acts.size)])
+          try_step(all, edit book, index, act, span, is_slow: rng.below(6) == 0)
+          compare_month(all, book, book.entries[index].who, march(1).year_month())
+        }
+      }
+
+      if turn % 10 == 9 { compare_entries(all, book) }
+    }
+
+    for who in Who.all {
+      for day in Set.of(days) { compare_day(all, book, who, day) }
+      for day in [-1, 0, 31] { compare_month(all, book, who, date_of(day).year_month()) }
+    }
+  })
+}
