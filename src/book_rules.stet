@@ -1,7 +1,7 @@
 // What has to be true of each change to a booking. `State.rules` holds every mutation to these.
 // They check the code in booking.stet, so they deliberately call none of it. `before` is none for a
 // booking that's new.
-import ./booking { Booking }
+import ./booking { Booking, Note }
 
 pub fn adds_one_note(before: Booking?, after: Booking) -> Bool {
   was = before else return after.earlier.is_empty()
@@ -59,6 +59,27 @@ pub fn marks_what_is_owed(before: Booking?, after: Booking) -> Bool {
   } else {
     note.owed is none
   }
+}
+
+// A month's total finds ink by its acceptance. So a booking in ink has one acceptance of its latest
+// revision, for the hours that it stands for, and any other booking has none.
+pub fn is_in_order(saved: Booking) -> Bool {
+  (earlier, latest) = (saved.earlier, saved.latest)
+  acceptances = earlier.count(note => note.act is :accepted and note.revision == latest.revision)
+  is_inked_once = match (latest.standing, latest.act) {
+    (:inked, :accepted) => acceptances == 0
+    (:inked, _) => acceptances == 1
+    (_, :accepted) => false
+    (_, _) => acceptances == 0
+  }
+
+  is_inked_once and fits(latest, latest) and earlier.all(note => fits(note, latest))
+}
+
+fn fits(note: Note, latest: Note) -> Bool {
+  is_current = note.revision == latest.revision and note.wording == latest.wording
+  (is_current or note.revision < latest.revision)
+    and (note.act is not :accepted or note.owed is none)
 }
 
 pub fn are_double_booked(one: Booking, other: Booking) -> Bool {

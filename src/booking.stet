@@ -1,6 +1,7 @@
 // A booking is its margin notes. Each says what someone did and how that left the booking, so the
 // latest is how it stands.
 import ../share/slots { Slot }
+import ./book_rules
 
 pub type Label = Text
   where not it.is_blank() and it.char_count() <= 80, "Enter up to 80 characters."
@@ -45,6 +46,8 @@ pub fn Booking.offered(
   signature: Signature,
   remark: Remark,
 ) -> Booking {
+  claim book_rules.is_in_order(result)
+
   latest = Note {
     act: :offered,
     signature,
@@ -101,6 +104,8 @@ pub fn Booking.after(
   claim if succeeds and result.latest.owed is not none {
     result.latest.owed == @inked_slot() and signature.at > @latest.wording.cutoff
   }
+
+  claim if succeeds and book_rules.is_in_order(self) { book_rules.is_in_order(result) }
 
   if seen_revision != @latest.revision { fail Refusal.stale }
   if @refusal(step, signature.at) is some(refusal) { fail refusal }

@@ -24,10 +24,30 @@ pub data BookingIndexes { days: store.Index<time.Date>, penciled: store.Index<ti
 
 pub BookingIndexes is store.Indexes<BookingKey, Private<Booking>> {
   fn add_keys(edit self, _key: BookingKey, stored: Private<Booking>) {
+    spec saved = stored.read_for_index(old @days)
+    claim every date: time.Date {
+      @days.has(date) == ((old @days).has(date) or was_ever_for(saved, date))
+    }
+
     row = stored.read_for_index(@days)
-    for note in row.notes() { @days.add(note.wording.slot.date) }
+    spec var done = 0
+    for note in row.notes() {
+      invariant every date: time.Date {
+        is_listed = row.notes()[..done].any(it => it.wording.slot.date == date)
+        @days.has(date) == ((old @days).has(date) or is_listed)
+      }
+
+      @days.add(note.wording.slot.date)
+      spec done += 1
+    }
+
     if row.latest.standing is :penciled { @penciled.add(row.slot().date) }
   }
+}
+
+pub spec fn was_ever_for(saved: Booking, date: time.Date) -> Bool {
+  saved.latest.wording.slot.date == date
+    or saved.earlier.any(note => note.wording.slot.date == date)
 }
 
 pub type State {
@@ -127,8 +147,50 @@ pub State is saved_state.Stored {
     tx.guard_rule("nobody is inked into overlapping bookings", is_clear)
     if not tx.skips_proof {
       proved require if before.has_no_double_booking() { after.has_no_double_booking() }
+      proved require if before.is_in_order() { after.is_in_order() }
     }
   }
+
+  // Each change is proved to keep these true, so they're tested only from an empty `before`. That's
+  // how a start tests the rows that another release saved, and it won't go on if one is false.
+  fn invariants(before: State, after: State, edit checks: saved_state.Checks) {
+    claim if before.bookings.size() == 0 and checks.have_passed() {
+      after.is_in_order() and after.has_no_double_booking()
+    }
+
+    if before.bookings.size() > 0 { return }
+
+    checks.guard_rule("each booking agrees with its key and its margin", after.audit_order())
+    checks.guard_rule("the book has no overlapping ink", after.audit_ink())
+  }
+}
+
+fn State.audit_order(self) -> Bool {
+  claim result == @is_in_order()
+
+  @bookings.all()
+    .to_list()
+    .all(((key, row)) => { row.owner == key.0 and book_rules.is_in_order(opened(row)) })
+}
+
+// This compares a day at a time, so that a book of many years starts quickly.
+fn State.audit_ink(self) -> Bool {
+  claim result == @has_no_double_booking()
+
+  @bookings.all().to_list().all(((key, row)) => @is_clear_that_day(key, opened(row)))
+}
+
+fn State.is_clear_that_day(self, key: BookingKey, row: Booking) -> Bool {
+  claim result == every other_key: BookingKey {
+    if other_key.0 == key.0 and other_key != key and @bookings.row(other_key) is some(other) {
+      not book_rules.are_double_booked(row, opened(other))
+    }
+  }
+
+  that_day = @bookings.all_with_key(it => it.days, row.latest.wording.slot.date).to_list()
+  that_day.all(((other_key, other)) => {
+    other_key.0 != key.0 or other_key == key or not book_rules.are_double_booked(row, opened(other))
+  })
 }
 
 // Whether `rule` holds of each booking that was added or edited, as it was and as it is.
@@ -172,6 +234,8 @@ pub spec fn State.has_one_fair_note(
     and book_rules.stays_struck_out(was, opened(row))
     and book_rules.counts_revisions(was, opened(row))
     and book_rules.marks_what_is_owed(was, opened(row))
+    and (book_rules.is_in_order(opened(row))
+      or (was is some(saved) and not book_rules.is_in_order(saved)))
 }
 
 pub spec fn State.booking_at(self, key: BookingKey) -> Booking? { opened(try @bookings.row(key)) }
@@ -193,9 +257,19 @@ pub spec fn State.has_no_double_booking(self) -> Bool {
   }
 }
 
-pub proof fn a_new_book_has_no_double_booking() { claim State {}.has_no_double_booking() }
+pub spec fn State.is_in_order(self) -> Bool {
+  every key: BookingKey {
+    if @bookings.row(key) is some(row) {
+      row.owner == key.0 and book_rules.is_in_order(opened(row))
+    }
+  }
+}
 
-// Only the rules use this. Everything else looks inside a booking through access.stet.
+pub proof fn a_new_book_has_no_double_booking() { claim State {}.has_no_double_booking() }
+pub proof fn a_new_book_is_in_order() { claim State {}.is_in_order() }
+
+// Only the rules and the invariants use this. Everything else looks inside a booking through
+// access.stet.
 fn opened(stored: Private<Booking>) -> read Booking {
   from stored
 

@@ -144,3 +144,24 @@ test "what's owed can't be left out or made up" {
 test "nobody is inked into overlapping bookings" {
   expect broken_by_step("sam", 2, :accept, _ => {}) == "nobody is inked into overlapping bookings"
 }
+
+// Returns whether a start would find the book in order, and clear of overlapping ink, if another
+// release had left one of Sam's bookings like this.
+fn audited(number: Int, tamper: fn(edit Booking)) -> (Bool, Bool) {
+  var found = sample_state()
+  var row = copy opened(found.bookings.get(("sam", number)) else panic("Sam has five"))
+  tamper(edit row)
+  found.bookings.put(("sam", number), Private("sam", row))
+  (found.audit_order(), found.audit_ink())
+}
+
+test "a start finds overlapping ink, and ink that doesn't match its acceptance" {
+  expect audited(1, _ => {}) == (true, true)
+  expect audited(2, row => { row = row.after(:accept, 1, signed("sam"), "") }) == (true, false)
+  expect audited(1, row => { row.latest.act = :remarked }) == (false, true)
+  expect audited(1, row => { row.latest.standing = :canceled }) == (false, true)
+
+  var misfiled = sample_state()
+  misfiled.bookings.put(("tia", 1), misfiled.bookings.get(("sam", 2)) else panic("Sam has five"))
+  expect not misfiled.audit_order()
+}
