@@ -5,9 +5,11 @@ import server/backend { Now, User }
 import ../share/slots { Slot }
 import ./access
 import ./account
+import ./book_rules
 import ./booking { Booking, Cover }
 import ./bookings { EntryId }
 import ./margin { MarginNote }
+import ./month_rules
 import ./state { BookingKey, State }
 import ./tally
 
@@ -60,9 +62,34 @@ fn is_penciled_in(month: time.YearMonth, saved: Booking) -> Bool {
 }
 
 fn items_of(key: BookingKey, saved: Booking, here: zone.Zone) -> List<Item> {
+  // No hours that are due are left out, and no others are put in.
+  claim if book_rules.is_in_order(saved) {
+    every slot: Slot {
+      result.any(item => item.slot == slot) == month_rules.pays_for(saved, slot)
+    }
+  }
+
+  // Each item links to the note behind it, and no note is listed twice.
+  claim every item in result {
+    item.id == EntryId { substitute_id: key.0, number: key.1 }
+      and month_rules.is_note_behind(saved, item.note.number, item.slot, item.is_owed)
+  }
+
+  claim every i in 1..result.size { result[i - 1].note.number < result[i].note.number }
+
   notes = saved.notes()
   var items = List<Item>()
   for index, note in notes {
+    invariant every item in items { item.note.number <= index }
+    invariant every i in 1..items.size { items[i - 1].note.number < items[i].note.number }
+    invariant every past in notes[..index] {
+      if past.owed is some(owed) {
+        items.any(item => item.slot == owed)
+      } else if past.act is :accepted and past.revision == saved.latest.revision {
+        items.any(item => item.slot == past.wording.slot)
+      }
+    }
+
     still_stands = note.act is :accepted and note.revision == saved.latest.revision
     if not still_stands and note.owed is none { continue }
 
