@@ -17,3 +17,12 @@ pub spec fn is_note_behind(saved: Booking, number: Int, slot: Slot, is_owed: Boo
 
   note.act is :accepted and note.revision == saved.latest.revision and note.wording.slot == slot
 }
+
+// A month's minutes are numbered from midnight on its first day.
+pub const most_minutes = 31 * 1_440
+
+pub spec fn midnight_of(slot: Slot) -> Int { (slot.date.day - 1) * 1_440 }
+
+pub spec fn has_minute(slot: Slot, minute: Int) -> Bool {
+  slot.start <= minute - midnight_of(slot) < slot.end
+}

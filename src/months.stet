@@ -107,18 +107,52 @@ fn items_of(key: BookingKey, saved: Booking, here: zone.Zone) -> List<Item> {
 
 // Each day's ink goes first, so that any overlap comes off what's owed.
 fn with_overlaps(unsorted: [Item]) -> List<Item> {
+  claim every slot: Slot {
+    result.any(item => item.slot == slot) == unsorted.any(item => item.slot == slot)
+  }
+
+  claim if is_one_month(unsorted) {
+    result.sum(counted)
+      == tally.different_minutes(result.map(item => item.slot), month_rules.most_minutes)
+  }
+
   var items = unsorted.sorted_by(item => (item.slot.date, item.is_owed, item.slot.start))
   booked = items.map(item => item.slot)
   for index in 0..items.size {
+    invariant items.map(item => item.slot) == booked
+    invariant if is_one_month(unsorted) {
+      items[..index].sum(counted)
+        == tally.different_minutes(booked[..index], month_rules.most_minutes)
+    }
+
     items[index].overlap = tally.overlap(booked[index], booked[..index])
+    prove if is_one_month(unsorted) {
+      tally.different_minutes(booked[..index + 1], month_rules.most_minutes)
+        == tally.different_minutes(booked[..index], month_rules.most_minutes)
+          + counted(items[index])
+    } by {
+      tally.adds_what_is_new(booked[..index], booked[index], month_rules.most_minutes)
+    }
   }
 
   items
 }
 
 fn totals_of(items: [Item]) -> Totals {
+  claim result.total == items.sum(counted)
+
   inked = items.filter(item => not item.is_owed).sum(item => item.slot.minutes())
   owed = items.filter(item => item.is_owed).sum(item => item.slot.minutes())
   overlap = items.sum(item => item.overlap)
   Totals { inked, owed, overlap, total: inked + owed - overlap }
+}
+
+spec fn counted(item: Item) -> Int { item.slot.end - item.slot.start - item.overlap }
+
+spec fn is_one_month(items: [Item]) -> Bool {
+  every a in items {
+    every b in items {
+      a.slot.date.year == b.slot.date.year and a.slot.date.month == b.slot.date.month
+    }
+  }
 }
