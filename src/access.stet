@@ -14,6 +14,9 @@ import ./state { BookingKey, State }
 pub check Viewer { pub readonly id: Text, pub readonly is_office: Bool }
 
 pub fn viewer(user: User) -> Viewer {
+  // The ranks are written out, since saved accounts have them: 0 is a substitute's.
+  claim result.id == user.id and result.is_office == (user.role > 0)
+
   Viewer { id: user.id, is_office: user.role >= Role.office.rank() }
 }
 
@@ -39,6 +42,8 @@ pub fn open(viewer: Viewer, stored: Private<Booking>) -> read Booking? {
 
 // Someone else's booking gets the same answer as one that doesn't exist.
 pub fn booking(db: State, viewer: Viewer, key: BookingKey) -> Booking {
+  claim if fails { seen_at(db, viewer, key) is none } else { seen_at(db, viewer, key) == result }
+
   stored = db.bookings.get(key) else fail calls.not_found(no_such_entry)
   open(viewer, stored) else fail calls.not_found(no_such_entry)
 }
@@ -52,15 +57,42 @@ pub fn bookings_between(
   first: time.Date,
   last: time.Date,
 ) -> List<(BookingKey, Booking)> {
-  visible(db, viewer, db.bookings.all_by(it => it.days).from(first).through(last).keys())
+  claim are_theirs_to_see(db, viewer, result)
+  claim every key: BookingKey {
+    every date: time.Date {
+      if first <= date <= last
+          and seen_at(db, viewer, key) is some(saved)
+          and state.was_ever_for(saved, date) {
+        result.any(row => row.0 == key)
+      }
+    }
+  }
+
+  keys = first.through(last).flat_map(date => keys_for(db, date))
+  visible(db, viewer, keys)
+}
+
+fn keys_for(db: State, date: time.Date) -> List<BookingKey> {
+  claim every key: BookingKey {
+    if db.booking_at(key) is some(saved) and state.was_ever_for(saved, date) { result.has(key) }
+  }
+
+  db.bookings.all_with_key(it => it.days, date).keys()
 }
 
 pub fn penciled_bookings(db: State, viewer: Viewer) -> List<(BookingKey, Booking)> {
+  claim are_theirs_to_see(db, viewer, result)
+
   visible(db, viewer, db.bookings.all_by(it => it.penciled).keys())
 }
 
 // A booking that has been moved is in the index under each of its dates, and is returned once.
 fn visible(db: State, viewer: Viewer, keys: [BookingKey]) -> List<(BookingKey, Booking)> {
+  claim are_theirs_to_see(db, viewer, result)
+  claim every key in keys {
+    seen_at(db, viewer, key) is none or result.any(row => row.0 == key)
+  }
+
   var found = List<(BookingKey, Booking)>()
   for key in Set.of(keys) {
     if db.bookings.get(key) is some(stored) and open(viewer, stored) is some(row) {
@@ -69,6 +101,19 @@ fn visible(db: State, viewer: Viewer, keys: [BookingKey]) -> List<(BookingKey, B
   }
 
   found
+}
+
+// The booking under a key, if it's the viewer's own or they're the office.
+pub spec fn seen_at(db: State, viewer: Viewer, key: BookingKey) -> Booking? {
+  if viewer.is_office or db.bookings.row(key)?.owner == viewer.id {
+    db.booking_at(key)
+  } else {
+    none
+  }
+}
+
+pub spec fn are_theirs_to_see(db: State, viewer: Viewer, rows: [(BookingKey, Booking)]) -> Bool {
+  every row in rows { seen_at(db, viewer, row.0) == row.1 }
 }
 
 pub fn may_take(viewer: Viewer, key: BookingKey, step: Step) -> Bool {
