@@ -73,13 +73,16 @@ pub fn is_in_order(saved: Booking) -> Bool {
     (_, _) => acceptances == 0
   }
 
-  is_inked_once and fits(latest, latest) and earlier.all(note => fits(note, latest))
+  is_inked_once and fits(latest, saved) and earlier.all(note => fits(note, saved))
 }
 
-fn fits(note: Note, latest: Note) -> Bool {
-  is_current = note.revision == latest.revision and note.wording == latest.wording
-  (is_current or note.revision < latest.revision)
-    and (note.act is not :accepted or note.owed is none)
+// Owed hours are those of an earlier wording, so the booking is found under their date.
+fn fits(note: Note, saved: Booking) -> Bool {
+  is_current = note.revision == saved.latest.revision and note.wording == saved.latest.wording
+  if not is_current and note.revision >= saved.latest.revision { return false }
+
+  owed = note.owed else return true
+  note.act is not :accepted and saved.earlier.any(past => past.wording.slot == owed)
 }
 
 pub fn are_double_booked(one: Booking, other: Booking) -> Bool {

@@ -9,7 +9,7 @@ import ./book_rules
 import ./booking { Booking, Cover }
 import ./bookings { EntryId }
 import ./margin { MarginNote }
-import ./month_rules
+import ./month_rules { is_due, is_in, minutes_due, most_minutes, pays_for }
 import ./state { BookingKey, State }
 import ./tally
 
@@ -40,21 +40,150 @@ pub data Totals { inked: Int, owed: Int, overlap: Int, total: Int }
 
 // With no month this is the current one. A substitute gets only their own statement.
 export query statements(user: User, now: Now, db: State, chosen: time.YearMonth?) -> Month {
+  claim succeeds == (db.school is not none)
+  claim if succeeds and chosen is some(asked) { result.month == asked }
+
+  claim if succeeds and db.is_in_order() {
+    every statement in result.statements { is_right(db, result.month, statement) }
+  }
+
+  // Nobody who is due anything is left off the office's list, or goes without their own statement.
+  claim if succeeds and db.is_in_order() {
+    every id: Text {
+      every slot: Slot {
+        if (user.role > 0 or id == user.id) and is_due(db, id, result.month, slot) {
+          result.statements.any(statement => statement.substitute_id == id)
+        }
+      }
+    }
+  }
+
+  // Nobody is on the list twice.
+  claim if succeeds {
+    every id: Text {
+      result.statements.count(statement => statement.substitute_id == id) <= 1
+    }
+  }
+
+  // A substitute never gets another's.
+  claim if succeeds and db.is_in_order() and user.role == 0 {
+    every statement in result.statements { statement.substitute_id == user.id }
+  }
+
   here = access.school_of(db).time_zone()
   month = chosen else here.to_local(now).date.year_month()
-  rows = access.bookings_between(db, access.viewer(user), month.first_day(), month.last_day())
+  rows = rows_for(db, user, month)
 
   var found = List<Statement>()
   for substitute_id in Set.of(rows.map(((key, _)) => key.0)) {
-    theirs = rows.filter(((key, _)) => key.0 == substitute_id)
-    all_items = theirs.flat_map(((key, saved)) => items_of(key, saved, here))
-    items = with_overlaps(all_items.filter(item => item.slot.date.year_month() == month))
-    unanswered = theirs.count(((_, saved)) => is_penciled_in(month, saved))
-    name = account.name_of(db, substitute_id)
-    found.push(Statement { substitute_id, name, totals: totals_of(items), items, unanswered })
+    found.push(statement_for(db, substitute_id, month, rows, here))
   }
 
   Month { month, statements: found.sorted_by(statement => statement.name[..]) }
+}
+
+// A statement lists just the hours that are due, and its total is how many minutes they cover.
+spec fn is_right(db: State, month: time.YearMonth, statement: Statement) -> Bool {
+  id = statement.substitute_id
+  statement.totals.total == minutes_due(db, id, month)
+    and every slot: Slot { lists(statement.items, slot) == is_due(db, id, month, slot) }
+}
+
+fn rows_for(db: State, user: User, month: time.YearMonth) -> List<(BookingKey, Booking)> {
+  claim if db.is_in_order() {
+    every row in result {
+      book_rules.is_in_order(row.1) and (user.role > 0 or row.0.0 == user.id)
+    }
+  }
+
+  claim if db.is_in_order() {
+    every id: Text {
+      every slot: Slot {
+        if (user.role > 0 or id == user.id) and is_in(month, slot) {
+          is_due(db, id, month, slot) == is_paid_by(result, id, slot)
+        }
+      }
+    }
+  }
+
+  access.bookings_between(db, access.viewer(user), month.first_day(), month.last_day())
+}
+
+fn statement_for(
+  db: State,
+  substitute_id: Str,
+  month: time.YearMonth,
+  rows: [(BookingKey, Booking)],
+  here: zone.Zone,
+) -> Statement {
+  spec has_the_month = rows.all(row => book_rules.is_in_order(row.1)) and every slot: Slot {
+    if is_in(month, slot) {
+      is_due(db, substitute_id, month, slot) == is_paid_by(rows, substitute_id, slot)
+    }
+  }
+
+  claim result.substitute_id == substitute_id
+  claim if has_the_month { is_right(db, month, result) }
+
+  theirs = rows.filter(((key, _)) => key.0 == substitute_id)
+  all_items = items_of_each(theirs, here)
+  items = with_overlaps(all_items.filter(item => item.slot.date.year_month() == month))
+  prove if has_the_month {
+    every slot: Slot {
+      lists(all_items, slot) == is_paid_by(rows, substitute_id, slot)
+    }
+  }
+
+  prove if has_the_month {
+    every slot: Slot { lists(items, slot) == is_due(db, substitute_id, month, slot) }
+  }
+
+  prove if has_the_month {
+    tally.different_minutes(items.map(item => item.slot), most_minutes)
+      == minutes_due(db, substitute_id, month)
+  } by {
+    covers_what_is_due(db, substitute_id, month, items)
+  }
+
+  unanswered = theirs.count(((_, saved)) => is_penciled_in(month, saved))
+  name = account.name_of(db, substitute_id)
+  Statement { substitute_id, name, totals: totals_of(items), items, unanswered }
+}
+
+proof fn covers_what_is_due(db: State, id: Str, month: time.YearMonth, items: [Item]) {
+  require every slot: Slot { lists(items, slot) == is_due(db, id, month, slot) }
+
+  spec booked = items.map(item => item.slot)
+  claim tally.different_minutes(booked, most_minutes) == minutes_due(db, id, month)
+
+  count_same(
+    range_list(0, most_minutes),
+    minute => booked.any(slot => month_rules.has_minute(slot, minute)),
+    minute => any slot: Slot {
+      is_due(db, id, month, slot) and month_rules.has_minute(slot, minute)
+    },
+  )
+}
+
+fn items_of_each(rows: [(BookingKey, Booking)], here: zone.Zone) -> List<Item> {
+  claim if rows.all(row => book_rules.is_in_order(row.1)) {
+    every slot: Slot {
+      lists(result, slot) == rows.any(row => pays_for(row.1, slot))
+    }
+  }
+
+  var items = List<Item>()
+  for done, (key, saved) in rows {
+    invariant if rows.all(row => book_rules.is_in_order(row.1)) {
+      every slot: Slot {
+        lists(items, slot) == rows[..done].any(row => pays_for(row.1, slot))
+      }
+    }
+
+    items.append(items_of(key, saved, here))
+  }
+
+  items
 }
 
 fn is_penciled_in(month: time.YearMonth, saved: Booking) -> Bool {
@@ -64,9 +193,7 @@ fn is_penciled_in(month: time.YearMonth, saved: Booking) -> Bool {
 fn items_of(key: BookingKey, saved: Booking, here: zone.Zone) -> List<Item> {
   // No hours that are due are left out, and no others are put in.
   claim if book_rules.is_in_order(saved) {
-    every slot: Slot {
-      result.any(item => item.slot == slot) == month_rules.pays_for(saved, slot)
-    }
+    every slot: Slot { lists(result, slot) == pays_for(saved, slot) }
   }
 
   // Each item links to the note behind it, and no note is listed twice.
@@ -84,9 +211,9 @@ fn items_of(key: BookingKey, saved: Booking, here: zone.Zone) -> List<Item> {
     invariant every i in 1..items.size { items[i - 1].note.number < items[i].note.number }
     invariant every past in notes[..index] {
       if past.owed is some(owed) {
-        items.any(item => item.slot == owed)
+        lists(items, owed)
       } else if past.act is :accepted and past.revision == saved.latest.revision {
-        items.any(item => item.slot == past.wording.slot)
+        lists(items, past.wording.slot)
       }
     }
 
@@ -107,13 +234,10 @@ fn items_of(key: BookingKey, saved: Booking, here: zone.Zone) -> List<Item> {
 
 // Each day's ink goes first, so that any overlap comes off what's owed.
 fn with_overlaps(unsorted: [Item]) -> List<Item> {
-  claim every slot: Slot {
-    result.any(item => item.slot == slot) == unsorted.any(item => item.slot == slot)
-  }
+  claim every slot: Slot { lists(result, slot) == lists(unsorted, slot) }
 
   claim if is_one_month(unsorted) {
-    result.sum(counted)
-      == tally.different_minutes(result.map(item => item.slot), month_rules.most_minutes)
+    result.sum(counted) == tally.different_minutes(result.map(item => item.slot), most_minutes)
   }
 
   var items = unsorted.sorted_by(item => (item.slot.date, item.is_owed, item.slot.start))
@@ -121,17 +245,15 @@ fn with_overlaps(unsorted: [Item]) -> List<Item> {
   for index in 0..items.size {
     invariant items.map(item => item.slot) == booked
     invariant if is_one_month(unsorted) {
-      items[..index].sum(counted)
-        == tally.different_minutes(booked[..index], month_rules.most_minutes)
+      items[..index].sum(counted) == tally.different_minutes(booked[..index], most_minutes)
     }
 
     items[index].overlap = tally.overlap(booked[index], booked[..index])
     prove if is_one_month(unsorted) {
-      tally.different_minutes(booked[..index + 1], month_rules.most_minutes)
-        == tally.different_minutes(booked[..index], month_rules.most_minutes)
-          + counted(items[index])
+      tally.different_minutes(booked[..index + 1], most_minutes)
+        == tally.different_minutes(booked[..index], most_minutes) + counted(items[index])
     } by {
-      tally.adds_what_is_new(booked[..index], booked[index], month_rules.most_minutes)
+      tally.adds_what_is_new(booked[..index], booked[index], most_minutes)
     }
   }
 
@@ -155,4 +277,10 @@ spec fn is_one_month(items: [Item]) -> Bool {
       a.slot.date.year == b.slot.date.year and a.slot.date.month == b.slot.date.month
     }
   }
+}
+
+spec fn lists(items: [Item], slot: Slot) -> Bool { items.any(item => item.slot == slot) }
+
+spec fn is_paid_by(rows: [(BookingKey, Booking)], substitute_id: Str, slot: Slot) -> Bool {
+  rows.any(row => row.0.0 == substitute_id and pays_for(row.1, slot))
 }
