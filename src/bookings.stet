@@ -82,7 +82,31 @@ export mutation accept(edit db: State, edit tx: Tx, seen: Seen<Version>) {
   // Nobody is inked into hours other than those that they were looking at.
   claim if succeeds { db.inked_at(key) == seen.value.slot }
 
+  // A fair acceptance is never refused.
+  claim if (old db).is_in_order()
+      and key.0 == tx.user_id
+      and is_on_offer(old db, seen.value, tx.now) {
+    succeeds
+  }
+
   decide(edit db, tx, seen, :accept, "")
+}
+
+// Whether this is a booking's latest wording, in pencil, for hours that are free and aren't over.
+spec fn is_on_offer(db: State, shown: Version, now: Moment) -> Bool {
+  latest = db.booking_at(shown.id.key())?.latest else return false
+  is_free = every other: BookingKey {
+    if other.0 == shown.id.substitute_id and db.inked_at(other) is some(inked) {
+      not inked.overlaps(shown.slot)
+    }
+  }
+
+  is_latest = shown.revision == latest.revision and shown.slot == latest.wording.slot
+  is_latest
+    and not shown.would_be_owed
+    and latest.standing is :penciled
+    and now < latest.wording.ends_at
+    and is_free
 }
 
 export mutation decline(edit db: State, edit tx: Tx, seen: Seen<Version>, remark: Remark) {
@@ -111,6 +135,16 @@ export mutation add_remark(edit db: State, edit tx: Tx, id: EntryId, remark: Rem
 }
 
 fn decide(edit db: State, tx: Tx, seen: Seen<Version>, step: Step, remark: Remark) {
+  spec was = (old db).booking_at(seen.value.id.key())?.latest
+
+  // Every decision, and not just an acceptance, is refused unless it's about the latest wording.
+  claim if fails { identical(db, old db) } else { was?.revision == seen.value.revision }
+
+  // The office is never left owing hours that it wasn't warned of.
+  claim if succeeds and db.booking_at(seen.value.id.key())?.latest.owed is not none {
+    seen.value.would_be_owed
+  }
+
   (author, key) = (access.author(tx), seen.value.id.key())
   current = version(author, key, access.booking(db, author, key), tx.now)
   is_same_wording = current.revision == seen.value.revision and current.slot == seen.value.slot

@@ -73,6 +73,11 @@ fn clash(db: State, viewer: Viewer, key: BookingKey, slot: Slot) -> Slot? {
     }
   }
 
+  claim if result is some(inked) {
+    inked.overlaps(slot)
+      and any other: BookingKey { other.0 == key.0 and db.inked_at(other) == inked }
+  }
+
   rows = db.bookings.all().under(key.0).to_list()
   (_, found) = try rows.first_where(((other, stored)) => {
     other != key and inked_slot(viewer, stored) is some(inked) and inked.overlaps(slot)

@@ -22,5 +22,8 @@ pub fn check_at_least(rank: Int, least: Role) {
 
 // A job that acts for someone, as the sample's does, has no `tx.role`, so their account decides.
 pub fn is_by_office(tx: Tx) -> Bool {
+  // The rules and the code both call this, so only this claim would notice a mistake in it.
+  claim result == (tx.role > 0 or (tx.members.get(tx.user_id) is some(member) and member.role > 0))
+
   max(tx.role, tx.members.get(tx.user_id)?.role else 0) >= Role.office.rank()
 }
