@@ -20,6 +20,11 @@ pub data Moved { key id: EntryId, substitute: Text, slot: Slot, to: time.Date, i
 // With no date this is the current week, or on a weekend the coming one. With a `substitute_id`, it
 // has only their entries.
 export query week(user: User, now: Now, db: State, date: time.Date?, substitute_id: Text) -> Week {
+  // A substitute's pages have only their own entries, whoever they ask for.
+  claim if succeeds and db.is_in_order() and user.role == 0 {
+    every day in result.days { day.is_all_for(user.id) }
+  }
+
   (viewer, today) = (access.viewer(user), access.school_of(db).today(now))
   monday = (date else school.school_day_from(today)).monday()
   sunday = monday.plus_days(6) else fail calls.not_found("The book doesn't go that far.")
@@ -27,26 +32,39 @@ export query week(user: User, now: Now, db: State, date: time.Date?, substitute_
     .filter(((key, _)) => substitute_id.is_empty() or key.0 == substitute_id)
 
   listed = in_order(entries.shown(db, viewer, now, rows))
-  days = monday.through(sunday).map(day => Day {
-    date: day,
-    entries: listed.filter(entry => entry.version.slot.date == day),
-    moved: listed.filter_map(entry => moved_off(day, entry)),
-  })
-
-  Week {
-    monday,
-    today,
-    days: days.filter(day => school.is_school_day(day.date) or day.has_writing()),
-  }
+  Week { monday, today, days: pages_for(monday.through(sunday), listed) }
 }
 
 // The office also gets the offers that have lapsed, so that it can cancel them or write them up.
 export query in_pencil(user: User, now: Now, db: State) -> List<Entry> {
+  claim if succeeds and db.is_in_order() and user.role == 0 {
+    every entry in result { entry.id.substitute_id == user.id }
+  }
+
   if db.school is none { return [] }
 
   viewer = access.viewer(user)
   listed = entries.shown(db, viewer, now, access.penciled_bookings(db, viewer))
   in_order(listed.filter(entry => entry.may_answer or entry.may_call_off))
+}
+
+fn pages_for(dates: [time.Date], listed: [Entry]) -> List<Day> {
+  claim every id: Text {
+    if listed.all(entry => entry.id.substitute_id == id) { result.all(day => day.is_all_for(id)) }
+  }
+
+  days = dates.map(day => Day {
+    date: day,
+    entries: listed.filter(entry => entry.version.slot.date == day),
+    moved: listed.filter_map(entry => moved_off(day, entry)),
+  })
+
+  days.filter(day => school.is_school_day(day.date) or day.has_writing())
+}
+
+spec fn Day.is_all_for(self, id: Str) -> Bool {
+  @entries.all(entry => entry.id.substitute_id == id)
+    and @moved.all(it => it.id.substitute_id == id)
 }
 
 fn Day.has_writing(self) -> Bool { not (@entries.is_empty() and @moved.is_empty()) }

@@ -33,6 +33,10 @@ export query one(user: User, now: Now, db: State, id: EntryId) -> Entry {
 }
 
 pub fn shown(db: State, viewer: Viewer, now: Moment, rows: [(BookingKey, Booking)]) -> List<Entry> {
+  claim if succeeds {
+    every entry in result { rows.any(row => row.0.0 == entry.id.substitute_id) }
+  }
+
   here = access.school_of(db).time_zone()
   rows.map(((key, saved)) => Entry {
     id: EntryId(key),
