@@ -140,6 +140,27 @@ test "hours that are backward, far off or over are refused" {
   })
 }
 
+test "a booking may be a year off to the day, and its hours are over from the minute they end" {
+  play(() => {
+    all = open_school()
+    id = all.pencil(all.sam, hours(3, 8, 15))
+    for away in [-367, -366, 366, 367] {
+      date = school.march(1).plus_days(away) else panic("it's on the calendar")
+      when = Hours { ..hours(1, 8, 15), date, is_already_worked: true }
+      if away.abs() == 366 {
+        _ = all.pencil(all.sam, when)
+        all.change(id, when)
+      } else {
+        expect all.pencil(all.sam, when) fails e and e.field == "date"
+        expect all.change(id, when) fails e and e.field == "date"
+      }
+    }
+
+    expect all.change(id, hours(1, 3, 4)) fails e and e.message.contains("hours are over")
+    all.change(id, Hours { ..hours(1, 3, 4), end: slots.clock_at(4 * 60 + 1) })
+  })
+}
+
 test "each step is refused to everyone whose step it isn't" {
   play(() => {
     all = open_school()

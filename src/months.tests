@@ -107,6 +107,28 @@ test "a booking that's inked and called off late twice is owed both times" {
   })
 }
 
+test "the current month is the school's, though it's already the next one in UTC" {
+  play(() => {
+    _ = open_school()
+    wait(24h * 30 + 18h)  // This is 11 pm on March 31.
+    head = account.signed_in("admin")
+    expect head.send(Server.months.statements(none)).month.month == 3
+    wait(1h)
+    expect head.send(Server.months.statements(none)).month.month == 4
+  })
+}
+
+test "the payroll sheet keeps the minutes of an hour" with test_tabs {
+  play(() => {
+    all = open_school()
+    all.cancel(all.ink(all.sam, Hours { ..hours(1, 8, 12), start: slots.clock_at(8 * 60 + 15) }))
+    _ = all.ink(all.sam, Hours { ..hours(1, 11, 13), start: slots.clock_at(11 * 60 + 20) })
+    tab = all.olga.open_tab("/months")
+    tab.click("Download for payroll")
+    expect tab.downloads()[0].text().lines()[1..] == ["Sam,1.67,3.75,0.67,4.75"]
+  })
+}
+
 test "the office's totals link to the notes that left hours owed" with test_tabs {
   play(() => {
     tab = busy_month().olga.open_tab("/months")

@@ -27,4 +27,40 @@ test "a cutoff on the day itself is no later than the start" {
   expect new_york(0).wording_for(slot_on(3, 13, 15)).cutoff == moment("2027-03-03T12:00:00-05:00")
 }
 
+test "a time that comes twice is its first, and one that's skipped is put off" {
+  at_night = School { ..new_york(0), cutoff_minute: 2 * 60 + 30 }
+  expect at_night.wording_for(slot_on(14, 8, 15)).cutoff == moment("2027-03-14T03:30:00-04:00")
+
+  in_fall = Slot { date: time.Date { year: 2027, month: 11, day: 7 }, start: 90, end: 600 }
+  expect at_night.wording_for(in_fall).cutoff == moment("2027-11-07T01:30:00-04:00")
+}
+
+type DaysAway = Int where -366 <= it <= 366
+
+test "any cutoff is at the head's time, that many weekdays before, and never after the start" (
+  away: DaysAway,
+  begins: Minute,
+  cutoff_days: SchoolDays,
+  cutoff_minute: Minute,
+) {
+  date = march(1).plus_days(away) else panic("it's within a year")
+  slot = Slot { date, start: min(begins, 1_438), end: 1_439 }
+
+  // These change their clocks only on a Sunday, if at all.
+  for zone_name in ["America/New_York", "Asia/Kathmandu", "Australia/Lord_Howe"] {
+    tried = School { name: "Elm", zone_name, cutoff_days, cutoff_minute }
+    local = tried.time_zone().to_local(tried.wording_for(slot).cutoff)
+    if cutoff_days > 0 {
+      weekdays = local.date.through(date).count(day => day < date and day.weekday() <= 5)
+      expect weekdays == cutoff_days and local.date.weekday() <= 5
+      expect slots.minute_of(local.time) == cutoff_minute
+    } else {
+      // A time that the clocks skip is put off, by as much as they jump.
+      put_off = slots.minute_of(local.time) - min(cutoff_minute, slot.start)
+      may_be_skipped = date.weekday() == 7 and 120 <= min(cutoff_minute, slot.start) < 180
+      expect local.date == date and (put_off == 0 or (may_be_skipped and 0 < put_off <= 60))
+    }
+  }
+}
+
 expect new_york().today(moment("2027-03-02T03:00:00Z")) == march(1)
