@@ -31,6 +31,25 @@ test "a booking is penciled, inked, changed back to pencil, and inked again" {
   })
 }
 
+test "each reason that's given is kept in the margin" {
+  play(() => {
+    all = open_school()
+    ids = [3, 4, 5].map(day => {
+      all.olga.send(Server.bookings.offer(id_of(all.sam), math(), hours(day, 8, 15), "Please"))
+    })
+
+    all.olga.send(Server.bookings.change(seen(all.olga, ids[0]), hours(3, 8, 12), "Shorter"))
+    all.olga.send(Server.bookings.cancel(seen(all.olga, ids[0]), "Snow"))
+    all.sam.send(Server.bookings.decline(seen(all.sam, ids[1]), "Away"))
+    cast.accept(all.sam, ids[2])
+    all.sam.send(Server.bookings.withdraw(seen(all.sam, ids[2]), "Ill"))
+
+    notes = ids.flat_map(id => entry(all.sam, id).lines.flat_map(line => line.notes))
+    expect notes.map(note => note.remark)
+      == ["Please", "Shorter", "Snow", "Please", "Away", "Please", "", "Ill"]
+  })
+}
+
 test "a stale acceptance is refused and changes nothing, even if the hours were put back" {
   play(() => {
     all = open_school()

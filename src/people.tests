@@ -7,6 +7,9 @@ import ./people
 import ./reset
 import ./roles { Role }
 import ./bookings
+import ./months
+import ./roster
+import ./school
 
 // Returns someone whom the head has invited, and their account's id.
 pub fn invited(name: Str, role: Role = :substitute) -> (TestClient, Text) {
@@ -96,5 +99,40 @@ test "an invitation can be withdrawn only until they have an entry" with scenari
     office.send(Server.people.withdraw(id_of(office, "val")))
     expect office.send(Server.people.withdraw(id_of(office, "una"))) fails e
       and e.message.contains("disable them instead")
+  })
+}
+
+test "the office disables a substitute, who is shut out and not mailed, but is still owed"
+    with scenarios {
+  play(() => {
+    all = cast.open_school()
+    id = all.ink(all.sam, cast.hours(1, 8, 15))
+    scenarios.wait(1m)
+    since = checkpoint()
+    all.olga.send(Server.people.set_disabled(id.substitute_id, true))
+    expect cast.entry(all.sam, id) fails e and e.kind is :signed_out
+
+    all.cancel(id)
+    scenarios.wait(1m)
+    expect since.outgoing_calls("MAIL sam@example.com").is_empty()
+    statements = all.olga.send(Server.months.statements(none)).statements
+    expect statements.map(it => "{it.name} {it.totals.total}") == ["Sam 420"]
+    listed = all.olga.send(Server.roster.on_day(school.march(1)))
+    expect listed.map(it => "{it.name} {it.can_be_booked}") == ["Sam false", "Tia true"]
+  })
+}
+
+test "inviting again can't demote a head, or rename someone who has joined" with scenarios {
+  play(() => {
+    all = cast.open_school()
+    all.hal.send(Server.people.invite("Hope", "hope@example.com", :head))
+    all.olga.send(Server.people.invite("Oona", "una@example.com", :substitute))
+    for email in ["hope@example.com", "sam@example.com"] {
+      expect all.olga.send(Server.people.invite("Nobody", email, :substitute)) fails _
+    }
+
+    all.olga.send(Server.people.invite("Una", "una@example.com", :substitute))
+    expect all.hal.send(Server.people.list()).map(it => "{it.name} {it.role.name}")[2..]
+      == ["Sam substitute", "Tia substitute", "Hope head", "Una substitute"]
   })
 }

@@ -50,3 +50,13 @@ test "the book is opened once, by the head, in a real time zone" with scenarios 
     expect head.send(opening) fails e and e.message == "Someone has already opened the book."
   })
 }
+
+test "the time zone can be corrected while the book has no entry" with scenarios {
+  play(() => {
+    head = signed_in("admin")
+    head.send(Server.setup.open_book("Hal", elm_street()))
+    corrected = Settings { ..elm_street(), zone_name: "America/Chicago" }
+    _ = head.send(Server.setup.update(Edit.of(elm_street(), corrected)))
+    expect head.send(Server.setup.settings()) == corrected
+  })
+}

@@ -88,6 +88,13 @@ pub State is saved_state.Stored {
       only_own_name or tx.role >= Role.office.rank(),
     )
 
+    stay_listed = names.all_changes(before.names, (member_id, _, new_name) => {
+      new_name is not none or bookings.count_under(member_id) == 0
+    })
+
+    kept_listed = tx.keeps_rule("someone who has entries keeps a name in the book", stay_listed)
+    proved require kept_listed
+
     by_head = school == before.school or tx.role >= Role.head.rank()
     kept_by_head = tx.keeps_rule("only the head changes the school's settings", by_head)
     proved require kept_by_head

@@ -63,6 +63,11 @@ test "only the office can set someone else's name" {
   expect broken_by("tia", current => current.names.put("sam", "Sam")).contains("else's name")
 }
 
+test "someone who has entries keeps a name in the book" {
+  expect broken_by("hal", current => current.names.remove("tia")) == ""
+  expect broken_by("hal", current => current.names.remove("sam")).contains("keeps a name")
+}
+
 test "only the head changes the school's settings, and not its time zone" {
   expect broken_by("hal", current => { current.school = new_york(2) }) == ""
   expect broken_by("olga", current => { current.school = new_york(2) }).contains("only the head")
