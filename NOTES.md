@@ -20,6 +20,7 @@
 - An acceptance of anything but the latest wording is refused, and changes nothing.
 - Changing the date or hours puts a booking back in pencil.
 - Canceling or changing an inked booking after its cutoff leaves the agreed hours owed. Nothing else does.
+- Once a booking is canceled, declined or withdrawn from, it stays struck out.
 - Nobody is inked into two bookings that overlap.
 - Nobody's total counts the same minute twice.
 
@@ -30,10 +31,11 @@
 - A booking lies within one day, and within a year of today. One may begin as another ends.
 - An offer lapses when its hours end. The office can write up hours that were already worked, or pencil a lapsed offer in again as worked, and the substitute still has to accept them.
 - The office may offer hours that overlap someone's ink. It's warned, and they can't accept until the ink is gone.
-- A booking's substitute, teacher and class don't change. Once it's canceled, declined or withdrawn from, it stays struck out.
+- A booking's substitute, teacher and class don't change.
 - Withdrawing leaves nothing owed, but doesn't undo what an earlier late change left owed.
 - The office's changes are refused too if the booking has changed, or its cutoff has passed, since they looked.
 - A remark isn't part of the wording. Each person may write 20 on an entry, of up to 300 characters.
 - A month's total has the hours that are in ink, including days still to come, and those that are owed. Owed hours belong to the month in which they were to be worked.
 - Someone who has entries can be disabled but not removed. Their entries stand, and the margin keeps each name as it was signed.
-- A substitute is mailed when the office offers, changes or cancels their booking. What's owed goes by the note's time, and not the mail's.
+- Until a substitute has joined, the office can correct their name by inviting them again.
+- A substitute is mailed when the office offers, changes or cancels their booking, unless they're disabled. What's owed goes by the note's time, and not the mail's.

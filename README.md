@@ -10,28 +10,49 @@ Open http://127.0.0.1:8081 and sign in with those, as the head. Then either open
 A head gives out roles, and can demote or disable another head. People choose their own passwords by a mailed link, apart from the sample's.
 
 ## What's proved
-`stet prove` shows these for every mutation and job, taking Stet's store on trust.
+`stet prove` shows what follows, for calls that don't panic. It takes Stet's store on trust, and its word for who is calling and at what rank.
+
+**The book,** for every mutation and job:
 - No booking is removed. Each change to one adds a margin note, and leaves the earlier ones as they were.
 - A note has the name of the account that it was written for, and the server's time.
-- Only the office offers, changes or cancels, and never for itself. Only the booking's substitute accepts, declines or withdraws. Telling from their role who is the office is only tested.
-- Only accepting what's in pencil makes ink, and a change of wording is always in pencil.
-- A stale acceptance is refused and changes nothing. One that succeeds inks just the hours that were sent with it.
+- Only someone of the office's rank or above offers, changes or cancels, and never for themselves. Only the booking's substitute accepts, declines or withdraws.
+- Only accepting what's in pencil makes ink, and a change of wording is always in pencil. Only pencil is declined, and only ink is withdrawn from.
+- A booking that's canceled, declined or withdrawn from stays struck out, and takes nothing but remarks.
 - A note marks the agreed hours as owed exactly when it cancels or changes ink after that wording's cutoff. Working out the cutoff is only tested.
-- Starting from an empty book, nobody is ever inked into overlapping bookings.
+- Nobody is ever inked into overlapping bookings.
 - Only the head changes the school's settings, and the time zone is fixed once the book has an entry.
+- Someone who has entries never has their name removed. That their account stays is only tested.
 
-It's also proved that the one function through which queries can open a booking does so just for the office and for that booking's substitute.
+**Deciding:**
+- A stale acceptance is refused and changes nothing. One that succeeds inks just the hours that were sent with it.
+- A substitute's acceptance of the latest wording in pencil isn't refused, if the hours aren't over and overlap none of their ink. That it's then saved is only tested.
+- `decide` refuses any other stale decision too, and leaves hours owed only if the request says that the office was warned. That each route uses it, and that the page shows the warning, are only tested.
+
+**The month's statements,** from the saved book to the server's reply:
+- A statement lists just the hours in that month that its substitute has in ink or was left owed, whatever was remarked and however the booking ended.
+- Its total is the number of minutes that those hours cover, each counted once.
+- Everyone who is due anything is on the office's list, once, and gets their own statement.
+- Each item that's taken from a booking links to the note that inked it or left it owed. That the link survives the statement's sorting is only tested, and so is the split of the total into ink, owed and overlap.
+
+**Privacy:**
+- The one function through which queries can open a booking does so just for the office and for that booking's substitute.
+- A substitute's week, list of offers and month list nobody else's entries or statement.
+- Reading, answering, withdrawing from or remarking on another's entry changes nothing, and gets the refusal that an empty book would give.
+
+## What's checked as it runs
+- The rules for the book are also checked at every change, and one that breaks any is not saved. That only the office sets someone else's name is checked there, and not proved.
+- The proofs of overlap, fair acceptances, statements and privacy rest on a sound book, in which each booking agrees with its key and its margin, and no ink overlaps. It's proved that a new book is sound, and that each change keeps it so. Rows that another release saved are audited at the start, and the server won't start if they fail. The audit can't tell whether that release rewrote history.
 
 ## What's only tested
-`stet test` covers the rest.
+`stet test` covers the rest. src/model.tests plays generated school days on the server and in a plain book, and compares what's refused, the entries, the roster and every figure in the statements.
 - That what's allowed is in fact saved, and saved once, through races, lost replies, crashes and restarts.
-- That no reply or refusal tells a substitute anything of another's entries.
-- The cutoff's date and time, across weekends and a change of the clocks.
-- The month's totals. It's proved that the sum for overlap takes nothing off hours that overlap no others, and takes off at least what they share with any one earlier item. That it's exact, and that the right hours are found and added, is tested.
+- That nothing else in a reply, such as a count or an order, tells a substitute of another's entries or email address. Timing isn't tested. The generated access test leaves out `setup/open_book`, which works only once, so a scene tries it as each kind of person.
+- The cutoff's date and time, across weekends and a change of the clocks, when an offer lapses, and the limits on dates and on the number of remarks.
+- That no request gets a 500. That search never gets as far as opening the book, loading the sample, withdrawing an invitation or setting a password, which have scenes.
 - The screens, the payroll sheet, the mail, the accounts and the sample.
 
 ## Reading the code
-Start with src/booking.stet, which is a booking and its steps. src/state.stet and src/book_rules.stet hold every change to the rules, src/access.stet says who may see and do what, and src/register.stet writes in the book. The screens are in site/src/. After changing a saved type, run `stet accept`.
+Start with src/booking.stet, which is a booking and its steps. src/state.stet and src/book_rules.stet hold every change to the rules, src/access.stet says who may see and do what, and src/register.stet writes in the book. src/month_rules.stet says what a month's total has to be. The screens are in site/src/. After changing a saved type, run `stet accept`.
 
 The page uses Stet's look, data tables, dialogs, menus, toasts and combobox. It leaves out three parts that might seem to fit. The daybook isn't a data table, since an entry is a run of wordings, each with its own margin. A struck wording doesn't use diff_view, which compares two documents word by word, where the book strikes out whole lines in turn. A substitute is chosen from a plain select and not a combobox, so that the office sees who is free at a glance.
 
