@@ -69,6 +69,20 @@ test "a change strikes out the old wording, and the margin says if it was in tim
   })
 }
 
+test "a day that a booking has left shows all the hours that it left owed there" with test_tabs {
+  play(() => {
+    all = open_school()
+    id = all.ink(all.sam, hours(1, 8, 15))
+    all.change(id, hours(1, 8, 9))
+    cast.accept(all.sam, id)
+    all.change(id, hours(10, 8, 9))
+
+    tab = all.olga.open_tab("/")
+    expect tab.texts(css(".moved .stamp")) == ["7 h still owed", "1 h still owed"]
+    expect tab.texts(css(".moved del")) == ["Sam, 8:00 am – 3:00 pm", "Sam, 8:00 am – 9:00 am"]
+  })
+}
+
 test "pencil is flagged if it overlaps that substitute's ink" with test_tabs {
   play(() => {
     all = open_school()
