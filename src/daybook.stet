@@ -53,6 +53,15 @@ fn pages_for(dates: [time.Date], listed: [Entry]) -> List<Day> {
     if listed.all(entry => entry.id.substitute_id == id) { result.all(day => day.is_all_for(id)) }
   }
 
+  // Owed hours are on the page for the day that they were to be worked, wherever the entry is now.
+  claim every day in result {
+    every entry in listed {
+      every line in entry.lines {
+        if line.is_owed and line.slot.date == day.date { day.shows_owed(entry, line.slot) }
+      }
+    }
+  }
+
   days = dates.map(day => Day {
     date: day,
     entries: listed.filter(entry => entry.version.slot.date == day),
@@ -65,6 +74,11 @@ fn pages_for(dates: [time.Date], listed: [Entry]) -> List<Day> {
 spec fn Day.is_all_for(self, id: Str) -> Bool {
   @entries.all(entry => entry.id.substitute_id == id)
     and @moved.all(it => it.id.substitute_id == id)
+}
+
+spec fn Day.shows_owed(self, entry: Entry, slot: Slot) -> Bool {
+  @entries.any(it => it.id == entry.id)
+    or @moved.any(it => it.id == entry.id and it.slot == slot and it.is_owed)
 }
 
 fn Day.has_writing(self) -> Bool { not (@entries.is_empty() and @moved.is_empty()) }
