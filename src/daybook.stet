@@ -14,8 +14,8 @@ pub data Week { monday: time.Date, today: time.Date, days: List<Day> }
 
 pub data Day { key date: time.Date, entries: List<Entry>, moved: List<Moved> }
 
-// What's left on a day when its booking is moved to another.
-pub data Moved { key id: EntryId, substitute: Text, slot: Slot, to: time.Date, is_owed: Bool }
+// A wording that's left on a day when its booking is moved to another.
+pub data Moved { id: EntryId, substitute: Text, slot: Slot, to: time.Date, is_owed: Bool }
 
 // With no date this is the current week, or on a weekend the coming one. With a `substitute_id`, it
 // has only their entries.
@@ -65,7 +65,7 @@ fn pages_for(dates: [time.Date], listed: [Entry]) -> List<Day> {
   days = dates.map(day => Day {
     date: day,
     entries: listed.filter(entry => entry.version.slot.date == day),
-    moved: listed.filter_map(entry => moved_off(day, entry)),
+    moved: listed.flat_map(entry => moved_off(day, entry)),
   })
 
   days.filter(day => school.is_school_day(day.date) or day.has_writing())
@@ -89,11 +89,15 @@ fn in_order(listed: [Entry]) -> List<Entry> {
   )
 }
 
-fn moved_off(day: time.Date, entry: Entry) -> Moved? {
+// The day keeps each wording that's owed, or else the last that it had.
+fn moved_off(day: time.Date, entry: Entry) -> List<Moved> {
   to = entry.version.slot.date
-  if to == day { return none }
-
   on_day = entry.lines.filter(line => line.slot.date == day)
-  line = on_day.last_where(it => it.is_owed) else try on_day.last()
-  Moved { id: entry.id, substitute: entry.substitute, slot: line.slot, to, is_owed: line.is_owed }
+  if to == day or on_day.is_empty() { return [] }
+
+  var kept = on_day.filter(line => line.is_owed)
+  if kept.is_empty() { kept.push(on_day[on_day.size - 1]) }
+  kept.map(line => {
+    Moved { id: entry.id, substitute: entry.substitute, slot: line.slot, to, is_owed: line.is_owed }
+  })
 }

@@ -112,7 +112,7 @@ view DayPage(day: Day, is_today: Bool, may_offer: Bool, on.offer) {
     </header>
     <div class="ruled">
       for entry in day.entries { <WrittenEntry entry={entry}/> }
-      for moved in day.moved { <MovedEntry moved={moved}/> }
+      for i, moved in day.moved key i { <MovedEntry moved={moved}/> }
       if day.entries.is_empty() and day.moved.is_empty() { <p class="blank">"Nothing booked."</p> }
     </div>
   </section>
