@@ -1,5 +1,5 @@
 // The people in most scenes, and short ways for them to act.
-import calls { Seen }
+import calls { Edit, Seen }
 import server/scenarios { TestClient }
 import ../share/slots
 import ./account { signed_in }
@@ -55,3 +55,8 @@ pub fn Cast.change(self, id: EntryId, when: Hours) {
 }
 
 pub fn Cast.cancel(self, id: EntryId) { @olga.send(Server.bookings.cancel(seen(@olga, id), "")) }
+
+pub fn Cast.rename(self, person: TestClient, name: Str) {
+  me = person.send(Server.account.me())
+  _ = @hal.send(Server.people.rename(me.id, Edit.of(me.name, name)))
+}

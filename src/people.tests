@@ -1,4 +1,4 @@
-import test_tabs { open_tab }
+import test_tabs { css, open_tab }
 import server/scenarios { TestClient, anonymous, checkpoint }
 import ./account { mailed_code, signed_in }
 import ./cast
@@ -83,6 +83,19 @@ test "the head corrects a name, and the margin keeps the old one" with scenarios
 
     renaming = Server.people.rename(id.substitute_id, Edit.of("Samuel", "Sammy"))
     expect all.olga.send(renaming) fails e and e.kind is :forbidden
+  })
+}
+
+test "a head who borrows a substitute's name can't put words in their mouth"
+    with scenarios, test_tabs {
+  play(() => {
+    all = cast.open_school()
+    id = all.ink(all.sam, cast.hours(1, 8, 15))
+    all.rename(all.hal, "Sam")
+    all.hal.send(Server.bookings.add_remark(id, "I didn't come in, so don't pay me."))
+    all.rename(all.hal, "Hal")
+    expect all.olga.open_tab("/").texts(css(".signature span")).last()
+      == "Sam (now Hal) remarked for the office"
   })
 }
 
