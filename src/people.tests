@@ -99,6 +99,36 @@ test "a head who borrows a substitute's name can't put words in their mouth"
   })
 }
 
+type Writer = hal | olga | sam
+
+// Each turn is a writer, and whose name they're given before they write.
+type Turns = List<(Writer, Writer)> where it.size <= 8
+
+test "two people's notes never read alike, whichever names they wrote under" (turns: Turns)
+    with scenarios, test_tabs {
+  set_time_limit(5m)
+  play(() => {
+    all = cast.open_school()
+    id = all.pencil(all.sam, cast.hours(3, 8, 15))
+    writers = [copy all.hal, copy all.olga, copy all.sam]
+    for (writer, alias) in turns {
+      all.rename(writers[Int(writer)], alias.name)
+      writers[Int(writer)].send(Server.bookings.add_remark(id, "Agreed."))
+    }
+
+    // While people share a name, the margin still shows which side wrote what.
+    disguised = all.sam.open_tab("/").texts(css(".signature span"))
+    for writer in Writer.all { all.rename(writers[Int(writer)], writer.name) }
+    restored = all.sam.open_tab("/").texts(css(".signature span"))
+    for i, (one, _) in turns {
+      for j, (other, _) in turns {
+        if one != other { expect restored[i + 1] != restored[j + 1] }
+        if one is :sam and other is not :sam { expect disguised[i + 1] != disguised[j + 1] }
+      }
+    }
+  })
+}
+
 test "an invitation can be withdrawn only until they have an entry" with scenarios {
   play(() => {
     office = cast.open_school().olga
