@@ -36,6 +36,7 @@
 - The office's changes are refused too if the booking has changed, or its cutoff has passed, since they looked.
 - A remark isn't part of the wording. Each person may write 20 on an entry, of up to 300 characters.
 - A month's total has the hours that are in ink, including days still to come, and those that are owed. Owed hours belong to the month in which they were to be worked.
-- Someone who has entries can be disabled but not removed. Their entries stand, and the margin keeps each name as it was signed.
+- Someone who has entries can be disabled but not removed. Their entries stand.
+- The margin keeps each name as it was signed, and adds the author's present name if that differs. A remark says "for the office" unless it's the substitute's own.
 - Until a substitute has joined, the office can correct their name by inviting them again.
 - A substitute is mailed when the office offers, changes or cancels their booking, unless they're disabled. What's owed goes by the note's time, and not the mail's.

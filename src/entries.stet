@@ -48,7 +48,7 @@ pub fn shown(db: State, viewer: Viewer, now: Moment, rows: [(BookingKey, Booking
     cutoff: margin.stamp(saved.latest.wording.cutoff, here),
     today: here.to_local(now).date,
     clash: clash(db, viewer, key, saved),
-    lines: margin.lines(saved, here),
+    lines: margin.lines(db, key, saved, here),
     may_answer: is_open_to(viewer, key, saved, :accept, now),
     may_withdraw: is_open_to(viewer, key, saved, :withdraw, now),
     may_call_off: is_open_to(viewer, key, saved, :cancel, now),

@@ -2,7 +2,9 @@
 import zone
 import ../share/slots { Slot }
 import ../share/words
+import ./account
 import ./booking { Act, Booking, Note }
+import ./state { BookingKey, State }
 
 pub data Line {
   slot: Slot,
@@ -13,10 +15,15 @@ pub data Line {
 }
 
 // `number` counts from 1. Only a note that calls off inked hours has a verdict.
+//
+// `name` is as it was signed. The head can give anyone any name, so that alone doesn't say who
+// wrote the note, and `name_now` and `is_by_office` go by the author's account.
 pub data MarginNote {
   key number: Int,
   act: Act,
   name: Text,
+  name_now: Text,
+  is_by_office: Bool,
   at: Text,
   remark: Text,
   verdict: Verdict?,
@@ -25,7 +32,7 @@ pub data MarginNote {
 // `distance` is how far the note was from the cutoff, as in "2 h after".
 pub data Verdict { is_late: Bool, distance: Text, cutoff: Text }
 
-pub fn lines(saved: Booking, here: zone.Zone) -> List<Line> {
+pub fn lines(db: State, key: BookingKey, saved: Booking, here: zone.Zone) -> List<Line> {
   notes = saved.notes()
   var drawn = List<Line>()
   for index, note in notes {
@@ -39,18 +46,20 @@ pub fn lines(saved: Booking, here: zone.Zone) -> List<Line> {
 
     edit line = drawn[drawn.size - 1]
     if note.act is :accepted { line.was_inked = true }
-    line.notes.push(note_at(notes, index, here))
+    line.notes.push(note_at(db, key, notes, index, here))
   }
 
   drawn
 }
 
-pub fn note_at(notes: [Note], index: Int, here: zone.Zone) -> MarginNote {
+pub fn note_at(db: State, key: BookingKey, notes: [Note], index: Int, here: zone.Zone) -> MarginNote {
   note = notes[index]
   MarginNote {
     number: index + 1,
     act: note.act,
     name: note.signature.name,
+    name_now: account.name_of(db, note.signature.author_id),
+    is_by_office: note.signature.author_id != key.0,
     at: stamp(note.signature.at, here),
     remark: note.remark,
     verdict: if index > 0 { verdict(notes[index - 1], note, here) } else { none },

@@ -126,7 +126,7 @@ fn statement_for(
   claim if has_the_month { is_right(db, month, result) }
 
   theirs = rows.filter(((key, _)) => key.0 == substitute_id)
-  all_items = items_of_each(theirs, here)
+  all_items = items_of_each(db, theirs, here)
   items = with_overlaps(all_items.filter(item => item.slot.date.year_month() == month))
   prove if has_the_month {
     every slot: Slot {
@@ -165,7 +165,7 @@ proof fn covers_what_is_due(db: State, id: Str, month: time.YearMonth, items: [I
   )
 }
 
-fn items_of_each(rows: [(BookingKey, Booking)], here: zone.Zone) -> List<Item> {
+fn items_of_each(db: State, rows: [(BookingKey, Booking)], here: zone.Zone) -> List<Item> {
   claim if rows.all(row => book_rules.is_in_order(row.1)) {
     every slot: Slot {
       lists(result, slot) == rows.any(row => pays_for(row.1, slot))
@@ -180,7 +180,7 @@ fn items_of_each(rows: [(BookingKey, Booking)], here: zone.Zone) -> List<Item> {
       }
     }
 
-    items.append(items_of(key, saved, here))
+    items.append(items_of(db, key, saved, here))
   }
 
   items
@@ -190,7 +190,7 @@ fn is_penciled_in(month: time.YearMonth, saved: Booking) -> Bool {
   saved.latest.standing is :penciled and saved.slot().date.year_month() == month
 }
 
-fn items_of(key: BookingKey, saved: Booking, here: zone.Zone) -> List<Item> {
+fn items_of(db: State, key: BookingKey, saved: Booking, here: zone.Zone) -> List<Item> {
   // No hours that are due are left out, and no others are put in.
   claim if book_rules.is_in_order(saved) {
     every slot: Slot { lists(result, slot) == pays_for(saved, slot) }
@@ -225,7 +225,7 @@ fn items_of(key: BookingKey, saved: Booking, here: zone.Zone) -> List<Item> {
       cover: saved.cover,
       slot: note.owed else note.wording.slot,
       is_owed: note.owed is not none,
-      note: margin.note_at(notes, index, here),
+      note: margin.note_at(db, key, notes, index, here),
     })
   }
 

@@ -70,7 +70,16 @@ view Standing(entry: Entry) {
 }
 
 pub view NoteText(note: MarginNote) {
-  <p class="signature"><span><b>{note.name}</b>" {note.act.name} "</span><time>{note.at}</time></p>
+  <p class="signature">
+    <span>
+      <b>{note.name}</b>
+      if note.name_now != note.name { " (now {note.name_now})" }
+      " {note.act.name} "
+      // Every other act belongs to just one side.
+      if note.act is :remarked and note.is_by_office { "for the office " }
+    </span>
+    <time>{note.at}</time>
+  </p>
   if not note.remark.is_blank() { <q>{note.remark}</q> }
   if note.verdict is some(verdict) {
     <p class="verdict" class.late={verdict.is_late}>
