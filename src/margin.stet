@@ -52,7 +52,13 @@ pub fn lines(db: State, key: BookingKey, saved: Booking, here: zone.Zone) -> Lis
   drawn
 }
 
-pub fn note_at(db: State, key: BookingKey, notes: [Note], index: Int, here: zone.Zone) -> MarginNote {
+pub fn note_at(
+  db: State,
+  key: BookingKey,
+  notes: [Note],
+  index: Int,
+  here: zone.Zone,
+) -> MarginNote {
   note = notes[index]
   MarginNote {
     number: index + 1,
