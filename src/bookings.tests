@@ -23,10 +23,10 @@ test "a booking is penciled, inked, changed back to pencil, and inked again" {
 
     notes = entry(all.sam, id).lines.flat_map(line => line.notes)
     expect notes.map(note => "{note.act.name} {note.name} {note.at}") == [
-      "offered Olga Mon, Mar 1, 4:00 am",
-      "accepted Sam Mon, Mar 1, 4:00 am",
-      "changed Olga Mon, Mar 1, 6:00 am",
-      "accepted Sam Mon, Mar 1, 6:00 am",
+      "offered Olga Mon, Mar 1, 2027, 4:00 am",
+      "accepted Sam Mon, Mar 1, 2027, 4:00 am",
+      "changed Olga Mon, Mar 1, 2027, 6:00 am",
+      "accepted Sam Mon, Mar 1, 2027, 6:00 am",
     ]
   })
 }

@@ -58,7 +58,7 @@ test "a change strikes out the old wording, and the margin says if it was in tim
     expect tab.texts(css(".ink del"))
       == ["Wed, Mar 3, 8:00 am – 3:00 pm", "Tue, Mar 2, 8:00 am – 2:00 pm"]
     expect tab.texts(css(".entry .stamp")) == ["6 h still owed"]
-    expect tab.texts(css(".signature")).last() == "Olga changed Mon, Mar 1, 2:00 pm"
+    expect tab.texts(css(".signature")).last() == "Olga changed Mon, Mar 1, 2027, 2:00 pm"
     expect tab.texts(css(".verdict")) == [
       "In time: 31 h 59 min before the cutoff of Tue, Mar 2, 12:00 pm",
       "Late: 2 h after the cutoff of Mon, Mar 1, 12:00 pm",

@@ -66,7 +66,7 @@ pub fn note_at(
     name: note.signature.name,
     name_now: account.name_of(db, note.signature.author_id),
     is_by_office: note.signature.author_id != key.0,
-    at: stamp(note.signature.at, here),
+    at: full_stamp(note.signature.at, here),
     remark: note.remark,
     verdict: if index > 0 { verdict(notes[index - 1], note, here) } else { none },
   }
@@ -89,6 +89,15 @@ fn roughly(gap: Duration) -> Text {
 pub fn stamp(at: Moment, here: zone.Zone) -> Text {
   local = here.to_local(at)
   "{words.day(local.date)}, {words.clock(slots.minute_of(local.time))}"
+}
+
+// A note can be written at any time, so this has the year. In the hour that comes twice when the
+// clocks go back, it also says which, as in "EDT".
+pub fn full_stamp(at: Moment, here: zone.Zone) -> Text {
+  local = here.to_local(at)
+  clock = words.clock(slots.minute_of(local.time))
+  which = if here.to_moment(local) is :ambiguous(..) { " {here.offset_at(at).name}" } else { "" }
+  "{words.day(local.date)}, {local.date.year}, {clock}{which}"
 }
 
 expect [59s, 61m, 71h].map(gap => roughly(gap)) == ["less than a minute", "1 h 1 min", "2 days"]

@@ -15,6 +15,11 @@ test "a note that's a year late doesn't read as the next day's" {
   expect signed(moment("2028-03-02T09:00:00-05:00")) == "Thu, Mar 2, 2028, 9:00 am"
 }
 
+test "the hour that comes twice says which it was" {
+  expect signed(moment("2027-11-07T01:30:00-04:00")) == "Sun, Nov 7, 2027, 1:30 am EDT"
+  expect signed(moment("2027-11-07T01:30:00-05:00")) == "Sun, Nov 7, 2027, 1:30 am EST"
+}
+
 type MinuteOfYear = Int where 0 <= it < 365 * 1_440
 
 test "notes that are a minute or more apart never have the same time" (minute: MinuteOfYear) {

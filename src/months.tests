@@ -143,7 +143,7 @@ test "the office's totals link to the notes that left hours owed" with test_tabs
 
     tab.click("Tue, Mar 2, changed")
     expect tab.texts(css(".margin [aria-current] .signature"))
-      == ["Olga changed Mon, Mar 1, 1:00 pm"]
+      == ["Olga changed Mon, Mar 1, 2027, 1:00 pm"]
     tab.back()
     tab.click("Tia")
     expect tab.texts(css(".stats dd")) == ["3 h", "0 h", "0 h", "3 h"]

@@ -35,7 +35,7 @@ pub fn tell_substitute(db: State, edit tx: Tx, key: BookingKey) {
 
 fn describe(saved: Booking, school: School) -> Text {
   note = saved.latest
-  at = margin.stamp(note.signature.at, school.time_zone())
+  at = margin.full_stamp(note.signature.at, school.time_zone())
   var lines: List<Text> = [
     "{note.signature.name} of {school.name} {note.act.name} this booking on {at}.",
     "{words.day_and_hours(saved.slot())}, for {saved.cover.teacher}, {saved.cover.lesson}",

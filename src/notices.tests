@@ -17,7 +17,7 @@ test "a substitute is mailed about each of the office's notes, and nobody else i
     sent = since.outgoing_calls("MAIL sam@example.com")
     expect sent.size == 3 and since.outgoing_calls("MAIL tia@example.com").is_empty()
     expect last_as_reply(sent).body.lines().filter(line => not line.is_blank()) == [
-      "Olga of Elm Street School canceled this booking on Mon, Mar 1, 4:01 am.",
+      "Olga of Elm Street School canceled this booking on Mon, Mar 1, 2027, 4:01 am.",
       "Mon, Mar 1, 8:00 am – 3:00 pm, for Mr. Reed, Math",
       "The agreed 7 h are still owed.",
       "https://app.example/entries/{id.substitute_id}/1",
