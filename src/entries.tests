@@ -99,6 +99,18 @@ test "if the cutoff passes while the dialog is open, the office is warned before
   })
 }
 
+test "canceling a shortened day doesn't promise that its owed hours won't be" {
+  play(() => {
+    all = open_school()
+    id = all.ink(all.sam, hours(1, 8, 15))
+    all.change(id, hours(1, 8, 12))
+    tab = all.olga.open_tab("/")
+    tab.click("Cancel Sam, Mon, Mar 1, 8:00 am – 12:00 pm")
+    expect tab.texts(css("dialog .alert"))
+      == ["These hours are only in pencil, so this adds nothing to what's owed."]
+  })
+}
+
 test "either side can write a remark, which doesn't make an offer stale" {
   play(() => {
     all = open_school()
