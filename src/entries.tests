@@ -1,8 +1,11 @@
 // These scenes press an entry's buttons.
+import calls { Edit }
 import test_tabs { css }
 import server/scenarios { becomes_true, wait }
 import ./cast { entry, hours, open_school }
 import ./main { play }
+import ./months
+import ./setup { Settings, elm_street }
 
 with scenarios, test_tabs
 
@@ -108,6 +111,45 @@ test "canceling a shortened day doesn't promise that its owed hours won't be" {
     tab.click("Cancel Sam, Mon, Mar 1, 8:00 am – 12:00 pm")
     expect tab.texts(css("dialog .alert"))
       == ["These hours are only in pencil, so this adds nothing to what's owed."]
+  })
+}
+
+type AlreadyOwed = by_none | by_this_entry | by_another
+type CallOff = cancel_pencil | cancel_ink | withdraw
+
+fn minutes_owed(all: cast.Cast) -> Int {
+  all.olga.send(Server.months.statements(none)).statements.sum(it => it.totals.owed)
+}
+
+test "what a dialog says will be owed is what the month then counts" {
+  set_time_limit(5m)
+  play(() => {
+    (all, already, call_off) = (open_school(), each(AlreadyOwed.all), each(CallOff.all))
+    var id = all.pencil(all.sam, hours(1, 8, 15))
+    if already is not :by_none { cast.accept(all.sam, id) }
+
+    // With this, the morning's cutoff is still to come.
+    if each(false, true) {
+      later = Settings { ..elm_street(), cutoff_days: 0 }
+      _ = all.hal.send(Server.setup.update(Edit.of(elm_street(), later)))
+    }
+
+    if already is :by_another {
+      all.cancel(id)
+      id = all.pencil(all.sam, hours(1, 8, 12))
+    } else {
+      all.change(id, hours(1, 8, 12))
+    }
+
+    if call_off is not :cancel_pencil { cast.accept(all.sam, id) }
+
+    tab = if call_off is :withdraw { all.sam.open_tab("/") } else { all.olga.open_tab("/") }
+    tab.click(css(".actions button:last-child"))
+    (said, before) = (tab.texts(css("dialog .alert")).join(""), minutes_owed(all))
+    tab.click(css("dialog button.danger"))
+    expect entry(all.sam, id).standing is :canceled | :withdrawn
+    expect (minutes_owed(all) > before) == said.contains("will still be owed")
+    if said.contains("won't be") { expect minutes_owed(all) == 0 }
   })
 }
 
