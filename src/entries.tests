@@ -149,7 +149,7 @@ test "what a dialog says will be owed is what the month then counts" {
     tab.click(css("dialog button.danger"))
     expect entry(all.sam, id).standing is :canceled | :withdrawn
     expect (minutes_owed(all) > before) == said.contains("will still be owed")
-    if said.contains("won't be") { expect minutes_owed(all) == 0 }
+    expect minutes_owed(all) == 0 or not said.contains("won't be")
   })
 }
 

@@ -102,6 +102,7 @@ view FormEnd(decision: Decision, on.close) {
   </footer>
 }
 
+// This speaks only for this decision, since an earlier one may have left the same hours owed.
 fn consequence(decision: Decision, entry: Entry) -> Text {
   agreed = words.length(entry.version.slot.minutes())
   if not is_open(decision, entry) {
@@ -110,11 +111,11 @@ fn consequence(decision: Decision, entry: Entry) -> Text {
 
   match decision {
     :decline => "The offer will be struck out, so that the office can ask someone else."
-    :withdraw => "You won't be owed the {agreed}. If it's soon, please call the office too."
+    :withdraw => "You give up the {agreed}, apart from any that are already owed. If it's soon, please call the office too."
     _ if entry.version.would_be_owed =>
       "The cutoff was {entry.cutoff}, so the agreed {agreed} will still be owed."
     _ if entry.standing is :inked =>
-      "You're in time. The cutoff is {entry.cutoff}, so these hours won't be owed."
-    else => "These hours are only in pencil, so they won't be owed."
+      "You're in time. The cutoff is {entry.cutoff}, so this adds nothing to what's owed."
+    else => "These hours are only in pencil, so this adds nothing to what's owed."
   }
 }
