@@ -102,6 +102,27 @@ test "if the cutoff passes while the dialog is open, the office is warned before
   })
 }
 
+test "if an offer is accepted while the office is canceling it, the dialog stays and warns" {
+  play(() => {
+    all = open_school()
+    id = all.pencil(all.sam, hours(1, 8, 15))
+    tab = all.olga.open_tab("/pencil")
+    tab.click("Cancel Sam, Mon, Mar 1, 8:00 am – 3:00 pm")
+    tab.type("Reason, for the margin (optional)", "Mr. Reed is back.")
+    cast.accept(all.sam, id)
+    wait(5s)
+    expect tab.texts(css("dialog .alert"))
+      == ["The cutoff was Fri, Feb 26, 12:00 pm, so the agreed 7 h will still be owed."]
+
+    tab.click("Strike it out")
+    expect tab.has_text(css("dialog"), "has changed since")
+    expect entry(all.sam, id).standing is :inked
+    tab.click("Strike it out")
+    expect entry(all.sam, id).lines[0].notes.last()?.remark == "Mr. Reed is back."
+    expect entry(all.sam, id).standing is :canceled and tab.count(css("dialog")) == 0
+  })
+}
+
 test "canceling a shortened day doesn't promise that its owed hours won't be" {
   play(() => {
     all = open_school()
