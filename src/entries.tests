@@ -123,6 +123,34 @@ test "if an offer is accepted while the office is canceling it, the dialog stays
   })
 }
 
+type Interruption = accepted | declined | canceled | moved_a_day | moved_a_week
+
+test "whatever someone else does, an open dialog stays, and its next press saves nothing" {
+  set_time_limit(5m)
+  play(() => {
+    all = open_school()
+    id = all.pencil(all.sam, hours(2, 8, 15))
+    (button, screen) = (each("Accept", "Decline", "Change", "Cancel"), each("/", "/pencil"))
+    person = if button is "Accept" | "Decline" { copy all.sam } else { copy all.hal }
+    tab = person.open_tab(screen)
+    tab.click("{button} {tuesday}")
+    match each(Interruption.all) {
+      :accepted => cast.accept(all.sam, id)
+      :declined => all.sam.send(Server.bookings.decline(cast.seen(all.sam, id), ""))
+      :canceled => all.cancel(id)
+      :moved_a_day => all.change(id, hours(3, 8, 15))
+      :moved_a_week => all.change(id, hours(9, 8, 15))
+    }
+
+    wait(5s)
+    expect tab.count(css("dialog")) == 1
+    before = entry(all.olga, id)
+    tab.click(css("dialog footer button:last-child"))
+    expect tab.has_text(css("dialog"), "has changed since")
+    expect entry(all.olga, id) == before
+  })
+}
+
 test "canceling a shortened day doesn't promise that its owed hours won't be" {
   play(() => {
     all = open_school()
