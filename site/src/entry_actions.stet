@@ -16,8 +16,9 @@ table Decision | label: Str | title: Str                   | confirmation: Str {
   cancel       | "Cancel"   | "Cancel this booking"        | "Strike it out"
 }
 
+var deciding: (Decision, Entry)? = none
+
 pub view EntryActions(entry: Entry) {
-  var deciding: Decision? = none
   live subject = "{entry.substitute}, {words.day_and_hours(entry.version.slot)}"
 
   <div class="row actions">
@@ -35,15 +36,19 @@ pub view EntryActions(entry: Entry) {
       <button
         class="small"
         aria-label="{decision.label} {@subject}"
-        on.click={@deciding = decision}
+        on.click={@deciding = (decision, entry)}
       >
         {decision.label}
       </button>
     }
   </div>
-  if @deciding is some(decision) {
-    <DecisionDialog entry={entry} decision={decision} on.close={@deciding = none}/>
-  }
+}
+
+// The layout draws this, since someone else's note can take the entry's row off the screen.
+pub view OpenDecision() {
+  (decision, entry) = @deciding else return
+
+  <DecisionDialog key={entry.id} opened={entry} decision={decision} on.close={@deciding = none}/>
 }
 
 fn is_open(decision: Decision, entry: Entry) -> Bool {
@@ -55,16 +60,18 @@ fn is_open(decision: Decision, entry: Entry) -> Bool {
 }
 
 // The dialog shows the wording and the cost itself, so only a change while it's open stops a press.
-view DecisionDialog(entry: Entry, decision: Decision, on.close) {
-  live shown = calls.deciding_on(entry.version)
-  var typed = TypedHours(entry.version.slot)
+view DecisionDialog(opened: Entry, decision: Decision, on.close) {
+  live latest = Server.entries.one(opened.id)
+  live entry = @latest else opened
+  live shown = calls.deciding_on(@entry.version)
+  var typed = TypedHours(opened.version.slot)
 
   <dialog.Dialog aria-label={decision.title} on.close={on.close()}>
     <hgroup>
       <h2>{decision.title}</h2>
-      <p>"{entry.substitute}, {words.day_and_hours(entry.version.slot)}"</p>
+      <p>"{@entry.substitute}, {words.day_and_hours(@entry.version.slot)}"</p>
     </hgroup>
-    <p class="alert" class.danger={entry.version.would_be_owed}>{consequence(decision, entry)}</p>
+    <p class="alert" class.danger={@entry.version.would_be_owed}>{consequence(decision, @entry)}</p>
     if decision is :change {
       <form
         on.submit={
@@ -72,7 +79,7 @@ view DecisionDialog(entry: Entry, decision: Decision, on.close) {
           on.close()
         }
       >
-        <HoursFields typed={edit @typed} today={entry.today}/>
+        <HoursFields typed={edit @typed} today={@entry.today}/>
         <FormEnd decision={decision} on.close={on.close()}/>
       </form>
     } else {

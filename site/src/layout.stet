@@ -5,6 +5,7 @@ import widgets/toasts
 import ../../src/account
 import ../../src/daybook
 import ./accept_dialog { AcceptDialog }
+import ./entry_actions { OpenDecision }
 import ./sign_in { SignInAgain }
 
 // Goes around every screen.
@@ -57,6 +58,7 @@ pub view Shell(children: view()) in Layout {
     </header>
     children()
     <AcceptDialog/>
+    <OpenDecision/>
   </div>
 }
 
