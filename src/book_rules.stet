@@ -8,7 +8,7 @@ pub fn adds_one_note(before: Booking?, after: Booking) -> Bool {
   after.cover == was.cover and after.earlier == was.earlier + [was.latest]
 }
 
-pub fn is_signed(after: Booking, author_id: Str, name: Str, now: Moment) -> Bool {
+pub fn is_signed(after: Booking, author_id: Str, name: Text?, now: Moment) -> Bool {
   signature = after.latest.signature
   signature.author_id == author_id and signature.name == name and signature.at == now
 }

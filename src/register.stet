@@ -5,7 +5,6 @@ import server/private_rows { Private }
 import ../share/slots { Slot }
 import ../share/words
 import ./access { Viewer }
-import ./account
 import ./booking { Booking, Cover, Refusal, Remark, Signature, Step, Wording }
 import ./state { BookingKey, State }
 
@@ -91,7 +90,8 @@ fn inked_slot(viewer: Viewer, stored: Private<Booking>) -> Slot? {
 }
 
 fn signature(db: State, tx: Tx) -> Signature {
-  Signature { author_id: tx.user_id, name: account.name_of(db, tx.user_id), at: tx.now }
+  name = db.names.get(tx.user_id) else panic("every account is added with a name")
+  Signature { author_id: tx.user_id, name, at: tx.now }
 }
 
 table whose_step(step: Step) -> Str {

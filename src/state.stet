@@ -112,7 +112,7 @@ pub State is saved_state.Stored {
     kept_history = tx.keeps_rule("each change adds a note and rewrites none", only_grows)
     proved require kept_history
 
-    name = names.get(tx.user_id) else ""
+    name = names.get(tx.user_id)
     is_signed =
       each_change(before, after, (_, _, row) => book_rules.is_signed(row, tx.user_id, name, tx.now))
     kept_signed = tx.keeps_rule("a note has its author's name and the server's time", is_signed)
@@ -235,7 +235,7 @@ pub spec fn State.has_one_fair_note(
     and @bookings.differs_only_at(before.bookings, key)
     and row.owner == key.0
     and book_rules.adds_one_note(was, opened(row))
-    and book_rules.is_signed(opened(row), tx.user_id, @names.row(tx.user_id) else "", tx.now)
+    and book_rules.is_signed(opened(row), tx.user_id, @names.row(tx.user_id), tx.now)
     and book_rules.is_by_right_side(opened(row), key.0 == tx.user_id, roles.is_by_office(tx))
     and book_rules.does_what_it_says(was, opened(row))
     and book_rules.stays_struck_out(was, opened(row))

@@ -95,6 +95,17 @@ test "a note can't be backdated or put in another's name" {
   expect broken_by_step("olga", 1, :remark, row => { row.latest.signature.name = "sam" }) == rule
 }
 
+test "someone who has no name can't leave a blank one on a note" {
+  stored = sample_state().bookings.get(("sam", 1)) else panic("Sam has five")
+  row = opened(stored).after(:cancel, 2, Signature { ..signed("olga"), name: "" }, "")
+  broken = broken_by("olga", current => {
+    current.names.remove("olga")
+    current.bookings.put(("sam", 1), Private("sam", row))
+  })
+
+  expect broken == "a note has its author's name and the server's time"
+}
+
 test "the office books, and only the substitute answers" {
   rule = "the office books, and only the substitute answers"
   expect broken_by_step("sam", 1, :withdraw, _ => {}) == ""
