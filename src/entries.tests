@@ -123,6 +123,25 @@ test "if an offer is accepted while the office is canceling it, the dialog stays
   })
 }
 
+test "on a page that's behind, one press can't owe hours that the dialog began by ruling out" {
+  play(() => {
+    all = open_school()
+    id = all.pencil(all.sam, hours(1, 8, 15))
+    tab = all.olga.open_tab("/")
+    tab.set_network(:offline)
+    cast.accept(all.sam, id)
+    tab.click("Cancel Sam, Mon, Mar 1, 8:00 am – 3:00 pm")
+    wait(each(1s, 40s))
+    was_reassured = tab.texts(css("dialog .alert")).join("").contains("adds nothing")
+
+    tab.set_network(:ok)
+    wait(20s)
+    expect tab.has_text(css("dialog"), "will still be owed")
+    tab.click("Strike it out")
+    expect (entry(all.sam, id).standing is :inked) == was_reassured
+  })
+}
+
 type Interruption = accepted | declined | canceled | moved_a_day | moved_a_week
 
 test "whatever someone else does, an open dialog stays, and its next press saves nothing" {
