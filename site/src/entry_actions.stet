@@ -3,7 +3,7 @@ import calls
 import icons { Icon }
 import widgets/dialog
 import ../../share/words
-import ../../src/bookings
+import ../../src/bookings { EntryId }
 import ../../src/entries { Entry }
 import ./accept_dialog
 import ./hours_fields { HoursFields, TypedHours }
@@ -16,7 +16,7 @@ table Decision | label: Str | title: Str                   | confirmation: Str {
   cancel       | "Cancel"   | "Cancel this booking"        | "Strike it out"
 }
 
-var deciding: (Decision, Entry)? = none
+var deciding: (Decision, EntryId)? = none
 
 pub view EntryActions(entry: Entry) {
   live subject = "{entry.substitute}, {words.day_and_hours(entry.version.slot)}"
@@ -36,7 +36,7 @@ pub view EntryActions(entry: Entry) {
       <button
         class="small"
         aria-label="{decision.label} {@subject}"
-        on.click={@deciding = (decision, entry)}
+        on.click={@deciding = (decision, entry.id)}
       >
         {decision.label}
       </button>
@@ -46,9 +46,17 @@ pub view EntryActions(entry: Entry) {
 
 // The layout draws this, since someone else's note can take the entry's row off the screen.
 pub view OpenDecision() {
-  (decision, entry) = @deciding else return
+  if @deciding is some((decision, id)) { <FreshDecision id={id} decision={decision}/> }
+}
 
-  <DecisionDialog key={entry.id} opened={entry} decision={decision} on.close={@deciding = none}/>
+// This waits for its query, and doesn't begin with the row's copy. That may be out of date, and
+// `deciding_on` wouldn't take the first result for a change.
+view FreshDecision(id: EntryId, decision: Decision) {
+  live latest = Server.entries.one(id)
+
+  if @latest is some(entry) {
+    <DecisionDialog key={id} entry={entry} decision={decision} on.close={@deciding = none}/>
+  }
 }
 
 fn is_open(decision: Decision, entry: Entry) -> Bool {
@@ -60,18 +68,16 @@ fn is_open(decision: Decision, entry: Entry) -> Bool {
 }
 
 // The dialog shows the wording and the cost itself, so only a change while it's open stops a press.
-view DecisionDialog(opened: Entry, decision: Decision, on.close) {
-  live latest = Server.entries.one(opened.id)
-  live entry = @latest else opened
-  live shown = calls.deciding_on(@entry.version)
-  var typed = TypedHours(opened.version.slot)
+view DecisionDialog(entry: Entry, decision: Decision, on.close) {
+  live shown = calls.deciding_on(entry.version)
+  var typed = TypedHours(entry.version.slot)
 
   <dialog.Dialog aria-label={decision.title} on.close={on.close()}>
     <hgroup>
       <h2>{decision.title}</h2>
-      <p>"{@entry.substitute}, {words.day_and_hours(@entry.version.slot)}"</p>
+      <p>"{entry.substitute}, {words.day_and_hours(entry.version.slot)}"</p>
     </hgroup>
-    <p class="alert" class.danger={@entry.version.would_be_owed}>{consequence(decision, @entry)}</p>
+    <p class="alert" class.danger={entry.version.would_be_owed}>{consequence(decision, entry)}</p>
     if decision is :change {
       <form
         on.submit={
@@ -79,7 +85,7 @@ view DecisionDialog(opened: Entry, decision: Decision, on.close) {
           on.close()
         }
       >
-        <HoursFields typed={edit @typed} today={@entry.today}/>
+        <HoursFields typed={edit @typed} today={entry.today}/>
         <FormEnd decision={decision} on.close={on.close()}/>
       </form>
     } else {
