@@ -1,8 +1,15 @@
 # Notes
 
 ## Open questions
+The spec doesn't settle these. Each can change what someone is paid, so they need the owner's answer before a real school relies on the book.
+- **May an offer be accepted once its hours have begun?** It may, until they end. Accepting 8:00–3:00 at 2:59 earns all seven hours, and the office can't undo that. Offers could lapse at their start instead, and the office would write up late arrivals.
+- **May two substitutes be inked for one class?** They may. If the office asks two people and both accept after the cutoff, both are paid. The second could be refused, but then the book needs a list of teachers, who are free text now.
+- **Does a month ever close?** It doesn't. A withdrawal, or an acceptance of written-up hours, changes its total however long ago it was paid, and nothing points that out. The office could close each month, with later differences carried forward.
+- **Should the office be told when cover falls through?** Nobody is mailed about a withdrawal or a declined offer. A disabled substitute's bookings stay in ink, unmarked, and are counted until the office cancels them. Both could be listed for the office to act on.
+- **May two people have the same name?** They may, and then the payroll sheet, the offer form and two clerks' signatures don't tell them apart. Only People does. Names could be unique, or the sheet could have email addresses.
+- **Should a change of name leave a note?** It doesn't, and it changes the heading of all that substitute's entries. Besides the head, the office can do it to someone who hasn't joined, even once they have offers. That could be left to the head.
 - **Is an hour that's both owed and inked paid twice?** A late change from 8:30–3:30 to 8:30–12:00 leaves all seven hours owed, and the substitute may then accept the morning too. We count each minute of a day once, so that comes to seven hours and not ten and a half. The month's statement shows what was taken off as "Overlap".
-- **Do holidays move the cutoff?** The book knows only that Saturday and Sunday aren't school days.
+- **Do holidays move the cutoff?** The book knows only that Saturday and Sunday aren't school days, so a cutoff can fall on a day when the office is shut.
 - **What if a substitute doesn't turn up?** The office can't take agreed hours away after the cutoff. It can write a remark in the margin, and the substitute can withdraw, even afterward.
 
 ## Rules that always hold

@@ -14,7 +14,7 @@ A head gives out roles, and can demote or disable another head. People choose th
 
 **The book,** for every mutation and job:
 - No booking is removed. Each change to one adds a margin note, and leaves the earlier ones as they were.
-- A note has the name of the account that it was written for, and the server's time.
+- A note is saved with the account that it was written for, that account's name at the time, and the server's time. The head can change any name, so the margin also shows the author's present name and side, which is only tested.
 - Only someone of the office's rank or above offers, changes or cancels, and never for themselves. Only the booking's substitute accepts, declines or withdraws.
 - Only accepting what's in pencil makes ink, and a change of wording is always in pencil. Only pencil is declined, and only ink is withdrawn from.
 - A booking that's canceled, declined or withdrawn from stays struck out, and takes nothing but remarks.
@@ -34,6 +34,9 @@ A head gives out roles, and can demote or disable another head. People choose th
 - Everyone who is due anything is on the office's list, once, and gets their own statement.
 - Each item that's taken from a booking links to the note that inked it or left it owed. That the link survives the statement's sorting is only tested, and so is the split of the total into ink, owed and overlap.
 
+**The daybook:**
+- Each wording that an entry marks as owed is on its own day's page, even if the entry has moved. Making those entries from the saved notes is only tested, and so is that the list of offers has them all.
+
 **Privacy:**
 - The one function through which queries can open a booking does so just for the office and for that booking's substitute.
 - A substitute's week, list of offers and month list nobody else's entries or statement.
@@ -41,10 +44,11 @@ A head gives out roles, and can demote or disable another head. People choose th
 
 ## What's checked as it runs
 - The rules for the book are also checked at every change, and one that breaks any is not saved. That only the office sets someone else's name is checked there, and not proved.
-- The proofs of overlap, fair acceptances, statements and privacy rest on a sound book, in which each booking agrees with its key and its margin, and no ink overlaps. It's proved that a new book is sound, and that each change keeps it so. Rows that another release saved are audited at the start, and the server won't start if they fail. The audit can't tell whether that release rewrote history.
+- The proofs of overlap, fair acceptances, statements and privacy rest on a sound book, in which each booking agrees with its key and its margin, and no ink overlaps. It's proved that a new book is sound, and that each change keeps it so. If a build without this same audit has run on the data, the next start audits the rows, and won't go on if they fail. Any other start trusts them, so run only proved releases on a real book. The audit can't tell whether history was rewritten.
 
 ## What's only tested
 `stet test` covers the rest. src/model.tests plays generated school days on the server and in a plain book, and compares what's refused, the entries, the roster and every figure in the statements.
+- That an offer or a change pencils in the hours that were typed.
 - That what's allowed is in fact saved, and saved once, through races, lost replies, crashes and restarts.
 - That nothing else in a reply, such as a count or an order, tells a substitute of another's entries or email address. Timing isn't tested. The generated access test leaves out `setup/open_book`, which works only once, so a scene tries it as each kind of person.
 - The cutoff's date and time, across weekends and a change of the clocks, when an offer lapses, and the limits on dates and on the number of remarks.
