@@ -2,6 +2,7 @@
 // They check the code in booking.stet, so they deliberately call none of it. `before` is none for a
 // booking that's new.
 import ./booking { Booking, Note }
+import ./school { School }
 
 pub fn adds_one_note(before: Booking?, after: Booking) -> Bool {
   was = before else return after.earlier.is_empty()
@@ -41,6 +42,22 @@ pub fn does_what_it_says(before: Booking?, after: Booking) -> Bool {
 pub fn stays_struck_out(before: Booking?, after: Booking) -> Bool {
   was = before?.latest else return true
   was.standing is :penciled | :inked or after.latest.act is :remarked
+}
+
+// Hours that have begun are accepted only if they had begun when they were penciled, and the same
+// goes for hours that are over.
+pub fn is_accepted_in_time(before: Booking?, after: Booking, settings: School?) -> Bool {
+  was = before else return true
+  if after.latest.act is not :accepted { return true }
+
+  here = (settings else return false).time_zone()
+  (wording, accepted_at) = (was.latest.wording, after.latest.signature.at)
+  (start, end) = (school.start_of(wording, here), wording.ends_at)
+  (was.earlier + [was.latest]).all(note => {
+    is_penciling = note.act is :offered | :changed and note.revision == was.latest.revision
+    at = note.signature.at
+    not (is_penciling and (at < start <= accepted_at or at < end <= accepted_at))
+  })
 }
 
 // The revision is what shows that an answer is stale, and which acceptance a month's total counts.

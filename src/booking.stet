@@ -1,7 +1,9 @@
 // A booking is its margin notes. Each says what someone did and how that left the booking, so the
 // latest is how it stands.
+import zone { Zone }
 import ../share/slots { Slot }
 import ./book_rules
+import ./school
 
 pub type Label = Text
   where not it.is_blank() and it.char_count() <= 80, "Enter up to 80 characters."
@@ -38,7 +40,7 @@ pub data Booking { cover: Cover, earlier: List<Note>, latest: Note }
 // What can be done to a booking once it has been offered.
 pub type Step = accept | decline | withdraw | change(Wording) | cancel | remark
 
-pub type Refusal = stale | not_in_pencil | not_in_ink | closed | lapsed | unchanged
+pub type Refusal = stale | not_in_pencil | not_in_ink | closed | begun | over | unchanged
 
 pub fn Booking.offered(
   cover: Cover,
@@ -68,13 +70,14 @@ pub fn Booking.after(
   seen_revision: Int,
   signature: Signature,
   remark: Remark,
+  here: Zone,
 ) -> Booking {
   // An acceptance works just when it's of the latest wording, and that is still on offer.
   claim if step is :accept {
     succeeds
       == (seen_revision == @latest.revision
         and @latest.standing is :penciled
-        and not @has_lapsed(signature.at))
+        and not @has_lapsed(signature.at, here))
   }
 
   // A booking that has been struck out never comes back, and never costs the school anything more.
@@ -90,6 +93,11 @@ pub fn Booking.after(
       :cancel | :remark => succeeds
       :accept | :decline => true
     }
+  }
+
+  // An offer that has lapsed can be penciled in again, even for the same hours.
+  claim if step is :change(_) and seen_revision == @latest.revision {
+    succeeds or not @has_lapsed(signature.at, here)
   }
 
   // Whatever someone had in view is stale after any step but a remark.
@@ -108,7 +116,7 @@ pub fn Booking.after(
   claim if succeeds and book_rules.is_in_order(self) { book_rules.is_in_order(result) }
 
   if seen_revision != @latest.revision { fail Refusal.stale }
-  if @refusal(step, signature.at) is some(refusal) { fail refusal }
+  if @refusal(step, signature.at, here) is some(refusal) { fail refusal }
 
   latest = Note {
     act: act_of(step),
@@ -142,14 +150,14 @@ table standing_after(step: Step) -> Standing? {
 }
 
 // Returns why a step can't be taken now, or none if it can.
-pub fn Booking.refusal(self, step: Step, now: Moment) -> Refusal? {
+pub fn Booking.refusal(self, step: Step, now: Moment, here: Zone) -> Refusal? {
   standing = @latest.standing
   match step {
     :accept | :decline if standing is not :penciled => :not_in_pencil
-    :accept | :decline if @has_lapsed(now) => :lapsed
+    :accept | :decline if @has_lapsed(now, here) => if @is_over(now) { :over } else { :begun }
     :withdraw if standing is not :inked => :not_in_ink
     :change(_) | :cancel if standing is not :penciled | :inked => :closed
-    :change(wording) if wording.slot == @slot() and not @has_lapsed(now) => :unchanged
+    :change(wording) if wording.slot == @slot() and not @has_lapsed(now, here) => :unchanged
     else => none
   }
 }
@@ -167,10 +175,19 @@ pub fn Booking.owed_if_called_off(self, now: Moment) -> Slot? {
   if now > @latest.wording.cutoff { @inked_slot() } else { none }
 }
 
-// An offer lapses when its hours end, so that nobody can claim a day by accepting it afterward. One
-// that was penciled after they had ended is the office's record of work done, and stays open.
-pub fn Booking.has_lapsed(self, now: Moment) -> Bool {
-  ends_at = @latest.wording.ends_at
-  if @latest.standing is not :penciled or now < ends_at { return false }
-  @notes().any(note => note.revision == @latest.revision and note.signature.at < ends_at)
+pub fn Booking.is_over(self, now: Moment) -> Bool { now >= @latest.wording.ends_at }
+
+// An offer lapses when its hours begin, so that nobody can claim a day by accepting it late. One
+// that was penciled after that is for a late arrival, and lapses when they end. One that was
+// penciled after they had ended is the office's record of work done, and stays open.
+pub fn Booking.has_lapsed(self, now: Moment, here: Zone) -> Bool {
+  if @latest.standing is not :penciled { return false }
+  if @is_over(now) { return @was_penciled_before(@latest.wording.ends_at) }
+
+  start = school.start_of(@latest.wording, here)
+  now >= start and @was_penciled_before(start)
+}
+
+fn Booking.was_penciled_before(self, limit: Moment) -> Bool {
+  @notes().any(note => note.revision == @latest.revision and note.signature.at < limit)
 }

@@ -4,6 +4,7 @@ import ./school { moment, new_york, slot_on }
 fn full_day() -> Wording { new_york().wording_for(slot_on(3, 8, 15)) }
 fn next_week() -> Wording { new_york().wording_for(slot_on(10, 8, 12)) }
 fn monday() -> Moment { moment("2027-03-01T09:00:00-05:00") }
+fn eight_am() -> Moment { moment("2027-03-03T08:00:00-05:00") }
 
 fn offered_at(at: Moment) -> Booking {
   signature = Signature { author_id: "olga", name: "Olga", at }
@@ -11,7 +12,8 @@ fn offered_at(at: Moment) -> Booking {
 }
 
 fn then(booking: Booking, step: Step, at: Moment) -> Booking {
-  booking.after(step, booking.latest.revision, Signature { author_id: "", name: "", at }, "")
+  signature = Signature { author_id: "", name: "", at }
+  booking.after(step, booking.latest.revision, signature, "", new_york().time_zone())
 }
 
 fn inked() -> Booking { then(offered_at(monday()), :accept, monday()) }
@@ -31,19 +33,39 @@ test "nothing is owed for pencil, a withdrawal or a remark" {
 test "a wording that's changed and changed back is still stale" {
   moved = then(offered_at(monday()), :change(next_week()), monday())
   restored = then(moved, :change(full_day()), monday())
-  expect restored.after(:accept, 1, restored.latest.signature, "") fails Refusal.stale
+  here = new_york().time_zone()
+  expect restored.after(:accept, 1, restored.latest.signature, "", here) fails Refusal.stale
 }
 
-test "an offer lapses when its hours end, and a remark doesn't revive it" {
+test "an offer lapses at the moment that its hours begin, and a remark doesn't revive it" {
+  (offer, answer) = (offered_at(each(monday(), eight_am() - 1ms)), each(Step.accept, Step.decline))
+  expect then(offer, :accept, eight_am() - 1ms).latest.standing is :inked
+  expect then(offer, answer, eight_am()) fails Refusal.begun
+  expect then(offer, answer, full_day().ends_at - 1ms) fails Refusal.begun
+  expect then(offer, answer, full_day().ends_at) fails Refusal.over
+  expect then(then(offer, :remark, eight_am() + 1h), answer, eight_am() + 2h) fails Refusal.begun
+  expect then(then(offer, :remark, eight_am() + 8h), answer, eight_am() + 9h) fails Refusal.over
+}
+
+test "what's penciled at or after its start stays open until its end" {
   end = full_day().ends_at
-  expect then(offered_at(monday()), :accept, end - 1ms).latest.standing is :inked
-  expect then(offered_at(monday()), :accept, end) fails Refusal.lapsed
-  expect then(then(offered_at(monday()), :remark, end + 1h), :accept, end + 2h) fails Refusal.lapsed
+  at = each(eight_am(), end - 1ms)
+  late = each(offered_at(at), then(offered_at(monday()), :change(full_day()), at))
+  expect then(late, :accept, end - 1ms).latest.standing is :inked
+  expect then(late, :accept, end) fails Refusal.over
+  expect then(late, :change(full_day()), at) fails Refusal.unchanged
+}
+
+test "a lapsed offer that's penciled in for later hours lapses when those begin" {
+  from_nine = Step.change(new_york().wording_for(slot_on(3, 9, 15)))
+  again = then(offered_at(monday()), from_nine, eight_am() + 20m)
+  expect then(again, :accept, eight_am() + 59m).latest.standing is :inked
+  expect then(again, :accept, eight_am() + 1h) fails Refusal.begun
 }
 
 test "hours that are written up afterward can still be accepted" {
   end = full_day().ends_at
-  expect then(offered_at(end + 1h), :accept, end + 100h).latest.standing is :inked
+  expect then(offered_at(each(end, end + 1h)), :accept, end + 100h).latest.standing is :inked
 
   penciled_again = then(offered_at(monday()), :change(full_day()), end + 1h)
   expect then(penciled_again, :accept, end + 2h).latest.standing is :inked

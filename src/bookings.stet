@@ -92,9 +92,17 @@ export mutation accept(edit db: State, edit tx: Tx, seen: Seen<Version>) {
   decide(edit db, tx, seen, :accept, "")
 }
 
-// Whether this is a booking's latest wording, in pencil, for hours that are free and aren't over.
+// Whether this is a booking's latest wording, in pencil, for hours that are free. They haven't
+// begun, or else they had when it was penciled and aren't over.
 spec fn is_on_offer(db: State, shown: Version, now: Moment) -> Bool {
-  latest = db.booking_at(shown.id.key())?.latest else return false
+  saved = db.booking_at(shown.id.key()) else return false
+  settings = db.school else return false
+  latest = saved.latest
+  start = school.start_of(latest.wording, settings.time_zone())
+  is_late_arrival = every note in saved.earlier + [latest] {
+    note.revision != latest.revision or note.signature.at >= start
+  }
+
   is_free = every other: BookingKey {
     if other.0 == shown.id.substitute_id and db.inked_at(other) is some(inked) {
       not inked.overlaps(shown.slot)
@@ -105,7 +113,7 @@ spec fn is_on_offer(db: State, shown: Version, now: Moment) -> Bool {
   is_latest
     and not shown.would_be_owed
     and latest.standing is :penciled
-    and now < latest.wording.ends_at
+    and (now < start or (is_late_arrival and now < latest.wording.ends_at))
     and is_free
 }
 

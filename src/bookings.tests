@@ -1,7 +1,7 @@
 // These scenes call the server directly, as anyone could.
 import tasks
 import server/scenarios { anonymous, kill, start, wait }
-import ./cast { entry, hours, id_of, math, open_school, seen }
+import ./cast { entry, hours, id_of, math, open_school, seen, wait_until }
 import ./main { play }
 import ./setup
 import ./people
@@ -156,6 +156,50 @@ test "hours that are backward, far off or over are refused" {
     ignored = all.pencil(all.sam, hours(1, 5, 6))
     wait(2h)
     expect cast.accept(all.sam, ignored) fails e and e.message.contains("lapsed")
+  })
+}
+
+test "an offer can be accepted a minute before it begins, and then stays in ink" {
+  play(() => {
+    all = open_school()
+    id = all.pencil(all.sam, hours(2, 8, 15))
+    wait_until(2, 7, minute: 59)
+    cast.accept(all.sam, id)
+    wait_until(2, 9)
+    expect not entry(all.sam, id).has_lapsed and all.minutes_due() == 7 * 60
+  })
+}
+
+test "a lapsed offer is penciled in again for a late arrival, and lasts until its end" {
+  play(() => {
+    all = open_school()
+    id = all.pencil(all.sam, hours(2, 8, 15))
+    first = seen(all.sam, id)
+    wait_until(2, 8, minute: 20)
+    all.change(id, hours(2, 8, 15))
+    expect all.sam.send(Server.bookings.accept(first)) fails e
+      and e.message.contains("changed since you saw it")
+
+    if each(true, false) {
+      wait_until(2, 8, minute: 25)
+      cast.accept(all.sam, id)
+      expect all.minutes_due() == 7 * 60
+    } else {
+      wait_until(2, 15)
+      expect cast.accept(all.sam, id) fails e and e.message.starts_with("Those hours are over")
+      expect entry(all.sam, id).has_lapsed and all.minutes_due() == 0
+    }
+  })
+}
+
+test "an offer lapses at its start on the night that the clocks go forward" {
+  play(() => {
+    all = open_school()
+    (sams, tias) = (all.pencil(all.sam, hours(14, 1, 4)), all.pencil(all.tia, hours(14, 1, 4)))
+    wait_until(14, 0, minute: 59)
+    cast.accept(all.sam, sams)
+    wait_until(14, 1)
+    expect cast.accept(all.tia, tias) fails e and e.message.starts_with("Those hours have begun")
   })
 }
 

@@ -6,6 +6,7 @@ import ./account { signed_in }
 import ./booking { Cover }
 import ./bookings { EntryId, Hours, Version }
 import ./entries { Entry }
+import ./months
 import ./people { invited }
 import ./school { march }
 import ./setup { elm_street }
@@ -17,6 +18,12 @@ pub fn open_school() -> Cast {
   hal = signed_in("admin")
   hal.send(Server.setup.open_book("Hal", elm_street()))
   Cast { hal, olga: invited("Olga", :office).0, sam: invited("Sam").0, tia: invited("Tia").0 }
+}
+
+// Waits until this time by the school's clock, on a day in March before the clocks go forward.
+pub fn wait_until(day: Int, hour: Int, minute: Int = 0) {
+  midnight = school.moment("2027-03-{day.zero_pad(2)}T00:00:00-05:00")
+  scenarios.wait(midnight + 1h * hour + 1m * minute - Clock.now())
 }
 
 pub fn id_of(person: TestClient) -> Text { person.send(Server.account.me()).id }
@@ -55,6 +62,10 @@ pub fn Cast.change(self, id: EntryId, when: Hours) {
 }
 
 pub fn Cast.cancel(self, id: EntryId) { @olga.send(Server.bookings.cancel(seen(@olga, id), "")) }
+
+pub fn Cast.minutes_due(self) -> Int {
+  @olga.send(Server.months.statements(none)).statements.sum(it => it.totals.total)
+}
 
 pub fn Cast.rename(self, person: TestClient, name: Str) {
   me = person.send(Server.account.me())

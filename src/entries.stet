@@ -1,5 +1,6 @@
 // A booking as it's shown to one person.
 import time
+import zone { Zone }
 import server/backend { Now, User }
 import ../share/slots { Slot }
 import ./access
@@ -44,19 +45,26 @@ pub fn shown(db: State, viewer: Viewer, now: Moment, rows: [(BookingKey, Booking
     substitute: account.name_of(db, key.0),
     cover: saved.cover,
     standing: saved.latest.standing,
-    has_lapsed: saved.has_lapsed(now),
+    has_lapsed: saved.has_lapsed(now, here),
     cutoff: margin.stamp(saved.latest.wording.cutoff, here),
     today: here.to_local(now).date,
     clash: clash(db, viewer, key, saved),
     lines: margin.lines(db, key, saved, here),
-    may_answer: is_open_to(viewer, key, saved, :accept, now),
-    may_withdraw: is_open_to(viewer, key, saved, :withdraw, now),
-    may_call_off: is_open_to(viewer, key, saved, :cancel, now),
+    may_answer: is_open_to(viewer, key, saved, :accept, now, here),
+    may_withdraw: is_open_to(viewer, key, saved, :withdraw, now, here),
+    may_call_off: is_open_to(viewer, key, saved, :cancel, now, here),
   })
 }
 
-fn is_open_to(viewer: Viewer, key: BookingKey, saved: Booking, step: Step, now: Moment) -> Bool {
-  access.may_take(viewer, key, step) and saved.refusal(step, now) is none
+fn is_open_to(
+  viewer: Viewer,
+  key: BookingKey,
+  saved: Booking,
+  step: Step,
+  now: Moment,
+  here: Zone,
+) -> Bool {
+  access.may_take(viewer, key, step) and saved.refusal(step, now, here) is none
 }
 
 // A page has many entries, so this looks only at the one day. What refuses an acceptance is the

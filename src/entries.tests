@@ -45,6 +45,22 @@ test "a substitute who accepts while the office changes the wording is told, and
   })
 }
 
+test "a dialog that was opened in time can't accept hours that have since begun" {
+  play(() => {
+    all = open_school()
+    _ = all.pencil(all.sam, hours(2, 8, 15))
+    cast.wait_until(2, 7, minute: 59)
+    phone = all.sam.open_tab("/")
+    phone.click("Accept {tuesday}")
+    (hour, minute) = each((8, 0), (14, 59))
+    cast.wait_until(2, hour, minute)
+    phone.click("Ink it in")
+    expect phone.has_text(css("dialog"), "Those hours have begun, so the offer has lapsed.")
+    expect becomes_true(5s, () => phone.texts(css(".standing")) == ["Lapsed without an answer"])
+    expect phone.count(css(".signature")) == 1 and all.minutes_due() == 0
+  })
+}
+
 test "a substitute declines one booking, and withdraws late from another, which isn't owed" {
   play(() => {
     all = open_school()

@@ -50,7 +50,9 @@ fn PlainBook.cutoff_for(self, span: Span) -> Int {
 }
 
 fn PlainBook.has_lapsed(self, entry: PlainEntry) -> Bool {
-  entry.standing is :penciled and entry.penciled_at < entry.span.day * 24 + entry.span.to <= @now
+  (begins, ends) = (entry.span.day * 24 + entry.span.from, entry.span.day * 24 + entry.span.to)
+  if entry.standing is not :penciled or entry.penciled_at >= ends { return false }
+  @now >= if entry.penciled_at < begins { begins } else { ends }
 }
 
 fn Span.each_hour(self) -> List<Int> { List.filled_by(@to - @from, i => @day * 24 + @from + i) }

@@ -43,7 +43,8 @@ pub fn take_step(
   saved = access.booking(db, author, key)
   if not access.may_take(author, key, step) { fail calls.forbidden(whose_step(step)) }
 
-  written = saved.after(step, seen_revision, signature(db, tx), remark) catch refusal {
+  here = access.school_of(db).time_zone()
+  written = saved.after(step, seen_revision, signature(db, tx), remark, here) catch refusal {
     fail calls.invalid(explain(refusal))
   }
 
@@ -104,6 +105,7 @@ pub table explain(refusal: Refusal) -> Str {
   :not_in_pencil => "This booking isn't in pencil, so there's nothing to answer."
   :not_in_ink    => "This booking isn't in ink, so there's nothing to withdraw from."
   :closed        => "This booking has been struck out. Offer a new one instead."
-  :lapsed        => "Those hours are over, so the offer has lapsed. If you worked them, tell the office."
+  :begun         => "Those hours have begun, so the offer has lapsed. To work them, ask the office to pencil it in again."
+  :over          => "Those hours are over, so the offer has lapsed. If you worked them, tell the office."
   :unchanged     => "That's the date and the hours that it already has."
 }

@@ -36,6 +36,14 @@ pub fn School.wording_for(self, slot: Slot) -> Wording {
   }
 }
 
+// This isn't saved with the wording, since the zone is fixed once the book has an entry. A start
+// that the clocks skip could be put off past the end, as in 2:30 to 3:00.
+pub fn start_of(wording: Wording, here: zone.Zone) -> Moment {
+  claim result <= wording.ends_at
+
+  min(instant(here, wording.slot.date, wording.slot.start), wording.ends_at)
+}
+
 pub fn is_school_day(date: time.Date) -> Bool { date.weekday() <= 5 }
 
 pub fn school_day_from(date: time.Date) -> time.Date {

@@ -35,6 +35,18 @@ test "a time that comes twice is its first, and one that's skipped is put off" {
   expect at_night.wording_for(in_fall).cutoff == moment("2027-11-07T01:30:00-04:00")
 }
 
+test "hours begin by the school's clock when that changes, and never after they end" {
+  fall = time.Date { year: 2027, month: 11, day: 7 }
+  (slot, start) = each(
+    (slot_on(14, 1, 4), "2027-03-14T01:00:00-05:00"),
+    (Slot { date: march(14), start: 150, end: 300 }, "2027-03-14T03:30:00-04:00"),
+    (Slot { date: march(14), start: 150, end: 180 }, "2027-03-14T03:00:00-04:00"),
+    (Slot { date: fall, start: 90, end: 240 }, "2027-11-07T01:30:00-04:00"),
+  )
+
+  expect start_of(new_york().wording_for(slot), new_york().time_zone()) == moment(start)
+}
+
 type DaysAway = Int where -366 <= it <= 366
 
 test "any cutoff is at the head's time, that many weekdays before, and never after the start" (

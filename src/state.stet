@@ -136,6 +136,11 @@ pub State is saved_state.Stored {
     kept_struck = tx.keeps_rule("what's struck out stays struck out", stays_struck)
     proved require kept_struck
 
+    is_in_time =
+      each_change(before, after, (_, was, row) => book_rules.is_accepted_in_time(was, row, school))
+    kept_in_time = tx.keeps_rule("an offer isn't accepted once it has lapsed", is_in_time)
+    proved require kept_in_time
+
     is_counted = each_change(before, after, (_, was, row) => book_rules.counts_revisions(was, row))
     kept_counted = tx.keeps_rule("each note but a remark is a new revision", is_counted)
     proved require kept_counted
@@ -239,6 +244,7 @@ pub spec fn State.has_one_fair_note(
     and book_rules.is_by_right_side(opened(row), key.0 == tx.user_id, roles.is_by_office(tx))
     and book_rules.does_what_it_says(was, opened(row))
     and book_rules.stays_struck_out(was, opened(row))
+    and book_rules.is_accepted_in_time(was, opened(row), @school)
     and book_rules.counts_revisions(was, opened(row))
     and book_rules.marks_what_is_owed(was, opened(row))
     and (book_rules.is_in_order(opened(row))

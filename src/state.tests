@@ -1,5 +1,6 @@
 // These tests break each rule in `State.rules` on purpose. The mutations never do, so nothing else
 // would notice if a rule were weakened or removed.
+import zone
 import ./booking { Act, Cover, Signature, Standing, Step }
 import ./school { moment, new_york, slot_on }
 
@@ -10,14 +11,25 @@ fn sample_state() -> State {
   for id in ["olga", "sam", "tia"] { sample.names.put(id, id) }
   cover = Cover { teacher: "Mr. Reed", lesson: "Math" }
   offer = Booking.offered(cover, new_york().wording_for(slot_on(3, 8, 15)), signed("olga"), "")
-  inked = offer.after(:accept, 1, signed("sam"), "")
+  inked = offer.after(:accept, 1, signed("sam"), "", here())
   sample.bookings.put(("sam", 1), Private("sam", inked))
   sample.bookings.put(("sam", 2), Private("sam", offer))
-  sample.bookings.put(("sam", 3), Private("sam", offer.after(:decline, 1, signed("sam"), "")))
-  sample.bookings.put(("sam", 4), Private("sam", inked.after(:withdraw, 2, signed("sam"), "")))
-  sample.bookings.put(("sam", 5), Private("sam", offer.after(:cancel, 1, signed("olga"), "")))
+  sample.bookings.put(
+    ("sam", 3),
+    Private("sam", offer.after(:decline, 1, signed("sam"), "", here())),
+  )
+  sample.bookings.put(
+    ("sam", 4),
+    Private("sam", inked.after(:withdraw, 2, signed("sam"), "", here())),
+  )
+  sample.bookings.put(
+    ("sam", 5),
+    Private("sam", offer.after(:cancel, 1, signed("olga"), "", here())),
+  )
   sample
 }
+
+fn here() -> zone.Zone { new_york().time_zone() }
 
 fn after_the_cutoff() -> Moment { moment("2027-03-02T18:00:00-05:00") }
 
@@ -35,8 +47,12 @@ table role_of(user_id: Str) -> Role {
 fn broken_by(user_id: Str, make_edit: fn(edit State)) -> Text {
   before = sample_state()
   var after = copy before
-  var tx = saved_state.fake_tx(user_id, after_the_cutoff(), role_of(user_id).rank())
   make_edit(edit after)
+  broken_between(before, after, user_id, after_the_cutoff())
+}
+
+fn broken_between(before: State, after: State, user_id: Str, now: Moment) -> Text {
+  var tx = saved_state.fake_tx(user_id, now, role_of(user_id).rank())
   saved_state.run_rules(before, after, edit tx)
   if tx.broken_rule is some(rule) { "{rule.text()}" } else { "" }
 }
@@ -44,7 +60,7 @@ fn broken_by(user_id: Str, make_edit: fn(edit State)) -> Text {
 // The same for a step on one of Sam's bookings, whose result is then tampered with.
 fn broken_by_step(user_id: Str, number: Int, step: Step, tamper: fn(edit Booking)) -> Text {
   stored = sample_state().bookings.get(("sam", number)) else panic("Sam has five")
-  var row = opened(stored).after(step, opened(stored).latest.revision, signed(user_id), "")
+  var row = opened(stored).after(step, opened(stored).latest.revision, signed(user_id), "", here())
   tamper(edit row)
   broken_by(user_id, current => current.bookings.put(("sam", number), Private("sam", row)))
 }
@@ -97,7 +113,7 @@ test "a note can't be backdated or put in another's name" {
 
 test "someone who has no name can't leave a blank one on a note" {
   stored = sample_state().bookings.get(("sam", 1)) else panic("Sam has five")
-  row = opened(stored).after(:cancel, 2, Signature { ..signed("olga"), name: "" }, "")
+  row = opened(stored).after(:cancel, 2, Signature { ..signed("olga"), name: "" }, "", here())
   broken = broken_by("olga", current => {
     current.names.remove("olga")
     current.bookings.put(("sam", 1), Private("sam", row))
@@ -143,6 +159,28 @@ test "what's declined, withdrawn from or canceled can't be penciled in or cancel
   expect broken_by_note("olga", each(3..=5), act, standing) == "what's struck out stays struck out"
 }
 
+// The rule that stops Tia from accepting March 3, 8:00 to 3:00. Both times count from its start.
+fn broken_by_accepting(penciled: Duration, accepted: Duration) -> Text {
+  start = moment("2027-03-03T08:00:00-05:00")
+  (cover, wording) =
+    (Cover { teacher: "Ms. Cole", lesson: "Art" }, new_york().wording_for(slot_on(3, 8, 15)))
+  offer = Booking.offered(cover, wording, Signature { ..signed("olga"), at: start + penciled }, "")
+  var inked = offer.after(:accept, 1, signed("tia"), "", here())
+  inked.latest.signature.at = start + accepted
+
+  var before = sample_state(), after = sample_state()
+  before.bookings.put(("tia", 1), Private("tia", offer))
+  after.bookings.put(("tia", 1), Private("tia", inked))
+  broken_between(before, after, "tia", start + accepted)
+}
+
+test "hours that have begun or ended since they were penciled can't be accepted" {
+  rule = "an offer isn't accepted once it has lapsed"
+  expect broken_by_accepting(-1h, -1ms) == "" and broken_by_accepting(-1ms, 0s) == rule
+  expect broken_by_accepting(0s, 7h - 1ms) == "" and broken_by_accepting(0s, 7h) == rule
+  expect broken_by_accepting(7h, 100h) == ""
+}
+
 test "a change can't keep its revision, and a remark can't have a new one" {
   rule = "each note but a remark is a new revision"
   other = new_york().wording_for(slot_on(4, 8, 15))
@@ -173,7 +211,8 @@ fn audited(number: Int, tamper: fn(edit Booking)) -> (Bool, Bool) {
 
 test "a start finds overlapping ink, and ink that doesn't match its acceptance" {
   expect audited(1, _ => {}) == (true, true)
-  expect audited(2, row => { row = row.after(:accept, 1, signed("sam"), "") }) == (true, false)
+  expect audited(2, row => { row = row.after(:accept, 1, signed("sam"), "", here()) })
+    == (true, false)
   expect audited(1, row => { row.latest.act = :remarked }) == (false, true)
   expect audited(1, row => { row.latest.standing = :canceled }) == (false, true)
 
