@@ -137,3 +137,7 @@ pub fn check_may_offer(tx: Tx, substitute_id: Str) {
 pub fn can_be_booked(member: members.Member) -> Bool {
   member.role == Role.substitute.rank() and not member.disabled
 }
+
+pub fn gets_office_mail(member: members.Member) -> Bool {
+  member.role >= Role.office.rank() and not member.invited and not member.disabled
+}

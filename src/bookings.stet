@@ -119,10 +119,12 @@ spec fn is_on_offer(db: State, shown: Version, now: Moment) -> Bool {
 
 export mutation decline(edit db: State, edit tx: Tx, seen: Seen<Version>, remark: Remark) {
   decide(edit db, tx, seen, :decline, remark)
+  notices.tell_office(db, edit tx, seen.value.id.key())
 }
 
 export mutation withdraw(edit db: State, edit tx: Tx, seen: Seen<Version>, remark: Remark) {
   decide(edit db, tx, seen, :withdraw, remark)
+  notices.tell_office(db, edit tx, seen.value.id.key())
 }
 
 // Nothing is ever removed, so this keeps one person from filling the server with remarks.

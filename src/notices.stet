@@ -1,5 +1,6 @@
-// Mails a substitute when the office offers, changes or cancels one of their bookings. It's a
-// courtesy: what's owed goes by the note's time, and not by when the mail arrives.
+// Mails a substitute when the office offers, changes or cancels one of their bookings, and the
+// office when a substitute declines or withdraws. It's a courtesy: what's owed goes by the note's
+// time, and not by when the mail arrives.
 import error
 import json { Json }
 import smtp
@@ -14,7 +15,8 @@ import ./margin
 import ./school { School }
 import ./state { BookingKey, database, State }
 
-data Notice { substitute_id: Text, number: Int, subject: Text, text: Text }
+// It's for the entry's substitute, unless `clerk_id` names someone in the office.
+data Notice { substitute_id: Text, number: Int, subject: Text, text: Text, clerk_id: Text? = none }
 
 Notice is Json { is_saved = true }
 
@@ -33,11 +35,28 @@ pub fn tell_substitute(db: State, edit tx: Tx, key: BookingKey) {
   Notices {}.add(edit tx, key.0, Notice { substitute_id: key.0, number: key.1, subject, text })
 }
 
+// The same, for a decline or a withdrawal.
+pub fn tell_office(db: State, edit tx: Tx, key: BookingKey) {
+  saved = access.booking(db, access.author(tx), key)
+  subject = "Booking {saved.latest.standing.name}: {words.day_and_hours(saved.slot())}"
+  text = describe(saved, access.school_of(db))
+  for clerk in tx.members.list().items.filter(member => access.gets_office_mail(member)) {
+    notice = Notice { substitute_id: key.0, number: key.1, subject, text, clerk_id: clerk.id }
+    Notices {}.add(edit tx, clerk.id, notice)
+  }
+}
+
 fn describe(saved: Booking, school: School) -> Text {
   note = saved.latest
   at = margin.full_stamp(note.signature.at, school.time_zone())
+  who_did_what: Text = match note.act {
+    :declined => "{note.signature.name} declined"
+    :withdrew => "{note.signature.name} withdrew from"
+    else => "{note.signature.name} of {school.name} {note.act.name}"
+  }
+
   var lines: List<Text> = [
-    "{note.signature.name} of {school.name} {note.act.name} this booking on {at}.",
+    "{who_did_what} this booking on {at}.",
     "{words.day_and_hours(saved.slot())}, for {saved.cover.teacher}, {saved.cover.lesson}",
   ]
 
@@ -58,9 +77,12 @@ fn describe(saved: Booking, school: School) -> Text {
 pub fn send_queued() { Notices {}.run_calls(database, :one_peer, job => send(job)) }
 
 fn send(job: jobs.Job<Notice>) {
-  Notice { substitute_id, number, subject, text } = job.value
-  member = database.members().get(substitute_id) else return
+  Notice { substitute_id, number, subject, text, clerk_id } = job.value
+  member = database.members().get(clerk_id else substitute_id) else return
   if member.disabled { return }
+
+  // A clerk who was made a substitute while this waited mustn't hear of another's entry.
+  if clerk_id is not none and not access.gets_office_mail(member) { return }
 
   address =
     smtp.Address.parse_international(member.name) else fail jobs.give_up(error.other("bad address"))

@@ -1,7 +1,8 @@
-import server/scenarios { checkpoint, last_as_reply, wait }
+import server/scenarios { checkpoint, kill, last_as_reply, set_peer, start, wait }
 import ./cast { hours, open_school }
 import ./main { play }
 import ./bookings
+import ./people { invited }
 
 test "a substitute is mailed about each of the office's notes, and nobody else is" with scenarios {
   play(() => {
@@ -40,5 +41,67 @@ test "the mail about a change has both wordings, and the office's reason" with s
       "“A field trip”",
       "It's in pencil until you accept it.",
     ]
+  })
+}
+
+// How many mails each of these people has been sent.
+fn mail_counts(since: scenarios.Checkpoint, names: [Str]) -> List<Int> {
+  names.map(name => since.outgoing_calls("MAIL {name}@example.com").size)
+}
+
+test "a withdrawal or a decline is mailed once, to just the working office" with scenarios {
+  play(() => {
+    all = open_school()
+    all.hal.send(Server.people.set_disabled(invited("Dee", :office).1, true))
+    all.hal.send(Server.people.invite("Ned", "ned@example.com", :office))
+    (id, is_inked) = (all.pencil(all.sam, hours(2, 8, 15)), each(true, false))
+    if is_inked { cast.accept(all.sam, id) }
+    cast.wait_until(2, 6)
+
+    since = checkpoint()
+    for status in [200, 400] {
+      shown = cast.seen(all.sam, id)
+      call = if is_inked {
+        Server.bookings.withdraw(shown, "Fever")
+      } else {
+        Server.bookings.decline(shown, "Fever")
+      }
+
+      expect all.sam.post_call(call).status() == status
+      wait(1m)
+      expect mail_counts(since, ["olga", "admin"]) == [1, 1]
+      expect since.outgoing_calls("MAIL").size == 2
+    }
+
+    (did, left) = if is_inked { ("withdrew from", "withdrawn") } else { ("declined", "declined") }
+    for sent in since.outgoing_calls("MAIL") {
+      expect sent.contains("Booking {left}: Tue, Mar 2")
+      expect last_as_reply([sent]).body.lines().filter(line => not line.is_blank()) == [
+        "Sam {did} this booking on Tue, Mar 2, 2027, 6:00 am.",
+        "Tue, Mar 2, 8:00 am – 3:00 pm, for Mr. Reed, Math",
+        "“Fever”",
+        "https://app.example/entries/{id.substitute_id}/1",
+      ]
+    }
+  })
+}
+
+test "the office's mail outlasts an outage, and skips whoever has left the office" with scenarios {
+  play(() => {
+    all = open_school()
+    (id, dee_id) = (all.ink(all.sam, hours(2, 8, 15)), invited("Dee", :office).1)
+    wait(1m)
+    set_peer("smtp", :down)
+    all.sam.send(Server.bookings.withdraw(cast.seen(all.sam, id), "Fever"))
+    wait(1m)
+    all.hal.send(Server.people.set_role(cast.id_of(all.olga), :substitute))
+    all.hal.send(Server.people.set_disabled(dee_id, true))
+    kill()
+
+    since = checkpoint()
+    set_peer("smtp", :ok)
+    start([])
+    wait(20m)
+    expect mail_counts(since, ["admin", "olga", "dee"]) == [1, 0, 0]
   })
 }
