@@ -26,6 +26,13 @@ pub fn check_head(staff: Staff) {
   if staff.role < Role.head.rank() { fail calls.forbidden("Only the head can do that.") }
 }
 
+pub fn check_may_name(staff: Staff, db: State, member_id: Str, name: Str) {
+  current = db.names.get(member_id) else return
+  if name != current and db.bookings.count_under(member_id) > 0 and staff.role < Role.head.rank() {
+    fail calls.forbidden("They have entries as “{current}”, so ask the head to change their name.")
+  }
+}
+
 // Everyone who is signed in may know about the school.
 pub fn school_of(db: State) -> School {
   db.school else fail calls.invalid("The head hasn't opened the book yet.").with_code("not_open")

@@ -70,6 +70,7 @@ Invitation is backend.Change {
     if @role is not :substitute { roles.check_at_least(staff.role, :head) }
     member = password_reset.invite(edit tx, @email, members.as_staff(staff), database)
     members.set_role(edit tx, member.id, @role.rank(), members.as_staff(staff), database)
+    access.check_may_name(staff, db, member.id, @name)
     db.names.put(member.id, @name)
   }
 }

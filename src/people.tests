@@ -179,3 +179,53 @@ test "inviting again can't demote a head, or rename someone who has joined" with
       == ["Sam substitute", "Tia substitute", "Hope head", "Una substitute"]
   })
 }
+
+test "once an invitee has an entry, only the head can rename them" with scenarios, test_tabs {
+  play(() => {
+    all = cast.open_school()
+    for name in ["Uma", "Uma Rao"] {
+      all.olga.send(Server.people.invite(name, "uma@example.com", :substitute))
+    }
+
+    uma_id = id_of(all.olga, "uma")
+    id = all.olga.send(Server.bookings.offer(uma_id, cast.math(), cast.hours(2, 8, 15), ""))
+    scenarios.wait(1m)
+
+    (tab, since) = (all.olga.open_tab("/people"), checkpoint())
+    tab.click("Invite someone")
+    tab.type("Their name", "Una Rao")
+    tab.type("Their email", "uma@example.com")
+    tab.click("Invite")
+    expect tab.is_visible("They have entries as “Uma Rao”, so ask the head to change their name.")
+    scenarios.wait(1m)
+    expect cast.entry(all.olga, id).substitute == "Uma Rao"
+    expect since.outgoing_calls("MAIL").is_empty()
+
+    tab.type("Their name", "Uma Rao")
+    tab.click("Invite")
+    code = mailed_code("uma", since)
+
+    // A refusal leaves her link working, however the name or the address was spelled.
+    expect all.olga.send(Server.people.invite("uma rao", "UMA@example.com", :substitute)) fails e
+      and e.message.contains("ask the head")
+    anonymous().send(Server.reset.set_password(code, "a-password"))
+
+    _ = all.hal.send(Server.people.rename(uma_id, Edit.of("Uma Rao", "Una Rao")))
+    expect cast.entry(all.olga, id).substitute == "Una Rao"
+  })
+}
+
+test "a struck entry holds a name too, but the head can invite under another" with scenarios {
+  play(() => {
+    all = cast.open_school()
+    all.olga.send(Server.people.invite("Uma", "uma@example.com", :substitute))
+    offering = Server.bookings.offer(id_of(all.olga, "uma"), cast.math(), cast.hours(2, 8, 15), "")
+    id = all.olga.send(offering)
+    all.cancel(id)
+
+    renaming = Server.people.invite("Una", "uma@example.com", :substitute)
+    expect all.olga.send(renaming) fails e and e.kind is :forbidden
+    all.hal.send(renaming)
+    expect cast.entry(all.olga, id).substitute == "Una"
+  })
+}

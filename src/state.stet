@@ -95,6 +95,16 @@ pub State is saved_state.Stored {
     kept_listed = tx.keeps_rule("someone who has entries keeps a name in the book", stay_listed)
     proved require kept_listed
 
+    stay_named = names.all_changes(before.names, (member_id, old_name, new_name) => {
+      old_name is none or new_name == old_name or bookings.count_under(member_id) == 0
+    })
+
+    kept_named = tx.keeps_rule(
+      "only the head renames someone who has entries",
+      stay_named or tx.role >= Role.head.rank(),
+    )
+    proved require kept_named
+
     by_head = school == before.school or tx.role >= Role.head.rank()
     kept_by_head = tx.keeps_rule("only the head changes the school's settings", by_head)
     proved require kept_by_head

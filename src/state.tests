@@ -75,8 +75,15 @@ fn broken_by_note(user_id: Str, number: Int, act: Act, standing: Standing) -> Te
 }
 
 test "only the office can set someone else's name" {
-  expect broken_by(each("sam", "olga"), current => current.names.put("sam", "Sam")) == ""
-  expect broken_by("tia", current => current.names.put("sam", "Sam")).contains("else's name")
+  expect broken_by(each("tia", "olga"), current => current.names.put("tia", "Tia")) == ""
+  expect broken_by("sam", current => current.names.put("tia", "Tia")).contains("else's name")
+}
+
+test "only the head renames someone who has entries" {
+  expect broken_by("hal", current => current.names.put("sam", "Sam")) == ""
+  expect broken_by("olga", current => current.names.put("sam", "sam")) == ""
+  expect broken_by(each("sam", "olga"), current => current.names.put("sam", "Sam"))
+    == "only the head renames someone who has entries"
 }
 
 test "someone who has entries keeps a name in the book" {
