@@ -63,6 +63,7 @@ del { text-decoration: line-through 1px var(--red-ink) }
 .moved del { margin-right: 0.8rem; color: var(--pencil); font: 1.05rem var(--font-heading) }
 .standing, .clash { margin: 0; color: var(--pencil); font-size: 0.8rem }
 .clash { color: var(--red-ink) }
+.stranded { display: block; color: var(--red-ink); font-size: 0.8rem }
 .actions { --gap: 0.4rem; padding-inline: 1.1rem }
 .actions:not(:has(button)) { display: none }
 @media (min-width: 72rem) {

@@ -132,6 +132,18 @@ pub fn may_take(viewer: Viewer, key: BookingKey, step: Step) -> Bool {
   }
 }
 
+// Everyone's account. The field is private, so code that's given this can't tell a substitute
+// anyone's address.
+pub type Accounts { all: Frozen<members.Members> }
+
+pub fn accounts() -> Accounts { Accounts { all: state.database.members() } }
+
+pub fn Accounts.get(self, viewer: Viewer, member_id: Str) -> members.Member? {
+  claim viewer.is_office or result is none
+
+  if viewer.is_office { @all.get(member_id) } else { none }
+}
+
 pub fn check_may_offer(tx: Tx, substitute_id: Str) {
   if not author(tx).is_office { fail calls.forbidden("Only the office can offer a booking.") }
 

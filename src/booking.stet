@@ -188,6 +188,11 @@ pub fn Booking.has_lapsed(self, now: Moment, here: Zone) -> Bool {
   now >= start and @was_penciled_before(start)
 }
 
+// Whether it's in ink or still on offer.
+pub fn Booking.is_live(self, now: Moment, here: Zone) -> Bool {
+  @latest.standing is :inked | :penciled and not @has_lapsed(now, here)
+}
+
 fn Booking.was_penciled_before(self, limit: Moment) -> Bool {
   @notes().any(note => note.revision == @latest.revision and note.signature.at < limit)
 }

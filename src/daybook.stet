@@ -1,14 +1,14 @@
 // The book's pages, a week at a time.
 import calls
 import time
-import server/backend { Now, User }
+import server/backend { Now, Request, User }
 import ../share/slots { Slot }
-import ./access
+import ./access { Accounts }
 import ./bookings { EntryId }
 import ./entries
 import ./entries { Entry }
 import ./school
-import ./state { State }
+import ./state { database, State }
 
 pub data Week { monday: time.Date, today: time.Date, days: List<Day> }
 
@@ -19,7 +19,25 @@ pub data Moved { id: EntryId, substitute: Text, slot: Slot, to: time.Date, is_ow
 
 // With no date this is the current week, or on a weekend the coming one. With a `substitute_id`, it
 // has only their entries.
-export query week(user: User, now: Now, db: State, date: time.Date?, substitute_id: Text) -> Week {
+export query week(
+  user: User,
+  now: Now,
+  request: Request,
+  date: time.Date?,
+  substitute_id: Text,
+) -> Week {
+  accounts = access.accounts()
+  database.read(request, db => week_in(db, accounts, user, now, date, substitute_id))
+}
+
+fn week_in(
+  db: State,
+  accounts: Accounts,
+  user: User,
+  now: Moment,
+  date: time.Date?,
+  substitute_id: Str,
+) -> Week {
   // A substitute's pages have only their own entries, whoever they ask for.
   claim if succeeds and db.is_in_order() and user.role == 0 {
     every day in result.days { day.is_all_for(user.id) }
@@ -31,12 +49,17 @@ export query week(user: User, now: Now, db: State, date: time.Date?, substitute_
   rows = access.bookings_between(db, viewer, monday, sunday)
     .filter(((key, _)) => substitute_id.is_empty() or key.0 == substitute_id)
 
-  listed = in_order(entries.shown(db, viewer, now, rows))
+  listed = in_order(entries.shown(db, accounts, viewer, now, rows))
   Week { monday, today, days: pages_for(monday.through(sunday), listed) }
 }
 
 // The office also gets the offers that have lapsed, so that it can cancel them or write them up.
-export query in_pencil(user: User, now: Now, db: State) -> List<Entry> {
+export query in_pencil(user: User, now: Now, request: Request) -> List<Entry> {
+  accounts = access.accounts()
+  database.read(request, db => offers_in(db, accounts, user, now))
+}
+
+fn offers_in(db: State, accounts: Accounts, user: User, now: Moment) -> List<Entry> {
   claim if succeeds and db.is_in_order() and user.role == 0 {
     every entry in result { entry.id.substitute_id == user.id }
   }
@@ -44,7 +67,7 @@ export query in_pencil(user: User, now: Now, db: State) -> List<Entry> {
   if db.school is none { return [] }
 
   viewer = access.viewer(user)
-  listed = entries.shown(db, viewer, now, access.penciled_bookings(db, viewer))
+  listed = entries.shown(db, accounts, viewer, now, access.penciled_bookings(db, viewer))
   in_order(listed.filter(entry => entry.may_answer or entry.may_call_off))
 }
 

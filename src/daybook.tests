@@ -3,6 +3,7 @@ import server/scenarios { becomes_true, wait }
 import ./account { signed_in }
 import ./cast { hours, open_school }
 import ./main { play }
+import ./people
 
 with scenarios
 
@@ -126,5 +127,55 @@ test "unanswered offers are listed by date, and lapsed ones only for the office"
     expect office.texts(css("h3 a")) == ["Sam", "Sam", "Tia", "Sam"]
     expect office.texts(css(".standing"))[0] == "Lapsed without an answer"
     expect office.texts(css(".count")) == ["4"] and phone.texts(css(".count")) == ["2"]
+  })
+}
+
+type Ending = enabled | canceled | over
+
+test "a disabled substitute's ink stands, and is marked for as long as it matters" with test_tabs {
+  play(() => {
+    all = open_school()
+    (id, _) = (all.ink(all.sam, hours(2, 8, 15)), all.ink(all.tia, hours(2, 8, 15)))
+    all.olga.send(Server.people.set_disabled(id.substitute_id, true))
+    cast.wait_until(2, 14, minute: 59)
+    tab = all.olga.open_tab("/")
+    expect tab.texts(css(".stranded")) == ["Substitute disabled"]
+    shown = cast.entry(all.olga, id)
+    expect shown.is_stranded and shown.standing is :inked and shown.lines[0].notes.size == 2
+    expect all.minutes_due() == 2 * 7 * 60
+
+    match each(Ending.all) {
+      :enabled => all.olga.send(Server.people.set_disabled(id.substitute_id, false))
+      :canceled => all.cancel(id)
+      :over => cast.wait_until(2, 15)
+    }
+
+    expect becomes_true(5s, () => tab.count(css(".stranded")) == 0)
+  })
+}
+
+test "the mark is wherever the office sees the entry, but not on a lapsed offer" with test_tabs {
+  play(() => {
+    all = open_school()
+    (_, offer) = (all.pencil(all.sam, hours(1, 5, 7)), all.pencil(all.sam, hours(3, 8, 15)))
+    shortened = all.ink(all.sam, hours(1, 8, 15))
+    all.change(shortened, hours(1, 8, 12))
+    cast.accept(all.sam, shortened)
+    all.olga.send(Server.people.set_disabled(offer.substitute_id, true))
+    cast.wait_until(1, 6)
+
+    tab = all.olga.open_tab("/pencil")
+    expect tab.count(css(".entry")) == 2
+    expect tab.texts(css(".entry:has(.stranded) .wording")) == ["Wed, Mar 3, 8:00 am – 3:00 pm"]
+    tab.visit("/entries/{offer.substitute_id}/{offer.number}")
+    expect tab.is_visible("Substitute disabled")
+    tab.click("Cancel Sam, Wed, Mar 3, 8:00 am – 3:00 pm")
+    expect tab.has_text(css("dialog"), "Substitute disabled")
+    tab.click("Leave it")
+    tab.visit("/months/{offer.substitute_id}")
+    expect tab.texts(css(".hours")) == [
+      "8:00 am – 12:00 pm Mr. Reed, Math Substitute disabled",
+      "8:00 am – 3:00 pm Mr. Reed, Math",
+    ]
   })
 }

@@ -1,15 +1,16 @@
 // A booking as it's shown to one person.
 import time
 import zone { Zone }
-import server/backend { Now, User }
+import server/backend { Now, Request, User }
+import server/members { Member }
 import ../share/slots { Slot }
 import ./access
-import ./access { Viewer }
+import ./access { Accounts, Viewer }
 import ./account
 import ./booking { Booking, Cover, Standing, Step }
 import ./bookings { EntryId, Version }
 import ./margin { Line }
-import ./state { BookingKey, State }
+import ./state { BookingKey, database, State }
 
 // For an entry in pencil, `clash` has any inked hours that stop it from being accepted.
 pub data Entry {
@@ -19,6 +20,7 @@ pub data Entry {
   cover: Cover,
   standing: Standing,
   has_lapsed: Bool,
+  is_stranded: Bool,
   cutoff: Text,
   today: time.Date,
   clash: Slot?,
@@ -28,12 +30,23 @@ pub data Entry {
   may_call_off: Bool,
 }
 
-export query one(user: User, now: Now, db: State, id: EntryId) -> Entry {
-  viewer = access.viewer(user)
-  shown(db, viewer, now, [(id.key(), access.booking(db, viewer, id.key()))])[0]
+export query one(user: User, now: Now, request: Request, id: EntryId) -> Entry {
+  accounts = access.accounts()
+  database.read(request, db => one_in(db, accounts, user, now, id))
 }
 
-pub fn shown(db: State, viewer: Viewer, now: Moment, rows: [(BookingKey, Booking)]) -> List<Entry> {
+pub fn one_in(db: State, accounts: Accounts, user: User, now: Moment, id: EntryId) -> Entry {
+  viewer = access.viewer(user)
+  shown(db, accounts, viewer, now, [(id.key(), access.booking(db, viewer, id.key()))])[0]
+}
+
+pub fn shown(
+  db: State,
+  accounts: Accounts,
+  viewer: Viewer,
+  now: Moment,
+  rows: [(BookingKey, Booking)],
+) -> List<Entry> {
   claim if succeeds {
     every entry in result { rows.any(row => row.0.0 == entry.id.substitute_id) }
   }
@@ -46,6 +59,7 @@ pub fn shown(db: State, viewer: Viewer, now: Moment, rows: [(BookingKey, Booking
     cover: saved.cover,
     standing: saved.latest.standing,
     has_lapsed: saved.has_lapsed(now, here),
+    is_stranded: is_stranded(saved, accounts.get(viewer, key.0), now, here),
     cutoff: margin.stamp(saved.latest.wording.cutoff, here),
     today: here.to_local(now).date,
     clash: clash(db, viewer, key, saved),
@@ -54,6 +68,11 @@ pub fn shown(db: State, viewer: Viewer, now: Moment, rows: [(BookingKey, Booking
     may_withdraw: is_open_to(viewer, key, saved, :withdraw, now, here),
     may_call_off: is_open_to(viewer, key, saved, :cancel, now, here),
   })
+}
+
+// Whether a class is still counting on a substitute who has been disabled.
+pub fn is_stranded(saved: Booking, substitute: Member?, now: Moment, here: Zone) -> Bool {
+  substitute?.disabled == true and saved.is_live(now, here) and not saved.is_over(now)
 }
 
 fn is_open_to(

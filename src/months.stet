@@ -1,27 +1,30 @@
 // What each substitute is due for a month, with the margin note behind every figure.
 import time
 import zone
-import server/backend { Now, User }
+import server/backend { Now, Request, User }
 import ../share/slots { Slot }
-import ./access
+import ./access { Accounts }
 import ./account
 import ./book_rules
 import ./booking { Booking, Cover }
 import ./bookings { EntryId }
+import ./entries
 import ./margin { MarginNote }
 import ./month_rules { is_due, is_in, minutes_due, most_minutes, pays_for }
-import ./state { BookingKey, State }
+import ./state { BookingKey, database, State }
 import ./tally
 
 pub data Month { month: time.YearMonth, statements: List<Statement> }
 
-// `unanswered` is how many of their entries are still in pencil, and so aren't counted.
+// `unanswered` is how many of their entries are still in pencil, and so aren't counted. Only the
+// office is told which are `stranded` by their being disabled.
 pub data Statement {
   key substitute_id: Text,
   name: Text,
   items: List<Item>,
   totals: Totals,
   unanswered: Int,
+  stranded: List<EntryId> = [],
 }
 
 // Hours that count, and the note that inked them or left them owed. `overlap` is how many of their
@@ -39,7 +42,18 @@ pub data Item {
 pub data Totals { inked: Int, owed: Int, overlap: Int, total: Int }
 
 // With no month this is the current one. A substitute gets only their own statement.
-export query statements(user: User, now: Now, db: State, chosen: time.YearMonth?) -> Month {
+export query statements(user: User, now: Now, request: Request, chosen: time.YearMonth?) -> Month {
+  accounts = access.accounts()
+  database.read(request, db => statements_in(db, accounts, user, now, chosen))
+}
+
+fn statements_in(
+  db: State,
+  accounts: Accounts,
+  user: User,
+  now: Moment,
+  chosen: time.YearMonth?,
+) -> Month {
   claim succeeds == (db.school is not none)
   claim if succeeds and chosen is some(asked) { result.month == asked }
 
@@ -76,7 +90,13 @@ export query statements(user: User, now: Now, db: State, chosen: time.YearMonth?
 
   var found = List<Statement>()
   for substitute_id in Set.of(rows.map(((key, _)) => key.0)) {
-    found.push(statement_for(db, substitute_id, month, rows, here))
+    member = accounts.get(access.viewer(user), substitute_id)
+    stranded = rows
+      .filter(
+        ((key, saved)) => key.0 == substitute_id and entries.is_stranded(saved, member, now, here)
+      )
+      .map(((key, _)) => EntryId(key))
+    found.push(Statement { ..statement_for(db, substitute_id, month, rows, here), stranded })
   }
 
   Month { month, statements: found.sorted_by(statement => statement.name[..]) }

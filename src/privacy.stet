@@ -1,6 +1,7 @@
 // Proves that asking about another's entry tells a substitute nothing. Nothing calls this code.
 import calls { CallError, Seen }
 import server/backend { Now, Tx, User }
+import ./access { Accounts }
 import ./booking { Remark }
 import ./bookings { Version }
 import ./entries
@@ -14,6 +15,7 @@ pub type Probe = read | accept | decline(Remark) | withdraw(Remark) | remark(Rem
 pub fn hides_anothers_entry(
   edit db: State,
   edit tx: Tx,
+  accounts: Accounts,
   user: User,
   now: Now,
   guess: Seen<Version>,
@@ -29,8 +31,8 @@ pub fn hides_anothers_entry(
   var empty = State {}
 
   // allow(lost-edit): The empty book is only there to compare with.
-  unknowing = refusal(edit empty, edit tx, user, now, guess, probe)
-  real = refusal(edit db, edit tx, user, now, guess, probe)
+  unknowing = refusal(edit empty, edit tx, accounts, user, now, guess, probe)
+  real = refusal(edit db, edit tx, accounts, user, now, guess, probe)
   proof_only(real is not none and identical(real, unknowing))
 }
 
@@ -38,6 +40,7 @@ pub fn hides_anothers_entry(
 fn refusal(
   edit db: State,
   edit tx: Tx,
+  accounts: Accounts,
   user: User,
   now: Now,
   guess: Seen<Version>,
@@ -45,7 +48,7 @@ fn refusal(
 ) -> CallError? {
   {
     match probe {
-      :read => _ = entries.one(user, now, db, guess.value.id)
+      :read => _ = entries.one_in(db, accounts, user, now, guess.value.id)
       :accept => bookings.accept(edit db, edit tx, guess)
       :decline(remark) => bookings.decline(edit db, edit tx, guess, remark)
       :withdraw(remark) => bookings.withdraw(edit db, edit tx, guess, remark)

@@ -53,6 +53,8 @@ pub view OwedStamp(slot: Slot) {
   <strong class="stamp">"{words.length(slot.minutes())} still owed"</strong>
 }
 
+pub view DisabledMark() {<strong class="stranded">"Substitute disabled"</strong>}
+
 view Standing(entry: Entry) {
   <p class="standing">
     match entry.standing {
@@ -64,6 +66,7 @@ view Standing(entry: Entry) {
       :canceled => "Canceled"
     }
   </p>
+  if entry.is_stranded { <DisabledMark/> }
   if entry.clash is some(slot) {
     <p class="clash">"This overlaps {words.hours(slot)}, which is already in ink."</p>
   }

@@ -6,6 +6,7 @@ import ../../share/words
 import ../../src/bookings { EntryId }
 import ../../src/entries { Entry }
 import ./accept_dialog
+import ./entry { DisabledMark }
 import ./hours_fields { HoursFields, TypedHours }
 import ./layout { Field }
 
@@ -77,6 +78,7 @@ view DecisionDialog(entry: Entry, decision: Decision, on.close) {
       <h2>{decision.title}</h2>
       <p>"{entry.substitute}, {words.day_and_hours(entry.version.slot)}"</p>
     </hgroup>
+    if entry.is_stranded { <DisabledMark/> }
     <p class="alert" class.danger={entry.version.would_be_owed}>{consequence(decision, entry)}</p>
     if decision is :change {
       <form

@@ -3,8 +3,9 @@ import fields
 import time
 import extra/data_table
 import ../../share/words
+import ../../src/bookings { EntryId }
 import ../../src/months { Item, Month, Statement }
-import ./entry { NoteText, address_of }
+import ./entry { DisabledMark, NoteText, address_of }
 
 pub view Figures(statements: List<Statement>) {
   live unanswered = statements.sum(it => it.unanswered)
@@ -88,7 +89,7 @@ fn ItemRow.new(position: Int, item: Item) -> ItemRow {
   ItemRow { position, date: item.slot.date, counted: item.slot.minutes() - item.overlap }
 }
 
-pub view ItemTable(items: List<Item>) {
+pub view ItemTable(items: List<Item>, stranded: List<EntryId>) {
   live rows = List.filled_by(items.size, i => ItemRow(i, items[i]))
   live columns = [
     data_table.column("date", "Date"),
@@ -108,7 +109,7 @@ pub view ItemTable(items: List<Item>) {
       item = items.get(row.position) else return
       match field {
         "date" => "{words.day(row.date)}"
-        "hours" => <ItemHours item={item}/>
+        "hours" => <ItemHours item={item} is_stranded={stranded.has(item.id)}/>
         "note" => <a class="cited" href={note_address(item)}><NoteText note={item.note}/></a>
         else => {
           <div>
@@ -123,10 +124,11 @@ pub view ItemTable(items: List<Item>) {
   </data_table.Table>
 }
 
-view ItemHours(item: Item) {
+view ItemHours(item: Item, is_stranded: Bool) {
   <div class="hours">
     if item.is_owed { <del>{words.hours(item.slot)}</del> } else { {words.hours(item.slot)} }
     <small>"{item.cover.teacher}, {item.cover.lesson}"</small>
+    if is_stranded and not item.is_owed { <DisabledMark/> }
   </div>
 }
 
