@@ -33,6 +33,11 @@ pub fn length(minutes: Int) -> Text {
   }
 }
 
+// The address is given only for someone who has a namesake.
+pub fn person(name: Str, email: Text?) -> Text {
+  if email is some(address) { "{name}, {address}" } else { name }
+}
+
 expect [0, 510, 720, 1_439].map(it => clock(it)) == ["12:00 am", "8:30 am", "12:00 pm", "11:59 pm"]
 expect [0, 45, 420, 210].map(it => length(it)) == ["0 h", "45 min", "7 h", "3 h 30 min"]
 expect day(time.Date { year: 2027, month: 3, day: 7 }) == "Sun, Mar 7"

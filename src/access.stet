@@ -144,6 +144,16 @@ pub fn Accounts.get(self, viewer: Viewer, member_id: Str) -> members.Member? {
   if viewer.is_office { @all.get(member_id) } else { none }
 }
 
+// This includes those who are disabled, and anyone who has entries but is now in the office.
+pub fn Accounts.substitutes(self, viewer: Viewer, db: State) -> List<members.Member> {
+  claim viewer.is_office or result.is_empty()
+
+  if not viewer.is_office { return [] }
+  @all.list().items.filter(member => {
+    member.role == Role.substitute.rank() or db.bookings.count_under(member.id) > 0
+  })
+}
+
 pub fn check_may_offer(tx: Tx, substitute_id: Str) {
   if not author(tx).is_office { fail calls.forbidden("Only the office can offer a booking.") }
 

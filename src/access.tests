@@ -57,7 +57,7 @@ fn play_with_open_book(scene: fn()) {
   })
 }
 
-// The next three play a scene twice, changing only a secret, and fail if any route then sends an
+// The next four play a scene twice, changing only a secret, and fail if any route then sends an
 // outsider something different.
 test "a substitute can't tell that another has been booked" with scenarios {
   set_time_limit(5m)
@@ -140,6 +140,32 @@ test "only the office can tell what a member's email address is" with scenarios 
         _ = outsider.post_call(Server.bookings.change(shown, hours(4, 8, 15), ""))
         _ = outsider.post_call(Server.sample.load("UTC", "a-password"))
       }
+    }
+  })
+}
+
+test "a substitute can't tell that they have a namesake, who is booked for their class"
+    with scenarios {
+  set_time_limit(5m)
+  two_worlds.run(play, worlds => {
+    all = cast.open_school()
+    (own, tias) = (all.ink(all.sam, hours(2, 8, 15)), all.ink(all.tia, hours(2, 8, 12)))
+    _ = worlds.secretly(owner: all.hal, outsiders: [copy all.sam, anonymous()], () => {
+      all.hal.post_call(Server.people.rename(tias.substitute_id, Edit.of("Tia", "Sam")))
+    })
+
+    replies = [
+      all.sam.post_call(Server.entries.one(own)),
+      all.sam.post_call(Server.daybook.week(none, "")),
+      all.sam.post_call(Server.daybook.in_pencil()),
+      all.sam.post_call(Server.months.statements(none)),
+    ]
+    expect not replies.any(reply => reply.contains("@example.com"))
+
+    withdrawing = Server.bookings.withdraw(seen(all.sam, own), "")
+    for outsider in [copy all.sam, anonymous()] {
+      _ = outsider.post_call(withdrawing)
+      _ = outsider.post_call(Server.sample.load("UTC", "a-password"))
     }
   })
 }

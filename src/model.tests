@@ -198,7 +198,9 @@ fn compare_month(all: Cast, book: PlainBook, who: Who, month: time.YearMonth) {
 
   own = client(all, who).send(Server.months.statements(month)).statements
   everyones = all.olga.send(Server.months.statements(month)).statements
-  expect own == everyones.filter(statement => statement.name.lower_ascii() == who.name)
+  addressed = own.map(it => months.Statement { ..it, email: "{who.name}@example.com" })
+  expect own.all(statement => statement.email is none)
+  expect addressed == everyones.filter(statement => statement.name.lower_ascii() == who.name)
 
   total = hours.size * 60
   totals = own.first()?.totals else Totals { inked: 0, owed: 0, overlap: 0, total: 0 }

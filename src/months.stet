@@ -11,13 +11,15 @@ import ./bookings { EntryId }
 import ./entries
 import ./margin { MarginNote }
 import ./month_rules { is_due, is_in, minutes_due, most_minutes, pays_for }
+import ./names
 import ./state { BookingKey, database, State }
 import ./tally
 
 pub data Month { month: time.YearMonth, statements: List<Statement> }
 
 // `unanswered` is how many of their entries are still in pencil, and so aren't counted. Only the
-// office is told which are `stranded` by their being disabled.
+// office gets the rest. `stranded` has the entries that count on them though they're disabled, and
+// `told_apart_by` is their address again, if another substitute has their name.
 pub data Statement {
   key substitute_id: Text,
   name: Text,
@@ -25,6 +27,8 @@ pub data Statement {
   totals: Totals,
   unanswered: Int,
   stranded: List<EntryId> = [],
+  email: Text? = none,
+  told_apart_by: Text? = none,
 }
 
 // Hours that count, and the note that inked them or left them owed. `overlap` is how many of their
@@ -84,22 +88,39 @@ fn statements_in(
     every statement in result.statements { statement.substitute_id == user.id }
   }
 
+  // A substitute is told no address, and not whether they have a namesake.
+  claim if succeeds and user.role == 0 {
+    every statement in result.statements {
+      statement.email is none and statement.told_apart_by is none
+    }
+  }
+
   here = access.school_of(db).time_zone()
   month = chosen else here.to_local(now).date.year_month()
   rows = rows_for(db, user, month)
+  viewer = access.viewer(user)
+  namesakes = names.namesakes(db, accounts, viewer)
 
   var found = List<Statement>()
   for substitute_id in Set.of(rows.map(((key, _)) => key.0)) {
-    member = accounts.get(access.viewer(user), substitute_id)
+    member = accounts.get(viewer, substitute_id)
     stranded = rows
       .filter(
         ((key, saved)) => key.0 == substitute_id and entries.is_stranded(saved, member, now, here)
       )
       .map(((key, _)) => EntryId(key))
-    found.push(Statement { ..statement_for(db, substitute_id, month, rows, here), stranded })
+    found.push(Statement {
+      ..statement_for(db, substitute_id, month, rows, here),
+      stranded,
+      email: member?.name,
+      told_apart_by: namesakes.get(substitute_id),
+    })
   }
 
-  Month { month, statements: found.sorted_by(statement => statement.name[..]) }
+  Month {
+    month,
+    statements: found.sorted_by(statement => (statement.name, statement.email else "")),
+  }
 }
 
 // A statement lists just the hours that are due, and its total is how many minutes they cover.

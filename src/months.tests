@@ -4,6 +4,7 @@ import ./booking { Standing }
 import ./bookings { Hours }
 import ./cast { Cast, hours, open_school, seen }
 import ./main { play }
+import ./people
 
 with scenarios
 
@@ -125,7 +126,7 @@ test "the payroll sheet keeps the minutes of an hour" with test_tabs {
     _ = all.ink(all.sam, Hours { ..hours(1, 11, 13), start: slots.clock_at(11 * 60 + 20) })
     tab = all.olga.open_tab("/months")
     tab.click("Download for payroll")
-    expect tab.downloads()[0].text().lines()[1..] == ["Sam,1.67,3.75,0.67,4.75"]
+    expect tab.downloads()[0].text().lines()[1..] == ["Sam,sam@example.com,1.67,3.75,0.67,4.75"]
   })
 }
 
@@ -139,7 +140,7 @@ test "the office's totals link to the notes that left hours owed" with test_tabs
 
     tab.click("Download for payroll")
     expect tab.downloads()[0].text().lines()[1..]
-      == ["Sam,9.00,13.00,4.00,18.00", "Tia,3.00,0.00,0.00,3.00"]
+      == ["Sam,sam@example.com,9.00,13.00,4.00,18.00", "Tia,tia@example.com,3.00,0.00,0.00,3.00"]
 
     tab.click("Tue, Mar 2, changed")
     expect tab.texts(css(".margin [aria-current] .signature"))
@@ -162,5 +163,49 @@ test "a substitute's statement lists the hours that count, each with its note" w
     tab.click("Next month")
     expect tab.is_visible("April 2027")
       and tab.is_visible("No hours are in ink or owed this month.")
+  })
+}
+
+test "the office tells namesakes apart by their addresses" with test_tabs {
+  play(() => {
+    all = open_school()
+    _ = all.ink(all.sam, hours(2, 8, 15))
+    tias = all.ink(all.tia, hours(3, 8, 12))
+    all.rename(all.tia, "Sam")
+
+    tab = all.olga.open_tab("/months")
+    expect tab.texts(css("tbody tr:has(a)"))
+      == ["Sam sam@example.com — 7 h — — 7 h", "Sam tia@example.com — 4 h — — 4 h"]
+    tab.click("Download for payroll")
+    expect tab.downloads()[0].text().replace("\u{feff}", "").lines() == [
+      "Substitute,Email,Hours in ink,Hours still owed,Overlap,Total hours",
+      "Sam,sam@example.com,7.00,0.00,0.00,7.00",
+      "Sam,tia@example.com,4.00,0.00,0.00,4.00",
+    ]
+
+    tab.visit("/months/{tias.substitute_id}")
+    expect tab.is_visible("Statement for Sam, tia@example.com")
+    tab.visit("/")
+    tab.click("Offer Fri, Mar 5")
+    expect tab.texts(css("dialog option"))[1..]
+      == ["Sam, sam@example.com (free)", "Sam, tia@example.com (free)"]
+    expect all.tia.open_tab("/months").is_visible("Statement for Sam")
+  })
+}
+
+fn addresses_shown(all: Cast) -> List<Text> {
+  all.olga.send(Server.months.statements(none)).statements.filter_map(it => it.told_apart_by)
+}
+
+test "a namesake may be spelled loosely, disabled or unbooked, but has to be a substitute" {
+  play(() => {
+    all = open_school()
+    _ = all.ink(all.sam, hours(2, 8, 15))
+    all.rename(all.olga, "Sam")
+    expect addresses_shown(all).is_empty()
+
+    all.rename(all.tia, " SAM ")
+    all.olga.send(Server.people.set_disabled(cast.id_of(all.tia), true))
+    expect addresses_shown(all) == ["sam@example.com"]
   })
 }

@@ -4,11 +4,14 @@ import server/backend { Staff, User }
 import ../share/slots { Slot }
 import ./access
 import ./account
+import ./names
 import ./state { database }
 
+// `told_apart_by` is their address, if another substitute has their name.
 pub data Substitute {
   key id: Text,
   name: Text,
+  told_apart_by: Text?,
   can_be_booked: Bool,
   inked: List<Slot>,
   penciled: List<Slot>,
@@ -17,7 +20,9 @@ pub data Substitute {
 // This includes those who have left, if they have entries.
 export query on_day(staff: Staff, date: time.Date) -> List<Substitute> {
   db = database.state()
-  rows = access.bookings_between(db, access.viewer(User.of_staff(staff)), date, date)
+  viewer = access.viewer(User.of_staff(staff))
+  rows = access.bookings_between(db, viewer, date, date)
+  namesakes = names.namesakes(db, access.accounts(), viewer)
   listed = database.members()
     .list().items
     .filter(member => access.can_be_booked(member) or db.bookings.count_under(member.id) > 0)
@@ -27,6 +32,7 @@ export query on_day(staff: Staff, date: time.Date) -> List<Substitute> {
     Substitute {
       id: member.id,
       name: account.name_of(db, member.id),
+      told_apart_by: namesakes.get(member.id),
       can_be_booked: access.can_be_booked(member),
       inked: theirs.filter_map(((_, row)) => row.inked_slot()),
       penciled: theirs

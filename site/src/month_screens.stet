@@ -44,7 +44,7 @@ view OfficeMonth(found: Month) {
 view StatementSheet(found: Month, substitute_id: Str) {
   live theirs = found.statements.filter(statement => statement.substitute_id == substitute_id)
   live subtitle = if @theirs.first() is some(statement) {
-    "Statement for {statement.name}"
+    "Statement for {words.person(statement.name, statement.told_apart_by)}"
   } else {
     "Statement"
   }

@@ -59,7 +59,12 @@ pub view TotalsTable(found: Month) {
       statement = found.statements.get(row.position) else return
       address: Href = "/months/{statement.substitute_id}?month={found.month}"
       match field {
-        "name" => <a href={address}>{row.name}</a>
+        "name" => {
+          <div>
+            <a href={address}>{row.name}</a>
+            if statement.told_apart_by is some(email) { <small>{email}</small> }
+          </div>
+        }
         "notes" => <LateLinks items={statement.items.filter(item => item.is_owed)}/>
         "inked" => "{length_or_dash(row.inked)}"
         "owed" => <span class.owed={row.owed > 0}>{length_or_dash(row.owed)}</span>

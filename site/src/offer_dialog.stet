@@ -58,7 +58,7 @@ view SubstituteField(substitutes: List<Substitute>, wanted: Slot?) {
         </option>
         for substitute in substitutes {
           <option value={substitute.id}>
-            {substitute.name + availability(substitute, wanted)}
+            {words.person(substitute.name, substitute.told_apart_by) + availability(substitute, wanted)}
           </option>
         }
       </select>

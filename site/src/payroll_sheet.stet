@@ -4,15 +4,33 @@ import csv
 import ../../src/months { Month, Totals }
 
 pub fn download(found: Month) {
-  var sheet = csv.Writer.for_people(',', [:words])
-  sheet.write_row(["Substitute", "Hours in ink", "Hours still owed", "Overlap", "Total hours"])
+  var sheet =
+    row(["Substitute", "Email", "Hours in ink", "Hours still owed", "Overlap", "Total hours"])
   for statement in found.statements {
     Totals { inked, owed, overlap, total } = statement.totals
-    sheet.write_row([statement.name, hours(inked), hours(owed), hours(overlap), hours(total)])
+    (name, email) = (statement.name, statement.email else "")
+    sheet += row([name, email, hours(inked), hours(owed), hours(overlap), hours(total)])
   }
 
   // Without the byte-order mark, Excel garbles accented names.
-  Files.download(File(["\u{feff}{sheet.take_text()}"], "cover-{found.month}.csv"))
+  Files.download(File(["\u{feff}{sheet}"], "cover-{found.month}.csv"))
 }
+
+// The writer keeps a cell from running as a formula. It also quotes every cell in a row that has an
+// address, so this takes the quotes off again where they're all that it added.
+fn row(cells: [Text]) -> Text {
+  var writer = csv.Writer.for_people(',', [:words, :words])
+  writer.write_row(cells)
+  (guarded, plain) = (writer.take_text(), cells.join(",") + "\r\n")
+  needs_quotes = cells.any(cell => cell.bytes.find_in(separators) is not none)
+  if needs_quotes or guarded.replace(`"`, "") != plain { guarded } else { plain }
+}
+
+const separators = ascii_set(",;\t\r\n")
+
+expect row(["Rao, Uma", "u@example.com"]).trim() == `"Rao, Uma","u@example.com"`
+expect row([`Uma "U"`, "u@example.com"]).trim() == `"Uma ""U""","u@example.com"`
+expect row(["=1+1", "u@example.com"]).trim() == `"'=1+1","u@example.com"`
+expect row(["Uma", "=u@example.com"]).trim() == `"Uma","'=u@example.com"`
 
 fn hours(minutes: Int) -> Text { (F64(minutes) / 60.0).to_fixed(2) }
