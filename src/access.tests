@@ -182,8 +182,10 @@ const only_for_heads = """
 fn set_up_users(name: Str) -> Customer {
   (user, signed_out, admin) = (invited(name).0, invited("old-{name}").0, signed_in("admin"))
   expect signed_out.post("/_calls/sign_out", "").status() == 204
-  ((clerk, _), (leaver, leaver_id)) =
-    (invited("clerk-{name}", :office), invited("left-{name}", :office))
+
+  // The office is mailed about both users, so its addresses have neither's whole name.
+  clerk = invited("clerk-{name.first_bytes(1)}", :office, surname: name).0
+  (leaver, leaver_id) = invited("left-{name.first_bytes(1)}", :office, surname: name)
 
   // This invitation is left open, so that there's one to withdraw.
   admin.send(Server.people.invite("new-{name}", "new-{name}@example.com", :substitute))

@@ -11,10 +11,12 @@ import ./months
 import ./roster
 import ./school
 
-// Returns someone whom the head has invited, and their account's id.
-pub fn invited(name: Str, role: Role = :substitute) -> (TestClient, Text) {
+// Returns someone whom the head has invited, and their account's id. A `surname` is part of their
+// name, and not of their address.
+pub fn invited(name: Str, role: Role = :substitute, surname: Str = "") -> (TestClient, Text) {
   (admin, since) = (signed_in("admin"), checkpoint())
-  admin.send(Server.people.invite(name, "{name.lower_ascii()}@example.com", role))
+  full_name: Text = "{name} {surname}"
+  admin.send(Server.people.invite(full_name.trim(), "{name.lower_ascii()}@example.com", role))
   anonymous().send(Server.reset.set_password(mailed_code(name, since), "a-password"))
   (signed_in(name), id_of(admin, name))
 }
