@@ -169,6 +169,22 @@ fn compare_entries(all: Cast, book: PlainBook) {
   }
 }
 
+// Every entry is for Mr. Reed.
+fn compare_warning(all: Cast, book: PlainBook, changing: EntryId, span: Span) {
+  others = book.entries.filter(entry => {
+    entry.id != changing
+      and (entry.standing is :inked or book.allows(entry, :declined, entry.span))
+      and entry.span.each_hour().any(hour => span.each_hour().has(hour))
+  })
+
+  slot = slots.Slot { date: date_of(span.day), start: span.from * 60, end: span.to * 60 }
+  warned = all.olga.send(Server.roster.other_cover("MR. REED", slot, changing))
+  expect warned.size == others.size
+  for entry in others {
+    expect warned.any(it => it.id == entry.id and it.is_inked == (entry.standing is :inked))
+  }
+}
+
 fn compare_day(all: Cast, book: PlainBook, who: Who, day: Int) {
   theirs = book.entries.filter(entry => entry.who == who and entry.span.day == day)
   week = client(all, who).send(Server.daybook.week(date_of(day), ""))
@@ -257,6 +273,7 @@ test "the server agrees with a plain book" (seed: u32) with scenarios {
         }
         else => {
           (index, act) = (rng.below(book.entries.size), acts[rng.below(acts.size)])
+          compare_warning(all, book, book.entries[index].id, span)
           try_step(all, edit book, index, act, span, is_slow: rng.below(6) == 0)
           compare_month(all, book, book.entries[index].who, march(1).year_month())
         }

@@ -1,9 +1,11 @@
-// The office's list of substitutes, and what each already has on a day.
+// The office's list of substitutes, what each already has on a day, and who has a teacher's class.
 import time
-import server/backend { Staff, User }
+import server/backend { Now, Request, Staff, User }
 import ../share/slots { Slot }
 import ./access
 import ./account
+import ./bookings { EntryId }
+import ./entries
 import ./names
 import ./state { database }
 
@@ -42,4 +44,47 @@ export query on_day(staff: Staff, date: time.Date) -> List<Substitute> {
   })
 
   substitutes.sorted_by(substitute => substitute.name[..])
+}
+
+pub data OtherCover {
+  key id: EntryId,
+  name: Text,
+  told_apart_by: Text?,
+  slot: Slot,
+  is_inked: Bool,
+  is_stranded: Bool,
+}
+
+// This teacher's entries that overlap the slot and are in ink or still on offer, apart from the one
+// that the office is `changing`.
+export query other_cover(
+  staff: Staff,
+  now: Now,
+  request: Request,
+  teacher: Text,
+  slot: Slot,
+  changing: EntryId?,
+) -> List<OtherCover> {
+  (accounts, viewer) = (access.accounts(), access.viewer(User.of_staff(staff)))
+  database.read(request, db => {
+    (here, wanted) = (access.school_of(db).time_zone(), names.key_of(teacher))
+    rows = access.bookings_between(db, viewer, slot.date, slot.date).filter(((key, saved)) => {
+      EntryId(key) != changing
+        and saved.slot().overlaps(slot)
+        and saved.is_live(now, here)
+        and names.key_of(saved.cover.teacher) == wanted
+    })
+
+    namesakes = names.namesakes(db, accounts, viewer)
+    found = rows.map(((key, saved)) => OtherCover {
+      id: EntryId(key),
+      name: account.name_of(db, key.0),
+      told_apart_by: namesakes.get(key.0),
+      slot: saved.slot(),
+      is_inked: saved.latest.standing is :inked,
+      is_stranded: entries.is_stranded(saved, accounts.get(viewer, key.0), now, here),
+    })
+
+    found.sorted_by(other => (other.slot.start, other.name[..]))
+  })
 }

@@ -1,7 +1,9 @@
-import test_tabs { css }
-import server/scenarios { wait }
+import test_tabs { BrowserTab, css }
+import server/scenarios { becomes_true, checkpoint, wait }
+import ./bookings
 import ./cast { hours, open_school }
 import ./main { play }
+import ./people
 import ./school
 
 with scenarios, test_tabs
@@ -54,5 +56,78 @@ test "a substitute has no way to offer, or to list the others" {
     sam = open_school().sam
     expect not sam.open_tab("/").is_visible("Offer a booking")
     expect sam.send(Server.roster.on_day(school.march(1))) fails e and e.kind is :forbidden
+    asking = Server.roster.other_cover("Mr. Reed", school.slot_on(2, 8, 15), none)
+    expect sam.send(asking) fails e and e.kind is :forbidden
+  })
+}
+
+fn warnings(tab: BrowserTab) -> List<Text> { tab.texts(css(".other-cover p")) }
+
+fn type_offer(tab: BrowserTab, teacher: Str, from: Str, until: Str) {
+  tab.type("Covering for", teacher)
+  tab.type("From", from)
+  tab.type("Until", until)
+}
+
+test "the office is warned before it books a class twice, and can all the same" {
+  play(() => {
+    all = open_school()
+    _ = all.ink(all.sam, hours(2, 8, 15))
+    (tab, since) = (all.olga.open_tab("/"), checkpoint())
+    tab.click("Offer Tue, Mar 2")
+    type_offer(tab, " mr.  reed", "15:00", "16:00")
+    expect warnings(tab).is_empty()
+    type_offer(tab, "Ms. Cole", "12:00", "15:00")
+    expect warnings(tab).is_empty()
+    type_offer(tab, " mr.  reed", "12:00", "15:00")
+    expect warnings(tab) == ["Sam is in ink from 8:00 am to 3:00 pm."]
+
+    tab.type("Class", "Math")
+    tab.type("Substitute", "Tia (free)")
+    tab.click("Pencil it in")
+    phone = all.tia.open_tab("/")
+    phone.click("Accept Tia, Tue, Mar 2, 12:00 pm – 3:00 pm")
+    expect not phone.screen().contains("Sam")
+    phone.click("Ink it in")
+    expect all.minutes_due() == 10 * 60
+
+    wait(1m)
+    sent = since.outgoing_calls("MAIL tia@example.com")
+    expect sent.size == 1 and not sent[0].contains("Sam")
+  })
+}
+
+test "the warning goes once the other substitute has withdrawn" {
+  play(() => {
+    all = open_school()
+    (id, tab) = (all.ink(all.sam, hours(2, 8, 15)), all.olga.open_tab("/"))
+    tab.click("Offer Tue, Mar 2")
+    type_offer(tab, "Mr. Reed", "12:00", "15:00")
+    expect warnings(tab).size == 1
+    all.sam.send(Server.bookings.withdraw(cast.seen(all.sam, id), ""))
+    expect becomes_true(5s, () => warnings(tab).is_empty())
+  })
+}
+
+test "a change warns of each other live entry, and never of itself" {
+  play(() => {
+    all = open_school()
+    _ = all.ink(all.sam, hours(2, 8, 15))
+    _ = all.pencil(all.sam, hours(1, 12, 14))
+    tias = all.ink(all.tia, hours(1, 7, 9))
+    _ = all.pencil(all.tia, hours(1, 5, 15))
+    all.change(all.pencil(all.tia, hours(1, 10, 11)), hours(4, 10, 11))
+    cast.wait_until(1, 6)
+    all.rename(all.tia, "sam")
+    all.olga.send(Server.people.set_disabled(tias.substitute_id, true))
+
+    tab = all.olga.open_tab("/")
+    tab.click("Change Sam, Tue, Mar 2, 8:00 am – 3:00 pm")
+    expect warnings(tab).is_empty()
+    tab.type("Date", "2027-03-01")
+    expect warnings(tab) == [
+      "sam, tia@example.com is in ink from 7:00 am to 9:00 am. Substitute disabled",
+      "Sam, sam@example.com is in pencil from 12:00 pm to 2:00 pm.",
+    ]
   })
 }

@@ -6,6 +6,7 @@ import ../../share/words
 import ../../src/bookings { EntryId }
 import ../../src/entries { Entry }
 import ./accept_dialog
+import ./cover_warning { CoverWarning }
 import ./entry { DisabledMark }
 import ./hours_fields { HoursFields, TypedHours }
 import ./layout { Field }
@@ -88,6 +89,9 @@ view DecisionDialog(entry: Entry, decision: Decision, on.close) {
         }
       >
         <HoursFields typed={edit @typed} today={entry.today}/>
+        if @typed.slot() is some(slot) {
+          <CoverWarning teacher={entry.cover.teacher} slot={slot} changing={entry.id}/>
+        }
         <FormEnd decision={decision} on.close={on.close()}/>
       </form>
     } else {

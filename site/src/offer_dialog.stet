@@ -8,11 +8,13 @@ import ../../share/slots { Slot }
 import ../../share/words
 import ../../src/bookings
 import ../../src/roster { Substitute }
+import ./cover_warning { CoverWarning }
 import ./hours_fields { HoursFields, TypedHours }
 import ./layout { Field }
 
 pub view OfferDialog(date: time.Date, today: time.Date, on.close) {
   var typed = TypedHours(slots.Session.full_day.on(date))
+  var teacher = ""
   live latest = Server.roster.on_day(@typed.date else date)
   live everyone = calls.keep_previous(@latest)
 
@@ -31,7 +33,7 @@ pub view OfferDialog(date: time.Date, today: time.Date, on.close) {
       }
     >
       <div class="fields">
-        <Field label="Covering for" name="teacher" placeholder="Mr. Reed" required autofocus/>
+        <Field label="Covering for" name="teacher" value={edit @teacher} placeholder="Mr. Reed" required autofocus/>
         <Field label="Class" name="lesson" placeholder="Grade 4, room 12" required/>
       </div>
       <HoursFields typed={edit @typed} today={today}/>
@@ -39,6 +41,7 @@ pub view OfferDialog(date: time.Date, today: time.Date, on.close) {
         substitutes={(@everyone.value else []).filter(it => it.can_be_booked)}
         wanted={@typed.slot()}
       />
+      if @typed.slot() is some(slot) { <CoverWarning teacher={@teacher} slot={slot}/> }
       <Field label="Remark, for the margin (optional)" name="remark" autocomplete="off"/>
       <footer>
         <button type="button" on.click={on.close()}>"Leave it"</button>
