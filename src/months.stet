@@ -2,6 +2,7 @@
 import time
 import zone
 import server/backend { Now, Request, User }
+import server/members { Member }
 import ../share/slots { Slot }
 import ./access { Accounts }
 import ./account
@@ -103,24 +104,32 @@ fn statements_in(
 
   var found = List<Statement>()
   for substitute_id in Set.of(rows.map(((key, _)) => key.0)) {
+    statement = statement_for(db, substitute_id, month, rows, here)
     member = accounts.get(viewer, substitute_id)
-    stranded = rows
-      .filter(
-        ((key, saved)) => key.0 == substitute_id and entries.is_stranded(saved, member, now, here)
-      )
-      .map(((key, _)) => EntryId(key))
-    found.push(Statement {
-      ..statement_for(db, substitute_id, month, rows, here),
-      stranded,
-      email: member?.name,
-      told_apart_by: namesakes.get(substitute_id),
-    })
+    found.push(with_account(statement, member, namesakes, rows, now, here))
   }
 
-  Month {
-    month,
-    statements: found.sorted_by(statement => (statement.name, statement.email else "")),
-  }
+  Month { month, statements: found.sorted_by(it => (it.name, it.email else "")) }
+}
+
+// Adds what only the office is told. For anyone else, there's no `member`.
+fn with_account(
+  statement: Statement,
+  member: Member?,
+  namesakes: Map<Text, Text>,
+  rows: [(BookingKey, Booking)],
+  now: Moment,
+  here: zone.Zone,
+) -> Statement {
+  claim result.substitute_id == statement.substitute_id
+  claim identical(result.items, statement.items) and result.totals == statement.totals
+  claim if member is none { identical(result, statement) }
+
+  (id, email) = (statement.substitute_id, member?.name else return statement)
+  stranded = rows
+    .filter(((key, saved)) => key.0 == id and entries.is_stranded(saved, member, now, here))
+    .map(((key, _)) => EntryId(key))
+  Statement { ..statement, stranded, email, told_apart_by: namesakes.get(id) }
 }
 
 // A statement lists just the hours that are due, and its total is how many minutes they cover.
@@ -164,6 +173,7 @@ fn statement_for(
   }
 
   claim result.substitute_id == substitute_id
+  claim result.email is none and result.told_apart_by is none
   claim if has_the_month { is_right(db, month, result) }
 
   theirs = rows.filter(((key, _)) => key.0 == substitute_id)

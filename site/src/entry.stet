@@ -53,7 +53,7 @@ pub view OwedStamp(slot: Slot) {
   <strong class="stamp">"{words.length(slot.minutes())} still owed"</strong>
 }
 
-pub view DisabledMark() {<strong class="stranded">"Substitute disabled"</strong>}
+pub view DisabledMark() { <strong class="stranded">"Substitute disabled"</strong> }
 
 view Standing(entry: Entry) {
   <p class="standing">

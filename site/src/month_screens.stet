@@ -54,7 +54,10 @@ view StatementSheet(found: Month, substitute_id: Str) {
       <button on.click={Window.print()}><Icon name={icons.printer}/>"Print"</button>
     </MonthHeader>
     <Figures statements={@theirs}/>
-    <ItemTable items={@theirs.flat_map(statement => statement.items)} stranded={@theirs.flat_map(statement => statement.stranded)}/>
+    <ItemTable
+      items={@theirs.flat_map(statement => statement.items)}
+      stranded={@theirs.flat_map(statement => statement.stranded)}
+    />
     <Footnote/>
   </main>
 }

@@ -33,7 +33,14 @@ pub view OfferDialog(date: time.Date, today: time.Date, on.close) {
       }
     >
       <div class="fields">
-        <Field label="Covering for" name="teacher" value={edit @teacher} placeholder="Mr. Reed" required autofocus/>
+        <Field
+          label="Covering for"
+          name="teacher"
+          value={edit @teacher}
+          placeholder="Mr. Reed"
+          required
+          autofocus
+        />
         <Field label="Class" name="lesson" placeholder="Grade 4, room 12" required/>
       </div>
       <HoursFields typed={edit @typed} today={today}/>
@@ -61,7 +68,10 @@ view SubstituteField(substitutes: List<Substitute>, wanted: Slot?) {
         </option>
         for substitute in substitutes {
           <option value={substitute.id}>
-            {words.person(substitute.name, substitute.told_apart_by) + availability(substitute, wanted)}
+            {
+              words.person(substitute.name, substitute.told_apart_by)
+                + availability(substitute, wanted)
+            }
           </option>
         }
       </select>
