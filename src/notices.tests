@@ -105,3 +105,8 @@ test "the office's mail outlasts an outage, and skips whoever has left the offic
     expect mail_counts(since, ["admin", "olga", "dee"]) == [1, 0, 0]
   })
 }
+
+test "a notice that an earlier release queued is still for its substitute" {
+  queued = `{"substitute_id":"sam","number":1,"subject":"Booking offered","text":"Hello"}`
+  expect json.decode_saved<Notice>(queued).clerk_id is none
+}
