@@ -17,18 +17,19 @@ A head gives out roles, and can demote or disable another head. People choose th
 - A note is saved with the account that it was written for, that account's name at the time, and the server's time. The head can change any name, so the margin also shows the author's present name and side, which is only tested.
 - Only someone of the office's rank or above offers, changes or cancels, and never for themselves. Only the booking's substitute accepts, declines or withdraws.
 - Only accepting what's in pencil makes ink, and a change of wording is always in pencil. Only pencil is declined, and only ink is withdrawn from.
+- Nobody accepts hours that have begun, unless they had begun when they were penciled. The same goes for hours that are over. Working out the moments at which they begin and end is only tested.
 - A booking that's canceled, declined or withdrawn from stays struck out, and takes nothing but remarks.
 - A note marks the agreed hours as owed exactly when it cancels or changes ink after that wording's cutoff. Working out the cutoff is only tested.
 - Nobody is ever inked into overlapping bookings.
 - Only the head changes the school's settings, and the time zone is fixed once the book has an entry.
-- Someone who has entries never has their name removed. That their account stays is only tested.
+- Someone who has entries never has their name removed, and only a head changes it. That their account stays is only tested.
 
 **Deciding:**
 - A stale acceptance is refused and changes nothing. One that succeeds inks just the hours that were sent with it.
-- A substitute's acceptance of the latest wording in pencil isn't refused, if the hours aren't over and overlap none of their ink. That it's then saved is only tested.
+- A substitute's acceptance of the latest wording in pencil isn't refused, if the hours overlap none of their ink and haven't begun, or had begun when they were penciled and aren't over. That it's then saved is only tested, and so is that written-up hours never lapse.
 - `decide` refuses any other stale decision too, and leaves hours owed only if the request says that the office was warned. That each route uses it, and that the page shows the warning, are only tested.
 
-**The month's statements,** from the saved book to the server's reply:
+**The month's statements,** as they're made from the saved book:
 - A statement lists just the hours in that month that its substitute has in ink or was left owed, whatever was remarked and however the booking ended.
 - Its total is the number of minutes that those hours cover, each counted once.
 - Everyone who is due anything is on the office's list, once, and gets their own statement.
@@ -40,19 +41,24 @@ A head gives out roles, and can demote or disable another head. People choose th
 **Privacy:**
 - The one function through which queries can open a booking does so just for the office and for that booking's substitute.
 - A substitute's week, list of offers and month list nobody else's entries or statement.
+- A substitute's own statement comes with no email address, so it doesn't show whether they have a namesake. The lookup of accounts that these pages use gives a substitute nothing.
 - Reading, answering, withdrawing from or remarking on another's entry changes nothing, and gets the refusal that an empty book would give.
+
+What's proved of the month, the week, the list of offers and reading an entry is about the function that makes each reply. That its query passes on the caller and the saved book, and sends that reply, is only tested.
 
 ## What's checked as it runs
 - The rules for the book are also checked at every change, and one that breaks any is not saved. That only the office sets someone else's name is checked there, and not proved.
 - The proofs of overlap, fair acceptances, statements and privacy rest on a sound book, in which each booking agrees with its key and its margin, and no ink overlaps. It's proved that a new book is sound, and that each change keeps it so. If a build without this same audit has run on the data, the next start audits the rows, and won't go on if they fail. Any other start trusts them, so run only proved releases on a real book. The audit can't tell whether history was rewritten.
 
 ## What's only tested
-`stet test` covers the rest. src/model.tests plays generated school days on the server and in a plain book, and compares what's refused, the entries, the roster and every figure in the statements.
+`stet test` covers the rest. src/model.tests plays generated school days on the server and in a plain book, and compares what's refused, the entries, the roster, the warnings of a class booked twice and every figure in the statements.
 - That an offer or a change pencils in the hours that were typed.
 - That what's allowed is in fact saved, and saved once, through races, lost replies, crashes and restarts.
 - That nothing else in a reply, such as a count or an order, tells a substitute of another's entries or email address. Timing isn't tested. The generated access test leaves out `setup/open_book`, which works only once, so a scene tries it as each kind of person.
-- The cutoff's date and time, across weekends and a change of the clocks, when an offer lapses, and the limits on dates and on the number of remarks.
+- The cutoff's date and time, across weekends and a change of the clocks, and the limits on dates and on the number of remarks.
 - That no request gets a 500. That search never gets as far as opening the book, loading the sample, withdrawing an invitation or setting a password, which have scenes.
+- Who is mailed about a withdrawal or a decline, and that no mail tells a substitute of another's entries.
+- Which entries are marked "Substitute disabled", which the forms warn of, and whose names match.
 - The screens, the payroll sheet, the mail, the accounts and the sample.
 
 ## Reading the code
