@@ -29,7 +29,7 @@ A head gives out roles, and can demote or disable another head. People choose th
 - A substitute's acceptance of the latest wording in pencil isn't refused, if the hours overlap none of their ink and haven't begun, or had begun when they were penciled and aren't over. That it's then saved is only tested, and so is that written-up hours never lapse.
 - `decide` refuses any other stale decision too, and leaves hours owed only if the request says that the office was warned. That each route uses it, and that the page shows the warning, are only tested.
 
-**The month's statements,** as they're made from the saved book:
+**The month's statements,** from the book that the query reads to the server's reply:
 - A statement lists just the hours in that month that its substitute has in ink or was left owed, whatever was remarked and however the booking ended.
 - Its total is the number of minutes that those hours cover, each counted once.
 - Everyone who is due anything is on the office's list, once, and gets their own statement.
@@ -43,8 +43,6 @@ A head gives out roles, and can demote or disable another head. People choose th
 - A substitute's week, list of offers and month list nobody else's entries or statement.
 - A substitute's own statement comes with no email address, so it doesn't show whether they have a namesake. The lookup of accounts that these pages use gives a substitute nothing.
 - Reading, answering, withdrawing from or remarking on another's entry changes nothing, and gets the refusal that an empty book would give.
-
-What's proved of the month, the week, the list of offers and reading an entry is about the function that makes each reply. That its query passes on the caller and the saved book, and sends that reply, is only tested.
 
 ## What's checked as it runs
 - The rules for the book are also checked at every change, and one that breaks any is not saved. That only the office sets someone else's name is checked there, and not proved.

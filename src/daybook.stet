@@ -26,6 +26,10 @@ export query week(
   date: time.Date?,
   substitute_id: Text,
 ) -> Week {
+  claim if succeeds {
+    week_in(_, _, user, now, date, substitute_id) returned result
+  }
+
   accounts = access.accounts()
   database.read(request, db => week_in(db, accounts, user, now, date, substitute_id))
 }
@@ -55,6 +59,8 @@ fn week_in(
 
 // The office also gets the offers that have lapsed, so that it can cancel them or write them up.
 export query in_pencil(user: User, now: Now, request: Request) -> List<Entry> {
+  claim if succeeds { offers_in(_, _, user, now) returned result }
+
   accounts = access.accounts()
   database.read(request, db => offers_in(db, accounts, user, now))
 }

@@ -31,6 +31,8 @@ pub data Entry {
 }
 
 export query one(user: User, now: Now, request: Request, id: EntryId) -> Entry {
+  claim if succeeds { one_in(_, _, user, now, id) returned result }
+
   accounts = access.accounts()
   database.read(request, db => one_in(db, accounts, user, now, id))
 }

@@ -48,6 +48,8 @@ pub data Totals { inked: Int, owed: Int, overlap: Int, total: Int }
 
 // With no month this is the current one. A substitute gets only their own statement.
 export query statements(user: User, now: Now, request: Request, chosen: time.YearMonth?) -> Month {
+  claim if succeeds { statements_in(_, _, user, now, chosen) returned result }
+
   accounts = access.accounts()
   database.read(request, db => statements_in(db, accounts, user, now, chosen))
 }
