@@ -1,13 +1,17 @@
 # Notes
 
+## Open questions
+- Should the first closing be refused if hours have changed in an earlier month that closes with it? The ticket says both "as they stand" and "if any hours have changed". For now she's shown each earlier month's total, and a change in any of them refuses it.
+- Should a no-show that's marked after its month has closed be listed on a statement? The closed one can't change, so for now it shows only as a note behind the adjustment, and on no statement if it changes no total.
+
 ## Rules that always hold
 ### Who may see and do what
 - A **substitute** sees only their own entries and totals. They accept or decline what's in pencil, withdraw from what's in ink, and write remarks on their own entries.
-- The **office** sees every entry and total. It offers, changes and cancels bookings, writes remarks, and invites and disables substitutes.
-- The **head** does all that the office does, and also sets the cutoff, gives out roles, corrects names and loads the sample school.
+- The **office** sees every entry and total. It offers, changes and cancels bookings, marks no-shows, writes remarks, closes months, and invites and disables substitutes.
+- The **head** does all that the office does, and also overrules no-shows, sets the cutoff, gives out roles, corrects names and loads the sample school.
 - A visitor sees nothing, and nobody joins without an invitation.
 - Nobody answers for a substitute, and nobody is the office for a booking of their own.
-- No page or mail tells a substitute of another's entries or email address.
+- No page or mail tells a substitute of another's entries or hours, or of anyone else's email address, a clerk's included.
 - Once someone has an entry, nobody but a head can change their name.
 
 ### The book
@@ -17,10 +21,18 @@
 - An acceptance of anything but the latest wording is refused, and changes nothing.
 - Nobody can accept hours that have begun, unless they had already begun when the office penciled them.
 - Changing the date or hours puts a booking back in pencil.
-- Canceling or changing an inked booking after its cutoff leaves the agreed hours owed. Nothing else does.
-- Once a booking is canceled, declined or withdrawn from, it stays struck out.
+- Canceling or changing an inked booking after its cutoff leaves the agreed hours owed, and so does overruling a no-show. Nothing else does.
+- After the cutoff, a substitute loses agreed hours only by withdrawing, or by a signed no-show once they've begun.
+- Only ink is marked a no-show, and only a head overrules one, once. Each needs a reason.
+- Once a booking is canceled, declined, withdrawn from or marked a no-show, it stays struck out.
 - Nobody is inked into two bookings that overlap.
 - Nobody's total counts the same minute twice.
+
+### Closed months
+- A month is closed only once it's over by the school's clock. The first closing takes all earlier months with it, and after that they close one at a time, in order.
+- A closed month's list, items and figures never change, and nobody can remove or rewrite its closing, which has its author's name and the server's time.
+- A closing is refused, and changes nothing, if any of its hours have changed since the office looked.
+- No hour is paid twice or lost. A substitute's hours to pay in all closed months, plus the last balance carried forward, equal what those months were due at the latest closing.
 
 ## Other rules
 - The cutoff is a time of day, some school days before the booking, and is never later than the booking's start. A change at the very moment of the cutoff is in time.
@@ -36,17 +48,26 @@
 - Two teachers' or substitutes' names match if they differ only in case and extra spaces.
 - A booking's substitute, teacher and class don't change.
 - Withdrawing leaves nothing owed, but doesn't undo what an earlier late change left owed.
-- A no-show counts unless the substitute withdraws, which they can do even afterward.
+- A substitute can withdraw from ink even after its hours, until it's marked a no-show.
+- A no-show frees its hours and stops them counting, but doesn't undo what an earlier late change left owed. Apart from being overruled, it takes only remarks.
+- A statement lists each of its month's no-shows that hasn't been overruled, counted as nothing.
 - The office's changes are refused too if the booking has changed, or its cutoff has passed, since they looked.
 - A remark isn't part of the wording. Each person may write 20 on an entry, of up to 300 characters.
 - A month's total has the hours that are in ink, including days still to come, and those that are owed. Owed hours belong to the month in which they were to be worked.
 - An hour that's both owed and inked counts once. The statement shows what was taken off as "Overlap".
-- A month doesn't close, so a later withdrawal or write-up changes its total.
+- A month's list has everyone with an entry that is or was for one of its days, and anyone with an adjustment or a balance, even if they're disabled.
+- Before closing a month, the office sees everyone's hours to pay, and how many entries are in pencil. A remark, a new name or a change to what's in pencil doesn't stop the closing. Any change to the hours that count does, even if the totals come out the same.
+- A closed month's days still take every step, and the daybook shows them as they now stand. Its statements keep the count of entries that were in pencil at the closing, and show present names and addresses. Whoever closed it is named as in the margin.
+- What a closed month would total now, less its closed total and the adjustments for it that are already closed, is an adjustment in the first open month, unless it's zero. That goes for a month before the first closing too, even one that had no entries.
+- An adjustment links to each note that has added or ended hours in its month since that month's total was last closed or adjusted, apart from hours that came and went in between.
+- Hours to pay are the month's total, plus adjustments, plus anything brought forward. Below zero they're zero, and the balance is carried forward. The next month brings it forward once this one is closed, and so on until it's worked off.
+- The payroll sheet rounds each figure to a hundredth of an hour by itself, and the book keeps minutes. An open month's file name ends in "-draft.csv".
 - Someone who has entries can be disabled but not removed. Their entries stand, and count.
 - A disabled substitute's hours that are in ink or still on offer, and aren't over, are marked "Substitute disabled" for the office: on the entry, in its dialogs, in a form's warning and on the statement. A struck wording isn't marked.
 - Two people may share a name. The payroll sheet always has each address. Where substitutes' names match, the office also sees their addresses in the offer form, the forms' warnings, the month's list and their statements. A namesake is any other substitute or person with entries, even one who is disabled or has nothing that month.
 - A change of name leaves no note.
 - The margin keeps each name as it was signed, and adds the author's present name if that differs. A remark says "for the office" unless it's the substitute's own.
 - Until a substitute has joined or has an entry, the office can correct their name by inviting them again. Once they have an entry, it has to give the name exactly as it stands, or nothing is saved or mailed. A head may give another.
-- A substitute is mailed when the office offers, changes or cancels their booking, unless they're disabled. What's owed goes by the note's time, and not the mail's.
+- A substitute is mailed when the office offers, changes or cancels their booking, or marks or overrules a no-show, unless they're disabled. What's owed goes by the note's time, and not the mail's.
 - Each withdrawal or decline is mailed to everyone in the office, heads included, who has joined and isn't disabled. Someone who is demoted or disabled before it goes out doesn't get it. Loading the sample school mails nobody.
+- A closing mails everyone on that month's list their own hours to pay, even if those are zero, unless they're disabled. The earlier months that a first closing takes with it mail nobody.
