@@ -1,4 +1,5 @@
 import calls { Edit, Seen }
+import sql { Sql }
 import server/access_test { Customer }
 import server/request_search
 import server/scenarios { TestClient, anonymous }
@@ -18,11 +19,26 @@ import ./sample
 // It finds each export by itself.
 test "each route keeps users apart" with scenarios {
   set_time_limit(5m)
-  access_test.run(play_with_open_book, set_up_users, [
+  exceptions: List<access_test.Exception> = [
     :shared("/_calls/reset/*"),
     :untested("/_calls/setup/open_book"),  // It works only once, so setup.tests covers it.
-  ])
+  ]
+  access_test.run(play_with_open_book, set_up_users, except: exceptions, read_rows: answer)
 }
+
+// `never_sees` takes a query. There's no SQL here, so `answer` stands in for a database.
+fn office_addresses() -> Sql { "select address from office" }
+
+fn answer(query: Sql) -> List<List<Text?>> {
+  if query.text_if_constant() != office_addresses().text_if_constant() { return [] }
+
+  clerks = access_test.names.flat_map(name => [at_desk("clerk", name), at_desk("left", name)])
+  (clerks + ["admin"]).map(clerk => [some("{clerk}@example.com")])
+}
+
+// The office is mailed about both users, and the test refuses a mail that has both their names. So
+// a clerk's address has only an initial, and it's `never_sees` that notices if that leaks.
+fn at_desk(desk: Str, user_name: Str) -> Text { "{desk}-{user_name.first_bytes(1)}" }
 
 test "no request breaks a rule, or gets a 500" (seed: request_search.Seed) with scenarios {
   set_time_limit(5m)
@@ -183,9 +199,8 @@ fn set_up_users(name: Str) -> Customer {
   (user, signed_out, admin) = (invited(name).0, invited("old-{name}").0, signed_in("admin"))
   expect signed_out.post("/_calls/sign_out", "").status() == 204
 
-  // The office is mailed about both users, so its addresses have neither's whole name.
-  clerk = invited("clerk-{name.first_bytes(1)}", :office, surname: name).0
-  (leaver, leaver_id) = invited("left-{name.first_bytes(1)}", :office, surname: name)
+  clerk = invited(at_desk("clerk", name), :office, surname: name).0
+  (leaver, leaver_id) = invited(at_desk("left", name), :office, surname: name)
 
   // This invitation is left open, so that there's one to withdraw.
   admin.send(Server.people.invite("new-{name}", "new-{name}@example.com", :substitute))
@@ -193,7 +208,8 @@ fn set_up_users(name: Str) -> Customer {
 
   fill_book(admin, user, name)
   Customer {
-    people: [user],
+    people: [copy user],
+    never_sees: [([user], office_addresses())],
     staff: [copy admin, copy clerk],  // They may see every user's data.
     staff_only: [
       "/_calls/people/*", "/_calls/setup/*", "/_calls/sample/*", "/_calls/roster/*",
