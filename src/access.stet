@@ -11,16 +11,23 @@ import ./school { School }
 import ./state { BookingKey, State }
 
 // Only this module can make one, so an export can't ask as someone else.
-pub check Viewer { pub readonly id: Text, pub readonly is_office: Bool }
+pub check Viewer { pub readonly id: Text, pub readonly is_office: Bool, pub readonly is_head: Bool }
 
 pub fn viewer(user: User) -> Viewer {
   // The ranks are written out, since saved accounts have them: 0 is a substitute's.
   claim result.id == user.id and result.is_office == (user.role > 0)
+  claim result.is_head == (user.role >= 5)
 
-  Viewer { id: user.id, is_office: user.role >= Role.office.rank() }
+  Viewer {
+    id: user.id,
+    is_office: user.role >= Role.office.rank(),
+    is_head: user.role >= Role.head.rank(),
+  }
 }
 
-pub fn author(tx: Tx) -> Viewer { Viewer { id: tx.user_id, is_office: roles.is_by_office(tx) } }
+pub fn author(tx: Tx) -> Viewer {
+  Viewer { id: tx.user_id, is_office: roles.is_by_office(tx), is_head: roles.is_by_head(tx) }
+}
 
 pub fn check_head(staff: Staff) {
   if staff.role < Role.head.rank() { fail calls.forbidden("Only the head can do that.") }
@@ -127,7 +134,8 @@ pub fn may_take(viewer: Viewer, key: BookingKey, step: Step) -> Bool {
   is_theirs = key.0 == viewer.id
   match step {
     :accept | :decline | :withdraw => is_theirs
-    :change(_) | :cancel => viewer.is_office and not is_theirs
+    :change(_) | :cancel | :mark_no_show => viewer.is_office and not is_theirs
+    :overrule => viewer.is_head and not is_theirs
     :remark => viewer.is_office or is_theirs
   }
 }

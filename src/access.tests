@@ -5,7 +5,7 @@ import server/request_search
 import server/scenarios { TestClient, anonymous }
 import server/two_worlds
 import ./account { signed_in }
-import ./bookings { EntryId, Version }
+import ./bookings { EntryId, Hours, Version }
 import ./cast { hours, id_of, math, seen }
 import ./main { play }
 import ./people { invited }
@@ -118,6 +118,8 @@ test "a substitute can't tell how another's booking went, or what they're owed" 
       Server.bookings.decline(guess, ""),
       Server.bookings.withdraw(guess, ""),
       Server.bookings.cancel(guess, ""),
+      Server.bookings.mark_no_show(guess, "Why"),
+      Server.bookings.overrule(guess, "Why"),
       Server.bookings.change(guess, hours(2, 8, 12), ""),
       Server.bookings.add_remark(secret, "Hello"),
       Server.bookings.add_remark(secret, ""),
@@ -188,7 +190,7 @@ test "a substitute can't tell that they have a namesake, who is booked for their
 
 // List what a lower role may use after `except`, so that a route that's added later is refused too.
 const only_for_heads = """
-  /_calls/setup/* /_calls/sample/*
+  /_calls/setup/* /_calls/sample/* /_calls/bookings/overrule
   /_calls/people/* except /_calls/people/list /_calls/people/invite /_calls/people/withdraw
   /_calls/people/set_disabled
   """
@@ -214,6 +216,7 @@ fn set_up_users(name: Str) -> Customer {
     staff_only: [
       "/_calls/people/*", "/_calls/setup/*", "/_calls/sample/*", "/_calls/roster/*",
       "/_calls/bookings/offer", "/_calls/bookings/change", "/_calls/bookings/cancel",
+      "/_calls/bookings/mark_no_show", "/_calls/bookings/overrule",
     ],
     refused: [(signed_out, "/_calls/account/me"), (clerk, only_for_heads)],
     leavers: [(leaver, admin.new_call(Server.people.set_disabled(leaver_id, true)))],
@@ -231,6 +234,20 @@ fn fill_book(head: TestClient, substitute: TestClient, name: Str) {
     if day >= 4 { cast.accept(substitute, id) }
     if day == 5 {
       substitute.send(Server.bookings.withdraw(seen(substitute, id), ""))
+    }
+  }
+
+  // These have begun. One is overruled, one is left as a no-show, and one is left in ink.
+  for hour in 0..3 {
+    worked = Hours { ..hours(1, hour, hour + 1), is_already_worked: true }
+    id = head.send(Server.bookings.offer(id_of(substitute), math(), worked, "For {name}"))
+    cast.accept(substitute, id)
+    if hour < 2 {
+      head.send(Server.bookings.mark_no_show(seen(head, id), "No {name}"))
+    }
+
+    if hour < 1 {
+      head.send(Server.bookings.overrule(seen(head, id), "It was {name}"))
     }
   }
 

@@ -14,10 +14,16 @@ pub fn is_signed(after: Booking, author_id: Str, name: Text?, now: Moment) -> Bo
   signature.author_id == author_id and signature.name == name and signature.at == now
 }
 
-pub fn is_by_right_side(after: Booking, is_substitute: Bool, is_office: Bool) -> Bool {
+pub fn is_by_right_side(
+  after: Booking,
+  is_substitute: Bool,
+  is_office: Bool,
+  is_head: Bool,
+) -> Bool {
   match after.latest.act {
     :accepted | :declined | :withdrew => is_substitute
-    :offered | :changed | :canceled => is_office and not is_substitute
+    :offered | :changed | :canceled | :marked_no_show => is_office and not is_substitute
+    :overruled => is_head and not is_substitute
     :remarked => is_office or is_substitute
   }
 }
@@ -35,13 +41,25 @@ pub fn does_what_it_says(before: Booking?, after: Booking) -> Bool {
     :changed => note.standing is :penciled
     :canceled => keeps_wording and note.standing is :canceled
     :remarked => keeps_wording and note.standing == was.standing
+    :marked_no_show => keeps_wording and was.standing is :inked and note.standing is :no_show
+    :overruled => keeps_wording and was.standing is :no_show and note.standing is :overruled
   }
 }
 
-// Once a booking is canceled, declined or withdrawn from, only a remark can be added to it.
+// Once a booking is struck out, only a remark can be added to it, or the overruling of a no-show.
 pub fn stays_struck_out(before: Booking?, after: Booking) -> Bool {
   was = before?.latest else return true
-  was.standing is :penciled | :inked or after.latest.act is :remarked
+  was.standing is :penciled | :inked or after.latest.act is :remarked | :overruled
+}
+
+// A no-show is marked once the hours have begun. It has a reason, and so does its overruling.
+pub fn is_fair_to_no_shows(after: Booking, settings: School?) -> Bool {
+  note = after.latest
+  if note.act is not :marked_no_show | :overruled { return true }
+
+  here = (settings else return false).time_zone()
+  has_begun = note.signature.at >= school.start_of(note.wording, here)
+  not note.remark.is_blank() and (has_begun or note.act is :overruled)
 }
 
 // Hours that have begun are accepted only if they had begun when they were penciled, and the same
@@ -71,7 +89,7 @@ pub fn marks_what_is_owed(before: Booking?, after: Booking) -> Bool {
   note = after.latest
   was = before?.latest else return note.owed is none
   calls_off_ink = was.standing is :inked and note.act is :changed | :canceled
-  if calls_off_ink and note.signature.at > was.wording.cutoff {
+  if (calls_off_ink and note.signature.at > was.wording.cutoff) or note.act is :overruled {
     note.owed == was.wording.slot
   } else {
     note.owed is none

@@ -17,14 +17,24 @@ pub data Cover { teacher: Label, lesson: Label }
 // later change of the school's settings can't move them.
 pub data Wording { slot: Slot, cutoff: Moment, ends_at: Moment }
 
-pub type Act = offered | accepted | declined | withdrew | changed | canceled | remarked
-pub type Standing = penciled | inked | declined | withdrawn | canceled
+pub type Act =
+  | offered
+  | accepted
+  | declined
+  | withdrew
+  | changed
+  | canceled
+  | remarked
+  | marked_no_show
+  | overruled
+
+pub type Standing = penciled | inked | declined | withdrawn | canceled | no_show | overruled
 
 // The name is as it was at the time.
 pub data Signature { author_id: Text, name: Text, at: Moment }
 
 // `revision` counts the notes that aren't just remarks. `owed` has the agreed hours, if this note
-// called them off too late.
+// called them off too late or overruled their no-show.
 pub data Note {
   act: Act,
   signature: Signature,
@@ -38,9 +48,27 @@ pub data Note {
 pub data Booking { cover: Cover, earlier: List<Note>, latest: Note }
 
 // What can be done to a booking once it has been offered.
-pub type Step = accept | decline | withdraw | change(Wording) | cancel | remark
+pub type Step =
+  | accept
+  | decline
+  | withdraw
+  | change(Wording)
+  | cancel
+  | remark
+  | mark_no_show
+  | overrule
 
-pub type Refusal = stale | not_in_pencil | not_in_ink | closed | begun | over | unchanged
+pub type Refusal =
+  | stale
+  | not_in_pencil
+  | not_in_ink
+  | closed
+  | begun
+  | over
+  | unchanged
+  | not_begun
+  | not_a_no_show
+  | no_reason
 
 pub fn Booking.offered(
   cover: Cover,
@@ -80,9 +108,28 @@ pub fn Booking.after(
         and not @has_lapsed(signature.at, here))
   }
 
+  // A no-show is marked just on ink that has begun, and overruled just while it stands. Each needs
+  // a reason.
+  spec is_argued = seen_revision == @latest.revision and not remark.is_blank()
+  spec has_begun = signature.at >= school.start_of(@latest.wording, here)
+  claim if step is :mark_no_show {
+    succeeds == (is_argued and @latest.standing is :inked and has_begun)
+  }
+
+  claim if step is :overrule { succeeds == (is_argued and @latest.standing is :no_show) }
+
   // A booking that has been struck out never comes back, and never costs the school anything more.
-  claim if succeeds and @latest.standing is :declined | :withdrawn | :canceled {
+  claim if succeeds and @latest.standing is :declined | :withdrawn | :canceled | :overruled {
     result.latest.standing == @latest.standing and result.latest.owed is none
+  }
+
+  // Nor does a no-show, unless it's overruled.
+  claim if succeeds and @latest.standing is :no_show {
+    if step is :overrule {
+      result.latest.standing is :overruled and result.latest.owed == @slot()
+    } else {
+      result.latest.standing is :no_show and result.latest.owed is none
+    }
   }
 
   // Nobody is trapped. Ink can be withdrawn from, and whatever isn't struck out can be called off.
@@ -91,7 +138,7 @@ pub fn Booking.after(
       :withdraw => succeeds == (@latest.standing is :inked)
       :change(wording) => succeeds or wording.slot == @latest.wording.slot
       :cancel | :remark => succeeds
-      :accept | :decline => true
+      :accept | :decline | :mark_no_show | :overrule => true
     }
   }
 
@@ -103,13 +150,17 @@ pub fn Booking.after(
   // Whatever someone had in view is stale after any step but a remark.
   claim if succeeds and step is not :remark { result.latest.revision > seen_revision }
 
-  // After the cutoff, a substitute loses agreed hours only by withdrawing.
+  // After the cutoff, a substitute loses agreed hours only by withdrawing, or by a signed no-show
+  // once they've begun.
   claim if succeeds and @inked_slot() is some(agreed) and signature.at > @latest.wording.cutoff {
-    step is :withdraw or result.inked_slot() == agreed or result.latest.owed == agreed
+    step is :withdraw
+      or (step is :mark_no_show and has_begun and result.latest.signature == signature)
+      or result.inked_slot() == agreed
+      or result.latest.owed == agreed
   }
 
   // The school never owes for hours that weren't agreed, or that it called off in time.
-  claim if succeeds and result.latest.owed is not none {
+  claim if succeeds and result.latest.owed is not none and step is not :overrule {
     result.latest.owed == @inked_slot() and signature.at > @latest.wording.cutoff
   }
 
@@ -117,6 +168,7 @@ pub fn Booking.after(
 
   if seen_revision != @latest.revision { fail Refusal.stale }
   if @refusal(step, signature.at, here) is some(refusal) { fail refusal }
+  if step is :mark_no_show | :overrule and remark.is_blank() { fail Refusal.no_reason }
 
   latest = Note {
     act: act_of(step),
@@ -125,28 +177,32 @@ pub fn Booking.after(
     wording: if step is :change(wording) { wording } else { @latest.wording },
     standing: standing_after(step) else @latest.standing,
     revision: if step is :remark { @latest.revision } else { @latest.revision + 1 },
-    owed: if step is :change(_) | :cancel { @owed_if_called_off(signature.at) } else { none },
+    owed: @owed_by(step, signature.at),
   }
 
   Booking { cover: @cover, earlier: @notes(), latest }
 }
 
 table act_of(step: Step) -> Act {
-  :accept    => :accepted
-  :decline   => :declined
-  :withdraw  => :withdrew
-  :change(_) => :changed
-  :cancel    => :canceled
-  :remark    => :remarked
+  :accept       => :accepted
+  :decline      => :declined
+  :withdraw     => :withdrew
+  :change(_)    => :changed
+  :cancel       => :canceled
+  :remark       => :remarked
+  :mark_no_show => :marked_no_show
+  :overrule     => :overruled
 }
 
 table standing_after(step: Step) -> Standing? {
-  :accept    => :inked
-  :decline   => :declined
-  :withdraw  => :withdrawn
-  :change(_) => :penciled
-  :cancel    => :canceled
-  :remark    => none
+  :accept       => :inked
+  :decline      => :declined
+  :withdraw     => :withdrawn
+  :change(_)    => :penciled
+  :cancel       => :canceled
+  :remark       => none
+  :mark_no_show => :no_show
+  :overrule     => :overruled
 }
 
 // Returns why a step can't be taken now, or none if it can.
@@ -155,7 +211,9 @@ pub fn Booking.refusal(self, step: Step, now: Moment, here: Zone) -> Refusal? {
   match step {
     :accept | :decline if standing is not :penciled => :not_in_pencil
     :accept | :decline if @has_lapsed(now, here) => if @is_over(now) { :over } else { :begun }
-    :withdraw if standing is not :inked => :not_in_ink
+    :withdraw | :mark_no_show if standing is not :inked => :not_in_ink
+    :mark_no_show if now < school.start_of(@latest.wording, here) => :not_begun
+    :overrule if standing is not :no_show => :not_a_no_show
     :change(_) | :cancel if standing is not :penciled | :inked => :closed
     :change(wording) if wording.slot == @slot() and not @has_lapsed(now, here) => :unchanged
     else => none
@@ -171,8 +229,13 @@ pub fn Booking.inked_slot(self) -> Slot? {
   if @latest.standing is :inked { @slot() } else { none }
 }
 
-pub fn Booking.owed_if_called_off(self, now: Moment) -> Slot? {
-  if now > @latest.wording.cutoff { @inked_slot() } else { none }
+// The hours that a step would leave owed, if it were taken now.
+pub fn Booking.owed_by(self, step: Step, now: Moment) -> Slot? {
+  match step {
+    :change(_) | :cancel if now > @latest.wording.cutoff => @inked_slot()
+    :overrule if @latest.standing is :no_show => @slot()
+    else => none
+  }
 }
 
 pub fn Booking.is_over(self, now: Moment) -> Bool { now >= @latest.wording.ends_at }

@@ -17,7 +17,7 @@ pub fn EntryId.new(key: BookingKey) -> EntryId { EntryId { substitute_id: key.0,
 pub fn EntryId.key(self) -> BookingKey { (@substitute_id, @number) }
 
 // What someone had in view when they decided. `would_be_owed` is for the office, whose decision to
-// call a booking off depends on whether the cutoff has passed.
+// call a booking off depends on whether the cutoff has passed, and for a head who may overrule.
 pub data Version { id: EntryId, revision: Int, slot: Slot, would_be_owed: Bool }
 
 pub fn version(viewer: Viewer, key: BookingKey, saved: Booking, now: Moment) -> Version {
@@ -25,9 +25,13 @@ pub fn version(viewer: Viewer, key: BookingKey, saved: Booking, now: Moment) -> 
     id: EntryId(key),
     revision: saved.latest.revision,
     slot: saved.slot(),
-    would_be_owed: access.may_take(viewer, key, :cancel)
-      and saved.owed_if_called_off(now) is not none,
+    would_be_owed: would_owe(viewer, key, saved, :cancel, now)
+      or would_owe(viewer, key, saved, :overrule, now),
   }
+}
+
+fn would_owe(viewer: Viewer, key: BookingKey, saved: Booking, step: Step, now: Moment) -> Bool {
+  access.may_take(viewer, key, step) and saved.owed_by(step, now) is not none
 }
 
 // A date and hours as they were typed. Hours that are over need `is_already_worked`, so that a
@@ -69,6 +73,29 @@ export mutation change(
 
 export mutation cancel(_: Staff, edit db: State, edit tx: Tx, seen: Seen<Version>, remark: Remark) {
   decide(edit db, tx, seen, :cancel, remark)
+  notices.tell_substitute(db, edit tx, seen.value.id.key())
+}
+
+export mutation mark_no_show(
+  _: Staff,
+  edit db: State,
+  edit tx: Tx,
+  seen: Seen<Version>,
+  remark: Remark,
+) {
+  decide(edit db, tx, seen, :mark_no_show, remark)
+  notices.tell_substitute(db, edit tx, seen.value.id.key())
+}
+
+export mutation overrule(
+  staff: Staff,
+  edit db: State,
+  edit tx: Tx,
+  seen: Seen<Version>,
+  remark: Remark,
+) {
+  access.check_head(staff)
+  decide(edit db, tx, seen, :overrule, remark)
   notices.tell_substitute(db, edit tx, seen.value.id.key())
 }
 

@@ -5,6 +5,7 @@ import ./cast { entry, hours, id_of, math, open_school, seen, wait_until }
 import ./main { play }
 import ./setup
 import ./people
+import ./months
 
 with scenarios
 
@@ -283,5 +284,80 @@ test "a late cancellation is noted once, through crashes, disk faults and a rest
     kill()
     start([])
     expect entry(all.sam, id) == before
+  })
+}
+
+test "a no-show frees its hours and stops them counting, until a head overrules it once" {
+  play(() => {
+    all = open_school()
+    id = all.ink(all.sam, hours(2, 8, 15))
+    cast.wait_until(2, 7, 59)
+    expect all.mark_no_show(id) fails e and e.message.contains("haven't begun")
+    cast.wait_until(2, 8)
+    expect all.olga.send(Server.bookings.mark_no_show(seen(all.olga, id), each("", " "))) fails e
+      and e.message == "Give a reason, for the margin."
+    all.mark_no_show(id)
+    expect all.minutes_due() == 0 and entry(all.sam, id).lines[0].is_struck
+
+    _ = all.ink(all.sam, hours(2, 10, 15))
+    expect all.minutes_due() == 5 * 60
+    expect all.olga.send(Server.bookings.overrule(seen(all.olga, id), "Sorry")) fails e
+      and e.kind is :forbidden
+    expect all.hal.send(Server.bookings.overrule(seen(all.hal, id), "")) fails e
+      and e.message == "Give a reason, for the margin."
+
+    all.overrule(id)
+    line = entry(all.sam, id).lines[0]
+    expect all.minutes_due() == 7 * 60 and line.is_struck and line.is_owed
+    expect all.overrule(id) fails e and e.message.contains("no standing no-show")
+    expect all.mark_no_show(id) fails e and e.message.contains("isn't in ink")
+  })
+}
+
+test "a no-show leaves an earlier late change owed, and then takes only remarks" {
+  play(() => {
+    all = open_school()
+    id = all.ink(all.sam, hours(2, 8, 15))
+    cast.wait_until(1, 13)
+    all.change(id, hours(2, 12, 16))
+    expect all.mark_no_show(id) fails e and e.message.contains("isn't in ink")
+    cast.accept(all.sam, id)
+    expect all.minutes_due() == 8 * 60
+
+    cast.wait_until(2, 12)
+    all.mark_no_show(id)
+    totals = all.olga.send(Server.months.statements(none)).statements[0].totals
+    expect (totals.total, totals.owed) == (7 * 60, 7 * 60)
+
+    if each(false, true) { all.overrule(id) }
+    expect all.sam.send(Server.bookings.withdraw(seen(all.sam, id), "")) fails e
+      and e.message.contains("isn't in ink")
+    expect all.cancel(id) fails e and e.message.contains("struck out")
+    expect all.change(id, hours(3, 8, 15)) fails e and e.message.contains("struck out")
+    for person in [all.sam, all.olga] { person.send(Server.bookings.add_remark(id, "Noted.")) }
+  })
+}
+
+test "a no-show or an overruling is refused if it's stale, or on one's own booking" {
+  play(() => {
+    all = open_school()
+    (id, other) = (all.ink(all.sam, hours(1, 8, 12)), all.ink(all.sam, hours(1, 12, 15)))
+    cast.wait_until(1, 12)
+    stale = seen(all.hal, id)
+    all.change(id, hours(1, 8, 13))
+    all.mark_no_show(other)
+    cast.accept(all.sam, id)
+    expect all.hal.send(Server.bookings.mark_no_show(stale, "Absent")) fails e
+      and e.message.contains("has changed since")
+
+    all.hal.send(Server.people.set_role(id.substitute_id, :head))
+    expect all.sam.send(Server.bookings.mark_no_show(seen(all.sam, id), "Absent")) fails e
+      and e.kind is :forbidden
+    expect all.sam.send(Server.bookings.overrule(seen(all.sam, other), "Present")) fails e
+      and e.kind is :forbidden
+
+    all.mark_no_show(id)
+    expect all.hal.send(Server.bookings.overrule(stale, "Present")) fails e
+      and e.message.contains("has changed since")
   })
 }

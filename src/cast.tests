@@ -63,6 +63,14 @@ pub fn Cast.change(self, id: EntryId, when: Hours) {
 
 pub fn Cast.cancel(self, id: EntryId) { @olga.send(Server.bookings.cancel(seen(@olga, id), "")) }
 
+pub fn Cast.mark_no_show(self, id: EntryId) {
+  @olga.send(Server.bookings.mark_no_show(seen(@olga, id), "Didn't come"))
+}
+
+pub fn Cast.overrule(self, id: EntryId) {
+  @hal.send(Server.bookings.overrule(seen(@hal, id), "He was in the gym"))
+}
+
 pub fn Cast.minutes_due(self) -> Int {
   @olga.send(Server.months.statements(none)).statements.sum(it => it.totals.total)
 }

@@ -36,7 +36,7 @@ pub fn lines(db: State, key: BookingKey, saved: Booking, here: zone.Zone) -> Lis
   notes = saved.notes()
   var drawn = List<Line>()
   for index, note in notes {
-    if note.act is :changed | :canceled | :declined | :withdrew {
+    if note.act is :changed | :canceled | :declined | :withdrew | :marked_no_show | :overruled {
       edit struck = drawn[drawn.size - 1]
       struck.is_struck = true
       struck.is_owed = note.owed is not none

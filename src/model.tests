@@ -73,6 +73,8 @@ fn PlainBook.allows(self, entry: PlainEntry, act: Act, span: Span) -> Bool {
     :changed => is_live and (span != entry.span or @has_lapsed(entry))
     :canceled => is_live
     :remarked => true
+    :marked_no_show => entry.standing is :inked and @now >= entry.span.day * 24 + entry.span.from
+    :overruled => entry.standing is :no_show
     :offered => false
   }
 }
@@ -84,7 +86,8 @@ fn PlainBook.write(edit self, index: Int, act: Act, span: Span) {
   if act is :remarked { return }
 
   entry.dues.retain(due => due.is_owed)
-  is_owed = act is :changed | :canceled and entry.standing is :inked and now >= entry.cutoff
+  is_late = act is :changed | :canceled and entry.standing is :inked and now >= entry.cutoff
+  is_owed = is_late or act is :overruled
   if is_owed or act is :accepted {
     entry.dues.push(Due { span: entry.span, note: entry.acts.size, is_owed })
   }
@@ -94,6 +97,8 @@ fn PlainBook.write(edit self, index: Int, act: Act, span: Span) {
     :declined => :declined
     :withdrew => :withdrawn
     :canceled => :canceled
+    :marked_no_show => :no_show
+    :overruled => :overruled
     else => :penciled
   }
 
@@ -132,7 +137,12 @@ fn offer(all: Cast, edit book: PlainBook, who: Who, span: Span) {
 // Expects the server to take the step just if the plain book allows it.
 fn try_step(all: Cast, edit book: PlainBook, index: Int, act: Act, span: Span, is_slow: Bool) {
   entry = copy book.entries[index]
-  author = if act is :changed | :canceled { copy all.olga } else { client(all, entry.who) }
+  author = match act {
+    :changed | :canceled | :marked_no_show => copy all.olga
+    :overruled => copy all.hal
+    else => client(all, entry.who)
+  }
+
   current = cast.entry(author, entry.id).version
   stale = if is_slow and act is not :remarked { entry.stale } else { none }
   seen = Seen.of(stale else current)
@@ -143,6 +153,8 @@ fn try_step(all: Cast, edit book: PlainBook, index: Int, act: Act, span: Span, i
     :changed => Server.bookings.change(seen, span.typed(), "")
     :canceled => Server.bookings.cancel(seen, "")
     :remarked => Server.bookings.add_remark(entry.id, "Noted.")
+    :marked_no_show => Server.bookings.mark_no_show(seen, "Absent.")
+    :overruled => Server.bookings.overrule(seen, "Present.")
     :offered => panic("an offer isn't a step")
   })
 
@@ -239,7 +251,8 @@ const days = [-1, 0, 0, 1, 1, 1, 2, 2, 7, 30, 31]
 // Accepting and changing come most often, so that histories grow long before they're struck out.
 const acts: List<Act> = [
   :accepted, :accepted, :accepted, :accepted, :accepted, :changed, :changed, :changed,
-  :remarked, :remarked, :declined, :withdrew, :canceled,
+  :remarked, :remarked, :declined, :withdrew, :canceled, :marked_no_show, :marked_no_show,
+  :overruled,
 ]
 
 fn set_cutoff(all: Cast, edit book: PlainBook, cutoff_days: Int) {

@@ -78,19 +78,28 @@ test "what a late change left owed stays owed, however the booking ends" {
     all = open_school()
     id = all.ink(all.sam, hours(1, 8, 15))
     all.change(id, hours(10, 8, 12))
-    match each(Standing.all) {
+    standing = each(Standing.all)
+    match standing {
       :penciled => {}
       :inked => cast.accept(all.sam, id)
       :declined => all.sam.send(Server.bookings.decline(seen(all.sam, id), ""))
       :canceled => all.cancel(id)
+      :no_show | :overruled => {
+        cast.accept(all.sam, id)
+        cast.wait_until(10, 8)
+        all.mark_no_show(id)
+        if standing is :overruled { all.overrule(id) }
+      }
       :withdrawn => {
         cast.accept(all.sam, id)
         all.sam.send(Server.bookings.withdraw(seen(all.sam, id), ""))
       }
     }
 
-    inked = if cast.entry(all.sam, id).standing is :inked { 240 } else { 0 }
-    expect totals_in(all.olga, 3) == [Totals { inked, owed: 420, overlap: 0, total: inked + 420 }]
+    expect cast.entry(all.sam, id).standing == standing
+    inked = if standing is :inked { 240 } else { 0 }
+    owed = if standing is :overruled { 660 } else { 420 }
+    expect totals_in(all.olga, 3) == [Totals { inked, owed, overlap: 0, total: inked + owed }]
     expect sams_items(all)[0] == "3 changed: day 1, 7 h"
   })
 }

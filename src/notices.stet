@@ -1,6 +1,6 @@
-// Mails a substitute when the office offers, changes or cancels one of their bookings, and the
-// office when a substitute declines or withdraws. It's a courtesy: what's owed goes by the note's
-// time, and not by when the mail arrives.
+// Mails a substitute when the office decides anything about one of their bookings, and the office
+// when a substitute declines or withdraws. It's a courtesy: what's owed goes by the note's time,
+// and not by when the mail arrives.
 import error
 import json { Json }
 import smtp
@@ -30,7 +30,13 @@ Notices is jobs.Queue {
 // Call this in the change that wrote the note, so that neither is saved without the other.
 pub fn tell_substitute(db: State, edit tx: Tx, key: BookingKey) {
   saved = access.booking(db, access.author(tx), key)
-  subject = "Booking {saved.latest.act.name}: {words.day_and_hours(saved.slot())}"
+  what: Text = match saved.latest.act {
+    :marked_no_show => "No-show marked"
+    :overruled => "No-show overruled"
+    else => "Booking {saved.latest.act.name}"
+  }
+
+  subject = "{what}: {words.day_and_hours(saved.slot())}"
   text = describe(saved, access.school_of(db))
   Notices {}.add(edit tx, key.0, Notice { substitute_id: key.0, number: key.1, subject, text })
 }
@@ -52,6 +58,8 @@ fn describe(saved: Booking, school: School) -> Text {
   who_did_what: Text = match note.act {
     :declined => "{note.signature.name} declined"
     :withdrew => "{note.signature.name} withdrew from"
+    :marked_no_show => "{note.signature.name} of {school.name} marked a no-show on"
+    :overruled => "{note.signature.name} of {school.name} overruled the no-show on"
     else => "{note.signature.name} of {school.name} {note.act.name}"
   }
 

@@ -44,6 +44,35 @@ test "the mail about a change has both wordings, and the office's reason" with s
   })
 }
 
+test "a substitute is mailed about a no-show, and about its overruling" with scenarios {
+  play(() => {
+    all = open_school()
+    id = all.ink(all.sam, hours(2, 8, 15))
+    cast.wait_until(2, 8)
+    since = checkpoint()
+    all.mark_no_show(id)
+    wait(1m)
+    all.overrule(id)
+    wait(1m)
+
+    sent = since.outgoing_calls("MAIL sam@example.com")
+    expect sent.size == 2 and since.outgoing_calls("MAIL").size == 2
+    expect sent[0].contains("No-show marked: Tue, Mar 2") and sent[1].contains("No-show overruled")
+    expect last_as_reply(sent[..1]).body.lines().filter(line => not line.is_blank()) == [
+      "Olga of Elm Street School marked a no-show on this booking on Tue, Mar 2, 2027, 8:00 am.",
+      "Tue, Mar 2, 8:00 am – 3:00 pm, for Mr. Reed, Math",
+      "“Didn't come”",
+      "https://app.example/entries/{id.substitute_id}/1",
+    ]
+    expect last_as_reply(sent).body.lines().filter(line => not line.is_blank())[..4] == [
+      "Hal of Elm Street School overruled the no-show on this booking on Tue, Mar 2, 2027, 8:01 am.",
+      "Tue, Mar 2, 8:00 am – 3:00 pm, for Mr. Reed, Math",
+      "“He was in the gym”",
+      "The agreed 7 h are still owed.",
+    ]
+  })
+}
+
 // How many mails each of these people has been sent.
 fn mail_counts(since: scenarios.Checkpoint, names: [Str]) -> List<Int> {
   names.map(name => since.outgoing_calls("MAIL {name}@example.com").size)

@@ -27,3 +27,10 @@ pub fn is_by_office(tx: Tx) -> Bool {
 
   max(tx.role, tx.members.get(tx.user_id)?.role else 0) >= Role.office.rank()
 }
+
+// No job acts for a head.
+pub fn is_by_head(tx: Tx) -> Bool {
+  claim result == (tx.role >= 5)
+
+  tx.role >= Role.head.rank()
+}

@@ -128,12 +128,15 @@ pub State is saved_state.Stored {
     kept_signed = tx.keeps_rule("a note has its author's name and the server's time", is_signed)
     proved require kept_signed
 
-    is_office = roles.is_by_office(tx)
+    (is_office, is_head) = (roles.is_by_office(tx), roles.is_by_head(tx))
     by_right_side = each_change(before, after, (key, _, row) => {
-      book_rules.is_by_right_side(row, key.0 == tx.user_id, is_office)
+      book_rules.is_by_right_side(row, key.0 == tx.user_id, is_office, is_head)
     })
 
-    kept_sides = tx.keeps_rule("the office books, and only the substitute answers", by_right_side)
+    kept_sides = tx.keeps_rule(
+      "the office books, a head overrules, and only the substitute answers",
+      by_right_side,
+    )
     proved require kept_sides
 
     is_truthful =
@@ -151,13 +154,17 @@ pub State is saved_state.Stored {
     kept_in_time = tx.keeps_rule("an offer isn't accepted once it has lapsed", is_in_time)
     proved require kept_in_time
 
+    is_fair = each_change(before, after, (_, _, row) => book_rules.is_fair_to_no_shows(row, school))
+    kept_fair = tx.keeps_rule("a no-show has begun, and each note on it has a reason", is_fair)
+    proved require kept_fair
+
     is_counted = each_change(before, after, (_, was, row) => book_rules.counts_revisions(was, row))
     kept_counted = tx.keeps_rule("each note but a remark is a new revision", is_counted)
     proved require kept_counted
 
     marks_owed =
       each_change(before, after, (_, was, row) => book_rules.marks_what_is_owed(was, row))
-    kept_owed = tx.keeps_rule("just the ink that's called off late is owed", marks_owed)
+    kept_owed = tx.keeps_rule("just late call-offs and overruled no-shows are owed", marks_owed)
     proved require kept_owed
 
     is_clear = each_change(before, after, (key, was, row) => {
@@ -251,10 +258,16 @@ pub spec fn State.has_one_fair_note(
     and row.owner == key.0
     and book_rules.adds_one_note(was, opened(row))
     and book_rules.is_signed(opened(row), tx.user_id, @names.row(tx.user_id), tx.now)
-    and book_rules.is_by_right_side(opened(row), key.0 == tx.user_id, roles.is_by_office(tx))
+    and book_rules.is_by_right_side(
+      opened(row),
+      key.0 == tx.user_id,
+      roles.is_by_office(tx),
+      roles.is_by_head(tx),
+    )
     and book_rules.does_what_it_says(was, opened(row))
     and book_rules.stays_struck_out(was, opened(row))
     and book_rules.is_accepted_in_time(was, opened(row), @school)
+    and book_rules.is_fair_to_no_shows(opened(row), @school)
     and book_rules.counts_revisions(was, opened(row))
     and book_rules.marks_what_is_owed(was, opened(row))
     and (book_rules.is_in_order(opened(row))

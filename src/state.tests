@@ -1,14 +1,14 @@
 // These tests break each rule in `State.rules` on purpose. The mutations never do, so nothing else
 // would notice if a rule were weakened or removed.
 import zone
-import ./booking { Act, Cover, Signature, Standing, Step }
+import ./booking { Act, Cover, Note, Signature, Standing, Step }
 import ./school { moment, new_york, slot_on }
 
 // Olga works in the office. Sam has had five offers for the same hours. He has accepted the first,
 // the second is in pencil, and the rest were declined, withdrawn from and canceled.
 fn sample_state() -> State {
   var sample = State { school: new_york() }
-  for id in ["olga", "sam", "tia"] { sample.names.put(id, id) }
+  for id in ["hal", "olga", "sam", "tia"] { sample.names.put(id, id) }
   cover = Cover { teacher: "Mr. Reed", lesson: "Math" }
   offer = Booking.offered(cover, new_york().wording_for(slot_on(3, 8, 15)), signed("olga"), "")
   inked = offer.after(:accept, 1, signed("sam"), "", here())
@@ -130,7 +130,7 @@ test "someone who has no name can't leave a blank one on a note" {
 }
 
 test "the office books, and only the substitute answers" {
-  rule = "the office books, and only the substitute answers"
+  rule = "the office books, a head overrules, and only the substitute answers"
   expect broken_by_step("sam", 1, :withdraw, _ => {}) == ""
   expect broken_by_step(each("olga", "tia"), 1, :withdraw, _ => {}) == rule
   expect broken_by_step("olga", 2, :accept, _ => {}) == rule
@@ -188,6 +188,66 @@ test "hours that have begun or ended since they were penciled can't be accepted"
   expect broken_by_accepting(7h, 100h) == ""
 }
 
+// The rule that stops `user_id` from writing this note on Sam's booking, which is in ink or else a
+// no-show, at this time from its start.
+fn broken_by_no_show(
+  user_id: Str,
+  step: Step,
+  from_start: Duration,
+  tamper: fn(edit Note),
+) -> Text {
+  start = moment("2027-03-03T08:00:00-05:00")
+  var before = sample_state()
+  var row = copy opened(before.bookings.get(("sam", 1)) else panic("Sam has five"))
+  if step is not :mark_no_show {
+    row = row.after(:mark_no_show, 2, Signature { ..signed("olga"), at: start }, "Absent", here())
+    before.bookings.put(("sam", 1), Private("sam", row))
+  }
+
+  row = row.after(
+    step,
+    row.latest.revision,
+    Signature { ..signed(user_id), at: start },
+    "Why",
+    here(),
+  )
+  row.latest.signature.at = start + from_start
+  tamper(edit row.latest)
+  var after = copy before
+  after.bookings.put(("sam", 1), Private("sam", row))
+  broken_between(before, after, user_id, start + from_start)
+}
+
+test "a no-show waits for the start and has a reason, and only a head overrules it" {
+  rule = "a no-show has begun, and each note on it has a reason"
+  expect broken_by_no_show("olga", :mark_no_show, 0s, _ => {}) == ""
+  expect broken_by_no_show("olga", :mark_no_show, -1ms, _ => {}) == rule
+  expect broken_by_no_show("hal", :overrule, 0s, _ => {}) == ""
+  for step in [Step.mark_no_show, :overrule] {
+    expect broken_by_no_show("hal", step, 0s, note => { note.remark = " " }) == rule
+    expect broken_by_no_show(each("sam", "tia"), step, 0s, _ => {}).contains("the office books")
+  }
+
+  expect broken_by_no_show("olga", :overrule, 0s, _ => {}).contains("a head overrules")
+}
+
+test "only ink is a no-show, which stays struck out, and is owed just if it's overruled" {
+  rule = "a note does just what it says"
+  expect broken_by_note("olga", each(2..=5), :marked_no_show, :no_show) == rule
+  expect broken_by_note("hal", 1, :overruled, :overruled) == rule
+  expect broken_by_no_show("hal", :overrule, 0s, note => { note.standing = :inked }) == rule
+  expect broken_by_no_show("hal", :overrule, 0s, note => { note.owed = none }).contains("are owed")
+  expect broken_by_no_show("olga", :mark_no_show, 0s, note => { note.owed = note.wording.slot })
+    .contains("are owed")
+
+  broken = broken_by_no_show("olga", :remark, 0s, note => {
+    note.act = :changed
+    note.standing = :penciled
+  })
+
+  expect broken == "what's struck out stays struck out"
+}
+
 test "a change can't keep its revision, and a remark can't have a new one" {
   rule = "each note but a remark is a new revision"
   other = new_york().wording_for(slot_on(4, 8, 15))
@@ -196,7 +256,7 @@ test "a change can't keep its revision, and a remark can't have a new one" {
 }
 
 test "what's owed can't be left out or made up" {
-  rule = "just the ink that's called off late is owed"
+  rule = "just late call-offs and overruled no-shows are owed"
   expect broken_by_step("olga", 1, :cancel, _ => {}) == ""
   expect broken_by_step("olga", 1, :cancel, row => { row.latest.owed = none }) == rule
   expect broken_by_step("olga", 2, :cancel, row => { row.latest.owed = slot_on(3, 8, 15) }) == rule

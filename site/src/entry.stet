@@ -1,6 +1,7 @@
 // An entry as it's written in the book: each wording in turn, with its notes in the margin.
 import ../../share/slots { Slot }
 import ../../share/words
+import ../../src/booking { Act }
 import ../../src/bookings { EntryId }
 import ../../src/entries { Entry }
 import ../../src/margin { Line, MarginNote }
@@ -64,6 +65,8 @@ view Standing(entry: Entry) {
       :declined => "Declined"
       :withdrawn => "Withdrawn"
       :canceled => "Canceled"
+      :no_show => "No-show"
+      :overruled => "No-show, overruled"
     }
   </p>
   if entry.is_stranded { <DisabledMark/> }
@@ -77,7 +80,7 @@ pub view NoteText(note: MarginNote) {
     <span>
       <b>{note.name}</b>
       if note.name_now != note.name { " (now {note.name_now})" }
-      " {note.act.name} "
+      " {what_they_did(note.act)} "
       // Every other act belongs to just one side.
       if note.act is :remarked and note.is_by_office { "for the office " }
     </span>
@@ -89,5 +92,13 @@ pub view NoteText(note: MarginNote) {
       if verdict.is_late { "Late: " } else { "In time: " }
       "{verdict.distance} the cutoff of {verdict.cutoff}"
     </p>
+  }
+}
+
+fn what_they_did(act: Act) -> Text {
+  match act {
+    :marked_no_show => "marked a no-show"
+    :overruled => "overruled the no-show"
+    else => act.name
   }
 }
