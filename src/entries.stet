@@ -28,6 +28,8 @@ pub data Entry {
   may_answer: Bool,
   may_withdraw: Bool,
   may_call_off: Bool,
+  may_mark_no_show: Bool,
+  may_overrule: Bool,
 }
 
 export query one(user: User, now: Now, request: Request, id: EntryId) -> Entry {
@@ -69,6 +71,8 @@ pub fn shown(
     may_answer: is_open_to(viewer, key, saved, :accept, now, here),
     may_withdraw: is_open_to(viewer, key, saved, :withdraw, now, here),
     may_call_off: is_open_to(viewer, key, saved, :cancel, now, here),
+    may_mark_no_show: is_open_to(viewer, key, saved, :mark_no_show, now, here),
+    may_overrule: is_open_to(viewer, key, saved, :overrule, now, here),
   })
 }
 

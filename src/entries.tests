@@ -258,3 +258,37 @@ test "either side can write a remark, which doesn't make an offer stale" {
     expect entry(all.sam, id).standing is :inked
   })
 }
+
+test "the office marks a no-show once the hours begin, and the head overrules it" {
+  play(() => {
+    all = open_school()
+    id = all.ink(all.sam, hours(2, 8, 15))
+    cast.wait_until(2, 7, 59)
+    tab = all.olga.open_tab("/")
+    expect tab.texts(css(".actions button")) == ["Change", "Cancel"]
+
+    cast.wait_until(2, 8)
+    tab.reload()
+    tab.click("No-show {tuesday}")
+    expect tab.has_text(css("dialog .alert"), "its 7 h will stop counting")
+    tab.click("Mark the no-show")
+    expect entry(all.sam, id).standing is :inked
+    tab.type("Reason, for the margin", "Didn't come")
+    tab.click("Mark the no-show")
+    expect tab.texts(css(".standing")) == ["No-show"] and tab.count(css(".actions button")) == 0
+
+    heads = all.hal.open_tab("/")
+    heads.click("Overrule {tuesday}")
+    expect heads.has_text(css("dialog .alert"), "the agreed 7 h will still be owed")
+    heads.type("Reason, for the margin", "He was in the gym")
+    heads.click("Overrule it")
+    expect heads.count(css(".actions button")) == 0
+
+    sams = all.sam.open_tab("/")
+    expect sams.texts(css(".signature span"))[2..]
+      == ["Olga marked a no-show", "Hal overruled the no-show"]
+    expect sams.texts(css("q")) == ["Didn't come", "He was in the gym"]
+    expect sams.texts(css(".wording del, .stamp, .standing"))
+      == ["Tue, Mar 2, 8:00 am – 3:00 pm", "7 h still owed", "No-show, overruled"]
+  })
+}

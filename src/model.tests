@@ -176,6 +176,9 @@ fn compare_entries(all: Cast, book: PlainBook) {
     expect shown.has_lapsed == book.has_lapsed(entry)
     expect shown.may_answer == book.allows(entry, :declined, entry.span)
     expect shown.may_withdraw == book.allows(entry, :withdrew, entry.span)
+    for_head = cast.entry(all.hal, entry.id)
+    expect for_head.may_mark_no_show == book.allows(entry, :marked_no_show, entry.span)
+    expect for_head.may_overrule == book.allows(entry, :overruled, entry.span)
     expect (shown.clash is not none)
       == (entry.standing is :penciled and book.is_busy(entry.who, entry.span))
   }

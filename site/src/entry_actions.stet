@@ -16,6 +16,8 @@ table Decision | label: Str | title: Str                   | confirmation: Str {
   withdraw     | "Withdraw" | "Withdraw from this booking" | "Withdraw from it"
   change       | "Change"   | "Change the date or hours"   | "Pencil in the change"
   cancel       | "Cancel"   | "Cancel this booking"        | "Strike it out"
+  no_show | "No-show" | "Mark a no-show" | "Mark the no-show"
+  overrule | "Overrule" | "Overrule this no-show" | "Overrule it"
 }
 
 var deciding: (Decision, EntryId)? = none
@@ -66,6 +68,8 @@ fn is_open(decision: Decision, entry: Entry) -> Bool {
     :decline => entry.may_answer
     :withdraw => entry.may_withdraw
     :change | :cancel => entry.may_call_off
+    :no_show => entry.may_mark_no_show
+    :overrule => entry.may_overrule
   }
 }
 
@@ -100,6 +104,8 @@ view DecisionDialog(entry: Entry, decision: Decision, on.close) {
           match decision {
             :decline => await Server.bookings.decline(@shown.seen, form)
             :withdraw => await Server.bookings.withdraw(@shown.seen, form)
+            :no_show => await Server.bookings.mark_no_show(@shown.seen, form)
+            :overrule => await Server.bookings.overrule(@shown.seen, form)
             else => await Server.bookings.cancel(@shown.seen, form)
           }
           on.close()
@@ -112,7 +118,11 @@ view DecisionDialog(entry: Entry, decision: Decision, on.close) {
 }
 
 view FormEnd(decision: Decision, on.close) {
-  <Field label="Reason, for the margin (optional)" name="remark" autocomplete="off"/>
+  if decision is :no_show | :overrule {
+    <Field label="Reason, for the margin" name="remark" autocomplete="off" required/>
+  } else {
+    <Field label="Reason, for the margin (optional)" name="remark" autocomplete="off"/>
+  }
   <footer>
     <button type="button" on.click={on.close()}>"Leave it"</button>
     <button class={if decision is :change { "primary" } else { "danger" }}>
@@ -131,6 +141,8 @@ fn consequence(decision: Decision, entry: Entry) -> Text {
   match decision {
     :decline => "The offer will be struck out, so that the office can ask someone else."
     :withdraw => "You give up the {agreed}, apart from any that are already owed. If it's soon, please call the office too."
+    :no_show => "The booking will be struck out, and its {agreed} will stop counting, apart from any that are already owed. Only a head can overrule that."
+    :overrule => "The booking stays struck out, and the agreed {agreed} will still be owed. That can't be undone."
     _ if entry.version.would_be_owed =>
       "The cutoff was {entry.cutoff}, so the agreed {agreed} will still be owed."
     _ if entry.standing is :inked =>
