@@ -19,11 +19,25 @@ import ./sample
 // It finds each export by itself.
 test "each route keeps users apart" with scenarios {
   set_time_limit(5m)
-  exceptions: List<access_test.Exception> = [
+  access_test.run(play_with_open_book, set_up_users, [
     :shared("/_calls/reset/*"),
     :untested("/_calls/setup/open_book"),  // It works only once, so setup.tests covers it.
+  ])
+}
+
+// This is a run of its own, since one that's given `read_rows` reaches fewer of the writes.
+test "no route shows a substitute an address of the office's" with scenarios {
+  set_time_limit(5m)
+  exceptions: List<access_test.Exception> = [
+    :shared("/_calls/reset/*"),
+    :untested("/_calls/setup/open_book /_calls/sample/load"),  // These need an unopened book.
   ]
-  access_test.run(play_with_open_book, set_up_users, except: exceptions, read_rows: answer)
+  access_test.run(play_with_open_book, set_up_secret_office, except: exceptions, read_rows: answer)
+}
+
+fn set_up_secret_office(name: Str) -> Customer {
+  customer = set_up_users(name)
+  Customer { ..customer, never_sees: [(customer.people, office_addresses())] }
 }
 
 // `never_sees` takes a query. There's no SQL here, so `answer` stands in for a database.
@@ -210,8 +224,7 @@ fn set_up_users(name: Str) -> Customer {
 
   fill_book(admin, user, name)
   Customer {
-    people: [copy user],
-    never_sees: [([user], office_addresses())],
+    people: [user],
     staff: [copy admin, copy clerk],  // They may see every user's data.
     staff_only: [
       "/_calls/people/*", "/_calls/setup/*", "/_calls/sample/*", "/_calls/roster/*",
