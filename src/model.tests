@@ -10,7 +10,8 @@ import ./bookings { EntryId, Hours, Version }
 import ./cast { Cast }
 import ./daybook
 import ./main { play }
-import ./months { Totals }
+import ./months
+import ./payslip { Totals }
 import ./roster
 import ./school { march }
 import ./setup { Settings, elm_street }
@@ -237,6 +238,15 @@ fn compare_month(all: Cast, book: PlainBook, who: Who, month: time.YearMonth) {
   totals = own.first()?.totals else Totals { inked: 0, owed: 0, overlap: 0, total: 0 }
   expect totals == Totals { inked, owed, overlap: inked + owed - total, total }
   expect own.sum(statement => statement.unanswered) == unanswered
+
+  missed = book.entries.filter(entry => {
+    entry.who == who
+      and entry.standing is :no_show
+      and date_of(entry.span.day).year_month() == month
+  })
+
+  expect own.flat_map(it => it.no_shows).map(it => (it.id.number, it.note.number - 1)).sorted()
+    == missed.map(it => (it.id.number, it.acts.find(:marked_no_show) else -1))
 
   linked = own.flat_map(statement => statement.items).map(item => {
     (

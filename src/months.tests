@@ -175,6 +175,29 @@ test "a substitute's statement lists the hours that count, each with its note" w
   })
 }
 
+test "a statement lists a standing no-show as nothing, and an overruled one as owed"
+    with test_tabs {
+  play(() => {
+    all = open_school()
+    id = all.ink(all.sam, hours(2, 8, 15))
+    cast.wait_until(2, 8)
+    all.mark_no_show(id)
+    all.sam.send(Server.bookings.add_remark(id, "I did come."))
+    tab = all.sam.open_tab("/months")
+    expect tab.texts(css(".total dd")) == ["0 h"]
+    expect tab.texts(css("tbody tr:has(a)")) == [
+      "Tue, Mar 2 8:00 am – 3:00 pm Mr. Reed, Math Olga marked a no-show Tue, Mar 2, 2027, 8:00 am Didn't come 0 h",
+    ]
+    expect tab.attribute(css(".cited"), "href") == "/entries/{id.substitute_id}/1?note=3"
+
+    _ = all.ink(all.sam, hours(2, 10, 15))
+    all.overrule(id)
+    tab.reload()
+    expect tab.texts(css(".signature span")) == ["Sam accepted", "Hal overruled the no-show"]
+    expect totals_in(all.olga, 3) == [Totals { inked: 300, owed: 420, overlap: 300, total: 420 }]
+  })
+}
+
 test "the office tells namesakes apart by their addresses" with test_tabs {
   play(() => {
     all = open_school()

@@ -16,8 +16,8 @@ table Decision | label: Str | title: Str                   | confirmation: Str {
   withdraw     | "Withdraw" | "Withdraw from this booking" | "Withdraw from it"
   change       | "Change"   | "Change the date or hours"   | "Pencil in the change"
   cancel       | "Cancel"   | "Cancel this booking"        | "Strike it out"
-  no_show | "No-show" | "Mark a no-show" | "Mark the no-show"
-  overrule | "Overrule" | "Overrule this no-show" | "Overrule it"
+  no_show      | "No-show"  | "Mark a no-show"             | "Mark the no-show"
+  overrule     | "Overrule" | "Overrule this no-show"      | "Overrule it"
 }
 
 var deciding: (Decision, EntryId)? = none

@@ -5,7 +5,7 @@ import ../../share/words
 import ../../src/account
 import ../../src/months { Month }
 import ./layout { Shell }
-import ./month_tables { Figures, ItemTable, TotalsTable }
+import ./month_tables { Figures, ItemTable, NoShowTable, TotalsTable }
 import ./payroll_sheet
 
 view MonthScreen(month: time.YearMonth? = none) at "/months" in Shell {
@@ -58,6 +58,9 @@ view StatementSheet(found: Month, substitute_id: Str) {
       items={@theirs.flat_map(statement => statement.items)}
       stranded={@theirs.flat_map(statement => statement.stranded)}
     />
+    for statement in @theirs if not statement.no_shows.is_empty() {
+      <NoShowTable no_shows={statement.no_shows}/>
+    }
     <Footnote/>
   </main>
 }
@@ -84,6 +87,6 @@ view MonthHeader(month: time.YearMonth, subtitle: Str, children: view()) {
 
 view Footnote() {
   <p class="footnote">
-    "Hours are still owed if they were in ink, and were canceled or changed after the cutoff. Where they overlap the same substitute's other hours, that time is counted once."
+    "Hours are still owed if they were in ink, and were canceled or changed after the cutoff, or if their no-show was overruled. Where they overlap the same substitute's other hours, that time is counted once."
   </p>
 }

@@ -2,9 +2,13 @@
 import fields
 import time
 import extra/data_table
+import ../../share/slots { Slot }
 import ../../share/words
+import ../../src/booking { Cover }
 import ../../src/bookings { EntryId }
-import ../../src/months { Item, Month, Statement }
+import ../../src/margin { MarginNote }
+import ../../src/months { Citation, Item, Month, Statement }
+import ../../src/payslip { Totals }
 import ./entry { DisabledMark, NoteText, address_of }
 
 pub view Figures(statements: List<Statement>) {
@@ -33,7 +37,7 @@ data TotalsRow { position: Int, name: Text, inked: Int, owed: Int, overlap: Int,
 TotalsRow is fields.Fields
 
 fn TotalsRow.new(position: Int, statement: Statement) -> TotalsRow {
-  months.Totals { inked, owed, overlap, total } = statement.totals
+  Totals { inked, owed, overlap, total } = statement.totals
   TotalsRow { position, name: statement.name, inked, owed, overlap, total }
 }
 
@@ -78,7 +82,7 @@ pub view TotalsTable(found: Month) {
 view LateLinks(items: List<Item>) {
   <div class="late-links">
     for i, item in items key i {
-      <a class="owed" href={note_address(item)}>
+      <a class="owed" href={note_address(item.id, item.note)}>
         "{words.day(item.slot.date)}, {item.note.act.name}"
       </a>
     }
@@ -114,8 +118,13 @@ pub view ItemTable(items: List<Item>, stranded: List<EntryId>) {
       item = items.get(row.position) else return
       match field {
         "date" => "{words.day(row.date)}"
-        "hours" => <ItemHours item={item} is_stranded={stranded.has(item.id)}/>
-        "note" => <a class="cited" href={note_address(item)}><NoteText note={item.note}/></a>
+        "hours" => <CoveredHours
+          slot={item.slot}
+          cover={item.cover}
+          is_struck={item.is_owed}
+          is_stranded={stranded.has(item.id)}
+        />
+        "note" => <CitedNote id={item.id} note={item.note}/>
         else => {
           <div>
             <b class.owed={item.is_owed}>{words.length(row.counted)}</b>
@@ -129,15 +138,47 @@ pub view ItemTable(items: List<Item>, stranded: List<EntryId>) {
   </data_table.Table>
 }
 
-view ItemHours(item: Item, is_stranded: Bool) {
+view CoveredHours(slot: Slot, cover: Cover, is_struck: Bool, is_stranded: Bool = false) {
   <div class="hours">
-    if item.is_owed { <del>{words.hours(item.slot)}</del> } else { {words.hours(item.slot)} }
-    <small>"{item.cover.teacher}, {item.cover.lesson}"</small>
-    if is_stranded and not item.is_owed { <DisabledMark/> }
+    if is_struck { <del>{words.hours(slot)}</del> } else { {words.hours(slot)} }
+    <small>"{cover.teacher}, {cover.lesson}"</small>
+    if is_stranded and not is_struck { <DisabledMark/> }
   </div>
 }
 
-fn note_address(item: Item) -> Href { "{address_of(item.id)}?note={item.note.number}" }
+data NoShowRow { position: Int, date: time.Date }
+
+NoShowRow is fields.Fields
+
+pub view NoShowTable(no_shows: List<Citation>) {
+  live rows =
+    List.filled_by(no_shows.size, i => NoShowRow { position: i, date: no_shows[i].slot.date })
+  live columns = [
+    data_table.column("date", "No-show"),
+    data_table.column("hours", "Hours", sortable: false, has_data: false),
+    data_table.column("note", "Margin note", sortable: false, has_data: false),
+    data_table.column("counted", "Counted", sortable: false, numeric: true, has_data: false),
+  ]
+  live table = data_table.table(@rows, row => "{row.position}", @columns, is_paged: false)
+
+  <data_table.Table table={@table} label="No-shows" class="ledger">
+    view cell(row, field) {
+      missed = no_shows.get(row.position) else return
+      match field {
+        "date" => "{words.day(row.date)}"
+        "hours" => <CoveredHours slot={missed.slot} cover={missed.cover} is_struck={true}/>
+        "note" => <CitedNote id={missed.id} note={missed.note}/>
+        else => <b>{words.length(0)}</b>
+      }
+    }
+  </data_table.Table>
+}
+
+view CitedNote(id: EntryId, note: MarginNote) {
+  <a class="cited" href={note_address(id, note)}><NoteText note={note}/></a>
+}
+
+fn note_address(id: EntryId, note: MarginNote) -> Href { "{address_of(id)}?note={note.number}" }
 
 fn length_or_dash(minutes: Int) -> Text {
   if minutes == 0 { "—" } else { words.length(minutes) }

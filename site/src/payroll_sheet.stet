@@ -1,7 +1,8 @@
 // A month's totals as a spreadsheet, in the decimal hours that payroll uses.
 import browser
 import csv
-import ../../src/months { Month, Totals }
+import ../../src/months { Month }
+import ../../src/payslip { Totals }
 
 pub fn download(found: Month) {
   var sheet =

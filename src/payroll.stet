@@ -1,0 +1,147 @@
+// Works out a substitute's payslip from their bookings.
+import time
+import ../share/slots { Slot }
+import ./book_rules
+import ./booking { Booking, Standing }
+import ./month_rules { most_minutes, pays_for }
+import ./payslip { Due, NoteId, Payslip, Totals }
+import ./state { BookingKey }
+import ./tally
+
+pub fn payslip_for(month: time.YearMonth, theirs: [(BookingKey, Booking)]) -> Payslip {
+  dues = counted_in(month, dues_of_each(theirs))
+  Payslip {
+    month,
+    totals: totals_of(dues),
+    dues,
+    no_shows: no_shows_in(month, theirs),
+    unanswered: theirs.count(((_, saved)) => stands_in(month, saved, :penciled)),
+  }
+}
+
+fn counted_in(month: time.YearMonth, dues: [Due]) -> List<Due> {
+  with_overlaps(dues.filter(due => due.slot.date.year_month() == month))
+}
+
+fn no_shows_in(month: time.YearMonth, theirs: [(BookingKey, Booking)]) -> List<NoteId> {
+  missed = theirs.filter(((_, saved)) => stands_in(month, saved, :no_show))
+  missed.sorted_by(((_, saved)) => (saved.slot().date, saved.slot().start)).map(((key, saved)) => {
+    index =
+      saved.notes().find_where(note => note.act is :marked_no_show) else panic("it was marked")
+    NoteId { entry: key.1, number: index + 1 }
+  })
+}
+
+fn dues_of_each(rows: [(BookingKey, Booking)]) -> List<Due> {
+  claim if rows.all(row => book_rules.is_in_order(row.1)) {
+    every slot: Slot {
+      lists(result, slot) == rows.any(row => pays_for(row.1, slot))
+    }
+  }
+
+  var dues = List<Due>()
+  for done, (key, saved) in rows {
+    invariant if rows.all(row => book_rules.is_in_order(row.1)) {
+      every slot: Slot {
+        lists(dues, slot) == rows[..done].any(row => pays_for(row.1, slot))
+      }
+    }
+
+    dues.append(dues_of(key.1, saved))
+  }
+
+  dues
+}
+
+fn stands_in(month: time.YearMonth, saved: Booking, standing: Standing) -> Bool {
+  saved.latest.standing == standing and saved.slot().date.year_month() == month
+}
+
+fn dues_of(entry: Int, saved: Booking) -> List<Due> {
+  // No hours that are due are left out, and no others are put in.
+  claim if book_rules.is_in_order(saved) {
+    every slot: Slot { lists(result, slot) == pays_for(saved, slot) }
+  }
+
+  // Each one links to the note behind it, and no note is listed twice.
+  claim every due in result {
+    due.note.entry == entry
+      and month_rules.is_note_behind(saved, due.note.number, due.slot, due.is_owed)
+  }
+
+  claim every i in 1..result.size { result[i - 1].note.number < result[i].note.number }
+
+  notes = saved.notes()
+  var dues = List<Due>()
+  for index, note in notes {
+    invariant every due in dues { due.note.number <= index }
+    invariant every i in 1..dues.size { dues[i - 1].note.number < dues[i].note.number }
+    invariant every past in notes[..index] {
+      if past.owed is some(owed) {
+        lists(dues, owed)
+      } else if past.act is :accepted and past.revision == saved.latest.revision {
+        lists(dues, past.wording.slot)
+      }
+    }
+
+    still_stands = note.act is :accepted and note.revision == saved.latest.revision
+    if not still_stands and note.owed is none { continue }
+
+    dues.push(Due {
+      note: NoteId { entry, number: index + 1 },
+      slot: note.owed else note.wording.slot,
+      is_owed: note.owed is not none,
+    })
+  }
+
+  dues
+}
+
+// Each day's ink goes first, so that any overlap comes off what's owed.
+fn with_overlaps(unsorted: [Due]) -> List<Due> {
+  claim every slot: Slot { lists(result, slot) == lists(unsorted, slot) }
+
+  claim if is_one_month(unsorted) {
+    result.sum(counted) == tally.different_minutes(result.map(due => due.slot), most_minutes)
+  }
+
+  var dues = unsorted.sorted_by(due => (due.slot.date, due.is_owed, due.slot.start))
+  booked = dues.map(due => due.slot)
+  for index in 0..dues.size {
+    invariant dues.map(due => due.slot) == booked
+    invariant if is_one_month(unsorted) {
+      dues[..index].sum(counted) == tally.different_minutes(booked[..index], most_minutes)
+    }
+
+    dues[index].overlap = tally.overlap(booked[index], booked[..index])
+    prove if is_one_month(unsorted) {
+      tally.different_minutes(booked[..index + 1], most_minutes)
+        == tally.different_minutes(booked[..index], most_minutes) + counted(dues[index])
+    } by {
+      tally.adds_what_is_new(booked[..index], booked[index], most_minutes)
+    }
+  }
+
+  dues
+}
+
+fn totals_of(dues: [Due]) -> Totals {
+  claim result.total == dues.sum(counted)
+
+  inked = dues.filter(due => not due.is_owed).sum(due => due.slot.minutes())
+  owed = dues.filter(due => due.is_owed).sum(due => due.slot.minutes())
+  overlap = dues.sum(due => due.overlap)
+  Totals { inked, owed, overlap, total: inked + owed - overlap }
+}
+
+spec fn counted(due: Due) -> Int { due.slot.end - due.slot.start - due.overlap }
+
+spec fn is_one_month(dues: [Due]) -> Bool {
+  every a in dues {
+    every b in dues {
+      a.slot.date.year == b.slot.date.year and a.slot.date.month == b.slot.date.month
+    }
+  }
+}
+
+spec fn lists(dues: [Due], slot: Slot) -> Bool { dues.any(due => due.slot == slot) }
