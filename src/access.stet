@@ -6,6 +6,7 @@ import server/backend { Staff, Tx, User }
 import server/members
 import server/private_rows { Private }
 import ./booking { Booking, Step }
+import ./payslip { Ledger }
 import ./roles { Role }
 import ./school { School }
 import ./state { BookingKey, State }
@@ -45,8 +46,8 @@ pub fn school_of(db: State) -> School {
   db.school else fail calls.invalid("The head hasn't opened the book yet.").with_code("not_open")
 }
 
-// This is the only way to look inside a saved booking, apart from the rules.
-pub fn open(viewer: Viewer, stored: Private<Booking>) -> read Booking? {
+// This is the only way to look inside a saved booking or ledger, apart from the rules.
+pub fn open<T>(viewer: Viewer, stored: Private<T>) -> read T? {
   from stored
 
   claim (result is not none) == (viewer.is_office or stored.owner == viewer.id)
@@ -98,6 +99,22 @@ pub fn penciled_bookings(db: State, viewer: Viewer) -> List<(BookingKey, Booking
   claim are_theirs_to_see(db, viewer, result)
 
   visible(db, viewer, db.bookings.all_by(it => it.penciled).keys())
+}
+
+pub fn bookings_of(db: State, viewer: Viewer, substitute_id: Str) -> List<(BookingKey, Booking)> {
+  visible(db, viewer, db.bookings.all().under(substitute_id).keys())
+}
+
+// Those whose hours the viewer may see. For the office, that's everyone who has any.
+pub fn substitute_ids(db: State, viewer: Viewer) -> List<Text> {
+  if not viewer.is_office { return [viewer.id] }
+  Set.of(db.bookings.all().keys().map(key => key.0) + db.ledgers.all().keys()).keys()
+}
+
+// Pass an id from `substitute_ids`.
+pub fn ledger(db: State, viewer: Viewer, substitute_id: Str) -> Ledger {
+  stored = db.ledgers.get(substitute_id) else return Ledger { payslips: [] }
+  open(viewer, stored) else panic("that's another substitute's ledger")
 }
 
 // A booking that has been moved is in the index under each of its dates, and is returned once.

@@ -14,6 +14,7 @@ import ./entries
 import ./daybook
 import ./months
 import ./sample
+import ./closing
 
 // This fails if a substitute can see or change what's another's, or use what's only for the office.
 // It finds each export by itself.
@@ -82,7 +83,10 @@ fn set_up_long_history(name: Str) -> Customer {
 
 fn play_with_open_book(scene: fn()) {
   play(() => {
-    signed_in("admin").send(Server.setup.open_book("Hal", elm_street()))
+    head = signed_in("admin")
+    head.send(Server.setup.open_book("Hal", elm_street()))
+    january = head.send(Server.closing.preview(cast.in_2027(1))) else panic("January is over")
+    head.send(Server.closing.close(Seen.of(january.version)))
     scene()
   })
 }
@@ -228,8 +232,8 @@ fn set_up_users(name: Str) -> Customer {
     staff: [copy admin, copy clerk],  // They may see every user's data.
     staff_only: [
       "/_calls/people/*", "/_calls/setup/*", "/_calls/sample/*", "/_calls/roster/*",
-      "/_calls/bookings/offer", "/_calls/bookings/change", "/_calls/bookings/cancel",
-      "/_calls/bookings/mark_no_show", "/_calls/bookings/overrule",
+      "/_calls/closing/*", "/_calls/bookings/offer", "/_calls/bookings/change",
+      "/_calls/bookings/cancel", "/_calls/bookings/mark_no_show", "/_calls/bookings/overrule",
     ],
     refused: [(signed_out, "/_calls/account/me"), (clerk, only_for_heads)],
     leavers: [(leaver, admin.new_call(Server.people.set_disabled(leaver_id, true)))],
@@ -249,6 +253,17 @@ fn fill_book(head: TestClient, substitute: TestClient, name: Str) {
       substitute.send(Server.bookings.withdraw(seen(substitute, id), ""))
     }
   }
+
+  // These are in the closed month, and in the one that's next to close.
+  for month in [1, 2] {
+    date = cast.in_2027(month).first_day()
+    worked = Hours { ..hours(1, 8, 12), date, is_already_worked: true }
+    id = head.send(Server.bookings.offer(id_of(substitute), math(), worked, "For {name}"))
+    cast.accept(substitute, id)
+    _ = substitute.send(Server.months.statements(cast.in_2027(month)))
+  }
+
+  _ = head.send(Server.closing.preview(cast.in_2027(2)))
 
   // These have begun. One is overruled, one is left as a no-show, and one is left in ink.
   for hour in 0..3 {

@@ -1,10 +1,12 @@
 // The people in most scenes, and short ways for them to act.
 import calls { Edit, Seen }
+import time
 import server/scenarios { TestClient }
 import ../share/slots
 import ./account { signed_in }
 import ./booking { Cover }
 import ./bookings { EntryId, Hours, Version }
+import ./closing
 import ./entries { Entry }
 import ./months
 import ./people { invited }
@@ -25,6 +27,20 @@ pub fn wait_until(day: Int, hour: Int, minute: Int = 0) {
   midnight = school.moment("2027-03-{day.zero_pad(2)}T00:00:00-05:00")
   scenarios.wait(midnight + 1h * hour + 1m * minute - Clock.now())
 }
+
+// The same for a day when the clocks are forward. A session lasts 30 days, so they sign in again.
+pub fn Cast.skip_to(edit self, month: time.Month, day: Int, hour: Int = 9, minute: Int = 0) {
+  midnight = school.moment("2027-{month.zero_pad(2)}-{day.zero_pad(2)}T00:00:00-04:00")
+  scenarios.wait(midnight + 1h * hour + 1m * minute - Clock.now())
+  self = Cast {
+    hal: signed_in("admin"),
+    olga: signed_in("olga"),
+    sam: signed_in("sam"),
+    tia: signed_in("tia"),
+  }
+}
+
+pub fn in_2027(month: time.Month) -> time.YearMonth { time.YearMonth { year: 2027, month } }
 
 pub fn id_of(person: TestClient) -> Text { person.send(Server.account.me()).id }
 
@@ -70,6 +86,14 @@ pub fn Cast.mark_no_show(self, id: EntryId) {
 pub fn Cast.overrule(self, id: EntryId) {
   @hal.send(Server.bookings.overrule(seen(@hal, id), "He was in the gym"))
 }
+
+// What Olga has in view when she's about to close a month.
+pub fn Cast.look_at(self, month: time.Month) -> Seen<closing.Version> {
+  shown = @olga.send(Server.closing.preview(in_2027(month)))
+  Seen.of(shown?.version else closing.Version { month: in_2027(month), digest: "" })
+}
+
+pub fn Cast.close(self, month: time.Month) { @olga.send(Server.closing.close(@look_at(month))) }
 
 pub fn Cast.minutes_due(self) -> Int {
   @olga.send(Server.months.statements(none)).statements.sum(it => it.totals.total)

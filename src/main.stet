@@ -18,7 +18,7 @@ import ./privacy  // so that its proof is part of the program
 import ./routes
 import ./state { database }
 
-// Nothing else can look inside a saved booking.
+// Nothing else can look inside a saved booking or ledger.
 claim never uses private_rows.read_as except [
   access.open,
   state.State.rules,

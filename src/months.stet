@@ -9,6 +9,7 @@ import ./account
 import ./book_rules
 import ./booking { Booking, Cover }
 import ./bookings { EntryId }
+import ./closing
 import ./entries
 import ./margin { MarginNote }
 import ./month_rules { is_due, is_in, minutes_due, pays_for }
@@ -17,7 +18,15 @@ import ./payroll
 import ./payslip { NoteId, Payslip, Totals }
 import ./state { BookingKey, database, State }
 
-pub data Month { month: time.YearMonth, statements: List<Statement> }
+pub data Month {
+  month: time.YearMonth,
+  statements: List<Statement>,
+  closed: Closed?,
+  may_close: Bool,
+}
+
+// `name` is as it was signed.
+pub data Closed { name: Text, name_now: Text, at: Text }
 
 // `unanswered` is how many of their entries are still in pencil, and so aren't counted. Only the
 // office gets the rest. `stranded` has the entries that count on them though they're disabled, and
@@ -102,19 +111,50 @@ fn statements_in(
 
   here = access.school_of(db).time_zone()
   month = chosen else here.to_local(now).date.year_month()
-  rows = rows_for(db, user, month)
+
+  // A closed month is read from the ledgers, whatever has since been written on its days.
+  rows = if db.is_closed(month) { [] } else { rows_for(db, user, month) }
   viewer = access.viewer(user)
   namesakes = names.namesakes(db, accounts, viewer)
 
   var found = List<Statement>()
-  for substitute_id in Set.of(rows.map(((key, _)) => key.0)) {
-    slip = payroll.payslip_for(month, rows.filter(((key, _)) => key.0 == substitute_id))
+  for substitute_id in access.substitute_ids(db, viewer) {
+    slip = payslip_of(db, viewer, substitute_id, month, rows) else continue
     statement = statement_for(db, viewer, substitute_id, slip, here)
     member = accounts.get(viewer, substitute_id)
     found.push(with_account(statement, member, namesakes, rows, now, here))
   }
 
-  Month { month, statements: found.sorted_by(it => (it.name, it.email else "")) }
+  Month {
+    month,
+    statements: found.sorted_by(it => (it.name, it.email else "")),
+    closed: closing_of(db, month, here),
+    may_close: viewer.is_office and closing.refusal(db, month, now) is none,
+  }
+}
+
+fn closing_of(db: State, month: time.YearMonth, here: zone.Zone) -> Closed? {
+  signed = try db.closings.all().from(month.first_day()).limit(1).values().first()
+  Closed {
+    name: signed.name,
+    name_now: account.name_of(db, signed.author_id),
+    at: margin.full_stamp(signed.at, here),
+  }
+}
+
+// This is none if they aren't on the month's list.
+fn payslip_of(
+  db: State,
+  viewer: Viewer,
+  id: Str,
+  month: time.YearMonth,
+  rows: [(BookingKey, Booking)],
+) -> Payslip? {
+  if db.is_closed(month) {
+    access.ledger(db, viewer, id).payslips.first_where(slip => slip.month == month)
+  } else {
+    payroll.payslip_for(month, rows.filter(((key, _)) => key.0 == id))
+  }
 }
 
 // Adds what only the office is told. For anyone else, there's no `member`.

@@ -8,15 +8,32 @@ import ./payslip { Due, NoteId, Payslip, Totals }
 import ./state { BookingKey }
 import ./tally
 
-pub fn payslip_for(month: time.YearMonth, theirs: [(BookingKey, Booking)]) -> Payslip {
-  dues = counted_in(month, dues_of_each(theirs))
+// What the first closing saves, since it takes each earlier month with it.
+pub fn first_payslips(last: time.YearMonth, theirs: [(BookingKey, Booking)]) -> List<Payslip> {
+  months =
+    theirs.flat_map(((_, saved)) => saved.notes().map(it => it.wording.slot.date.year_month()))
+  in_turn = Set.of(months).keys().filter(month => month <= last).sorted()
+  in_turn.filter_map(month => payslip_for(month, theirs))
+}
+
+// This is none if they aren't on the month's list.
+pub fn payslip_for(month: time.YearMonth, theirs: [(BookingKey, Booking)]) -> Payslip? {
+  entered = theirs.filter(((_, saved)) => was_ever_in(month, saved))
+  if entered.is_empty() { return none }
+
+  dues = counted_in(month, dues_of_each(entered))
   Payslip {
     month,
     totals: totals_of(dues),
     dues,
-    no_shows: no_shows_in(month, theirs),
-    unanswered: theirs.count(((_, saved)) => stands_in(month, saved, :penciled)),
+    no_shows: no_shows_in(month, entered),
+    unanswered: entered.count(((_, saved)) => stands_in(month, saved, :penciled)),
   }
+}
+
+fn was_ever_in(month: time.YearMonth, saved: Booking) -> Bool {
+  saved.slot().date.year_month() == month
+    or saved.earlier.any(note => note.wording.slot.date.year_month() == month)
 }
 
 fn counted_in(month: time.YearMonth, dues: [Due]) -> List<Due> {

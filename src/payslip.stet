@@ -20,3 +20,6 @@ pub data Payslip {
   totals: Totals,
   unanswered: Int,
 }
+
+// A substitute's payslips for the closed months that listed them, oldest first.
+pub data Ledger { payslips: List<Payslip> }

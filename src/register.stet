@@ -90,7 +90,7 @@ fn inked_slot(viewer: Viewer, stored: Private<Booking>) -> Slot? {
   (access.open(viewer, stored) else panic("a booking's owner is in its key")).inked_slot()
 }
 
-fn signature(db: State, tx: Tx) -> Signature {
+pub fn signature(db: State, tx: Tx) -> Signature {
   name = db.names.get(tx.user_id) else panic("every account is added with a name")
   Signature { author_id: tx.user_id, name, at: tx.now }
 }

@@ -4,6 +4,7 @@ import server/http
 import ./account
 import ./account_mail
 import ./bookings
+import ./closing
 import ./daybook
 import ./entries
 import ./months
@@ -26,6 +27,7 @@ pub fn config() -> http.Config {
 pub fn add(edit router: backend.Router) {
   account.add_routes(edit router)
   bookings.add_routes(edit router)
+  closing.add_routes(edit router)
   daybook.add_routes(edit router)
   entries.add_routes(edit router)
   months.add_routes(edit router)

@@ -7,7 +7,9 @@ import server/saved_state
 import server/store
 import ../share/slots { Slot }
 import ./book_rules
-import ./booking { Booking }
+import ./booking { Booking, Signature }
+import ./closing_rules
+import ./payslip { Ledger, Payslip }
 import ./roles { Role }
 import ./school { School }
 
@@ -56,6 +58,20 @@ pub type State {
   pub school: School? = none,  // none until the head opens the book
   pub bookings: store.Table<BookingKey, Private<Booking>, store.InMemory, BookingIndexes> =
     store.Table(),
+  pub closed_through: time.YearMonth? = none,  // This month and all earlier ones are closed.
+
+  // Who closed each month, by its first day. The first closing's row stands for earlier months too.
+  pub closings: store.Table<time.Date, Signature> = store.Table(),
+  pub ledgers: store.Table<Text, Private<Ledger>> = store.Table(),  // by substitute
+}
+
+pub fn State.is_closed(self, month: time.YearMonth) -> Bool {
+  @closed_through is some(last) and month <= last
+}
+
+// No month is the first open one until some have been closed.
+pub fn State.is_first_open(self, month: time.YearMonth) -> Bool {
+  @closed_through is some(last) and last.months_until(month) == 1
 }
 
 pub State is store.Tables
@@ -80,7 +96,7 @@ pub State is saved_state.Stored {
   // This runs after every change, whichever mutation, job or sign-up made it. If a rule is broken,
   // nothing is saved.
   fn rules(before: State, after: State, edit tx: saved_state.Tx) {
-    State { names, school, bookings } = after
+    State { names, school, bookings, closed_through, closings, ledgers } = after
 
     only_own_name = names.all_changes(before.names, (member_id, _, _) => member_id == tx.user_id)
     tx.guard_rule(
@@ -166,6 +182,45 @@ pub State is saved_state.Stored {
       each_change(before, after, (_, was, row) => book_rules.marks_what_is_owed(was, row))
     kept_owed = tx.keeps_rule("just late call-offs and overruled no-shows are owed", marks_owed)
     proved require kept_owed
+
+    (was_closed, is_closing) = (before.closed_through, closed_through != before.closed_through)
+    is_in_turn =
+      not is_closing or closing_rules.is_in_turn(was_closed, closed_through, school, tx.now)
+    kept_turn =
+      tx.keeps_rule("months close in order once they're over, and none reopens", is_in_turn)
+    proved require kept_turn
+
+    newest = if is_closing { closed_through?.first_day() } else { none }
+    stay_closed =
+      closings.all_changes(before.closings, (day, old_row, _) => old_row is none and day == newest)
+    kept_closed = tx.keeps_rule("a closing is never removed, rewritten or made up", stay_closed)
+    proved require kept_closed
+
+    is_witnessed = if newest is some(day) {
+      closer = closings.get(day)
+      is_office
+        and closer?.author_id == tx.user_id
+        and closer?.name == name
+        and closer?.at == tx.now
+    } else {
+      true
+    }
+
+    kept_witnessed = tx.keeps_rule("the office signs a closing, at the server's time", is_witnessed)
+    proved require kept_witnessed
+
+    stay_paid = ledgers.all_changes(before.ledgers, (id, old_row, new_row) => {
+      new_row?.owner == id
+        and closing_rules.only_adds(
+          payslips_in(old_row),
+          payslips_in(new_row),
+          was_closed,
+          closed_through,
+        )
+    })
+
+    kept_paid = tx.keeps_rule("a closed month's payslips never change", stay_paid)
+    proved require kept_paid
 
     is_clear = each_change(before, after, (key, was, row) => {
       row.latest.standing is not :inked
@@ -304,9 +359,17 @@ pub spec fn State.is_in_order(self) -> Bool {
 pub proof fn a_new_book_has_no_double_booking() { claim State {}.has_no_double_booking() }
 pub proof fn a_new_book_is_in_order() { claim State {}.is_in_order() }
 
-// Only the rules and the invariants use this. Everything else looks inside a booking through
-// access.stet.
-fn opened(stored: Private<Booking>) -> read Booking {
+pub spec fn State.payslips_of(self, substitute_id: Str) -> List<Payslip> {
+  payslips_in(@ledgers.row(substitute_id))
+}
+
+fn payslips_in(ledger: Private<Ledger>?) -> List<Payslip> {
+  if ledger is some(stored) { opened(stored).payslips } else { [] }
+}
+
+// Only the rules and the invariants use this. Everything else looks inside a booking or a ledger
+// through access.stet.
+fn opened<T>(stored: Private<T>) -> read T {
   from stored
 
   stored.read(private_rows.read_as(stored.owner)) else never

@@ -2,6 +2,7 @@
 // would notice if a rule were weakened or removed.
 import zone
 import ./booking { Act, Cover, Note, Signature, Standing, Step }
+import ./payroll
 import ./school { moment, new_york, slot_on }
 
 // Olga works in the office. Sam has had five offers for the same hours. He has accepted the first,
@@ -264,6 +265,83 @@ test "what's owed can't be left out or made up" {
 
 test "nobody is inked into overlapping bookings" {
   expect broken_by_step("sam", 2, :accept, _ => {}) == "nobody is inked into overlapping bookings"
+}
+
+fn month(number: time.Month) -> time.YearMonth { time.YearMonth { year: 2027, month: number } }
+
+fn may_first() -> Moment { moment("2027-05-01T00:00:00-04:00") }
+
+// Closes a month on May 1, as closing.stet does.
+fn close(edit db: State, number: time.Month, user_id: Str) {
+  theirs = db.bookings.all().to_list().map(((key, row)) => (key, copy opened(row)))
+  added = payroll.first_payslips(month(number), theirs).filter(slip => not db.is_closed(slip.month))
+  payslips = payslips_in(db.ledgers.get("sam")) + added
+  db.ledgers.put("sam", Private("sam", Ledger { payslips }))
+  db.closings.put(month(number).first_day(), Signature { ..signed(user_id), at: may_first() })
+  db.closed_through = month(number)
+}
+
+// The rule that stops this edit on May 1, when the book is closed through this month.
+fn broken_once_closed(through: time.Month, user_id: Str, make_edit: fn(edit State)) -> Text {
+  var before = sample_state()
+  close(edit before, through, "olga")
+  var after = copy before
+  make_edit(edit after)
+  broken_between(before, after, user_id, may_first())
+}
+
+fn edit_payslips(edit db: State, tamper: fn(edit List<Payslip>)) {
+  var payslips = payslips_in(db.ledgers.get("sam"))
+  tamper(edit payslips)
+  db.ledgers.put("sam", Private("sam", Ledger { payslips }))
+}
+
+test "months close in order once they're over, and none reopens" {
+  rule = "months close in order once they're over, and none reopens"
+  expect broken_once_closed(3, "olga", db => close(edit db, 4, "olga")) == ""
+  expect broken_once_closed(2, "olga", db => close(edit db, 4, "olga")) == rule
+  expect broken_once_closed(4, "olga", db => close(edit db, 5, "olga")) == rule
+  expect broken_once_closed(3, "hal", db => { db.closed_through = month(2) }) == rule
+  expect broken_once_closed(3, "hal", db => { db.closed_through = none }) == rule
+  expect broken_by("olga", db => close(edit db, 3, "olga")) == rule
+}
+
+test "not even the head can remove, rewrite or make up a closing" {
+  rule = "a closing is never removed, rewritten or made up"
+  expect broken_once_closed(3, "hal", db => db.closings.remove(month(3).first_day())) == rule
+  day = month(each(2, 3, 4)).first_day()
+  expect broken_once_closed(3, "hal", db => db.closings.put(day, signed("hal"))) == rule
+}
+
+test "only the office closes a month, in its own name and at the server's time" {
+  rule = "the office signs a closing, at the server's time"
+  expect broken_once_closed(3, "sam", db => close(edit db, 4, "sam")) == rule
+  expect broken_once_closed(3, "hal", db => close(edit db, 4, "olga")) == rule
+  expect broken_once_closed(3, "olga", db => { db.closed_through = month(4) }) == rule
+
+  backdated = broken_once_closed(3, "olga", db => {
+    close(edit db, 4, "olga")
+    db.closings.put(month(4).first_day(), signed("olga"))
+  })
+
+  expect backdated == rule
+}
+
+test "a closed month's payslips can't be changed, removed or added to" {
+  is_closing = each(false, true)
+  tampering = each(0..5)
+  broken = broken_once_closed(3, "hal", db => {
+    if is_closing { close(edit db, 4, "hal") }
+    match tampering {
+      0 => db.ledgers.remove("sam")
+      1 => edit_payslips(edit db, slips => { slips[0].totals.total += 1 })
+      2 => edit_payslips(edit db, slips => slips.clear())
+      3 => edit_payslips(edit db, slips => slips.push(Payslip { ..slips[0], month: month(2) }))
+      else => edit_payslips(edit db, slips => slips.push(Payslip { ..slips[0], month: month(5) }))
+    }
+  })
+
+  expect broken == "a closed month's payslips never change"
 }
 
 // Returns whether a start would find the book in order, and clear of overlapping ink, if another
