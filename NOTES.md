@@ -56,7 +56,7 @@
 - A month's total has the hours that are in ink, including days still to come, and those that are owed. Owed hours belong to the month in which they were to be worked.
 - An hour that's both owed and inked counts once. The statement shows what was taken off as "Overlap".
 - A month's list has everyone with an entry that is or was for one of its days, and anyone with an adjustment or a balance, even if they're disabled.
-- Before closing a month, the office sees everyone's hours to pay, and how many entries are in pencil. A remark, a new name or a change to what's in pencil doesn't stop the closing. Any change to the hours that count does, even if the totals come out the same.
+- Before closing a month, the office sees everyone's hours to pay, and how many entries are in pencil. A remark, a new name or a change to what's in pencil doesn't stop the closing. Any change to its items or adjustments does, even if the totals come out the same.
 - A closed month's days still take every step, and the daybook shows them as they now stand. Its statements keep the count of entries that were in pencil at the closing, and show present names and addresses. Whoever closed it is named as in the margin.
 - What a closed month would total now, less its closed total and the adjustments for it that are already closed, is an adjustment in the first open month, unless it's zero. That goes for a month before the first closing too, even one that had no entries.
 - An adjustment links to each note that has added or ended hours in its month since that month's total was last closed or adjusted, apart from hours that came and went in between.

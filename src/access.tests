@@ -260,7 +260,6 @@ fn fill_book(head: TestClient, substitute: TestClient, name: Str) {
     worked = Hours { ..hours(1, 8, 12), date, is_already_worked: true }
     id = head.send(Server.bookings.offer(id_of(substitute), math(), worked, "For {name}"))
     cast.accept(substitute, id)
-    _ = substitute.send(Server.months.statements(cast.in_2027(month)))
   }
 
   _ = head.send(Server.closing.preview(cast.in_2027(2)))

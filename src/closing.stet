@@ -54,7 +54,7 @@ export query preview(staff: Staff, now: Now, request: Request, month: YearMonth)
     var payees = List<Payee>(), unanswered = 0, earlier = Map<YearMonth, Int>()
     for (id, slips) in closing {
       for slip in slips {
-        to_pay = slip.totals.total
+        to_pay = slip.pay.to_pay
         if slip.month != month {
           earlier.get_or_insert(slip.month, 0) += to_pay
           continue
@@ -101,7 +101,7 @@ fn to_close(db: State, viewer: Viewer, month: YearMonth) -> List<(Text, List<Pay
     slips = if db.closed_through is none {
       payroll.first_payslips(month, theirs)
     } else {
-      [month].filter_map(it => payroll.payslip_for(it, theirs))
+      [month].filter_map(it => payroll.next_payslip(it, theirs, access.ledger(db, viewer, id)))
     }
 
     if slips.is_empty() { none } else { (id, slips) }
@@ -116,6 +116,8 @@ fn version_of(month: YearMonth, closing: [(Text, List<Payslip>)]) -> Version {
       for due in slip.dues {
         hours.add("{id} {due.slot.date} {due.slot.start} {due.slot.end} {due.is_owed}\n")
       }
+
+      for it in slip.adjustments { hours.add("{id} {it.month} {it.minutes}\n") }
     }
   }
 

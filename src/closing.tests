@@ -4,6 +4,7 @@ import ./bookings { EntryId, Hours }
 import ./cast { Cast, hours, in_2027, open_school, seen }
 import ./main { play }
 import ./months { Month }
+import ./payslip { Pay }
 import ./people
 
 with scenarios
@@ -22,6 +23,33 @@ fn hours_on(month: time.Month, day: Int, from_hour: Int, to_hour: Int) -> Hours 
 
 fn month_for(person: TestClient, month: time.Month) -> Month {
   person.send(Server.months.statements(in_2027(month)))
+}
+
+// Each statement as its name, its total, and the sheet's four figures after that, in hours.
+fn figures(person: TestClient, month: time.Month) -> List<Text> {
+  month_for(person, month).statements.map(it => {
+    Pay { adjusted, brought_forward, to_pay, carried_forward } = it.pay
+    minutes = [it.totals.total, adjusted, brought_forward, to_pay, carried_forward]
+    "{it.name} {minutes.map(each_one => "{each_one / 60}").join(" ")}"
+  })
+}
+
+// Each adjustment as its month, its hours, and the entries and notes that it links to.
+fn adjustments(person: TestClient, month: time.Month) -> List<Text> {
+  month_for(person, month).statements.flat_map(it => it.adjustments).map(line => {
+    notes = line.notes.map(it => "{it.id.number}.{it.note.number} {it.note.act.name}")
+    "{line.month} {line.minutes / 60}: {notes.join(", ")}"
+  })
+}
+
+// It's April 5, and Olga closed March on April 1.
+fn with_march_closed() -> (Cast, EntryId) {
+  (before, id) = with_the_booking()
+  var all = before
+  all.skip_to(4, 1)
+  all.close(3)
+  all.skip_to(4, 5)
+  (all, id)
 }
 
 fn withdraw(all: Cast, id: EntryId) {
@@ -144,5 +172,109 @@ test "of two closings and a withdrawal at once, what's closed is what was seen, 
     expect replies[1].status() == 200 and replies.all(reply => reply.status() < 500)
     expect (replies.count(reply => reply.status() == 200), march.statements[0].totals.total)
       == if march.closed is none { (1, 0) } else { (2, 7 * 60) }
+  })
+}
+
+test "a write-up in a closed month is paid in the first open one, and just once" {
+  play(() => {
+    var all = with_march_closed().0
+    _ = all.ink(all.tia, hours_on(3, 31, 8, 12))
+    expect figures(all.olga, 3) == ["Sam 7 0 0 7 0"] and figures(all.tia, 3).is_empty()
+    expect figures(all.olga, 4) == ["Tia 0 4 0 4 0"] and figures(all.olga, 5).is_empty()
+    expect adjustments(all.tia, 4) == ["2027-03 4: 1.2 accepted"]
+    expect figures(all.sam, 4).is_empty()
+
+    all.skip_to(5, 3)
+    all.close(4)
+    expect figures(all.olga, 4) == ["Tia 0 4 0 4 0"] and figures(all.olga, 5).is_empty()
+    expect adjustments(all.tia, 4) == ["2027-03 4: 1.2 accepted"]
+  })
+}
+
+test "hours that are taken back come off later pay, and what's left is carried forward" {
+  play(() => {
+    (before, id) = with_march_closed()
+    var all = before
+    all.sam.send(Server.bookings.add_remark(id, "I was ill."))
+    withdraw(all, id)
+    _ = all.ink(all.sam, hours_on(4, 6, 8, 12))
+    expect figures(all.olga, 3) == ["Sam 7 0 0 7 0"] and figures(all.olga, 4) == ["Sam 4 -7 0 0 -3"]
+    expect adjustments(all.sam, 4) == ["2027-03 -7: 1.4 withdrew"]
+    expect figures(all.olga, 5).is_empty()
+
+    all.skip_to(5, 3)
+    all.close(4)
+    _ = all.ink(all.sam, hours_on(5, 4, 8, 15))
+    expect figures(all.sam, 5) == ["Sam 7 0 -3 4 0"]
+  })
+}
+
+test "a balance keeps someone on the list from month to month, even if they're disabled" {
+  play(() => {
+    (before, id) = with_march_closed()
+    var all = before
+    withdraw(all, id)
+    all.skip_to(6, 1)
+    all.olga.send(Server.people.set_disabled(id.substitute_id, true))
+    all.close(4)
+    all.close(5)
+    expect [4, 5, 6, 7].map(month => figures(all.olga, month).join(""))
+      == ["Sam 0 -7 0 0 -7", "Sam 0 0 -7 0 -7", "Sam 0 0 -7 0 -7", ""]
+  })
+}
+
+test "a late change in a closed month is adjusted only by what it adds" {
+  play(() => {
+    (all, id) = with_march_closed()
+    march = month_for(all.sam, 3)
+    all.change(id, hours_on(3, 2, 12, 16))
+    expect figures(all.olga, 4).is_empty()
+    cast.accept(all.sam, id)
+    expect adjustments(all.sam, 4) == ["2027-03 1: 1.3 changed, 1.4 accepted"]
+    expect month_for(all.sam, 3) == march and march.statements[0].items.size == 1
+    expect march.statements[0].totals
+      == payslip.Totals { inked: 420, owed: 0, overlap: 0, total: 420 }
+  })
+}
+
+test "adjustments for two months that cancel out are both listed, and stop a stale closing" {
+  play(() => {
+    (before, id) = with_march_closed()
+    var all = before
+    all.skip_to(5, 3)
+    shown = all.look_at(4)
+    withdraw(all, id)
+    _ = all.ink(all.sam, hours_on(1, 5, 8, 15))
+    expect adjustments(all.sam, 4) == ["2027-01 7: 2.2 accepted", "2027-03 -7: 1.3 withdrew"]
+    expect figures(all.olga, 4) == ["Sam 0 0 0 0 0"]
+    expect all.olga.send(Server.closing.close(shown)) fails e and e.message == hours_changed
+  })
+}
+
+test "a first closing takes the earlier months, whose no-shows and overrulings are then adjusted" {
+  play(() => {
+    (before, id) = with_the_booking()
+    var all = before
+    _ = all.ink(all.sam, hours_on(4, 6, 8, 12))
+    all.skip_to(5, 3)
+    all.close(4)
+    expect figures(all.olga, 3) == ["Sam 7 0 0 7 0"] and figures(all.olga, 4) == ["Sam 4 0 0 4 0"]
+    expect month_for(all.olga, 3).closed is not none
+
+    all.skip_to(5, 4)
+    all.mark_no_show(id)
+    expect figures(all.olga, 5) == ["Sam 0 -7 0 0 -7"]
+    expect adjustments(all.sam, 5) == ["2027-03 -7: 1.3 marked_no_show"]
+    if each(true, false) {
+      all.overrule(id)
+      expect figures(all.olga, 5).is_empty()
+    } else {
+      all.skip_to(6, 1)
+      all.close(5)
+      all.overrule(id)
+      expect figures(all.olga, 6) == ["Sam 0 7 -7 0 0"]
+      expect adjustments(all.sam, 6) == ["2027-03 7: 1.4 overruled"]
+      expect figures(all.olga, 5) == ["Sam 0 -7 0 0 -7"]
+    }
   })
 }

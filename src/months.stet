@@ -15,7 +15,7 @@ import ./margin { MarginNote }
 import ./month_rules { is_due, is_in, minutes_due, pays_for }
 import ./names
 import ./payroll
-import ./payslip { NoteId, Payslip, Totals }
+import ./payslip { NoteId, Pay, Payslip, Totals }
 import ./state { BookingKey, database, State }
 
 pub data Month {
@@ -37,6 +37,8 @@ pub data Statement {
   items: List<Item>,
   no_shows: List<Citation>,
   totals: Totals,
+  adjustments: List<AdjustmentLine>,
+  pay: Pay,
   unanswered: Int,
   stranded: List<EntryId> = [],
   email: Text? = none,
@@ -53,6 +55,9 @@ pub data Item {
   note: MarginNote,
   overlap: Int = 0,
 }
+
+// What a closed month has gained or lost, and the notes behind that.
+pub data AdjustmentLine { key month: time.YearMonth, minutes: Int, notes: List<Citation> }
 
 // A margin note, and the wording that it's beside.
 pub data Citation { id: EntryId, cover: Cover, slot: Slot, note: MarginNote }
@@ -152,6 +157,8 @@ fn payslip_of(
 ) -> Payslip? {
   if db.is_closed(month) {
     access.ledger(db, viewer, id).payslips.first_where(slip => slip.month == month)
+  } else if db.is_first_open(month) {
+    payroll.next_payslip(month, access.bookings_of(db, viewer, id), access.ledger(db, viewer, id))
   } else {
     payroll.payslip_for(month, rows.filter(((key, _)) => key.0 == id))
   }
@@ -226,6 +233,12 @@ fn statement_for(
     items,
     no_shows: slip.no_shows.map(note => cite(db, viewer, substitute_id, note, here)),
     totals: slip.totals,
+    adjustments: slip.adjustments.map(it => AdjustmentLine {
+      month: it.month,
+      minutes: it.minutes,
+      notes: it.notes.map(note => cite(db, viewer, substitute_id, note, here)),
+    }),
+    pay: slip.pay,
     unanswered: slip.unanswered,
   }
 }

@@ -4,7 +4,7 @@ import ../share/slots { Slot }
 import ./book_rules
 import ./booking { Booking, Standing }
 import ./month_rules { most_minutes, pays_for }
-import ./payslip { Due, NoteId, Payslip, Totals }
+import ./payslip { Adjustment, Due, Ledger, NoteId, Pay, Payslip, Totals }
 import ./state { BookingKey }
 import ./tally
 
@@ -16,19 +16,78 @@ pub fn first_payslips(last: time.YearMonth, theirs: [(BookingKey, Booking)]) -> 
   in_turn.filter_map(month => payslip_for(month, theirs))
 }
 
+// The payslip for the first open month, which makes up for what has changed in the closed ones. So
+// this needs all of their bookings.
+pub fn next_payslip(
+  month: time.YearMonth,
+  theirs: [(BookingKey, Booking)],
+  ledger: Ledger,
+) -> Payslip? {
+  payslip_for(
+    month,
+    theirs,
+    adjustments: adjustments_before(month, theirs, ledger),
+    brought_forward: ledger.balance(),
+  )
+}
+
 // This is none if they aren't on the month's list.
-pub fn payslip_for(month: time.YearMonth, theirs: [(BookingKey, Booking)]) -> Payslip? {
+pub fn payslip_for(
+  month: time.YearMonth,
+  theirs: [(BookingKey, Booking)],
+  adjustments: List<Adjustment> = [],
+  brought_forward: Int = 0,
+) -> Payslip? {
   entered = theirs.filter(((_, saved)) => was_ever_in(month, saved))
-  if entered.is_empty() { return none }
+  if entered.is_empty() and adjustments.is_empty() and brought_forward == 0 { return none }
 
   dues = counted_in(month, dues_of_each(entered))
+  totals = totals_of(dues)
   Payslip {
     month,
-    totals: totals_of(dues),
+    totals,
     dues,
     no_shows: no_shows_in(month, entered),
     unanswered: entered.count(((_, saved)) => stands_in(month, saved, :penciled)),
+    adjustments,
+    pay: Pay(totals.total, adjustments.sum(it => it.minutes), brought_forward),
   }
+}
+
+fn adjustments_before(
+  first_open: time.YearMonth,
+  theirs: [(BookingKey, Booking)],
+  ledger: Ledger,
+) -> List<Adjustment> {
+  all_dues = dues_of_each(theirs)
+  months = Set.of(all_dues.map(due => due.slot.date.year_month()) + ledger.months()).keys()
+  var adjustments = List<Adjustment>()
+  for month in months.filter(it => it < first_open).sorted() {
+    dues = counted_in(month, all_dues)
+    minutes = totals_of(dues).total - ledger.settled(month)
+    if minutes == 0 { continue }
+
+    notes = notes_between(ledger.settled_dues(month), dues, theirs)
+    adjustments.push(Adjustment { month, minutes, notes, dues })
+  }
+
+  adjustments
+}
+
+// The notes that added the hours which are new, and that ended those which are gone.
+fn notes_between(was: [Due], now: [Due], theirs: [(BookingKey, Booking)]) -> List<NoteId> {
+  (before, after) = (was.map(due => due.note), now.map(due => due.note))
+  added = after.filter(note => not before.has(note))
+  ended = before.filter(note => not after.has(note)).map(note => next_decision(note, theirs))
+  Set.of(added + ended).keys().sorted_by(note => (note.entry, note.number))
+}
+
+// What's owed stays owed, so only ink is ever gone, and the next note that isn't a remark ended it.
+fn next_decision(acceptance: NoteId, theirs: [(BookingKey, Booking)]) -> NoteId {
+  (_, saved) = theirs.first_where(((key, _)) => key.1 == acceptance.entry)
+    else panic("a booking is never removed")
+  later = saved.notes()[acceptance.number..].find_where(note => note.act is not :remarked)
+  NoteId { ..acceptance, number: acceptance.number + 1 + (later else panic("the ink is gone")) }
 }
 
 fn was_ever_in(month: time.YearMonth, saved: Booking) -> Bool {

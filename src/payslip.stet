@@ -12,6 +12,18 @@ pub data Due { note: NoteId, slot: Slot, is_owed: Bool, overlap: Int = 0 }
 // These are in minutes.
 pub data Totals { inked: Int, owed: Int, overlap: Int, total: Int }
 
+// What a closed month has gained or lost since it was last settled. `dues` is how it then stood,
+// from which the next adjustment can tell what's new.
+pub data Adjustment { month: time.YearMonth, minutes: Int, notes: List<NoteId>, dues: List<Due> }
+
+// These are in minutes too. The two balances are zero or negative.
+pub data Pay { adjusted: Int, brought_forward: Int, to_pay: Int, carried_forward: Int }
+
+pub fn Pay.new(total: Int, adjusted: Int, brought_forward: Int) -> Pay {
+  net = total + adjusted + brought_forward
+  Pay { adjusted, brought_forward, to_pay: max(net, 0), carried_forward: min(net, 0) }
+}
+
 // `unanswered` is how many of the month's entries are in pencil, and so aren't counted.
 pub data Payslip {
   month: time.YearMonth,
@@ -19,7 +31,35 @@ pub data Payslip {
   no_shows: List<NoteId>,
   totals: Totals,
   unanswered: Int,
+  adjustments: List<Adjustment>,
+  pay: Pay,
 }
 
 // A substitute's payslips for the closed months that listed them, oldest first.
 pub data Ledger { payslips: List<Payslip> }
+
+pub fn Ledger.balance(self) -> Int { @payslips.last()?.pay.carried_forward else 0 }
+
+// A month's closed total, with the adjustments for it that have been closed since.
+pub fn Ledger.settled(self, month: time.YearMonth) -> Int {
+  @payslips.sum(slip => {
+    own = if slip.month == month { slip.totals.total } else { 0 }
+    own + slip.adjustments.sum(it => if it.month == month { it.minutes } else { 0 })
+  })
+}
+
+// The hours that make up what's settled.
+pub fn Ledger.settled_dues(self, month: time.YearMonth) -> List<Due> {
+  for slip in reverse @payslips {
+    if slip.adjustments.first_where(it => it.month == month) is some(latest) { return latest.dues }
+    if slip.month == month { return slip.dues }
+  }
+
+  []
+}
+
+// Every month for which anything has been settled.
+pub fn Ledger.months(self) -> List<time.YearMonth> {
+  @payslips.map(slip => slip.month)
+    + @payslips.flat_map(slip => slip.adjustments).map(it => it.month)
+}

@@ -222,6 +222,9 @@ pub State is saved_state.Stored {
     kept_paid = tx.keeps_rule("a closed month's payslips never change", stay_paid)
     proved require kept_paid
 
+    adds_up = not is_closing or (closed_through is some(last) and after.has_paid_through(last))
+    tx.guard_rule("no hour is paid twice or lost", adds_up)
+
     is_clear = each_change(before, after, (key, was, row) => {
       row.latest.standing is not :inked
         or was?.latest.standing == :inked
@@ -290,6 +293,14 @@ fn each_change(
     } else {
       rule(key, none, opened(row))
     }
+  })
+}
+
+fn State.has_paid_through(self, last: time.YearMonth) -> Bool {
+  ids = Set.of(@bookings.all().keys().map(key => key.0) + @ledgers.all().keys())
+  ids.keys().all(id => {
+    theirs = @bookings.all().under(id).values().map(row => copy opened(row))
+    closing_rules.pays_what_is_due(payslips_in(@ledgers.get(id)), theirs, last)
   })
 }
 

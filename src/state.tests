@@ -344,6 +344,23 @@ test "a closed month's payslips can't be changed, removed or added to" {
   expect broken == "a closed month's payslips never change"
 }
 
+test "a closing can't pay too much, too little or nothing, or make up a balance" {
+  tampering = each(0..5)
+  broken = broken_once_closed(2, "olga", db => {
+    close(edit db, 3, "olga")
+    match tampering {
+      0 => edit_payslips(edit db, slips => { slips[0].pay.to_pay += 1 })
+      1 => edit_payslips(edit db, slips => { slips[0].pay.to_pay -= 1 })
+      2 => edit_payslips(edit db, slips => { slips[0].pay.carried_forward -= 1 })
+      3 => edit_payslips(edit db, slips => slips.push(copy slips[0]))
+      else => edit_payslips(edit db, slips => slips.clear())
+    }
+  })
+
+  expect broken == "no hour is paid twice or lost"
+  expect broken_once_closed(2, "olga", db => close(edit db, 3, "olga")) == ""
+}
+
 // Returns whether a start would find the book in order, and clear of overlapping ink, if another
 // release had left one of Sam's bookings like this.
 fn audited(number: Int, tamper: fn(edit Booking)) -> (Bool, Bool) {

@@ -17,11 +17,13 @@ pub fn overlap(slot: Slot, earlier: [Slot]) -> Int {
     }
   }
 
+  // The first open month adds up all the closed ones again, and few hours overlap any others.
+  if earlier.all(other => not other.overlaps(slot)) { return 0 }
+
   var repeated = 0
   for minute in slot.start..slot.end {
     invariant repeated == taken_before(slot, earlier, minute)
     invariant 0 <= repeated <= minute - slot.start
-    invariant if earlier.all(other => not other.overlaps(slot)) { repeated == 0 }
     invariant every other in earlier {
       if other.overlaps(slot) {
         repeated >= min(minute, other.end) - max(slot.start, other.start)
