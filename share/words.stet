@@ -26,10 +26,11 @@ pub fn hours(slot: Slot) -> Text { "{clock(slot.start)} – {clock(slot.end)}" }
 pub fn day_and_hours(slot: Slot) -> Text { "{day(slot.date)}, {hours(slot)}" }
 
 pub fn length(minutes: Int) -> Text {
-  match (minutes / 60, minutes % 60) {
-    (whole, 0) => "{whole} h"
-    (0, rest) => "{rest} min"
-    (whole, rest) => "{whole} h {rest} min"
+  sign = if minutes < 0 { "-" } else { "" }
+  match (minutes.abs() / 60, minutes.abs() % 60) {
+    (whole, 0) => "{sign}{whole} h"
+    (0, rest) => "{sign}{rest} min"
+    (whole, rest) => "{sign}{whole} h {rest} min"
   }
 }
 
@@ -40,4 +41,5 @@ pub fn person(name: Str, email: Text?) -> Text {
 
 expect [0, 510, 720, 1_439].map(it => clock(it)) == ["12:00 am", "8:30 am", "12:00 pm", "11:59 pm"]
 expect [0, 45, 420, 210].map(it => length(it)) == ["0 h", "45 min", "7 h", "3 h 30 min"]
+expect [-45, -420, -210].map(it => length(it)) == ["-45 min", "-7 h", "-3 h 30 min"]
 expect day(time.Date { year: 2027, month: 3, day: 7 }) == "Sun, Mar 7"

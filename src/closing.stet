@@ -9,6 +9,7 @@ import ./access
 import ./access { Viewer }
 import ./account
 import ./names
+import ./notices
 import ./payroll
 import ./payslip { Ledger, Payslip }
 import ./register
@@ -82,12 +83,16 @@ export mutation close(_: Staff, edit db: State, edit tx: Tx, seen: Seen<Version>
 
   closing = to_close(db, author, month)
   seen.check_unchanged(version_of(month, closing), hours_changed)
+  signature = register.signature(db, tx)
   for (id, slips) in closing {
     payslips = access.ledger(db, author, id).payslips + slips
     db.ledgers.put(id, Private(id, Ledger { payslips }))
+    if slips.last() is some(slip) and slip.month == month {
+      notices.tell_pay(db, edit tx, id, slip, signature)
+    }
   }
 
-  db.closings.insert(month.first_day(), register.signature(db, tx))
+  db.closings.insert(month.first_day(), signature)
   db.closed_through = month
 }
 

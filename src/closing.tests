@@ -1,5 +1,5 @@
 import tasks
-import server/scenarios { TestClient, anonymous, kill, start }
+import server/scenarios { TestClient, anonymous, checkpoint, kill, last_as_reply, start, wait }
 import ./bookings { EntryId, Hours }
 import ./cast { Cast, hours, in_2027, open_school, seen }
 import ./main { play }
@@ -114,13 +114,16 @@ test "a closing is refused just if hours have changed since the office looked" {
       :later_month => _ = all.ink(all.sam, hours_on(4, 6, 8, 12))
     }
 
-    rows = scenarios.stored_rows("ledgers")
+    wait(1m)
+    (rows, since) = (scenarios.stored_rows("ledgers"), checkpoint())
     if meanwhile is :remark | :offer | :rename | :later_month {
       all.olga.send(Server.closing.close(shown))
       expect month_for(all.olga, 3).closed is not none
     } else {
       expect all.olga.send(Server.closing.close(shown)) fails e and e.message == hours_changed
       expect month_for(all.olga, 3).closed is none and scenarios.stored_rows("ledgers") == rows
+      wait(1m)
+      expect since.outgoing_calls("MAIL").is_empty()
     }
   })
 }
@@ -276,5 +279,65 @@ test "a first closing takes the earlier months, whose no-shows and overrulings a
       expect adjustments(all.sam, 6) == ["2027-03 7: 1.4 overruled"]
       expect figures(all.olga, 5) == ["Sam 0 -7 0 0 -7"]
     }
+  })
+}
+
+fn lines_mailed(since: scenarios.Checkpoint, name: Str) -> List<Text> {
+  sent = since.outgoing_calls("MAIL {name}@example.com")
+  expect sent.size == 1
+  last_as_reply(sent).body.lines().filter(line => not line.is_blank()).map(line => Text(line))
+}
+
+test "a closing mails those on the month's list their own hours, unless they're disabled" {
+  play(() => {
+    (before, id) = with_the_booking()
+    var all = before
+    uma = people.invited("Uma")
+    _ = all.ink(uma.0, hours(3, 8, 12))
+    _ = all.ink(all.tia, hours_on(2, 26, 8, 12))
+    all.skip_to(4, 1, hour: 0)
+    all.olga.send(Server.people.set_disabled(uma.1, true))
+
+    march = checkpoint()
+    all.close(3)
+    wait(1m)
+    expect march.outgoing_calls("MAIL").size == 1
+    expect lines_mailed(march, "sam") == [
+      "Olga of Elm Street School closed March 2027 for payroll on Thu, Apr 1, 2027, 12:00 am.",
+      "Your hours to pay: 7 h",
+      "https://app.example/months/{id.substitute_id}?month=2027-03",
+    ]
+
+    withdraw(all, id)
+    _ = all.ink(all.tia, hours_on(3, 31, 8, 12))
+    all.skip_to(5, 3)
+    april = checkpoint()
+    all.close(4)
+    wait(1m)
+    expect april.outgoing_calls("MAIL").size == 2
+    expect lines_mailed(april, "sam")[1..3] == ["Your hours to pay: 0 h", "Carried forward: -7 h"]
+    expect lines_mailed(april, "tia")[1] == "Your hours to pay: 4 h"
+  })
+}
+
+test "a first closing is saved and mailed once, through crashes, disk faults and a restart" {
+  set_time_limit(5m)
+  play(() => {
+    var all = with_the_booking().0
+    _ = all.ink(all.sam, hours_on(4, 6, 8, 12))
+    all.skip_to(5, 3)
+    closing = Server.closing.close(all.look_at(4))
+    same_call = all.olga.with_header("idempotency-key", "one-press")
+    scenarios.set_peer("smtp", :down, optional: true)
+    _ = simulate(() => same_call.post_call(closing))
+    same_call.send(closing)
+    kill()
+
+    scenarios.set_peer("smtp", :ok)
+    restarted = checkpoint()
+    start([])
+    wait(20m)
+    expect figures(all.olga, 3) == ["Sam 7 0 0 7 0"] and figures(all.olga, 4) == ["Sam 4 0 0 4 0"]
+    expect lines_mailed(restarted, "sam")[1] == "Your hours to pay: 4 h"
   })
 }

@@ -1,22 +1,32 @@
-// Mails a substitute when the office decides anything about one of their bookings, and the office
-// when a substitute declines or withdraws. It's a courtesy: what's owed goes by the note's time,
-// and not by when the mail arrives.
+// Mails a substitute when the office decides anything about one of their bookings or closes their
+// month, and the office when a substitute declines or withdraws. It's a courtesy: what's owed goes
+// by the note's time, and not by when the mail arrives.
 import error
 import json { Json }
 import smtp
+import time
 import server/backend { Tx }
 import server/jobs
 import server/mail
 import ../share/words
 import ./access
-import ./booking { Booking }
+import ./booking { Booking, Signature }
 import ./mail_settings
 import ./margin
+import ./payslip { Payslip }
 import ./school { School }
 import ./state { BookingKey, database, State }
 
-// It's for the entry's substitute, unless `clerk_id` names someone in the office.
-data Notice { substitute_id: Text, number: Int, subject: Text, text: Text, clerk_id: Text? = none }
+// It's for the substitute, unless `clerk_id` names someone in the office. It links to their entry
+// with this `number`, or else to their statement for `month`.
+data Notice {
+  substitute_id: Text,
+  number: Int?,
+  subject: Text,
+  text: Text,
+  clerk_id: Text? = none,
+  month: time.YearMonth? = none,
+}
 
 Notice is Json { is_saved = true }
 
@@ -52,6 +62,29 @@ pub fn tell_office(db: State, edit tx: Tx, key: BookingKey) {
   }
 }
 
+// The same, for a closing. Its mails share an owner, so that they don't hold up anyone's offers.
+pub fn tell_pay(db: State, edit tx: Tx, substitute_id: Str, slip: Payslip, closer: Signature) {
+  (school, month) = (access.school_of(db), words.month(slip.month))
+  (at, to_pay) = (margin.full_stamp(closer.at, school.time_zone()), words.length(slip.pay.to_pay))
+  var lines: List<Text> = [
+    "{closer.name} of {school.name} closed {month} for payroll on {at}.",
+    "Your hours to pay: {to_pay}",
+  ]
+
+  if slip.pay.carried_forward < 0 {
+    lines.push("Carried forward: {words.length(slip.pay.carried_forward)}")
+  }
+
+  (subject, text) = ("{month} is closed: {to_pay} to pay", lines.join("\n\n"))
+  Notices {}.add(edit tx, "closing", Notice {
+    substitute_id,
+    number: none,
+    subject,
+    text,
+    month: slip.month,
+  })
+}
+
 fn describe(saved: Booking, school: School) -> Text {
   note = saved.latest
   at = margin.full_stamp(note.signature.at, school.time_zone())
@@ -85,7 +118,7 @@ fn describe(saved: Booking, school: School) -> Text {
 pub fn send_queued() { Notices {}.run_calls(database, :one_peer, job => send(job)) }
 
 fn send(job: jobs.Job<Notice>) {
-  Notice { substitute_id, number, subject, text, clerk_id } = job.value
+  Notice { substitute_id, number, subject, text, clerk_id, month } = job.value
   member = database.members().get(clerk_id else substitute_id) else return
   if member.disabled { return }
 
@@ -95,7 +128,13 @@ fn send(job: jobs.Job<Notice>) {
   address =
     smtp.Address.parse_international(member.name) else fail jobs.give_up(error.other("bad address"))
   mailer = mail_settings.mailer()
-  link: Href = "{mail_settings.site_url()}/entries/{substitute_id}/{number}"
+  site = mail_settings.site_url()
+  link: Href = match (number, month) {
+    (some(entry), _) => "{site}/entries/{substitute_id}/{entry}"
+    (none, some(closed)) => "{site}/months/{substitute_id}?month={closed}"
+    (none, none) => site
+  }
+
   message = smtp.Mail {
     sender: smtp.Mailbox { name: "The Cover Book", address: mailer.sender },
     to: [smtp.Mailbox { name: "", address }],

@@ -137,5 +137,6 @@ test "the office's mail outlasts an outage, and skips whoever has left the offic
 
 test "a notice that an earlier release queued is still for its substitute" {
   queued = `{"substitute_id":"sam","number":1,"subject":"Booking offered","text":"Hello"}`
-  expect json.decode_saved<Notice>(queued).clerk_id is none
+  notice = json.decode_saved<Notice>(queued)
+  expect notice.clerk_id is none and notice.number == 1
 }
