@@ -100,7 +100,10 @@ q { color: var(--ink); font: italic 0.98rem/1.3 var(--font-heading) }
 .sheet .stats { padding-block: 1rem; border-top: 3px double var(--ink); border-bottom: 1px solid var(--ink) }
 .stats > div { padding-block: 0; border: 0 }
 .stats dd { color: var(--ink); font-family: var(--font-heading); font-weight: 400 }
-.stats .total dd { font-weight: 700; text-decoration: underline double 1px; text-underline-offset: 0.3rem }
+.sheet .stats.pay { margin-top: 0; border-top: 0 }
+.closed { font: italic 1.1rem var(--font-heading) }
+.closed .stamp { margin-right: 0.3rem; color: var(--ink) }
+.stats .to-pay dd { font-weight: 700; text-decoration: underline double 1px; text-underline-offset: 0.3rem }
 .owed, .stats .owed dd { color: var(--red-ink) }
 .ledger td { height: auto; padding-block: 0.6rem; border-color: var(--ruling); white-space: normal }
 .ledger small { display: block; color: var(--pencil) }

@@ -95,6 +95,20 @@ pub fn Cast.look_at(self, month: time.Month) -> Seen<closing.Version> {
 
 pub fn Cast.close(self, month: time.Month) { @olga.send(Server.closing.close(@look_at(month))) }
 
+// The payroll sheet's file name, and its rows without their addresses.
+pub fn sheet(clerk: TestClient, month: time.Month) -> (Text, List<Text>) {
+  tab = clerk.open_tab("/months?month={in_2027(month)}")
+  tab.click("Download for payroll")
+  file = tab.downloads().last() else panic("nothing was downloaded")
+  tab.close()  // An open tab would keep asking for changes through a wait of weeks.
+  rows = file.text().lines()[1..].map(line => {
+    cells = line.split(',').list()
+    "{cells[0]} {cells[2..].join(",")}"
+  })
+
+  (file.name, rows)
+}
+
 pub fn Cast.minutes_due(self) -> Int {
   @olga.send(Server.months.statements(none)).statements.sum(it => it.totals.total)
 }

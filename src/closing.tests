@@ -1,7 +1,8 @@
 import tasks
+import test_tabs { css }
 import server/scenarios { TestClient, anonymous, checkpoint, kill, last_as_reply, start, wait }
 import ./bookings { EntryId, Hours }
-import ./cast { Cast, hours, in_2027, open_school, seen }
+import ./cast { Cast, hours, in_2027, open_school, seen, sheet }
 import ./main { play }
 import ./months { Month }
 import ./payslip { Pay }
@@ -339,5 +340,57 @@ test "a first closing is saved and mailed once, through crashes, disk faults and
     wait(20m)
     expect figures(all.olga, 3) == ["Sam 7 0 0 7 0"] and figures(all.olga, 4) == ["Sam 4 0 0 4 0"]
     expect lines_mailed(restarted, "sam")[1] == "Your hours to pay: 4 h"
+  })
+}
+
+test "the sheet is a draft until its month is closed, and then stays as it was" with test_tabs {
+  play(() => {
+    (before, id) = with_the_booking()
+    var all = before
+    all.skip_to(3, 31, hour: 23, minute: 59)
+    rows: List<Text> = ["Sam 7.00,0.00,0.00,7.00,0.00,0.00,7.00,0.00"]
+    expect sheet(all.olga, 3) == ("cover-2027-03-draft.csv", rows)
+    all.skip_to(4, 1, hour: 0)
+    all.close(3)
+    withdraw(all, id)
+    _ = all.ink(all.tia, hours_on(3, 31, 8, 12))
+    expect sheet(all.olga, 3) == ("cover-2027-03.csv", rows)
+  })
+}
+
+test "the list, the statements and the sheet show adjustments and balances" with test_tabs {
+  play(() => {
+    (before, id) = with_march_closed()
+    var all = before
+    withdraw(all, id)
+    _ = all.ink(all.sam, hours_on(4, 6, 8, 12))
+    _ = all.ink(all.tia, hours_on(3, 31, 8, 12))
+    expect sheet(all.olga, 4).1 == [
+      "Sam 4.00,0.00,0.00,4.00,-7.00,0.00,0.00,-3.00",
+      "Tia 0.00,0.00,0.00,0.00,4.00,0.00,4.00,0.00",
+    ]
+
+    list = all.olga.open_tab("/months")
+    expect list.texts(css(".pay dd")) == ["-3 h", "0 h", "4 h", "-3 h"]
+    expect list.texts(css("tbody tr:has(a)"))
+      == ["Sam — 4 h — — 4 h -7 h — 0 h -3 h", "Tia — — — — 0 h 4 h — 4 h —"]
+    list.click("Previous month")
+    expect list.texts(css(".closed")) == ["Closed by Olga on Thu, Apr 1, 2027, 9:00 am"]
+    list.close()
+
+    tab = all.tia.open_tab("/months")
+    expect tab.texts(css(".pay dd")) == ["4 h", "0 h", "4 h", "0 h"]
+    expect tab.texts(css("tbody tr:has(a)")) == [
+      "March 2027 Mr. Reed, Math: Wed, Mar 31, 8:00 am – 12:00 pm Tia accepted Mon, Apr 5, 2027, 9:00 am 4 h",
+    ]
+    tab.click(css(".cited"))
+    expect tab.texts(css(".margin [aria-current] .signature span")) == ["Tia accepted"]
+    tab.close()
+
+    all.skip_to(5, 3)
+    all.close(4)
+    _ = all.ink(all.sam, hours_on(5, 4, 8, 15))
+    expect sheet(all.olga, 5).1 == ["Sam 7.00,0.00,0.00,7.00,0.00,-3.00,4.00,0.00"]
+    expect all.sam.open_tab("/months").texts(css(".pay dd")) == ["0 h", "-3 h", "4 h", "0 h"]
   })
 }

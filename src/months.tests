@@ -135,35 +135,40 @@ test "the payroll sheet keeps the minutes of an hour" with test_tabs {
     _ = all.ink(all.sam, Hours { ..hours(1, 11, 13), start: slots.clock_at(11 * 60 + 20) })
     tab = all.olga.open_tab("/months")
     tab.click("Download for payroll")
-    expect tab.downloads()[0].text().lines()[1..] == ["Sam,sam@example.com,1.67,3.75,0.67,4.75"]
+    expect tab.downloads()[0].text().lines()[1..]
+      == ["Sam,sam@example.com,1.67,3.75,0.67,4.75,0.00,0.00,4.75,0.00"]
   })
 }
 
 test "the office's totals link to the notes that left hours owed" with test_tabs {
   play(() => {
     tab = busy_month().olga.open_tab("/months")
-    expect tab.texts(css(".stats dd")) == ["12 h", "13 h", "4 h", "21 h"]
+    expect tab.texts(css(".worked dd")) == ["12 h", "13 h", "4 h", "21 h"]
     expect tab.is_visible("Not counted: 1 entry still in pencil")
-    expect tab.texts(css("tbody tr:has(a)"))
-      == ["Sam Mon, Mar 1, canceled Tue, Mar 2, changed 9 h 13 h 4 h 18 h", "Tia — 3 h — — 3 h"]
+    expect tab.texts(css("tbody tr:has(a)")) == [
+      "Sam Mon, Mar 1, canceled Tue, Mar 2, changed 9 h 13 h 4 h 18 h — — 18 h —",
+      "Tia — 3 h — — 3 h — — 3 h —",
+    ]
 
     tab.click("Download for payroll")
-    expect tab.downloads()[0].text().lines()[1..]
-      == ["Sam,sam@example.com,9.00,13.00,4.00,18.00", "Tia,tia@example.com,3.00,0.00,0.00,3.00"]
+    expect tab.downloads()[0].text().lines()[1..] == [
+      "Sam,sam@example.com,9.00,13.00,4.00,18.00,0.00,0.00,18.00,0.00",
+      "Tia,tia@example.com,3.00,0.00,0.00,3.00,0.00,0.00,3.00,0.00",
+    ]
 
     tab.click("Tue, Mar 2, changed")
     expect tab.texts(css(".margin [aria-current] .signature"))
       == ["Olga changed Mon, Mar 1, 2027, 1:00 pm"]
     tab.back()
     tab.click("Tia")
-    expect tab.texts(css(".stats dd")) == ["3 h", "0 h", "0 h", "3 h"]
+    expect tab.texts(css(".worked dd")) == ["3 h", "0 h", "0 h", "3 h"]
   })
 }
 
 test "a substitute's statement lists the hours that count, each with its note" with test_tabs {
   play(() => {
     tab = busy_month().sam.open_tab("/months")
-    expect tab.texts(css(".stats dd")) == ["9 h", "13 h", "4 h", "18 h"]
+    expect tab.texts(css(".worked dd")) == ["9 h", "13 h", "4 h", "18 h"]
     expect tab.texts(css("td div > b")) == ["7 h", "4 h", "2 h", "5 h"]
     expect tab.texts(css(".signature span"))
       == ["Olga canceled", "Sam accepted", "Olga changed", "Sam accepted"]
@@ -194,7 +199,7 @@ test "a statement lists a standing no-show as nothing, and an overruled one as o
     all.overrule(id)
     tab.reload()
     expect tab.texts(css(".signature span")) == ["Sam accepted", "Hal overruled the no-show"]
-    expect totals_in(all.olga, 3) == [Totals { inked: 300, owed: 420, overlap: 300, total: 420 }]
+    expect cast.sheet(all.olga, 3).1 == ["Sam 5.00,7.00,5.00,7.00,0.00,0.00,7.00,0.00"]
   })
 }
 
@@ -206,13 +211,15 @@ test "the office tells namesakes apart by their addresses" with test_tabs {
     all.rename(all.tia, "Sam")
 
     tab = all.olga.open_tab("/months")
-    expect tab.texts(css("tbody tr:has(a)"))
-      == ["Sam sam@example.com — 7 h — — 7 h", "Sam tia@example.com — 4 h — — 4 h"]
+    expect tab.texts(css("tbody tr:has(a)")) == [
+      "Sam sam@example.com — 7 h — — 7 h — — 7 h —",
+      "Sam tia@example.com — 4 h — — 4 h — — 4 h —",
+    ]
     tab.click("Download for payroll")
     expect tab.downloads()[0].text().replace("\u{feff}", "").lines() == [
-      "Substitute,Email,Hours in ink,Hours still owed,Overlap,Total hours",
-      "Sam,sam@example.com,7.00,0.00,0.00,7.00",
-      "Sam,tia@example.com,4.00,0.00,0.00,4.00",
+      "Substitute,Email,Hours in ink,Hours still owed,Overlap,Total hours,Adjustments,Brought forward,Hours to pay,Carried forward",
+      "Sam,sam@example.com,7.00,0.00,0.00,7.00,0.00,0.00,7.00,0.00",
+      "Sam,tia@example.com,4.00,0.00,0.00,4.00,0.00,0.00,4.00,0.00",
     ]
 
     tab.visit("/months/{tias.substitute_id}")

@@ -3,9 +3,9 @@ import icons { Icon }
 import time
 import ../../share/words
 import ../../src/account
-import ../../src/months { Month }
+import ../../src/months { Closed, Month }
 import ./layout { Shell }
-import ./month_tables { Figures, ItemTable, NoShowTable, TotalsTable }
+import ./month_tables { AdjustmentTable, Figures, ItemTable, NoShowTable, TotalsTable }
 import ./payroll_sheet
 
 view MonthScreen(month: time.YearMonth? = none) at "/months" in Shell {
@@ -35,7 +35,8 @@ view OfficeMonth(found: Month) {
         <Icon name={icons.download}/>"Download for payroll"
       </button>
     </MonthHeader>
-    <Figures statements={found.statements}/>
+    <ClosedBy closed={found.closed}/>
+    <Figures statements={found.statements} is_closed={found.closed is not none}/>
     <TotalsTable found={found}/>
     <Footnote/>
   </main>
@@ -53,13 +54,15 @@ view StatementSheet(found: Month, substitute_id: Str) {
     <MonthHeader month={found.month} subtitle={@subtitle}>
       <button on.click={Window.print()}><Icon name={icons.printer}/>"Print"</button>
     </MonthHeader>
-    <Figures statements={@theirs}/>
+    <ClosedBy closed={found.closed}/>
+    <Figures statements={@theirs} is_closed={found.closed is not none}/>
     <ItemTable
       items={@theirs.flat_map(statement => statement.items)}
       stranded={@theirs.flat_map(statement => statement.stranded)}
     />
-    for statement in @theirs if not statement.no_shows.is_empty() {
-      <NoShowTable no_shows={statement.no_shows}/>
+    for statement in @theirs {
+      if not statement.no_shows.is_empty() { <NoShowTable no_shows={statement.no_shows}/> }
+      if not statement.adjustments.is_empty() { <AdjustmentTable lines={statement.adjustments}/> }
     }
     <Footnote/>
   </main>
@@ -85,8 +88,19 @@ view MonthHeader(month: time.YearMonth, subtitle: Str, children: view()) {
   </header>
 }
 
+view ClosedBy(closed: Closed?) {
+  signed = closed else return
+
+  <p class="closed">
+    <strong class="stamp">"Closed"</strong>
+    " by {signed.name}"
+    if signed.name_now != signed.name { " (now {signed.name_now})" }
+    " on {signed.at}"
+  </p>
+}
+
 view Footnote() {
   <p class="footnote">
-    "Hours are still owed if they were in ink, and were canceled or changed after the cutoff, or if their no-show was overruled. Where they overlap the same substitute's other hours, that time is counted once."
+    "Hours are still owed if they were in ink, and were canceled or changed after the cutoff, or if their no-show was overruled. Where they overlap the same substitute's other hours, that time is counted once. A closed month stays as it was, and any later change is an adjustment in the first open one. A balance below zero is carried forward."
   </p>
 }

@@ -7,22 +7,29 @@ import ../../share/words
 import ../../src/booking { Cover }
 import ../../src/bookings { EntryId }
 import ../../src/margin { MarginNote }
-import ../../src/months { Citation, Item, Month, Statement }
-import ../../src/payslip { Totals }
+import ../../src/months { AdjustmentLine, Citation, Item, Month, Statement }
+import ../../src/payslip { Pay, Totals }
 import ./entry { DisabledMark, NoteText, address_of }
 
-pub view Figures(statements: List<Statement>) {
+pub view Figures(statements: List<Statement>, is_closed: Bool) {
   live unanswered = statements.sum(it => it.unanswered)
 
-  <dl class="stats">
+  <dl class="stats worked">
     <Figure label="In ink" minutes={statements.sum(it => it.totals.inked)}/>
     <Figure label="Still owed" minutes={statements.sum(it => it.totals.owed)} class="owed"/>
     <Figure label="Less overlap" minutes={statements.sum(it => it.totals.overlap)}/>
     <Figure label="Total" minutes={statements.sum(it => it.totals.total)} class="total"/>
   </dl>
+  <dl class="stats pay">
+    <Figure label="Adjustments" minutes={statements.sum(it => it.pay.adjusted)}/>
+    <Figure label="Brought forward" minutes={statements.sum(it => it.pay.brought_forward)}/>
+    <Figure label="Hours to pay" minutes={statements.sum(it => it.pay.to_pay)} class="to-pay"/>
+    <Figure label="Carried forward" minutes={statements.sum(it => it.pay.carried_forward)}/>
+  </dl>
   if @unanswered > 0 {
     <p class="footnote">
-      "Not counted: {@unanswered.with_noun("entry", "entries")} still in pencil"
+      "Not counted: {@unanswered.with_noun("entry", "entries")} "
+      if is_closed { "in pencil at the closing" } else { "still in pencil" }
     </p>
   }
 }
@@ -32,13 +39,36 @@ view Figure(label: Str, minutes: Int, ...div) {
 }
 
 // A table's rows are flat, so that it can sort them. `position` leads back to the statement.
-data TotalsRow { position: Int, name: Text, inked: Int, owed: Int, overlap: Int, total: Int }
+data TotalsRow {
+  position: Int,
+  name: Text,
+  inked: Int,
+  owed: Int,
+  overlap: Int,
+  total: Int,
+  adjusted: Int,
+  brought_forward: Int,
+  to_pay: Int,
+  carried_forward: Int,
+}
 
 TotalsRow is fields.Fields
 
 fn TotalsRow.new(position: Int, statement: Statement) -> TotalsRow {
   Totals { inked, owed, overlap, total } = statement.totals
-  TotalsRow { position, name: statement.name, inked, owed, overlap, total }
+  Pay { adjusted, brought_forward, to_pay, carried_forward } = statement.pay
+  TotalsRow {
+    position,
+    name: statement.name,
+    inked,
+    owed,
+    overlap,
+    total,
+    adjusted,
+    brought_forward,
+    to_pay,
+    carried_forward,
+  }
 }
 
 pub view TotalsTable(found: Month) {
@@ -50,6 +80,10 @@ pub view TotalsTable(found: Month) {
     data_table.column("owed", "Still owed", numeric: true),
     data_table.column("overlap", "Overlap", numeric: true),
     data_table.column("total", "Total", numeric: true),
+    data_table.column("adjusted", "Adjustments", numeric: true),
+    data_table.column("brought_forward", "Brought forward", numeric: true),
+    data_table.column("to_pay", "Hours to pay", numeric: true),
+    data_table.column("carried_forward", "Carried forward", numeric: true),
   ]
   live table = data_table.table(@rows, row => "{row.position}", @columns, is_paged: false)
 
@@ -73,7 +107,12 @@ pub view TotalsTable(found: Month) {
         "inked" => "{length_or_dash(row.inked)}"
         "owed" => <span class.owed={row.owed > 0}>{length_or_dash(row.owed)}</span>
         "overlap" => "{length_or_dash(row.overlap)}"
-        else => <a href={address}><b>{words.length(row.total)}</b></a>
+        "total" => <a href={address}>{words.length(row.total)}</a>
+        "adjusted" if statement.adjustments.is_empty() => "—"
+        "adjusted" => <a href={address}>{words.length(row.adjusted)}</a>
+        "brought_forward" => "{length_or_dash(row.brought_forward)}"
+        "to_pay" => <a href={address}><b>{words.length(row.to_pay)}</b></a>
+        else => "{length_or_dash(row.carried_forward)}"
       }
     }
   </data_table.Table>
@@ -169,6 +208,46 @@ pub view NoShowTable(no_shows: List<Citation>) {
         "hours" => <CoveredHours slot={missed.slot} cover={missed.cover} is_struck={true}/>
         "note" => <CitedNote id={missed.id} note={missed.note}/>
         else => <b>{words.length(0)}</b>
+      }
+    }
+  </data_table.Table>
+}
+
+data AdjustmentRow { position: Int, month: time.Date, minutes: Int }
+
+AdjustmentRow is fields.Fields
+
+fn AdjustmentRow.new(position: Int, line: AdjustmentLine) -> AdjustmentRow {
+  AdjustmentRow { position, month: line.month.first_day(), minutes: line.minutes }
+}
+
+pub view AdjustmentTable(lines: List<AdjustmentLine>) {
+  live rows = List.filled_by(lines.size, i => AdjustmentRow(i, lines[i]))
+  live columns = [
+    data_table.column("month", "Adjustment for"),
+    data_table.column("notes", "Margin notes", sortable: false, has_data: false),
+    data_table.column("minutes", "Counted", numeric: true),
+  ]
+  live table = data_table.table(@rows, row => "{row.position}", @columns, is_paged: false)
+
+  <data_table.Table table={@table} label="Adjustments" class="ledger">
+    view cell(row, field) {
+      line = lines.get(row.position) else return
+      match field {
+        "month" => <a href="?month={line.month}">{words.month(line.month)}</a>
+        "notes" => {
+          <div class="stack">
+            for i, cited in line.notes key i {
+              <div>
+                <small>
+                  "{cited.cover.teacher}, {cited.cover.lesson}: {words.day_and_hours(cited.slot)}"
+                </small>
+                <CitedNote id={cited.id} note={cited.note}/>
+              </div>
+            }
+          </div>
+        }
+        else => <b>{words.length(row.minutes)}</b>
       }
     }
   </data_table.Table>

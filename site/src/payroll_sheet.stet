@@ -2,19 +2,24 @@
 import browser
 import csv
 import ../../src/months { Month }
-import ../../src/payslip { Totals }
+import ../../src/payslip { Pay, Totals }
 
 pub fn download(found: Month) {
-  var sheet =
-    row(["Substitute", "Email", "Hours in ink", "Hours still owed", "Overlap", "Total hours"])
+  var sheet = row([
+    "Substitute", "Email", "Hours in ink", "Hours still owed", "Overlap", "Total hours",
+    "Adjustments", "Brought forward", "Hours to pay", "Carried forward",
+  ])
   for statement in found.statements {
     Totals { inked, owed, overlap, total } = statement.totals
-    (name, email) = (statement.name, statement.email else "")
-    sheet += row([name, email, hours(inked), hours(owed), hours(overlap), hours(total)])
+    Pay { adjusted, brought_forward, to_pay, carried_forward } = statement.pay
+    minutes = [inked, owed, overlap, total, adjusted, brought_forward, to_pay, carried_forward]
+    sheet += row([statement.name, statement.email else ""] + minutes.map(it => hours(it)))
   }
 
+  draft = if found.closed is none { "-draft" } else { "" }
+
   // Without the byte-order mark, Excel garbles accented names.
-  Files.download(File(["\u{feff}{sheet}"], "cover-{found.month}.csv"))
+  Files.download(File(["\u{feff}{sheet}"], "cover-{found.month}{draft}.csv"))
 }
 
 // The writer keeps a cell from running as a formula. It also quotes every cell in a row that has an
@@ -32,6 +37,7 @@ const separators = ascii_set(",;\t\r\n")
 expect row(["Rao, Uma", "u@example.com"]).trim() == `"Rao, Uma","u@example.com"`
 expect row([`Uma "U"`, "u@example.com"]).trim() == `"Uma ""U""","u@example.com"`
 expect row(["=1+1", "u@example.com"]).trim() == `"'=1+1","u@example.com"`
+expect row(["Uma", "u@example.com", hours(-425)]).trim() == "Uma,u@example.com,-7.08"
 expect row(["Uma", "=u@example.com"]).trim() == `"Uma","'=u@example.com"`
 
 fn hours(minutes: Int) -> Text { (F64(minutes) / 60.0).to_fixed(2) }
