@@ -394,3 +394,58 @@ test "the list, the statements and the sheet show adjustments and balances" with
     expect all.sam.open_tab("/months").texts(css(".pay dd")) == ["0 h", "-3 h", "4 h", "0 h"]
   })
 }
+
+test "the office sees the hours to pay and what's in pencil, and closes the month" with test_tabs {
+  play(() => {
+    var all = with_the_booking().0
+    _ = all.ink(all.sam, hours_on(4, 6, 8, 12))
+    _ = all.pencil(all.tia, hours_on(4, 7, 8, 12))
+    _ = all.pencil(all.tia, hours_on(3, 9, 8, 12))
+    all.skip_to(5, 3)
+    tab = all.olga.open_tab("/months")
+    expect not tab.is_visible("Close the month")
+    tab.click("Previous month")
+    tab.click("Close the month")
+    expect tab.texts(css(".payees li")) == ["Sam 4 h to pay", "Tia 0 h to pay"]
+    expect tab.texts(css(".unanswered")) == ["In pencil, and not counted: 1 entry"]
+    expect tab.texts(css(".earlier li")) == ["March 2027 7 h"]
+
+    tab.set_network(each(:ok, :lost_reply(1)))
+    tab.click("Close it for payroll")
+    wait(20s)
+    expect tab.count(css("dialog")) == 0 and not tab.is_visible("Close the month")
+    expect tab.texts(css(".closed")) == ["Closed by Olga on Mon, May 3, 2027, 9:00 am"]
+    expect tab.has_text(css("main"), "Not counted: 1 entry in pencil at the closing")
+  })
+}
+
+test "a withdrawal while the dialog is open stops the press, and a remark doesn't" with test_tabs {
+  play(() => {
+    (before, id) = with_the_booking()
+    var all = before
+    all.skip_to(4, 1)
+    tab = all.olga.open_tab("/months?month=2027-03")
+    tab.click("Close the month")
+    if each(true, false) { tab.set_network(:offline) }
+
+    is_withdrawn = each(true, false)
+    if is_withdrawn {
+      withdraw(all, id)
+    } else {
+      all.sam.send(Server.bookings.add_remark(id, "Hi"))
+    }
+
+    wait(5s)
+    tab.set_network(:ok)
+    tab.click("Close it for payroll")
+    wait(10s)
+    expect (month_for(all.olga, 3).closed is none) == is_withdrawn
+    if is_withdrawn {
+      expect tab.has_text(css("dialog"), "changed since")
+      expect tab.texts(css(".payees li")) == ["Sam 0 h to pay"]
+      all.close(3)
+      wait(1m)
+      expect tab.is_visible("This month has just been closed.")
+    }
+  })
+}

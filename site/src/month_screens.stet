@@ -4,6 +4,7 @@ import time
 import ../../share/words
 import ../../src/account
 import ../../src/months { Closed, Month }
+import ./close_dialog { CloseDialog }
 import ./layout { Shell }
 import ./month_tables { AdjustmentTable, Figures, ItemTable, NoShowTable, TotalsTable }
 import ./payroll_sheet
@@ -29,17 +30,27 @@ view StatementScreen(
 }
 
 view OfficeMonth(found: Month) {
+  var closing: time.YearMonth? = none
+
   <main class="flow sheet">
     <MonthHeader month={found.month} subtitle="What each substitute is due">
       <button on.click={payroll_sheet.download(found)}>
         <Icon name={icons.download}/>"Download for payroll"
       </button>
+      if found.may_close {
+        <button class="primary" on.click={@closing = found.month}>
+          <Icon name={icons.lock}/>"Close the month"
+        </button>
+      }
     </MonthHeader>
     <ClosedBy closed={found.closed}/>
     <Figures statements={found.statements} is_closed={found.closed is not none}/>
     <TotalsTable found={found}/>
     <Footnote/>
   </main>
+  if @closing is some(month) {
+    <CloseDialog key={month} month={month} on.close={@closing = none}/>
+  }
 }
 
 view StatementSheet(found: Month, substitute_id: Str) {
