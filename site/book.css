@@ -107,6 +107,13 @@ q { color: var(--ink); font: italic 0.98rem/1.3 var(--font-heading) }
 .owed, .stats .owed dd { color: var(--red-ink) }
 .ledger td { height: auto; padding-block: 0.6rem; border-color: var(--ruling); white-space: normal }
 .ledger small { display: block; color: var(--pencil) }
+/* The list has ten columns, which fit only if each is as narrow as its figures. */
+@media (min-width: 48rem), print {
+  .totals table { table-layout: auto; width: 100%; min-width: 0 !important }
+  .totals :is(th, td) { padding-inline: 0.35rem }
+  .totals th, .totals th :is(button, span) { height: auto; white-space: normal }
+  .totals td:nth-child(n + 3) { white-space: nowrap }
+}
 .late-links { display: grid; gap: 0.2rem }
 .cited { display: block; max-width: 24rem; color: inherit; font-size: 0.8rem; text-decoration: none }
 .cited .signature { justify-content: start }

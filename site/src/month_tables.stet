@@ -91,7 +91,7 @@ pub view TotalsTable(found: Month) {
     table={@table}
     label="Totals"
     empty="Nobody was booked this month."
-    class="ledger"
+    class="ledger totals"
   >
     view cell(row, field) {
       statement = found.statements.get(row.position) else return
@@ -193,13 +193,14 @@ pub view NoShowTable(no_shows: List<Citation>) {
   live rows =
     List.filled_by(no_shows.size, i => NoShowRow { position: i, date: no_shows[i].slot.date })
   live columns = [
-    data_table.column("date", "No-show"),
+    data_table.column("date", "Date"),
     data_table.column("hours", "Hours", sortable: false, has_data: false),
     data_table.column("note", "Margin note", sortable: false, has_data: false),
     data_table.column("counted", "Counted", sortable: false, numeric: true, has_data: false),
   ]
   live table = data_table.table(@rows, row => "{row.position}", @columns, is_paged: false)
 
+  <h2>"No-shows"</h2>
   <data_table.Table table={@table} label="No-shows" class="ledger">
     view cell(row, field) {
       missed = no_shows.get(row.position) else return
@@ -224,12 +225,13 @@ fn AdjustmentRow.new(position: Int, line: AdjustmentLine) -> AdjustmentRow {
 pub view AdjustmentTable(lines: List<AdjustmentLine>) {
   live rows = List.filled_by(lines.size, i => AdjustmentRow(i, lines[i]))
   live columns = [
-    data_table.column("month", "Adjustment for"),
+    data_table.column("month", "Month"),
     data_table.column("notes", "Margin notes", sortable: false, has_data: false),
     data_table.column("minutes", "Counted", numeric: true),
   ]
   live table = data_table.table(@rows, row => "{row.position}", @columns, is_paged: false)
 
+  <h2>"Adjustments for closed months"</h2>
   <data_table.Table table={@table} label="Adjustments" class="ledger">
     view cell(row, field) {
       line = lines.get(row.position) else return
