@@ -8,6 +8,7 @@ import ../share/slots
 import ./booking { Act, Standing }
 import ./bookings { EntryId, Hours, Version }
 import ./cast { Cast }
+import ./closing
 import ./daybook
 import ./main { play }
 import ./months
@@ -24,13 +25,15 @@ data Span { day: Int, from: Int, to: Int }
 // Hours to pay for, and the number of the margin note that says so.
 data Due { span: Span, note: Int, is_owed: Bool }
 
-// Times are in hours from the start of March 1. `stale` is how it looked before its latest step.
+// Times are in hours from the start of March 1. `stale` is how it looked before its latest step,
+// and `months` has each that it has ever been in.
 data PlainEntry {
   id: EntryId,
   who: Who,
   span: Span,
   cutoff: Int,
   penciled_at: Int,
+  months: List<Int>,
   standing: Standing = :penciled,
   acts: List<Act> = [:offered],
   dues: List<Due> = [],
@@ -38,7 +41,23 @@ data PlainEntry {
 }
 
 // The server's clock is always a moment past `now`.
-data PlainBook { entries: List<PlainEntry> = [], now: Int = 4, cutoff_days: Int = 1 }
+data PlainBook {
+  entries: List<PlainEntry> = [],
+  now: Int = 4,
+  cutoff_days: Int = 1,
+  closed_through: Int? = none,
+  paid: List<PlainPay> = [],
+}
+
+// Months are numbered within 2027, and each adjustment is a month and its hours.
+data PlainPay {
+  who: Who,
+  month: Int,
+  total: Int,
+  adjustments: List<(Int, Int)>,
+  brought: Int,
+  net: Int,
+}
 
 fn PlainBook.cutoff_for(self, span: Span) -> Int {
   var day = span.day
@@ -107,6 +126,7 @@ fn PlainBook.write(edit self, index: Int, act: Act, span: Span) {
     entry.span = span
     entry.cutoff = cutoff
     entry.penciled_at = now
+    entry.months.push(date_of(span.day).month)
   }
 }
 
@@ -132,6 +152,7 @@ fn offer(all: Cast, edit book: PlainBook, who: Who, span: Span) {
     span,
     cutoff: book.cutoff_for(span),
     penciled_at: book.now,
+    months: [date_of(span.day).month],
   })
 }
 
@@ -311,6 +332,123 @@ test "the server agrees with a plain book" (seed: u32) with scenarios {
     for who in Who.all {
       for day in Set.of(days) { compare_day(all, book, who, day) }
       for day in [-1, 0, 31] { compare_month(all, book, who, date_of(day).year_month()) }
+    }
+  })
+}
+
+fn PlainBook.total(self, who: Who, month: Int) -> Int {
+  dues = @entries.filter(entry => entry.who == who).flat_map(entry => entry.dues)
+  Set.of(
+    dues.filter(due => date_of(due.span.day).month == month).flat_map(due => due.span.each_hour())
+  ).size
+}
+
+// This is none if they aren't on the month's list.
+fn PlainBook.pay_for(self, who: Who, month: Int) -> PlainPay? {
+  paid = @paid.filter(pay => pay.who == who)
+  if month <= (@closed_through else 0) { return paid.first_where(pay => pay.month == month) }
+
+  var adjustments = List<(Int, Int)>(), brought = 0
+  if @closed_through == month - 1 {
+    for earlier in 1..month {
+      closed_total = paid.filter(pay => pay.month == earlier).sum(pay => pay.total)
+      adjusted = paid.flat_map(pay => pay.adjustments).filter(it => it.0 == earlier).sum(it => it.1)
+      difference = @total(who, earlier) - closed_total - adjusted
+      if difference != 0 { adjustments.push((earlier, difference)) }
+    }
+
+    brought = min(0, paid.first_where(pay => pay.month == month - 1)?.net else 0)
+  }
+
+  is_entered = @entries.any(entry => entry.who == who and entry.months.has(month))
+  if not is_entered and adjustments.is_empty() and brought == 0 { return none }
+
+  total = @total(who, month)
+  PlainPay {
+    who,
+    month,
+    total,
+    net: total + adjustments.sum(it => it.1) + brought,
+    adjustments,
+    brought,
+  }
+}
+
+const term = [2, 3, 4, 5, 6, 7]
+
+fn compare_pay(all: Cast, book: PlainBook, month: Int) -> months.Month {
+  found = all.olga.send(Server.months.statements(cast.in_2027(month)))
+  expect (found.closed is not none) == (month <= (book.closed_through else 0))
+
+  shown = found.statements.map(it => {
+    expect it.adjustments.all(line => not line.notes.is_empty())
+    expect it.pay.adjusted == it.adjustments.sum(line => line.minutes)
+    expect it.pay.to_pay >= 0 >= it.pay.carried_forward
+    expect it.pay.to_pay == 0 or it.pay.carried_forward == 0
+    PlainPay {
+      who: if it.name == "Sam" { :sam } else { :tia },
+      month,
+      total: it.totals.total / 60,
+      adjustments: it.adjustments.map(line => (Int(line.month.month), line.minutes / 60)),
+      brought: it.pay.brought_forward / 60,
+      net: (it.pay.to_pay + it.pay.carried_forward) / 60,
+    }
+  })
+
+  expect shown == Who.all.filter_map(who => book.pay_for(who, month))
+  found
+}
+
+// Expects the server to close the month just if the plain book allows it.
+fn try_closing(all: Cast, edit book: PlainBook, month: Int) {
+  is_over = month < date_of(book.now / 24).month
+  is_allowed = is_over and (book.closed_through is none or book.closed_through == month - 1)
+  reply = all.olga.post_call(Server.closing.close(all.look_at(month)))
+  expect reply.status() == if is_allowed { 200 } else { 400 }
+  if not is_allowed { return }
+
+  closing = term.filter(it => (book.closed_through else 0) < it <= month)
+  book.paid += closing.flat_map(it => Who.all.filter_map(who => book.pay_for(who, it)))
+  book.closed_through = month
+}
+
+// Few days and few hours, so that they overlap: the end of February, and two in each later month.
+const term_days = [-1, 1, 30, 31, 60, 61, 91, 92]
+
+test "the server pays a term as a plain book does" (seed: u32) with scenarios {
+  set_time_limit(5m)
+  play(() => {
+    var all = cast.open_school(), book = PlainBook {}, rng = random.new(seed)
+    var closed = Map<Int, months.Month>()
+    for now_month in 4..=7 {
+      all.skip_to(now_month, 1)
+      book.now = time.days_between(march(1), cast.in_2027(now_month).first_day()) * 24 + 9
+      for turn in 0..16 {
+        from = 8 + rng.below(3)
+        span = Span { day: term_days[rng.below(term_days.size)], from, to: from + 1 + rng.below(6) }
+        if turn % 6 == 0 {
+          offer(all, edit book, if rng.below(4) == 0 { :tia } else { :sam }, span)
+          try_step(all, edit book, book.entries.size - 1, :accepted, span, is_slow: false)
+        } else if turn % 4 == 3 {
+          next = (book.closed_through else 1) + 1
+          try_closing(
+            all,
+            edit book,
+            if rng.below(2) == 0 { next } else { term[rng.below(term.size)] },
+          )
+        } else {
+          index = rng.below(book.entries.size)
+          allowed = acts.filter(act => book.allows(book.entries[index], act, span))
+          try_step(all, edit book, index, allowed[rng.below(allowed.size)], span, is_slow: false)
+        }
+
+        _ = compare_pay(all, book, min((book.closed_through else 1) + 1, 7))
+      }
+
+      for month in term {
+        found = compare_pay(all, book, month)
+        if found.closed is not none { expect closed.get_or_insert(month, found) == found }
+      }
     }
   })
 }
