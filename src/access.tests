@@ -32,6 +32,7 @@ test "no route shows a substitute an address of the office's" with scenarios {
   exceptions: List<access_test.Exception> = [
     :shared("/_calls/reset/*"),
     :untested("/_calls/setup/open_book /_calls/sample/load"),  // These need an unopened book.
+    :untested("/_calls/closing/close"),  // The run above reaches it, and it replies with nothing.
   ]
   access_test.run(play_with_open_book, set_up_secret_office, except: exceptions, read_rows: answer)
 }
@@ -91,7 +92,7 @@ fn play_with_open_book(scene: fn()) {
   })
 }
 
-// The next four play a scene twice, changing only a secret, and fail if any route then sends an
+// The next five play a scene twice, changing only a secret, and fail if any route then sends an
 // outsider something different.
 test "a substitute can't tell that another has been booked" with scenarios {
   set_time_limit(5m)
@@ -110,6 +111,7 @@ test "a substitute can't tell that another has been booked" with scenarios {
     _ = all.tia.post_call(Server.bookings.withdraw(guess, ""))
     _ = all.tia.post_call(Server.daybook.week(none, sam_id))
     _ = all.tia.post_call(Server.months.statements(none))
+    try_the_offices_calls([copy all.tia, anonymous()], guess)
     cast.accept(all.tia, own)
     _ = all.ink(all.tia, hours(2, 8, 15))
   })
@@ -171,6 +173,7 @@ test "only the office can tell what a member's email address is" with scenarios 
     for who in [ann_id, bo_id] {
       offering = Server.bookings.offer(who, math(), hours(3, 8, 15), "")
       shown = seen(admin, admin.send(offering))
+      try_the_offices_calls([copy bo, anonymous()], shown)
       for outsider in [copy bo, anonymous()] {
         _ = outsider.post_call(offering)
         _ = outsider.post_call(Server.bookings.change(shown, hours(4, 8, 15), ""))
@@ -198,12 +201,88 @@ test "a substitute can't tell that they have a namesake, who is booked for their
     ]
     expect not replies.any(reply => reply.contains("@example.com"))
 
+    try_the_offices_calls([copy all.sam, anonymous()], seen(all.sam, own))
     withdrawing = Server.bookings.withdraw(seen(all.sam, own), "")
     for outsider in [copy all.sam, anonymous()] {
       _ = outsider.post_call(withdrawing)
       _ = outsider.post_call(Server.sample.load("UTC", "a-password"))
     }
   })
+}
+
+test "a substitute can't tell what another was paid, or what was adjusted" with scenarios {
+  set_time_limit(5m)
+  two_worlds.run(play, worlds => {
+    all = cast.open_school()
+    _ = all.ink(all.sam, written_up(1, 4))
+    (paid, late) = (all.pencil(all.tia, written_up(1, 4)), all.pencil(all.tia, written_up(1, 5)))
+    _ = worlds.secretly(owner: all.tia, outsiders: [copy all.sam, anonymous()], () => {
+      all.tia.post_call(Server.bookings.accept(seen(all.tia, paid)))
+    })
+
+    all.close(1)
+    _ = all.olga.post_call(Server.bookings.mark_no_show(seen(all.olga, paid), "Absent"))
+    cast.accept(all.tia, late)
+    for month in 1..=3 {
+      _ = all.sam.post_call(Server.months.statements(cast.in_2027(month)))
+    }
+
+    for outsider in [copy all.sam, anonymous()] {
+      _ = outsider.post_call(Server.bookings.decline(seen(all.tia, paid), ""))
+    }
+
+    _ = all.sam.post_call(Server.closing.preview(cast.in_2027(2)))
+    _ = all.sam.post_call(Server.closing.close(all.look_at(2)))
+    all.close(2)
+    for month in 1..=3 {
+      _ = all.sam.post_call(Server.months.statements(cast.in_2027(month)))
+    }
+  })
+}
+
+test "no page or mail gives a substitute the address of a clerk who dealt with them"
+    with scenarios {
+  play(() => {
+    all = cast.open_school()
+    since = scenarios.checkpoint()
+    (missed, moved) = (all.ink(all.sam, written_up(1, 4)), all.ink(all.sam, written_up(1, 5)))
+    all.close(1)
+    all.mark_no_show(missed)
+    all.overrule(missed)
+    all.change(moved, written_up(2, 5))
+    all.olga.send(Server.bookings.add_remark(moved, "Is that right?"))
+    all.cancel(all.ink(all.sam, written_up(1, 6)))
+    scenarios.wait(1m)
+
+    var replies = [missed, moved].map(id => all.sam.post_call(Server.entries.one(id)))
+    replies.push(all.sam.post_call(Server.daybook.week(written_up(1, 4).date, "")))
+    replies.push(all.sam.post_call(Server.daybook.in_pencil()))
+    for month in 1..=2 {
+      replies.push(all.sam.post_call(Server.months.statements(cast.in_2027(month))))
+    }
+
+    expect replies.all(reply => reply.contains("Olga") and not reply.contains("@example.com"))
+
+    mails = since.outgoing_calls("MAIL sam@example.com")
+    expect mails.size == 8
+    expect not mails.any(mail => mail.contains("olga@") or mail.contains("admin@"))
+  })
+}
+
+// two_worlds can't make up the arguments for these.
+fn try_the_offices_calls(outsiders: [TestClient], shown: Seen<Version>) {
+  february = closing.Version { month: cast.in_2027(2), digest: "" }
+  for outsider in outsiders {
+    _ = outsider.post_call(Server.bookings.mark_no_show(shown, "Why"))
+    _ = outsider.post_call(Server.bookings.overrule(shown, "Why"))
+    _ = outsider.post_call(Server.closing.close(Seen.of(february)))
+  }
+}
+
+// A morning in January or February.
+fn written_up(month: time.Month, day: Int) -> Hours {
+  date = time.Date.of(2027, month, day) else panic("no such day")
+  Hours { ..hours(1, 8, 12), date, is_already_worked: true }
 }
 
 // List what a lower role may use after `except`, so that a route that's added later is refused too.
@@ -256,29 +335,19 @@ fn fill_book(head: TestClient, substitute: TestClient, name: Str) {
 
   // These are in the closed month, and in the one that's next to close.
   for month in [1, 2] {
-    date = cast.in_2027(month).first_day()
-    worked = Hours { ..hours(1, 8, 12), date, is_already_worked: true }
-    id = head.send(Server.bookings.offer(id_of(substitute), math(), worked, "For {name}"))
-    cast.accept(substitute, id)
+    offering = Server.bookings.offer(id_of(substitute), math(), written_up(month, 4), "For {name}")
+    cast.accept(substitute, head.send(offering))
   }
 
   _ = head.send(Server.closing.preview(cast.in_2027(2)))
 
-  // These have begun. One is overruled, one is left as a no-show, and one is left in ink.
-  for hour in 0..3 {
-    worked = Hours { ..hours(1, hour, hour + 1), is_already_worked: true }
-    id = head.send(Server.bookings.offer(id_of(substitute), math(), worked, "For {name}"))
-    cast.accept(substitute, id)
-    if hour < 2 {
-      head.send(Server.bookings.mark_no_show(seen(head, id), "No {name}"))
-    }
-
-    if hour < 1 {
-      head.send(Server.bookings.overrule(seen(head, id), "It was {name}"))
-    }
-  }
-
   _ = substitute.send(Server.months.statements(school.march(1).year_month()))
+
+  // This leaves a no-show to overrule, and the write-ups above are ink that has begun.
+  missed = head.send(Server.bookings.offer(id_of(substitute), math(), written_up(2, 5), ""))
+  cast.accept(substitute, missed)
+  head.send(Server.bookings.mark_no_show(seen(head, missed), "No {name}"))
+  _ = seen(head, missed)
 
   // A change to the same hours works only once, so it comes last, and the others try it first.
   first = EntryId { substitute_id: id_of(substitute), number: 1 }
