@@ -6,6 +6,7 @@ import server/backend { Staff, Tx, User }
 import server/members
 import server/private_rows { Private }
 import ./booking { Booking, Step }
+import ./month_rules
 import ./payslip { Ledger }
 import ./roles { Role }
 import ./school { School }
@@ -102,17 +103,51 @@ pub fn penciled_bookings(db: State, viewer: Viewer) -> List<(BookingKey, Booking
 }
 
 pub fn bookings_of(db: State, viewer: Viewer, substitute_id: Str) -> List<(BookingKey, Booking)> {
-  visible(db, viewer, db.bookings.all().under(substitute_id).keys())
+  spec is_whole = db.is_in_order() and (viewer.is_office or viewer.id == substitute_id)
+  claim are_theirs_to_see(db, viewer, result)
+  claim if is_whole { month_rules.are_in_order(result) }
+  claim every month: time.YearMonth {
+    if is_whole {
+      month_rules.has_the_month(db, substitute_id, month, result)
+        and month_rules.minutes_in(month, result)
+          == month_rules.minutes_due(db, substitute_id, month)
+    }
+  }
+
+  theirs = visible(db, viewer, db.bookings.all().under(substitute_id).keys())
+  prove every month: time.YearMonth {
+    if is_whole { month_rules.has_the_month(db, substitute_id, month, theirs) }
+  }
+
+  prove every month: time.YearMonth {
+    if is_whole {
+      month_rules.minutes_in(month, theirs) == month_rules.minutes_due(db, substitute_id, month)
+    }
+  } by {
+    month_rules.has_the_minutes(db, substitute_id, month, theirs)
+  }
+
+  theirs
 }
 
 // Those whose hours the viewer may see. For the office, that's everyone who has any.
 pub fn substitute_ids(db: State, viewer: Viewer) -> List<Text> {
+  claim every id: Text { result.count(it => it == id) <= 1 }
+  claim if viewer.is_office {
+    (every key: BookingKey { db.bookings.row(key) is none or result.has(key.0) })
+      and every id: Text { db.ledgers.row(id) is none or result.has(id) }
+  } else {
+    result == [viewer.id]
+  }
+
   if not viewer.is_office { return [viewer.id] }
   Set.of(db.bookings.all().keys().map(key => key.0) + db.ledgers.all().keys()).keys()
 }
 
 // Pass an id from `substitute_ids`.
 pub fn ledger(db: State, viewer: Viewer, substitute_id: Str) -> Ledger {
+  claim identical(result.payslips, db.payslips_of(substitute_id))
+
   stored = db.ledgers.get(substitute_id) else return Ledger { payslips: [] }
   open(viewer, stored) else panic("that's another substitute's ledger")
 }
@@ -120,6 +155,7 @@ pub fn ledger(db: State, viewer: Viewer, substitute_id: Str) -> Ledger {
 // A booking that has been moved is in the index under each of its dates, and is returned once.
 fn visible(db: State, viewer: Viewer, keys: [BookingKey]) -> List<(BookingKey, Booking)> {
   claim are_theirs_to_see(db, viewer, result)
+  claim result.all(row => keys.has(row.0))
   claim every key in keys {
     seen_at(db, viewer, key) is none or result.any(row => row.0 == key)
   }

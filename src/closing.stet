@@ -8,6 +8,7 @@ import server/private_rows { Private }
 import ./access
 import ./access { Viewer }
 import ./account
+import ./month_rules { are_ledgers_sound, counted_for, is_balanced, minutes_due }
 import ./names
 import ./notices
 import ./payroll
@@ -53,7 +54,7 @@ export query preview(staff: Staff, now: Now, request: Request, month: YearMonth)
 
     (closing, namesakes) = (to_close(db, viewer, month), names.namesakes(db, accounts, viewer))
     var payees = List<Payee>(), unanswered = 0, earlier = Map<YearMonth, Int>()
-    for (id, slips) in closing {
+    for id, slips in closing {
       for slip in slips {
         to_pay = slip.pay.to_pay
         if slip.month != month {
@@ -78,45 +79,119 @@ export query preview(staff: Staff, now: Now, request: Request, month: YearMonth)
 }
 
 export mutation close(_: Staff, edit db: State, edit tx: Tx, seen: Seen<Version>) {
+  claim if fails { identical(db, old db) } else { db.closed_through == seen.value.month }
+
+  // No hour is paid twice or lost. The payslips count just what each closed month is due, and all
+  // that they count is paid or carried forward.
+  claim if succeeds and tx.role > 0 and (old db).is_in_order() and are_ledgers_sound(old db) {
+    every id: Text { settles(old db, id, seen.value.month, db.payslips_of(id)) }
+  }
+
   (month, author) = (seen.value.month, access.author(tx))
   if refusal(db, month, tx.now) is some(reason) { fail calls.invalid(explain(reason)) }
+
+  prove if db.is_in_order() and are_ledgers_sound(db) and author.is_office {
+    can_settle(db, author, month)
+  }
 
   closing = to_close(db, author, month)
   seen.check_unchanged(version_of(month, closing), hours_changed)
   signature = register.signature(db, tx)
-  for (id, slips) in closing {
-    payslips = access.ledger(db, author, id).payslips + slips
-    db.ledgers.put(id, Private(id, Ledger { payslips }))
-    if slips.last() is some(slip) and slip.month == month {
-      notices.tell_pay(db, edit tx, id, slip, signature)
-    }
+  for id, slips in closing {
+    slip = slips.first_where(it => it.month == month) else continue
+    notices.tell_pay(db, edit tx, id, slip, signature)
   }
 
+  add_payslips(edit db, author, closing)
   db.closings.insert(month.first_day(), signature)
   db.closed_through = month
+  prove every id: Text {
+    identical(db.payslips_of(id), (old db).payslips_of(id) + (closing.get(id) else []))
+  }
+}
+
+spec fn settles(db: State, id: Str, last: YearMonth, payslips: [Payslip]) -> Bool {
+  opaque
+
+  is_balanced(payslips) and every month: YearMonth {
+    counted_for(month, payslips) == if month <= last { minutes_due(db, id, month) } else { 0 }
+  }
+}
+
+fn add_payslips(edit db: State, author: Viewer, closing: Map<Text, List<Payslip>>) {
+  claim identical(db, State { ..old db, ledgers: db.ledgers })
+  claim every id: Text { has_added(old db, db, id, closing.get(id)) }
+
+  for id, slips in closing {
+    invariant identical(db, State { ..old db, ledgers: db.ledgers })
+    invariant every it: Text {
+      has_added(old db, db, it, if _rest.has(it) { none } else { closing.get(it) })
+    }
+
+    payslips = access.ledger(db, author, id).payslips + slips
+    db.ledgers.put(id, Private(id, Ledger { payslips }))
+  }
+}
+
+spec fn has_added(before: State, after: State, id: Str, added: List<Payslip>?) -> Bool {
+  slips = added else return identical(after.ledgers.row(id), before.ledgers.row(id))
+  after.ledgers.row(id)?.owner == id
+    and identical(after.payslips_of(id), before.payslips_of(id) + slips)
 }
 
 const hours_changed =
   "Some hours have changed since you looked, so nothing was closed. Read them again."
 
-// The payslips that closing this month would add, for each substitute who would get any.
-fn to_close(db: State, viewer: Viewer, month: YearMonth) -> List<(Text, List<Payslip>)> {
-  access.substitute_ids(db, viewer).filter_map(id => {
-    theirs = access.bookings_of(db, viewer, id)
-    slips = if db.closed_through is none {
-      payroll.first_payslips(month, theirs)
-    } else {
-      [month].filter_map(it => payroll.next_payslip(it, theirs, access.ledger(db, viewer, id)))
+// The payslips that closing this month would add, by substitute.
+fn to_close(db: State, viewer: Viewer, month: YearMonth) -> Map<Text, List<Payslip>> {
+  claim every _, slips in result { slips.all(slip => is_closed_with(db, month, slip.month)) }
+  claim if can_settle(db, viewer, month) {
+    every id: Text {
+      settles(db, id, month, db.payslips_of(id) + (result.get(id) else []))
+    }
+  }
+
+  ids = access.substitute_ids(db, viewer)
+  var closing = Map<Text, List<Payslip>>()
+  for done, id in ids {
+    invariant every _, slips in closing { slips.all(slip => is_closed_with(db, month, slip.month)) }
+    invariant every it: Text { closing.has(it) == ids[..done].has(it) }
+    invariant if can_settle(db, viewer, month) {
+      every it, slips in closing { settles(db, it, month, db.payslips_of(it) + slips) }
     }
 
-    if slips.is_empty() { none } else { (id, slips) }
-  })
+    closing[id] = payslips_to_add(db, viewer, id, month)
+  }
+
+  closing
+}
+
+fn payslips_to_add(db: State, viewer: Viewer, id: Str, month: YearMonth) -> List<Payslip> {
+  claim result.all(slip => is_closed_with(db, month, slip.month))
+  claim if can_settle(db, viewer, month) { settles(db, id, month, db.payslips_of(id) + result) }
+
+  theirs = access.bookings_of(db, viewer, id)
+  if db.closed_through is none { return payroll.first_payslips(month, theirs) }
+
+  slip = payroll.next_payslip(month, theirs, access.ledger(db, viewer, id)) else return []
+  [slip]
+}
+
+spec fn is_closed_with(db: State, month: YearMonth, other: YearMonth) -> Bool {
+  other == month or (db.closed_through is none and other < month)
+}
+
+spec fn can_settle(db: State, viewer: Viewer, month: YearMonth) -> Bool {
+  viewer.is_office
+    and db.is_in_order()
+    and are_ledgers_sound(db)
+    and (db.closed_through is none or db.is_first_open(month))
 }
 
 // This leaves out remarks, names and pencil, so that those don't stop a closing.
-fn version_of(month: YearMonth, closing: [(Text, List<Payslip>)]) -> Version {
+fn version_of(month: YearMonth, closing: Map<Text, List<Payslip>>) -> Version {
   var hours = sha256.Sha256()
-  for (id, slips) in closing {
+  for id, slips in closing {
     for slip in slips {
       for due in slip.dues {
         hours.add("{id} {due.slot.date} {due.slot.start} {due.slot.end} {due.is_owed}\n")

@@ -15,7 +15,7 @@ import ./margin { MarginNote }
 import ./month_rules { is_due, is_in, minutes_due, pays_for }
 import ./names
 import ./payroll
-import ./payslip { NoteId, Pay, Payslip, Totals }
+import ./payslip { Due, NoteId, Pay, Payslip, Totals }
 import ./state { BookingKey, database, State }
 
 pub data Month {
@@ -80,12 +80,28 @@ fn statements_in(
   claim succeeds == (db.school is not none)
   claim if succeeds and chosen is some(asked) { result.month == asked }
 
-  claim if succeeds and db.is_in_order() {
+  claim if succeeds and db.is_in_order() and not db.is_closed(result.month) {
     every statement in result.statements { is_right(db, result.month, statement) }
   }
 
+  // A closed month shows just the payslips that its closing saved.
+  claim if succeeds and db.is_closed(result.month) {
+    every statement in result.statements {
+      closed_payslip(db, statement.substitute_id, result.month) is some(slip)
+        and shows(statement, slip)
+    }
+  }
+
+  claim if succeeds and db.is_closed(result.month) {
+    every id: Text {
+      if (user.role > 0 or id == user.id) and closed_payslip(db, id, result.month) is not none {
+        result.statements.any(statement => statement.substitute_id == id)
+      }
+    }
+  }
+
   // Nobody who is due anything is left off the office's list, or goes without their own statement.
-  claim if succeeds and db.is_in_order() {
+  claim if succeeds and db.is_in_order() and not db.is_closed(result.month) {
     every id: Text {
       every slot: Slot {
         if (user.role > 0 or id == user.id) and is_due(db, id, result.month, slot) {
@@ -122,8 +138,27 @@ fn statements_in(
   viewer = access.viewer(user)
   namesakes = names.namesakes(db, accounts, viewer)
 
+  ids = access.substitute_ids(db, viewer)
   var found = List<Statement>()
-  for substitute_id in access.substitute_ids(db, viewer) {
+  for done, substitute_id in ids {
+    invariant every id: Text {
+      found.count(it => it.substitute_id == id) <= ids[..done].count(it => it == id)
+    }
+
+    invariant every id in ids[..done] {
+      if db.is_closed(month) and closed_payslip(db, id, month) is not none {
+        found.any(it => it.substitute_id == id)
+      }
+    }
+
+    invariant every id in ids[..done] {
+      every slot: Slot {
+        if db.is_in_order() and not db.is_closed(month) and is_due(db, id, month, slot) {
+          found.any(it => it.substitute_id == id)
+        }
+      }
+    }
+
     slip = payslip_of(db, viewer, substitute_id, month, rows) else continue
     statement = statement_for(db, viewer, substitute_id, slip, here)
     member = accounts.get(viewer, substitute_id)
@@ -155,12 +190,35 @@ fn payslip_of(
   month: time.YearMonth,
   rows: [(BookingKey, Booking)],
 ) -> Payslip? {
+  spec is_known =
+    db.is_in_order() and (viewer.is_office or viewer.id == id) and has_rows(db, id, month, rows)
+  claim if db.is_closed(month) { identical(result, closed_payslip(db, id, month)) }
+  claim if is_known and not db.is_closed(month) {
+    if result is some(slip) {
+      slip.totals.total == minutes_due(db, id, month)
+        and month_rules.is_netted(slip.totals.total, slip.pay)
+        and every slot: Slot {
+          payroll.lists(slip.dues, slot) == is_due(db, id, month, slot)
+        }
+    } else {
+      every slot: Slot { not is_due(db, id, month, slot) }
+    }
+  }
+
   if db.is_closed(month) {
     access.ledger(db, viewer, id).payslips.first_where(slip => slip.month == month)
   } else if db.is_first_open(month) {
     payroll.next_payslip(month, access.bookings_of(db, viewer, id), access.ledger(db, viewer, id))
   } else {
-    payroll.payslip_for(month, rows.filter(((key, _)) => key.0 == id))
+    theirs = rows.filter(((key, _)) => key.0 == id)
+    prove if is_known { month_rules.has_the_month(db, id, month, theirs) }
+    prove if is_known {
+      month_rules.minutes_in(month, theirs) == minutes_due(db, id, month)
+    } by {
+      month_rules.has_the_minutes(db, id, month, theirs)
+    }
+
+    payroll.payslip_for(month, theirs)
   }
 }
 
@@ -173,8 +231,13 @@ fn with_account(
   now: Moment,
   here: zone.Zone,
 ) -> Statement {
-  claim result.substitute_id == statement.substitute_id
-  claim identical(result.items, statement.items) and result.totals == statement.totals
+  claim identical(result, Statement {
+    ..statement,
+    stranded: result.stranded,
+    email: result.email,
+    told_apart_by: result.told_apart_by,
+  })
+
   claim if member is none { identical(result, statement) }
 
   (id, email) = (statement.substitute_id, member?.name else return statement)
@@ -188,7 +251,41 @@ fn with_account(
 spec fn is_right(db: State, month: time.YearMonth, statement: Statement) -> Bool {
   id = statement.substitute_id
   statement.totals.total == minutes_due(db, id, month)
+    and month_rules.is_netted(statement.totals.total, statement.pay)
     and every slot: Slot { lists(statement.items, slot) == is_due(db, id, month, slot) }
+}
+
+spec fn closed_payslip(db: State, id: Str, month: time.YearMonth) -> Payslip? {
+  db.payslips_of(id).first_where(slip => slip.month == month)
+}
+
+spec fn shows(statement: Statement, slip: Payslip) -> Bool {
+  statement.totals == slip.totals
+    and statement.pay == slip.pay
+    and statement.unanswered == slip.unanswered
+    and statement.items.map(item => due_shown_by(item)) == slip.dues
+    and statement.no_shows.map(it => link_to(it.id, it.note)) == slip.no_shows
+    and statement.adjustments.map(it => (it.month, it.minutes))
+      == slip.adjustments.map(it => (it.month, it.minutes))
+}
+
+spec fn due_shown_by(item: Item) -> Due {
+  Due {
+    note: link_to(item.id, item.note),
+    slot: item.slot,
+    is_owed: item.is_owed,
+    overlap: item.overlap,
+  }
+}
+
+spec fn link_to(id: EntryId, note: MarginNote) -> NoteId {
+  NoteId { entry: id.number, number: note.number }
+}
+
+spec fn has_rows(db: State, id: Str, month: time.YearMonth, rows: [(BookingKey, Booking)]) -> Bool {
+  month_rules.are_in_order(rows) and every slot: Slot {
+    if is_in(month, slot) { is_due(db, id, month, slot) == is_paid_by(rows, id, slot) }
+  }
 }
 
 fn rows_for(db: State, user: User, month: time.YearMonth) -> List<(BookingKey, Booking)> {
@@ -218,9 +315,9 @@ fn statement_for(
   slip: Payslip,
   here: zone.Zone,
 ) -> Statement {
-  claim result.substitute_id == substitute_id and result.totals == slip.totals
+  claim result.substitute_id == substitute_id and shows(result, slip)
   claim result.email is none and result.told_apart_by is none
-  claim result.items.map(item => item.slot) == slip.dues.map(due => due.slot)
+  claim every slot: Slot { lists(result.items, slot) == payroll.lists(slip.dues, slot) }
 
   items = slip.dues.map(due => {
     Citation { id, cover, note, .. } = cite(db, viewer, substitute_id, due.note, here)
@@ -244,6 +341,8 @@ fn statement_for(
 }
 
 fn cite(db: State, viewer: Viewer, substitute_id: Str, id: NoteId, here: zone.Zone) -> Citation {
+  claim result.id.substitute_id == substitute_id and link_to(result.id, result.note) == id
+
   key: BookingKey = (substitute_id, id.entry)
   saved = access.booking(db, viewer, key) catch _ { panic("a booking is never removed") }
   notes = saved.notes()

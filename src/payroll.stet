@@ -3,17 +3,78 @@ import time
 import ../share/slots { Slot }
 import ./book_rules
 import ./booking { Booking, Standing }
-import ./month_rules { most_minutes, pays_for }
+import ./month_rules {
+  adjusted_for, are_in_order, counted_for, is_balanced, is_in, is_paid_by, minutes_in, most_minutes,
+  pays_for,
+}
 import ./payslip { Adjustment, Due, Ledger, NoteId, Pay, Payslip, Totals }
 import ./state { BookingKey }
 import ./tally
 
 // What the first closing saves, since it takes each earlier month with it.
 pub fn first_payslips(last: time.YearMonth, theirs: [(BookingKey, Booking)]) -> List<Payslip> {
-  months =
-    theirs.flat_map(((_, saved)) => saved.notes().map(it => it.wording.slot.date.year_month()))
-  in_turn = Set.of(months).keys().filter(month => month <= last).sorted()
-  in_turn.filter_map(month => payslip_for(month, theirs))
+  claim result.all(slip => slip.month <= last) and is_balanced(result)
+  claim if are_in_order(theirs) {
+    every month: time.YearMonth {
+      counted_for(month, result) == if month <= last { minutes_in(month, theirs) } else { 0 }
+    }
+  }
+
+  in_turn = months_of(theirs).filter(month => month <= last)
+  prove are_different(in_turn)
+  var payslips = List<Payslip>()
+  for done, month in in_turn {
+    invariant payslips.all(slip => slip.month <= last)
+      and is_balanced(payslips)
+      and month_rules.last_carried(payslips) == 0
+    invariant if are_in_order(theirs) {
+      every it: time.YearMonth {
+        counted_for(it, payslips)
+          == if in_turn[..done].has(it) { minutes_in(it, theirs) } else { 0 }
+      }
+    }
+
+    prove not in_turn[..done].has(month)
+    slip = payslip_for(month, theirs) else continue
+    prove every it: time.YearMonth {
+      counted_for(it, payslips + [slip])
+        == counted_for(it, payslips) + (if it == month { slip.totals.total } else { 0 })
+    }
+
+    payslips.push(slip)
+  }
+
+  payslips
+}
+
+// The months that these bookings are or were in.
+fn months_of(theirs: [(BookingKey, Booking)]) -> List<time.YearMonth> {
+  claim are_different(result)
+  claim if are_in_order(theirs) {
+    every month: time.YearMonth { result.has(month) or minutes_in(month, theirs) == 0 }
+  }
+
+  months = in_order(theirs.flat_map(((_, saved)) => months_in(saved)))
+  prove if are_in_order(theirs) {
+    every slot: Slot {
+      if is_paid_by(theirs, slot) { months.has(slot.date.year_month()) }
+    }
+  }
+
+  months
+}
+
+fn in_order(months: [time.YearMonth]) -> List<time.YearMonth> {
+  claim are_different(result)
+  claim every month: time.YearMonth { result.has(month) == months.has(month) }
+
+  Set.of(months).keys().sorted()
+}
+
+spec fn are_different(months: [time.YearMonth]) -> Bool {
+  every i in 0..months.size {
+    every j in 0..i { months[j] != months[i] }
+  }
 }
 
 // The payslip for the first open month, which makes up for what has changed in the closed ones. So
@@ -23,6 +84,12 @@ pub fn next_payslip(
   theirs: [(BookingKey, Booking)],
   ledger: Ledger,
 ) -> Payslip? {
+  claim is_for(month, theirs, result)
+  claim (result?.pay.brought_forward else 0) == month_rules.last_carried(ledger.payslips)
+  claim if are_in_order(theirs) {
+    makes_up(month, theirs, ledger, if result is some(slip) { slip.adjustments } else { [] })
+  }
+
   payslip_for(
     month,
     theirs,
@@ -38,10 +105,27 @@ pub fn payslip_for(
   adjustments: List<Adjustment> = [],
   brought_forward: Int = 0,
 ) -> Payslip? {
-  entered = theirs.filter(((_, saved)) => was_ever_in(month, saved))
+  claim is_for(month, theirs, result)
+  claim if result is some(slip) {
+    identical(slip.adjustments, adjustments) and slip.pay.brought_forward == brought_forward
+  } else {
+    adjustments.is_empty() and brought_forward == 0
+  }
+
+  entered = theirs.filter(((_, saved)) => months_in(saved).has(month))
   if entered.is_empty() and adjustments.is_empty() and brought_forward == 0 { return none }
 
   dues = counted_in(month, dues_of_each(entered))
+  prove if are_in_order(theirs) {
+    every slot: Slot {
+      lists(dues, slot) == (is_in(month, slot) and is_paid_by(theirs, slot))
+    }
+  }
+
+  prove if are_in_order(theirs) { dues.sum(counted) == minutes_in(month, theirs) } by {
+    covers_what_is_due(month, theirs, dues)
+  }
+
   totals = totals_of(dues)
   Payslip {
     month,
@@ -54,21 +138,82 @@ pub fn payslip_for(
   }
 }
 
+// A payslip lists just the hours that are due, and its total is how many minutes they cover.
+pub spec fn is_for(
+  month: time.YearMonth,
+  theirs: [(BookingKey, Booking)],
+  found: Payslip?,
+) -> Bool {
+  slip = found
+    else return not are_in_order(theirs)
+      or (minutes_in(month, theirs) == 0
+        and every slot: Slot { not (is_in(month, slot) and is_paid_by(theirs, slot)) })
+  slip.month == month
+    and slip.totals.total >= 0
+    and slip.pay.adjusted == slip.adjustments.sum(it => it.minutes)
+    and month_rules.is_netted(slip.totals.total, slip.pay)
+    and (not are_in_order(theirs)
+      or (slip.totals.total == minutes_in(month, theirs) and every slot: Slot {
+        lists(slip.dues, slot) == (is_in(month, slot) and is_paid_by(theirs, slot))
+      }))
+}
+
+// The adjustments bring what's counted for each closed month to what it's due now.
+pub spec fn makes_up(
+  first_open: time.YearMonth,
+  theirs: [(BookingKey, Booking)],
+  ledger: Ledger,
+  adjustments: [Adjustment],
+) -> Bool {
+  every month: time.YearMonth {
+    adjusted_for(month, adjustments)
+      == if month < first_open {
+        minutes_in(month, theirs) - counted_for(month, ledger.payslips)
+      } else {
+        0
+      }
+  }
+}
+
 fn adjustments_before(
   first_open: time.YearMonth,
   theirs: [(BookingKey, Booking)],
   ledger: Ledger,
 ) -> List<Adjustment> {
+  claim if are_in_order(theirs) { makes_up(first_open, theirs, ledger, result) }
+
   all_dues = dues_of_each(theirs)
-  months = Set.of(all_dues.map(due => due.slot.date.year_month()) + ledger.months()).keys()
+  months = in_order(months_of(theirs) + ledger.months()).filter(it => it < first_open)
+  prove are_different(months)
   var adjustments = List<Adjustment>()
-  for month in months.filter(it => it < first_open).sorted() {
+  for done, month in months {
+    invariant if are_in_order(theirs) {
+      every it: time.YearMonth {
+        adjusted_for(it, adjustments)
+          == if months[..done].has(it) {
+            minutes_in(it, theirs) - counted_for(it, ledger.payslips)
+          } else {
+            0
+          }
+      }
+    }
+
+    prove not months[..done].has(month)
     dues = counted_in(month, all_dues)
+    prove if are_in_order(theirs) { dues.sum(counted) == minutes_in(month, theirs) } by {
+      covers_what_is_due(month, theirs, dues)
+    }
+
     minutes = totals_of(dues).total - ledger.settled(month)
     if minutes == 0 { continue }
 
     notes = notes_between(ledger.settled_dues(month), dues, theirs)
+    spec earlier = adjustments
     adjustments.push(Adjustment { month, minutes, notes, dues })
+    prove every it: time.YearMonth {
+      adjusted_for(it, adjustments)
+        == adjusted_for(it, earlier) + (if it == month { minutes } else { 0 })
+    }
   }
 
   adjustments
@@ -90,13 +235,41 @@ fn next_decision(acceptance: NoteId, theirs: [(BookingKey, Booking)]) -> NoteId 
   NoteId { ..acceptance, number: acceptance.number + 1 + (later else panic("the ink is gone")) }
 }
 
-fn was_ever_in(month: time.YearMonth, saved: Booking) -> Bool {
-  saved.slot().date.year_month() == month
-    or saved.earlier.any(note => note.wording.slot.date.year_month() == month)
+fn months_in(saved: Booking) -> List<time.YearMonth> {
+  claim if book_rules.is_in_order(saved) {
+    every slot: Slot {
+      if pays_for(saved, slot) { result.has(slot.date.year_month()) }
+    }
+  }
+
+  saved.earlier.map(note => note.wording.slot.date.year_month()) + [saved.slot().date.year_month()]
 }
 
 fn counted_in(month: time.YearMonth, dues: [Due]) -> List<Due> {
+  claim every slot: Slot {
+    lists(result, slot) == (is_in(month, slot) and lists(dues, slot))
+  }
+
+  claim result.sum(counted) == tally.different_minutes(result.map(due => due.slot), most_minutes)
+
   with_overlaps(dues.filter(due => due.slot.date.year_month() == month))
+}
+
+proof fn covers_what_is_due(month: time.YearMonth, theirs: [(BookingKey, Booking)], dues: [Due]) {
+  require every slot: Slot {
+    lists(dues, slot) == (is_in(month, slot) and is_paid_by(theirs, slot))
+  }
+
+  spec booked = dues.map(due => due.slot)
+  claim tally.different_minutes(booked, most_minutes) == minutes_in(month, theirs)
+
+  count_same(
+    range_list(0, most_minutes),
+    minute => booked.any(slot => month_rules.has_minute(slot, minute)),
+    minute => any slot: Slot {
+      is_in(month, slot) and is_paid_by(theirs, slot) and month_rules.has_minute(slot, minute)
+    },
+  )
 }
 
 fn no_shows_in(month: time.YearMonth, theirs: [(BookingKey, Booking)]) -> List<NoteId> {
@@ -220,4 +393,4 @@ spec fn is_one_month(dues: [Due]) -> Bool {
   }
 }
 
-spec fn lists(dues: [Due], slot: Slot) -> Bool { dues.any(due => due.slot == slot) }
+pub spec fn lists(dues: [Due], slot: Slot) -> Bool { dues.any(due => due.slot == slot) }

@@ -1,6 +1,7 @@
 // One substitute's month in figures. It has no names, and only points at the notes behind it.
 import time
 import ../share/slots { Slot }
+import ./month_rules
 
 // One of the substitute's bookings, and a note in its margin. Both count from 1.
 pub data NoteId { entry: Int, number: Int }
@@ -42,6 +43,8 @@ pub fn Ledger.balance(self) -> Int { @payslips.last()?.pay.carried_forward else 
 
 // A month's closed total, with the adjustments for it that have been closed since.
 pub fn Ledger.settled(self, month: time.YearMonth) -> Int {
+  claim result == month_rules.counted_for(month, @payslips)
+
   @payslips.sum(slip => {
     own = if slip.month == month { slip.totals.total } else { 0 }
     own + slip.adjustments.sum(it => if it.month == month { it.minutes } else { 0 })
@@ -60,6 +63,10 @@ pub fn Ledger.settled_dues(self, month: time.YearMonth) -> List<Due> {
 
 // Every month for which anything has been settled.
 pub fn Ledger.months(self) -> List<time.YearMonth> {
+  claim every month: time.YearMonth {
+    result.has(month) or month_rules.counted_for(month, @payslips) == 0
+  }
+
   @payslips.map(slip => slip.month)
     + @payslips.flat_map(slip => slip.adjustments).map(it => it.month)
 }

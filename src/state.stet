@@ -9,6 +9,7 @@ import ../share/slots { Slot }
 import ./book_rules
 import ./booking { Booking, Signature }
 import ./closing_rules
+import ./month_rules
 import ./payslip { Ledger, Payslip }
 import ./roles { Role }
 import ./school { School }
@@ -235,6 +236,9 @@ pub State is saved_state.Stored {
     if not tx.skips_proof {
       proved require if before.has_no_double_booking() { after.has_no_double_booking() }
       proved require if before.is_in_order() { after.is_in_order() }
+      proved require if before.is_in_order() and month_rules.are_ledgers_sound(before) {
+        month_rules.are_ledgers_sound(after)
+      }
     }
   }
 
@@ -369,6 +373,7 @@ pub spec fn State.is_in_order(self) -> Bool {
 
 pub proof fn a_new_book_has_no_double_booking() { claim State {}.has_no_double_booking() }
 pub proof fn a_new_book_is_in_order() { claim State {}.is_in_order() }
+pub proof fn a_new_book_has_sound_ledgers() { claim month_rules.are_ledgers_sound(State {}) }
 
 pub spec fn State.payslips_of(self, substitute_id: Str) -> List<Payslip> {
   payslips_in(@ledgers.row(substitute_id))
