@@ -66,6 +66,7 @@ pub type Refusal =
   | begun
   | over
   | unchanged
+  | not_agreed
   | not_begun
   | not_a_no_show
   | no_reason
@@ -211,7 +212,8 @@ pub fn Booking.refusal(self, step: Step, now: Moment, here: Zone) -> Refusal? {
   match step {
     :accept | :decline if standing is not :penciled => :not_in_pencil
     :accept | :decline if @has_lapsed(now, here) => if @is_over(now) { :over } else { :begun }
-    :withdraw | :mark_no_show if standing is not :inked => :not_in_ink
+    :withdraw if standing is not :inked => :not_in_ink
+    :mark_no_show if standing is not :inked => :not_agreed
     :mark_no_show if now < school.start_of(@latest.wording, here) => :not_begun
     :overrule if standing is not :no_show => :not_a_no_show
     :change(_) | :cancel if standing is not :penciled | :inked => :closed

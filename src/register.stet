@@ -104,11 +104,12 @@ table whose_step(step: Step) -> Str {
 pub table explain(refusal: Refusal) -> Str {
   :stale         => "This booking has changed since you saw it, so nothing was saved. Read it again."
   :not_in_pencil => "This booking isn't in pencil, so there's nothing to answer."
-  :not_in_ink    => "This booking isn't in ink, so there's nothing to withdraw from or to miss."
+  :not_in_ink    => "This booking isn't in ink, so there's nothing to withdraw from."
   :closed        => "This booking has been struck out. Offer a new one instead."
   :begun         => "Those hours have begun, so the offer has lapsed. To work them, ask the office to pencil it in again."
   :over          => "Those hours are over, so the offer has lapsed. If you worked them, tell the office."
   :unchanged     => "That's the date and the hours that it already has."
+  :not_agreed    => "This booking isn't in ink, so it can't be marked a no-show."
   :not_begun     => "Those hours haven't begun, so it's too soon to mark a no-show."
   :not_a_no_show => "This booking has no standing no-show to overrule."
   :no_reason     => "Give a reason, for the margin."
