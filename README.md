@@ -1,6 +1,6 @@
 # The Cover Book
 
-A school's register of substitute bookings, kept like a daybook. The office offers a booking in pencil, and it turns to ink when the substitute accepts. Every change leaves a name and a time in the margin. Inked hours that are called off after the cutoff are still owed, and each month's totals link back to the notes behind them. NOTES.md has the rules.
+A school's register of substitute bookings, kept like a daybook. The office offers a booking in pencil, and it turns to ink when the substitute accepts. Every change leaves a name and a time in the margin. Inked hours that are called off after the cutoff are still owed, and each month's totals link back to the notes behind them. The office can mark a no-show, which a head can overrule. It closes each month for payroll, and any later change to that month is an adjustment in the first open one. NOTES.md has the rules.
 
 ## Starting it
     ADMIN_EMAIL=you@example.com ADMIN_PASSWORD=choose-a-password stet run --watch
@@ -15,14 +15,25 @@ A head gives out roles, and can demote or disable another head. People choose th
 **The book,** for every mutation and job:
 - No booking is removed. Each change to one adds a margin note, and leaves the earlier ones as they were.
 - A note is saved with the account that it was written for, that account's name at the time, and the server's time. The head can change any name, so the margin also shows the author's present name and side, which is only tested.
-- Only someone of the office's rank or above offers, changes or cancels, and never for themselves. Only the booking's substitute accepts, declines or withdraws.
+- Only someone of the office's rank or above offers, changes, cancels or marks a no-show, only a head overrules one, and never for themselves. Only the booking's substitute accepts, declines or withdraws.
 - Only accepting what's in pencil makes ink, and a change of wording is always in pencil. Only pencil is declined, and only ink is withdrawn from.
 - Nobody accepts hours that have begun, unless they had begun when they were penciled. The same goes for hours that are over. Working out the moments at which they begin and end is only tested.
-- A booking that's canceled, declined or withdrawn from stays struck out, and takes nothing but remarks.
-- A note marks the agreed hours as owed exactly when it cancels or changes ink after that wording's cutoff. Working out the cutoff is only tested.
+- Only ink is marked a no-show, once its hours have begun. Only a standing no-show is overruled. Each has a reason.
+- A booking that's canceled, declined, withdrawn from or marked a no-show stays struck out, and takes nothing but remarks and that one overruling.
+- A note marks the agreed hours as owed exactly when it cancels or changes ink after that wording's cutoff, or overrules a no-show. So after the cutoff, agreed hours are lost only to a withdrawal or a signed no-show. Working out the cutoff is only tested.
 - Nobody is ever inked into overlapping bookings.
 - Only the head changes the school's settings, and the time zone is fixed once the book has an entry.
 - Someone who has entries never has their name removed, and only a head changes it. That their account stays is only tested.
+
+**Closed months,** for every mutation and job:
+- A month is closed only once it's over, in order after the first, and never reopens. Working out the school's date is only tested.
+- A closing is by the office, has its author's name and the server's time, and is never removed or rewritten.
+- A payslip, which is one substitute's figures for one month, is saved only by the closing of that month, and never changes.
+
+**No hour is paid twice or lost:**
+- After a closing, each closed month's total and its adjustments come to just what the substitute is then due for it, and nothing is counted for an open month.
+- Their hours to pay in all closed months, plus the last balance carried forward, come to all those totals and adjustments.
+- A refused closing changes nothing. That one is refused just when its month can't be closed or its hours have changed is only tested.
 
 **Deciding:**
 - A stale acceptance is refused and changes nothing. One that succeeds inks just the hours that were sent with it.
@@ -30,37 +41,41 @@ A head gives out roles, and can demote or disable another head. People choose th
 - `decide` refuses any other stale decision too, and leaves hours owed only if the request says that the office was warned. That each route uses it, and that the page shows the warning, are only tested.
 
 **The month's statements,** from the book that the query reads to the server's reply:
-- A statement lists just the hours in that month that its substitute has in ink or was left owed, whatever was remarked and however the booking ended.
+- A closed month has a statement for just those who have a payslip for it, with that payslip's items, no-shows, adjustments and figures. Which notes an adjustment links to, and who is shown as having closed the month, are only tested.
+- An open month's statement lists just the hours in that month that its substitute has in ink or was left owed, whatever was remarked and however the booking ended.
 - Its total is the number of minutes that those hours cover, each counted once.
-- Everyone who is due anything is on the office's list, once, and gets their own statement.
-- Each item that's taken from a booking links to the note that inked it or left it owed. That the link survives the statement's sorting is only tested, and so is the split of the total into ink, owed and overlap.
+- Its hours to pay are its total, adjustments and what's brought forward, or else zero, with the rest carried forward. That an open month shows the adjustments and the balance that its closing will save is only tested.
+- Everyone who is due anything for an open month's days is on the office's list, once, and gets their own statement. That someone with only a no-show, an adjustment or a balance is listed is only tested.
+- Each item that's taken from a booking links to the note that inked it or left it owed. That the link survives the statement's sorting is only tested, and so are the split of the total into ink, owed and overlap, and which no-shows are listed.
 
 **The daybook:**
 - Each wording that an entry marks as owed is on its own day's page, even if the entry has moved. Making those entries from the saved notes is only tested, and so is that the list of offers has them all.
 
 **Privacy:**
-- The one function through which queries can open a booking does so just for the office and for that booking's substitute.
+- The one function through which queries can open a booking or someone's payslips does so just for the office and for that substitute.
 - A substitute's week, list of offers and month list nobody else's entries or statement.
 - A substitute's own statement comes with no email address, so it doesn't show whether they have a namesake. The lookup of accounts that these pages use gives a substitute nothing.
 - Reading, answering, withdrawing from or remarking on another's entry changes nothing, and gets the refusal that an empty book would give.
 
 ## What's checked as it runs
 - The rules for the book are also checked at every change, and one that breaks any is not saved. That only the office sets someone else's name is checked there, and not proved.
-- The proofs of overlap, fair acceptances, statements and privacy rest on a sound book, in which each booking agrees with its key and its margin, and no ink overlaps. It's proved that a new book is sound, and that each change keeps it so. If a build without this same audit has run on the data, the next start audits the rows, and won't go on if they fail. Any other start trusts them, so run only proved releases on a real book. The audit can't tell whether history was rewritten.
+- Each closing is also checked against a separate count of every substitute's hours, and isn't saved if any would be paid twice or lost. The proof of that starts from payslips that add up. It's proved that a book with no month closed has those, and that each change keeps them so, but a start doesn't audit them.
+- The proofs of overlap, fair acceptances, statements, pay and privacy rest on a sound book, in which each booking agrees with its key and its margin, and no ink overlaps. It's proved that a new book is sound, and that each change keeps it so. If a build without this same audit has run on the data, the next start audits the rows, and won't go on if they fail. Any other start trusts them, so run only proved releases on a real book. The audit can't tell whether history was rewritten.
 
 ## What's only tested
-`stet test` covers the rest. src/model.tests plays generated school days on the server and in a plain book, and compares what's refused, the entries, the roster, the warnings of a class booked twice and every figure in the statements.
+`stet test` covers the rest. src/model.tests plays generated school days on the server and in a plain book, and compares what's refused, the entries, the roster, the warnings of a class booked twice and every figure in the statements. It also plays a term of closings, and compares each month's list, adjustments and balances.
 - That an offer or a change pencils in the hours that were typed.
 - That what's allowed is in fact saved, and saved once, through races, lost replies, crashes and restarts.
 - That nothing else in a reply, such as a count or an order, tells a substitute of another's entries or email address. Timing isn't tested. The generated access test leaves out `setup/open_book`, which works only once, so a scene tries it as each kind of person.
+- That no reply gives a substitute an address of the office's. A second access run looks for those on every route that it reaches, and a scene looks in the mail.
 - The cutoff's date and time, across weekends and a change of the clocks, and the limits on dates and on the number of remarks.
 - That no request gets a 500. That search never gets as far as opening the book, loading the sample, withdrawing an invitation or setting a password, which have scenes.
-- Who is mailed about a withdrawal or a decline, and that no mail tells a substitute of another's entries.
+- Who is mailed about a withdrawal, a decline, a no-show or a closing, and that no mail tells a substitute of another's entries.
 - Which entries are marked "Substitute disabled", which the forms warn of, and whose names match.
 - The screens, the payroll sheet, the mail, the accounts and the sample.
 
 ## Reading the code
-Start with src/booking.stet, which is a booking and its steps. src/state.stet and src/book_rules.stet hold every change to the rules, src/access.stet says who may see and do what, and src/register.stet writes in the book. src/month_rules.stet says what a month's total has to be. The screens are in site/src/. After changing a saved type, run `stet accept`.
+Start with src/booking.stet, which is a booking and its steps. src/state.stet and src/book_rules.stet hold every change to the rules, src/access.stet says who may see and do what, and src/register.stet writes in the book. src/payroll.stet works out a payslip, src/closing.stet saves it, and src/month_rules.stet and src/closing_rules.stet say what those have to do. The screens are in site/src/. After changing a saved type, run `stet accept`.
 
 The page uses Stet's look, data tables, dialogs, menus, toasts and combobox. It leaves out three parts that might seem to fit. The daybook isn't a data table, since an entry is a run of wordings, each with its own margin. A struck wording doesn't use diff_view, which compares two documents word by word, where the book strikes out whole lines in turn. A substitute is chosen from a plain select and not a combobox, so that the office sees who is free at a glance.
 
