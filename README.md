@@ -69,7 +69,7 @@ A head gives out roles, and can demote or disable another head. People choose th
 - That nothing else in a reply, such as a count or an order, tells a substitute of another's entries or email address. Timing isn't tested. The generated access test leaves out `setup/open_book`, which works only once, so a scene tries it as each kind of person.
 - That no reply gives a substitute an address of the office's. A second access run looks for those on every route that it reaches, and a scene looks in the mail.
 - The cutoff's date and time, across weekends and a change of the clocks, and the limits on dates and on the number of remarks.
-- That no request gets a 500. That search never gets as far as opening the book, loading the sample, withdrawing an invitation or setting a password, which have scenes.
+- That no request gets a 500. That search never gets as far as opening the book, loading the sample, withdrawing an invitation, setting a password, or marking or overruling a no-show, which have scenes.
 - Who is mailed about a withdrawal, a decline, a no-show or a closing, and that no mail tells a substitute of another's entries.
 - Which entries are marked "Substitute disabled", which the forms warn of, and whose names match.
 - The screens, the payroll sheet, the mail, the accounts and the sample.
@@ -85,6 +85,6 @@ Stet's pages are experimental.
 For a hosting service, run `stet release --verify --target x86_64-linux-gnu` and then `stet deploy docker`, which adds a Dockerfile and out/backup. Ship everything in out/, and give it these settings. `stet doc DEPLOY BACKUPS` has the rest.
 - HOST=0.0.0.0 serves other machines, and PORT is 8080 by default. HOSTS lists the names that people call it by, separated by commas, such as notes.example.com or a router's nas.lan or nas.fritz.box. The server refuses any other, apart from an address or a local name such as localhost.
 - STET_BEHIND_PROXY=https says that a proxy in front of it handles TLS. With no proxy, as on a local network, set it to `none`. Passwords and cookies then travel unencrypted.
-- DATA is the folder that it saves in, which has to be on a disk that lasts. After the first start, set DATA_THERE=1, so that it won't start empty if that disk is missing. Back it up with `out/backup --from FOLDER --to NEW_FOLDER`, and never with cp.
+- DATA is the folder that it saves in, which has to be on a disk that lasts. After the first start, set DATA_THERE=1, so that it won't start empty if that disk is missing. Once this release has written in it, an earlier one may refuse it. Back it up with `out/backup --from FOLDER --to NEW_FOLDER`, and never with cp.
 - ADMIN_EMAIL and ADMIN_PASSWORD add a head. Use an address that's yours, since its mail can reset the password. If no head can sign in, a new address adds another.
 - SMTP is the mail relay's HOST:PORT, and SMTP_LOGIN is user:password@HOST if it needs a login. MAIL_FROM is the sender's address, and SITE_URL is where a mail's links lead.

@@ -32,13 +32,20 @@ test "no route shows a substitute an address of the office's" with scenarios {
   exceptions: List<access_test.Exception> = [
     :shared("/_calls/reset/*"),
     :untested("/_calls/setup/open_book /_calls/sample/load"),  // These need an unopened book.
-    :untested("/_calls/closing/close"),  // The run above reaches it, and it replies with nothing.
+
+    // The run above shows that these refuse a substitute.
+    :untested("/_calls/closing/close /_calls/bookings/overrule"),
   ]
   access_test.run(play_with_open_book, set_up_secret_office, except: exceptions, read_rows: answer)
 }
 
 fn set_up_secret_office(name: Str) -> Customer {
   customer = set_up_users(name)
+  (clerk, substitute) = (customer.staff[1], customer.people[0])
+  missed = clerk.send(Server.bookings.offer(id_of(substitute), math(), written_up(2, 5), ""))
+  cast.accept(substitute, missed)
+  clerk.send(Server.bookings.mark_no_show(seen(clerk, missed), "No {name}"))
+  _ = seen(substitute, missed)
   Customer { ..customer, never_sees: [(customer.people, office_addresses())] }
 }
 
@@ -60,7 +67,10 @@ test "no request breaks a rule, or gets a 500" (seed: request_search.Seed) with 
   set_time_limit(5m)
 
   // The search can't get these to save, since they need an open invitation or an unopened book.
+  // Nor does it get as far as a no-show, which model.tests plays.
   never_saved: [Str] = [
+    "POST /_calls/bookings/mark_no_show",
+    "POST /_calls/bookings/overrule",
     "POST /_calls/people/withdraw",
     "POST /_calls/reset/set_password",
     "POST /_calls/sample/load",
@@ -342,12 +352,6 @@ fn fill_book(head: TestClient, substitute: TestClient, name: Str) {
   _ = head.send(Server.closing.preview(cast.in_2027(2)))
 
   _ = substitute.send(Server.months.statements(school.march(1).year_month()))
-
-  // This leaves a no-show to overrule, and the write-ups above are ink that has begun.
-  missed = head.send(Server.bookings.offer(id_of(substitute), math(), written_up(2, 5), ""))
-  cast.accept(substitute, missed)
-  head.send(Server.bookings.mark_no_show(seen(head, missed), "No {name}"))
-  _ = seen(head, missed)
 
   // A change to the same hours works only once, so it comes last, and the others try it first.
   first = EntryId { substitute_id: id_of(substitute), number: 1 }
