@@ -187,7 +187,7 @@ pub fn may_take(viewer: Viewer, key: BookingKey, step: Step) -> Bool {
   is_theirs = key.0 == viewer.id
   match step {
     :accept | :decline | :withdraw => is_theirs
-    :change(_) | :cancel | :mark_no_show => viewer.is_office and not is_theirs
+    :change(_) | :correct(_) | :cancel | :mark_no_show => viewer.is_office and not is_theirs
     :overrule => viewer.is_head and not is_theirs
     :remark => viewer.is_office or is_theirs
   }

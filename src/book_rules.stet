@@ -6,7 +6,7 @@ import ./school { School }
 
 pub fn adds_one_note(before: Booking?, after: Booking) -> Bool {
   was = before else return after.earlier.is_empty()
-  after.cover == was.cover and after.earlier == was.earlier + [was.latest]
+  after.offered_for == was.offered_for and after.earlier == was.earlier + [was.latest]
 }
 
 pub fn is_signed(after: Booking, author_id: Str, name: Text?, now: Moment) -> Bool {
@@ -22,15 +22,19 @@ pub fn is_by_right_side(
 ) -> Bool {
   match after.latest.act {
     :accepted | :declined | :withdrew => is_substitute
-    :offered | :changed | :canceled | :marked_no_show => is_office and not is_substitute
+    :offered | :changed | :corrected | :canceled | :marked_no_show =>
+      is_office and not is_substitute
     :overruled => is_head and not is_substitute
     :remarked => is_office or is_substitute
   }
 }
 
-// A note does just what it says. In particular, only accepting what's in pencil makes ink.
+// A note does just what it says. In particular, only accepting what's in pencil makes ink, and only
+// a correction changes the teacher or class.
 pub fn does_what_it_says(before: Booking?, after: Booking) -> Bool {
   note = after.latest
+  if (note.corrected_to is not none) != (note.act is :corrected) { return false }
+
   was = before?.latest else return note.act is :offered and note.standing is :penciled
   keeps_wording = note.wording == was.wording
   match note.act {
@@ -40,7 +44,7 @@ pub fn does_what_it_says(before: Booking?, after: Booking) -> Bool {
     :withdrew => keeps_wording and was.standing is :inked and note.standing is :withdrawn
     :changed => note.standing is :penciled
     :canceled => keeps_wording and note.standing is :canceled
-    :remarked => keeps_wording and note.standing == was.standing
+    :remarked | :corrected => keeps_wording and note.standing == was.standing
     :marked_no_show => keeps_wording and was.standing is :inked and note.standing is :no_show
     :overruled => keeps_wording and was.standing is :no_show and note.standing is :overruled
   }
@@ -78,11 +82,15 @@ pub fn is_accepted_in_time(before: Booking?, after: Booking, settings: School?) 
   })
 }
 
-// The revision is what shows that an answer is stale, and which acceptance a month's total counts.
+// The revision shows which acceptance a month's total counts, and when an offer was penciled.
 pub fn counts_revisions(before: Booking?, after: Booking) -> Bool {
   note = after.latest
   was = before?.latest else return note.revision == 1
-  if note.act is :remarked { note.revision == was.revision } else { note.revision > was.revision }
+  if note.act is :remarked | :corrected {
+    note.revision == was.revision
+  } else {
+    note.revision > was.revision
+  }
 }
 
 pub fn marks_what_is_owed(before: Booking?, after: Booking) -> Bool {

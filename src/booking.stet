@@ -1,6 +1,7 @@
 // A booking is its margin notes. Each says what someone did and how that left the booking, so the
 // latest is how it stands.
 import zone { Zone }
+import server/store
 import ../share/slots { Slot }
 import ./book_rules
 import ./school
@@ -27,14 +28,16 @@ pub type Act =
   | remarked
   | marked_no_show
   | overruled
+  | corrected
 
 pub type Standing = penciled | inked | declined | withdrawn | canceled | no_show | overruled
 
 // The name is as it was at the time.
 pub data Signature { author_id: Text, name: Text, at: Moment }
 
-// `revision` counts the notes that aren't just remarks. `owed` has the agreed hours, if this note
-// called them off too late or overruled their no-show.
+// `revision` counts the notes that have set the wording or the standing, which a remark or a
+// correction doesn't. `owed` has the agreed hours, if this note called them off too late or
+// overruled their no-show.
 pub data Note {
   act: Act,
   signature: Signature,
@@ -43,9 +46,13 @@ pub data Note {
   standing: Standing,
   revision: Int,
   owed: Slot?,
+  corrected_to: Cover? = none,
 }
 
-pub data Booking { cover: Cover, earlier: List<Note>, latest: Note }
+// `offered_for` never changes. The present teacher and class are `cover()`.
+pub data Booking { offered_for: Cover, earlier: List<Note>, latest: Note }
+
+pub Booking is store.Row { offered_for as "cover" }
 
 // What can be done to a booking once it has been offered.
 pub type Step =
@@ -53,6 +60,7 @@ pub type Step =
   | decline
   | withdraw
   | change(Wording)
+  | correct(Cover)
   | cancel
   | remark
   | mark_no_show
@@ -66,6 +74,7 @@ pub type Refusal =
   | begun
   | over
   | unchanged
+  | same_cover
   | not_agreed
   | not_begun
   | not_a_no_show
@@ -89,14 +98,14 @@ pub fn Booking.offered(
     owed: none,
   }
 
-  Booking { cover, earlier: [], latest }
+  Booking { offered_for: cover, earlier: [], latest }
 }
 
-// Returns the booking with one more note. `seen_revision` is the one that its author had in view.
+// Returns the booking with one more note. `seen_edition` is the one that its author had in view.
 pub fn Booking.after(
   self,
   step: Step,
-  seen_revision: Int,
+  seen_edition: Int,
   signature: Signature,
   remark: Remark,
   here: Zone,
@@ -104,14 +113,14 @@ pub fn Booking.after(
   // An acceptance works just when it's of the latest wording, and that is still on offer.
   claim if step is :accept {
     succeeds
-      == (seen_revision == @latest.revision
+      == (seen_edition == @edition()
         and @latest.standing is :penciled
         and not @has_lapsed(signature.at, here))
   }
 
   // A no-show is marked just on ink that has begun, and overruled just while it stands. Each needs
   // a reason.
-  spec is_argued = seen_revision == @latest.revision and not remark.is_blank()
+  spec is_argued = seen_edition == @edition() and not remark.is_blank()
   spec has_begun = signature.at >= school.start_of(@latest.wording, here)
   claim if step is :mark_no_show {
     succeeds == (is_argued and @latest.standing is :inked and has_begun)
@@ -134,22 +143,23 @@ pub fn Booking.after(
   }
 
   // Nobody is trapped. Ink can be withdrawn from, and whatever isn't struck out can be called off.
-  claim if seen_revision == @latest.revision and @latest.standing is :penciled | :inked {
+  claim if seen_edition == @edition() and @latest.standing is :penciled | :inked {
     match step {
       :withdraw => succeeds == (@latest.standing is :inked)
       :change(wording) => succeeds or wording.slot == @latest.wording.slot
+      :correct(cover) => succeeds == (cover != @cover())
       :cancel | :remark => succeeds
       :accept | :decline | :mark_no_show | :overrule => true
     }
   }
 
   // An offer that has lapsed can be penciled in again, even for the same hours.
-  claim if step is :change(_) and seen_revision == @latest.revision {
+  claim if step is :change(_) and seen_edition == @edition() {
     succeeds or not @has_lapsed(signature.at, here)
   }
 
   // Whatever someone had in view is stale after any step but a remark.
-  claim if succeeds and step is not :remark { result.latest.revision > seen_revision }
+  claim if succeeds and step is not :remark { result.edition() > seen_edition }
 
   // After the cutoff, a substitute loses agreed hours only by withdrawing, or by a signed no-show
   // once they've begun.
@@ -167,7 +177,7 @@ pub fn Booking.after(
 
   claim if succeeds and book_rules.is_in_order(self) { book_rules.is_in_order(result) }
 
-  if seen_revision != @latest.revision { fail Refusal.stale }
+  if seen_edition != @edition() { fail Refusal.stale }
   if @refusal(step, signature.at, here) is some(refusal) { fail refusal }
   if step is :mark_no_show | :overrule and remark.is_blank() { fail Refusal.no_reason }
 
@@ -177,11 +187,12 @@ pub fn Booking.after(
     remark,
     wording: if step is :change(wording) { wording } else { @latest.wording },
     standing: standing_after(step) else @latest.standing,
-    revision: if step is :remark { @latest.revision } else { @latest.revision + 1 },
+    revision: if step is :remark | :correct(_) { @latest.revision } else { @latest.revision + 1 },
     owed: @owed_by(step, signature.at),
+    corrected_to: if step is :correct(cover) { cover } else { none },
   }
 
-  Booking { cover: @cover, earlier: @notes(), latest }
+  Booking { offered_for: @offered_for, earlier: @notes(), latest }
 }
 
 table act_of(step: Step) -> Act {
@@ -189,6 +200,7 @@ table act_of(step: Step) -> Act {
   :decline      => :declined
   :withdraw     => :withdrew
   :change(_)    => :changed
+  :correct(_)   => :corrected
   :cancel       => :canceled
   :remark       => :remarked
   :mark_no_show => :marked_no_show
@@ -200,6 +212,7 @@ table standing_after(step: Step) -> Standing? {
   :decline      => :declined
   :withdraw     => :withdrawn
   :change(_)    => :penciled
+  :correct(_)   => none
   :cancel       => :canceled
   :remark       => none
   :mark_no_show => :no_show
@@ -216,14 +229,30 @@ pub fn Booking.refusal(self, step: Step, now: Moment, here: Zone) -> Refusal? {
     :mark_no_show if standing is not :inked => :not_agreed
     :mark_no_show if now < school.start_of(@latest.wording, here) => :not_begun
     :overrule if standing is not :no_show => :not_a_no_show
-    :change(_) | :cancel if standing is not :penciled | :inked => :closed
+    :change(_) | :correct(_) | :cancel if standing is not :penciled | :inked => :closed
     :change(wording) if wording.slot == @slot() and not @has_lapsed(now, here) => :unchanged
+    :correct(cover) if cover == @cover() => :same_cover
     else => none
   }
 }
 
 // The notes, oldest first.
 pub fn Booking.notes(self) -> List<Note> { @earlier + [@latest] }
+
+// This counts the notes that aren't just remarks, so it shows whether a view is stale.
+pub fn Booking.edition(self) -> Int {
+  @earlier.count(note => note.act is not :remarked) + (if @latest.act is :remarked { 0 } else { 1 })
+}
+
+pub fn Booking.cover(self) -> Cover { @cover_at(@earlier.size + 1) }
+
+// The teacher and class once the note with this number, counting from 1, had been written.
+pub fn Booking.cover_at(self, number: Int) -> Cover {
+  if number > @earlier.size and @latest.corrected_to is some(cover) { return cover }
+
+  written = @earlier[..min(number, @earlier.size)]
+  written.last_where(note => note.corrected_to is not none)?.corrected_to else @offered_for
+}
 
 pub fn Booking.slot(self) -> Slot { @latest.wording.slot }
 
@@ -259,5 +288,9 @@ pub fn Booking.is_live(self, now: Moment, here: Zone) -> Bool {
 }
 
 fn Booking.was_penciled_before(self, limit: Moment) -> Bool {
-  @notes().any(note => note.revision == @latest.revision and note.signature.at < limit)
+  @notes().any(note => {
+    note.act is :offered | :changed
+      and note.revision == @latest.revision
+      and note.signature.at < limit
+  })
 }

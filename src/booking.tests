@@ -6,14 +6,17 @@ fn next_week() -> Wording { new_york().wording_for(slot_on(10, 8, 12)) }
 fn monday() -> Moment { moment("2027-03-01T09:00:00-05:00") }
 fn eight_am() -> Moment { moment("2027-03-03T08:00:00-05:00") }
 
+fn math() -> Cover { Cover { teacher: "Mr. Reed", lesson: "Math" } }
+fn art() -> Cover { Cover { teacher: "Ms. Cole", lesson: "Art" } }
+
 fn offered_at(at: Moment) -> Booking {
   signature = Signature { author_id: "olga", name: "Olga", at }
-  Booking.offered(Cover { teacher: "Mr. Reed", lesson: "Math" }, full_day(), signature, "")
+  Booking.offered(math(), full_day(), signature, "")
 }
 
 fn then(booking: Booking, step: Step, at: Moment) -> Booking {
   signature = Signature { author_id: "", name: "", at }
-  booking.after(step, booking.latest.revision, signature, "", new_york().time_zone())
+  booking.after(step, booking.edition(), signature, "", new_york().time_zone())
 }
 
 fn inked() -> Booking { then(offered_at(monday()), :accept, monday()) }
@@ -91,12 +94,45 @@ test "a booking that's canceled, declined or withdrawn from takes only remarks" 
   remarked = then(struck, :remark, monday())
   expect remarked.latest.standing == struck.latest.standing
   for closed in [struck, remarked] {
-    for step in [Step.cancel, :change(next_week()), :change(full_day())] {
+    for step in [Step.cancel, :change(next_week()), :change(full_day()), :correct(art())] {
       expect then(closed, step, monday()) fails Refusal.closed
     }
 
     expect then(closed, :accept, monday()) fails Refusal.not_in_pencil
     expect then(closed, :decline, monday()) fails Refusal.not_in_pencil
     expect then(closed, :withdraw, monday()) fails Refusal.not_in_ink
+  }
+}
+
+test "a correction keeps the wording and the standing, and owes nothing however late it is" {
+  (was, at) = (each(offered_at(monday()), inked()), each(monday(), eight_am(), eight_am() + 100h))
+  corrected = then(was, :correct(art()), at)
+  expect corrected.cover() == art() and corrected.latest.owed is none
+  expect (corrected.latest.wording, corrected.latest.standing) == (full_day(), was.latest.standing)
+  expect then(corrected, :correct(art()), at) fails Refusal.same_cover
+}
+
+test "a booking that's corrected and corrected back is still stale, and remembers each cover" {
+  corrected = then(then(offered_at(monday()), :correct(art()), monday()), :remark, monday())
+  restored = then(corrected, :correct(math()), monday())
+  expect [1, 2, 3, 4].map(it => restored.cover_at(it)) == [math(), art(), art(), math()]
+
+  here = new_york().time_zone()
+  expect restored.after(
+    :accept,
+    each(1, 2),
+    restored.latest.signature,
+    "",
+    here,
+  ) fails Refusal.stale
+}
+
+test "a correction doesn't move the moment at which an offer lapses, even if the clock went back" {
+  end = full_day().ends_at
+  offer = offered_at(each(monday(), eight_am(), end))
+  corrected = then(offer, :correct(art()), each(monday(), eight_am(), end + 1h))
+  for now in [eight_am() - 1ms, eight_am(), end - 1ms, end, end + 100h] {
+    here = new_york().time_zone()
+    expect corrected.has_lapsed(now, here) == offer.has_lapsed(now, here)
   }
 }

@@ -18,12 +18,12 @@ pub fn EntryId.key(self) -> BookingKey { (@substitute_id, @number) }
 
 // What someone had in view when they decided. `would_be_owed` is for the office, whose decision to
 // call a booking off depends on whether the cutoff has passed, and for a head who may overrule.
-pub data Version { id: EntryId, revision: Int, slot: Slot, would_be_owed: Bool }
+pub data Version { id: EntryId, edition: Int, slot: Slot, would_be_owed: Bool }
 
 pub fn version(viewer: Viewer, key: BookingKey, saved: Booking, now: Moment) -> Version {
   Version {
     id: EntryId(key),
-    revision: saved.latest.revision,
+    edition: saved.edition(),
     slot: saved.slot(),
     would_be_owed: would_owe(viewer, key, saved, :cancel, now)
       or would_owe(viewer, key, saved, :overrule, now),
@@ -103,7 +103,7 @@ export mutation accept(edit db: State, edit tx: Tx, seen: Seen<Version>) {
   spec key = seen.value.id.key()
 
   // A stale acceptance is refused, and a refusal changes nothing.
-  claim if (old db).booking_at(key)?.latest.revision != seen.value.revision { fails }
+  claim if (old db).booking_at(key)?.edition() != seen.value.edition { fails }
   claim if fails { identical(db, old db) }
 
   // Nobody is inked into hours other than those that they were looking at.
@@ -136,7 +136,7 @@ spec fn is_on_offer(db: State, shown: Version, now: Moment) -> Bool {
     }
   }
 
-  is_latest = shown.revision == latest.revision and shown.slot == latest.wording.slot
+  is_latest = shown.edition == saved.edition() and shown.slot == latest.wording.slot
   is_latest
     and not shown.would_be_owed
     and latest.standing is :penciled
@@ -168,14 +168,14 @@ export mutation add_remark(edit db: State, edit tx: Tx, id: EntryId, remark: Rem
     fail calls.invalid("There's no room for more of your remarks here.")
   }
 
-  register.take_step(edit db, tx, id.key(), saved.latest.revision, :remark, remark)
+  register.take_step(edit db, tx, id.key(), saved.edition(), :remark, remark)
 }
 
 fn decide(edit db: State, tx: Tx, seen: Seen<Version>, step: Step, remark: Remark) {
-  spec was = (old db).booking_at(seen.value.id.key())?.latest
+  spec was = (old db).booking_at(seen.value.id.key())
 
   // Every decision, and not just an acceptance, is refused unless it's about the latest wording.
-  claim if fails { identical(db, old db) } else { was?.revision == seen.value.revision }
+  claim if fails { identical(db, old db) } else { was?.edition() == seen.value.edition }
 
   // The office is never left owing hours that it wasn't warned of.
   claim if succeeds and db.booking_at(seen.value.id.key())?.latest.owed is not none {
@@ -184,12 +184,12 @@ fn decide(edit db: State, tx: Tx, seen: Seen<Version>, step: Step, remark: Remar
 
   (author, key) = (access.author(tx), seen.value.id.key())
   current = version(author, key, access.booking(db, author, key), tx.now)
-  is_same_wording = current.revision == seen.value.revision and current.slot == seen.value.slot
+  is_same_wording = current.edition == seen.value.edition and current.slot == seen.value.slot
   seen.check_unchanged(
     current,
     if is_same_wording { cutoff_passed } else { register.explain(:stale) },
   )
-  register.take_step(edit db, tx, key, seen.value.revision, step, remark)
+  register.take_step(edit db, tx, key, seen.value.edition, step, remark)
 }
 
 const cutoff_passed = "The cutoff has passed since you looked, so the agreed hours would still be owed. Nothing was saved."

@@ -60,7 +60,7 @@ pub fn shown(
     id: EntryId(key),
     version: bookings.version(viewer, key, saved, now),
     substitute: account.name_of(db, key.0),
-    cover: saved.cover,
+    cover: saved.cover(),
     standing: saved.latest.standing,
     has_lapsed: saved.has_lapsed(now, here),
     is_stranded: is_stranded(saved, accounts.get(viewer, key.0), now, here),

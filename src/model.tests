@@ -95,7 +95,7 @@ fn PlainBook.allows(self, entry: PlainEntry, act: Act, span: Span) -> Bool {
     :remarked => true
     :marked_no_show => entry.standing is :inked and @now >= entry.span.day * 24 + entry.span.from
     :overruled => entry.standing is :no_show
-    :offered => false
+    :offered | :corrected => false
   }
 }
 
@@ -177,6 +177,7 @@ fn try_step(all: Cast, edit book: PlainBook, index: Int, act: Act, span: Span, i
     :remarked => Server.bookings.add_remark(entry.id, "Noted.")
     :marked_no_show => Server.bookings.mark_no_show(seen, "Absent.")
     :overruled => Server.bookings.overrule(seen, "Present.")
+    :corrected => panic("no route corrects a booking yet")
     :offered => panic("an offer isn't a step")
   })
 

@@ -348,7 +348,7 @@ fn cite(db: State, viewer: Viewer, substitute_id: Str, id: NoteId, here: zone.Zo
   notes = saved.notes()
   Citation {
     id: EntryId(key),
-    cover: saved.cover,
+    cover: saved.cover(),
     slot: notes[id.number - 1].wording.slot,
     note: margin.note_at(db, key, notes, id.number - 1, here),
   }

@@ -98,7 +98,7 @@ fn describe(saved: Booking, school: School) -> Text {
 
   var lines: List<Text> = [
     "{who_did_what} this booking on {at}.",
-    "{words.day_and_hours(saved.slot())}, for {saved.cover.teacher}, {saved.cover.lesson}",
+    "{words.day_and_hours(saved.slot())}, for {saved.cover().teacher}, {saved.cover().lesson}",
   ]
 
   if note.act is :changed and saved.earlier.last() is some(previous) {

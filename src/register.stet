@@ -30,13 +30,13 @@ pub fn take_step(
   edit db: State,
   tx: Tx,
   key: BookingKey,
-  seen_revision: Int,
+  seen_edition: Int,
   step: Step,
   remark: Remark,
 ) {
   claim if fails { identical(db, old db) } else { db.has_one_fair_note(old db, key, tx) }
   claim if (old db).has_no_double_booking() { db.has_no_double_booking() }
-  claim if succeeds { (old db).booking_at(key)?.latest.revision == seen_revision }
+  claim if succeeds { (old db).booking_at(key)?.edition() == seen_edition }
   claim if succeeds and step is :accept { db.inked_at(key) == (old db).booking_at(key)?.slot() }
 
   author = access.author(tx)
@@ -44,7 +44,7 @@ pub fn take_step(
   if not access.may_take(author, key, step) { fail calls.forbidden(whose_step(step)) }
 
   here = access.school_of(db).time_zone()
-  written = saved.after(step, seen_revision, signature(db, tx), remark, here) catch refusal {
+  written = saved.after(step, seen_edition, signature(db, tx), remark, here) catch refusal {
     fail calls.invalid(explain(refusal))
   }
 
@@ -109,6 +109,7 @@ pub table explain(refusal: Refusal) -> Str {
   :begun         => "Those hours have begun, so the offer has lapsed. To work them, ask the office to pencil it in again."
   :over          => "Those hours are over, so the offer has lapsed. If you worked them, tell the office."
   :unchanged     => "That's the date and the hours that it already has."
+  :same_cover    => "That's the teacher and the class that it already has."
   :not_agreed    => "This booking isn't in ink, so it can't be marked a no-show."
   :not_begun     => "Those hours haven't begun, so it's too soon to mark a no-show."
   :not_a_no_show => "This booking has no standing no-show to overrule."

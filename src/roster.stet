@@ -72,7 +72,7 @@ export query other_cover(
       EntryId(key) != changing
         and saved.slot().overlaps(slot)
         and saved.is_live(now, here)
-        and names.key_of(saved.cover.teacher) == wanted
+        and names.key_of(saved.cover().teacher) == wanted
     })
 
     namesakes = names.namesakes(db, accounts, viewer)

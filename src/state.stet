@@ -176,7 +176,8 @@ pub State is saved_state.Stored {
     proved require kept_fair
 
     is_counted = each_change(before, after, (_, was, row) => book_rules.counts_revisions(was, row))
-    kept_counted = tx.keeps_rule("each note but a remark is a new revision", is_counted)
+    kept_counted =
+      tx.keeps_rule("each note but a remark or a correction is a new revision", is_counted)
     proved require kept_counted
 
     marks_owed =

@@ -61,7 +61,7 @@ fn broken_between(before: State, after: State, user_id: Str, now: Moment) -> Tex
 // The same for a step on one of Sam's bookings, whose result is then tampered with.
 fn broken_by_step(user_id: Str, number: Int, step: Step, tamper: fn(edit Booking)) -> Text {
   stored = sample_state().bookings.get(("sam", number)) else panic("Sam has five")
-  var row = opened(stored).after(step, opened(stored).latest.revision, signed(user_id), "", here())
+  var row = opened(stored).after(step, opened(stored).edition(), signed(user_id), "", here())
   tamper(edit row)
   broken_by(user_id, current => current.bookings.put(("sam", number), Private("sam", row)))
 }
@@ -109,7 +109,7 @@ test "history can't be rewritten or shortened" {
   expect broken_by_step("olga", 1, :remark, _ => {}) == ""
   expect broken_by_step("olga", 1, :remark, row => { row.earlier[0].remark = "x" }) == rule
   expect broken_by_step("olga", 1, :remark, row => row.earlier.truncate(1)) == rule
-  expect broken_by_step("olga", 1, :remark, row => { row.cover.lesson = "Art" }) == rule
+  expect broken_by_step("olga", 1, :remark, row => { row.offered_for.lesson = "Art" }) == rule
 }
 
 test "a note can't be backdated or put in another's name" {
@@ -205,13 +205,7 @@ fn broken_by_no_show(
     before.bookings.put(("sam", 1), Private("sam", row))
   }
 
-  row = row.after(
-    step,
-    row.latest.revision,
-    Signature { ..signed(user_id), at: start },
-    "Why",
-    here(),
-  )
+  row = row.after(step, row.edition(), Signature { ..signed(user_id), at: start }, "Why", here())
   row.latest.signature.at = start + from_start
   tamper(edit row.latest)
   var after = copy before
@@ -249,11 +243,38 @@ test "only ink is a no-show, which stays struck out, and is owed just if it's ov
   expect broken == "what's struck out stays struck out"
 }
 
-test "a change can't keep its revision, and a remark can't have a new one" {
-  rule = "each note but a remark is a new revision"
+test "a change can't keep its revision, and a remark or a correction can't have a new one" {
+  rule = "each note but a remark or a correction is a new revision"
   other = new_york().wording_for(slot_on(4, 8, 15))
   expect broken_by_step("olga", 2, :change(other), row => { row.latest.revision -= 1 }) == rule
   expect broken_by_step("olga", 1, :remark, row => { row.latest.revision += 1 }) == rule
+  expect broken_by_step("olga", 1, :correct(art()), row => { row.latest.revision += 1 }) == rule
+}
+
+fn art() -> Cover { Cover { teacher: "Ms. Cole", lesson: "Art" } }
+
+test "only the office's correction changes the teacher or class, and it changes nothing else" {
+  (rule, correct) = ("a note does just what it says", Step.correct(art()))
+  other = new_york().wording_for(slot_on(4, 8, 15))
+  expect broken_by_step("olga", each(1, 2), correct, _ => {}) == ""
+  expect broken_by_step(each("sam", "tia"), 1, correct, _ => {}).contains("the office books")
+  expect broken_by_step("sam", 2, :accept, row => { row.latest.corrected_to = art() }) == rule
+  expect broken_by_step("olga", 1, :remark, row => { row.latest.corrected_to = art() }) == rule
+  expect broken_by_step("olga", 1, correct, row => { row.latest.corrected_to = none }) == rule
+  expect broken_by_step("olga", 1, correct, row => { row.latest.standing = :penciled }) == rule
+  expect broken_by_step("olga", 2, correct, row => { row.latest.standing = :inked }) == rule
+  expect broken_by_step("olga", 1, correct, row => { row.latest.wording = other }) == rule
+  expect broken_by_step("olga", 1, correct, row => { row.latest.owed = row.slot() })
+    .contains("are owed")
+}
+
+test "what's struck out can't be corrected" {
+  broken = broken_by_step("olga", each(3..=5), :remark, row => {
+    row.latest.act = :corrected
+    row.latest.corrected_to = art()
+  })
+
+  expect broken == "what's struck out stays struck out"
 }
 
 test "what's owed can't be left out or made up" {
