@@ -6,7 +6,7 @@ import server/scenarios { TestClient, anonymous }
 import server/two_worlds
 import ./account { signed_in }
 import ./bookings { EntryId, Hours, Version }
-import ./cast { hours, id_of, math, seen }
+import ./cast { hours, id_of, math, science, seen }
 import ./main { play }
 import ./people { invited }
 import ./setup { elm_street }
@@ -139,6 +139,7 @@ test "a substitute can't tell how another's booking went, or what they're owed" 
       cast.accept(all.sam, secret)
       all.change(secret, hours(2, 8, 12))
       cast.accept(all.sam, secret)
+      all.correct(secret, science())
       for _ in 0..19 { all.sam.send(Server.bookings.add_remark(secret, "Private")) }
       all.sam.post_call(Server.bookings.add_remark(secret, "The last that there's room for"))
     })
@@ -151,6 +152,7 @@ test "a substitute can't tell how another's booking went, or what they're owed" 
       Server.bookings.mark_no_show(guess, "Why"),
       Server.bookings.overrule(guess, "Why"),
       Server.bookings.change(guess, hours(2, 8, 12), ""),
+      Server.bookings.correct(guess, science(), ""),
       Server.bookings.add_remark(secret, "Hello"),
       Server.bookings.add_remark(secret, ""),
     ] {
@@ -260,6 +262,7 @@ test "no page or mail gives a substitute the address of a clerk who dealt with t
     all.mark_no_show(missed)
     all.overrule(missed)
     all.change(moved, written_up(2, 5))
+    all.correct(moved, science())
     all.olga.send(Server.bookings.add_remark(moved, "Is that right?"))
     all.cancel(all.ink(all.sam, written_up(1, 6)))
     scenarios.wait(1m)
@@ -274,7 +277,7 @@ test "no page or mail gives a substitute the address of a clerk who dealt with t
     expect replies.all(reply => reply.contains("Olga") and not reply.contains("@example.com"))
 
     mails = since.outgoing_calls("MAIL sam@example.com")
-    expect mails.size == 8
+    expect mails.size == 9
     expect not mails.any(mail => mail.contains("olga@") or mail.contains("admin@"))
   })
 }
@@ -285,6 +288,7 @@ fn try_the_offices_calls(outsiders: [TestClient], shown: Seen<Version>) {
   for outsider in outsiders {
     _ = outsider.post_call(Server.bookings.mark_no_show(shown, "Why"))
     _ = outsider.post_call(Server.bookings.overrule(shown, "Why"))
+    _ = outsider.post_call(Server.bookings.correct(shown, science(), ""))
     _ = outsider.post_call(Server.closing.close(Seen.of(february)))
   }
 }
@@ -322,7 +326,8 @@ fn set_up_users(name: Str) -> Customer {
     staff_only: [
       "/_calls/people/*", "/_calls/setup/*", "/_calls/sample/*", "/_calls/roster/*",
       "/_calls/closing/*", "/_calls/bookings/offer", "/_calls/bookings/change",
-      "/_calls/bookings/cancel", "/_calls/bookings/mark_no_show", "/_calls/bookings/overrule",
+      "/_calls/bookings/correct", "/_calls/bookings/cancel", "/_calls/bookings/mark_no_show",
+      "/_calls/bookings/overrule",
     ],
     refused: [(signed_out, "/_calls/account/me"), (clerk, only_for_heads)],
     leavers: [(leaver, admin.new_call(Server.people.set_disabled(leaver_id, true)))],
@@ -352,6 +357,9 @@ fn fill_book(head: TestClient, substitute: TestClient, name: Str) {
   _ = head.send(Server.closing.preview(cast.in_2027(2)))
 
   _ = substitute.send(Server.months.statements(school.march(1).year_month()))
+
+  second = EntryId { substitute_id: id_of(substitute), number: 2 }
+  head.send(Server.bookings.correct(seen(head, second), science(), "For {name}"))
 
   // A change to the same hours works only once, so it comes last, and the others try it first.
   first = EntryId { substitute_id: id_of(substitute), number: 1 }

@@ -239,6 +239,11 @@ pub fn Booking.refusal(self, step: Step, now: Moment, here: Zone) -> Refusal? {
 // The notes, oldest first.
 pub fn Booking.notes(self) -> List<Note> { @earlier + [@latest] }
 
+// Notes are numbered from 1.
+pub fn Booking.note(self, number: Int) -> read Note {
+  if number == @earlier.size + 1 { @latest } else { @earlier[number - 1] }
+}
+
 // This counts the notes that aren't just remarks, so it shows whether a view is stale.
 pub fn Booking.edition(self) -> Int {
   @earlier.count(note => note.act is not :remarked) + (if @latest.act is :remarked { 0 } else { 1 })
@@ -246,7 +251,7 @@ pub fn Booking.edition(self) -> Int {
 
 pub fn Booking.cover(self) -> Cover { @cover_at(@earlier.size + 1) }
 
-// The teacher and class once the note with this number, counting from 1, had been written.
+// The teacher and class once the note with this number had been written.
 pub fn Booking.cover_at(self, number: Int) -> Cover {
   if number > @earlier.size and @latest.corrected_to is some(cover) { return cover }
 

@@ -71,6 +71,18 @@ export mutation change(
   notices.tell_substitute(db, edit tx, seen.value.id.key())
 }
 
+export mutation correct(
+  _: Staff,
+  edit db: State,
+  edit tx: Tx,
+  seen: Seen<Version>,
+  cover: Cover,
+  remark: Remark,
+) {
+  decide(edit db, tx, seen, :correct(cover), remark)
+  notices.tell_substitute(db, edit tx, seen.value.id.key())
+}
+
 export mutation cancel(_: Staff, edit db: State, edit tx: Tx, seen: Seen<Version>, remark: Remark) {
   decide(edit db, tx, seen, :cancel, remark)
   notices.tell_substitute(db, edit tx, seen.value.id.key())
@@ -183,7 +195,11 @@ fn decide(edit db: State, tx: Tx, seen: Seen<Version>, step: Step, remark: Remar
   }
 
   (author, key) = (access.author(tx), seen.value.id.key())
-  current = version(author, key, access.booking(db, author, key), tx.now)
+  var current = version(author, key, access.booking(db, author, key), tx.now)
+
+  // A correction costs nothing on either side of the cutoff.
+  if step is :correct(_) { current.would_be_owed = seen.value.would_be_owed }
+
   is_same_wording = current.edition == seen.value.edition and current.slot == seen.value.slot
   seen.check_unchanged(
     current,

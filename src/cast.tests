@@ -46,6 +46,8 @@ pub fn id_of(person: TestClient) -> Text { person.send(Server.account.me()).id }
 
 pub fn math() -> Cover { Cover { teacher: "Mr. Reed", lesson: "Math" } }
 
+pub fn science() -> Cover { Cover { teacher: "Ms. Cole", lesson: "Science" } }
+
 // These are on a day in March.
 pub fn hours(day: Int, from_hour: Int, to_hour: Int) -> Hours {
   Hours {
@@ -75,6 +77,10 @@ pub fn Cast.ink(self, substitute: TestClient, when: Hours) -> EntryId {
 
 pub fn Cast.change(self, id: EntryId, when: Hours) {
   @olga.send(Server.bookings.change(seen(@olga, id), when, ""))
+}
+
+pub fn Cast.correct(self, id: EntryId, cover: Cover, remark: Text = "") {
+  @olga.send(Server.bookings.correct(seen(@olga, id), cover, remark))
 }
 
 pub fn Cast.cancel(self, id: EntryId) { @olga.send(Server.bookings.cancel(seen(@olga, id), "")) }

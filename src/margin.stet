@@ -3,7 +3,7 @@ import zone
 import ../share/slots { Slot }
 import ../share/words
 import ./account
-import ./booking { Act, Booking, Note }
+import ./booking { Act, Booking, Cover, Note }
 import ./state { BookingKey, State }
 
 pub data Line {
@@ -14,7 +14,8 @@ pub data Line {
   notes: List<MarginNote> = [],
 }
 
-// `number` counts from 1. Only a note that calls off inked hours has a verdict.
+// `number` counts from 1. Only a note that calls off inked hours has a verdict, and only an
+// acceptance has `accepted_for`, which is the teacher and class as they then stood.
 //
 // `name` is as it was signed. The head can give anyone any name, so that alone doesn't say who
 // wrote the note, and `name_now` and `is_by_office` go by the author's account.
@@ -27,15 +28,18 @@ pub data MarginNote {
   at: Text,
   remark: Text,
   verdict: Verdict?,
+  correction: Correction?,
+  accepted_for: Cover?,
 }
+
+pub data Correction { before: Cover, after: Cover }
 
 // `distance` is how far the note was from the cutoff, as in "2 h after".
 pub data Verdict { is_late: Bool, distance: Text, cutoff: Text }
 
 pub fn lines(db: State, key: BookingKey, saved: Booking, here: zone.Zone) -> List<Line> {
-  notes = saved.notes()
   var drawn = List<Line>()
-  for index, note in notes {
+  for index, note in saved.notes() {
     if note.act is :changed | :canceled | :declined | :withdrew | :marked_no_show | :overruled {
       edit struck = drawn[drawn.size - 1]
       struck.is_struck = true
@@ -46,7 +50,7 @@ pub fn lines(db: State, key: BookingKey, saved: Booking, here: zone.Zone) -> Lis
 
     edit line = drawn[drawn.size - 1]
     if note.act is :accepted { line.was_inked = true }
-    line.notes.push(note_at(db, key, notes, index, here))
+    line.notes.push(note_at(db, key, saved, index + 1, here))
   }
 
   drawn
@@ -55,20 +59,25 @@ pub fn lines(db: State, key: BookingKey, saved: Booking, here: zone.Zone) -> Lis
 pub fn note_at(
   db: State,
   key: BookingKey,
-  notes: [Note],
-  index: Int,
+  saved: Booking,
+  number: Int,
   here: zone.Zone,
 ) -> MarginNote {
-  note = notes[index]
+  note = saved.note(number)
   MarginNote {
-    number: index + 1,
+    number,
     act: note.act,
     name: note.signature.name,
     name_now: account.name_of(db, note.signature.author_id),
     is_by_office: note.signature.author_id != key.0,
     at: full_stamp(note.signature.at, here),
     remark: note.remark,
-    verdict: if index > 0 { verdict(notes[index - 1], note, here) } else { none },
+    verdict: if number > 1 { verdict(saved.note(number - 1), note, here) } else { none },
+    correction: note.corrected_to.map(after => Correction {
+      before: saved.cover_at(number - 1),
+      after,
+    }),
+    accepted_for: if note.act is :accepted { saved.cover_at(number) } else { none },
   }
 }
 

@@ -8,7 +8,7 @@ fn signed(at: Moment) -> Text {
   saved = Booking.offered(cover, new_york().wording_for(slot_on(1, 8, 15)), signature, "")
   var db = State {}
   db.names.put("olga", "Olga")
-  note_at(db, ("sam", 1), saved.notes(), 0, new_york().time_zone()).at
+  note_at(db, ("sam", 1), saved, 1, new_york().time_zone()).at
 }
 
 test "a note that's a year late doesn't read as the next day's" {

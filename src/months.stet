@@ -345,12 +345,11 @@ fn cite(db: State, viewer: Viewer, substitute_id: Str, id: NoteId, here: zone.Zo
 
   key: BookingKey = (substitute_id, id.entry)
   saved = access.booking(db, viewer, key) catch _ { panic("a booking is never removed") }
-  notes = saved.notes()
   Citation {
     id: EntryId(key),
     cover: saved.cover(),
-    slot: notes[id.number - 1].wording.slot,
-    note: margin.note_at(db, key, notes, id.number - 1, here),
+    slot: saved.note(id.number).wording.slot,
+    note: margin.note_at(db, key, saved, id.number, here),
   }
 }
 

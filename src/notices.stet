@@ -96,13 +96,19 @@ fn describe(saved: Booking, school: School) -> Text {
     else => "{note.signature.name} of {school.name} {note.act.name}"
   }
 
+  cover = saved.cover()
   var lines: List<Text> = [
     "{who_did_what} this booking on {at}.",
-    "{words.day_and_hours(saved.slot())}, for {saved.cover().teacher}, {saved.cover().lesson}",
+    "{words.day_and_hours(saved.slot())}, for {cover.teacher}, {cover.lesson}",
   ]
 
   if note.act is :changed and saved.earlier.last() is some(previous) {
     lines.push("It was for {words.day_and_hours(previous.wording.slot)}.")
+  }
+
+  if note.act is :corrected {
+    was = saved.cover_at(saved.earlier.size)
+    lines.push("It was for {was.teacher}, {was.lesson}.")
   }
 
   if not note.remark.is_blank() { lines.push("“{note.remark}”") }
@@ -110,7 +116,12 @@ fn describe(saved: Booking, school: School) -> Text {
     lines.push("The agreed {words.length(agreed.minutes())} are still owed.")
   }
 
-  if note.standing is :penciled { lines.push("It's in pencil until you accept it.") }
+  if saved.has_lapsed(note.signature.at, school.time_zone()) {
+    lines.push("The offer has lapsed.")
+  } else if note.standing is :penciled {
+    lines.push("It's in pencil until you accept it.")
+  }
+
   lines.join("\n\n")
 }
 

@@ -227,11 +227,12 @@ fn notes_between(was: [Due], now: [Due], theirs: [(BookingKey, Booking)]) -> Lis
   Set.of(added + ended).keys().sorted_by(note => (note.entry, note.number))
 }
 
-// What's owed stays owed, so only ink is ever gone, and the next note that isn't a remark ended it.
+// What's owed stays owed, so only ink is ever gone, and the next note that isn't a remark or a
+// correction ended it.
 fn next_decision(acceptance: NoteId, theirs: [(BookingKey, Booking)]) -> NoteId {
   (_, saved) = theirs.first_where(((key, _)) => key.1 == acceptance.entry)
     else panic("a booking is never removed")
-  later = saved.notes()[acceptance.number..].find_where(note => note.act is not :remarked)
+  later = saved.notes()[acceptance.number..].find_where(note => note.act is not :remarked | :corrected)
   NoteId { ..acceptance, number: acceptance.number + 1 + (later else panic("the ink is gone")) }
 }
 
