@@ -139,8 +139,7 @@ spec fn has_added(before: State, after: State, id: Str, added: List<Payslip>?) -
     and identical(after.payslips_of(id), before.payslips_of(id) + slips)
 }
 
-const hours_changed =
-  "Some hours have changed since you looked, so nothing was closed. Read them again."
+const hours_changed = "Some hours have changed since you looked, or an entry has been corrected, so nothing was closed. Read them again."
 
 // The payslips that closing this month would add, by substitute.
 fn to_close(db: State, viewer: Viewer, month: YearMonth) -> Map<Text, List<Payslip>> {
@@ -198,6 +197,7 @@ fn version_of(month: YearMonth, closing: Map<Text, List<Payslip>>) -> Version {
       }
 
       for it in slip.adjustments { hours.add("{id} {it.month} {it.minutes}\n") }
+      for it in slip.corrections { hours.add("{id} corrected {it.entry} {it.number}\n") }
     }
   }
 

@@ -88,12 +88,14 @@ type Meanwhile =
   | write_up
   | swap
   | earlier_month
+  | correction
+  | corrected_offer
   | remark
   | offer
   | rename
   | later_month
 
-test "a closing is refused just if hours have changed since the office looked" {
+test "a closing is refused just if its items have changed since the office looked" {
   set_time_limit(5m)
   play(() => {
     (before, id) = with_the_booking()
@@ -109,6 +111,8 @@ test "a closing is refused just if hours have changed since the office looked" {
         _ = all.ink(all.sam, hours_on(3, 3, 8, 15))
       }
       :earlier_month => _ = all.ink(all.tia, hours_on(2, 26, 8, 12))
+      :correction => all.correct(id, cast.science())
+      :corrected_offer => all.correct(all.pencil(all.sam, hours_on(3, 31, 8, 12)), cast.science())
       :remark => all.sam.send(Server.bookings.add_remark(id, "Thank you."))
       :offer => _ = all.pencil(all.tia, hours_on(3, 31, 8, 12))
       :rename => all.rename(all.sam, "Samuel")
@@ -117,7 +121,7 @@ test "a closing is refused just if hours have changed since the office looked" {
 
     wait(1m)
     (rows, since) = (scenarios.stored_rows("ledgers"), checkpoint())
-    if meanwhile is :remark | :offer | :rename | :later_month {
+    if meanwhile is :remark | :offer | :corrected_offer | :rename | :later_month {
       all.olga.send(Server.closing.close(shown))
       expect month_for(all.olga, 3).closed is not none
     } else {

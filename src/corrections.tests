@@ -259,3 +259,59 @@ test "an adjustment links to the note that ended the ink, and not to a correctio
     expect line.notes.map(it => (it.note.act, it.cover)) == [(:marked_no_show, science())]
   })
 }
+
+test "a closed month keeps the teacher and class that it closed with, and the daybook moves on" {
+  play(() => {
+    (before, id) = with_the_booking()
+    var all = before
+    closed_with = each(math(), gym())
+    if closed_with != math() { all.correct(id, closed_with) }
+
+    // Closing April first takes March with it.
+    all.skip_to(5, 3)
+    all.close(each(3, 4))
+    closed = statement_of(all.sam)
+    expect closed.items.map(item => item.cover) == [closed_with]
+
+    all.correct(id, science())
+    kill()
+    start([])
+    expect statement_of(all.sam) == closed and entry(all.sam, id).cover == science()
+  })
+}
+
+test "an adjustment's notes follow a correction until their own month is closed" {
+  play(() => {
+    (before, id) = with_the_booking()
+    var all = before
+    all.skip_to(4, 1)
+    all.close(3)
+    all.change(id, bookings.Hours { ..hours(2, 12, 16), is_already_worked: true })
+    cast.accept(all.sam, id)
+    all.correct(id, gym())
+    expect statement_of(all.sam, 4).adjustments[0].notes.map(it => it.cover) == [gym(), gym()]
+
+    all.skip_to(5, 3)
+    all.close(4)
+    closed = statement_of(all.sam, 4)
+    all.correct(id, science())
+    expect statement_of(all.sam, 4) == closed and closed.adjustments[0].notes[0].cover == gym()
+    expect statement_of(all.sam, 3).items[0].cover == math()
+  })
+}
+
+test "a statement gives a no-show's corrected class, and that of hours owed before a correction" {
+  play(() => {
+    (all, id) = with_the_booking()
+    missed = all.ink(all.sam, hours(3, 8, 12))
+    wait_until(3, 8)
+    all.change(id, hours(4, 8, 12))
+    all.correct(id, gym())
+    all.correct(missed, science())
+    all.mark_no_show(missed)
+
+    statement = statement_of(all.sam)
+    expect statement.items.map(item => (item.cover, item.is_owed)) == [(gym(), true)]
+    expect statement.no_shows.map(it => it.cover) == [science()]
+  })
+}

@@ -320,7 +320,7 @@ fn statement_for(
   claim every slot: Slot { lists(result.items, slot) == payroll.lists(slip.dues, slot) }
 
   items = slip.dues.map(due => {
-    Citation { id, cover, note, .. } = cite(db, viewer, substitute_id, due.note, here)
+    Citation { id, cover, note, .. } = cite(db, viewer, substitute_id, slip, due.note, here)
     Item { id, cover, slot: due.slot, is_owed: due.is_owed, note, overlap: due.overlap }
   })
 
@@ -328,26 +328,34 @@ fn statement_for(
     substitute_id,
     name: account.name_of(db, substitute_id),
     items,
-    no_shows: slip.no_shows.map(note => cite(db, viewer, substitute_id, note, here)),
+    no_shows: slip.no_shows.map(note => cite(db, viewer, substitute_id, slip, note, here)),
     totals: slip.totals,
     adjustments: slip.adjustments.map(it => AdjustmentLine {
       month: it.month,
       minutes: it.minutes,
-      notes: it.notes.map(note => cite(db, viewer, substitute_id, note, here)),
+      notes: it.notes.map(note => cite(db, viewer, substitute_id, slip, note, here)),
     }),
     pay: slip.pay,
     unanswered: slip.unanswered,
   }
 }
 
-fn cite(db: State, viewer: Viewer, substitute_id: Str, id: NoteId, here: zone.Zone) -> Citation {
+// The teacher and class go by the payslip, so a later correction doesn't change a closed month.
+fn cite(
+  db: State,
+  viewer: Viewer,
+  substitute_id: Str,
+  slip: Payslip,
+  id: NoteId,
+  here: zone.Zone,
+) -> Citation {
   claim result.id.substitute_id == substitute_id and link_to(result.id, result.note) == id
 
   key: BookingKey = (substitute_id, id.entry)
   saved = access.booking(db, viewer, key) catch _ { panic("a booking is never removed") }
   Citation {
     id: EntryId(key),
-    cover: saved.cover(),
+    cover: saved.cover_at(slip.cover_note(id.entry)),
     slot: saved.note(id.number).wording.slot,
     note: margin.note_at(db, key, saved, id.number, here),
   }

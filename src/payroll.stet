@@ -126,15 +126,17 @@ pub fn payslip_for(
     covers_what_is_due(month, theirs, dues)
   }
 
-  totals = totals_of(dues)
+  (totals, no_shows) = (totals_of(dues), no_shows_in(month, entered))
+  cited = dues.map(due => due.note) + no_shows + adjustments.flat_map(it => it.notes)
   Payslip {
     month,
     totals,
     dues,
-    no_shows: no_shows_in(month, entered),
+    no_shows,
     unanswered: entered.count(((_, saved)) => stands_in(month, saved, :penciled)),
     adjustments,
     pay: Pay(totals.total, adjustments.sum(it => it.minutes), brought_forward),
+    corrections: corrections_of(cited, theirs),
   }
 }
 
@@ -278,6 +280,16 @@ fn no_shows_in(month: time.YearMonth, theirs: [(BookingKey, Booking)]) -> List<N
   missed.sorted_by(((_, saved)) => (saved.slot().date, saved.slot().start)).map(((key, saved)) => {
     index =
       saved.notes().find_where(note => note.act is :marked_no_show) else panic("it was marked")
+    NoteId { entry: key.1, number: index + 1 }
+  })
+}
+
+fn corrections_of(cited: [NoteId], theirs: [(BookingKey, Booking)]) -> List<NoteId> {
+  entries = Set.of(cited.map(note => note.entry))
+  theirs.filter_map(((key, saved)) => {
+    if not entries.has(key.1) { return none }
+
+    index = try saved.notes().find_last_where(note => note.corrected_to is not none)
     NoteId { entry: key.1, number: index + 1 }
   })
 }

@@ -26,6 +26,7 @@ pub fn Pay.new(total: Int, adjusted: Int, brought_forward: Int) -> Pay {
 }
 
 // `unanswered` is how many of the month's entries are in pencil, and so aren't counted.
+// `corrections` has the latest correction of each entry that the rest points at, if it has had one.
 pub data Payslip {
   month: time.YearMonth,
   dues: List<Due>,
@@ -34,6 +35,12 @@ pub data Payslip {
   unanswered: Int,
   adjustments: List<Adjustment>,
   pay: Pay,
+  corrections: List<NoteId> = [],
+}
+
+// The number of the note that gave an entry the teacher and class that this payslip has for it.
+pub fn Payslip.cover_note(self, entry: Int) -> Int {
+  @corrections.first_where(note => note.entry == entry)?.number else 1
 }
 
 // A substitute's payslips for the closed months that listed them, oldest first.
