@@ -65,12 +65,14 @@ del { text-decoration: line-through 1px var(--red-ink) }
 .clash { color: var(--red-ink) }
 .stranded { display: block; color: var(--red-ink); font-size: 0.8rem }
 .other-cover { display: grid; gap: 0.2rem; background: #fbeea5; overflow-wrap: anywhere }
+dialog hgroup { overflow-wrap: anywhere }
 .other-cover p { margin: 0 }
 .actions { --gap: 0.4rem; padding-inline: 1.1rem }
 .actions:not(:has(button)) { display: none }
 @media (min-width: 72rem) {
   .entry { position: relative }
   .actions { position: absolute; right: var(--margin-width); bottom: 0.8rem }
+  .clash { margin-right: 14rem } /* This leaves room for the buttons. */
 }
 .stamp {
   display: inline-block;
@@ -93,6 +95,7 @@ del { text-decoration: line-through 1px var(--red-ink) }
 .signature time { color: var(--pencil) }
 q { color: var(--ink); font: italic 0.98rem/1.3 var(--font-heading) }
 .remark-form { max-width: 32rem }
+.cover { margin: 0; color: var(--ink) }
 .verdict { margin: 0; color: #2b6140 }
 .verdict.late { color: var(--red-ink) }
 

@@ -1,5 +1,7 @@
 // These scenes correct a booking's teacher or class.
+import calls
 import tasks
+import test_tabs { BrowserTab, css }
 import time
 import server/scenarios { TestClient, checkpoint, kill, last_as_reply, start, wait }
 import ./booking { Cover }
@@ -313,5 +315,109 @@ test "a statement gives a no-show's corrected class, and that of hours owed befo
     statement = statement_of(all.sam)
     expect statement.items.map(item => (item.cover, item.is_owed)) == [(gym(), true)]
     expect statement.no_shows.map(it => it.cover) == [science()]
+  })
+}
+
+fn open_form(clerk: TestClient) -> BrowserTab {
+  tab = clerk.open_tab("/")
+  tab.click("Correct Sam, Tue, Mar 2, 8:00 am – 3:00 pm")
+  tab
+}
+
+test "the form starts with the present class, outlasts the cutoff, and leaves both in the margin"
+    with test_tabs {
+  play(() => {
+    all = with_the_booking().0
+    wait_until(1, 11, minute: 58)
+    tab = open_form(all.olga)
+    expect (tab.value("Covering for"), tab.value("Class")) == ("Mr. Reed", "Math")
+    tab.type("Covering for", "Ms. Cole")
+    tab.type("Class", "Science")
+    tab.type("Remark, for the margin (optional)", "Rooms swapped")
+
+    // Another entry's note refreshes the dialog after the cutoff.
+    wait_until(1, 12, minute: 2)
+    _ = all.pencil(all.tia, hours(9, 8, 12))
+    wait(5s)
+    expect tab.texts(css("dialog .alert:not(.danger)"))
+      == ["The hours stay as they are, and this adds nothing to what's owed."]
+    tab.click("Save the correction")
+    expect tab.count(css("dialog")) == 0
+
+    for page in [tab, all.sam.open_tab("/")] {
+      expect page.texts(css("h3, .ink"))
+        == ["Sam for Ms. Cole, Science", "Tue, Mar 2, 8:00 am – 3:00 pm"]
+      expect page.texts(css(".signature span, .cover, q")) == [
+        "Olga offered",
+        "Sam accepted",
+        "For Mr. Reed, Math",
+        "Olga corrected",
+        "From Mr. Reed, Math to Ms. Cole, Science",
+        "Rooms swapped",
+      ]
+    }
+
+    expect open_form(all.hal).value("Class") == "Science"
+  })
+}
+
+test "the form refuses the same class, a blank teacher, a long class and a stale press"
+    with test_tabs {
+  play(() => {
+    (all, id) = with_the_booking()
+    (before, since, olgas) = (entry(all.olga, id), checkpoint(), open_form(all.olga))
+    refused: List<(Text, Text, Text)> = [
+      ("Mr. Reed", "Math", "That's the teacher and the class that it already has."),
+      (" ", "Math", "Enter up to 80 characters."),
+      ("Mr. Reed", "x".repeat(81), "Enter up to 80 characters."),
+    ]
+    for (teacher, lesson, message) in refused {
+      olgas.type("Covering for", teacher)
+      olgas.type("Class", lesson)
+      olgas.click("Save the correction")
+      expect olgas.has_text(css("dialog"), message)
+    }
+
+    // The server has the same limits as the form.
+    call = Server.bookings.correct(seen(all.olga, id), science(), "")
+    for body in [call.body.replace("Ms. Cole", " "), call.body.replace("Science", "x".repeat(81))] {
+      expect all.olga.post_call(calls.ExportCall { ..call, body }).status() == 400
+    }
+
+    wait(1m)
+    expect entry(all.olga, id) == before and since.outgoing_calls("MAIL").is_empty()
+
+    olgas.type("Class", "x".repeat(80))
+    hals = open_form(all.hal)
+    hals.type("Covering for", "Mr. REED")
+    hals.click("Save the correction")
+    wait(each(0s, 5s))
+    olgas.click("Save the correction")
+    expect olgas.has_text(css("dialog"), "has changed since")
+    expect olgas.has_text(css("dialog"), "For Mr. REED, Math")
+    expect entry(all.sam, id).cover == Cover { teacher: "Mr. REED", lesson: "Math" }
+  })
+}
+
+test "the form warns of the new teacher's other entry, and later warnings go by the correction"
+    with test_tabs {
+  play(() => {
+    all = with_the_booking().0
+    offering = Server.bookings.offer(cast.id_of(all.tia), science(), hours(2, 10, 12), "")
+    cast.accept(all.tia, all.olga.send(offering))
+    (tab, warnings) = (open_form(all.olga), css(".other-cover p"))
+    expect tab.count(warnings) == 0
+    tab.type("Covering for", "Ms. Cole")
+    expect tab.texts(warnings) == ["Tia is in ink from 10:00 am to 12:00 pm."]
+    tab.click("Save the correction")
+
+    tab.click("Offer Tue, Mar 2")
+    tab.click("Morning")
+    tab.type("Covering for", "Mr. Reed")
+    expect tab.count(warnings) == 0
+    tab.type("Covering for", "Ms. Cole")
+    tab.type("From", "11:00")
+    expect tab.texts(warnings)
+      == ["Sam is in ink from 8:00 am to 3:00 pm.", "Tia is in ink from 10:00 am to 12:00 pm."]
   })
 }

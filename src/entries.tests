@@ -16,7 +16,7 @@ test "accepting turns pencil to ink once, on both screens, whatever the network 
     all = open_school()
     id = all.pencil(all.sam, hours(2, 8, 15))
     (office, phone) = (all.olga.open_tab("/"), all.sam.open_tab("/"))
-    expect office.texts(css(".actions button")) == ["Change", "Cancel"]
+    expect office.texts(css(".actions button")) == ["Change", "Correct", "Cancel"]
     expect phone.texts(css(".actions button")) == ["Accept", "Decline"]
 
     phone.click("Accept {tuesday}")
@@ -158,14 +158,15 @@ test "on a page that's behind, one press can't owe hours that the dialog began b
   })
 }
 
-type Interruption = accepted | declined | canceled | moved_a_day | moved_a_week
+type Interruption = accepted | declined | canceled | corrected | moved_a_day | moved_a_week
 
 test "whatever someone else does, an open dialog stays, and its next press saves nothing" {
   set_time_limit(5m)
   play(() => {
     all = open_school()
     id = all.pencil(all.sam, hours(2, 8, 15))
-    (button, screen) = (each("Accept", "Decline", "Change", "Cancel"), each("/", "/pencil"))
+    (button, screen) =
+      (each("Accept", "Decline", "Change", "Correct", "Cancel"), each("/", "/pencil"))
     person = if button is "Accept" | "Decline" { copy all.sam } else { copy all.hal }
     tab = person.open_tab(screen)
     tab.click("{button} {tuesday}")
@@ -173,6 +174,7 @@ test "whatever someone else does, an open dialog stays, and its next press saves
       :accepted => cast.accept(all.sam, id)
       :declined => all.sam.send(Server.bookings.decline(cast.seen(all.sam, id), ""))
       :canceled => all.cancel(id)
+      :corrected => all.correct(id, cast.science())
       :moved_a_day => all.change(id, hours(3, 8, 15))
       :moved_a_week => all.change(id, hours(9, 8, 15))
     }
@@ -265,7 +267,7 @@ test "the office marks a no-show once the hours begin, and the head overrules it
     id = all.ink(all.sam, hours(2, 8, 15))
     cast.wait_until(2, 7, 59)
     tab = all.olga.open_tab("/")
-    expect tab.texts(css(".actions button")) == ["Change", "Cancel"]
+    expect tab.texts(css(".actions button")) == ["Change", "Correct", "Cancel"]
 
     cast.wait_until(2, 8)
     tab.reload()

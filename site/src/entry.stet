@@ -23,6 +23,9 @@ pub view WrittenEntry(entry: Entry, marked_note: Int? = none) {
           for note in line.notes {
             <li aria-current={if note.number == marked_note { "true" }}>
               <NoteText note={note}/>
+              if note.accepted_for is some(cover) and cover != entry.cover {
+                <p class="cover">"For {cover.teacher}, {cover.lesson}"</p>
+              }
             </li>
           }
         </ol>
@@ -86,6 +89,10 @@ pub view NoteText(note: MarginNote) {
     </span>
     <time>{note.at}</time>
   </p>
+  if note.correction is some(correction) {
+    (before, after) = (correction.before, correction.after)
+    <p class="cover">"From {before.teacher}, {before.lesson} to {after.teacher}, {after.lesson}"</p>
+  }
   if not note.remark.is_blank() { <q>{note.remark}</q> }
   if note.verdict is some(verdict) {
     <p class="verdict" class.late={verdict.is_late}>

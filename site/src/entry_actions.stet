@@ -3,7 +3,7 @@ import calls
 import icons { Icon }
 import widgets/dialog
 import ../../share/words
-import ../../src/bookings { EntryId }
+import ../../src/bookings { EntryId, Version }
 import ../../src/entries { Entry }
 import ./accept_dialog
 import ./cover_warning { CoverWarning }
@@ -15,6 +15,7 @@ table Decision | label: Str | title: Str                   | confirmation: Str {
   decline      | "Decline"  | "Decline this offer"         | "Decline it"
   withdraw     | "Withdraw" | "Withdraw from this booking" | "Withdraw from it"
   change       | "Change"   | "Change the date or hours"   | "Pencil in the change"
+  correct      | "Correct"  | "Correct the teacher or class" | "Save the correction"
   cancel       | "Cancel"   | "Cancel this booking"        | "Strike it out"
   no_show      | "No-show"  | "Mark a no-show"             | "Mark the no-show"
   overrule     | "Overrule" | "Overrule this no-show"      | "Overrule it"
@@ -67,7 +68,7 @@ fn is_open(decision: Decision, entry: Entry) -> Bool {
   match decision {
     :decline => entry.may_answer
     :withdraw => entry.may_withdraw
-    :change | :cancel => entry.may_call_off
+    :change | :correct | :cancel => entry.may_call_off
     :no_show => entry.may_mark_no_show
     :overrule => entry.may_overrule
   }
@@ -75,16 +76,20 @@ fn is_open(decision: Decision, entry: Entry) -> Bool {
 
 // The dialog shows the wording and the cost itself, so only a change while it's open stops a press.
 view DecisionDialog(entry: Entry, decision: Decision, on.close) {
-  live shown = calls.deciding_on(entry.version)
+  live version = version_for(decision, entry)
+  live shown = calls.deciding_on(@version)
   var typed = TypedHours(entry.version.slot)
+  var teacher: Text = entry.cover.teacher
+  var lesson: Text = entry.cover.lesson
 
   <dialog.Dialog aria-label={decision.title} on.close={on.close()}>
     <hgroup>
       <h2>{decision.title}</h2>
       <p>"{entry.substitute}, {words.day_and_hours(entry.version.slot)}"</p>
+      <p>"For {entry.cover.teacher}, {entry.cover.lesson}"</p>
     </hgroup>
     if entry.is_stranded { <DisabledMark/> }
-    <p class="alert" class.danger={entry.version.would_be_owed}>{consequence(decision, entry)}</p>
+    <p class="alert" class.danger={@version.would_be_owed}>{consequence(decision, entry)}</p>
     if decision is :change {
       <form
         on.submit={
@@ -96,6 +101,20 @@ view DecisionDialog(entry: Entry, decision: Decision, on.close) {
         if @typed.slot() is some(slot) {
           <CoverWarning teacher={entry.cover.teacher} slot={slot} changing={entry.id}/>
         }
+        <FormEnd decision={decision} on.close={on.close()}/>
+      </form>
+    } else if decision is :correct {
+      <form
+        on.submit={
+          await Server.bookings.correct(@shown.seen, form)
+          on.close()
+        }
+      >
+        <div class="fields">
+          <Field label="Covering for" name="teacher" value={edit @teacher} required autofocus/>
+          <Field label="Class" name="lesson" value={edit @lesson} required/>
+        </div>
+        <CoverWarning teacher={@teacher} slot={entry.version.slot} changing={entry.id}/>
         <FormEnd decision={decision} on.close={on.close()}/>
       </form>
     } else {
@@ -117,15 +136,22 @@ view DecisionDialog(entry: Entry, decision: Decision, on.close) {
   </dialog.Dialog>
 }
 
+// A correction costs nothing, so the cutoff's passing doesn't stop one.
+fn version_for(decision: Decision, entry: Entry) -> Version {
+  Version { ..entry.version, would_be_owed: entry.version.would_be_owed and decision is not :correct }
+}
+
 view FormEnd(decision: Decision, on.close) {
   if decision is :no_show | :overrule {
     <Field label="Reason, for the margin" name="remark" autocomplete="off" required/>
+  } else if decision is :correct {
+    <Field label="Remark, for the margin (optional)" name="remark" autocomplete="off"/>
   } else {
     <Field label="Reason, for the margin (optional)" name="remark" autocomplete="off"/>
   }
   <footer>
     <button type="button" on.click={on.close()}>"Leave it"</button>
-    <button class={if decision is :change { "primary" } else { "danger" }}>
+    <button class={if decision is :change | :correct { "primary" } else { "danger" }}>
       {decision.confirmation}
     </button>
   </footer>
@@ -141,6 +167,7 @@ fn consequence(decision: Decision, entry: Entry) -> Text {
   match decision {
     :decline => "The offer will be struck out, so that the office can ask someone else."
     :withdraw => "You give up the {agreed}, apart from any that are already owed. If it's soon, please call the office too."
+    :correct => "The hours stay as they are, and this adds nothing to what's owed."
     :no_show => "The booking will be struck out, and its {agreed} will stop counting, apart from any that are already owed. Only a head can overrule that."
     :overrule => "The booking stays struck out, and the agreed {agreed} will still be owed. That can't be undone."
     _ if entry.version.would_be_owed =>
