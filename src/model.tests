@@ -5,7 +5,7 @@ import random
 import time
 import server/scenarios { TestClient, kill, start, wait }
 import ../share/slots
-import ./booking { Act, Standing }
+import ./booking { Act, Cover, Standing }
 import ./bookings { EntryId, Hours, Version }
 import ./cast { Cast }
 import ./closing
@@ -26,7 +26,7 @@ data Span { day: Int, from: Int, to: Int }
 data Due { span: Span, note: Int, is_owed: Bool }
 
 // Times are in hours from the start of March 1. `stale` is how it looked before its latest step,
-// and `months` has each that it has ever been in.
+// `months` has each that it has ever been in, and `covers` has whose class it was after each note.
 data PlainEntry {
   id: EntryId,
   who: Who,
@@ -36,9 +36,12 @@ data PlainEntry {
   months: List<Int>,
   standing: Standing = :penciled,
   acts: List<Act> = [:offered],
+  covers: List<Cover> = [Cover { teacher: "Mr. Reed", lesson: "Math" }],
   dues: List<Due> = [],
   stale: Version? = none,
 }
+
+fn PlainEntry.cover(self) -> Cover { @covers[@covers.size - 1] }
 
 // The server's clock is always a moment past `now`.
 data PlainBook {
@@ -82,7 +85,15 @@ fn PlainBook.is_busy(self, who: Who, span: Span) -> Bool {
   inked.flat_map(entry => entry.span.each_hour()).any(hour => span.each_hour().has(hour))
 }
 
-// `span` matters only to a change.
+// A correction takes one of four covers from the hours that were drawn.
+fn Span.cover(self) -> Cover {
+  Cover {
+    teacher: if @from % 2 == 0 { "Mr. Reed" } else { "Ms. Cole" },
+    lesson: if @to % 2 == 0 { "Math" } else { "Gym" },
+  }
+}
+
+// `span` matters only to a change or a correction.
 fn PlainBook.allows(self, entry: PlainEntry, act: Act, span: Span) -> Bool {
   is_on_offer = entry.standing is :penciled and not @has_lapsed(entry)
   is_live = entry.standing is :penciled | :inked
@@ -95,7 +106,8 @@ fn PlainBook.allows(self, entry: PlainEntry, act: Act, span: Span) -> Bool {
     :remarked => true
     :marked_no_show => entry.standing is :inked and @now >= entry.span.day * 24 + entry.span.from
     :overruled => entry.standing is :no_show
-    :offered | :corrected => false
+    :corrected => is_live and span.cover() != entry.cover()
+    :offered => false
   }
 }
 
@@ -103,7 +115,8 @@ fn PlainBook.write(edit self, index: Int, act: Act, span: Span) {
   (now, cutoff) = (@now, @cutoff_for(span))
   edit entry = @entries[index]
   entry.acts.push(act)
-  if act is :remarked { return }
+  entry.covers.push(if act is :corrected { span.cover() } else { entry.cover() })
+  if act is :remarked | :corrected { return }
 
   entry.dues.retain(due => due.is_owed)
   is_late = act is :changed | :canceled and entry.standing is :inked and now >= entry.cutoff
@@ -160,7 +173,7 @@ fn offer(all: Cast, edit book: PlainBook, who: Who, span: Span) {
 fn try_step(all: Cast, edit book: PlainBook, index: Int, act: Act, span: Span, is_slow: Bool) {
   entry = copy book.entries[index]
   author = match act {
-    :changed | :canceled | :marked_no_show => copy all.olga
+    :changed | :corrected | :canceled | :marked_no_show => copy all.olga
     :overruled => copy all.hal
     else => client(all, entry.who)
   }
@@ -177,7 +190,7 @@ fn try_step(all: Cast, edit book: PlainBook, index: Int, act: Act, span: Span, i
     :remarked => Server.bookings.add_remark(entry.id, "Noted.")
     :marked_no_show => Server.bookings.mark_no_show(seen, "Absent.")
     :overruled => Server.bookings.overrule(seen, "Present.")
-    :corrected => panic("no route corrects a booking yet")
+    :corrected => Server.bookings.correct(seen, span.cover(), "")
     :offered => panic("an offer isn't a step")
   })
 
@@ -196,6 +209,14 @@ fn compare_entries(all: Cast, book: PlainBook) {
     expect shown.lines.flat_map(line => line.notes.map(note => note.act)) == entry.acts
     expect shown.lines.filter(line => line.is_owed).map(line => span_of(line.slot))
       == entry.dues.filter(due => due.is_owed).map(due => due.span)
+    expect shown.cover == entry.cover()
+    for index, note in shown.lines.flat_map(line => line.notes) {
+      (cover, act) = (entry.covers[index], entry.acts[index])
+      expect note.accepted_for == if act is :accepted { some(cover) } else { none }
+      expect note.correction.map(it => (it.before, it.after))
+        == if act is :corrected { some((entry.covers[index - 1], cover)) } else { none }
+    }
+
     expect shown.has_lapsed == book.has_lapsed(entry)
     expect shown.may_answer == book.allows(entry, :declined, entry.span)
     expect shown.may_withdraw == book.allows(entry, :withdrew, entry.span)
@@ -207,10 +228,10 @@ fn compare_entries(all: Cast, book: PlainBook) {
   }
 }
 
-// Every entry is for Mr. Reed.
 fn compare_warning(all: Cast, book: PlainBook, changing: EntryId, span: Span) {
   others = book.entries.filter(entry => {
     entry.id != changing
+      and entry.cover().teacher == "Mr. Reed"
       and (entry.standing is :inked or book.allows(entry, :declined, entry.span))
       and entry.span.each_hour().any(hour => span.each_hour().has(hour))
   })
@@ -234,6 +255,13 @@ fn compare_day(all: Cast, book: PlainBook, who: Who, day: Int) {
   expect on_roster.penciled.size == theirs.count(entry => entry.standing is :penciled)
 }
 
+// Whether a statement gives the present teacher and class wherever it names an entry.
+fn PlainBook.has_covers_of(self, statement: months.Statement) -> Bool {
+  cited = statement.no_shows + statement.adjustments.flat_map(line => line.notes)
+  named = statement.items.map(it => (it.id, it.cover)) + cited.map(it => (it.id, it.cover))
+  named.all(((id, cover)) => @entries.any(entry => entry.id == id and entry.cover() == cover))
+}
+
 fn compare_month(all: Cast, book: PlainBook, who: Who, month: time.YearMonth) {
   var items = List<(Int, Due)>(), hours = Set<Int>(), inked = 0, owed = 0, unanswered = 0
   for entry in book.entries.filter(it => it.who == who) {
@@ -253,7 +281,7 @@ fn compare_month(all: Cast, book: PlainBook, who: Who, month: time.YearMonth) {
   own = client(all, who).send(Server.months.statements(month)).statements
   everyones = all.olga.send(Server.months.statements(month)).statements
   addressed = own.map(it => months.Statement { ..it, email: "{who.name}@example.com" })
-  expect own.all(statement => statement.email is none)
+  expect own.all(statement => statement.email is none and book.has_covers_of(statement))
   expect addressed == everyones.filter(statement => statement.name.lower_ascii() == who.name)
 
   total = hours.size * 60
@@ -287,7 +315,7 @@ const days = [-1, 0, 0, 1, 1, 1, 2, 2, 7, 30, 31]
 const acts: List<Act> = [
   :accepted, :accepted, :accepted, :accepted, :accepted, :changed, :changed, :changed,
   :remarked, :remarked, :declined, :withdrew, :canceled, :marked_no_show, :marked_no_show,
-  :overruled,
+  :overruled, :corrected, :corrected, :corrected,
 ]
 
 fn set_cutoff(all: Cast, edit book: PlainBook, cutoff_days: Int) {
@@ -383,6 +411,8 @@ fn compare_pay(all: Cast, book: PlainBook, month: Int) -> months.Month {
 
   shown = found.statements.map(it => {
     expect it.adjustments.all(line => not line.notes.is_empty())
+    expect it.adjustments.all(line => line.notes.all(cited => cited.note.act is not :corrected))
+    expect found.closed is not none or book.has_covers_of(it)
     expect it.pay.adjusted == it.adjustments.sum(line => line.minutes)
     expect it.pay.to_pay >= 0 >= it.pay.carried_forward
     expect it.pay.to_pay == 0 or it.pay.carried_forward == 0
@@ -411,6 +441,7 @@ fn try_closing(all: Cast, edit book: PlainBook, month: Int) {
   closing = term.filter(it => (book.closed_through else 0) < it <= month)
   book.paid += closing.flat_map(it => Who.all.filter_map(who => book.pay_for(who, it)))
   book.closed_through = month
+  expect compare_pay(all, book, month).statements.all(it => book.has_covers_of(it))
 }
 
 // Few days and few hours, so that they overlap: the end of February, and two in each later month.
