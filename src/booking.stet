@@ -86,7 +86,7 @@ pub fn Booking.offered(
   signature: Signature,
   remark: Remark,
 ) -> Booking {
-  claim book_rules.is_in_order(result)
+  claim book_rules.is_in_order(result) and result.cover() == cover
 
   latest = Note {
     act: :offered,
@@ -156,6 +156,17 @@ pub fn Booking.after(
   // An offer that has lapsed can be penciled in again, even for the same hours.
   claim if step is :change(_) and seen_edition == @edition() {
     succeeds or not @has_lapsed(signature.at, here)
+  }
+
+  // Only a correction changes the teacher or class, and it doesn't move the moment of a lapse.
+  claim if succeeds {
+    result.cover() == if step is :correct(cover) { cover } else { @cover() }
+  }
+
+  claim if succeeds and step is :correct(_) {
+    every now: Moment {
+      if @has_lapsed(now, here) returns lapsed { result.has_lapsed(now, here) == lapsed }
+    }
   }
 
   // Whatever someone had in view is stale after any step but a remark.
@@ -257,6 +268,18 @@ pub fn Booking.cover_at(self, number: Int) -> Cover {
 
   written = @earlier[..min(number, @earlier.size)]
   written.last_where(note => note.corrected_to is not none)?.corrected_to else @offered_for
+}
+
+// Whatever is written later, each note stays under the teacher and class that it was written under.
+// For an acceptance, those are the ones that stood when it was made.
+pub proof fn keeps_each_cover(before: Booking, after: Booking) {
+  require book_rules.adds_one_note(before, after) and book_rules.does_what_it_says(before, after)
+  claim every number in 1..=before.earlier.size + 1 {
+    after.cover_at(number) == before.cover_at(number)
+  }
+
+  claim after.cover() == (after.latest.corrected_to else before.cover())
+  claim if after.latest.act is not :corrected { after.cover() == before.cover() }
 }
 
 pub fn Booking.slot(self) -> Slot { @latest.wording.slot }

@@ -6,6 +6,7 @@ import ../share/slots { Slot }
 import ./access
 import ./access { Viewer }
 import ./booking { Booking, Cover, Remark, Step, Wording }
+import ./month_rules { is_due }
 import ./notices
 import ./register
 import ./school { School }
@@ -79,6 +80,22 @@ export mutation correct(
   cover: Cover,
   remark: Remark,
 ) {
+  spec key = seen.value.id.key()
+  claim if succeeds {
+    (old db).booking_at(key)?.edition() == seen.value.edition
+      and db.booking_at(key)?.cover() == cover
+  }
+
+  // A correction never changes anyone's hours, or what they're owed.
+  claim every other: BookingKey { db.inked_at(other) == (old db).inked_at(other) }
+  claim every id: Text {
+    every month: time.YearMonth {
+      every slot: Slot {
+        is_due(db, id, month, slot) == is_due(old db, id, month, slot)
+      }
+    }
+  }
+
   decide(edit db, tx, seen, :correct(cover), remark)
   notices.tell_substitute(db, edit tx, seen.value.id.key())
 }
@@ -118,8 +135,11 @@ export mutation accept(edit db: State, edit tx: Tx, seen: Seen<Version>) {
   claim if (old db).booking_at(key)?.edition() != seen.value.edition { fails }
   claim if fails { identical(db, old db) }
 
-  // Nobody is inked into hours other than those that they were looking at.
+  // Nobody is inked into hours or a class other than those that they were looking at.
   claim if succeeds { db.inked_at(key) == seen.value.slot }
+  claim if succeeds {
+    db.booking_at(key)?.cover() == (old db).booking_at(key)?.cover()
+  }
 
   // A fair acceptance is never refused.
   claim if (old db).is_in_order()

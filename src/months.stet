@@ -89,6 +89,7 @@ fn statements_in(
     every statement in result.statements {
       closed_payslip(db, statement.substitute_id, result.month) is some(slip)
         and shows(statement, slip)
+        and has_covers(db, statement, slip)
     }
   }
 
@@ -143,6 +144,16 @@ fn statements_in(
   for done, substitute_id in ids {
     invariant every id: Text {
       found.count(it => it.substitute_id == id) <= ids[..done].count(it => it == id)
+    }
+
+    invariant every it in found {
+      if db.is_closed(month) {
+        closed_payslip(db, it.substitute_id, month) is some(saved)
+          and shows(it, saved)
+          and has_covers(db, it, saved)
+      } else if db.is_in_order() {
+        is_right(db, month, it)
+      }
     }
 
     invariant every id in ids[..done] {
@@ -269,6 +280,22 @@ spec fn shows(statement: Statement, slip: Payslip) -> Bool {
       == slip.adjustments.map(it => (it.month, it.minutes))
 }
 
+// Each teacher and class is as it stood at a note that the payslip names, which no later note
+// changes.
+spec fn has_covers(db: State, statement: Statement, slip: Payslip) -> Bool {
+  opaque
+
+  statement.items.all(it => is_cover_on(db, slip, it.id, it.cover))
+    and statement.no_shows.all(it => is_cover_on(db, slip, it.id, it.cover))
+    and statement.adjustments.all(
+      line => line.notes.all(it => is_cover_on(db, slip, it.id, it.cover))
+    )
+}
+
+spec fn is_cover_on(db: State, slip: Payslip, id: EntryId, cover: Cover) -> Bool {
+  db.booking_at(id.key())?.cover_at(slip.cover_note(id.number)) == cover
+}
+
 spec fn due_shown_by(item: Item) -> Due {
   Due {
     note: link_to(item.id, item.note),
@@ -316,6 +343,7 @@ fn statement_for(
   here: zone.Zone,
 ) -> Statement {
   claim result.substitute_id == substitute_id and shows(result, slip)
+  claim has_covers(db, result, slip)
   claim result.email is none and result.told_apart_by is none
   claim every slot: Slot { lists(result.items, slot) == payroll.lists(slip.dues, slot) }
 
@@ -350,6 +378,7 @@ fn cite(
   here: zone.Zone,
 ) -> Citation {
   claim result.id.substitute_id == substitute_id and link_to(result.id, result.note) == id
+  claim is_cover_on(db, slip, result.id, result.cover)
 
   key: BookingKey = (substitute_id, id.entry)
   saved = access.booking(db, viewer, key) catch _ { panic("a booking is never removed") }

@@ -234,7 +234,8 @@ fn notes_between(was: [Due], now: [Due], theirs: [(BookingKey, Booking)]) -> Lis
 fn next_decision(acceptance: NoteId, theirs: [(BookingKey, Booking)]) -> NoteId {
   (_, saved) = theirs.first_where(((key, _)) => key.1 == acceptance.entry)
     else panic("a booking is never removed")
-  later = saved.notes()[acceptance.number..].find_where(note => note.act is not :remarked | :corrected)
+  later =
+    saved.notes()[acceptance.number..].find_where(note => note.act is not :remarked | :corrected)
   NoteId { ..acceptance, number: acceptance.number + 1 + (later else panic("the ink is gone")) }
 }
 

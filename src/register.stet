@@ -38,6 +38,7 @@ pub fn take_step(
   claim if (old db).has_no_double_booking() { db.has_no_double_booking() }
   claim if succeeds { (old db).booking_at(key)?.edition() == seen_edition }
   claim if succeeds and step is :accept { db.inked_at(key) == (old db).booking_at(key)?.slot() }
+  claim if succeeds and step is :correct(cover) { db.booking_at(key)?.latest.corrected_to == cover }
 
   author = access.author(tx)
   saved = access.booking(db, author, key)

@@ -11,14 +11,14 @@ import ./entry { DisabledMark }
 import ./hours_fields { HoursFields, TypedHours }
 import ./layout { Field }
 
-table Decision | label: Str | title: Str                   | confirmation: Str {
-  decline      | "Decline"  | "Decline this offer"         | "Decline it"
-  withdraw     | "Withdraw" | "Withdraw from this booking" | "Withdraw from it"
-  change       | "Change"   | "Change the date or hours"   | "Pencil in the change"
+table Decision | label: Str | title: Str                     | confirmation: Str {
+  decline      | "Decline"  | "Decline this offer"           | "Decline it"
+  withdraw     | "Withdraw" | "Withdraw from this booking"   | "Withdraw from it"
+  change       | "Change"   | "Change the date or hours"     | "Pencil in the change"
   correct      | "Correct"  | "Correct the teacher or class" | "Save the correction"
-  cancel       | "Cancel"   | "Cancel this booking"        | "Strike it out"
-  no_show      | "No-show"  | "Mark a no-show"             | "Mark the no-show"
-  overrule     | "Overrule" | "Overrule this no-show"      | "Overrule it"
+  cancel       | "Cancel"   | "Cancel this booking"          | "Strike it out"
+  no_show      | "No-show"  | "Mark a no-show"               | "Mark the no-show"
+  overrule     | "Overrule" | "Overrule this no-show"        | "Overrule it"
 }
 
 var deciding: (Decision, EntryId)? = none
@@ -138,7 +138,10 @@ view DecisionDialog(entry: Entry, decision: Decision, on.close) {
 
 // A correction costs nothing, so the cutoff's passing doesn't stop one.
 fn version_for(decision: Decision, entry: Entry) -> Version {
-  Version { ..entry.version, would_be_owed: entry.version.would_be_owed and decision is not :correct }
+  Version {
+    ..entry.version,
+    would_be_owed: entry.version.would_be_owed and decision is not :correct,
+  }
 }
 
 view FormEnd(decision: Decision, on.close) {
