@@ -1,6 +1,6 @@
 # The Cover Book
 
-A school's register of substitute bookings, kept like a daybook. The office offers a booking in pencil, and it turns to ink when the substitute accepts. Every change leaves a name and a time in the margin. Inked hours that are called off after the cutoff are still owed, and each month's totals link back to the notes behind them. The office can mark a no-show, which a head can overrule. It closes each month for payroll, and any later change to that month is an adjustment in the first open one. NOTES.md has the rules.
+A school's register of substitute bookings, kept like a daybook. The office offers a booking in pencil, and it turns to ink when the substitute accepts. Every change leaves a name and a time in the margin. Inked hours that are called off after the cutoff are still owed, and each month's totals link back to the notes behind them. The office can correct a booking's teacher or class without touching its hours, and mark a no-show, which a head can overrule. It closes each month for payroll, and any later change to that month is an adjustment in the first open one. NOTES.md has the rules.
 
 ## Starting it
     ADMIN_EMAIL=you@example.com ADMIN_PASSWORD=choose-a-password stet run --watch
@@ -15,12 +15,14 @@ A head gives out roles, and can demote or disable another head. People choose th
 **The book,** for every mutation and job:
 - No booking is removed. Each change to one adds a margin note, and leaves the earlier ones as they were.
 - A note is saved with the account that it was written for, that account's name at the time, and the server's time. The head can change any name, so the margin also shows the author's present name and side, which is only tested.
-- Only someone of the office's rank or above offers, changes, cancels or marks a no-show, only a head overrules one, and never for themselves. Only the booking's substitute accepts, declines or withdraws.
-- Only accepting what's in pencil makes ink, and a change of wording is always in pencil. Only pencil is declined, and only ink is withdrawn from.
+- Only someone of the office's rank or above offers, changes, corrects, cancels or marks a no-show, only a head overrules one, and never for themselves. Only the booking's substitute accepts, declines or withdraws.
+- Only accepting what's in pencil makes ink, and a change of the date or hours is always in pencil. Only pencil is declined, and only ink is withdrawn from.
 - Nobody accepts hours that have begun, unless they had begun when they were penciled. The same goes for hours that are over. Working out the moments at which they begin and end is only tested.
 - Only ink is marked a no-show, once its hours have begun. Only a standing no-show is overruled. Each has a reason.
 - A booking that's canceled, declined, withdrawn from or marked a no-show stays struck out, and takes nothing but remarks and that one overruling.
 - A note marks the agreed hours as owed exactly when it cancels or changes ink after that wording's cutoff, or overrules a no-show. So after the cutoff, agreed hours are lost only to a withdrawal or a signed no-show. Working out the cutoff is only tested.
+- Only a correction changes the teacher or class, and only on pencil or ink. It keeps the date, hours, cutoff and standing, and leaves nothing owed.
+- No later note changes which teacher and class an earlier one was written under, so the history keeps those that were accepted. That the margin shows them is only tested.
 - Nobody is ever inked into overlapping bookings.
 - Only the head changes the school's settings, and the time zone is fixed once the book has an entry.
 - Someone who has entries never has their name removed, and only a head changes it. That their account stays is only tested.
@@ -33,15 +35,16 @@ A head gives out roles, and can demote or disable another head. People choose th
 **No hour is paid twice or lost:**
 - After a closing, each closed month's total and its adjustments come to just what the substitute is then due for it, and nothing is counted for an open month.
 - Their hours to pay in all closed months, plus the last balance carried forward, come to all those totals and adjustments.
-- A refused closing changes nothing. That one is refused just when its month can't be closed or its hours have changed is only tested.
+- A refused closing changes nothing. That one is refused just when its month can't be closed or its items have changed is only tested.
 
 **Deciding:**
-- A stale acceptance is refused and changes nothing. One that succeeds inks just the hours that were sent with it.
+- A stale acceptance is refused and changes nothing. One that succeeds inks just the hours that were sent with it, and leaves the teacher and class as they stood. Every note but a remark makes earlier views of its booking stale, a correction included.
+- The office's correction saves the teacher and class that were sent, and never changes which hours anyone has in ink or is due, or when an offer lapses. That it's refused if both are as they were is proved of the booking's step, and only tested of the route.
 - A substitute's acceptance of the latest wording in pencil isn't refused, if the hours overlap none of their ink and haven't begun, or had begun when they were penciled and aren't over. That it's then saved is only tested, and so is that written-up hours never lapse.
 - `decide` refuses any other stale decision too, and leaves hours owed only if the request says that the office was warned. That each route uses it, and that the page shows the warning, are only tested.
 
 **The month's statements,** from the book that the query reads to the server's reply:
-- A closed month has a statement for just those who have a payslip for it, with that payslip's items, no-shows, adjustments and figures. Which notes an adjustment links to, and who is shown as having closed the month, are only tested.
+- A closed month has a statement for just those who have a payslip for it, with that payslip's items, no-shows, adjustments and figures. Each teacher and class is as it stood at a note that the payslip names. That this is the latest correction at the closing, which notes an adjustment links to, and who is shown as having closed the month, are only tested.
 - An open month's statement lists just the hours in that month that its substitute has in ink or was left owed, whatever was remarked and however the booking ended.
 - Its total is the number of minutes that those hours cover, each counted once.
 - Its hours to pay are its total, adjustments and what's brought forward, or else zero, with the rest carried forward. That an open month shows the adjustments and the balance that its closing will save is only tested.
@@ -63,14 +66,15 @@ A head gives out roles, and can demote or disable another head. People choose th
 - The proofs of overlap, fair acceptances, statements, pay and privacy rest on a sound book, in which each booking agrees with its key and its margin, and no ink overlaps. It's proved that a new book is sound, and that each change keeps it so. If a build without this same audit has run on the data, the next start audits the rows, and won't go on if they fail. Any other start trusts them, so run only proved releases on a real book. The audit can't tell whether history was rewritten.
 
 ## What's only tested
-`stet test` covers the rest. src/model.tests plays generated school days on the server and in a plain book, and compares what's refused, the entries, the roster, the warnings of a class booked twice and every figure in the statements. It also plays a term of closings, and compares each month's list, adjustments and balances.
+`stet test` covers the rest. src/model.tests plays generated school days on the server and in a plain book, and compares what's refused, the entries, their teachers and classes, the roster, the warnings of a class booked twice and every figure in the statements. It also plays a term of closings, and compares each month's list, adjustments and balances.
 - That an offer or a change pencils in the hours that were typed.
+- That the daybook, the list of offers, open months' statements, warnings and mail give a corrected teacher and class.
 - That what's allowed is in fact saved, and saved once, through races, lost replies, crashes and restarts.
 - That nothing else in a reply, such as a count or an order, tells a substitute of another's entries or email address. Timing isn't tested. The generated access test leaves out `setup/open_book`, which works only once, so a scene tries it as each kind of person.
 - That no reply gives a substitute an address of the office's. A second access run looks for those on every route that it reaches, and a scene looks in the mail.
 - The cutoff's date and time, across weekends and a change of the clocks, and the limits on dates and on the number of remarks.
 - That no request gets a 500. That search never gets as far as opening the book, loading the sample, withdrawing an invitation, setting a password, or marking or overruling a no-show, which have scenes.
-- Who is mailed about a withdrawal, a decline, a no-show or a closing, and that no mail tells a substitute of another's entries.
+- Who is mailed about a withdrawal, a decline, a correction, a no-show or a closing, and that no mail tells a substitute of another's entries.
 - Which entries are marked "Substitute disabled", which the forms warn of, and whose names match.
 - The screens, the payroll sheet, the mail, the accounts and the sample.
 
