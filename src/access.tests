@@ -358,9 +358,6 @@ fn fill_book(head: TestClient, substitute: TestClient, name: Str) {
 
   _ = substitute.send(Server.months.statements(school.march(1).year_month()))
 
-  second = EntryId { substitute_id: id_of(substitute), number: 2 }
-  head.send(Server.bookings.correct(seen(head, second), science(), "For {name}"))
-
   // A change to the same hours works only once, so it comes last, and the others try it first.
   first = EntryId { substitute_id: id_of(substitute), number: 1 }
   head.send(Server.bookings.change(seen(head, first), hours(2, 8, 15), ""))
