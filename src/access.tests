@@ -79,10 +79,14 @@ test "no request breaks a rule, or gets a 500" (seed: request_search.Seed) with 
   request_search.run(play_with_open_book, seed, set_up_long_history, except: never_saved)
 }
 
-// The search replays parts of its set-up, so this gives it a booking that's changed several times.
+// The search replays parts of its set-up, so this gives it a correction, and a booking that's
+// changed several times.
 fn set_up_long_history(name: Str) -> Customer {
   customer = set_up_users(name)
   (head, substitute) = (customer.staff[0], customer.people[0])
+  second = EntryId { substitute_id: id_of(substitute), number: 2 }
+  head.send(Server.bookings.correct(seen(head, second), science(), ""))
+
   id = head.send(Server.bookings.offer(id_of(substitute), math(), hours(1, 8, 15), ""))
   for day in 22..=25 {
     cast.accept(substitute, id)
