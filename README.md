@@ -31,32 +31,33 @@ A head gives out roles, and can demote or disable another head. People choose th
 - A month is closed only once it's over, in order after the first, and never reopens. Working out the school's date is only tested.
 - A closing is by the office, has its author's name and the server's time, and is never removed or rewritten.
 - A payslip, which is one substitute's figures for one month, is saved only by the closing of that month, and never changes.
+- A refused closing changes nothing. Refusing one whose items have changed since the office looked is only tested, and it misses some changes that leave the same hours (see REVIEWS.md).
 
 **No hour is paid twice or lost:**
 - After a closing, each closed month's total and its adjustments come to just what the substitute is then due for it, and nothing is counted for an open month.
 - Their hours to pay in all closed months, plus the last balance carried forward, come to all those totals and adjustments.
-- A refused closing changes nothing. That one is refused just when its month can't be closed or its items have changed is only tested.
+- Those two rules are about sums. That a closing saves the same items, adjustments and balance that the open month showed is only tested.
 
-**Deciding:**
+**Deciding on a booking.** A decision is stale if it was made on an old view of the booking. These rules are about what the server is sent. That the page sends the view that it showed, and shows its warnings, is only tested.
 - A stale acceptance is refused and changes nothing. One that succeeds inks just the hours that were sent with it, and leaves the teacher and class as they stood. Every note but a remark makes earlier views of its booking stale, a correction included.
-- The office's correction saves the teacher and class that were sent, and never changes which hours anyone has in ink or is due, or when an offer lapses. That it's refused if both are as they were is proved of the booking's step, and only tested of the route.
+- A stale correction is refused. One that succeeds saves the teacher and class that were sent, and never changes which hours anyone has in ink or is due, or when an offer lapses. That the server refuses one that changes nothing is only tested.
 - A substitute's acceptance of the latest wording in pencil isn't refused, if the hours overlap none of their ink and haven't begun, or had begun when they were penciled and aren't over. That it's then saved is only tested, and so is that written-up hours never lapse.
-- `decide` refuses any other stale decision too, and leaves hours owed only if the request says that the office was warned. That each route uses it, and that the page shows the warning, are only tested.
+- The function `decide` refuses any stale decision, and leaves hours owed only if the request says that the office was warned. That every other kind of decision goes through it is only tested.
 
 **The month's statements,** from the book that the query reads to the server's reply:
-- A closed month has a statement for just those who have a payslip for it, with that payslip's items, no-shows, adjustments and figures. Each teacher and class is as it stood at a note that the payslip names. That this is the latest correction at the closing, which notes an adjustment links to, and who is shown as having closed the month, are only tested.
+- A closed month has a statement for just those who have a payslip for it, with that payslip's items, no-shows, adjustments and figures. That it keeps the teachers and classes that it closed with is only tested. So are the notes that an adjustment links to, and who is shown as having closed the month.
 - An open month's statement lists just the hours in that month that its substitute has in ink or was left owed, whatever was remarked and however the booking ended.
 - Its total is the number of minutes that those hours cover, each counted once.
-- Its hours to pay are its total, adjustments and what's brought forward, or else zero, with the rest carried forward. That an open month shows the adjustments and the balance that its closing will save is only tested.
+- Its hours to pay are its total, adjustments and what's brought forward, or else zero, with the rest carried forward. That it shows the right adjustments, and brings forward the right balance, is only tested.
 - Everyone who is due anything for an open month's days is on the office's list, once, and gets their own statement. That someone with only a no-show, an adjustment or a balance is listed is only tested.
-- Each item that's taken from a booking links to the note that inked it or left it owed. That the link survives the statement's sorting is only tested, and so are the split of the total into ink, owed and overlap, and which no-shows are listed.
+- When an item is first taken from its booking, it links to the note that inked it or left it owed. That the link is still right on the statement is only tested. So are the split of the total into ink, owed and overlap, and which no-shows are listed.
 
 **The daybook:**
-- Each wording that an entry marks as owed is on its own day's page, even if the entry has moved. Making those entries from the saved notes is only tested, and so is that the list of offers has them all.
+- If the week shows a day, that day has the hours that the week's entries mark as owed for it, even if an entry has moved. That no day, entry or mark is left out of the week is only tested, and so is that the list of offers has them all.
 
 **Privacy:**
 - The one function through which queries can open a booking or someone's payslips does so just for the office and for that substitute.
-- A substitute's week, list of offers and month list nobody else's entries or statement.
+- A substitute's week and list of offers have nobody else's entries, and their month has nobody else's statement.
 - A substitute's own statement comes with no email address, so it doesn't show whether they have a namesake. The lookup of accounts that these pages use gives a substitute nothing.
 - Reading, answering, withdrawing from or remarking on another's entry changes nothing, and gets the refusal that an empty book would give.
 
