@@ -1,5 +1,31 @@
 # Reviews
 
+## 2027-01-08, of 34423ac
+A second look at the same code, where the review below didn't go. Two small bugs, neither of which changes anyone's pay. Nothing that I tried lost history, paid a wrong total, or showed a substitute another's entry. The bug below is still open, since no code has changed. The school and its people are those of src/cast.tests.
+
+### The bugs
+1. **The office is told that a month is closed when it's open.** No month has been closed, and Sam is in ink for March 2. On April 1 Olga opens "Close the month" for March. While her dialog is open, Hal closes January. She should be told that February now has to close first. Her dialog, headed "Close March 2027", says "This month has just been closed.", and loses its button. March is still open, so its figures can still change after she has sent them to payroll. This can only happen at a book's first closing.
+2. **A Turkish name doesn't match its own capitals.** Sam is in ink for March 2, 8:00–3:00, for "Mr. Yılmaz". Olga types an offer for that day, covering for "MR. YILMAZ". NOTES.md says that names match if they differ only in case, so she should be warned of a class booked twice. She isn't, though "mr. yılmaz" brings the warning. Nor does the offer form show the addresses of two substitutes named "Ali Yılmaz" and "ALI YILMAZ".
+
+### For the owner to decide
+I tried each of these. None is clearly ruled out by NOTES.md, but each could hurt someone.
+1. **The Change form doesn't warn that the substitute is already in ink at the new hours,** as the offer form does. Sam is in ink on Tuesday for Mr. Reed, and on Wednesday for Ms. Cole. Olga moves Tuesday's booking to Wednesday, in time, and the dialog says only that this adds nothing to what's owed. She sees the overlap once it's saved. By then Tuesday's ink is gone, and Sam can't accept the new wording.
+2. **An adjustment can show hours other than those that it pays.** March is closed. Olga writes up March 31, 8:00–3:00, and Tia accepts. Olga changes it to April 6, 8:00–12:00, and Tia accepts that. Her April statement has 4 h for April 6, and a March adjustment of 7 h that also reads "Tue, Apr 6, 8:00 am – 12:00 pm". The figures are right, but it looks as if April 6 is paid twice, and March 31 is on no statement. Only the link leads to it.
+3. **A cancellation's mail can be dropped, and the office isn't told.** The relay answered "552 mailbox full" for Tia's. It was given up after that one try, and only the server's log says so. She also gets nothing if she's disabled at the cancellation and then enabled again. Either way she may come in, and be owed nothing.
+4. **"These hours have already been worked" does nothing until the hours are over.** At 2:45 pm Olga checks it, and writes up Sam for that day, 8:00–3:00. His mail says "It's in pencil until you accept it", with no deadline. At 3:10 it has lapsed, his list of offers is empty, and he's due nothing until she pencils it in again. Had she waited until 3:00, it would never have lapsed.
+5. **A head's invitations outlast the head.** Hope invites an address as a head, and Hal then disables her. Three days later its link still works, and that new head disables Hal. The list of people shows the invitation, but not who sent it.
+6. **A clerk can close a month that pays her.** Sam worked March 2, joined the office, and closed March himself.
+
+### What I tried
+- **Books saved by earlier builds:** one book, written in at random by fdcaecf, 9da27e3, 0d5ee10, 566fa97 and this build in turn, with three closings, and with mail queued at each upgrade. Its history and totals came through each time, all the mail went out, and the pay matched my own count of the minutes. The oldest book also opens directly. Going back a build is refused, and harms nothing. An Accept dialog left open through an upgrade and a correction is refused.
+- **The sample school,** loaded at eleven times in each of three zones, including noon, a weekend, the change of the clocks and a month's last day. Its totals were always the same. Every zone that Chromium lists is in the school's list.
+- **The data folder:** a journal that's cut short, missing or has a bit flipped, and a second server on the same folder. Each is refused at the start. A folder that's reached through a link works.
+- **43,800 bookings for 60 substitutes,** with seven closings and 2,129 entries in pencil. Each closing, the week, the month and the list of offers took under 0.3 s, and a restart took 0.4 s.
+- **Accounts:** odd and accented addresses, a disabled invitee's link, inviting her again, and ADMIN_EMAIL naming an invitee who has entries.
+- **The page, in Chromium:** scrolling and printing a list of 250 substitutes and a statement of 132 items; the offer form's choice while people are invited, renamed and disabled; a clerk who is demoted with a dialog open; signing in from an entry's link; and a script tag in the first screen that the server draws.
+
+I didn't try out/backup, the Docker image, a relay with TLS, or any browser but Chromium.
+
 ## 2027-01-08, of 2e1fba8
 One small bug, which changes nobody's pay. Nothing that I tried lost data, paid a wrong total, or showed a substitute another's entry.
 
