@@ -1,6 +1,7 @@
 import tasks
 import test_tabs { css }
 import server/scenarios { TestClient, anonymous, checkpoint, kill, last_as_reply, start, wait }
+import ./booking { Cover }
 import ./bookings { EntryId, Hours }
 import ./cast { Cast, hours, in_2027, open_school, seen, sheet }
 import ./main { play }
@@ -130,6 +131,70 @@ test "a closing is refused just if its items have changed since the office looke
       wait(1m)
       expect since.outgoing_calls("MAIL").is_empty()
     }
+  })
+}
+
+fn hal_writes_up(all: Cast, substitute: TestClient, cover: Cover, when: Hours) -> EntryId {
+  all.hal.send(Server.bookings.offer(cast.id_of(substitute), cover, when, ""))
+}
+
+type SameHours = replaced_withdrawal | replaced_no_show | new_no_show
+
+test "a page that was offline doesn't close on another entry or a new no-show" with test_tabs {
+  set_time_limit(5m)
+  play(() => {
+    (before, id) = with_the_booking()
+    var all = before
+    all.skip_to(4, 1)
+    tab = all.olga.open_tab("/months?month=2027-03")
+    tab.click("Close the month")
+    tab.set_network(:offline)
+
+    meanwhile = each(SameHours.all)
+    if meanwhile is :new_no_show {
+      missed = hal_writes_up(all, all.tia, cast.math(), hours_on(3, 3, 8, 15))
+      cast.accept(all.tia, missed)
+      all.mark_no_show(missed)
+    } else {
+      if meanwhile is :replaced_withdrawal { withdraw(all, id) } else { all.mark_no_show(id) }
+      cast.accept(all.sam, hal_writes_up(all, all.sam, cast.science(), hours_on(3, 2, 8, 15)))
+    }
+
+    wait(1m)
+    since = checkpoint()
+    tab.set_network(:ok)
+    tab.click("Close it for payroll")
+    wait(1m)
+    expect month_for(all.olga, 3).closed is none and since.outgoing_calls("MAIL").is_empty()
+    expect tab.has_text(css("dialog"), "changed since")
+
+    tab.click("Close it for payroll")
+    expect month_for(all.olga, 3).closed is not none and figures(all.sam, 3) == ["Sam 7 0 0 7 0"]
+  })
+}
+
+test "an equal adjustment for another day stops a closing, and remarks, names and pencil don't" {
+  play(() => {
+    (before, id) = with_the_booking()
+    var all = before
+    wednesday = all.ink(all.sam, hours(3, 8, 15))
+    all.skip_to(4, 1)
+    all.close(3)
+    all.mark_no_show(id)
+    all.skip_to(5, 3)
+    first_look = all.look_at(4)
+    expect adjustments(all.olga, 4) == ["2027-03 -7: 1.3 marked_no_show"]
+
+    all.overrule(id)
+    all.mark_no_show(wednesday)
+    expect all.olga.send(Server.closing.close(first_look)) fails e and e.message == hours_changed
+
+    second_look = all.look_at(4)
+    all.sam.send(Server.bookings.add_remark(wednesday, "I was ill."))
+    all.rename(all.sam, "Samuel")
+    _ = hal_writes_up(all, all.tia, cast.math(), hours_on(4, 6, 8, 15))
+    all.olga.send(Server.closing.close(second_look))
+    expect figures(all.olga, 4) == ["Samuel 0 -7 0 0 -7", "Tia 0 0 0 0 0"]
   })
 }
 
