@@ -484,3 +484,59 @@ test "the server pays a term as a plain book does" (seed: u32) with scenarios {
     }
   })
 }
+
+// What these months' statements have, apart from names, remarks and pencil.
+fn lines_of(all: Cast, open_months: [Int]) -> List<Text> {
+  found =
+    open_months.flat_map(it => all.olga.send(Server.months.statements(cast.in_2027(it))).statements)
+  found
+    .flat_map(statement => {
+      items = statement.items.map(it => "item {link(it.id, it.note.number, it.cover)}")
+      no_shows = statement.no_shows.map(it => "no-show {link(it.id, it.note.number, it.cover)}")
+      adjustments = statement.adjustments.flat_map(line => {
+        line.notes.map(it => "{line.month} {line.minutes} {link(it.id, it.note.number, it.cover)}")
+      })
+
+      items + no_shows + adjustments
+    })
+    .sorted()
+}
+
+fn link(id: EntryId, note: Int, cover: Cover) -> Text {
+  "{id.substitute_id} {id.number}.{note} {cover.teacher}, {cover.lesson}"
+}
+
+// The last two days of January, and the last of February. With the same hours on each, different
+// statements often come to the same figures.
+const past_days = [-30, -29, -1]
+
+test "a month closes just on the statements that the office looked at" (seed: u32) with scenarios {
+  set_time_limit(5m)
+  play(() => {
+    all = cast.open_school()
+    var book = PlainBook {}, rng = random.new(seed), looks = Map<List<Text>, closing.Version>()
+    january_closes = rng.below(30)
+    for turn in 0..24 {
+      span = Span { day: past_days[rng.below(past_days.size)], from: 8, to: 15 }
+      if turn == january_closes { all.close(1) }
+      if turn % 4 == 0 {
+        offer(all, edit book, if rng.below(4) == 0 { :tia } else { :sam }, span)
+      } else {
+        index = max(book.entries.size - 1 - rng.below(2), 0)
+        allowed = acts.filter(act => book.allows(book.entries[index], act, span))
+        try_step(all, edit book, index, allowed[rng.below(allowed.size)], span, is_slow: false)
+      }
+
+      lines = lines_of(all, if turn < january_closes { [1, 2] } else { [2] })
+      version = all.look_at(2).value
+      expect looks.get_or_insert(lines, version) == version
+      for earlier_lines, earlier in looks {
+        if earlier_lines == lines { continue }
+        expect all.olga.send(Server.closing.close(Seen.of(earlier))) fails e
+          and e.message.contains("changed since")
+      }
+    }
+
+    all.close(2)
+  })
+}
