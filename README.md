@@ -31,7 +31,7 @@ A head gives out roles, and can demote or disable another head. People choose th
 - A month is closed only once it's over, in order after the first, and never reopens. Working out the school's date is only tested.
 - A closing is by the office, has its author's name and the server's time, and is never removed or rewritten.
 - A payslip, which is one substitute's figures for one month, is saved only by the closing of that month, and never changes.
-- A refused closing changes nothing. Refusing one whose items have changed since the office looked is only tested, and it misses some changes that leave the same hours (see REVIEWS.md).
+- A refused closing changes nothing. Refusing one whose items, no-shows or adjustments have changed since the office looked is only tested.
 
 **No hour is paid twice or lost:**
 - After a closing, each closed month's total and its adjustments come to just what the substitute is then due for it, and nothing is counted for an open month.
@@ -67,7 +67,7 @@ A head gives out roles, and can demote or disable another head. People choose th
 - The proofs of overlap, fair acceptances, statements, pay and privacy rest on a sound book, in which each booking agrees with its key and its margin, and no ink overlaps. It's proved that a new book is sound, and that each change keeps it so. If a build without this same audit has run on the data, the next start audits the rows, and won't go on if they fail. Any other start trusts them, so run only proved releases on a real book. The audit can't tell whether history was rewritten.
 
 ## What's only tested
-`stet test` covers the rest. src/model.tests plays generated school days on the server and in a plain book, and compares what's refused, the entries, their teachers and classes, the roster, the warnings of a class booked twice and every figure in the statements. It also plays a term of closings, and compares each month's list, adjustments and balances.
+`stet test` covers the rest. src/model.tests plays generated school days on the server and in a plain book, and compares what's refused, the entries, their teachers and classes, the roster, the warnings of a class booked twice and every figure in the statements. It also plays a term of closings, and compares each month's list, adjustments and balances, and it tries to close a month on each earlier look at it.
 - That an offer or a change pencils in the hours that were typed.
 - That the daybook, the list of offers, open months' statements, warnings and mail give a corrected teacher and class.
 - That what's allowed is in fact saved, and saved once, through races, lost replies, crashes and restarts.

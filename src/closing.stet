@@ -139,7 +139,7 @@ spec fn has_added(before: State, after: State, id: Str, added: List<Payslip>?) -
     and identical(after.payslips_of(id), before.payslips_of(id) + slips)
 }
 
-const hours_changed = "Some hours have changed since you looked, or an entry has been corrected, so nothing was closed. Read them again."
+const hours_changed = "Some hours have changed since you looked, or an entry has been replaced, corrected or marked a no-show, so nothing was closed. Read them again."
 
 // The payslips that closing this month would add, by substitute.
 fn to_close(db: State, viewer: Viewer, month: YearMonth) -> Map<Text, List<Payslip>> {
@@ -187,19 +187,33 @@ spec fn can_settle(db: State, viewer: Viewer, month: YearMonth) -> Bool {
     and (db.closed_through is none or db.is_first_open(month))
 }
 
-// This leaves out remarks, names and pencil, so that those don't stop a closing.
+// A note never changes, so it stands for its hours. This leaves out remarks, names and pencil, so
+// that those don't stop a closing.
 fn version_of(month: YearMonth, closing: Map<Text, List<Payslip>>) -> Version {
-  var hours = sha256.Sha256()
+  var seen = sha256.Sha256()
   for id, slips in closing {
     for slip in slips {
-      for due in slip.dues {
-        hours.add("{id} {due.slot.date} {due.slot.start} {due.slot.end} {due.is_owed}\n")
-      }
+      // A new field won't compile until it's listed here. The figures follow from the rest.
+      Payslip {
+        month: _,
+        dues,
+        no_shows,
+        totals: _,
+        unanswered: _,
+        adjustments,
+        pay: _,
+        corrections,
+      } = slip
 
-      for it in slip.adjustments { hours.add("{id} {it.month} {it.minutes}\n") }
-      for it in slip.corrections { hours.add("{id} corrected {it.entry} {it.number}\n") }
+      for due in dues { seen.add("{id} item {due.note.entry} {due.note.number}\n") }
+      for note in no_shows { seen.add("{id} no-show {note.entry} {note.number}\n") }
+      for note in corrections { seen.add("{id} corrected {note.entry} {note.number}\n") }
+      for it in adjustments {
+        seen.add("{id} adjusted {it.month} {it.minutes}\n")
+        for note in it.notes { seen.add("{id} by {note.entry} {note.number}\n") }
+      }
     }
   }
 
-  Version { month, digest: codec.hex(hours.digest()) }
+  Version { month, digest: codec.hex(seen.digest()) }
 }
