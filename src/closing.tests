@@ -1,6 +1,7 @@
 import tasks
 import test_tabs { css }
 import server/scenarios { TestClient, anonymous, checkpoint, kill, last_as_reply, start, wait }
+import ../share/words
 import ./booking { Cover }
 import ./bookings { EntryId, Hours }
 import ./cast { Cast, hours, in_2027, open_school, seen, sheet }
@@ -307,6 +308,45 @@ test "a late change in a closed month is adjusted only by what it adds" {
     expect month_for(all.sam, 3) == march and march.statements[0].items.size == 1
     expect march.statements[0].totals
       == payslip.Totals { inked: 420, owed: 0, overlap: 0, total: 420 }
+  })
+}
+
+test "a day that's moved late out of a closed month is adjusted under its own date" with test_tabs {
+  set_time_limit(2m)
+  play(() => {
+    var all = with_the_booking().0
+    all.skip_to(4, 1)
+    all.close(3)
+    id = all.ink(all.tia, hours_on(3, 31, 8, 15))
+    all.change(id, hours_on(4, 6, 8, 12))
+    cast.accept(all.tia, id)
+    if each(false, true) {
+      all.skip_to(5, 3)
+      all.close(4)
+    }
+
+    expect figures(all.tia, 4) == ["Tia 4 7 0 11 0"]
+    expect adjustments(all.tia, 4) == ["2027-03 7: 1.3 changed"]
+    tab = all.tia.open_tab("/months?month=2027-04")
+    expect tab.texts(css("tbody tr:has(.hours)"))[0].starts_with("Tue, Apr 6 8:00 am – 12:00 pm")
+    expect tab.texts(css("tbody .stack small"))
+      == ["Mr. Reed, Math: Wed, Mar 31, 8:00 am – 3:00 pm"]
+  })
+}
+
+test "an adjustment gives a change the hours that it struck out, and an acceptance its own" {
+  play(() => {
+    var all = with_the_booking().0
+    all.skip_to(4, 1)
+    all.close(3)
+    id = all.ink(all.tia, hours_on(3, 30, 8, 15))
+    all.change(id, hours_on(3, 31, 8, 12))
+    cast.accept(all.tia, id)
+    expect adjustments(all.tia, 4) == ["2027-03 11: 1.3 changed, 1.4 accepted"]
+
+    cited = month_for(all.tia, 4).statements[0].adjustments[0].notes
+    expect cited.map(it => words.day_and_hours(it.slot))
+      == ["Tue, Mar 30, 8:00 am – 3:00 pm", "Wed, Mar 31, 8:00 am – 12:00 pm"]
   })
 }
 
