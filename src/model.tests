@@ -27,6 +27,7 @@ data Due { span: Span, note: Int, is_owed: Bool }
 
 // Times are in hours from the start of March 1. `stale` is how it looked before its latest step,
 // `months` has each that it has ever been in, and `covers` has whose class it was after each note.
+// `decided` has the hours that a note inked, left owed or ended, by its number.
 data PlainEntry {
   id: EntryId,
   who: Who,
@@ -38,6 +39,7 @@ data PlainEntry {
   acts: List<Act> = [:offered],
   covers: List<Cover> = [Cover { teacher: "Mr. Reed", lesson: "Math" }],
   dues: List<Due> = [],
+  decided: Map<Int, Span> = Map(),
   stale: Version? = none,
 }
 
@@ -118,11 +120,13 @@ fn PlainBook.write(edit self, index: Int, act: Act, span: Span) {
   entry.covers.push(if act is :corrected { span.cover() } else { entry.cover() })
   if act is :remarked | :corrected { return }
 
+  for due in entry.dues.filter(it => not it.is_owed) { entry.decided[entry.acts.size] = due.span }
   entry.dues.retain(due => due.is_owed)
   is_late = act is :changed | :canceled and entry.standing is :inked and now >= entry.cutoff
   is_owed = is_late or act is :overruled
   if is_owed or act is :accepted {
     entry.dues.push(Due { span: entry.span, note: entry.acts.size, is_owed })
+    entry.decided[entry.acts.size] = entry.span
   }
 
   entry.standing = match act {
@@ -412,6 +416,14 @@ fn compare_pay(all: Cast, book: PlainBook, month: Int) -> months.Month {
   shown = found.statements.map(it => {
     expect it.adjustments.all(line => not line.notes.is_empty())
     expect it.adjustments.all(line => line.notes.all(cited => cited.note.act is not :corrected))
+    for line in it.adjustments {
+      for cited in line.notes {
+        entry = book.entries.first_where(plain => plain.id == cited.id)
+        expect cited.slot.date.year_month() == line.month
+        expect entry?.decided.get(cited.note.number) == span_of(cited.slot)
+      }
+    }
+
     expect found.closed is not none or book.has_covers_of(it)
     expect it.pay.adjusted == it.adjustments.sum(line => line.minutes)
     expect it.pay.to_pay >= 0 >= it.pay.carried_forward

@@ -385,7 +385,7 @@ fn cite(
   Citation {
     id: EntryId(key),
     cover: saved.cover_at(slip.cover_note(id.entry)),
-    slot: saved.note(id.number).wording.slot,
+    slot: saved.slot_decided_by(id.number),
     note: margin.note_at(db, key, saved, id.number, here),
   }
 }
