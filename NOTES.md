@@ -35,6 +35,7 @@
 - A month is closed only once it's over by the school's clock. The first closing takes all earlier months with it, and after that they close one at a time, in order.
 - A closed month's list, items and figures never change, and nobody can remove or rewrite its closing, which has its author's name and the server's time.
 - A month closes only with the items, no-shows and adjustments that the office last looked at. If any has come, gone or changed, if only in the entry or note that it links to, the closing is refused and changes nothing.
+- The hours beside a note behind an adjustment are in the month that it adjusts.
 - No hour is paid twice or lost. A substitute's hours to pay in all closed months, plus the last balance carried forward, equal what those months were due at the latest closing.
 
 ## Other rules
@@ -64,7 +65,7 @@
 - Before closing a month, the office sees everyone's hours to pay, and how many entries are in pencil. A remark, a new name or a change to what's in pencil doesn't stop the closing. Any change to its items, no-shows or adjustments does, even if the totals come out the same, or it's a correction to one of their entries, or it's in an earlier month that a first closing takes with it. She's shown each such month's total.
 - A closed month's days still take every step, and the daybook shows them as they now stand. Its statements keep the teachers, the classes and the count of entries in pencil as they were at the closing, and show the present names and addresses of substitutes and clerks. Whoever closed it is named as in the margin.
 - What a closed month would total now, less its closed total and the adjustments for it that are already closed, is an adjustment in the first open month, unless it's zero. That goes for a month before the first closing too, even one that had no entries.
-- An adjustment links to each note that has added or ended hours in its month since that month's total was last closed or adjusted, apart from hours that came and went in between.
+- An adjustment links to each note that has added or ended hours in its month since that month's total was last closed or adjusted, apart from hours that came and went in between. Beside each are the date and hours that it inked, left owed or ended, which for a change are those that it struck out.
 - Hours to pay are the month's total, plus adjustments, plus anything brought forward. Below zero they're zero, and the balance is carried forward. The next month brings it forward once this one is closed, and so on until it's worked off.
 - The payroll sheet rounds each figure to a hundredth of an hour by itself, and the book keeps minutes. An open month's file name ends in "-draft.csv".
 - Someone who has entries can be disabled but not removed. Their entries stand, and count.

@@ -50,6 +50,7 @@ A head gives out roles, and can demote or disable another head. People choose th
 - Its total is the number of minutes that those hours cover, each counted once.
 - Its hours to pay are its total, adjustments and what's brought forward, or else zero, with the rest carried forward. That it shows the right adjustments, and brings forward the right balance, is only tested.
 - Everyone who is due anything for an open month's days is on the office's list, once, and gets their own statement. That someone with only a no-show, an adjustment or a balance is listed is only tested.
+- The hours that are looked up for a note are those that it inked, left owed or ended, and no later note changes them. That an adjustment shows those beside its notes, and that they're in the month that it adjusts, is only tested.
 - When an item is first taken from its booking, it links to the note that inked it or left it owed. That the link is still right on the statement is only tested. So are the split of the total into ink, owed and overlap, and which no-shows are listed.
 
 **The daybook:**

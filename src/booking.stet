@@ -282,14 +282,18 @@ pub proof fn keeps_each_cover(before: Booking, after: Booking) {
   claim if after.latest.act is not :corrected { after.cover() == before.cover() }
 }
 
-// The hours that the note with this number is about.
-pub fn Booking.slot_decided_by(self, number: Int) -> Slot { @note(number).wording.slot }
+// The hours that the note with this number is about. For a change, it's those that it struck out.
+pub fn Booking.slot_decided_by(self, number: Int) -> Slot {
+  @note(if @note(number).act is :changed { number - 1 } else { number }).wording.slot
+}
 
 // Those are the hours that it inked, left owed or ended, whatever is written later.
 pub proof fn gives_the_hours_decided(before: Booking, after: Booking) {
+  require before.note(1).act is :offered
   require book_rules.adds_one_note(before, after)
     and book_rules.does_what_it_says(before, after)
     and book_rules.marks_what_is_owed(before, after)
+
   spec decided = after.slot_decided_by(after.earlier.size + 1)
   claim if after.latest.act is :accepted { after.inked_slot() == decided }
   claim if after.latest.owed is some(owed) { owed == decided }

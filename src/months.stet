@@ -59,7 +59,7 @@ pub data Item {
 // What a closed month has gained or lost, and the notes behind that.
 pub data AdjustmentLine { key month: time.YearMonth, minutes: Int, notes: List<Citation> }
 
-// A margin note, and the wording that it's beside.
+// A margin note, and the hours that it inked, left owed or ended.
 pub data Citation { id: EntryId, cover: Cover, slot: Slot, note: MarginNote }
 
 // With no month this is the current one. A substitute gets only their own statement.
