@@ -1,7 +1,7 @@
 import test_tabs { BrowserTab, css }
-import server/scenarios { becomes_true, checkpoint, wait }
-import ./bookings
-import ./cast { hours, open_school }
+import server/scenarios { TestClient, becomes_true, checkpoint, wait }
+import ./bookings { EntryId, Hours }
+import ./cast { Cast, hours, open_school }
 import ./main { play }
 import ./people
 import ./school
@@ -129,5 +129,69 @@ test "a change warns of each other live entry, and never of itself" {
       "sam, tia@example.com is in ink from 7:00 am to 9:00 am. Substitute disabled",
       "Sam, sam@example.com is in pencil from 12:00 pm to 2:00 pm.",
     ]
+  })
+}
+
+fn said_of_substitute(tab: BrowserTab) -> List<Text> { tab.texts(css("dialog .busy")) }
+
+fn offer_for_ms_cole(all: Cast, substitute: TestClient, when: Hours) -> EntryId {
+  all.olga.send(Server.bookings.offer(cast.id_of(substitute), cast.science(), when, ""))
+}
+
+test "a change warns that the substitute is already inked or has another offer, and still saves" {
+  play(() => {
+    all = open_school()
+    id = all.ink(all.sam, hours(2, 8, 15))
+    cast.accept(all.sam, offer_for_ms_cole(all, all.sam, hours(3, 8, 15)))
+    _ = offer_for_ms_cole(all, all.sam, hours(4, 8, 12))
+    tab = all.olga.open_tab("/")
+    tab.click("Change Sam, Tue, Mar 2, 8:00 am – 3:00 pm")
+
+    typed: List<(Int, Text, Text, List<Text>)> = [
+      (2, "08:00", "12:00", []),
+      (3, "15:00", "16:00", []),
+      (4, "08:00", "15:00", ["Sam has another offer."]),
+      (3, "08:00", "15:00", ["Sam is already inked 8:00 am – 3:00 pm."]),
+    ]
+    for (day, from, until, said) in typed {
+      tab.type("Date", "{school.march(day)}")
+      tab.type("From", from)
+      tab.type("Until", until)
+      expect said_of_substitute(tab) == said
+    }
+
+    tab.click("Pencil in the change")
+    expect cast.entry(all.sam, id).version.slot == school.slot_on(3, 8, 15)
+  })
+}
+
+test "the offer form stops counting an offer once it has lapsed" {
+  play(() => {
+    all = open_school()
+    _ = offer_for_ms_cole(all, all.tia, hours(2, 8, 15))
+    cast.wait_until(2, 7, minute: 59)
+    tab = all.olga.open_tab("/")
+    tab.click("Offer Tue, Mar 2")
+    type_offer(tab, "Mr. Reed", "09:00", "12:00")
+    expect tab.texts(css("dialog option"))[2] == "Tia (has another offer)"
+    cast.wait_until(2, 8, minute: 10)
+    expect tab.texts(css("dialog option"))[2] == "Tia (free)"
+  })
+}
+
+test "the offer form doesn't say who is free by the day that it had before" {
+  play(() => {
+    all = open_school()
+    _ = all.ink(all.sam, hours(3, 8, 15))
+    tab = all.olga.open_tab("/")
+    tab.click("Offer Tue, Mar 2")
+    tab.set_network(:offline)
+    tab.type("Date", "2027-03-03")
+    expect tab.texts(css("dialog option"))[1..] == ["Sam", "Tia"]
+
+    tab.set_network(:ok)
+    wait(20s)
+    expect tab.texts(css("dialog option"))[1..]
+      == ["Sam (already inked 8:00 am – 3:00 pm)", "Tia (free)"]
   })
 }
