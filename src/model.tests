@@ -2,9 +2,11 @@
 // plain book is written from NOTES.md, in whole hours, and calls none of the server's logic.
 import calls { Edit, Seen }
 import random
+import test_tabs { BrowserTab, css }
 import time
 import server/scenarios { TestClient, kill, start, wait }
 import ../share/slots
+import ../share/words
 import ./booking { Act, Cover, Standing }
 import ./bookings { EntryId, Hours, Version }
 import ./cast { Cast }
@@ -256,7 +258,7 @@ fn compare_day(all: Cast, book: PlainBook, who: Who, day: Int) {
 
   on_roster = all.olga.send(Server.roster.on_day(date_of(day)))[Int(who)]
   expect on_roster.inked.size == theirs.count(entry => entry.standing is :inked)
-  expect on_roster.penciled.size == theirs.count(entry => entry.standing is :penciled)
+  expect on_roster.penciled.size == theirs.count(entry => book.allows(entry, :declined, entry.span))
 }
 
 // Whether a statement gives the present teacher and class wherever it names an entry.
@@ -365,6 +367,83 @@ test "the server agrees with a plain book" (seed: u32) with scenarios {
     for who in Who.all {
       for day in Set.of(days) { compare_day(all, book, who, day) }
       for day in [-1, 0, 31] { compare_month(all, book, who, date_of(day).year_month()) }
+    }
+  })
+}
+
+// What a form should say of someone at these hours, or none if they're free.
+fn PlainBook.in_the_way(self, who: Who, span: Span, changing: EntryId?) -> Text? {
+  others = @entries.filter(entry => {
+    entry.who == who
+      and entry.id != changing
+      and entry.span.each_hour().any(hour => span.each_hour().has(hour))
+  })
+
+  if others.first_where(entry => entry.standing is :inked) is some(inked) {
+    return "already inked {words.clock(inked.span.from * 60)} – {words.clock(inked.span.to * 60)}"
+  }
+
+  if others.any(entry => @allows(entry, :declined, entry.span)) {
+    "has another offer"
+  } else {
+    none
+  }
+}
+
+fn type_span(tab: BrowserTab, span: Span) {
+  tab.type("Date", "{date_of(span.day)}")
+  tab.type("From", "{span.from.zero_pad(2)}:00")
+  tab.type("Until", "{span.to.zero_pad(2)}:00")
+}
+
+fn compare_forms(all: Cast, book: PlainBook, span: Span) {
+  tab = all.olga.open_tab("/")
+  tab.click("Offer a booking")
+  type_span(tab, span)
+  for who in Who.all {
+    expect tab.texts(css("dialog option"))[1 + Int(who)]
+      .ends_with("({book.in_the_way(who, span, none) else "free"})")
+  }
+
+  tab.click("Leave it")
+  for entry in book.entries.filter(it => it.standing is :penciled | :inked) {
+    tab.visit("/entries/{entry.id.substitute_id}/{entry.id.number}")
+    tab.click(css(".actions button", text: "Change"))
+    type_span(tab, span)
+    said = tab.texts(css("dialog .busy")).join("")
+    if book.in_the_way(entry.who, span, entry.id) is some(reason) {
+      expect said.lower_ascii().starts_with(entry.who.name) and said.ends_with("{reason}.")
+    } else {
+      expect said == ""
+    }
+
+    tab.click("Leave it")
+  }
+
+  tab.close()
+}
+
+test "both forms say who is free as a plain book does" (seed: u32) with scenarios, test_tabs {
+  set_time_limit(5m)
+  play(() => {
+    all = cast.open_school()
+    var book = PlainBook {}, rng = random.new(seed)
+    for turn in 0..12 {
+      from = 8 + rng.below(3)
+      span = Span { day: rng.below(2), from, to: from + 1 + rng.below(4) }
+      if turn % 3 == 0 {
+        offer(all, edit book, if rng.below(4) == 0 { :tia } else { :sam }, span)
+      } else {
+        (index, act) = (rng.below(book.entries.size), acts[rng.below(acts.size)])
+        try_step(all, edit book, index, act, span, is_slow: false)
+      }
+
+      if turn % 6 == 5 {
+        passed = rng.below(8)
+        wait(1h * passed)
+        book.now += passed
+        compare_forms(all, book, span)
+      }
     }
   })
 }
