@@ -47,7 +47,7 @@
 - A wording that's penciled before its hours begin lapses at the moment that they begin. One that's penciled at or after its start lapses at its end, and hours that are written up once they're over never lapse. Nor does ink.
 - The office can pencil a lapsed offer in again, with the same hours or others. Only hours that are over need the "already worked" box, and the substitute still has to accept them.
 - When the clocks change, a time that comes twice is its first, and one that's skipped is put off by as much as they jump. Hours never begin later than they end.
-- The office may offer hours that overlap someone's ink. It's warned, and they can't accept until the ink is gone.
+- The office may offer hours that overlap someone's ink, or change a booking to them, and they can't accept until the ink is gone. As she types, both forms say that they're already inked, with those hours, or else that they have another offer. Neither counts a lapsed offer or the booking that's being changed, and neither refuses.
 - Two substitutes may be inked, and paid, for one class. The forms that offer, change and correct a booking warn of each other entry for that teacher that overlaps its hours and is in ink or still on offer. They never refuse.
 - Two teachers' or substitutes' names match if they differ only in case and extra spaces.
 - A booking's substitute doesn't change.
@@ -69,7 +69,7 @@
 - Hours to pay are the month's total, plus adjustments, plus anything brought forward. Below zero they're zero, and the balance is carried forward. The next month brings it forward once this one is closed, and so on until it's worked off.
 - The payroll sheet rounds each figure to a hundredth of an hour by itself, and the book keeps minutes. An open month's file name ends in "-draft.csv".
 - Someone who has entries can be disabled but not removed. Their entries stand, and count.
-- A disabled substitute's hours that are in ink or still on offer, and aren't over, are marked "Substitute disabled" for the office: on the entry, in its dialogs, in a form's warning and on the statement. A struck wording isn't marked.
+- A disabled substitute's hours that are in ink or still on offer, and aren't over, are marked "Substitute disabled" for the office: on the entry, in its dialogs, in a warning of a class booked twice and on the statement. A struck wording isn't marked.
 - Two people may share a name. The payroll sheet always has each address. Where substitutes' names match, the office also sees their addresses in the offer form, the forms' warnings, the month's list and their statements. A namesake is any other substitute or person with entries, even one who is disabled or has nothing that month.
 - A change of name leaves no note.
 - The margin keeps each name as it was signed, and adds the author's present name if that differs. A remark says "for the office" unless it's the substitute's own.

@@ -68,7 +68,7 @@ A head gives out roles, and can demote or disable another head. People choose th
 - The proofs of overlap, fair acceptances, statements, pay and privacy rest on a sound book, in which each booking agrees with its key and its margin, and no ink overlaps. It's proved that a new book is sound, and that each change keeps it so. If a build without this same audit has run on the data, the next start audits the rows, and won't go on if they fail. Any other start trusts them, so run only proved releases on a real book. The audit can't tell whether history was rewritten.
 
 ## What's only tested
-`stet test` covers the rest. src/model.tests plays generated school days on the server and in a plain book, and compares what's refused, the entries, their teachers and classes, the roster, the warnings of a class booked twice and every figure in the statements. It also plays a term of closings, and compares each month's list, adjustments and balances, and it tries to close a month on each earlier look at it.
+`stet test` covers the rest. src/model.tests plays generated school days on the server and in a plain book, and compares what's refused, the entries, their teachers and classes, the roster, what the forms say of who is free, the warnings of a class booked twice and every figure in the statements. It also plays a term of closings, and compares each month's list, adjustments and balances, and it tries to close a month on each earlier look at it.
 - That an offer or a change pencils in the hours that were typed.
 - That the daybook, the list of offers, open months' statements, warnings and mail give a corrected teacher and class.
 - That what's allowed is in fact saved, and saved once, through races, lost replies, crashes and restarts.

@@ -64,7 +64,7 @@ del { text-decoration: line-through 1px var(--red-ink) }
 .standing, .clash { margin: 0; color: var(--pencil); font-size: 0.8rem }
 .clash { color: var(--red-ink) }
 .stranded { display: block; color: var(--red-ink); font-size: 0.8rem }
-.other-cover { display: grid; gap: 0.2rem; background: #fbeea5; overflow-wrap: anywhere }
+.other-cover, .busy { display: grid; gap: 0.2rem; background: #fbeea5; overflow-wrap: anywhere }
 dialog hgroup { overflow-wrap: anywhere }
 .other-cover p { margin: 0 }
 .actions { --gap: 0.4rem; padding-inline: 1.1rem }

@@ -423,7 +423,10 @@ fn compare_forms(all: Cast, book: PlainBook, span: Span) {
   tab.close()
 }
 
-test "both forms say who is free as a plain book does" (seed: u32) with scenarios, test_tabs {
+// Each run opens many pages, and takes seconds.
+type FewSeeds = u32 where it < 24
+
+test "both forms say who is free as a plain book does" (seed: FewSeeds) with scenarios, test_tabs {
   set_time_limit(5m)
   play(() => {
     all = cast.open_school()

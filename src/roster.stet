@@ -19,11 +19,18 @@ pub data Substitute {
   penciled: List<Slot>,
 }
 
-// This includes those who have left, if they have entries.
-export query on_day(staff: Staff, date: time.Date) -> List<Substitute> {
+// This includes those who have left, if they have entries. It leaves out lapsed offers, and the
+// entry that the office is `changing`.
+export query on_day(
+  staff: Staff,
+  now: Now,
+  date: time.Date,
+  changing: EntryId? = none,
+) -> List<Substitute> {
   db = database.state()
-  viewer = access.viewer(User.of_staff(staff))
+  (viewer, here) = (access.viewer(User.of_staff(staff)), access.school_of(db).time_zone())
   rows = access.bookings_between(db, viewer, date, date)
+    .filter(((key, saved)) => EntryId(key) != changing and saved.is_live(now, here))
   namesakes = names.namesakes(db, access.accounts(), viewer)
   listed = database.members()
     .list().items

@@ -129,6 +129,7 @@ test "a change warns of each other live entry, and never of itself" {
       "sam, tia@example.com is in ink from 7:00 am to 9:00 am. Substitute disabled",
       "Sam, sam@example.com is in pencil from 12:00 pm to 2:00 pm.",
     ]
+    expect said_of_substitute(tab) == ["Sam, sam@example.com has another offer."]
   })
 }
 

@@ -6,6 +6,7 @@ import ../../share/words
 import ../../src/bookings { EntryId, Version }
 import ../../src/entries { Entry }
 import ./accept_dialog
+import ./busy_warning { BusyWarning }
 import ./cover_warning { CoverWarning }
 import ./entry { DisabledMark }
 import ./hours_fields { HoursFields, TypedHours }
@@ -99,6 +100,7 @@ view DecisionDialog(entry: Entry, decision: Decision, on.close) {
       >
         <HoursFields typed={edit @typed} today={entry.today}/>
         if @typed.slot() is some(slot) {
+          <BusyWarning changing={entry.id} slot={slot}/>
           <CoverWarning teacher={entry.cover.teacher} slot={slot} changing={entry.id}/>
         }
         <FormEnd decision={decision} on.close={on.close()}/>

@@ -8,6 +8,7 @@ import ../../share/slots { Slot }
 import ../../share/words
 import ../../src/bookings
 import ../../src/roster { Substitute }
+import ./busy_warning { availability }
 import ./cover_warning { CoverWarning }
 import ./hours_fields { HoursFields, TypedHours }
 import ./layout { Field }
@@ -46,7 +47,7 @@ pub view OfferDialog(date: time.Date, today: time.Date, on.close) {
       <HoursFields typed={edit @typed} today={today}/>
       <SubstituteField
         substitutes={(@everyone.value else []).filter(it => it.can_be_booked)}
-        wanted={@typed.slot()}
+        wanted={if @everyone.is_stale { none } else { @typed.slot() }}
       />
       if @typed.slot() is some(slot) { <CoverWarning teacher={@teacher} slot={slot}/> }
       <Field label="Remark, for the margin (optional)" name="remark" autocomplete="off"/>
@@ -70,7 +71,7 @@ view SubstituteField(substitutes: List<Substitute>, wanted: Slot?) {
           <option value={substitute.id}>
             {
               words.person(substitute.name, substitute.told_apart_by)
-                + availability(substitute, wanted)
+                + beside_name(substitute, wanted)
             }
           </option>
         }
@@ -79,11 +80,11 @@ view SubstituteField(substitutes: List<Substitute>, wanted: Slot?) {
   </div>
 }
 
-fn availability(substitute: Substitute, wanted: Slot?) -> Text {
+fn beside_name(substitute: Substitute, wanted: Slot?) -> Text {
   slot = wanted else return ""
-  if substitute.inked.first_where(it => it.overlaps(slot)) is some(inked) {
-    return " (already inked {words.hours(inked)})"
+  match availability(substitute, slot) {
+    :inked(inked) => " (already inked {words.hours(inked)})"
+    :has_offer => " (has another offer)"
+    :free => " (free)"
   }
-
-  if substitute.penciled.any(it => it.overlaps(slot)) { " (has another offer)" } else { " (free)" }
 }
