@@ -1,0 +1,89 @@
+// Olga types in an entry's form while Hal saves the same entry.
+import random
+import test_tabs { css }
+import time
+import server/scenarios { wait }
+import ../share/slots
+import ./booking { Cover }
+import ./bookings { EntryId, Hours }
+import ./cast { Cast, entry, hours, seen }
+import ./main { play }
+
+with scenarios, test_tabs
+
+type Form = correct | change
+
+// The booking begins with each field's first choice.
+table Part | form: Form | label: Str     | choices: List<Text> {
+  teacher  | :correct   | "Covering for" | ["Mr. Reed", "Ms. Cole", "Dr. Park"]
+  lesson   | :correct   | "Class"        | ["Math", "Gym", "Art"]
+  date     | :change    | "Date"         | ["2027-03-02", "2027-03-03", "2027-03-04"]
+  start    | :change    | "From"         | ["08:00", "09:00", "10:00"]
+  end      | :change    | "Until"        | ["15:00", "12:00", "13:00"]
+}
+
+fn saved_in(form: Form, all: Cast, id: EntryId) -> List<Text> {
+  shown = entry(all.sam, id)
+  if form is :correct { return [shown.cover.teacher, shown.cover.lesson] }
+
+  slot = shown.version.slot
+  ["{slot.date}", "{(slot.start / 60).zero_pad(2)}:00", "{(slot.end / 60).zero_pad(2)}:00"]
+}
+
+fn hal_saves(form: Form, all: Cast, id: EntryId, values: [Text]) {
+  if form is :correct {
+    cover = Cover { teacher: values[0], lesson: values[1] }
+    all.hal.send(Server.bookings.correct(seen(all.hal, id), cover, ""))
+  } else {
+    numbers = [values[0][8..], values[1][..2], values[2][..2]].filter_map(it => it.to_int())
+    all.hal.send(
+      Server.bookings.change(seen(all.hal, id), hours(numbers[0], numbers[1], numbers[2]), "")
+    )
+  }
+}
+
+// Each run opens a page, and takes a second.
+type FewSeeds = u32 where it < 60
+
+test "a field follows the booking until she alters it, and then keeps her typing" (seed: FewSeeds) {
+  set_time_limit(5m)
+  play(() => {
+    (all, form) = (cast.open_school(), Form.all[seed % 2])
+    (id, parts) = (all.ink(all.sam, hours(2, 8, 15)), Part.all.filter(it => it.form == form))
+    tab = all.olga.open_tab("/")
+    tab.click(
+      "{if form is :correct { "Correct" } else { "Change" }} Sam, Tue, Mar 2, 8:00 am – 3:00 pm"
+    )
+
+    var rng = random.new(seed), saved = saved_in(form, all, id), hers = Map<Int, Text>()
+    for turn in 0..6 {
+      index = rng.below(parts.size)
+      is_hers = turn < 5 and rng.below(2) == 0
+      now_has = if is_hers { hers.get(index) else saved[index] } else { saved[index] }
+      value = parts[index].choices.filter(it => it != now_has)[rng.below(2)]
+      if is_hers {
+        tab.type(parts[index].label, value)
+        tab.focus(css("[name=remark]"))
+
+        // Typing back what the booking has leaves nothing altered.
+        if value == saved[index] { _ = hers.swap_remove(index) } else { hers[index] = value }
+        continue
+      }
+
+      // Her page may miss the last, and hear of it only when she presses.
+      if turn == 5 and rng.below(2) == 0 { tab.set_network(:offline) }
+      saved[index] = value
+      hal_saves(form, all, id, saved)
+      wait(5s)
+    }
+
+    tab.set_network(:ok)
+    tab.click(css("dialog footer button:last-child"))
+    expect tab.has_text(css("dialog"), "has changed since") and saved_in(form, all, id) == saved
+
+    wanted = List.filled_by(parts.size, i => hers.get(i) else saved[i])
+    expect parts.map(it => tab.value(it.label)) == wanted
+    tab.click(css("dialog footer button:last-child"))
+    expect saved_in(form, all, id) == wanted
+  })
+}
