@@ -58,6 +58,7 @@
 - A no-show frees its hours and stops them counting, but doesn't undo what an earlier late change left owed. Apart from being overruled, it takes only remarks.
 - A statement lists each of its month's no-shows that hasn't been overruled, counted as nothing. One that's marked after its month has closed shows only as a note behind the adjustment, and on no statement if it changes no total.
 - The office's changes are refused too if the booking has changed, or its cutoff has passed, since they looked. The cutoff's passing doesn't stop a correction.
+- In the forms that change and correct a booking, a field that she hasn't altered follows the booking, and one that she has keeps her typing. If she types back what the booking now has, and leaves the field, it follows again.
 - A remark isn't part of the wording. Each person may write 20 on an entry, of up to 300 characters.
 - A month's total has the hours that are in ink, including days still to come, and those that are owed. Owed hours belong to the month in which they were to be worked.
 - An hour that's both owed and inked counts once. The statement shows what was taken off as "Overlap".

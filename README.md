@@ -70,6 +70,7 @@ A head gives out roles, and can demote or disable another head. People choose th
 ## What's only tested
 `stet test` covers the rest. src/model.tests plays generated school days on the server and in a plain book, and compares what's refused, the entries, their teachers and classes, the roster, what the forms say of who is free, the warnings of a class booked twice and every figure in the statements. It also plays a term of closings, and compares each month's list, adjustments and balances, and it tries to close a month on each earlier look at it.
 - That an offer or a change pencils in the hours that were typed.
+- That a second press in the Change or Correct form keeps what someone else has saved in the fields that weren't altered.
 - That the daybook, the list of offers, open months' statements, warnings and mail give a corrected teacher and class.
 - That what's allowed is in fact saved, and saved once, through races, lost replies, crashes and restarts.
 - That nothing else in a reply, such as a count or an order, tells a substitute of another's entries or email address. Timing isn't tested. The generated access test leaves out `setup/open_book`, which works only once, so a scene tries it as each kind of person.

@@ -1,9 +1,7 @@
 // Olga types in an entry's form while Hal saves the same entry.
 import random
 import test_tabs { css }
-import time
 import server/scenarios { wait }
-import ../share/slots
 import ./booking { Cover }
 import ./bookings { EntryId, Hours }
 import ./cast { Cast, entry, hours, seen }
@@ -42,7 +40,7 @@ fn hal_saves(form: Form, all: Cast, id: EntryId, values: [Text]) {
   }
 }
 
-// Each run opens a page, and takes a second.
+// Each run opens a page, and takes seconds.
 type FewSeeds = u32 where it < 60
 
 test "a field follows the booking until she alters it, and then keeps her typing" (seed: FewSeeds) {
@@ -55,35 +53,53 @@ test "a field follows the booking until she alters it, and then keeps her typing
       "{if form is :correct { "Correct" } else { "Change" }} Sam, Tue, Mar 2, 8:00 am – 3:00 pm"
     )
 
-    var rng = random.new(seed), saved = saved_in(form, all, id), hers = Map<Int, Text>()
+    // `known` is what her page has heard of.
+    var rng = random.new(seed), hers = Map<Int, Text>(), has_heard = false
+    var saved = saved_in(form, all, id), known = saved_in(form, all, id)
+    offline_from = [0, 3, 6][rng.below(3)]
     for turn in 0..6 {
+      if turn == offline_from { tab.set_network(:offline) }
+
       index = rng.below(parts.size)
       is_hers = turn < 5 and rng.below(2) == 0
-      now_has = if is_hers { hers.get(index) else saved[index] } else { saved[index] }
+      now_has = if is_hers { hers.get(index) else known[index] } else { saved[index] }
       value = parts[index].choices.filter(it => it != now_has)[rng.below(2)]
       if is_hers {
         tab.type(parts[index].label, value)
-        tab.focus(css("[name=remark]"))
-
-        // Typing back what the booking has leaves nothing altered.
-        if value == saved[index] { _ = hers.swap_remove(index) } else { hers[index] = value }
-        continue
+        if value == known[index] { _ = hers.swap_remove(index) } else { hers[index] = value }
+      } else {
+        saved[index] = value
+        hal_saves(form, all, id, saved)
+        wait(5s)
+        if turn < offline_from { (known, has_heard) = (saved, true) }
       }
-
-      // Her page may miss the last, and hear of it only when she presses.
-      if turn == 5 and rng.below(2) == 0 { tab.set_network(:offline) }
-      saved[index] = value
-      hal_saves(form, all, id, saved)
-      wait(5s)
     }
 
-    tab.set_network(:ok)
+    // A page that has heard of a save stops her press itself, and would stop another for later
+    // news. Otherwise it's the server that refuses.
+    if has_heard { tab.set_network(:ok) }
     tab.click(css("dialog footer button:last-child"))
+    tab.set_network(:ok)
+    wait(10s)
     expect tab.has_text(css("dialog"), "has changed since") and saved_in(form, all, id) == saved
 
     wanted = List.filled_by(parts.size, i => hers.get(i) else saved[i])
     expect parts.map(it => tab.value(it.label)) == wanted
     tab.click(css("dialog footer button:last-child"))
     expect saved_in(form, all, id) == wanted
+  })
+}
+
+test "a button for the usual hours counts as her typing, and so does a field that she has cleared" {
+  play(() => {
+    all = cast.open_school()
+    (id, tab) = (all.ink(all.sam, hours(2, 8, 15)), all.olga.open_tab("/"))
+    tab.click("Change Sam, Tue, Mar 2, 8:00 am – 3:00 pm")
+    tab.click("Morning")
+    tab.type("Date", "")
+    hal_saves(:change, all, id, ["2027-03-04", "09:00", "13:00"])
+    wait(5s)
+    expect tab.has_text(css("dialog hgroup"), "Thu, Mar 4")
+    expect (tab.value("Date"), tab.value("From"), tab.value("Until")) == ("", "08:30", "12:00")
   })
 }

@@ -9,6 +9,7 @@ import ./accept_dialog
 import ./busy_warning { BusyWarning }
 import ./cover_warning { CoverWarning }
 import ./entry { DisabledMark }
+import ./following { Following }
 import ./hours_fields { HoursFields, TypedHours }
 import ./layout { Field }
 
@@ -79,7 +80,8 @@ fn is_open(decision: Decision, entry: Entry) -> Bool {
 view DecisionDialog(entry: Entry, decision: Decision, on.close) {
   live version = version_for(decision, entry)
   live shown = calls.deciding_on(@version)
-  var typed = TypedHours(entry.version.slot)
+  live booked = TypedHours(entry.version.slot)
+  var typed = @booked
   var teacher: Text = entry.cover.teacher
   var lesson: Text = entry.cover.lesson
 
@@ -99,6 +101,9 @@ view DecisionDialog(entry: Entry, decision: Decision, on.close) {
         }
       >
         <HoursFields typed={edit @typed} today={entry.today}/>
+        <Following typed={edit @typed.date} saved={@booked.date}/>
+        <Following typed={edit @typed.start} saved={@booked.start}/>
+        <Following typed={edit @typed.end} saved={@booked.end}/>
         if @typed.slot() is some(slot) {
           <BusyWarning changing={entry.id} slot={slot}/>
           <CoverWarning teacher={entry.cover.teacher} slot={slot} changing={entry.id}/>
@@ -116,6 +121,8 @@ view DecisionDialog(entry: Entry, decision: Decision, on.close) {
           <Field label="Covering for" name="teacher" value={edit @teacher} required autofocus/>
           <Field label="Class" name="lesson" value={edit @lesson} required/>
         </div>
+        <Following typed={edit @teacher} saved={entry.cover.teacher}/>
+        <Following typed={edit @lesson} saved={entry.cover.lesson}/>
         <CoverWarning teacher={@teacher} slot={entry.version.slot} changing={entry.id}/>
         <FormEnd decision={decision} on.close={on.close()}/>
       </form>
