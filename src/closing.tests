@@ -558,3 +558,22 @@ test "a withdrawal while the dialog is open stops the press, and a remark doesn'
     }
   })
 }
+
+test "the dialog says that its month is closed only if it is" with test_tabs {
+  set_time_limit(5m)
+  play(() => {
+    var all = with_the_booking().0
+    all.skip_to(4, 1)
+    (hers, his, said) = each(
+      (3, 1, "March 2027 is still open. February 2027 has to close first."),
+      (2, 2, "This month has just been closed."),
+      (2, 3, "This month has just been closed."),
+    )
+
+    tab = all.olga.open_tab("/months?month={in_2027(hers)}")
+    tab.click("Close the month")
+    all.hal.send(Server.closing.close(all.look_at(his)))
+    wait(5s)
+    expect tab.texts(css("dialog p")) == [said]
+  })
+}
