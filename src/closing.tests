@@ -577,3 +577,40 @@ test "the dialog says that its month is closed only if it is" with test_tabs {
     expect tab.texts(css("dialog p")) == [said]
   })
 }
+
+test "whichever month closes first, each open dialog says how its own month stands" with test_tabs {
+  set_time_limit(5m)
+  play(() => {
+    var all = open_school()
+    all.skip_to(5, 1, hour: 0)
+    tabs = [3, 4].map(month => {
+      tab = all.olga.open_tab("/months?month={in_2027(month)}")
+      tab.click("Close the month")
+      (month, tab)
+    })
+
+    for last in each(1, 2, 3, 4)..=4 {
+      all.close(last)
+      wait(5s)
+      for (month, tab) in tabs {
+        (said, next) = (tab.texts(css("dialog")).join(""), words.month(in_2027(last + 1)))
+        expect said.contains("has just been closed") == (month <= last)
+        expect tab.is_visible("Close it for payroll") == (month == last + 1)
+        expect said.contains("is still open. {next} has to close first.") == (month > last + 1)
+      }
+    }
+  })
+}
+
+test "a month that isn't over after all, since the clock went back, is still open" with test_tabs {
+  set_time_limit(2m)
+  play(() => {
+    var all = open_school()
+    all.skip_to(4, 1, hour: 0)
+    tab = all.olga.open_tab("/months?month=2027-03")
+    tab.click("Close the month")
+    scenarios.move_clock(-10m)
+    wait(5s)
+    expect tab.texts(css("dialog p")) == ["March 2027 is still open, since it isn't over yet."]
+  })
+}
