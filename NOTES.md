@@ -64,6 +64,7 @@
 - An hour that's both owed and inked counts once. The statement shows what was taken off as "Overlap".
 - A month's list has everyone with an entry that is or was for one of its days, and anyone with an adjustment or a balance, even if they're disabled.
 - Before closing a month, the office sees everyone's hours to pay, and how many entries are in pencil. A remark, a new name or a change to what's in pencil doesn't stop the closing. Any change to its items, no-shows or adjustments does, even if the totals come out the same, or it's a correction to one of their entries, or it's in an earlier month that a first closing takes with it. She's shown each such month's total.
+- If a month can't be closed while its dialog is open, the dialog says that it has just been closed only if it has. Otherwise it says that it's still open, and which month has to close first.
 - A closed month's days still take every step, and the daybook shows them as they now stand. Its statements keep the teachers, the classes and the count of entries in pencil as they were at the closing, and show the present names and addresses of substitutes and clerks. Whoever closed it is named as in the margin.
 - What a closed month would total now, less its closed total and the adjustments for it that are already closed, is an adjustment in the first open month, unless it's zero. That goes for a month before the first closing too, even one that had no entries.
 - An adjustment links to each note that has added or ended hours in its month since that month's total was last closed or adjusted, apart from hours that came and went in between. Beside each are the date and hours that it inked, left owed or ended, which for a change are those that it struck out.

@@ -95,8 +95,10 @@ pub fn Cast.overrule(self, id: EntryId) {
 
 // What Olga has in view when she's about to close a month.
 pub fn Cast.look_at(self, month: time.Month) -> Seen<closing.Version> {
-  shown = @olga.send(Server.closing.preview(in_2027(month)))
-  Seen.of(shown?.version else closing.Version { month: in_2027(month), digest: "" })
+  Seen.of(match @olga.send(Server.closing.preview(in_2027(month))) {
+    :ready(shown) => shown.version
+    :refused(_) => closing.Version { month: in_2027(month), digest: "" }
+  })
 }
 
 pub fn Cast.close(self, month: time.Month) { @olga.send(Server.closing.close(@look_at(month))) }

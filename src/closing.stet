@@ -16,19 +16,27 @@ import ./payslip { Ledger, Payslip }
 import ./register
 import ./state { database, State }
 
-pub type Refusal = not_over | closed | out_of_turn
+pub type Refusal = not_over | closed | out_of_turn(first_open: YearMonth)
 
 // Returns why a month can't be closed now, or none if it can.
 pub fn refusal(db: State, month: YearMonth, now: Moment) -> Refusal? {
+  claim if succeeds { (result is some(:closed)) == db.is_closed(month) }
+  claim if succeeds and result is some(:out_of_turn(first)) {
+    db.is_first_open(first) and first < month
+  }
+
   if db.is_closed(month) { return :closed }
   if month >= access.school_of(db).today(now).year_month() { return :not_over }
-  if db.closed_through is none or db.is_first_open(month) { none } else { :out_of_turn }
+
+  last = db.closed_through else return none
+  if db.is_first_open(month) { return none }
+  :out_of_turn(last.plus_months(1) else panic("a later month is open"))
 }
 
 table explain(refusal: Refusal) -> Str {
-  :not_over    => "That month isn't over yet."
-  :closed      => "That month is already closed."
-  :out_of_turn => "Months close in order, and an earlier one is still open."
+  :not_over       => "That month isn't over yet."
+  :closed         => "That month is already closed."
+  :out_of_turn(_) => "Months close in order, and an earlier one is still open."
 }
 
 // What the office had in view. A first closing can take years of hours, so this has their digest.
@@ -46,11 +54,12 @@ pub data Preview {
 pub data Payee { key id: Text, name: Text, told_apart_by: Text?, to_pay: Int }
 pub data EarlierMonth { key month: YearMonth, to_pay: Int }
 
-// This is none if the month can't be closed now.
-export query preview(staff: Staff, now: Now, request: Request, month: YearMonth) -> Preview? {
+pub type Outlook = ready(Preview) | refused(Refusal)
+
+export query preview(staff: Staff, now: Now, request: Request, month: YearMonth) -> Outlook {
   (accounts, viewer) = (access.accounts(), access.viewer(User.of_staff(staff)))
   database.read(request, db => {
-    if refusal(db, month, now) is not none { return none }
+    if refusal(db, month, now) is some(reason) { return Outlook.refused(reason) }
 
     (closing, namesakes) = (to_close(db, viewer, month), names.namesakes(db, accounts, viewer))
     var payees = List<Payee>(), unanswered = 0, earlier = Map<YearMonth, Int>()
@@ -68,13 +77,13 @@ export query preview(staff: Staff, now: Now, request: Request, month: YearMonth)
       }
     }
 
-    Preview {
+    Outlook.ready(Preview {
       version: version_of(month, closing),
       payees: payees.sorted_by(payee => (payee.name, payee.told_apart_by else "")),
       unanswered,
       is_first: db.closed_through is none,
       earlier: earlier.keys().sorted().map(it => EarlierMonth { month: it, to_pay: earlier[it] }),
-    }
+    })
   })
 }
 

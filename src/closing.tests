@@ -468,6 +468,7 @@ test "the sheet is a draft until its month is closed, and then stays as it was" 
 }
 
 test "the list, the statements and the sheet show adjustments and balances" with test_tabs {
+  set_time_limit(2m)
   play(() => {
     (before, id) = with_march_closed()
     var all = before

@@ -4,7 +4,7 @@ import time
 import widgets/dialog
 import widgets/toasts
 import ../../share/words
-import ../../src/closing { Preview }
+import ../../src/closing { Preview, Refusal }
 
 // This waits for its query, or `deciding_on` would take the first result for a change.
 pub view CloseDialog(month: time.YearMonth, on.close) {
@@ -14,13 +14,22 @@ pub view CloseDialog(month: time.YearMonth, on.close) {
 
   <dialog.Dialog aria-label="Close {words.month(month)}" on.close={on.close()}>
     <h2>"Close {words.month(month)}"</h2>
-    if found is some(preview) {
-      <CloseForm preview={preview} on.close={on.close()}/>
-    } else {
-      <p class="alert">"This month has just been closed."</p>
-      <footer><button on.click={on.close()}>"Back to the book"</button></footer>
+    match found {
+      :ready(preview) => <CloseForm preview={preview} on.close={on.close()}/>
+      :refused(refusal) => {
+        <p class="alert">{explain(month, refusal)}</p>
+        <footer><button on.click={on.close()}>"Back to the book"</button></footer>
+      }
     }
   </dialog.Dialog>
+}
+
+fn explain(month: time.YearMonth, refusal: Refusal) -> Text {
+  match refusal {
+    :closed => "This month has just been closed."
+    :out_of_turn(first) => "{words.month(month)} is still open. {words.month(first)} has to close first."
+    :not_over => "{words.month(month)} is still open, since it isn't over yet."
+  }
 }
 
 view CloseForm(preview: Preview, on.close) {
