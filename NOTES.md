@@ -1,8 +1,7 @@
 # Notes
 
 ## Open questions
-- Should a correction show on a closed month's statement? The ticket says that statements give the new teacher and class, but a closed month's items never change. For now that rule wins: a closed statement keeps the teacher and class that it closed with, and its link leads to the corrected entry.
-- Is a closing one of the decisions that a correction makes stale? It changes no hours, but it does change an item that the closing would fix for good. For now, correcting an entry that's on one of the statements to be closed refuses the closing, and the office looks again.
+None.
 
 ## Rules that always hold
 ### Who may see and do what
@@ -49,7 +48,7 @@
 - When the clocks change, a time that comes twice is its first, and one that's skipped is put off by as much as they jump. Hours never begin later than they end.
 - The office may offer hours that overlap someone's ink, or change a booking to them, and they can't accept until the ink is gone. As she types, both forms say that they're already inked, with those hours, or else that they have another offer. Neither counts a lapsed offer or the booking that's being changed, and neither refuses.
 - Two substitutes may be inked, and paid, for one class. The forms that offer, change and correct a booking warn of each other entry for that teacher that overlaps its hours and is in ink or still on offer. They never refuse.
-- Two teachers' or substitutes' names match if they differ only in case and extra spaces.
+- Two teachers' or substitutes' names match if they differ only in case and extra spaces. That goes by the usual rules for capitals, and not by the Turkish ones for ı and İ, so "Yılmaz" doesn't match "YILMAZ".
 - A booking's substitute doesn't change.
 - The office can correct the teacher, the class or both while a booking is in pencil or ink, even if it has lapsed or its hours are over. The limits are an offer's, and a remark is optional. It's refused if both are exactly as they were, so a change of case or spacing counts.
 - After a correction, the daybook, the list of offers, open months' statements, warnings and later mail give the new teacher and class, even for hours that an earlier change left owed. An acceptance in the margin says which it was for, if those aren't the present ones.

@@ -9,6 +9,13 @@ Open http://127.0.0.1:8081 and sign in with those, as the head. Then either open
 
 A head gives out roles, and can demote or disable another head. People choose their own passwords by a mailed link, apart from the sample's.
 
+## Limits
+- Mail can come out of order, or be dropped, and the office isn't told.
+- An invitation still works after its sender is disabled.
+- Changing the date of an accepted write-up leaves the first day owed, so a wrong day should be marked a no-show and written up afresh.
+- A first closing can be of any past month, and every later one then closes singly.
+- Names match by the usual rules for capitals, and not by the Turkish ones for ı and İ.
+
 ## What's proved
 `stet prove` shows what follows, for calls that don't panic. It takes Stet's store on trust, and its word for who is calling and at what rank.
 
@@ -85,7 +92,7 @@ A head gives out roles, and can demote or disable another head. People choose th
 ## Reading the code
 Start with src/booking.stet, which is a booking and its steps. src/state.stet and src/book_rules.stet hold every change to the rules, src/access.stet says who may see and do what, and src/register.stet writes in the book. src/payroll.stet works out a payslip, src/closing.stet saves it, and src/month_rules.stet and src/closing_rules.stet say what those have to do. The screens are in site/src/. After changing a saved type, run `stet accept`.
 
-The page uses Stet's look, data tables, dialogs, menus, toasts and combobox. It leaves out three parts that might seem to fit. The daybook isn't a data table, since an entry is a run of wordings, each with its own margin. A struck wording doesn't use diff_view, which compares two documents word by word, where the book strikes out whole lines in turn. A substitute is chosen from a plain select and not a combobox, so that the office sees who is free at a glance.
+The page uses Stet's look, data tables, dialogs, menus, toasts and combobox. It leaves out three parts that might seem to fit. The daybook isn't a data table, since an entry is a run of wordings, each with its own margin. A struck wording doesn't use diff_view, which compares two documents word by word, where the book strikes out whole lines in turn. A substitute is chosen from a plain select and not a combobox, so that the office sees who is free at a glance. The Change and Correct forms don't edit a Draft, which would stop a second press to ask whose value to keep.
 
 ## Putting it online
 Stet's pages are experimental.

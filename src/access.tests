@@ -100,7 +100,8 @@ fn play_with_open_book(scene: fn()) {
   play(() => {
     head = signed_in("admin")
     head.send(Server.setup.open_book("Hal", elm_street()))
-    :ready(january) = head.send(Server.closing.preview(cast.in_2027(1))) else panic("January is over")
+    :ready(january) =
+      head.send(Server.closing.preview(cast.in_2027(1))) else panic("January is over")
     head.send(Server.closing.close(Seen.of(january.version)))
     scene()
   })

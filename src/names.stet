@@ -4,7 +4,8 @@ import ./access { Accounts, Viewer }
 import ./account
 import ./state { State }
 
-// Names have the same key if they differ only in case and extra spaces.
+// Names have the same key if they differ only in case and extra spaces. Turkish has rules of its
+// own for ı and İ, which this doesn't follow.
 pub fn key_of(name: Str) -> Text { unicode.words(unicode.name_key(name)).join(" ") }
 
 // The address of each substitute whose name matches another's, by id. Only the office gets any.
@@ -28,3 +29,4 @@ pub fn namesakes(db: State, accounts: Accounts, viewer: Viewer) -> Map<Text, Tex
 expect key_of(" mr.  reed") == key_of("Mr. Reed")
 expect key_of("MME\u{a0}ÉTIENNE\t") == key_of("Mme Étienne")
 expect key_of("Ann Ely") != key_of("Anne Ly")
+expect key_of("Yılmaz") != key_of("YILMAZ") and key_of("İnce") != key_of("ince")

@@ -27,7 +27,8 @@ pub view CloseDialog(month: time.YearMonth, on.close) {
 fn explain(month: time.YearMonth, refusal: Refusal) -> Text {
   match refusal {
     :closed => "This month has just been closed."
-    :out_of_turn(first) => "{words.month(month)} is still open. {words.month(first)} has to close first."
+    :out_of_turn(first) =>
+      "{words.month(month)} is still open. {words.month(first)} has to close first."
     :not_over => "{words.month(month)} is still open, since it isn't over yet."
   }
 }
