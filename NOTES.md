@@ -46,7 +46,7 @@ None.
 - A wording that's penciled before its hours begin lapses at the moment that they begin. One that's penciled at or after its start lapses at its end, and hours that are written up once they're over never lapse. Nor does ink.
 - The office can pencil a lapsed offer in again, with the same hours or others. Only hours that are over need the "already worked" box, and the substitute still has to accept them.
 - When the clocks change, a time that comes twice is its first, and one that's skipped is put off by as much as they jump. Hours never begin later than they end.
-- The office may offer hours that overlap someone's ink, or change a booking to them, and they can't accept until the ink is gone. As she types, both forms say that they're already inked, with those hours, or else that they have another offer. Neither counts a lapsed offer or the booking that's being changed, and neither refuses.
+- The office may offer hours that overlap someone's ink, or change a booking to them, and they can't accept until the ink is gone. As the office types, both forms say that they're already inked, with those hours, or else that they have another offer. Neither counts a lapsed offer or the booking that's being changed, and neither refuses. Until the server has answered for the date that's typed, they say nothing.
 - Two substitutes may be inked, and paid, for one class. The forms that offer, change and correct a booking warn of each other entry for that teacher that overlaps its hours and is in ink or still on offer. They never refuse.
 - Two teachers' or substitutes' names match if they differ only in case and extra spaces. That goes by the usual rules for capitals, and not by the Turkish ones for ı and İ, so "Yılmaz" doesn't match "YILMAZ".
 - A booking's substitute doesn't change.
@@ -57,13 +57,13 @@ None.
 - A no-show frees its hours and stops them counting, but doesn't undo what an earlier late change left owed. Apart from being overruled, it takes only remarks.
 - A statement lists each of its month's no-shows that hasn't been overruled, counted as nothing. One that's marked after its month has closed shows only as a note behind the adjustment, and on no statement if it changes no total.
 - The office's changes are refused too if the booking has changed, or its cutoff has passed, since they looked. The cutoff's passing doesn't stop a correction.
-- In the forms that change and correct a booking, a field that she hasn't altered follows the booking, and one that she has keeps her typing. If she types back what the booking now has, and leaves the field, it follows again.
+- In the forms that change and correct a booking, a field that the clerk hasn't altered follows the booking, and one that she has keeps her typing. If she types back what the booking now has, and leaves the field, it follows again.
 - A remark isn't part of the wording. Each person may write 20 on an entry, of up to 300 characters.
 - A month's total has the hours that are in ink, including days still to come, and those that are owed. Owed hours belong to the month in which they were to be worked.
 - An hour that's both owed and inked counts once. The statement shows what was taken off as "Overlap".
 - A month's list has everyone with an entry that is or was for one of its days, and anyone with an adjustment or a balance, even if they're disabled.
 - Before closing a month, the office sees everyone's hours to pay, and how many entries are in pencil. A remark, a new name or a change to what's in pencil doesn't stop the closing. Any change to its items, no-shows or adjustments does, even if the totals come out the same, or it's a correction to one of their entries, or it's in an earlier month that a first closing takes with it. She's shown each such month's total.
-- If a month can't be closed while its dialog is open, the dialog says that it has just been closed only if it has. Otherwise it says that it's still open, and which month has to close first.
+- If someone closes a month while the office has a closing's dialog open, that says that its own month has just been closed only if it has. If an earlier one now has to close first, it says that its month is still open, and names the first open one.
 - A closed month's days still take every step, and the daybook shows them as they now stand. Its statements keep the teachers, the classes and the count of entries in pencil as they were at the closing, and show the present names and addresses of substitutes and clerks. Whoever closed it is named as in the margin.
 - What a closed month would total now, less its closed total and the adjustments for it that are already closed, is an adjustment in the first open month, unless it's zero. That goes for a month before the first closing too, even one that had no entries.
 - An adjustment links to each note that has added or ended hours in its month since that month's total was last closed or adjusted, apart from hours that came and went in between. Beside each are the date and hours that it inked, left owed or ended, which for a change are those that it struck out.

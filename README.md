@@ -38,7 +38,7 @@ A head gives out roles, and can demote or disable another head. People choose th
 - A month is closed only once it's over, in order after the first, and never reopens. Working out the school's date is only tested.
 - A closing is by the office, has its author's name and the server's time, and is never removed or rewritten.
 - A payslip, which is one substitute's figures for one month, is saved only by the closing of that month, and never changes.
-- The reason why a month can't be closed is that it's closed just if it is, and a month that has to close before it is the first open one. That the dialog gives that reason is only tested.
+- A closing is refused as "already closed" just if its month is closed. One that's refused as out of turn names the first open month, which is an earlier one. That the dialog passes those on is only tested.
 - A refused closing changes nothing. Refusing one whose items, no-shows or adjustments have changed since the office looked is only tested.
 
 **No hour is paid twice or lost:**

@@ -22,5 +22,5 @@ pub view BusyWarning(changing: EntryId, slot: Slot) {
     :free => return
   }
 
-  <p class="alert busy" role="status">{warning}</p>
+  <div class="alert busy" role="status">{warning}</div>
 }
