@@ -5,8 +5,8 @@ import server/request_search
 import server/scenarios { TestClient, anonymous }
 import server/two_worlds
 import ./account { signed_in }
-import ./bookings { EntryId, Hours, Version }
-import ./cast { hours, id_of, math, science, seen }
+import ./bookings { EntryId, Version }
+import ./cast { hours, hours_on, id_of, math, science, seen }
 import ./main { play }
 import ./people { invited }
 import ./setup { elm_street }
@@ -42,7 +42,7 @@ test "no route shows a substitute an address of the office's" with scenarios {
 fn set_up_secret_office(name: Str) -> Customer {
   customer = set_up_users(name)
   (clerk, substitute) = (customer.staff[1], customer.people[0])
-  missed = clerk.send(Server.bookings.offer(id_of(substitute), math(), written_up(2, 5), ""))
+  missed = clerk.send(Server.bookings.offer(id_of(substitute), math(), hours_on(2, 5, 8, 12), ""))
   cast.accept(substitute, missed)
   clerk.send(Server.bookings.mark_no_show(seen(clerk, missed), "No {name}"))
   _ = seen(substitute, missed)
@@ -231,8 +231,9 @@ test "a substitute can't tell what another was paid, or what was adjusted" with 
   set_time_limit(5m)
   two_worlds.run(play, worlds => {
     all = cast.open_school()
-    _ = all.ink(all.sam, written_up(1, 4))
-    (paid, late) = (all.pencil(all.tia, written_up(1, 4)), all.pencil(all.tia, written_up(1, 5)))
+    _ = all.ink(all.sam, hours_on(1, 4, 8, 12))
+    (paid, late) =
+      (all.pencil(all.tia, hours_on(1, 4, 8, 12)), all.pencil(all.tia, hours_on(1, 5, 8, 12)))
     _ = worlds.secretly(owner: all.tia, outsiders: [copy all.sam, anonymous()], () => {
       all.tia.post_call(Server.bookings.accept(seen(all.tia, paid)))
     })
@@ -262,18 +263,19 @@ test "no page or mail gives a substitute the address of a clerk who dealt with t
   play(() => {
     all = cast.open_school()
     since = scenarios.checkpoint()
-    (missed, moved) = (all.ink(all.sam, written_up(1, 4)), all.ink(all.sam, written_up(1, 5)))
+    (missed, moved) =
+      (all.ink(all.sam, hours_on(1, 4, 8, 12)), all.ink(all.sam, hours_on(1, 5, 8, 12)))
     all.close(1)
     all.mark_no_show(missed)
     all.overrule(missed)
-    all.change(moved, written_up(2, 5))
+    all.change(moved, hours_on(2, 5, 8, 12))
     all.correct(moved, science())
     all.olga.send(Server.bookings.add_remark(moved, "Is that right?"))
-    all.cancel(all.ink(all.sam, written_up(1, 6)))
+    all.cancel(all.ink(all.sam, hours_on(1, 6, 8, 12)))
     scenarios.wait(1m)
 
     var replies = [missed, moved].map(id => all.sam.post_call(Server.entries.one(id)))
-    replies.push(all.sam.post_call(Server.daybook.week(written_up(1, 4).date, "")))
+    replies.push(all.sam.post_call(Server.daybook.week(hours_on(1, 4, 8, 12).date, "")))
     replies.push(all.sam.post_call(Server.daybook.in_pencil()))
     for month in 1..=2 {
       replies.push(all.sam.post_call(Server.months.statements(cast.in_2027(month))))
@@ -296,12 +298,6 @@ fn try_the_offices_calls(outsiders: [TestClient], shown: Seen<Version>) {
     _ = outsider.post_call(Server.bookings.correct(shown, science(), ""))
     _ = outsider.post_call(Server.closing.close(Seen.of(february)))
   }
-}
-
-// A morning in January or February.
-fn written_up(month: time.Month, day: Int) -> Hours {
-  date = time.Date.of(2027, month, day) else panic("no such day")
-  Hours { ..hours(1, 8, 12), date, is_already_worked: true }
 }
 
 // List what a lower role may use after `except`, so that a route that's added later is refused too.
@@ -355,7 +351,8 @@ fn fill_book(head: TestClient, substitute: TestClient, name: Str) {
 
   // These are in the closed month, and in the one that's next to close.
   for month in [1, 2] {
-    offering = Server.bookings.offer(id_of(substitute), math(), written_up(month, 4), "For {name}")
+    offering =
+      Server.bookings.offer(id_of(substitute), math(), hours_on(month, 4, 8, 12), "For {name}")
     cast.accept(substitute, head.send(offering))
   }
 

@@ -1,6 +1,8 @@
 // The people in most scenes, and short ways for them to act.
 import calls { Edit, Seen }
 import time
+import tzdata
+import zone
 import server/scenarios { TestClient }
 import ../share/slots
 import ./account { signed_in }
@@ -8,9 +10,8 @@ import ./booking { Cover }
 import ./bookings { EntryId, Hours, Version }
 import ./closing
 import ./entries { Entry }
-import ./months
+import ./months { Month }
 import ./people { invited }
-import ./school { march }
 import ./setup { elm_street }
 
 // Hal is the head, Olga is the office, and Sam and Tia are substitutes.
@@ -22,16 +23,27 @@ pub fn open_school() -> Cast {
   Cast { hal, olga: invited("Olga", :office).0, sam: invited("Sam").0, tia: invited("Tia").0 }
 }
 
-// Waits until this time by the school's clock, on a day in March before the clocks go forward.
-pub fn wait_until(day: Int, hour: Int, minute: Int = 0) {
-  midnight = school.moment("2027-03-{day.zero_pad(2)}T00:00:00-05:00")
-  scenarios.wait(midnight + 1h * hour + 1m * minute - Clock.now())
+// Sam is in ink for Tuesday, March 2, 8:00 to 3:00, for Mr. Reed, Math. That was at 9:00 am on
+// Monday, a minute ago, and his mail has gone.
+pub fn with_the_booking() -> (Cast, EntryId) {
+  all = open_school()
+  wait_until(1, 9)
+  id = all.ink(all.sam, hours(2, 8, 15))
+  scenarios.wait(1m)
+  (all, id)
 }
 
-// The same for a day when the clocks are forward. A session lasts 30 days, so they sign in again.
+// Waits until the school's clock shows this time.
+pub fn wait_until(day: Int, hour: Int, minute: Int = 0, month: time.Month = 3) {
+  here = tzdata.load("America/New_York") else panic("no such zone")
+  local = zone.LocalTime { date: date_in(month, day), time: slots.clock_at(hour * 60 + minute) }
+  :unique(at) = here.to_moment(local) else panic("the clocks change then")
+  scenarios.wait(at - Clock.now())
+}
+
+// The same for a wait of weeks. A session lasts 30 days, so they sign in again.
 pub fn Cast.skip_to(edit self, month: time.Month, day: Int, hour: Int = 9, minute: Int = 0) {
-  midnight = school.moment("2027-{month.zero_pad(2)}-{day.zero_pad(2)}T00:00:00-04:00")
-  scenarios.wait(midnight + 1h * hour + 1m * minute - Clock.now())
+  wait_until(day, hour, minute, month)
   self = Cast {
     hal: signed_in("admin"),
     olga: signed_in("olga"),
@@ -42,6 +54,10 @@ pub fn Cast.skip_to(edit self, month: time.Month, day: Int, hour: Int = 9, minut
 
 pub fn in_2027(month: time.Month) -> time.YearMonth { time.YearMonth { year: 2027, month } }
 
+fn date_in(month: time.Month, day: Int) -> time.Date {
+  time.Date.of(2027, month, day) else panic("no such day")
+}
+
 pub fn id_of(person: TestClient) -> Text { person.send(Server.account.me()).id }
 
 pub fn math() -> Cover { Cover { teacher: "Mr. Reed", lesson: "Math" } }
@@ -51,10 +67,19 @@ pub fn science() -> Cover { Cover { teacher: "Ms. Cole", lesson: "Science" } }
 // These are on a day in March.
 pub fn hours(day: Int, from_hour: Int, to_hour: Int) -> Hours {
   Hours {
-    date: march(day),
+    date: date_in(3, day),
     start: slots.clock_at(from_hour * 60),
     end: slots.clock_at(to_hour * 60),
   }
+}
+
+// These are in any month, and the box is checked that lets them be over.
+pub fn hours_on(month: time.Month, day: Int, from_hour: Int, to_hour: Int) -> Hours {
+  Hours { ..hours(1, from_hour, to_hour), date: date_in(month, day), is_already_worked: true }
+}
+
+pub fn month_for(person: TestClient, month: time.Month) -> Month {
+  person.send(Server.months.statements(in_2027(month)))
 }
 
 pub fn entry(person: TestClient, id: EntryId) -> Entry { person.send(Server.entries.one(id)) }

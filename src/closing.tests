@@ -4,29 +4,15 @@ import server/scenarios { TestClient, anonymous, checkpoint, kill, last_as_reply
 import ../share/words
 import ./booking { Cover }
 import ./bookings { EntryId, Hours }
-import ./cast { Cast, hours, in_2027, open_school, seen, sheet }
+import ./cast {
+  Cast, hours, hours_on, in_2027, month_for, open_school, seen, sheet, with_the_booking,
+}
 import ./main { play }
-import ./months { Month }
+import ./months
 import ./payslip { Pay }
 import ./people
 
 with scenarios
-
-// Sam is in ink for Tuesday, March 2, 8:00 to 3:00.
-fn with_the_booking() -> (Cast, EntryId) {
-  all = open_school()
-  cast.wait_until(1, 9)
-  (all, all.ink(all.sam, hours(2, 8, 15)))
-}
-
-fn hours_on(month: time.Month, day: Int, from_hour: Int, to_hour: Int) -> Hours {
-  date = time.Date.of(2027, month, day) else panic("no such day")
-  Hours { ..hours(1, from_hour, to_hour), date, is_already_worked: true }
-}
-
-fn month_for(person: TestClient, month: time.Month) -> Month {
-  person.send(Server.months.statements(in_2027(month)))
-}
 
 // Each statement as its name, its total, and the sheet's four figures after that, in hours.
 fn figures(person: TestClient, month: time.Month) -> List<Text> {
@@ -47,8 +33,7 @@ fn adjustments(person: TestClient, month: time.Month) -> List<Text> {
 
 // It's April 5, and Olga closed March on April 1.
 fn with_march_closed() -> (Cast, EntryId) {
-  (before, id) = with_the_booking()
-  var all = before
+  var (all, id) = with_the_booking()
   all.skip_to(4, 1)
   all.close(3)
   all.skip_to(4, 5)
@@ -100,8 +85,7 @@ type Meanwhile =
 test "a closing is refused just if its items have changed since the office looked" {
   set_time_limit(5m)
   play(() => {
-    (before, id) = with_the_booking()
-    var all = before
+    var (all, id) = with_the_booking()
     all.skip_to(4, 1)
     (shown, meanwhile) = (all.look_at(3), each(Meanwhile.all))
     match meanwhile {
@@ -144,8 +128,7 @@ type SameHours = replaced_withdrawal | replaced_no_show | new_no_show
 test "a page that was offline doesn't close on another entry or a new no-show" with test_tabs {
   set_time_limit(5m)
   play(() => {
-    (before, id) = with_the_booking()
-    var all = before
+    var (all, id) = with_the_booking()
     all.skip_to(4, 1)
     tab = all.olga.open_tab("/months?month=2027-03")
     tab.click("Close the month")
@@ -176,8 +159,7 @@ test "a page that was offline doesn't close on another entry or a new no-show" w
 
 test "an equal adjustment for another day stops a closing, and remarks, names and pencil don't" {
   play(() => {
-    (before, id) = with_the_booking()
-    var all = before
+    var (all, id) = with_the_booking()
     wednesday = all.ink(all.sam, hours(3, 8, 15))
     all.skip_to(4, 1)
     all.close(3)
@@ -201,8 +183,7 @@ test "an equal adjustment for another day stops a closing, and remarks, names an
 
 test "a closed month stays as it was, through later notes and a restart, but for its names" {
   play(() => {
-    (before, id) = with_the_booking()
-    var all = before
+    var (all, id) = with_the_booking()
     (missed, unanswered) = (all.ink(all.sam, hours(3, 8, 12)), all.pencil(all.sam, hours(4, 8, 9)))
     all.skip_to(4, 1)
     all.mark_no_show(missed)
@@ -231,8 +212,7 @@ test "a closed month stays as it was, through later notes and a restart, but for
 
 test "of two closings and a withdrawal at once, what's closed is what was seen, and just once" {
   play(() => {
-    (before, id) = with_the_booking()
-    var all = before
+    var (all, id) = with_the_booking()
     all.skip_to(4, 1)
     closing = Server.closing.close(all.look_at(3))
     withdrawing = Server.bookings.withdraw(seen(all.sam, id), "")
@@ -267,8 +247,7 @@ test "a write-up in a closed month is paid in the first open one, and just once"
 
 test "hours that are taken back come off later pay, and what's left is carried forward" {
   play(() => {
-    (before, id) = with_march_closed()
-    var all = before
+    var (all, id) = with_march_closed()
     all.sam.send(Server.bookings.add_remark(id, "I was ill."))
     withdraw(all, id)
     _ = all.ink(all.sam, hours_on(4, 6, 8, 12))
@@ -285,8 +264,7 @@ test "hours that are taken back come off later pay, and what's left is carried f
 
 test "a balance keeps someone on the list from month to month, even if they're disabled" {
   play(() => {
-    (before, id) = with_march_closed()
-    var all = before
+    var (all, id) = with_march_closed()
     withdraw(all, id)
     all.skip_to(6, 1)
     all.olga.send(Server.people.set_disabled(id.substitute_id, true))
@@ -352,8 +330,7 @@ test "an adjustment gives a change the hours that it struck out, and an acceptan
 
 test "adjustments for two months that cancel out are both listed, and stop a stale closing" {
   play(() => {
-    (before, id) = with_march_closed()
-    var all = before
+    var (all, id) = with_march_closed()
     all.skip_to(5, 3)
     shown = all.look_at(4)
     withdraw(all, id)
@@ -366,8 +343,7 @@ test "adjustments for two months that cancel out are both listed, and stop a sta
 
 test "a first closing takes the earlier months, whose no-shows and overrulings are then adjusted" {
   play(() => {
-    (before, id) = with_the_booking()
-    var all = before
+    var (all, id) = with_the_booking()
     _ = all.ink(all.sam, hours_on(4, 6, 8, 12))
     all.skip_to(5, 3)
     all.close(4)
@@ -400,8 +376,7 @@ fn lines_mailed(since: scenarios.Checkpoint, name: Str) -> List<Text> {
 
 test "a closing mails those on the month's list their own hours, unless they're disabled" {
   play(() => {
-    (before, id) = with_the_booking()
-    var all = before
+    var (all, id) = with_the_booking()
     uma = people.invited("Uma")
     _ = all.ink(uma.0, hours(3, 8, 12))
     _ = all.ink(all.tia, hours_on(2, 26, 8, 12))
@@ -454,8 +429,7 @@ test "a first closing is saved and mailed once, through crashes, disk faults and
 
 test "the sheet is a draft until its month is closed, and then stays as it was" with test_tabs {
   play(() => {
-    (before, id) = with_the_booking()
-    var all = before
+    var (all, id) = with_the_booking()
     all.skip_to(3, 31, hour: 23, minute: 59)
     rows: List<Text> = ["Sam 7.00,0.00,0.00,7.00,0.00,0.00,7.00,0.00"]
     expect sheet(all.olga, 3) == ("cover-2027-03-draft.csv", rows)
@@ -470,8 +444,7 @@ test "the sheet is a draft until its month is closed, and then stays as it was" 
 test "the list, the statements and the sheet show adjustments and balances" with test_tabs {
   set_time_limit(2m)
   play(() => {
-    (before, id) = with_march_closed()
-    var all = before
+    var (all, id) = with_march_closed()
     withdraw(all, id)
     _ = all.ink(all.sam, hours_on(4, 6, 8, 12))
     _ = all.ink(all.tia, hours_on(3, 31, 8, 12))
@@ -531,8 +504,7 @@ test "the office sees the hours to pay and what's in pencil, and closes the mont
 
 test "a withdrawal while the dialog is open stops the press, and a remark doesn't" with test_tabs {
   play(() => {
-    (before, id) = with_the_booking()
-    var all = before
+    var (all, id) = with_the_booking()
     all.skip_to(4, 1)
     tab = all.olga.open_tab("/months?month=2027-03")
     tab.click("Close the month")

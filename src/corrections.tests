@@ -2,37 +2,23 @@
 import calls
 import tasks
 import test_tabs { BrowserTab, css }
-import time
 import server/scenarios { TestClient, checkpoint, kill, last_as_reply, start, wait }
 import ./booking { Cover }
 import ./bookings { EntryId }
-import ./cast { Cast, entry, hours, math, science, seen, wait_until }
+import ./cast { entry, hours, math, month_for, science, seen, wait_until, with_the_booking }
 import ./daybook
 import ./main { play }
 import ./margin { Correction, MarginNote }
-import ./months { Statement }
+import ./months
 import ./payslip { Totals }
 import ./people
 
 with scenarios
 
-// Sam is in ink for Tuesday, March 2, 8:00 to 3:00, for Mr. Reed, Math, and his mail has gone.
-fn with_the_booking() -> (Cast, EntryId) {
-  all = cast.open_school()
-  wait_until(1, 9)
-  id = all.ink(all.sam, hours(2, 8, 15))
-  wait(1m)
-  (all, id)
-}
-
 fn gym() -> Cover { Cover { ..math(), lesson: "Gym" } }
 
 fn notes_of(person: TestClient, id: EntryId) -> List<MarginNote> {
   entry(person, id).lines.flat_map(line => line.notes)
-}
-
-fn statement_of(person: TestClient, month: time.Month = 3) -> Statement {
-  person.send(Server.months.statements(cast.in_2027(month))).statements[0]
 }
 
 // The latest mail to someone, without its link.
@@ -71,7 +57,7 @@ test "a correction after the cutoff is a note and a mail, and leaves the ink as 
     expect (shown.cover, shown.standing, shown.cutoff) == (science(), :inked, was.cutoff)
     expect shown.lines.map(line => (line.slot, line.is_struck)) == [(was.version.slot, false)]
 
-    statement = statement_of(all.sam)
+    statement = month_for(all.sam, 3).statements[0]
     expect statement.totals == Totals { inked: 7 * 60, owed: 0, overlap: 0, total: 7 * 60 }
     expect statement.items.map(item => (item.cover, item.note)) == [(science(), accepted)]
   })
@@ -89,7 +75,7 @@ test "a corrected booking is called off late by its own cutoff, and its mail has
     expect last_mail(since, "sam")[1..]
       == ["Tue, Mar 2, 8:00 am – 3:00 pm, for Ms. Cole, Science", "The agreed 7 h are still owed."]
 
-    statement = statement_of(all.sam)
+    statement = month_for(all.sam, 3).statements[0]
     expect statement.totals.owed == 7 * 60 and statement.items[0].cover == science()
   })
 }
@@ -131,7 +117,7 @@ test "a corrected offer stays in pencil, and is accepted only once it has been r
 
     cast.accept(all.tia, id)
     all.correct(id, science())
-    expect statement_of(all.tia).totals.inked == 4 * 60
+    expect month_for(all.tia, 3).statements[0].totals.inked == 4 * 60
     expect notes_of(all.tia, id).map(note => note.accepted_for) == [none, none, some(gym()), none]
   })
 }
@@ -170,7 +156,8 @@ test "neither a remark nor the cutoff's passing makes a correction stale" {
     wait_until(1, 13)
     all.olga.send(Server.bookings.correct(shown, science(), ""))
     all.sam.send(Server.bookings.add_remark(id, "Thanks"))
-    expect entry(all.sam, id).cover == science() and statement_of(all.sam).totals.owed == 0
+    expect entry(all.sam, id).cover == science()
+      and month_for(all.sam, 3).statements[0].totals.owed == 0
   })
 }
 
@@ -239,7 +226,7 @@ test "ink that's over is corrected and corrected back, and can then be marked a 
       Correction { before: math(), after: science() },
       Correction { before: science(), after: math() },
     ]
-    expect statement_of(all.sam).totals.inked == 7 * 60
+    expect month_for(all.sam, 3).statements[0].totals.inked == 7 * 60
 
     all.mark_no_show(id)
     expect all.minutes_due() == 0
@@ -248,15 +235,14 @@ test "ink that's over is corrected and corrected back, and can then be marked a 
 
 test "an adjustment links to the note that ended the ink, and not to a correction before it" {
   play(() => {
-    (before, id) = with_the_booking()
-    var all = before
+    var (all, id) = with_the_booking()
     all.skip_to(4, 1)
     all.close(3)
     all.correct(id, science())
     expect all.olga.send(Server.months.statements(none)).statements.is_empty()
 
     all.mark_no_show(id)
-    [line] = statement_of(all.sam, 4).adjustments else panic("March has one")
+    [line] = month_for(all.sam, 4).statements[0].adjustments else panic("March has one")
     expect line.minutes == -7 * 60
     expect line.notes.map(it => (it.note.act, it.cover)) == [(:marked_no_show, science())]
   })
@@ -264,41 +250,41 @@ test "an adjustment links to the note that ended the ink, and not to a correctio
 
 test "a closed month keeps the teacher and class that it closed with, and the daybook moves on" {
   play(() => {
-    (before, id) = with_the_booking()
-    var all = before
+    var (all, id) = with_the_booking()
     closed_with = each(math(), gym())
     if closed_with != math() { all.correct(id, closed_with) }
 
     // Closing April first takes March with it.
     all.skip_to(5, 3)
     all.close(each(3, 4))
-    closed = statement_of(all.sam)
+    closed = month_for(all.sam, 3).statements[0]
     expect closed.items.map(item => item.cover) == [closed_with]
 
     all.correct(id, science())
     kill()
     start([])
-    expect statement_of(all.sam) == closed and entry(all.sam, id).cover == science()
+    expect month_for(all.sam, 3).statements[0] == closed and entry(all.sam, id).cover == science()
   })
 }
 
 test "an adjustment's notes follow a correction until their own month is closed" {
   play(() => {
-    (before, id) = with_the_booking()
-    var all = before
+    var (all, id) = with_the_booking()
     all.skip_to(4, 1)
     all.close(3)
-    all.change(id, bookings.Hours { ..hours(2, 12, 16), is_already_worked: true })
+    all.change(id, cast.hours_on(3, 2, 12, 16))
     cast.accept(all.sam, id)
     all.correct(id, gym())
-    expect statement_of(all.sam, 4).adjustments[0].notes.map(it => it.cover) == [gym(), gym()]
+    expect month_for(all.sam, 4).statements[0].adjustments[0].notes.map(it => it.cover)
+      == [gym(), gym()]
 
     all.skip_to(5, 3)
     all.close(4)
-    closed = statement_of(all.sam, 4)
+    closed = month_for(all.sam, 4).statements[0]
     all.correct(id, science())
-    expect statement_of(all.sam, 4) == closed and closed.adjustments[0].notes[0].cover == gym()
-    expect statement_of(all.sam, 3).items[0].cover == math()
+    expect month_for(all.sam, 4).statements[0] == closed
+      and closed.adjustments[0].notes[0].cover == gym()
+    expect month_for(all.sam, 3).statements[0].items[0].cover == math()
   })
 }
 
@@ -312,7 +298,7 @@ test "a statement gives a no-show's corrected class, and that of hours owed befo
     all.correct(missed, science())
     all.mark_no_show(missed)
 
-    statement = statement_of(all.sam)
+    statement = month_for(all.sam, 3).statements[0]
     expect statement.items.map(item => (item.cover, item.is_owed)) == [(gym(), true)]
     expect statement.no_shows.map(it => it.cover) == [science()]
   })

@@ -492,7 +492,7 @@ fn PlainBook.pay_for(self, who: Who, month: Int) -> PlainPay? {
 const term = [2, 3, 4, 5, 6, 7]
 
 fn compare_pay(all: Cast, book: PlainBook, month: Int) -> months.Month {
-  found = all.olga.send(Server.months.statements(cast.in_2027(month)))
+  found = cast.month_for(all.olga, month)
   expect (found.closed is not none) == (month <= (book.closed_through else 0))
 
   shown = found.statements.map(it => {
@@ -581,8 +581,7 @@ test "the server pays a term as a plain book does" (seed: u32) with scenarios {
 
 // What these months' statements have, apart from names, remarks and pencil.
 fn lines_of(all: Cast, open_months: [Int]) -> List<Text> {
-  found =
-    open_months.flat_map(it => all.olga.send(Server.months.statements(cast.in_2027(it))).statements)
+  found = open_months.flat_map(it => cast.month_for(all.olga, it).statements)
   found
     .flat_map(statement => {
       items = statement.items.map(it => "item {link(it.id, it.note.number, it.cover)}")

@@ -2,7 +2,7 @@ import test_tabs { css }
 import server/scenarios { TestClient, wait }
 import ./booking { Standing }
 import ./bookings { Hours }
-import ./cast { Cast, hours, open_school, seen }
+import ./cast { Cast, hours, month_for, open_school, seen }
 import ./main { play }
 import ./people
 
@@ -25,8 +25,7 @@ fn busy_month() -> Cast {
 }
 
 fn totals_in(person: TestClient, month: time.Month) -> List<Totals> {
-  found = person.send(Server.months.statements(time.YearMonth { year: 2027, month }))
-  found.statements.map(statement => statement.totals)
+  month_for(person, month).statements.map(statement => statement.totals)
 }
 
 test "a month counts ink and what's owed, once each, and a substitute gets only theirs" {
@@ -52,8 +51,7 @@ test "hours that are moved late to another month are owed in the one that they l
 
 // Sam's items for March, each as the note that it links to, its day and its length in hours.
 fn sams_items(all: Cast) -> List<Text> {
-  found = all.sam.send(Server.months.statements(time.YearMonth { year: 2027, month: 3 }))
-  found.statements[0].items.map(item => {
+  month_for(all.sam, 3).statements[0].items.map(item => {
     "{item.note.number} {item.note.act.name}: day {item.slot.date.day}, {item.slot.minutes() / 60} h"
   })
 }

@@ -18,10 +18,11 @@ pub fn invited(name: Str, role: Role = :substitute, surname: Str = "") -> (TestC
   full_name: Text = "{name} {surname}"
   admin.send(Server.people.invite(full_name.trim(), "{name.lower_ascii()}@example.com", role))
   anonymous().send(Server.reset.set_password(mailed_code(name, since), "a-password"))
-  (signed_in(name), id_of(admin, name))
+  (signed_in(name), look_up_id(admin, name))
 }
 
-fn id_of(staff: TestClient, name: Str) -> Text {
+// This goes by the list of people, so it also finds someone who hasn't joined.
+fn look_up_id(staff: TestClient, name: Str) -> Text {
   everyone = staff.send(Server.people.list())
   copy (everyone.first_where(it => it.email == "{name.lower_ascii()}@example.com")
     else panic("not listed")).id
@@ -65,7 +66,7 @@ test "the office can't give a role, or change their equals or a head" with scena
 test "a head can disable another, even the first, but not themselves" with scenarios {
   play(() => {
     ((ann, ann_id), first) = (invited("ann", :head), signed_in("admin"))
-    ann.send(Server.people.set_disabled(id_of(ann, "admin"), true))
+    ann.send(Server.people.set_disabled(look_up_id(ann, "admin"), true))
     expect first.send(Server.people.list()) fails e and e.kind is :signed_out
     expect ann.send(Server.people.set_disabled(ann_id, true)) fails e and e.kind is :forbidden
   })
@@ -139,10 +140,10 @@ test "an invitation can be withdrawn only until they have an entry" with scenari
     }
 
     _ = office.send(
-      Server.bookings.offer(id_of(office, "una"), cast.math(), cast.hours(3, 8, 15), "")
+      Server.bookings.offer(look_up_id(office, "una"), cast.math(), cast.hours(3, 8, 15), "")
     )
-    office.send(Server.people.withdraw(id_of(office, "val")))
-    expect office.send(Server.people.withdraw(id_of(office, "una"))) fails e
+    office.send(Server.people.withdraw(look_up_id(office, "val")))
+    expect office.send(Server.people.withdraw(look_up_id(office, "una"))) fails e
       and e.message.contains("disable them instead")
   })
 }
@@ -189,7 +190,7 @@ test "once an invitee has an entry, only the head can rename them" with scenario
       all.olga.send(Server.people.invite(name, "uma@example.com", :substitute))
     }
 
-    uma_id = id_of(all.olga, "uma")
+    uma_id = look_up_id(all.olga, "uma")
     id = all.olga.send(Server.bookings.offer(uma_id, cast.math(), cast.hours(2, 8, 15), ""))
     scenarios.wait(1m)
 
@@ -221,7 +222,8 @@ test "a struck entry holds a name too, but the head can invite under another" wi
   play(() => {
     all = cast.open_school()
     all.olga.send(Server.people.invite("Uma", "uma@example.com", :substitute))
-    offering = Server.bookings.offer(id_of(all.olga, "uma"), cast.math(), cast.hours(2, 8, 15), "")
+    offering =
+      Server.bookings.offer(look_up_id(all.olga, "uma"), cast.math(), cast.hours(2, 8, 15), "")
     id = all.olga.send(offering)
     all.cancel(id)
 
