@@ -1,14 +1,14 @@
 // Scenes get their users from `signed_in`, and from `invited` in people.tests.
 import test_tabs { BrowserTab, open_tab }
-import server/scenarios { Checkpoint, TestClient, anonymous, as_user, becomes_true, last_as_reply }
+import server/scenarios { Checkpoint, TestClient, anonymous, as_user, becomes_true }
+import ./inbox { mail_to }
 import ./main { play }
 import ./people { invited }
 
 // Returns the code that ends the link in the newest mail to them.
 pub fn mailed_code(name: Str, since: Checkpoint) -> Text {
-  to_them: Text = "MAIL {name.lower_ascii()}@example.com"
-  expect becomes_true(20s, () => not since.outgoing_calls(to_them).is_empty())
-  line = copy last_as_reply(since.outgoing_calls(to_them)).body.lines()[0]
+  expect becomes_true(20s, () => not mail_to(name, since).is_empty())
+  line = mail_to(name, since).last()?.lines[0] else panic("it has come")
   Text(line.cut('#').1 else line)
 }
 

@@ -82,6 +82,8 @@ pub fn month_for(person: TestClient, month: time.Month) -> Month {
   person.send(Server.months.statements(in_2027(month)))
 }
 
+pub fn link_to(id: EntryId) -> Text { "https://app.example/entries/{id.substitute_id}/{id.number}" }
+
 pub fn entry(person: TestClient, id: EntryId) -> Entry { person.send(Server.entries.one(id)) }
 
 pub fn seen(person: TestClient, id: EntryId) -> Seen<Version> { Seen.of(entry(person, id).version) }

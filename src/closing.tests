@@ -1,12 +1,13 @@
 import tasks
 import test_tabs { css }
-import server/scenarios { TestClient, anonymous, checkpoint, kill, last_as_reply, start, wait }
+import server/scenarios { TestClient, anonymous, checkpoint, kill, start, wait }
 import ../share/words
 import ./booking { Cover }
 import ./bookings { EntryId, Hours }
 import ./cast {
   Cast, hours, hours_on, in_2027, month_for, open_school, seen, sheet, with_the_booking,
 }
+import ./inbox { only_mail_to }
 import ./main { play }
 import ./months
 import ./payslip { Pay }
@@ -368,12 +369,6 @@ test "a first closing takes the earlier months, whose no-shows and overrulings a
   })
 }
 
-fn lines_mailed(since: scenarios.Checkpoint, name: Str) -> List<Text> {
-  sent = since.outgoing_calls("MAIL {name}@example.com")
-  expect sent.size == 1
-  last_as_reply(sent).body.lines().filter(line => not line.is_blank()).map(line => Text(line))
-}
-
 test "a closing mails those on the month's list their own hours, unless they're disabled" {
   play(() => {
     var (all, id) = with_the_booking()
@@ -387,7 +382,7 @@ test "a closing mails those on the month's list their own hours, unless they're 
     all.close(3)
     wait(1m)
     expect march.outgoing_calls("MAIL").size == 1
-    expect lines_mailed(march, "sam") == [
+    expect only_mail_to("sam", march).lines == [
       "Olga of Elm Street School closed March 2027 for payroll on Thu, Apr 1, 2027, 12:00 am.",
       "Your hours to pay: 7 h",
       "https://app.example/months/{id.substitute_id}?month=2027-03",
@@ -400,8 +395,9 @@ test "a closing mails those on the month's list their own hours, unless they're 
     all.close(4)
     wait(1m)
     expect april.outgoing_calls("MAIL").size == 2
-    expect lines_mailed(april, "sam")[1..3] == ["Your hours to pay: 0 h", "Carried forward: -7 h"]
-    expect lines_mailed(april, "tia")[1] == "Your hours to pay: 4 h"
+    expect only_mail_to("sam", april).lines[1..3]
+      == ["Your hours to pay: 0 h", "Carried forward: -7 h"]
+    expect only_mail_to("tia", april).lines[1] == "Your hours to pay: 4 h"
   })
 }
 
@@ -423,7 +419,7 @@ test "a first closing is saved and mailed once, through crashes, disk faults and
     start([])
     wait(20m)
     expect figures(all.olga, 3) == ["Sam 7 0 0 7 0"] and figures(all.olga, 4) == ["Sam 4 0 0 4 0"]
-    expect lines_mailed(restarted, "sam")[1] == "Your hours to pay: 4 h"
+    expect only_mail_to("sam", restarted).lines[1] == "Your hours to pay: 4 h"
   })
 }
 

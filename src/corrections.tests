@@ -2,11 +2,12 @@
 import calls
 import tasks
 import test_tabs { BrowserTab, css }
-import server/scenarios { TestClient, checkpoint, kill, last_as_reply, start, wait }
+import server/scenarios { TestClient, checkpoint, kill, start, wait }
 import ./booking { Cover }
 import ./bookings { EntryId }
 import ./cast { entry, hours, math, month_for, science, seen, wait_until, with_the_booking }
 import ./daybook
+import ./inbox { only_mail_to }
 import ./main { play }
 import ./margin { Correction, MarginNote }
 import ./months
@@ -21,26 +22,19 @@ fn notes_of(person: TestClient, id: EntryId) -> List<MarginNote> {
   entry(person, id).lines.flat_map(line => line.notes)
 }
 
-// The latest mail to someone, without its link.
-fn last_mail(since: scenarios.Checkpoint, name: Str) -> List<Text> {
-  wait(1m)
-  body = last_as_reply(since.outgoing_calls("MAIL {name}@example.com")).body
-  body.lines()
-    .filter(line => not line.is_blank() and not line.starts_with("https:"))
-    .map(it => "{it}")
-}
-
 test "a correction after the cutoff is a note and a mail, and leaves the ink as it was" {
   play(() => {
     (all, id) = with_the_booking()
     wait_until(1, 13)
     (was, since) = (entry(all.sam, id), checkpoint())
     all.correct(id, science(), "Rooms swapped")
-    expect last_mail(since, "sam") == [
+    wait(1m)
+    expect only_mail_to("sam", since).lines == [
       "Olga of Elm Street School corrected this booking on Mon, Mar 1, 2027, 1:00 pm.",
       "Tue, Mar 2, 8:00 am – 3:00 pm, for Ms. Cole, Science",
       "It was for Mr. Reed, Math.",
       "“Rooms swapped”",
+      cast.link_to(id),
     ]
     sent = since.outgoing_calls("MAIL")
     expect sent.size == 1 and sent[0].contains("Booking corrected: Tue, Mar 2")
@@ -72,8 +66,12 @@ test "a corrected booking is called off late by its own cutoff, and its mail has
     since = checkpoint()
     all.cancel(id)
     expect notes_of(all.sam, id)[3].verdict?.distance == "1 h after"
-    expect last_mail(since, "sam")[1..]
-      == ["Tue, Mar 2, 8:00 am – 3:00 pm, for Ms. Cole, Science", "The agreed 7 h are still owed."]
+    wait(1m)
+    expect only_mail_to("sam", since).lines[1..] == [
+      "Tue, Mar 2, 8:00 am – 3:00 pm, for Ms. Cole, Science",
+      "The agreed 7 h are still owed.",
+      cast.link_to(id),
+    ]
 
     statement = month_for(all.sam, 3).statements[0]
     expect statement.totals.owed == 7 * 60 and statement.items[0].cover == science()
@@ -104,9 +102,11 @@ test "a corrected offer stays in pencil, and is accepted only once it has been r
   play(() => {
     all = with_the_booking().0
     id = all.pencil(all.tia, hours(3, 8, 12))
+    wait(1m)
     (stale, since) = (seen(all.tia, id), checkpoint())
     all.correct(id, gym())
-    expect last_mail(since, "tia")[3] == "It's in pencil until you accept it."
+    wait(1m)
+    expect only_mail_to("tia", since).lines[3] == "It's in pencil until you accept it."
 
     before = entry(all.tia, id)
     expect (before.standing, before.cover) == (:penciled, gym())
@@ -170,7 +170,9 @@ test "a lapsed offer is still lapsed once it's corrected, and its mail doesn't s
     all.correct(id, gym())
     expect entry(all.tia, id).has_lapsed and not entry(all.tia, id).may_answer
     expect cast.accept(all.tia, id) fails e and e.message.contains("lapsed")
-    expect last_mail(since, "tia")[2..] == ["It was for Mr. Reed, Math.", "The offer has lapsed."]
+    wait(1m)
+    expect only_mail_to("tia", since).lines[2..]
+      == ["It was for Mr. Reed, Math.", "The offer has lapsed.", cast.link_to(id)]
   })
 }
 

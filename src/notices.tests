@@ -1,5 +1,6 @@
-import server/scenarios { checkpoint, kill, last_as_reply, set_peer, start, wait }
-import ./cast { hours, open_school }
+import server/scenarios { checkpoint, kill, set_peer, start, wait }
+import ./cast { hours, link_to, open_school }
+import ./inbox { mail_to, only_mail_to }
 import ./main { play }
 import ./bookings
 import ./people { invited }
@@ -15,13 +16,13 @@ test "a substitute is mailed about each of the office's notes, and nobody else i
     all.cancel(id)
     wait(1m)
 
-    sent = since.outgoing_calls("MAIL sam@example.com")
-    expect sent.size == 3 and since.outgoing_calls("MAIL tia@example.com").is_empty()
-    expect last_as_reply(sent).body.lines().filter(line => not line.is_blank()) == [
+    sent = mail_to("sam", since)
+    expect sent.size == 3 and mail_to("tia", since).is_empty()
+    expect sent[2].lines == [
       "Olga of Elm Street School canceled this booking on Mon, Mar 1, 2027, 4:01 am.",
       "Mon, Mar 1, 8:00 am – 3:00 pm, for Mr. Reed, Math",
       "The agreed 7 h are still owed.",
-      "https://app.example/entries/{id.substitute_id}/1",
+      link_to(id),
     ]
   })
 }
@@ -30,12 +31,12 @@ test "the mail about a change has both wordings, and the office's reason" with s
   play(() => {
     all = open_school()
     id = all.ink(all.sam, hours(3, 8, 15))
+    wait(1m)
     since = checkpoint()
     all.olga.send(Server.bookings.change(cast.seen(all.olga, id), hours(4, 8, 12), "A field trip"))
     wait(1m)
 
-    body = last_as_reply(since.outgoing_calls("MAIL sam@example.com")).body
-    expect body.lines().filter(line => not line.is_blank())[1..5] == [
+    expect only_mail_to("sam", since).lines[1..5] == [
       "Thu, Mar 4, 8:00 am – 12:00 pm, for Mr. Reed, Math",
       "It was for Wed, Mar 3, 8:00 am – 3:00 pm.",
       "“A field trip”",
@@ -55,16 +56,17 @@ test "a substitute is mailed about a no-show, and about its overruling" with sce
     all.overrule(id)
     wait(1m)
 
-    sent = since.outgoing_calls("MAIL sam@example.com")
+    sent = mail_to("sam", since)
     expect sent.size == 2 and since.outgoing_calls("MAIL").size == 2
-    expect sent[0].contains("No-show marked: Tue, Mar 2") and sent[1].contains("No-show overruled")
-    expect last_as_reply(sent[..1]).body.lines().filter(line => not line.is_blank()) == [
+    expect sent[0].subject == "No-show marked: Tue, Mar 2, 8:00 am – 3:00 pm"
+    expect sent[1].subject == "No-show overruled: Tue, Mar 2, 8:00 am – 3:00 pm"
+    expect sent[0].lines == [
       "Olga of Elm Street School marked a no-show on this booking on Tue, Mar 2, 2027, 8:00 am.",
       "Tue, Mar 2, 8:00 am – 3:00 pm, for Mr. Reed, Math",
       "“Didn't come”",
-      "https://app.example/entries/{id.substitute_id}/1",
+      link_to(id),
     ]
-    expect last_as_reply(sent).body.lines().filter(line => not line.is_blank())[..4] == [
+    expect sent[1].lines[..4] == [
       "Hal of Elm Street School overruled the no-show on this booking on Tue, Mar 2, 2027, 8:01 am.",
       "Tue, Mar 2, 8:00 am – 3:00 pm, for Mr. Reed, Math",
       "“He was in the gym”",
@@ -75,7 +77,7 @@ test "a substitute is mailed about a no-show, and about its overruling" with sce
 
 // How many mails each of these people has been sent.
 fn mail_counts(since: scenarios.Checkpoint, names: [Str]) -> List<Int> {
-  names.map(name => since.outgoing_calls("MAIL {name}@example.com").size)
+  names.map(name => mail_to(name, since).size)
 }
 
 test "a withdrawal or a decline is mailed once, to just the working office" with scenarios {
@@ -103,13 +105,13 @@ test "a withdrawal or a decline is mailed once, to just the working office" with
     }
 
     (did, left) = if is_inked { ("withdrew from", "withdrawn") } else { ("declined", "declined") }
-    for sent in since.outgoing_calls("MAIL") {
-      expect sent.contains("Booking {left}: Tue, Mar 2")
-      expect last_as_reply([sent]).body.lines().filter(line => not line.is_blank()) == [
+    for sent in [only_mail_to("olga", since), only_mail_to("admin", since)] {
+      expect sent.subject == "Booking {left}: Tue, Mar 2, 8:00 am – 3:00 pm"
+      expect sent.lines == [
         "Sam {did} this booking on Tue, Mar 2, 2027, 6:00 am.",
         "Tue, Mar 2, 8:00 am – 3:00 pm, for Mr. Reed, Math",
         "“Fever”",
-        "https://app.example/entries/{id.substitute_id}/1",
+        link_to(id),
       ]
     }
   })
