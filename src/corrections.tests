@@ -387,24 +387,6 @@ test "the form refuses the same class, a blank teacher, a long class and a stale
   })
 }
 
-test "after Hal's correction, her second press saves what she typed and what he did"
-    with test_tabs {
-  play(() => {
-    (all, id) = with_the_booking()
-    tab = open_form(all.olga)
-    tab.type("Class", "Gym")
-    hals = each(Cover { ..math(), teacher: "Ms. Cole" }, Cover { ..math(), lesson: "Art" })
-    all.hal.send(Server.bookings.correct(seen(all.hal, id), hals, ""))
-    wait(5s)
-    tab.click("Save the correction")
-    expect tab.has_text(css("dialog"), "has changed since") and entry(all.sam, id).cover == hals
-
-    expect (tab.value("Covering for"), tab.value("Class")) == (hals.teacher, "Gym")
-    tab.click("Save the correction")
-    expect entry(all.sam, id).cover == Cover { teacher: hals.teacher, lesson: "Gym" }
-  })
-}
-
 test "the form warns of the new teacher's other entry, and later warnings go by the correction"
     with test_tabs {
   play(() => {

@@ -5,7 +5,6 @@ import server/scenarios { becomes_true, wait }
 import ./cast { entry, hours, open_school }
 import ./main { play }
 import ./months
-import ./school
 import ./setup { Settings, elm_street }
 
 with scenarios, test_tabs
@@ -186,24 +185,6 @@ test "whatever someone else does, an open dialog stays, and its next press saves
     tab.click(css("dialog footer button:last-child"))
     expect tab.has_text(css("dialog"), "has changed since")
     expect entry(all.olga, id) == before
-  })
-}
-
-test "after Hal moves a booking, her second press pencils in her new end on his day" {
-  play(() => {
-    all = open_school()
-    id = all.ink(all.sam, hours(2, 8, 15))
-    tab = all.olga.open_tab("/")
-    tab.click("Change {tuesday}")
-    tab.type("Until", "12:00")
-    all.hal.send(Server.bookings.change(cast.seen(all.hal, id), hours(4, 8, 15), ""))
-    wait(5s)
-    tab.click("Pencil in the change")
-    expect tab.has_text(css("dialog"), "has changed since")
-    expect entry(all.sam, id).version.slot == school.slot_on(4, 8, 15)
-
-    tab.click("Pencil in the change")
-    expect tab.texts(css(".pencil span")) == ["Thu, Mar 4, 8:00 am – 12:00 pm"]
   })
 }
 

@@ -6,8 +6,48 @@ import ./booking { Cover }
 import ./bookings { EntryId, Hours }
 import ./cast { Cast, entry, hours, seen }
 import ./main { play }
+import ./school
 
 with scenarios, test_tabs
+
+const tuesday = "Sam, Tue, Mar 2, 8:00 am – 3:00 pm"
+
+test "after Hal's correction, her second press saves what she typed and what he did" {
+  play(() => {
+    (all, id) = cast.with_the_booking()
+    tab = all.olga.open_tab("/")
+    tab.click("Correct {tuesday}")
+    tab.type("Class", "Gym")
+    hals =
+      each(Cover { ..cast.math(), teacher: "Ms. Cole" }, Cover { ..cast.math(), lesson: "Art" })
+    all.hal.send(Server.bookings.correct(seen(all.hal, id), hals, ""))
+    wait(5s)
+    tab.click("Save the correction")
+    expect tab.has_text(css("dialog"), "has changed since") and entry(all.sam, id).cover == hals
+
+    expect (tab.value("Covering for"), tab.value("Class")) == (hals.teacher, "Gym")
+    tab.click("Save the correction")
+    expect entry(all.sam, id).cover == Cover { teacher: hals.teacher, lesson: "Gym" }
+  })
+}
+
+test "after Hal moves a booking, her second press pencils in her new end on his day" {
+  play(() => {
+    all = cast.open_school()
+    id = all.ink(all.sam, hours(2, 8, 15))
+    tab = all.olga.open_tab("/")
+    tab.click("Change {tuesday}")
+    tab.type("Until", "12:00")
+    all.hal.send(Server.bookings.change(seen(all.hal, id), hours(4, 8, 15), ""))
+    wait(5s)
+    tab.click("Pencil in the change")
+    expect tab.has_text(css("dialog"), "has changed since")
+    expect entry(all.sam, id).version.slot == school.slot_on(4, 8, 15)
+
+    tab.click("Pencil in the change")
+    expect tab.texts(css(".pencil span")) == ["Thu, Mar 4, 8:00 am – 12:00 pm"]
+  })
+}
 
 type Form = correct | change
 
@@ -49,9 +89,7 @@ test "a field follows the booking until she alters it, and then keeps her typing
     (all, form) = (cast.open_school(), Form.all[seed % 2])
     (id, parts) = (all.ink(all.sam, hours(2, 8, 15)), Part.all.filter(it => it.form == form))
     tab = all.olga.open_tab("/")
-    tab.click(
-      "{if form is :correct { "Correct" } else { "Change" }} Sam, Tue, Mar 2, 8:00 am – 3:00 pm"
-    )
+    tab.click("{if form is :correct { "Correct" } else { "Change" }} {tuesday}")
 
     // `known` is what her page has heard of.
     var rng = random.new(seed), hers = Map<Int, Text>(), has_heard = false
@@ -94,7 +132,7 @@ test "a button for the usual hours counts as her typing, and so does a field tha
   play(() => {
     all = cast.open_school()
     (id, tab) = (all.ink(all.sam, hours(2, 8, 15)), all.olga.open_tab("/"))
-    tab.click("Change Sam, Tue, Mar 2, 8:00 am – 3:00 pm")
+    tab.click("Change {tuesday}")
     tab.click("Morning")
     tab.type("Date", "")
     hal_saves(:change, all, id, ["2027-03-04", "09:00", "13:00"])
