@@ -583,3 +583,37 @@ test "a month that isn't over after all, since the clock went back, is still ope
     expect tab.texts(css("dialog p")) == ["March 2027 is still open, since it isn't over yet."]
   })
 }
+
+test "an adjustment leads to its closed month, which doesn't have the later no-show"
+    with test_tabs {
+  play(() => {
+    var (all, id) = with_the_booking()
+    wednesday = all.ink(all.sam, hours(3, 8, 12))
+    all.skip_to(4, 1)
+    all.close(3)
+    all.mark_no_show(wednesday)
+
+    tab = all.olga.open_tab("/months/{id.substitute_id}")
+    expect tab.texts(css("h1, h2")) == ["April 2027", "Adjustments for closed months"]
+    expect tab.texts(css("td > a, td > b")) == ["March 2027", "-4 h"]
+    expect tab.texts(css(".pay dd")) == ["-4 h", "0 h", "0 h", "-4 h"]
+
+    tab.click("March 2027")
+    expect tab.texts(css("h1, h2")) == ["March 2027"] and tab.is_visible("Statement for Sam")
+    expect tab.texts(css(".closed")) == ["Closed by Olga on Thu, Apr 1, 2027, 9:00 am"]
+    expect tab.texts(css(".total dd")) == ["11 h"] and tab.count(css("table")) == 1
+  })
+}
+
+test "a month with no entries closes, and nobody is mailed" with test_tabs {
+  play(() => {
+    all = with_the_booking().0
+    (tab, since) = (all.olga.open_tab("/months?month=2027-02"), checkpoint())
+    tab.click("Close the month")
+    expect tab.is_visible("Nobody has hours to pay this month.")
+    expect tab.is_visible("In pencil, and not counted: 0 entries")
+    tab.click("Close it for payroll")
+    wait(1m)
+    expect month_for(all.olga, 2).closed is not none and since.outgoing_calls("MAIL").is_empty()
+  })
+}

@@ -1,6 +1,6 @@
 // These scenes press an entry's buttons.
 import calls { Edit }
-import test_tabs { css }
+import test_tabs { BrowserTab, css }
 import server/scenarios { becomes_true, wait }
 import ./cast { entry, hours, open_school }
 import ./main { play }
@@ -292,5 +292,58 @@ test "the office marks a no-show once the hours begin, and the head overrules it
     expect sams.texts(css("q")) == ["Didn't come", "He was in the gym"]
     expect sams.texts(css(".wording del, .stamp, .standing"))
       == ["Tue, Mar 2, 8:00 am – 3:00 pm", "7 h still owed", "No-show, overruled"]
+  })
+}
+
+// The dialog's warning, whether that's in red, and the label of its last field.
+fn dialog_in(tab: BrowserTab) -> (Text, Bool, Text?) {
+  (
+    tab.texts(css("dialog p.alert")).join(""),
+    tab.count(css("dialog p.alert.danger")) == 1,
+    tab.texts(css("dialog label")).last(),
+  )
+}
+
+test "after the cutoff each dialog has its own warning, and one that's overtaken saves nothing" {
+  play(() => {
+    (all, id) = cast.with_the_booking()
+    cast.wait_until(1, 13)
+    (olgas, sams) = (all.olga.open_tab("/"), all.sam.open_tab("/"))
+    olgas.click("Correct {tuesday}")
+    expect dialog_in(olgas)
+      == (
+        "The hours stay as they are, and this adds nothing to what's owed.",
+        false,
+        some("Remark, for the margin (optional)"),
+      )
+
+    olgas.click("Leave it")
+    olgas.click("Change {tuesday}")
+    expect dialog_in(olgas)
+      == (
+        "The cutoff was Mon, Mar 1, 12:00 pm, so the agreed 7 h will still be owed.",
+        true,
+        some("Reason, for the margin (optional)"),
+      )
+
+    sams.click("Withdraw {tuesday}")
+    expect dialog_in(sams)
+      == (
+        "You give up the 7 h, apart from any that are already owed. If it's soon, please call the office too.",
+        false,
+        some("Reason, for the margin (optional)"),
+      )
+
+    sams.click("Withdraw from it")
+    wait(5s)
+    expect dialog_in(olgas).0 == "This booking has moved on, so that can't be done now."
+
+    withdrawn = entry(all.olga, id)
+    olgas.click("Pencil in the change")
+    expect olgas.has_text(css("dialog"), "has changed since")
+    olgas.type("Until", "12:00")
+    olgas.click("Pencil in the change")
+    expect olgas.has_text(css("dialog"), "This booking has been struck out.")
+    expect withdrawn.standing is :withdrawn and entry(all.olga, id) == withdrawn
   })
 }

@@ -246,3 +246,25 @@ test "a namesake may be spelled loosely, disabled or unbooked, but has to be a s
     expect addresses_shown(all) == ["sam@example.com"]
   })
 }
+
+test "a sorted list or statement keeps each link with its row" with test_tabs {
+  play(() => {
+    (all, id) = cast.with_the_booking()
+    _ = all.ink(all.sam, hours(3, 8, 12))
+    _ = all.ink(all.tia, hours(3, 8, 12))
+    tab = all.olga.open_tab("/months")
+    expect tab.texts(css("tbody div > a, tbody b")) == ["Sam", "11 h", "Tia", "4 h"]
+    tab.click("Hours to pay")
+    expect tab.texts(css("tbody div > a, tbody b")) == ["Tia", "4 h", "Sam", "11 h"]
+    tab.click("Tia")
+    expect tab.is_visible("Statement for Tia") and tab.texts(css(".to-pay dd")) == ["4 h"]
+
+    tab.visit("/months/{id.substitute_id}")
+    expect tab.texts(css("td div > b")) == ["7 h", "4 h"]
+    tab.click("Counted")
+    expect tab.texts(css("td div > b")) == ["4 h", "7 h"]
+    expect tab.attribute(css(".cited", text: "Sam accepted Mon, Mar 1, 2027, 9:01 am"), "href")
+      == "/entries/{id.substitute_id}/2?note=2"
+    expect tab.texts(css("tbody tr:has(a[href$='/2?note=2'])"))[0].starts_with("Wed, Mar 3")
+  })
+}

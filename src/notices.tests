@@ -137,6 +137,62 @@ test "the office's mail outlasts an outage, and skips whoever has left the offic
   })
 }
 
+test "a subject says what was done, and gives the hours as they now stand" with scenarios {
+  play(() => {
+    since = checkpoint()
+    (all, id) = cast.with_the_booking()
+    all.change(id, hours(3, 8, 12))
+    wait(1m)
+    all.cancel(id)
+    wait(1m)
+
+    // The first is his invitation.
+    sent = mail_to("sam", since)[1..]
+    expect sent.map(mail => mail.subject) == [
+      "Booking offered: Tue, Mar 2, 8:00 am – 3:00 pm",
+      "Booking changed: Wed, Mar 3, 8:00 am – 12:00 pm",
+      "Booking canceled: Wed, Mar 3, 8:00 am – 12:00 pm",
+    ]
+    expect sent.map(mail => mail.lines[0]) == [
+      "Olga of Elm Street School offered this booking on Mon, Mar 1, 2027, 9:00 am.",
+      "Olga of Elm Street School changed this booking on Mon, Mar 1, 2027, 9:01 am.",
+      "Olga of Elm Street School canceled this booking on Mon, Mar 1, 2027, 9:02 am.",
+    ]
+  })
+}
+
+test "each kind of mail outlasts an outage and a restart, and goes out once" with scenarios {
+  play(() => {
+    var (all, id) = cast.with_the_booking()
+    all.skip_to(4, 1)
+    set_peer("smtp", :down)
+    all.close(3)
+    tias = all.pencil(all.tia, cast.hours_on(4, 6, 8, 12))
+    all.sam.send(Server.bookings.withdraw(cast.seen(all.sam, id), ""))
+    wait(1m)
+    kill()
+
+    since = checkpoint()
+    set_peer("smtp", :ok)
+    start([])
+    wait(20m)
+    sent = ["sam", "tia", "olga", "admin"].map(name => only_mail_to(name, since))
+    expect since.outgoing_calls("MAIL").size == 4
+    expect sent.map(mail => mail.subject) == [
+      "March 2027 is closed: 7 h to pay",
+      "Booking offered: Tue, Apr 6, 8:00 am – 12:00 pm",
+      "Booking withdrawn: Tue, Mar 2, 8:00 am – 3:00 pm",
+      "Booking withdrawn: Tue, Mar 2, 8:00 am – 3:00 pm",
+    ]
+    expect sent.filter_map(mail => mail.lines.last()) == [
+      "https://app.example/months/{id.substitute_id}?month=2027-03",
+      link_to(tias),
+      link_to(id),
+      link_to(id),
+    ]
+  })
+}
+
 test "a notice that an earlier release queued is still for its substitute" {
   queued = `{"substitute_id":"sam","number":1,"subject":"Booking offered","text":"Hello"}`
   notice = json.decode_saved<Notice>(queued)

@@ -233,3 +233,18 @@ test "a struck entry holds a name too, but the head can invite under another" wi
     expect cast.entry(all.olga, id).substitute == "Una"
   })
 }
+
+test "the office is told that it can't give a role, and that only the head renames" with scenarios {
+  play(() => {
+    (all, id) = cast.with_the_booking()
+    for giving in [
+      Server.people.invite("Ned", "ned@example.com", :office),
+      Server.people.set_role(id.substitute_id, :office),
+    ] {
+      expect all.olga.send(giving) fails e and e.message == "You aren't allowed to do that."
+    }
+
+    expect all.olga.send(Server.people.rename(id.substitute_id, Edit.of("Sam", "Samuel"))) fails e
+      and e.message == "Only the head can do that."
+  })
+}

@@ -196,3 +196,19 @@ test "the offer form doesn't say who is free by the day that it had before" {
       == ["Sam (already inked 8:00 am – 3:00 pm)", "Tia (free)"]
   })
 }
+
+test "the filter has whoever can be booked or has entries, and the offer form only the first" {
+  play(() => {
+    (all, id) = cast.with_the_booking()
+    all.olga.send(Server.people.set_disabled(people.invited("Uma").1, true))
+    all.hal.send(Server.people.set_role(id.substitute_id, :office))
+    tab = all.olga.open_tab("/")
+    expect tab.texts(css("option")) == ["Everyone", "Sam", "Tia"]
+    tab.click("Offer a booking")
+    expect tab.texts(css("dialog option"))[1..] == ["Tia (free)"]
+
+    all.rename(all.tia, "Sam")
+    wait(5s)
+    expect tab.texts(css("dialog option"))[1..] == ["Sam, tia@example.com (free)"]
+  })
+}
