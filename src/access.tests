@@ -6,7 +6,7 @@ import server/scenarios { TestClient, anonymous }
 import server/two_worlds
 import ./account { signed_in }
 import ./bookings { EntryId, Version }
-import ./cast { hours, hours_on, id_of, math, science, seen }
+import ./cast { for_cover, hours, hours_on, id_of, math, science, seen }
 import ./main { play }
 import ./people { invited }
 import ./setup { elm_street }
@@ -85,7 +85,7 @@ fn set_up_long_history(name: Str) -> Customer {
   customer = set_up_users(name)
   (head, substitute) = (customer.staff[0], customer.people[0])
   second = EntryId { substitute_id: id_of(substitute), number: 2 }
-  head.send(Server.bookings.correct(seen(head, second), science(), ""))
+  head.send(Server.bookings.correct(for_cover(seen(head, second)), science(), ""))
 
   id = head.send(Server.bookings.offer(id_of(substitute), math(), hours(1, 8, 15), ""))
   for day in 22..=25 {
@@ -157,7 +157,7 @@ test "a substitute can't tell how another's booking went, or what they're owed" 
       Server.bookings.mark_no_show(guess, "Why"),
       Server.bookings.overrule(guess, "Why"),
       Server.bookings.change(guess, hours(2, 8, 12), ""),
-      Server.bookings.correct(guess, science(), ""),
+      Server.bookings.correct(for_cover(guess), science(), ""),
       Server.bookings.add_remark(secret, "Hello"),
       Server.bookings.add_remark(secret, ""),
     ] {
@@ -295,7 +295,7 @@ fn try_the_offices_calls(outsiders: [TestClient], shown: Seen<Version>) {
   for outsider in outsiders {
     _ = outsider.post_call(Server.bookings.mark_no_show(shown, "Why"))
     _ = outsider.post_call(Server.bookings.overrule(shown, "Why"))
-    _ = outsider.post_call(Server.bookings.correct(shown, science(), ""))
+    _ = outsider.post_call(Server.bookings.correct(for_cover(shown), science(), ""))
     _ = outsider.post_call(Server.closing.close(Seen.of(february)))
   }
 }

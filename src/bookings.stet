@@ -17,9 +17,14 @@ pub data EntryId { substitute_id: Text, number: Int }
 pub fn EntryId.new(key: BookingKey) -> EntryId { EntryId { substitute_id: key.0, number: key.1 } }
 pub fn EntryId.key(self) -> BookingKey { (@substitute_id, @number) }
 
-// What someone had in view when they decided. `would_be_owed` is for the office, whose decision to
+// What someone had in view when they decided on a booking's hours. It's stale once any note but a
+// remark has been written, or `would_be_owed` has changed. That's for the office, whose decision to
 // call a booking off depends on whether the cutoff has passed, and for a head who may overrule.
 pub data Version { id: EntryId, edition: Int, slot: Slot, would_be_owed: Bool }
+
+// The same for a correction. That costs nothing on either side of the cutoff, so only a note makes
+// this stale.
+pub data CoverVersion { id: EntryId, edition: Int }
 
 pub fn version(viewer: Viewer, key: BookingKey, saved: Booking, now: Moment) -> Version {
   Version {
@@ -76,17 +81,19 @@ export mutation correct(
   _: Staff,
   edit db: State,
   edit tx: Tx,
-  seen: Seen<Version>,
+  seen: Seen<CoverVersion>,
   cover: Cover,
   remark: Remark,
 ) {
   spec key = seen.value.id.key()
+  claim if (old db).booking_at(key)?.edition() != seen.value.edition { identical(db, old db) }
   claim if succeeds {
     (old db).booking_at(key)?.edition() == seen.value.edition
       and db.booking_at(key)?.cover() == cover
   }
 
   // A correction never changes anyone's hours, or what they're owed.
+  claim if succeeds { db.booking_at(key)?.latest.owed is none }
   claim every other: BookingKey { db.inked_at(other) == (old db).inked_at(other) }
   claim every id: Text {
     every month: time.YearMonth {
@@ -96,8 +103,11 @@ export mutation correct(
     }
   }
 
-  decide(edit db, tx, seen, :correct(cover), remark)
-  notices.tell_substitute(db, edit tx, seen.value.id.key())
+  id = seen.value.id
+  edition = access.booking(db, access.author(tx), id.key()).edition()
+  seen.check_unchanged(CoverVersion { id, edition }, register.explain(:stale))
+  register.take_step(edit db, tx, id.key(), seen.value.edition, :correct(cover), remark)
+  notices.tell_substitute(db, edit tx, id.key())
 }
 
 export mutation cancel(_: Staff, edit db: State, edit tx: Tx, seen: Seen<Version>, remark: Remark) {
@@ -215,11 +225,7 @@ fn decide(edit db: State, tx: Tx, seen: Seen<Version>, step: Step, remark: Remar
   }
 
   (author, key) = (access.author(tx), seen.value.id.key())
-  var current = version(author, key, access.booking(db, author, key), tx.now)
-
-  // A correction costs nothing on either side of the cutoff.
-  if step is :correct(_) { current.would_be_owed = seen.value.would_be_owed }
-
+  current = version(author, key, access.booking(db, author, key), tx.now)
   is_same_wording = current.edition == seen.value.edition and current.slot == seen.value.slot
   seen.check_unchanged(
     current,

@@ -4,7 +4,7 @@ import calls { Seen }
 import widgets/dialog
 import ../../share/words
 import ../../src/booking { Remark }
-import ../../src/bookings { Version }
+import ../../src/bookings { CoverVersion, Version }
 import ../../src/entries { Entry }
 import ./busy_warning { BusyWarning }
 import ./cover_warning { CoverWarning }
@@ -101,7 +101,7 @@ view ChangeForm(entry: Entry, on.close) {
 }
 
 view CorrectForm(entry: Entry, on.close) {
-  live shown = calls.deciding_on(Version { ..entry.version, would_be_owed: false })
+  live shown = calls.deciding_on(CoverVersion { id: entry.id, edition: entry.version.edition })
   var teacher: Text = entry.cover.teacher
   var lesson: Text = entry.cover.lesson
 
