@@ -207,7 +207,7 @@ test "a closed month stays as it was, through later notes and a restart, but for
     all.rename(all.olga, "Olga Berg")
     renamed = month_for(all.olga, 3)
     expect renamed.statements[0].name == "Samuel" and renamed.closed?.name_now == "Olga Berg"
-    expect renamed.statements[0].items[0].note.name_now == "Samuel"
+    expect renamed.statements[0].items[0].cited.note.name_now == "Samuel"
   })
 }
 

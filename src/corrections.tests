@@ -55,7 +55,8 @@ test "a correction after the cutoff is a note and a mail, and leaves the ink as 
 
     statement = month_for(all.sam, 3).statements[0]
     expect statement.totals == Totals { inked: 7 * 60, owed: 0, overlap: 0, total: 7 * 60 }
-    expect statement.items.map(item => (item.cover, item.note)) == [(science(), accepted)]
+    expect statement.items.map(item => (item.cited.cover, item.cited.note))
+      == [(science(), accepted)]
   })
 }
 
@@ -76,7 +77,7 @@ test "a corrected booking is called off late by its own cutoff, and its mail has
     ]
 
     statement = month_for(all.sam, 3).statements[0]
-    expect statement.totals.owed == 7 * 60 and statement.items[0].cover == science()
+    expect statement.totals.owed == 7 * 60 and statement.items[0].cited.cover == science()
   })
 }
 
@@ -264,7 +265,7 @@ test "a closed month keeps the teacher and class that it closed with, and the da
     all.skip_to(5, 3)
     all.close(each(3, 4))
     closed = month_for(all.sam, 3).statements[0]
-    expect closed.items.map(item => item.cover) == [closed_with]
+    expect closed.items.map(item => item.cited.cover) == [closed_with]
 
     all.correct(id, science())
     kill()
@@ -290,7 +291,7 @@ test "an adjustment's notes follow a correction until their own month is closed"
     all.correct(id, science())
     expect month_for(all.sam, 4).statements[0] == closed
       and closed.adjustments[0].notes[0].cover == gym()
-    expect month_for(all.sam, 3).statements[0].items[0].cover == math()
+    expect month_for(all.sam, 3).statements[0].items[0].cited.cover == math()
   })
 }
 
@@ -305,7 +306,7 @@ test "a statement gives a no-show's corrected class, and that of hours owed befo
     all.mark_no_show(missed)
 
     statement = month_for(all.sam, 3).statements[0]
-    expect statement.items.map(item => (item.cover, item.is_owed)) == [(gym(), true)]
+    expect statement.items.map(item => (item.cited.cover, item.is_owed)) == [(gym(), true)]
     expect statement.no_shows.map(it => it.cover) == [science()]
   })
 }

@@ -18,6 +18,7 @@ import ./payslip { Totals }
 import ./roster
 import ./school { march }
 import ./setup { Settings, elm_street }
+import ./statement { Citation, Statement }
 
 type Who = sam | tia
 
@@ -262,10 +263,10 @@ fn compare_day(all: Cast, book: PlainBook, who: Who, day: Int) {
 }
 
 // Whether a statement gives the present teacher and class wherever it names an entry.
-fn PlainBook.has_covers_of(self, statement: months.Statement) -> Bool {
-  cited = statement.no_shows + statement.adjustments.flat_map(line => line.notes)
-  named = statement.items.map(it => (it.id, it.cover)) + cited.map(it => (it.id, it.cover))
-  named.all(((id, cover)) => @entries.any(entry => entry.id == id and entry.cover() == cover))
+fn PlainBook.has_covers_of(self, statement: Statement) -> Bool {
+  adjusted = statement.adjustments.flat_map(line => line.notes)
+  cited = statement.items.map(item => item.cited) + statement.no_shows + adjusted
+  cited.all(it => @entries.any(entry => entry.id == it.id and entry.cover() == it.cover))
 }
 
 fn compare_month(all: Cast, book: PlainBook, who: Who, month: time.YearMonth) {
@@ -286,7 +287,7 @@ fn compare_month(all: Cast, book: PlainBook, who: Who, month: time.YearMonth) {
 
   own = client(all, who).send(Server.months.statements(month)).statements
   everyones = all.olga.send(Server.months.statements(month)).statements
-  addressed = own.map(it => months.Statement { ..it, email: "{who.name}@example.com" })
+  addressed = own.map(it => Statement { ..it, email: "{who.name}@example.com" })
   expect own.all(statement => statement.email is none and book.has_covers_of(statement))
   expect addressed == everyones.filter(statement => statement.name.lower_ascii() == who.name)
 
@@ -306,8 +307,8 @@ fn compare_month(all: Cast, book: PlainBook, who: Who, month: time.YearMonth) {
 
   linked = own.flat_map(statement => statement.items).map(item => {
     (
-      item.id.number,
-      Due { span: span_of(item.slot), note: item.note.number, is_owed: item.is_owed },
+      item.cited.id.number,
+      Due { span: span_of(item.cited.slot), note: item.cited.note.number, is_owed: item.is_owed },
     )
   })
 
@@ -584,10 +585,10 @@ fn lines_of(all: Cast, open_months: [Int]) -> List<Text> {
   found = open_months.flat_map(it => cast.month_for(all.olga, it).statements)
   found
     .flat_map(statement => {
-      items = statement.items.map(it => "item {link(it.id, it.note.number, it.cover)}")
-      no_shows = statement.no_shows.map(it => "no-show {link(it.id, it.note.number, it.cover)}")
+      items = statement.items.map(it => "item {link(it.cited)}")
+      no_shows = statement.no_shows.map(it => "no-show {link(it)}")
       adjustments = statement.adjustments.flat_map(line => {
-        line.notes.map(it => "{line.month} {line.minutes} {link(it.id, it.note.number, it.cover)}")
+        line.notes.map(it => "{line.month} {line.minutes} {link(it)}")
       })
 
       items + no_shows + adjustments
@@ -595,8 +596,9 @@ fn lines_of(all: Cast, open_months: [Int]) -> List<Text> {
     .sorted()
 }
 
-fn link(id: EntryId, note: Int, cover: Cover) -> Text {
-  "{id.substitute_id} {id.number}.{note} {cover.teacher}, {cover.lesson}"
+fn link(cited: Citation) -> Text {
+  Citation { id, cover, note, .. } = cited
+  "{id.substitute_id} {id.number}.{note.number} {cover.teacher}, {cover.lesson}"
 }
 
 // The last two days of January, and the last of February. With the same hours on each, different

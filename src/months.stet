@@ -1,4 +1,4 @@
-// What each substitute is due for a month, with the margin note behind every figure.
+// A month's list, which has a statement of what each substitute is due.
 import time
 import zone
 import server/backend { Now, Request, User }
@@ -7,16 +7,18 @@ import ../share/slots { Slot }
 import ./access { Accounts, Viewer }
 import ./account
 import ./book_rules
-import ./booking { Booking, Cover }
+import ./booking { Booking }
 import ./bookings { EntryId }
 import ./closing
 import ./entries
-import ./margin { MarginNote }
-import ./month_rules { is_due, is_in, minutes_due, pays_for }
+import ./margin
+import ./month_rules { is_due, is_in, minutes_due }
 import ./names
 import ./payroll
-import ./payslip { Due, NoteId, Pay, Payslip, Totals }
+import ./payslip { Payslip }
 import ./state { BookingKey, database, State }
+import ./statement { Statement, statement_for }
+import ./statement_rules { closed_payslip, has_covers, has_row_paying, has_rows, is_right, shows }
 
 pub data Month {
   month: time.YearMonth,
@@ -27,40 +29,6 @@ pub data Month {
 
 // `name` is as it was signed.
 pub data Closed { name: Text, name_now: Text, at: Text }
-
-// `unanswered` is how many of their entries are still in pencil, and so aren't counted. Only the
-// office gets the rest. `stranded` has the entries that count on them though they're disabled, and
-// `told_apart_by` is their address again, if another substitute has their name.
-pub data Statement {
-  key substitute_id: Text,
-  name: Text,
-  items: List<Item>,
-  no_shows: List<Citation>,
-  totals: Totals,
-  adjustments: List<AdjustmentLine>,
-  pay: Pay,
-  unanswered: Int,
-  stranded: List<EntryId> = [],
-  email: Text? = none,
-  told_apart_by: Text? = none,
-}
-
-// Hours that count, and the note that inked them or left them owed. `overlap` is how many of their
-// minutes another item has counted.
-pub data Item {
-  id: EntryId,
-  cover: Cover,
-  slot: Slot,
-  is_owed: Bool,
-  note: MarginNote,
-  overlap: Int = 0,
-}
-
-// What a closed month has gained or lost, and the notes behind that.
-pub data AdjustmentLine { key month: time.YearMonth, minutes: Int, notes: List<Citation> }
-
-// A margin note, and the hours that it inked, left owed or ended.
-pub data Citation { id: EntryId, cover: Cover, slot: Slot, note: MarginNote }
 
 // With no month this is the current one. A substitute gets only their own statement.
 export query statements(user: User, now: Now, request: Request, chosen: time.YearMonth?) -> Month {
@@ -258,63 +226,6 @@ fn with_account(
   Statement { ..statement, stranded, email, told_apart_by: namesakes.get(id) }
 }
 
-// A statement lists just the hours that are due, and its total is how many minutes they cover.
-spec fn is_right(db: State, month: time.YearMonth, statement: Statement) -> Bool {
-  id = statement.substitute_id
-  statement.totals.total == minutes_due(db, id, month)
-    and month_rules.is_netted(statement.totals.total, statement.pay)
-    and every slot: Slot { lists(statement.items, slot) == is_due(db, id, month, slot) }
-}
-
-spec fn closed_payslip(db: State, id: Str, month: time.YearMonth) -> Payslip? {
-  db.payslips_of(id).first_where(slip => slip.month == month)
-}
-
-spec fn shows(statement: Statement, slip: Payslip) -> Bool {
-  statement.totals == slip.totals
-    and statement.pay == slip.pay
-    and statement.unanswered == slip.unanswered
-    and statement.items.map(item => due_shown_by(item)) == slip.dues
-    and statement.no_shows.map(it => link_to(it.id, it.note)) == slip.no_shows
-    and statement.adjustments.map(it => (it.month, it.minutes))
-      == slip.adjustments.map(it => (it.month, it.minutes))
-}
-
-// Each teacher and class is as it stood at a note that the payslip names, which no later note
-// changes.
-spec fn has_covers(db: State, statement: Statement, slip: Payslip) -> Bool {
-  opaque
-
-  statement.items.all(it => is_cover_on(db, slip, it.id, it.cover))
-    and statement.no_shows.all(it => is_cover_on(db, slip, it.id, it.cover))
-    and statement.adjustments.all(
-      line => line.notes.all(it => is_cover_on(db, slip, it.id, it.cover))
-    )
-}
-
-spec fn is_cover_on(db: State, slip: Payslip, id: EntryId, cover: Cover) -> Bool {
-  db.booking_at(id.key())?.cover_at(slip.cover_note(id.number)) == cover
-}
-
-spec fn due_shown_by(item: Item) -> Due {
-  Due {
-    note: link_to(item.id, item.note),
-    slot: item.slot,
-    is_owed: item.is_owed,
-    overlap: item.overlap,
-  }
-}
-
-spec fn link_to(id: EntryId, note: MarginNote) -> NoteId {
-  NoteId { entry: id.number, number: note.number }
-}
-
-spec fn has_rows(db: State, id: Str, month: time.YearMonth, rows: [(BookingKey, Booking)]) -> Bool {
-  month_rules.are_in_order(rows) and every slot: Slot {
-    if is_in(month, slot) { is_due(db, id, month, slot) == is_paid_by(rows, id, slot) }
-  }
-}
-
 fn rows_for(db: State, user: User, month: time.YearMonth) -> List<(BookingKey, Booking)> {
   claim if db.is_in_order() {
     every row in result {
@@ -326,72 +237,11 @@ fn rows_for(db: State, user: User, month: time.YearMonth) -> List<(BookingKey, B
     every id: Text {
       every slot: Slot {
         if (user.role > 0 or id == user.id) and is_in(month, slot) {
-          is_due(db, id, month, slot) == is_paid_by(result, id, slot)
+          is_due(db, id, month, slot) == has_row_paying(result, id, slot)
         }
       }
     }
   }
 
   access.bookings_between(db, access.viewer(user), month.first_day(), month.last_day())
-}
-
-fn statement_for(
-  db: State,
-  viewer: Viewer,
-  substitute_id: Str,
-  slip: Payslip,
-  here: zone.Zone,
-) -> Statement {
-  claim result.substitute_id == substitute_id and shows(result, slip)
-  claim has_covers(db, result, slip)
-  claim result.email is none and result.told_apart_by is none
-  claim every slot: Slot { lists(result.items, slot) == payroll.lists(slip.dues, slot) }
-
-  items = slip.dues.map(due => {
-    Citation { id, cover, note, .. } = cite(db, viewer, substitute_id, slip, due.note, here)
-    Item { id, cover, slot: due.slot, is_owed: due.is_owed, note, overlap: due.overlap }
-  })
-
-  Statement {
-    substitute_id,
-    name: account.name_of(db, substitute_id),
-    items,
-    no_shows: slip.no_shows.map(note => cite(db, viewer, substitute_id, slip, note, here)),
-    totals: slip.totals,
-    adjustments: slip.adjustments.map(it => AdjustmentLine {
-      month: it.month,
-      minutes: it.minutes,
-      notes: it.notes.map(note => cite(db, viewer, substitute_id, slip, note, here)),
-    }),
-    pay: slip.pay,
-    unanswered: slip.unanswered,
-  }
-}
-
-// The teacher and class go by the payslip, so a later correction doesn't change a closed month.
-fn cite(
-  db: State,
-  viewer: Viewer,
-  substitute_id: Str,
-  slip: Payslip,
-  id: NoteId,
-  here: zone.Zone,
-) -> Citation {
-  claim result.id.substitute_id == substitute_id and link_to(result.id, result.note) == id
-  claim is_cover_on(db, slip, result.id, result.cover)
-
-  key: BookingKey = (substitute_id, id.entry)
-  saved = access.booking(db, viewer, key) catch _ { panic("a booking is never removed") }
-  Citation {
-    id: EntryId(key),
-    cover: saved.cover_at(slip.cover_note(id.entry)),
-    slot: saved.slot_decided_by(id.number),
-    note: margin.note_at(db, key, saved, id.number, here),
-  }
-}
-
-spec fn lists(items: [Item], slot: Slot) -> Bool { items.any(item => item.slot == slot) }
-
-spec fn is_paid_by(rows: [(BookingKey, Booking)], substitute_id: Str, slot: Slot) -> Bool {
-  rows.any(row => row.0.0 == substitute_id and pays_for(row.1, slot))
 }

@@ -4,6 +4,7 @@ import ./booking { Standing }
 import ./bookings { Hours }
 import ./cast { Cast, hours, month_for, open_school, seen }
 import ./main { play }
+import ./payslip { Totals }
 import ./people
 
 with scenarios
@@ -52,7 +53,8 @@ test "hours that are moved late to another month are owed in the one that they l
 // Sam's items for March, each as the note that it links to, its day and its length in hours.
 fn sams_items(all: Cast) -> List<Text> {
   month_for(all.sam, 3).statements[0].items.map(item => {
-    "{item.note.number} {item.note.act.name}: day {item.slot.date.day}, {item.slot.minutes() / 60} h"
+    (note, slot) = (item.cited.note, item.cited.slot)
+    "{note.number} {note.act.name}: day {slot.date.day}, {slot.minutes() / 60} h"
   })
 }
 

@@ -7,8 +7,9 @@ import ../../share/words
 import ../../src/booking { Cover }
 import ../../src/bookings { EntryId }
 import ../../src/margin { MarginNote }
-import ../../src/months { AdjustmentLine, Citation, Item, Month, Statement }
+import ../../src/months { Month }
 import ../../src/payslip { Pay, Totals }
+import ../../src/statement { AdjustmentLine, Citation, Item, Statement }
 import ./entry { DisabledMark, NoteText, address_of }
 
 pub view Figures(statements: List<Statement>, is_closed: Bool) {
@@ -121,8 +122,8 @@ pub view TotalsTable(found: Month) {
 view LateLinks(items: List<Item>) {
   <div class="late-links">
     for i, item in items key i {
-      <a class="owed" href={note_address(item.id, item.note)}>
-        "{words.day(item.slot.date)}, {item.note.act.name}"
+      <a class="owed" href={note_address(item.cited.id, item.cited.note)}>
+        "{words.day(item.cited.slot.date)}, {item.cited.note.act.name}"
       </a>
     }
     if items.is_empty() { "—" }
@@ -134,7 +135,11 @@ data ItemRow { position: Int, date: time.Date, counted: Int }
 ItemRow is fields.Fields
 
 fn ItemRow.new(position: Int, item: Item) -> ItemRow {
-  ItemRow { position, date: item.slot.date, counted: item.slot.minutes() - item.overlap }
+  ItemRow {
+    position,
+    date: item.cited.slot.date,
+    counted: item.cited.slot.minutes() - item.overlap,
+  }
 }
 
 pub view ItemTable(items: List<Item>, stranded: List<EntryId>) {
@@ -158,12 +163,12 @@ pub view ItemTable(items: List<Item>, stranded: List<EntryId>) {
       match field {
         "date" => "{words.day(row.date)}"
         "hours" => <CoveredHours
-          slot={item.slot}
-          cover={item.cover}
+          slot={item.cited.slot}
+          cover={item.cited.cover}
           is_struck={item.is_owed}
-          is_stranded={stranded.has(item.id)}
+          is_stranded={stranded.has(item.cited.id)}
         />
-        "note" => <CitedNote id={item.id} note={item.note}/>
+        "note" => <CitedNote id={item.cited.id} note={item.cited.note}/>
         else => {
           <div>
             <b class.owed={item.is_owed}>{words.length(row.counted)}</b>
