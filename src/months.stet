@@ -1,8 +1,7 @@
 // A month's list, which has a statement of what each substitute is due.
-import time
-import zone
+import time { YearMonth }
+import zone { Zone }
 import server/backend { Now, Request, User }
-import server/members { Member }
 import ../share/slots { Slot }
 import ./access { Accounts, Viewer }
 import ./account
@@ -18,20 +17,18 @@ import ./payroll
 import ./payslip { Payslip }
 import ./state { BookingKey, database, State }
 import ./statement { Statement, statement_for }
-import ./statement_rules { closed_payslip, has_covers, has_row_paying, has_rows, is_right, shows }
-
-pub data Month {
-  month: time.YearMonth,
-  statements: List<Statement>,
-  closed: Closed?,
-  may_close: Bool,
+import ./statement_rules {
+  are_among, closed_payslip, has_no_addresses, has_nobody_twice, has_row_paying, has_rows,
+  has_statement_for, is_as_saved, shows_what_is_due, shows_what_was_closed,
 }
+
+pub data Month { month: YearMonth, statements: List<Statement>, closed: Closed?, may_close: Bool }
 
 // `name` is as it was signed.
 pub data Closed { name: Text, name_now: Text, at: Text }
 
 // With no month this is the current one. A substitute gets only their own statement.
-export query statements(user: User, now: Now, request: Request, chosen: time.YearMonth?) -> Month {
+export query statements(user: User, now: Now, request: Request, chosen: YearMonth?) -> Month {
   claim if succeeds { statements_in(_, _, user, now, chosen) returned result }
 
   accounts = access.accounts()
@@ -43,49 +40,20 @@ fn statements_in(
   accounts: Accounts,
   user: User,
   now: Moment,
-  chosen: time.YearMonth?,
+  chosen: YearMonth?,
 ) -> Month {
   claim succeeds == (db.school is not none)
   claim if succeeds and chosen is some(asked) { result.month == asked }
 
-  claim if succeeds and db.is_in_order() and not db.is_closed(result.month) {
-    every statement in result.statements { is_right(db, result.month, statement) }
-  }
-
-  // A closed month shows just the payslips that its closing saved.
-  claim if succeeds and db.is_closed(result.month) {
-    every statement in result.statements {
-      closed_payslip(db, statement.substitute_id, result.month) is some(slip)
-        and shows(statement, slip)
-        and has_covers(db, statement, slip)
-    }
-  }
-
-  claim if succeeds and db.is_closed(result.month) {
-    every id: Text {
-      if (user.role > 0 or id == user.id) and closed_payslip(db, id, result.month) is not none {
-        result.statements.any(statement => statement.substitute_id == id)
-      }
-    }
-  }
-
-  // Nobody who is due anything is left off the office's list, or goes without their own statement.
-  claim if succeeds and db.is_in_order() and not db.is_closed(result.month) {
-    every id: Text {
-      every slot: Slot {
-        if (user.role > 0 or id == user.id) and is_due(db, id, result.month, slot) {
-          result.statements.any(statement => statement.substitute_id == id)
-        }
-      }
-    }
-  }
-
-  // Nobody is on the list twice.
   claim if succeeds {
-    every id: Text {
-      result.statements.count(statement => statement.substitute_id == id) <= 1
+    if db.is_closed(result.month) {
+      shows_what_was_closed(db, user, result.month, result.statements)
+    } else if db.is_in_order() {
+      shows_what_is_due(db, user, result.month, result.statements)
     }
   }
+
+  claim if succeeds { has_nobody_twice(result.statements) }
 
   // A substitute never gets another's.
   claim if succeeds and db.is_in_order() and user.role == 0 {
@@ -93,66 +61,32 @@ fn statements_in(
   }
 
   // A substitute is told no address, and not whether they have a namesake.
-  claim if succeeds and user.role == 0 {
-    every statement in result.statements {
-      statement.email is none and statement.told_apart_by is none
-    }
-  }
+  claim if succeeds and user.role == 0 { has_no_addresses(result.statements) }
 
-  here = access.school_of(db).time_zone()
+  (viewer, here) = (access.viewer(user), access.school_of(db).time_zone())
   month = chosen else here.to_local(now).date.year_month()
-
-  // A closed month is read from the ledgers, whatever has since been written on its days.
-  rows = if db.is_closed(month) { [] } else { rows_for(db, user, month) }
-  viewer = access.viewer(user)
-  namesakes = names.namesakes(db, accounts, viewer)
-
-  ids = access.substitute_ids(db, viewer)
-  var found = List<Statement>()
-  for done, substitute_id in ids {
-    invariant every id: Text {
-      found.count(it => it.substitute_id == id) <= ids[..done].count(it => it == id)
-    }
-
-    invariant every it in found {
-      if db.is_closed(month) {
-        closed_payslip(db, it.substitute_id, month) is some(saved)
-          and shows(it, saved)
-          and has_covers(db, it, saved)
-      } else if db.is_in_order() {
-        is_right(db, month, it)
-      }
-    }
-
-    invariant every id in ids[..done] {
-      if db.is_closed(month) and closed_payslip(db, id, month) is not none {
-        found.any(it => it.substitute_id == id)
-      }
-    }
-
-    invariant every id in ids[..done] {
-      every slot: Slot {
-        if db.is_in_order() and not db.is_closed(month) and is_due(db, id, month, slot) {
-          found.any(it => it.substitute_id == id)
-        }
-      }
-    }
-
-    slip = payslip_of(db, viewer, substitute_id, month, rows) else continue
-    statement = statement_for(db, viewer, substitute_id, slip, here)
-    member = accounts.get(viewer, substitute_id)
-    found.push(with_account(statement, member, namesakes, rows, now, here))
+  listed = if db.is_closed(month) {
+    closed_statements(db, user, month, here)
+  } else {
+    open_statements(db, accounts, user, month, now, here)
   }
+
+  namesakes = names.namesakes(db, accounts, viewer)
+  addressed = listed.map(it => Statement {
+    ..it,
+    email: accounts.get(viewer, it.substitute_id)?.name,
+    told_apart_by: namesakes.get(it.substitute_id),
+  })
 
   Month {
     month,
-    statements: found.sorted_by(it => (it.name, it.email else "")),
+    statements: addressed.sorted_by(it => (it.name, it.email else "")),
     closed: closing_of(db, month, here),
     may_close: viewer.is_office and closing.refusal(db, month, now) is none,
   }
 }
 
-fn closing_of(db: State, month: time.YearMonth, here: zone.Zone) -> Closed? {
+fn closing_of(db: State, month: YearMonth, here: Zone) -> Closed? {
   signed = try db.closings.all().from(month.first_day()).limit(1).values().first()
   Closed {
     name: signed.name,
@@ -161,18 +95,75 @@ fn closing_of(db: State, month: time.YearMonth, here: zone.Zone) -> Closed? {
   }
 }
 
+// A closed month is read from the ledgers, whatever has since been written on its days.
+fn closed_statements(db: State, user: User, month: YearMonth, here: Zone) -> List<Statement> {
+  claim shows_what_was_closed(db, user, month, result) and has_nobody_twice(result)
+  claim result.all(statement => user.role > 0 or statement.substitute_id == user.id)
+
+  viewer = access.viewer(user)
+  ids = access.substitute_ids(db, viewer)
+  var found = List<Statement>()
+  for done, id in ids {
+    invariant are_among(found, ids[..done])
+    invariant every it in found { is_as_saved(db, month, it) }
+    invariant every it in ids[..done] {
+      closed_payslip(db, it, month) is none or has_statement_for(found, it)
+    }
+
+    payslips = access.ledger(db, viewer, id).payslips
+    slip = payslips.first_where(it => it.month == month) else continue
+    found.push(statement_for(db, viewer, id, slip, here))
+  }
+
+  found
+}
+
+// An open month is worked out from the bookings as they stand.
+fn open_statements(
+  db: State,
+  accounts: Accounts,
+  user: User,
+  month: YearMonth,
+  now: Moment,
+  here: Zone,
+) -> List<Statement> {
+  claim if db.is_in_order() { shows_what_is_due(db, user, month, result) }
+  claim has_nobody_twice(result)
+  claim result.all(statement => user.role > 0 or statement.substitute_id == user.id)
+
+  (viewer, rows) = (access.viewer(user), rows_for(db, user, month))
+  ids = access.substitute_ids(db, viewer)
+  var found = List<Statement>()
+  for done, id in ids {
+    invariant are_among(found, ids[..done])
+    invariant every it in ids[..done] {
+      every slot: Slot {
+        if db.is_in_order() and is_due(db, it, month, slot) { has_statement_for(found, it) }
+      }
+    }
+
+    slip = open_payslip(db, viewer, id, month, rows) else continue
+    member = accounts.get(viewer, id)
+    stranded = rows
+      .filter(((key, saved)) => key.0 == id and entries.is_stranded(saved, member, now, here))
+      .map(((key, _)) => EntryId(key))
+    found.push(Statement { ..statement_for(db, viewer, id, slip, here), stranded })
+  }
+
+  found
+}
+
 // This is none if they aren't on the month's list.
-fn payslip_of(
+fn open_payslip(
   db: State,
   viewer: Viewer,
   id: Str,
-  month: time.YearMonth,
+  month: YearMonth,
   rows: [(BookingKey, Booking)],
 ) -> Payslip? {
   spec is_known =
     db.is_in_order() and (viewer.is_office or viewer.id == id) and has_rows(db, id, month, rows)
-  claim if db.is_closed(month) { identical(result, closed_payslip(db, id, month)) }
-  claim if is_known and not db.is_closed(month) {
+  claim if is_known {
     if result is some(slip) {
       slip.totals.total == minutes_due(db, id, month)
         and month_rules.is_netted(slip.totals.total, slip.pay)
@@ -184,9 +175,7 @@ fn payslip_of(
     }
   }
 
-  if db.is_closed(month) {
-    access.ledger(db, viewer, id).payslips.first_where(slip => slip.month == month)
-  } else if db.is_first_open(month) {
+  if db.is_first_open(month) {
     payroll.next_payslip(month, access.bookings_of(db, viewer, id), access.ledger(db, viewer, id))
   } else {
     theirs = rows.filter(((key, _)) => key.0 == id)
@@ -201,32 +190,7 @@ fn payslip_of(
   }
 }
 
-// Adds what only the office is told. For anyone else, there's no `member`.
-fn with_account(
-  statement: Statement,
-  member: Member?,
-  namesakes: Map<Text, Text>,
-  rows: [(BookingKey, Booking)],
-  now: Moment,
-  here: zone.Zone,
-) -> Statement {
-  claim identical(result, Statement {
-    ..statement,
-    stranded: result.stranded,
-    email: result.email,
-    told_apart_by: result.told_apart_by,
-  })
-
-  claim if member is none { identical(result, statement) }
-
-  (id, email) = (statement.substitute_id, member?.name else return statement)
-  stranded = rows
-    .filter(((key, saved)) => key.0 == id and entries.is_stranded(saved, member, now, here))
-    .map(((key, _)) => EntryId(key))
-  Statement { ..statement, stranded, email, told_apart_by: namesakes.get(id) }
-}
-
-fn rows_for(db: State, user: User, month: time.YearMonth) -> List<(BookingKey, Booking)> {
+fn rows_for(db: State, user: User, month: YearMonth) -> List<(BookingKey, Booking)> {
   claim if db.is_in_order() {
     every row in result {
       book_rules.is_in_order(row.1) and (user.role > 0 or row.0.0 == user.id)

@@ -1,6 +1,7 @@
 // What a month's statements have to show. These definitions check the code in months.stet and
 // statement.stet, so they deliberately call none of it.
 import time { YearMonth }
+import server/backend { User }
 import ../share/slots { Slot }
 import ./booking { Booking }
 import ./month_rules { is_due, is_in, minutes_due, pays_for }
@@ -8,8 +9,62 @@ import ./payslip { Due, NoteId, Payslip }
 import ./state { BookingKey, State }
 import ./statement { Citation, Item, Statement }
 
+// A closed month shows just the payslips that its closing saved, and each that the user may see.
+pub spec fn shows_what_was_closed(
+  db: State,
+  user: User,
+  month: YearMonth,
+  statements: [Statement],
+) -> Bool {
+  are_as_saved = every statement in statements { is_as_saved(db, month, statement) }
+  are_as_saved and every id: Text {
+    if (user.role > 0 or id == user.id) and closed_payslip(db, id, month) is not none {
+      has_statement_for(statements, id)
+    }
+  }
+}
+
+// In an open month, nobody who is due anything is left off the office's list, or goes without their
+// own statement.
+pub spec fn shows_what_is_due(
+  db: State,
+  user: User,
+  month: YearMonth,
+  statements: [Statement],
+) -> Bool {
+  are_right = every statement in statements { is_right(db, month, statement) }
+  are_right and every id: Text {
+    every slot: Slot {
+      if (user.role > 0 or id == user.id) and is_due(db, id, month, slot) {
+        has_statement_for(statements, id)
+      }
+    }
+  }
+}
+
+pub spec fn has_statement_for(statements: [Statement], id: Str) -> Bool {
+  statements.any(statement => statement.substitute_id == id)
+}
+
+pub spec fn has_nobody_twice(statements: [Statement]) -> Bool {
+  every id: Text {
+    statements.count(statement => statement.substitute_id == id) <= 1
+  }
+}
+
+// Nobody has more statements than places in this list.
+pub spec fn are_among(statements: [Statement], ids: [Text]) -> Bool {
+  every id: Text {
+    statements.count(statement => statement.substitute_id == id) <= ids.count(it => it == id)
+  }
+}
+
+pub spec fn has_no_addresses(statements: [Statement]) -> Bool {
+  every statement in statements { statement.email is none and statement.told_apart_by is none }
+}
+
 // A statement lists just the hours that are due, and its total is how many minutes they cover.
-pub spec fn is_right(db: State, month: YearMonth, statement: Statement) -> Bool {
+spec fn is_right(db: State, month: YearMonth, statement: Statement) -> Bool {
   id = statement.substitute_id
   statement.totals.total == minutes_due(db, id, month)
     and month_rules.is_netted(statement.totals.total, statement.pay)
@@ -20,6 +75,11 @@ pub spec fn is_right(db: State, month: YearMonth, statement: Statement) -> Bool 
 
 pub spec fn has_item_for(items: [Item], slot: Slot) -> Bool {
   items.any(item => item.cited.slot == slot)
+}
+
+pub spec fn is_as_saved(db: State, month: YearMonth, statement: Statement) -> Bool {
+  slip = closed_payslip(db, statement.substitute_id, month) else return false
+  shows(statement, slip) and has_covers(db, statement, slip)
 }
 
 pub spec fn closed_payslip(db: State, id: Str, month: YearMonth) -> Payslip? {
@@ -39,8 +99,6 @@ pub spec fn shows(statement: Statement, slip: Payslip) -> Bool {
 // Each teacher and class is as it stood at a note that the payslip names, which no later note
 // changes.
 pub spec fn has_covers(db: State, statement: Statement, slip: Payslip) -> Bool {
-  opaque
-
   statement.items.all(item => is_cover_on(db, slip, item.cited))
     and statement.no_shows.all(cited => is_cover_on(db, slip, cited))
     and statement.adjustments.all(line => line.notes.all(cited => is_cover_on(db, slip, cited)))
