@@ -194,6 +194,8 @@ test "a statement lists a standing no-show as nothing, and an overruled one as o
       "Tue, Mar 2 8:00 am – 3:00 pm Mr. Reed, Math Olga marked a no-show Tue, Mar 2, 2027, 8:00 am Didn't come 0 h",
     ]
     expect tab.attribute(css(".cited"), "href") == "/entries/{id.substitute_id}/1?note=3"
+    expect tab.texts(css("del")) == ["8:00 am – 3:00 pm"] and tab.count(css("td .owed")) == 0
+    expect tab.texts(css("table:has(.cited) th button")) == ["Date"]
 
     _ = all.ink(all.sam, hours(2, 10, 15))
     all.overrule(id)

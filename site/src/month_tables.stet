@@ -2,11 +2,8 @@
 import fields
 import time
 import extra/data_table
-import ../../share/slots { Slot }
 import ../../share/words
-import ../../src/booking { Cover }
 import ../../src/bookings { EntryId }
-import ../../src/margin { MarginNote }
 import ../../src/months { Month }
 import ../../src/payslip { Pay, Totals }
 import ../../src/statement { AdjustmentLine, Citation, Item, Statement }
@@ -122,7 +119,7 @@ pub view TotalsTable(found: Month) {
 view LateLinks(items: List<Item>) {
   <div class="late-links">
     for i, item in items key i {
-      <a class="owed" href={note_address(item.cited.id, item.cited.note)}>
+      <a class="owed" href={note_address(item.cited)}>
         "{words.day(item.cited.slot.date)}, {item.cited.note.act.name}"
       </a>
     }
@@ -130,90 +127,75 @@ view LateLinks(items: List<Item>) {
   </div>
 }
 
-data ItemRow { position: Int, date: time.Date, counted: Int }
-
-ItemRow is fields.Fields
-
-fn ItemRow.new(position: Int, item: Item) -> ItemRow {
-  ItemRow {
-    position,
-    date: item.cited.slot.date,
+pub view ItemTable(items: List<Item>, stranded: List<EntryId>) {
+  live lines = items.map(item => HoursLine {
+    cited: item.cited,
     counted: item.cited.slot.minutes() - item.overlap,
-  }
+    overlap: item.overlap,
+    is_struck: item.is_owed,
+    is_owed: item.is_owed,
+    is_stranded: stranded.has(item.cited.id) and not item.is_owed,
+  })
+
+  <HoursTable lines={@lines} label="Statement" empty="No hours are in ink or owed this month."/>
 }
 
-pub view ItemTable(items: List<Item>, stranded: List<EntryId>) {
-  live rows = List.filled_by(items.size, i => ItemRow(i, items[i]))
+pub view NoShowTable(no_shows: List<Citation>) {
+  live lines = no_shows.map(cited => HoursLine { cited, counted: 0, is_struck: true })
+
+  <h2>"No-shows"</h2>
+  <HoursTable lines={@lines} label="No-shows" sorts_by_count={false}/>
+}
+
+data HoursLine {
+  cited: Citation,
+  counted: Int,
+  overlap: Int = 0,
+  is_struck: Bool,
+  is_owed: Bool = false,
+  is_stranded: Bool = false,
+}
+
+data HoursRow { position: Int, date: time.Date, counted: Int }
+
+HoursRow is fields.Fields
+
+fn HoursRow.new(position: Int, line: HoursLine) -> HoursRow {
+  HoursRow { position, date: line.cited.slot.date, counted: line.counted }
+}
+
+view HoursTable(lines: List<HoursLine>, label: Str, empty: Str = "", sorts_by_count: Bool = true) {
+  live rows = List.filled_by(lines.size, i => HoursRow(i, lines[i]))
   live columns = [
     data_table.column("date", "Date"),
     data_table.column("hours", "Hours", sortable: false, has_data: false),
     data_table.column("note", "Margin note", sortable: false, has_data: false),
-    data_table.column("counted", "Counted", numeric: true),
+    data_table.column("counted", "Counted", sortable: sorts_by_count, numeric: true),
   ]
   live table = data_table.table(@rows, row => "{row.position}", @columns, is_paged: false)
 
-  <data_table.Table
-    table={@table}
-    label="Statement"
-    empty="No hours are in ink or owed this month."
-    class="ledger"
-  >
+  <data_table.Table table={@table} label={label} empty={empty} class="ledger">
     view cell(row, field) {
-      item = items.get(row.position) else return
+      line = lines.get(row.position) else return
+      (slot, cover) = (line.cited.slot, line.cited.cover)
       match field {
         "date" => "{words.day(row.date)}"
-        "hours" => <CoveredHours
-          slot={item.cited.slot}
-          cover={item.cited.cover}
-          is_struck={item.is_owed}
-          is_stranded={stranded.has(item.cited.id)}
-        />
-        "note" => <CitedNote id={item.cited.id} note={item.cited.note}/>
+        "hours" => {
+          <div class="hours">
+            if line.is_struck { <del>{words.hours(slot)}</del> } else { {words.hours(slot)} }
+            <small>"{cover.teacher}, {cover.lesson}"</small>
+            if line.is_stranded { <DisabledMark/> }
+          </div>
+        }
+        "note" => <CitedNote cited={line.cited}/>
         else => {
           <div>
-            <b class.owed={item.is_owed}>{words.length(row.counted)}</b>
-            if item.overlap > 0 {
-              <small>"after {words.length(item.overlap)} of overlap"</small>
+            <b class.owed={line.is_owed}>{words.length(row.counted)}</b>
+            if line.overlap > 0 {
+              <small>"after {words.length(line.overlap)} of overlap"</small>
             }
           </div>
         }
-      }
-    }
-  </data_table.Table>
-}
-
-view CoveredHours(slot: Slot, cover: Cover, is_struck: Bool, is_stranded: Bool = false) {
-  <div class="hours">
-    if is_struck { <del>{words.hours(slot)}</del> } else { {words.hours(slot)} }
-    <small>"{cover.teacher}, {cover.lesson}"</small>
-    if is_stranded and not is_struck { <DisabledMark/> }
-  </div>
-}
-
-data NoShowRow { position: Int, date: time.Date }
-
-NoShowRow is fields.Fields
-
-pub view NoShowTable(no_shows: List<Citation>) {
-  live rows =
-    List.filled_by(no_shows.size, i => NoShowRow { position: i, date: no_shows[i].slot.date })
-  live columns = [
-    data_table.column("date", "Date"),
-    data_table.column("hours", "Hours", sortable: false, has_data: false),
-    data_table.column("note", "Margin note", sortable: false, has_data: false),
-    data_table.column("counted", "Counted", sortable: false, numeric: true, has_data: false),
-  ]
-  live table = data_table.table(@rows, row => "{row.position}", @columns, is_paged: false)
-
-  <h2>"No-shows"</h2>
-  <data_table.Table table={@table} label="No-shows" class="ledger">
-    view cell(row, field) {
-      missed = no_shows.get(row.position) else return
-      match field {
-        "date" => "{words.day(row.date)}"
-        "hours" => <CoveredHours slot={missed.slot} cover={missed.cover} is_struck={true}/>
-        "note" => <CitedNote id={missed.id} note={missed.note}/>
-        else => <b>{words.length(0)}</b>
       }
     }
   </data_table.Table>
@@ -249,7 +231,7 @@ pub view AdjustmentTable(lines: List<AdjustmentLine>) {
                 <small>
                   "{cited.cover.teacher}, {cited.cover.lesson}: {words.day_and_hours(cited.slot)}"
                 </small>
-                <CitedNote id={cited.id} note={cited.note}/>
+                <CitedNote cited={cited}/>
               </div>
             }
           </div>
@@ -260,11 +242,11 @@ pub view AdjustmentTable(lines: List<AdjustmentLine>) {
   </data_table.Table>
 }
 
-view CitedNote(id: EntryId, note: MarginNote) {
-  <a class="cited" href={note_address(id, note)}><NoteText note={note}/></a>
+view CitedNote(cited: Citation) {
+  <a class="cited" href={note_address(cited)}><NoteText note={cited.note}/></a>
 }
 
-fn note_address(id: EntryId, note: MarginNote) -> Href { "{address_of(id)}?note={note.number}" }
+fn note_address(cited: Citation) -> Href { "{address_of(cited.id)}?note={cited.note.number}" }
 
 fn length_or_dash(minutes: Int) -> Text {
   if minutes == 0 { "—" } else { words.length(minutes) }
