@@ -617,3 +617,37 @@ test "a month with no entries closes, and nobody is mailed" with test_tabs {
     expect month_for(all.olga, 2).closed is not none and since.outgoing_calls("MAIL").is_empty()
   })
 }
+
+test "each figure has its own heading, and sorts the list by itself" with test_tabs {
+  set_time_limit(2m)
+  play(() => {
+    var (all, id) = with_march_closed()
+    withdraw(all, id)
+    all.skip_to(5, 3)
+    all.close(4)
+    all.cancel(all.ink(all.sam, hours_on(5, 3, 10, 12)))
+    _ = all.ink(all.sam, hours_on(5, 3, 11, 14))
+    _ = all.ink(all.tia, hours_on(5, 4, 8, 18))
+    _ = all.ink(all.tia, hours_on(3, 31, 8, 13))
+
+    tab = all.olga.open_tab("/months")
+    expect tab.texts(css(".stats > div")) == [
+      "In ink 13 h", "Still owed 2 h", "Less overlap 1 h", "Total 14 h",
+      "Adjustments 5 h", "Brought forward -7 h", "Hours to pay 15 h", "Carried forward -3 h",
+    ]
+
+    // Sam has the least of each, but for what's owed and its overlap.
+    headings = tab.texts(css("th button"))[1..]
+    expect headings == [
+      "In ink", "Still owed", "Overlap", "Total",
+      "Adjustments", "Brought forward", "Hours to pay", "Carried forward",
+    ]
+    for heading in headings {
+      least = if heading is "Still owed" | "Overlap" { "Tia" } else { "Sam" }
+      for is_ascending in [true, false] {
+        tab.click(css("th button", text: heading))
+        expect (tab.texts(css("td:first-child a"))[0] == least) == is_ascending
+      }
+    }
+  })
+}

@@ -5,8 +5,9 @@ import ../../share/words
 import ../../src/account
 import ../../src/months { Closed, Month }
 import ./close_dialog { CloseDialog }
+import ./figures { Figures }
 import ./layout { Shell }
-import ./month_tables { AdjustmentTable, Figures, ItemTable, NoShowTable, TotalsTable }
+import ./month_tables { AdjustmentTable, ItemTable, NoShowTable, TotalsTable }
 import ./payroll_sheet
 
 view MonthScreen(month: time.YearMonth? = none) at "/months" in Shell {

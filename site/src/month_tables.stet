@@ -1,4 +1,4 @@
-// The figures and tables of a month's end.
+// The tables of a month's end.
 import fields
 import time
 import extra/data_table
@@ -8,81 +8,25 @@ import ../../src/months { Month }
 import ../../src/payslip { Pay, Totals }
 import ../../src/statement { AdjustmentLine, Citation, Item, Statement }
 import ./entry { DisabledMark, NoteText, address_of }
+import ./figures { Figure }
 
-pub view Figures(statements: List<Statement>, is_closed: Bool) {
-  live unanswered = statements.sum(it => it.unanswered)
-
-  <dl class="stats worked">
-    <Figure label="In ink" minutes={statements.sum(it => it.totals.inked)}/>
-    <Figure label="Still owed" minutes={statements.sum(it => it.totals.owed)} class="owed"/>
-    <Figure label="Less overlap" minutes={statements.sum(it => it.totals.overlap)}/>
-    <Figure label="Total" minutes={statements.sum(it => it.totals.total)} class="total"/>
-  </dl>
-  <dl class="stats pay">
-    <Figure label="Adjustments" minutes={statements.sum(it => it.pay.adjusted)}/>
-    <Figure label="Brought forward" minutes={statements.sum(it => it.pay.brought_forward)}/>
-    <Figure label="Hours to pay" minutes={statements.sum(it => it.pay.to_pay)} class="to-pay"/>
-    <Figure label="Carried forward" minutes={statements.sum(it => it.pay.carried_forward)}/>
-  </dl>
-  if @unanswered > 0 {
-    <p class="footnote">
-      "Not counted: {@unanswered.with_noun("entry", "entries")} "
-      if is_closed { "in pencil at the closing" } else { "still in pencil" }
-    </p>
-  }
-}
-
-view Figure(label: Str, minutes: Int, ...div) {
-  <div ...><dt>{label}</dt><dd>{words.length(minutes)}</dd></div>
-}
-
-// A table's rows are flat, so that it can sort them. `position` leads back to the statement.
-data TotalsRow {
-  position: Int,
-  name: Text,
-  inked: Int,
-  owed: Int,
-  overlap: Int,
-  total: Int,
-  adjusted: Int,
-  brought_forward: Int,
-  to_pay: Int,
-  carried_forward: Int,
-}
+// A table's row has just what it sorts by. `position` leads back to the statement.
+data TotalsRow { position: Int, name: Text, totals: Totals, pay: Pay }
 
 TotalsRow is fields.Fields
 
 fn TotalsRow.new(position: Int, statement: Statement) -> TotalsRow {
-  Totals { inked, owed, overlap, total } = statement.totals
-  Pay { adjusted, brought_forward, to_pay, carried_forward } = statement.pay
-  TotalsRow {
-    position,
-    name: statement.name,
-    inked,
-    owed,
-    overlap,
-    total,
-    adjusted,
-    brought_forward,
-    to_pay,
-    carried_forward,
-  }
+  TotalsRow { position, name: statement.name, totals: statement.totals, pay: statement.pay }
 }
+
+fn field_for(figure: Figure) -> Text { "{figure.part}.{figure.name}" }
 
 pub view TotalsTable(found: Month) {
   live rows = List.filled_by(found.statements.size, i => TotalsRow(i, found.statements[i]))
   live columns = [
     data_table.column("name", "Substitute"),
     data_table.column("notes", "Called off late", sortable: false, has_data: false),
-    data_table.column("inked", "In ink", numeric: true),
-    data_table.column("owed", "Still owed", numeric: true),
-    data_table.column("overlap", "Overlap", numeric: true),
-    data_table.column("total", "Total", numeric: true),
-    data_table.column("adjusted", "Adjustments", numeric: true),
-    data_table.column("brought_forward", "Brought forward", numeric: true),
-    data_table.column("to_pay", "Hours to pay", numeric: true),
-    data_table.column("carried_forward", "Carried forward", numeric: true),
-  ]
+  ] + Figure.all.map(figure => data_table.column(field_for(figure), figure.in_list, numeric: true))
   live table = data_table.table(@rows, row => "{row.position}", @columns, is_paged: false)
 
   <data_table.Table
@@ -102,15 +46,17 @@ pub view TotalsTable(found: Month) {
           </div>
         }
         "notes" => <LateLinks items={statement.items.filter(item => item.is_owed)}/>
-        "inked" => "{length_or_dash(row.inked)}"
-        "owed" => <span class.owed={row.owed > 0}>{length_or_dash(row.owed)}</span>
-        "overlap" => "{length_or_dash(row.overlap)}"
-        "total" => <a href={address}>{words.length(row.total)}</a>
-        "adjusted" if statement.adjustments.is_empty() => "—"
-        "adjusted" => <a href={address}>{words.length(row.adjusted)}</a>
-        "brought_forward" => "{length_or_dash(row.brought_forward)}"
-        "to_pay" => <a href={address}><b>{words.length(row.to_pay)}</b></a>
-        else => "{length_or_dash(row.carried_forward)}"
+        else => {
+          figure = Figure.all.first_where(it => field_for(it) == field) else return
+          minutes = figure.minutes_in(statement)
+          match figure {
+            :owed => <span class.owed={minutes > 0}>{length_or_dash(minutes)}</span>
+            :adjusted if statement.adjustments.is_empty() => "—"
+            :total | :adjusted => <a href={address}>{words.length(minutes)}</a>
+            :to_pay => <a href={address}><b>{words.length(minutes)}</b></a>
+            else => "{length_or_dash(minutes)}"
+          }
+        }
       }
     }
   </data_table.Table>

@@ -2,18 +2,13 @@
 import browser
 import csv
 import ../../src/months { Month }
-import ../../src/payslip { Pay, Totals }
+import ./figures { Figure }
 
 pub fn download(found: Month) {
-  var sheet = row([
-    "Substitute", "Email", "Hours in ink", "Hours still owed", "Overlap", "Total hours",
-    "Adjustments", "Brought forward", "Hours to pay", "Carried forward",
-  ])
+  var sheet = row(["Substitute", "Email"] + Figure.all.map(figure => Text(figure.on_sheet)))
   for statement in found.statements {
-    Totals { inked, owed, overlap, total } = statement.totals
-    Pay { adjusted, brought_forward, to_pay, carried_forward } = statement.pay
-    minutes = [inked, owed, overlap, total, adjusted, brought_forward, to_pay, carried_forward]
-    sheet += row([statement.name, statement.email else ""] + minutes.map(it => hours(it)))
+    figures = Figure.all.map(figure => hours(figure.minutes_in(statement)))
+    sheet += row([statement.name, statement.email else ""] + figures)
   }
 
   draft = if found.closed is none { "-draft" } else { "" }
