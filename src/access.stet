@@ -1,5 +1,6 @@
-// Who may see and do what. Queries and mutations get their rows from these functions, and don't
-// test the user themselves.
+// Who may see and do what. Queries and mutations get their rows and their answers from these
+// functions. They don't test the user themselves, other than by taking `Staff`. `State.rules` then
+// checks each change again, with tests of its own.
 import calls
 import time
 import server/backend { Staff, Tx, User }
@@ -27,17 +28,43 @@ pub fn viewer(user: User) -> Viewer {
   }
 }
 
+// A job that acts for someone, as the sample's does, has no `tx.role`, so their account decides. No
+// job acts for a head.
 pub fn author(tx: Tx) -> Viewer {
-  Viewer { id: tx.user_id, is_office: roles.is_by_office(tx), is_head: roles.is_by_head(tx) }
+  claim result.id == tx.user_id and result.is_office == state.is_by_office(tx)
+  claim result.is_head == (tx.role >= 5)
+
+  rank = max(tx.role, tx.members.get(tx.user_id)?.role else 0)
+  Viewer {
+    id: tx.user_id,
+    is_office: rank >= Role.office.rank(),
+    is_head: tx.role >= Role.head.rank(),
+  }
 }
 
-pub fn check_head(staff: Staff) {
-  if staff.role < Role.head.rank() { fail calls.forbidden("Only the head can do that.") }
+fn is_head(staff: Staff) -> Bool { viewer(User.of_staff(staff)).is_head }
+
+pub fn check_head(staff: Staff, refusal: Str = "Only the head can do that.") {
+  if not is_head(staff) { fail calls.forbidden(refusal) }
+}
+
+pub fn check_may_give_roles(staff: Staff) {
+  check_head(staff, refusal: "You aren't allowed to do that.")
+}
+
+pub fn check_may_invite(staff: Staff, role: Role) {
+  if role is not :substitute { check_may_give_roles(staff) }
+}
+
+// This is for the page's menu. It's server/members that refuses, by the same rule.
+pub fn may_change_account(staff: Staff, member: members.Member) -> Bool {
+  is_another_head = member.role == staff.role and is_head(staff) and member.id != staff.id
+  member.role < staff.role or is_another_head
 }
 
 pub fn check_may_name(staff: Staff, db: State, member_id: Str, name: Str) {
   current = db.names.get(member_id) else return
-  if name != current and db.bookings.count_under(member_id) > 0 and staff.role < Role.head.rank() {
+  if name != current and has_entries(db, member_id) and not is_head(staff) {
     fail calls.forbidden("They have entries as “{current}”, so ask the head to change their name.")
   }
 }
@@ -205,15 +232,22 @@ pub fn Accounts.get(self, viewer: Viewer, member_id: Str) -> members.Member? {
   if viewer.is_office { @all.get(member_id) } else { none }
 }
 
-// This includes those who are disabled, and anyone who has entries but is now in the office.
+// Everyone whom a substitute's name could be taken for. That includes those who are disabled, and
+// anyone who has entries but is now in the office.
 pub fn Accounts.substitutes(self, viewer: Viewer, db: State) -> List<members.Member> {
   claim viewer.is_office or result.is_empty()
 
   if not viewer.is_office { return [] }
-  @all.list().items.filter(member => {
-    member.role == Role.substitute.rank() or db.bookings.count_under(member.id) > 0
-  })
+  @all.list().items
+    .filter(member => member.role == Role.substitute.rank() or has_entries(db, member.id))
 }
+
+// Those of them whom the office has a reason to choose, either to book or to see their entries.
+pub fn Accounts.roster(self, viewer: Viewer, db: State) -> List<members.Member> {
+  @substitutes(viewer, db).filter(member => can_be_booked(member) or has_entries(db, member.id))
+}
+
+fn has_entries(db: State, member_id: Str) -> Bool { db.bookings.count_under(member_id) > 0 }
 
 pub fn check_may_offer(tx: Tx, substitute_id: Str) {
   if not author(tx).is_office { fail calls.forbidden("Only the office can offer a booking.") }

@@ -1,6 +1,6 @@
 // Signing in, and a user's own account.
 import server/backend { Password, Session, User }
-import ./roles { Role }
+import ./access
 import ./state { database, State }
 
 pub type UserName = state.UserName
@@ -11,12 +11,13 @@ pub fn name_of(db: State, user_id: Str) -> Text { db.names.get(user_id) else "" 
 pub data Me { id: Text, name: Text, school_name: Text?, is_office: Bool, is_head: Bool }
 
 export query me(user: User, db: State) -> Me {
+  viewer = access.viewer(user)
   Me {
     id: user.id,
     name: name_of(db, user.id),
     school_name: db.school?.name,
-    is_office: user.role >= Role.office.rank(),
-    is_head: user.role >= Role.head.rank(),
+    is_office: viewer.is_office,
+    is_head: viewer.is_head,
   }
 }
 

@@ -49,8 +49,7 @@ export query list(staff: Staff) -> List<Person> {
     role: roles.with_rank(member.role),
     is_invited: member.invited,
     is_disabled: member.disabled,
-    may_change: member.role < staff.role
-      or (member.role == staff.role and staff.role >= Role.head.rank() and member.id != staff.id),
+    may_change: access.may_change_account(staff, member),
     may_withdraw: member.invited and database.state().bookings.count_under(member.id) == 0,
   })
 }
@@ -67,7 +66,7 @@ data Invitation { name: UserName, email: Text, role: Role }
 
 Invitation is backend.Change {
   fn save(self, staff: Staff, edit db: State, edit tx: Tx) {
-    if @role is not :substitute { roles.check_at_least(staff.role, :head) }
+    access.check_may_invite(staff, @role)
     member = password_reset.invite(edit tx, @email, members.as_staff(staff), database)
     members.set_role(edit tx, member.id, @role.rank(), members.as_staff(staff), database)
     access.check_may_name(staff, db, member.id, @name)
@@ -93,7 +92,7 @@ export mutation rename(staff: Staff, edit db: State, id: Text, name: Edit<UserNa
 }
 
 export mutation set_role(staff: Staff, edit _db: State, edit tx: Tx, id: Text, role: Role) {
-  roles.check_at_least(staff.role, :head)
+  access.check_may_give_roles(staff)
   members.set_role(edit tx, id, role.rank(), members.as_staff(staff), database)
 }
 

@@ -5,7 +5,6 @@ import ./access { Accounts }
 import ./booking { Remark }
 import ./bookings { Version }
 import ./entries
-import ./roles
 import ./state { State }
 
 // Every export that lets a substitute name an entry. Add a case for each new one.
@@ -25,7 +24,7 @@ pub fn hides_anothers_entry(
   claim result
   claim identical(db, old db)
 
-  is_substitute = user.role == 0 and tx.user_id == user.id and not roles.is_by_office(tx)
+  is_substitute = user.role == 0 and tx.user_id == user.id and not state.is_by_office(tx)
   if not is_substitute or guess.value.id.substitute_id == user.id { return proof_only(true) }
 
   var empty = State {}

@@ -19,24 +19,19 @@ pub data Substitute {
   penciled: List<Slot>,
 }
 
-// This includes those who have left, if they have entries. It leaves out lapsed offers, and the
-// entry that the office is `changing`.
+// This leaves out lapsed offers, and the entry that the office is `changing`.
 export query on_day(
   staff: Staff,
   now: Now,
   date: time.Date,
   changing: EntryId? = none,
 ) -> List<Substitute> {
-  db = database.state()
+  (db, accounts) = (database.state(), access.accounts())
   (viewer, here) = (access.viewer(User.of_staff(staff)), access.school_of(db).time_zone())
   rows = access.bookings_between(db, viewer, date, date)
     .filter(((key, saved)) => EntryId(key) != changing and saved.is_live(now, here))
-  namesakes = names.namesakes(db, access.accounts(), viewer)
-  listed = database.members()
-    .list().items
-    .filter(member => access.can_be_booked(member) or db.bookings.count_under(member.id) > 0)
-
-  substitutes = listed.map(member => {
+  namesakes = names.namesakes(db, accounts, viewer)
+  substitutes = accounts.roster(viewer, db).map(member => {
     theirs = rows.filter(((key, row)) => key.0 == member.id and row.slot().date == date)
     Substitute {
       id: member.id,

@@ -145,7 +145,7 @@ pub State is saved_state.Stored {
     kept_signed = tx.keeps_rule("a note has its author's name and the server's time", is_signed)
     proved require kept_signed
 
-    (is_office, is_head) = (roles.is_by_office(tx), roles.is_by_head(tx))
+    (is_office, is_head) = (is_by_office(tx), is_by_head(tx))
     by_right_side = each_change(before, after, (key, _, row) => {
       book_rules.is_by_right_side(row, key.0 == tx.user_id, is_office, is_head)
     })
@@ -257,6 +257,20 @@ pub State is saved_state.Stored {
   }
 }
 
+// The rules tell a change's author's rank for themselves, since they check `access.author`. A job
+// has no `tx.role`, so the account that it acts for decides. None acts for a head.
+pub fn is_by_office(tx: saved_state.Tx) -> Bool {
+  claim result == (tx.role > 0 or (tx.members.get(tx.user_id) is some(member) and member.role > 0))
+
+  max(tx.role, tx.members.get(tx.user_id)?.role else 0) >= Role.office.rank()
+}
+
+fn is_by_head(tx: saved_state.Tx) -> Bool {
+  claim result == (tx.role >= 5)
+
+  tx.role >= Role.head.rank()
+}
+
 fn State.audit_order(self) -> Bool {
   claim result == @is_in_order()
 
@@ -332,8 +346,8 @@ pub spec fn State.has_one_fair_note(
     and book_rules.is_by_right_side(
       opened(row),
       key.0 == tx.user_id,
-      roles.is_by_office(tx),
-      roles.is_by_head(tx),
+      is_by_office(tx),
+      is_by_head(tx),
     )
     and book_rules.does_what_it_says(was, opened(row))
     and book_rules.stays_struck_out(was, opened(row))
