@@ -121,7 +121,7 @@ test "a substitute can't tell that another has been booked" with scenarios {
       reply
     })
 
-    guess = Seen.of(Version { ..cast.entry(all.tia, own).version, id: secret, edition: 2 })
+    guess = Seen.of(Version { ..cast.entry(all.tia, own).version, id: secret, decisions_seen: 2 })
     _ = all.tia.post_call(Server.entries.one(secret))
     _ = all.tia.post_call(Server.bookings.withdraw(guess, ""))
     _ = all.tia.post_call(Server.daybook.week(none, sam_id))

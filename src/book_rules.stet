@@ -76,20 +76,21 @@ pub fn is_accepted_in_time(before: Booking?, after: Booking, settings: School?) 
   (wording, accepted_at) = (was.latest.wording, after.latest.signature.at)
   (start, end) = (school.start_of(wording, here), wording.ends_at)
   (was.earlier + [was.latest]).all(note => {
-    is_penciling = note.act is :offered | :changed and note.revision == was.latest.revision
+    is_penciling =
+      note.act is :offered | :changed and note.standing_number == was.latest.standing_number
     at = note.signature.at
     not (is_penciling and (at < start <= accepted_at or at < end <= accepted_at))
   })
 }
 
-// The revision shows which acceptance a month's total counts, and when an offer was penciled.
-pub fn counts_revisions(before: Booking?, after: Booking) -> Bool {
+// The number shows which acceptance a month's total counts, and when an offer was penciled.
+pub fn numbers_each_standing(before: Booking?, after: Booking) -> Bool {
   note = after.latest
-  was = before?.latest else return note.revision == 1
+  was = before?.latest else return note.standing_number == 1
   if note.act is :remarked | :corrected {
-    note.revision == was.revision
+    note.standing_number == was.standing_number
   } else {
-    note.revision > was.revision
+    note.standing_number > was.standing_number
   }
 }
 
@@ -104,11 +105,12 @@ pub fn marks_what_is_owed(before: Booking?, after: Booking) -> Bool {
   }
 }
 
-// A month's total finds ink by its acceptance. So a booking in ink has one acceptance of its latest
-// revision, for the hours that it stands for, and any other booking has none.
+// A month's total finds ink by its acceptance. So a booking in ink has one acceptance with its
+// latest standing number, for the hours that it stands for, and any other booking has none.
 pub fn is_in_order(saved: Booking) -> Bool {
   (earlier, latest) = (saved.earlier, saved.latest)
-  acceptances = earlier.count(note => note.act is :accepted and note.revision == latest.revision)
+  acceptances =
+    earlier.count(note => note.act is :accepted and note.standing_number == latest.standing_number)
   is_inked_once = match (latest.standing, latest.act) {
     (:inked, :accepted) => acceptances == 0
     (:inked, _) => acceptances == 1
@@ -121,8 +123,9 @@ pub fn is_in_order(saved: Booking) -> Bool {
 
 // Owed hours are those of an earlier wording, so the booking is found under their date.
 fn fits(note: Note, saved: Booking) -> Bool {
-  is_current = note.revision == saved.latest.revision and note.wording == saved.latest.wording
-  if not is_current and note.revision >= saved.latest.revision { return false }
+  is_current =
+    note.standing_number == saved.latest.standing_number and note.wording == saved.latest.wording
+  if not is_current and note.standing_number >= saved.latest.standing_number { return false }
 
   owed = note.owed else return true
   note.act is not :accepted and saved.earlier.any(past => past.wording.slot == owed)

@@ -35,19 +35,21 @@ pub type Standing = penciled | inked | declined | withdrawn | canceled | no_show
 // The name is as it was at the time.
 pub data Signature { author_id: Text, name: Text, at: Moment }
 
-// `revision` counts the notes that have set the wording or the standing, which a remark or a
-// correction doesn't. `owed` has the agreed hours, if this note called them off too late or
-// overruled their no-show.
+// `standing_number` goes up each time that a note sets the standing, even from pencil to pencil. So
+// it finds the note that put the booking in its present ink or pencil. `owed` has the agreed hours,
+// if this note called them off too late or overruled their no-show.
 pub data Note {
   act: Act,
   signature: Signature,
   remark: Remark,
   wording: Wording,
   standing: Standing,
-  revision: Int,
+  standing_number: Int,
   owed: Slot?,
   corrected_to: Cover? = none,
 }
+
+pub Note is store.Row { standing_number as "revision" }
 
 // `offered_for` never changes. The present teacher and class are `cover()`.
 pub data Booking { offered_for: Cover, earlier: List<Note>, latest: Note }
@@ -70,7 +72,7 @@ pub type Refusal =
   | stale
   | not_in_pencil
   | not_in_ink
-  | closed
+  | struck_out
   | begun
   | over
   | unchanged
@@ -94,18 +96,18 @@ pub fn Booking.offered(
     remark,
     wording,
     standing: :penciled,
-    revision: 1,
+    standing_number: 1,
     owed: none,
   }
 
   Booking { offered_for: cover, earlier: [], latest }
 }
 
-// Returns the booking with one more note. `seen_edition` is the one that its author had in view.
+// Returns the booking with one more note. `decisions_seen` is how many its author had in view.
 pub fn Booking.after(
   self,
   step: Step,
-  seen_edition: Int,
+  decisions_seen: Int,
   signature: Signature,
   remark: Remark,
   here: Zone,
@@ -113,14 +115,14 @@ pub fn Booking.after(
   // An acceptance works just when it's of the latest wording, and that is still on offer.
   claim if step is :accept {
     succeeds
-      == (seen_edition == @edition()
+      == (decisions_seen == @decision_count()
         and @latest.standing is :penciled
         and not @has_lapsed(signature.at, here))
   }
 
   // A no-show is marked just on ink that has begun, and overruled just while it stands. Each needs
   // a reason.
-  spec is_argued = seen_edition == @edition() and not remark.is_blank()
+  spec is_argued = decisions_seen == @decision_count() and not remark.is_blank()
   spec has_begun = signature.at >= school.start_of(@latest.wording, here)
   claim if step is :mark_no_show {
     succeeds == (is_argued and @latest.standing is :inked and has_begun)
@@ -143,7 +145,7 @@ pub fn Booking.after(
   }
 
   // Nobody is trapped. Ink can be withdrawn from, and whatever isn't struck out can be called off.
-  claim if seen_edition == @edition() and @latest.standing is :penciled | :inked {
+  claim if decisions_seen == @decision_count() and @latest.standing is :penciled | :inked {
     match step {
       :withdraw => succeeds == (@latest.standing is :inked)
       :change(wording) => succeeds or wording.slot == @latest.wording.slot
@@ -154,7 +156,7 @@ pub fn Booking.after(
   }
 
   // An offer that has lapsed can be penciled in again, even for the same hours.
-  claim if step is :change(_) and seen_edition == @edition() {
+  claim if step is :change(_) and decisions_seen == @decision_count() {
     succeeds or not @has_lapsed(signature.at, here)
   }
 
@@ -170,7 +172,7 @@ pub fn Booking.after(
   }
 
   // Whatever someone had in view is stale after any step but a remark.
-  claim if succeeds and step is not :remark { result.edition() > seen_edition }
+  claim if succeeds and step is not :remark { result.decision_count() > decisions_seen }
 
   // After the cutoff, a substitute loses agreed hours only by withdrawing, or by a signed no-show
   // once they've begun.
@@ -188,7 +190,7 @@ pub fn Booking.after(
 
   claim if succeeds and book_rules.is_in_order(self) { book_rules.is_in_order(result) }
 
-  if seen_edition != @edition() { fail Refusal.stale }
+  if decisions_seen != @decision_count() { fail Refusal.stale }
   if @refusal(step, signature.at, here) is some(refusal) { fail refusal }
   if step is :mark_no_show | :overrule and remark.is_blank() { fail Refusal.no_reason }
 
@@ -198,7 +200,11 @@ pub fn Booking.after(
     remark,
     wording: if step is :change(wording) { wording } else { @latest.wording },
     standing: standing_after(step) else @latest.standing,
-    revision: if step is :remark | :correct(_) { @latest.revision } else { @latest.revision + 1 },
+    standing_number: if step is :remark | :correct(_) {
+      @latest.standing_number
+    } else {
+      @latest.standing_number + 1
+    },
     owed: @owed_by(step, signature.at),
     corrected_to: if step is :correct(cover) { cover } else { none },
   }
@@ -240,7 +246,7 @@ pub fn Booking.refusal(self, step: Step, now: Moment, here: Zone) -> Refusal? {
     :mark_no_show if standing is not :inked => :not_agreed
     :mark_no_show if now < school.start_of(@latest.wording, here) => :not_begun
     :overrule if standing is not :no_show => :not_a_no_show
-    :change(_) | :correct(_) | :cancel if standing is not :penciled | :inked => :closed
+    :change(_) | :correct(_) | :cancel if standing is not :penciled | :inked => :struck_out
     :change(wording) if wording.slot == @slot() and not @has_lapsed(now, here) => :unchanged
     :correct(cover) if cover == @cover() => :same_cover
     else => none
@@ -255,8 +261,8 @@ pub fn Booking.note(self, number: Int) -> read Note {
   if number == @earlier.size + 1 { @latest } else { @earlier[number - 1] }
 }
 
-// This counts the notes that aren't just remarks, so it shows whether a view is stale.
-pub fn Booking.edition(self) -> Int {
+// Every note but a remark is a decision, and a view is stale if it has missed one.
+pub fn Booking.decision_count(self) -> Int {
   @earlier.count(note => note.act is not :remarked) + (if @latest.act is :remarked { 0 } else { 1 })
 }
 
@@ -339,7 +345,7 @@ pub fn Booking.is_live(self, now: Moment, here: Zone) -> Bool {
 fn Booking.was_penciled_before(self, limit: Moment) -> Bool {
   @notes().any(note => {
     note.act is :offered | :changed
-      and note.revision == @latest.revision
+      and note.standing_number == @latest.standing_number
       and note.signature.at < limit
   })
 }

@@ -16,7 +16,7 @@ fn offered_at(at: Moment) -> Booking {
 
 fn then(booking: Booking, step: Step, at: Moment) -> Booking {
   signature = Signature { author_id: "", name: "", at }
-  booking.after(step, booking.edition(), signature, "", new_york().time_zone())
+  booking.after(step, booking.decision_count(), signature, "", new_york().time_zone())
 }
 
 fn inked() -> Booking { then(offered_at(monday()), :accept, monday()) }
@@ -80,7 +80,11 @@ test "a step that doesn't suit how the booking stands is refused" {
   expect then(inked(), :change(full_day()), monday()) fails Refusal.unchanged
 
   canceled = then(inked(), :cancel, monday())
-  expect then(canceled, each(Step.cancel, Step.change(next_week())), monday()) fails Refusal.closed
+  expect then(
+    canceled,
+    each(Step.cancel, Step.change(next_week())),
+    monday(),
+  ) fails Refusal.struck_out
 }
 
 test "a booking that's canceled, declined or withdrawn from takes only remarks" {
@@ -93,14 +97,14 @@ test "a booking that's canceled, declined or withdrawn from takes only remarks" 
 
   remarked = then(struck, :remark, monday())
   expect remarked.latest.standing == struck.latest.standing
-  for closed in [struck, remarked] {
+  for ended in [struck, remarked] {
     for step in [Step.cancel, :change(next_week()), :change(full_day()), :correct(art())] {
-      expect then(closed, step, monday()) fails Refusal.closed
+      expect then(ended, step, monday()) fails Refusal.struck_out
     }
 
-    expect then(closed, :accept, monday()) fails Refusal.not_in_pencil
-    expect then(closed, :decline, monday()) fails Refusal.not_in_pencil
-    expect then(closed, :withdraw, monday()) fails Refusal.not_in_ink
+    expect then(ended, :accept, monday()) fails Refusal.not_in_pencil
+    expect then(ended, :decline, monday()) fails Refusal.not_in_pencil
+    expect then(ended, :withdraw, monday()) fails Refusal.not_in_ink
   }
 }
 

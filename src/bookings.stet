@@ -20,16 +20,16 @@ pub fn EntryId.key(self) -> BookingKey { (@substitute_id, @number) }
 // What someone had in view when they decided on a booking's hours. It's stale once any note but a
 // remark has been written, or `would_be_owed` has changed. That's for the office, whose decision to
 // call a booking off depends on whether the cutoff has passed, and for a head who may overrule.
-pub data Version { id: EntryId, edition: Int, slot: Slot, would_be_owed: Bool }
+pub data Version { id: EntryId, decisions_seen: Int, slot: Slot, would_be_owed: Bool }
 
 // The same for a correction. That costs nothing on either side of the cutoff, so only a note makes
 // this stale.
-pub data CoverVersion { id: EntryId, edition: Int }
+pub data CoverVersion { id: EntryId, decisions_seen: Int }
 
 pub fn version(viewer: Viewer, key: BookingKey, saved: Booking, now: Moment) -> Version {
   Version {
     id: EntryId(key),
-    edition: saved.edition(),
+    decisions_seen: saved.decision_count(),
     slot: saved.slot(),
     would_be_owed: would_owe(viewer, key, saved, :cancel, now)
       or would_owe(viewer, key, saved, :overrule, now),
@@ -86,9 +86,12 @@ export mutation correct(
   remark: Remark,
 ) {
   spec key = seen.value.id.key()
-  claim if (old db).booking_at(key)?.edition() != seen.value.edition { identical(db, old db) }
+  claim if (old db).booking_at(key)?.decision_count() != seen.value.decisions_seen {
+    identical(db, old db)
+  }
+
   claim if succeeds {
-    (old db).booking_at(key)?.edition() == seen.value.edition
+    (old db).booking_at(key)?.decision_count() == seen.value.decisions_seen
       and db.booking_at(key)?.cover() == cover
   }
 
@@ -104,9 +107,9 @@ export mutation correct(
   }
 
   id = seen.value.id
-  edition = access.booking(db, access.author(tx), id.key()).edition()
-  seen.check_unchanged(CoverVersion { id, edition }, register.explain(:stale))
-  register.take_step(edit db, tx, id.key(), seen.value.edition, :correct(cover), remark)
+  decisions_seen = access.booking(db, access.author(tx), id.key()).decision_count()
+  seen.check_unchanged(CoverVersion { id, decisions_seen }, register.explain(:stale))
+  register.take_step(edit db, tx, id.key(), seen.value.decisions_seen, :correct(cover), remark)
   notices.tell_substitute(db, edit tx, id.key())
 }
 
@@ -142,7 +145,7 @@ export mutation accept(edit db: State, edit tx: Tx, seen: Seen<Version>) {
   spec key = seen.value.id.key()
 
   // A stale acceptance is refused, and a refusal changes nothing.
-  claim if (old db).booking_at(key)?.edition() != seen.value.edition { fails }
+  claim if (old db).booking_at(key)?.decision_count() != seen.value.decisions_seen { fails }
   claim if fails { identical(db, old db) }
 
   // Nobody is inked into hours or a class other than those that they were looking at.
@@ -169,7 +172,7 @@ spec fn is_on_offer(db: State, shown: Version, now: Moment) -> Bool {
   latest = saved.latest
   start = school.start_of(latest.wording, settings.time_zone())
   is_late_arrival = every note in saved.earlier + [latest] {
-    note.revision != latest.revision or note.signature.at >= start
+    note.standing_number != latest.standing_number or note.signature.at >= start
   }
 
   is_free = every other: BookingKey {
@@ -178,7 +181,7 @@ spec fn is_on_offer(db: State, shown: Version, now: Moment) -> Bool {
     }
   }
 
-  is_latest = shown.edition == saved.edition() and shown.slot == latest.wording.slot
+  is_latest = shown.decisions_seen == saved.decision_count() and shown.slot == latest.wording.slot
   is_latest
     and not shown.would_be_owed
     and latest.standing is :penciled
@@ -210,14 +213,18 @@ export mutation add_remark(edit db: State, edit tx: Tx, id: EntryId, remark: Rem
     fail calls.invalid("There's no room for more of your remarks here.")
   }
 
-  register.take_step(edit db, tx, id.key(), saved.edition(), :remark, remark)
+  register.take_step(edit db, tx, id.key(), saved.decision_count(), :remark, remark)
 }
 
 fn decide(edit db: State, tx: Tx, seen: Seen<Version>, step: Step, remark: Remark) {
   spec was = (old db).booking_at(seen.value.id.key())
 
   // Every decision, and not just an acceptance, is refused unless it's about the latest wording.
-  claim if fails { identical(db, old db) } else { was?.edition() == seen.value.edition }
+  claim if fails {
+    identical(db, old db)
+  } else {
+    was?.decision_count() == seen.value.decisions_seen
+  }
 
   // The office is never left owing hours that it wasn't warned of.
   claim if succeeds and db.booking_at(seen.value.id.key())?.latest.owed is not none {
@@ -226,12 +233,13 @@ fn decide(edit db: State, tx: Tx, seen: Seen<Version>, step: Step, remark: Remar
 
   (author, key) = (access.author(tx), seen.value.id.key())
   current = version(author, key, access.booking(db, author, key), tx.now)
-  is_same_wording = current.edition == seen.value.edition and current.slot == seen.value.slot
+  is_same_wording =
+    current.decisions_seen == seen.value.decisions_seen and current.slot == seen.value.slot
   seen.check_unchanged(
     current,
     if is_same_wording { cutoff_passed } else { register.explain(:stale) },
   )
-  register.take_step(edit db, tx, key, seen.value.edition, step, remark)
+  register.take_step(edit db, tx, key, seen.value.decisions_seen, step, remark)
 }
 
 const cutoff_passed = "The cutoff has passed since you looked, so the agreed hours would still be owed. Nothing was saved."

@@ -90,7 +90,7 @@ pub fn seen(person: TestClient, id: EntryId) -> Seen<Version> { Seen.of(entry(pe
 
 // The part of a view that's sent with a correction.
 pub fn for_cover(shown: Seen<Version>) -> Seen<CoverVersion> {
-  Seen.of(CoverVersion { id: shown.value.id, edition: shown.value.edition })
+  Seen.of(CoverVersion { id: shown.value.id, decisions_seen: shown.value.decisions_seen })
 }
 
 pub fn accept(substitute: TestClient, id: EntryId) {

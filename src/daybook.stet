@@ -74,7 +74,7 @@ fn offers_in(db: State, accounts: Accounts, user: User, now: Moment) -> List<Ent
 
   viewer = access.viewer(user)
   listed = entries.shown(db, accounts, viewer, now, access.penciled_bookings(db, viewer))
-  in_order(listed.filter(entry => entry.may_answer or entry.may_call_off))
+  in_order(listed.filter(entry => entry.may_answer or entry.may_manage))
 }
 
 fn pages_for(dates: [time.Date], listed: [Entry]) -> List<Day> {

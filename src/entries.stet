@@ -12,7 +12,8 @@ import ./bookings { EntryId, Version }
 import ./margin { Line }
 import ./state { BookingKey, database, State }
 
-// For an entry in pencil, `clash` has any inked hours that stop it from being accepted.
+// For an entry in pencil, `clash` has any inked hours that stop it from being accepted. Whoever
+// `may_manage` an entry may change, correct or cancel it, even if its offer has lapsed.
 pub data Entry {
   key id: EntryId,
   version: Version,
@@ -27,7 +28,7 @@ pub data Entry {
   lines: List<Line>,
   may_answer: Bool,
   may_withdraw: Bool,
-  may_call_off: Bool,
+  may_manage: Bool,
   may_mark_no_show: Bool,
   may_overrule: Bool,
 }
@@ -70,7 +71,7 @@ pub fn shown(
     lines: margin.lines(db, key, saved, here),
     may_answer: is_open_to(viewer, key, saved, :accept, now, here),
     may_withdraw: is_open_to(viewer, key, saved, :withdraw, now, here),
-    may_call_off: is_open_to(viewer, key, saved, :cancel, now, here),
+    may_manage: is_open_to(viewer, key, saved, :cancel, now, here),
     may_mark_no_show: is_open_to(viewer, key, saved, :mark_no_show, now, here),
     may_overrule: is_open_to(viewer, key, saved, :overrule, now, here),
   })

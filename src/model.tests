@@ -1,5 +1,8 @@
-// Plays a few days of a school's life on the server and in a plain book, and compares the two. The
-// plain book is written from NOTES.md, in whole hours, and calls none of the server's logic.
+// Four searches play generated steps on the server and in a plain book. They compare a few days of
+// entries and statements, what the forms say of who is free, and a term of closings and pay. The
+// last tries to close a month on each earlier look at it.
+//
+// The plain book is written from NOTES.md, in whole hours, and calls none of the server's logic.
 import calls { Edit, Seen }
 import random
 import test_tabs { BrowserTab, css }

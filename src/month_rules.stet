@@ -199,7 +199,9 @@ pub spec fn is_note_behind(saved: Booking, number: Int, slot: Slot, is_owed: Boo
   note = (saved.earlier + [saved.latest]).get(number - 1) else return false
   if is_owed { return note.owed == slot }
 
-  note.act is :accepted and note.revision == saved.latest.revision and note.wording.slot == slot
+  note.act is :accepted
+    and note.standing_number == saved.latest.standing_number
+    and note.wording.slot == slot
 }
 
 // A month's minutes are numbered from midnight on its first day.

@@ -225,13 +225,13 @@ fn adjustments_before(
 fn notes_between(was: [Due], now: [Due], theirs: [(BookingKey, Booking)]) -> List<NoteId> {
   (before, after) = (was.map(due => due.note), now.map(due => due.note))
   added = after.filter(note => not before.has(note))
-  ended = before.filter(note => not after.has(note)).map(note => next_decision(note, theirs))
+  ended = before.filter(note => not after.has(note)).map(note => note_that_ended(note, theirs))
   Set.of(added + ended).keys().sorted_by(note => (note.entry, note.number))
 }
 
 // What's owed stays owed, so only ink is ever gone, and the next note that isn't a remark or a
 // correction ended it.
-fn next_decision(acceptance: NoteId, theirs: [(BookingKey, Booking)]) -> NoteId {
+fn note_that_ended(acceptance: NoteId, theirs: [(BookingKey, Booking)]) -> NoteId {
   (_, saved) = theirs.first_where(((key, _)) => key.1 == acceptance.entry)
     else panic("a booking is never removed")
   later =
@@ -342,12 +342,12 @@ fn dues_of(entry: Int, saved: Booking) -> List<Due> {
     invariant every past in notes[..index] {
       if past.owed is some(owed) {
         lists(dues, owed)
-      } else if past.act is :accepted and past.revision == saved.latest.revision {
+      } else if past.act is :accepted and past.standing_number == saved.latest.standing_number {
         lists(dues, past.wording.slot)
       }
     }
 
-    still_stands = note.act is :accepted and note.revision == saved.latest.revision
+    still_stands = note.act is :accepted and note.standing_number == saved.latest.standing_number
     if not still_stands and note.owed is none { continue }
 
     dues.push(Due {

@@ -30,13 +30,13 @@ pub fn take_step(
   edit db: State,
   tx: Tx,
   key: BookingKey,
-  seen_edition: Int,
+  decisions_seen: Int,
   step: Step,
   remark: Remark,
 ) {
   claim if fails { identical(db, old db) } else { db.has_one_fair_note(old db, key, tx) }
   claim if (old db).has_no_double_booking() { db.has_no_double_booking() }
-  claim if succeeds { (old db).booking_at(key)?.edition() == seen_edition }
+  claim if succeeds { (old db).booking_at(key)?.decision_count() == decisions_seen }
   claim if succeeds and step is :accept { db.inked_at(key) == (old db).booking_at(key)?.slot() }
   claim if succeeds and step is :correct(cover) { db.booking_at(key)?.latest.corrected_to == cover }
 
@@ -45,7 +45,7 @@ pub fn take_step(
   if not access.may_take(author, key, step) { fail calls.forbidden(whose_step(step)) }
 
   here = access.school_of(db).time_zone()
-  written = saved.after(step, seen_edition, signature(db, tx), remark, here) catch refusal {
+  written = saved.after(step, decisions_seen, signature(db, tx), remark, here) catch refusal {
     fail calls.invalid(explain(refusal))
   }
 
@@ -106,7 +106,7 @@ pub table explain(refusal: Refusal) -> Str {
   :stale         => "This booking has changed since you saw it, so nothing was saved. Read it again."
   :not_in_pencil => "This booking isn't in pencil, so there's nothing to answer."
   :not_in_ink    => "This booking isn't in ink, so there's nothing to withdraw from."
-  :closed        => "This booking has been struck out. Offer a new one instead."
+  :struck_out    => "This booking has been struck out. Offer a new one instead."
   :begun         => "Those hours have begun, so the offer has lapsed. To work them, ask the office to pencil it in again."
   :over          => "Those hours are over, so the offer has lapsed. If you worked them, tell the office."
   :unchanged     => "That's the date and the hours that it already has."

@@ -175,9 +175,10 @@ pub State is saved_state.Stored {
     kept_fair = tx.keeps_rule("a no-show has begun, and each note on it has a reason", is_fair)
     proved require kept_fair
 
-    is_counted = each_change(before, after, (_, was, row) => book_rules.counts_revisions(was, row))
+    is_counted =
+      each_change(before, after, (_, was, row) => book_rules.numbers_each_standing(was, row))
     kept_counted =
-      tx.keeps_rule("each note but a remark or a correction is a new revision", is_counted)
+      tx.keeps_rule("each note but a remark or a correction has a new standing number", is_counted)
     proved require kept_counted
 
     marks_owed =
@@ -353,7 +354,7 @@ pub spec fn State.has_one_fair_note(
     and book_rules.stays_struck_out(was, opened(row))
     and book_rules.is_accepted_in_time(was, opened(row), @school)
     and book_rules.is_fair_to_no_shows(opened(row), @school)
-    and book_rules.counts_revisions(was, opened(row))
+    and book_rules.numbers_each_standing(was, opened(row))
     and book_rules.marks_what_is_owed(was, opened(row))
     and (book_rules.is_in_order(opened(row))
       or (was is some(saved) and not book_rules.is_in_order(saved)))

@@ -61,7 +61,7 @@ fn broken_between(before: State, after: State, user_id: Str, now: Moment) -> Tex
 // The same for a step on one of Sam's bookings, whose result is then tampered with.
 fn broken_by_step(user_id: Str, number: Int, step: Step, tamper: fn(edit Booking)) -> Text {
   stored = sample_state().bookings.get(("sam", number)) else panic("Sam has five")
-  var row = opened(stored).after(step, opened(stored).edition(), signed(user_id), "", here())
+  var row = opened(stored).after(step, opened(stored).decision_count(), signed(user_id), "", here())
   tamper(edit row)
   broken_by(user_id, current => current.bookings.put(("sam", number), Private("sam", row)))
 }
@@ -71,7 +71,7 @@ fn broken_by_note(user_id: Str, number: Int, act: Act, standing: Standing) -> Te
   broken_by_step(user_id, number, :remark, row => {
     row.latest.act = act
     row.latest.standing = standing
-    row.latest.revision += 1
+    row.latest.standing_number += 1
   })
 }
 
@@ -205,7 +205,13 @@ fn broken_by_no_show(
     before.bookings.put(("sam", 1), Private("sam", row))
   }
 
-  row = row.after(step, row.edition(), Signature { ..signed(user_id), at: start }, "Why", here())
+  row = row.after(
+    step,
+    row.decision_count(),
+    Signature { ..signed(user_id), at: start },
+    "Why",
+    here(),
+  )
   row.latest.signature.at = start + from_start
   tamper(edit row.latest)
   var after = copy before
@@ -243,12 +249,14 @@ test "only ink is a no-show, which stays struck out, and is owed just if it's ov
   expect broken == "what's struck out stays struck out"
 }
 
-test "a change can't keep its revision, and a remark or a correction can't have a new one" {
-  rule = "each note but a remark or a correction is a new revision"
+test "a change can't keep its standing number, and a remark or a correction can't have a new one" {
+  rule = "each note but a remark or a correction has a new standing number"
   other = new_york().wording_for(slot_on(4, 8, 15))
-  expect broken_by_step("olga", 2, :change(other), row => { row.latest.revision -= 1 }) == rule
-  expect broken_by_step("olga", 1, :remark, row => { row.latest.revision += 1 }) == rule
-  expect broken_by_step("olga", 1, :correct(art()), row => { row.latest.revision += 1 }) == rule
+  expect broken_by_step("olga", 2, :change(other), row => { row.latest.standing_number -= 1 })
+    == rule
+  expect broken_by_step("olga", 1, :remark, row => { row.latest.standing_number += 1 }) == rule
+  expect broken_by_step("olga", 1, :correct(art()), row => { row.latest.standing_number += 1 })
+    == rule
 }
 
 fn art() -> Cover { Cover { teacher: "Ms. Cole", lesson: "Art" } }

@@ -15,7 +15,7 @@ pub fn Decision.is_open(self, entry: Entry) -> Bool {
   match self {
     :decline => entry.may_answer
     :withdraw => entry.may_withdraw
-    :change | :correct | :cancel => entry.may_call_off
+    :change | :correct | :cancel => entry.may_manage
     :no_show => entry.may_mark_no_show
     :overrule => entry.may_overrule
   }

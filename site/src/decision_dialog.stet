@@ -101,7 +101,8 @@ view ChangeForm(entry: Entry, on.close) {
 }
 
 view CorrectForm(entry: Entry, on.close) {
-  live shown = calls.deciding_on(CoverVersion { id: entry.id, edition: entry.version.edition })
+  live shown =
+    calls.deciding_on(CoverVersion { id: entry.id, decisions_seen: entry.version.decisions_seen })
   var teacher: Text = entry.cover.teacher
   var lesson: Text = entry.cover.lesson
 
