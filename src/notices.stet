@@ -8,6 +8,7 @@ import time
 import server/backend { Tx }
 import server/jobs
 import server/mail
+import server/members { Member }
 import ../share/words
 import ./access
 import ./booking { Booking, Signature }
@@ -17,18 +18,41 @@ import ./payslip { Payslip }
 import ./school { School }
 import ./state { BookingKey, database, State }
 
-// It's for the substitute, unless `clerk_id` names someone in the office. It links to their entry
-// with this `number`, or else to their statement for `month`.
-data Notice {
+// A mail about one substitute, as it waits in the queue.
+data Notice { substitute_id: Text, kind: Kind, subject: Text, text: Text }
+
+// An `entry` is the number of one of that substitute's bookings.
+type Kind =
+  | note_for_substitute(entry: Int)
+  | note_for_clerk(clerk_id: Text, entry: Int)
+  | closing(month: time.YearMonth)
+
+Notice is Json {
+  is_saved = true
+  version = 2
+
+  fn upgrade(take old: NoticeV1) -> Notice {
+    kind: Kind = match (old.number, old.clerk_id) {
+      (some(entry), none) => :note_for_substitute(entry)
+      (some(entry), some(clerk_id)) => :note_for_clerk(clerk_id, entry)
+      (none, _) => :closing(old.month else never)
+    }
+
+    Notice { substitute_id: old.substitute_id, kind, subject: old.subject, text: old.text }
+  }
+}
+
+// Earlier releases queued these. One that wasn't about an entry was about a month.
+data NoticeV1 {
   substitute_id: Text,
   number: Int?,
   subject: Text,
   text: Text,
   clerk_id: Text? = none,
   month: time.YearMonth? = none,
-}
+} where number is not none or month is not none
 
-Notice is Json { is_saved = true }
+NoticeV1 is Json
 
 data Notices {}
 
@@ -48,7 +72,12 @@ pub fn tell_substitute(db: State, edit tx: Tx, key: BookingKey) {
 
   subject = "{what}: {words.day_and_hours(saved.slot())}"
   text = describe(saved, access.school_of(db))
-  Notices {}.add(edit tx, key.0, Notice { substitute_id: key.0, number: key.1, subject, text })
+  Notices {}.add(edit tx, key.0, Notice {
+    substitute_id: key.0,
+    kind: :note_for_substitute(key.1),
+    subject,
+    text,
+  })
 }
 
 // The same, for a decline or a withdrawal.
@@ -57,7 +86,7 @@ pub fn tell_office(db: State, edit tx: Tx, key: BookingKey) {
   subject = "Booking {saved.latest.standing.name}: {words.day_and_hours(saved.slot())}"
   text = describe(saved, access.school_of(db))
   for clerk in tx.members.list().items.filter(member => access.gets_office_mail(member)) {
-    notice = Notice { substitute_id: key.0, number: key.1, subject, text, clerk_id: clerk.id }
+    notice = Notice { substitute_id: key.0, kind: :note_for_clerk(clerk.id, key.1), subject, text }
     Notices {}.add(edit tx, clerk.id, notice)
   }
 }
@@ -78,10 +107,9 @@ pub fn tell_pay(db: State, edit tx: Tx, substitute_id: Str, slip: Payslip, close
   (subject, text) = ("{month} is closed: {to_pay} to pay", lines.join("\n\n"))
   Notices {}.add(edit tx, "closing", Notice {
     substitute_id,
-    number: none,
+    kind: :closing(slip.month),
     subject,
     text,
-    month: slip.month,
   })
 }
 
@@ -129,21 +157,16 @@ fn describe(saved: Booking, school: School) -> Text {
 pub fn send_queued() { Notices {}.run_calls(database, :one_peer, job => send(job)) }
 
 fn send(job: jobs.Job<Notice>) {
-  Notice { substitute_id, number, subject, text, clerk_id, month } = job.value
-  member = database.members().get(clerk_id else substitute_id) else return
-  if member.disabled { return }
-
-  // A clerk who was made a substitute while this waited mustn't hear of another's entry.
-  if clerk_id is not none and not access.gets_office_mail(member) { return }
-
+  Notice { substitute_id, kind, subject, text } = job.value
+  member = recipient(job.value) else return
   address =
     smtp.Address.parse_international(member.name) else fail jobs.give_up(error.other("bad address"))
   mailer = mail_settings.mailer()
   site = mail_settings.site_url()
-  link: Href = match (number, month) {
-    (some(entry), _) => "{site}/entries/{substitute_id}/{entry}"
-    (none, some(closed)) => "{site}/months/{substitute_id}?month={closed}"
-    (none, none) => site
+  link: Href = match kind {
+    :note_for_substitute(entry) | :note_for_clerk(_, entry) =>
+      "{site}/entries/{substitute_id}/{entry}"
+    :closing(month) => "{site}/months/{substitute_id}?month={month}"
   }
 
   message = smtp.Mail {
@@ -155,5 +178,17 @@ fn send(job: jobs.Job<Notice>) {
 
   with mail.Transport = mailer.relay {
     jobs.require_sent(mail.try_send(job.idempotency_key, message))
+  }
+}
+
+// This is none if they shouldn't get it after all. A clerk who was made a substitute while it
+// waited mustn't hear of another's entry.
+fn recipient(notice: Notice) -> Member? {
+  if notice.kind is :note_for_clerk(clerk_id, _) {
+    clerk = try database.members().get(clerk_id)
+    if access.gets_office_mail(clerk) { clerk } else { none }
+  } else {
+    substitute = try database.members().get(notice.substitute_id)
+    if substitute.disabled { none } else { substitute }
   }
 }

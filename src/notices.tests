@@ -193,8 +193,14 @@ test "each kind of mail outlasts an outage and a restart, and goes out once" wit
   })
 }
 
-test "a notice that an earlier release queued is still for its substitute" {
-  queued = `{"substitute_id":"sam","number":1,"subject":"Booking offered","text":"Hello"}`
-  notice = json.decode_saved<Notice>(queued)
-  expect notice.clerk_id is none and notice.number == 1
+test "each kind of notice that an earlier release queued is read as that kind" {
+  (fields, kind) = each(
+    (`"number":2`, Kind.note_for_substitute(2)),
+    (`"number":2,"clerk_id":"olga"`, Kind.note_for_clerk("olga", 2)),
+    (`"month":"2027-03"`, Kind.closing(cast.in_2027(3))),
+  )
+
+  queued = `{"substitute_id":"sam","subject":"News","text":"Hello",` + fields + "}"
+  expect json.decode_saved<Notice>(queued)
+    == Notice { substitute_id: "sam", kind, subject: "News", text: "Hello" }
 }
