@@ -60,7 +60,7 @@ export mutation offer(
 ) -> EntryId {
   wording = wording_for(access.school_of(db), hours, tx.now)
   key = register.offer(edit db, tx, substitute_id, cover, wording, remark)
-  notices.tell_substitute(db, edit tx, key)
+  notices.tell_of_note(db, edit tx, key)
   EntryId(key)
 }
 
@@ -74,7 +74,7 @@ export mutation change(
 ) {
   wording = wording_for(access.school_of(db), hours, tx.now)
   decide(edit db, tx, seen, :change(wording), remark)
-  notices.tell_substitute(db, edit tx, seen.value.id.key())
+  notices.tell_of_note(db, edit tx, seen.value.id.key())
 }
 
 export mutation correct(
@@ -110,12 +110,12 @@ export mutation correct(
   decisions_seen = access.booking(db, access.author(tx), id.key()).decision_count()
   seen.check_unchanged(CoverVersion { id, decisions_seen }, register.explain(:stale))
   register.take_step(edit db, tx, id.key(), seen.value.decisions_seen, :correct(cover), remark)
-  notices.tell_substitute(db, edit tx, id.key())
+  notices.tell_of_note(db, edit tx, id.key())
 }
 
 export mutation cancel(_: Staff, edit db: State, edit tx: Tx, seen: Seen<Version>, remark: Remark) {
   decide(edit db, tx, seen, :cancel, remark)
-  notices.tell_substitute(db, edit tx, seen.value.id.key())
+  notices.tell_of_note(db, edit tx, seen.value.id.key())
 }
 
 export mutation mark_no_show(
@@ -126,7 +126,7 @@ export mutation mark_no_show(
   remark: Remark,
 ) {
   decide(edit db, tx, seen, :mark_no_show, remark)
-  notices.tell_substitute(db, edit tx, seen.value.id.key())
+  notices.tell_of_note(db, edit tx, seen.value.id.key())
 }
 
 export mutation overrule(
@@ -138,7 +138,7 @@ export mutation overrule(
 ) {
   access.check_head(staff)
   decide(edit db, tx, seen, :overrule, remark)
-  notices.tell_substitute(db, edit tx, seen.value.id.key())
+  notices.tell_of_note(db, edit tx, seen.value.id.key())
 }
 
 export mutation accept(edit db: State, edit tx: Tx, seen: Seen<Version>) {
@@ -191,12 +191,12 @@ spec fn is_on_offer(db: State, shown: Version, now: Moment) -> Bool {
 
 export mutation decline(edit db: State, edit tx: Tx, seen: Seen<Version>, remark: Remark) {
   decide(edit db, tx, seen, :decline, remark)
-  notices.tell_office(db, edit tx, seen.value.id.key())
+  notices.tell_of_note(db, edit tx, seen.value.id.key())
 }
 
 export mutation withdraw(edit db: State, edit tx: Tx, seen: Seen<Version>, remark: Remark) {
   decide(edit db, tx, seen, :withdraw, remark)
-  notices.tell_office(db, edit tx, seen.value.id.key())
+  notices.tell_of_note(db, edit tx, seen.value.id.key())
 }
 
 // Nothing is ever removed, so this keeps one person from filling the server with remarks.

@@ -73,6 +73,7 @@ test "a substitute declines one booking, and withdraws late from another, which 
     tab.click("Withdraw Sam, Mon, Mar 1, 8:00 am – 3:00 pm")
     tab.click("Withdraw from it")
     expect tab.texts(css(".standing")) == ["Withdrawn", "Declined"]
+    expect tab.texts(css("li:last-child .signature span")) == ["Sam withdrew", "Sam declined"]
     expect tab.count(css(".ink del")) == 1 and tab.count(css(".pencil del")) == 1
     expect tab.texts(css("q")) == ["Dentist"] and tab.count(css(".stamp")) == 0
   })

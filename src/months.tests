@@ -201,6 +201,7 @@ test "a statement lists a standing no-show as nothing, and an overruled one as o
     all.overrule(id)
     tab.reload()
     expect tab.texts(css(".signature span")) == ["Sam accepted", "Hal overruled the no-show"]
+    expect all.olga.open_tab("/months").texts(css(".late-links a")) == ["Tue, Mar 2, overruled"]
     expect cast.sheet(all.olga, 3).1 == ["Sam 5.00,7.00,5.00,7.00,0.00,0.00,7.00,0.00"]
   })
 }

@@ -11,7 +11,7 @@ import server/mail
 import server/members { Member }
 import ../share/words
 import ./access
-import ./booking { Booking, Signature }
+import ./booking { Act, Booking, Signature }
 import ./mail_settings
 import ./margin
 import ./payslip { Payslip }
@@ -61,33 +61,46 @@ Notices is jobs.Queue {
   Value = Notice
 }
 
-// Call this in the change that wrote the note, so that neither is saved without the other.
-pub fn tell_substitute(db: State, edit tx: Tx, key: BookingKey) {
-  saved = access.booking(db, access.author(tx), key)
-  what: Text = match saved.latest.act {
-    :marked_no_show => "No-show marked"
-    :overruled => "No-show overruled"
-    else => "Booking {saved.latest.act.name}"
-  }
+// Who is mailed about a note, how the subject begins, and what the mail says that its author did.
+type Mailing =
+  | to_substitute(subject: Text, did: Text)
+  | to_office(subject: Text, did: Text)
+  | to_nobody
 
-  subject = "{what}: {words.day_and_hours(saved.slot())}"
-  text = describe(saved, access.school_of(db))
-  Notices {}.add(edit tx, key.0, Notice {
-    substitute_id: key.0,
-    kind: :note_for_substitute(key.1),
-    subject,
-    text,
-  })
+table mailing_for(act: Act) -> Mailing {
+  :offered               => :to_substitute("Booking offered", "offered")
+  :changed               => :to_substitute("Booking changed", "changed")
+  :corrected             => :to_substitute("Booking corrected", "corrected")
+  :canceled              => :to_substitute("Booking canceled", "canceled")
+  :marked_no_show        => :to_substitute("No-show marked", "marked a no-show on")
+  :overruled             => :to_substitute("No-show overruled", "overruled the no-show on")
+  :declined              => :to_office("Booking declined", "declined")
+  :withdrew              => :to_office("Booking withdrawn", "withdrew from")
+  :accepted or :remarked => :to_nobody
 }
 
-// The same, for a decline or a withdrawal.
-pub fn tell_office(db: State, edit tx: Tx, key: BookingKey) {
-  saved = access.booking(db, access.author(tx), key)
-  subject = "Booking {saved.latest.standing.name}: {words.day_and_hours(saved.slot())}"
-  text = describe(saved, access.school_of(db))
-  for clerk in tx.members.list().items.filter(member => access.gets_office_mail(member)) {
-    notice = Notice { substitute_id: key.0, kind: :note_for_clerk(clerk.id, key.1), subject, text }
-    Notices {}.add(edit tx, clerk.id, notice)
+// Queues the mail about a booking's latest note. Call this in the change that wrote the note, so
+// that neither is saved without the other.
+pub fn tell_of_note(db: State, edit tx: Tx, key: BookingKey) {
+  (saved, school) = (access.booking(db, access.author(tx), key), access.school_of(db))
+  (substitute_id, entry) = key
+  (author, hours) = (saved.latest.signature.name, words.day_and_hours(saved.slot()))
+  match mailing_for(saved.latest.act) {
+    :to_substitute(subject, did) => {
+      text = describe(saved, school, "{author} of {school.name} {did}")
+      kind = Kind.note_for_substitute(entry)
+      notice = Notice { substitute_id, kind, subject: "{subject}: {hours}", text }
+      Notices {}.add(edit tx, substitute_id, notice)
+    }
+    :to_office(subject, did) => {
+      text = describe(saved, school, "{author} {did}")
+      for clerk in tx.members.list().items.filter(member => access.gets_office_mail(member)) {
+        kind = Kind.note_for_clerk(clerk.id, entry)
+        notice = Notice { substitute_id, kind, subject: "{subject}: {hours}", text }
+        Notices {}.add(edit tx, clerk.id, notice)
+      }
+    }
+    :to_nobody => {}
   }
 }
 
@@ -113,17 +126,9 @@ pub fn tell_pay(db: State, edit tx: Tx, substitute_id: Str, slip: Payslip, close
   })
 }
 
-fn describe(saved: Booking, school: School) -> Text {
+fn describe(saved: Booking, school: School, who_did_what: Str) -> Text {
   note = saved.latest
   at = margin.full_stamp(note.signature.at, school.time_zone())
-  who_did_what: Text = match note.act {
-    :declined => "{note.signature.name} declined"
-    :withdrew => "{note.signature.name} withdrew from"
-    :marked_no_show => "{note.signature.name} of {school.name} marked a no-show on"
-    :overruled => "{note.signature.name} of {school.name} overruled the no-show on"
-    else => "{note.signature.name} of {school.name} {note.act.name}"
-  }
-
   cover = saved.cover()
   var lines: List<Text> = [
     "{who_did_what} this booking on {at}.",

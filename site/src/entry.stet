@@ -102,10 +102,15 @@ pub view NoteText(note: MarginNote) {
   }
 }
 
-fn what_they_did(act: Act) -> Text {
-  match act {
-    :marked_no_show => "marked a no-show"
-    :overruled => "overruled the no-show"
-    else => act.name
-  }
+table what_they_did(act: Act) -> Str {
+  :offered        => "offered"
+  :accepted       => "accepted"
+  :declined       => "declined"
+  :withdrew       => "withdrew"
+  :changed        => "changed"
+  :corrected      => "corrected"
+  :canceled       => "canceled"
+  :remarked       => "remarked"
+  :marked_no_show => "marked a no-show"
+  :overruled      => "overruled the no-show"
 }

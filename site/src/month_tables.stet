@@ -3,6 +3,7 @@ import fields
 import time
 import extra/data_table
 import ../../share/words
+import ../../src/booking { Act }
 import ../../src/bookings { EntryId }
 import ../../src/months { Month }
 import ../../src/payslip { Pay, Totals }
@@ -66,11 +67,18 @@ view LateLinks(items: List<Item>) {
   <div class="late-links">
     for i, item in items key i {
       <a class="owed" href={note_address(item.cited)}>
-        "{words.day(item.cited.slot.date)}, {item.cited.note.act.name}"
+        "{words.day(item.cited.slot.date)}, {how_it_came_to_be_owed(item.cited.note.act)}"
       </a>
     }
     if items.is_empty() { "—" }
   </div>
+}
+
+table how_it_came_to_be_owed(act: Act) -> Str {
+  :changed   => "changed"
+  :canceled  => "canceled"
+  :overruled => "overruled"
+  else       => panic("no other note leaves hours owed")
 }
 
 pub view ItemTable(items: List<Item>, stranded: List<EntryId>) {
