@@ -5,8 +5,8 @@ import server/request_search
 import server/scenarios { TestClient, anonymous }
 import server/two_worlds
 import ./account { signed_in }
-import ./bookings { EntryId, Version }
-import ./cast { for_cover, hours, hours_on, id_of, math, science, seen }
+import ./bookings { Bookmark, EntryId, Version }
+import ./cast { bookmark, hours, hours_on, id_of, math, science, seen }
 import ./main { play }
 import ./people { invited }
 import ./setup { elm_street }
@@ -85,7 +85,7 @@ fn set_up_long_history(name: Str) -> Customer {
   customer = set_up_users(name)
   (head, substitute) = (customer.staff[0], customer.people[0])
   second = EntryId { substitute_id: id_of(substitute), number: 2 }
-  head.send(Server.bookings.correct(for_cover(seen(head, second)), science(), ""))
+  head.send(Server.bookings.correct(bookmark(seen(head, second)), science(), ""))
 
   id = head.send(Server.bookings.offer(id_of(substitute), math(), hours(1, 8, 15), ""))
   for day in 22..=25 {
@@ -121,7 +121,8 @@ test "a substitute can't tell that another has been booked" with scenarios {
       reply
     })
 
-    guess = Seen.of(Version { ..cast.entry(all.tia, own).version, id: secret, decisions_seen: 2 })
+    forged = Bookmark { id: secret, decisions_seen: 2 }
+    guess = Seen.of(Version { ..cast.entry(all.tia, own).version, bookmark: forged })
     _ = all.tia.post_call(Server.entries.one(secret))
     _ = all.tia.post_call(Server.bookings.withdraw(guess, ""))
     _ = all.tia.post_call(Server.daybook.week(none, sam_id))
@@ -157,7 +158,7 @@ test "a substitute can't tell how another's booking went, or what they're owed" 
       Server.bookings.mark_no_show(guess, "Why"),
       Server.bookings.overrule(guess, "Why"),
       Server.bookings.change(guess, hours(2, 8, 12), ""),
-      Server.bookings.correct(for_cover(guess), science(), ""),
+      Server.bookings.correct(bookmark(guess), science(), ""),
       Server.bookings.add_remark(secret, "Hello"),
       Server.bookings.add_remark(secret, ""),
     ] {
@@ -295,7 +296,7 @@ fn try_the_offices_calls(outsiders: [TestClient], shown: Seen<Version>) {
   for outsider in outsiders {
     _ = outsider.post_call(Server.bookings.mark_no_show(shown, "Why"))
     _ = outsider.post_call(Server.bookings.overrule(shown, "Why"))
-    _ = outsider.post_call(Server.bookings.correct(for_cover(shown), science(), ""))
+    _ = outsider.post_call(Server.bookings.correct(bookmark(shown), science(), ""))
     _ = outsider.post_call(Server.closing.close(Seen.of(february)))
   }
 }

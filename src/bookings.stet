@@ -17,19 +17,24 @@ pub data EntryId { substitute_id: Text, number: Int }
 pub fn EntryId.new(key: BookingKey) -> EntryId { EntryId { substitute_id: key.0, number: key.1 } }
 pub fn EntryId.key(self) -> BookingKey { (@substitute_id, @number) }
 
-// What someone had in view when they decided on a booking's hours. It's stale once any note but a
-// remark has been written, or `would_be_owed` has changed. That's for the office, whose decision to
-// call a booking off depends on whether the cutoff has passed, and for a head who may overrule.
-pub data Version { id: EntryId, decisions_seen: Int, slot: Slot, would_be_owed: Bool }
+// How far someone had read in an entry's margin. It's stale once any note but a remark has been
+// written. A correction rests on this alone, since it costs nothing on either side of the cutoff.
+pub data Bookmark { id: EntryId, decisions_seen: Int }
 
-// The same for a correction. That costs nothing on either side of the cutoff, so only a note makes
-// this stale.
-pub data CoverVersion { id: EntryId, decisions_seen: Int }
+fn Bookmark.new(key: BookingKey, saved: Booking) -> Bookmark {
+  Bookmark { id: EntryId(key), decisions_seen: saved.decision_count() }
+}
+
+// What any other decision rests on. It's also stale once `would_be_owed` has changed. That's for
+// the office, whose decision to call a booking off depends on whether the cutoff has passed, and
+// for a head who may overrule.
+pub data Version { bookmark: Bookmark, slot: Slot, would_be_owed: Bool }
+
+pub fn Version.key(self) -> BookingKey { @bookmark.id.key() }
 
 pub fn version(viewer: Viewer, key: BookingKey, saved: Booking, now: Moment) -> Version {
   Version {
-    id: EntryId(key),
-    decisions_seen: saved.decision_count(),
+    bookmark: Bookmark(key, saved),
     slot: saved.slot(),
     would_be_owed: would_owe(viewer, key, saved, :cancel, now)
       or would_owe(viewer, key, saved, :overrule, now),
@@ -74,14 +79,14 @@ export mutation change(
 ) {
   wording = wording_for(access.school_of(db), hours, tx.now)
   decide(edit db, tx, seen, :change(wording), remark)
-  notices.tell_of_note(db, edit tx, seen.value.id.key())
+  notices.tell_of_note(db, edit tx, seen.value.key())
 }
 
 export mutation correct(
   _: Staff,
   edit db: State,
   edit tx: Tx,
-  seen: Seen<CoverVersion>,
+  seen: Seen<Bookmark>,
   cover: Cover,
   remark: Remark,
 ) {
@@ -106,16 +111,16 @@ export mutation correct(
     }
   }
 
-  id = seen.value.id
-  decisions_seen = access.booking(db, access.author(tx), id.key()).decision_count()
-  seen.check_unchanged(CoverVersion { id, decisions_seen }, register.explain(:stale))
-  register.take_step(edit db, tx, id.key(), seen.value.decisions_seen, :correct(cover), remark)
+  Bookmark { id, decisions_seen } = seen.value
+  current = Bookmark(id.key(), access.booking(db, access.author(tx), id.key()))
+  seen.check_unchanged(current, register.explain(:stale))
+  register.take_step(edit db, tx, id.key(), decisions_seen, :correct(cover), remark)
   notices.tell_of_note(db, edit tx, id.key())
 }
 
 export mutation cancel(_: Staff, edit db: State, edit tx: Tx, seen: Seen<Version>, remark: Remark) {
   decide(edit db, tx, seen, :cancel, remark)
-  notices.tell_of_note(db, edit tx, seen.value.id.key())
+  notices.tell_of_note(db, edit tx, seen.value.key())
 }
 
 export mutation mark_no_show(
@@ -126,7 +131,7 @@ export mutation mark_no_show(
   remark: Remark,
 ) {
   decide(edit db, tx, seen, :mark_no_show, remark)
-  notices.tell_of_note(db, edit tx, seen.value.id.key())
+  notices.tell_of_note(db, edit tx, seen.value.key())
 }
 
 export mutation overrule(
@@ -138,14 +143,17 @@ export mutation overrule(
 ) {
   access.check_head(staff)
   decide(edit db, tx, seen, :overrule, remark)
-  notices.tell_of_note(db, edit tx, seen.value.id.key())
+  notices.tell_of_note(db, edit tx, seen.value.key())
 }
 
 export mutation accept(edit db: State, edit tx: Tx, seen: Seen<Version>) {
-  spec key = seen.value.id.key()
+  spec key = seen.value.key()
 
   // A stale acceptance is refused, and a refusal changes nothing.
-  claim if (old db).booking_at(key)?.decision_count() != seen.value.decisions_seen { fails }
+  claim if (old db).booking_at(key)?.decision_count() != seen.value.bookmark.decisions_seen {
+    fails
+  }
+
   claim if fails { identical(db, old db) }
 
   // Nobody is inked into hours or a class other than those that they were looking at.
@@ -167,7 +175,7 @@ export mutation accept(edit db: State, edit tx: Tx, seen: Seen<Version>) {
 // Whether this is a booking's latest wording, in pencil, for hours that are free. They haven't
 // begun, or else they had when it was penciled and aren't over.
 spec fn is_on_offer(db: State, shown: Version, now: Moment) -> Bool {
-  saved = db.booking_at(shown.id.key()) else return false
+  saved = db.booking_at(shown.key()) else return false
   settings = db.school else return false
   latest = saved.latest
   start = school.start_of(latest.wording, settings.time_zone())
@@ -176,12 +184,13 @@ spec fn is_on_offer(db: State, shown: Version, now: Moment) -> Bool {
   }
 
   is_free = every other: BookingKey {
-    if other.0 == shown.id.substitute_id and db.inked_at(other) is some(inked) {
+    if other.0 == shown.key().0 and db.inked_at(other) is some(inked) {
       not inked.overlaps(shown.slot)
     }
   }
 
-  is_latest = shown.decisions_seen == saved.decision_count() and shown.slot == latest.wording.slot
+  is_latest =
+    shown.bookmark.decisions_seen == saved.decision_count() and shown.slot == latest.wording.slot
   is_latest
     and not shown.would_be_owed
     and latest.standing is :penciled
@@ -191,12 +200,12 @@ spec fn is_on_offer(db: State, shown: Version, now: Moment) -> Bool {
 
 export mutation decline(edit db: State, edit tx: Tx, seen: Seen<Version>, remark: Remark) {
   decide(edit db, tx, seen, :decline, remark)
-  notices.tell_of_note(db, edit tx, seen.value.id.key())
+  notices.tell_of_note(db, edit tx, seen.value.key())
 }
 
 export mutation withdraw(edit db: State, edit tx: Tx, seen: Seen<Version>, remark: Remark) {
   decide(edit db, tx, seen, :withdraw, remark)
-  notices.tell_of_note(db, edit tx, seen.value.id.key())
+  notices.tell_of_note(db, edit tx, seen.value.key())
 }
 
 // Nothing is ever removed, so this keeps one person from filling the server with remarks.
@@ -217,29 +226,28 @@ export mutation add_remark(edit db: State, edit tx: Tx, id: EntryId, remark: Rem
 }
 
 fn decide(edit db: State, tx: Tx, seen: Seen<Version>, step: Step, remark: Remark) {
-  spec was = (old db).booking_at(seen.value.id.key())
+  spec was = (old db).booking_at(seen.value.key())
 
-  // Every decision, and not just an acceptance, is refused unless it's about the latest wording.
+  // Each of these decisions, and not just an acceptance, is refused unless it's up to date.
   claim if fails {
     identical(db, old db)
   } else {
-    was?.decision_count() == seen.value.decisions_seen
+    was?.decision_count() == seen.value.bookmark.decisions_seen
   }
 
   // The office is never left owing hours that it wasn't warned of.
-  claim if succeeds and db.booking_at(seen.value.id.key())?.latest.owed is not none {
+  claim if succeeds and db.booking_at(seen.value.key())?.latest.owed is not none {
     seen.value.would_be_owed
   }
 
-  (author, key) = (access.author(tx), seen.value.id.key())
+  (author, key) = (access.author(tx), seen.value.key())
   current = version(author, key, access.booking(db, author, key), tx.now)
-  is_same_wording =
-    current.decisions_seen == seen.value.decisions_seen and current.slot == seen.value.slot
+  is_same_wording = current.bookmark == seen.value.bookmark and current.slot == seen.value.slot
   seen.check_unchanged(
     current,
     if is_same_wording { cutoff_passed } else { register.explain(:stale) },
   )
-  register.take_step(edit db, tx, key, seen.value.decisions_seen, step, remark)
+  register.take_step(edit db, tx, key, seen.value.bookmark.decisions_seen, step, remark)
 }
 
 const cutoff_passed = "The cutoff has passed since you looked, so the agreed hours would still be owed. Nothing was saved."

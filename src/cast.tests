@@ -7,7 +7,7 @@ import server/scenarios { TestClient }
 import ../share/slots
 import ./account { signed_in }
 import ./booking { Cover }
-import ./bookings { CoverVersion, EntryId, Hours, Version }
+import ./bookings { Bookmark, EntryId, Hours, Version }
 import ./closing
 import ./entries { Entry }
 import ./months { Month }
@@ -89,9 +89,7 @@ pub fn entry(person: TestClient, id: EntryId) -> Entry { person.send(Server.entr
 pub fn seen(person: TestClient, id: EntryId) -> Seen<Version> { Seen.of(entry(person, id).version) }
 
 // The part of a view that's sent with a correction.
-pub fn for_cover(shown: Seen<Version>) -> Seen<CoverVersion> {
-  Seen.of(CoverVersion { id: shown.value.id, decisions_seen: shown.value.decisions_seen })
-}
+pub fn bookmark(shown: Seen<Version>) -> Seen<Bookmark> { Seen.of(shown.value.bookmark) }
 
 pub fn accept(substitute: TestClient, id: EntryId) {
   substitute.send(Server.bookings.accept(seen(substitute, id)))
@@ -112,7 +110,7 @@ pub fn Cast.change(self, id: EntryId, when: Hours) {
 }
 
 pub fn Cast.correct(self, id: EntryId, cover: Cover, remark: Text = "") {
-  @olga.send(Server.bookings.correct(for_cover(seen(@olga, id)), cover, remark))
+  @olga.send(Server.bookings.correct(bookmark(seen(@olga, id)), cover, remark))
 }
 
 pub fn Cast.cancel(self, id: EntryId) { @olga.send(Server.bookings.cancel(seen(@olga, id), "")) }

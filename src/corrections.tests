@@ -6,7 +6,7 @@ import server/scenarios { TestClient, checkpoint, kill, start, wait }
 import ./booking { Cover }
 import ./bookings { EntryId }
 import ./cast {
-  entry, for_cover, hours, math, month_for, science, seen, wait_until, with_the_booking,
+  bookmark, entry, hours, math, month_for, science, seen, wait_until, with_the_booking,
 }
 import ./daybook
 import ./inbox { only_mail_to }
@@ -139,7 +139,7 @@ test "every decision from before a correction is stale, even if it was corrected
 
     for (person, call) in [
       (all.olga, Server.bookings.change(olgas, hours(4, 8, 12), "")),
-      (all.olga, Server.bookings.correct(for_cover(olgas), gym(), "")),
+      (all.olga, Server.bookings.correct(bookmark(olgas), gym(), "")),
       (all.olga, Server.bookings.cancel(olgas, "")),
       (all.olga, Server.bookings.mark_no_show(olgas, "Absent")),
       (all.sam, Server.bookings.withdraw(sams, "")),
@@ -157,7 +157,7 @@ test "neither a remark nor the cutoff's passing makes a correction stale" {
     shown = seen(all.olga, id)
     all.sam.send(Server.bookings.add_remark(id, "Which room?"))
     wait_until(1, 13)
-    all.olga.send(Server.bookings.correct(for_cover(shown), science(), ""))
+    all.olga.send(Server.bookings.correct(bookmark(shown), science(), ""))
     all.sam.send(Server.bookings.add_remark(id, "Thanks"))
     expect entry(all.sam, id).cover == science()
       and month_for(all.sam, 3).statements[0].totals.owed == 0
@@ -185,7 +185,7 @@ test "only the office corrects, and not its own booking, and a refusal leaves no
     (before, since) = (entry(all.olga, id), checkpoint())
     for person in [all.sam, all.tia] {
       expect person.send(
-        Server.bookings.correct(for_cover(seen(all.sam, id)), science(), "")
+        Server.bookings.correct(bookmark(seen(all.sam, id)), science(), "")
       ) fails e and e.kind is :forbidden
     }
 
@@ -193,9 +193,8 @@ test "only the office corrects, and not its own booking, and a refusal leaves no
       and e.message == "That's the teacher and the class that it already has."
 
     all.hal.send(Server.people.set_role(id.substitute_id, each(:office, :head)))
-    expect all.sam.send(
-      Server.bookings.correct(for_cover(seen(all.sam, id)), science(), "")
-    ) fails e and e.kind is :forbidden
+    expect all.sam.send(Server.bookings.correct(bookmark(seen(all.sam, id)), science(), "")) fails e
+      and e.kind is :forbidden
 
     wait(1m)
     expect entry(all.olga, id) == before and since.outgoing_calls("MAIL").is_empty()
@@ -208,8 +207,8 @@ test "of two corrections and an acceptance at once, just one is saved" {
     id = all.pencil(all.sam, hours(3, 8, 15))
     (people_at_once, shown) = ([all.olga, all.hal, all.sam], seen(all.sam, id))
     calls_at_once = [
-      Server.bookings.correct(for_cover(shown), science(), ""),
-      Server.bookings.correct(for_cover(shown), gym(), ""),
+      Server.bookings.correct(bookmark(shown), science(), ""),
+      Server.bookings.correct(bookmark(shown), gym(), ""),
       Server.bookings.accept(shown),
     ]
     replies = simulate(only: [], () => {
@@ -372,7 +371,7 @@ test "the form refuses the same class, a blank teacher, a long class and a stale
     }
 
     // The server has the same limits as the form.
-    call = Server.bookings.correct(for_cover(seen(all.olga, id)), science(), "")
+    call = Server.bookings.correct(bookmark(seen(all.olga, id)), science(), "")
     for body in [call.body.replace("Ms. Cole", " "), call.body.replace("Science", "x".repeat(81))] {
       expect all.olga.post_call(calls.ExportCall { ..call, body }).status() == 400
     }

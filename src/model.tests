@@ -200,7 +200,7 @@ fn try_step(all: Cast, edit book: PlainBook, index: Int, act: Act, span: Span, i
     :remarked => Server.bookings.add_remark(entry.id, "Noted.")
     :marked_no_show => Server.bookings.mark_no_show(seen, "Absent.")
     :overruled => Server.bookings.overrule(seen, "Present.")
-    :corrected => Server.bookings.correct(cast.for_cover(seen), span.cover(), "")
+    :corrected => Server.bookings.correct(cast.bookmark(seen), span.cover(), "")
     :offered => panic("an offer isn't a step")
   })
 

@@ -25,7 +25,9 @@ pub fn hides_anothers_entry(
   claim identical(db, old db)
 
   is_substitute = user.role == 0 and tx.user_id == user.id and not state.is_by_office(tx)
-  if not is_substitute or guess.value.id.substitute_id == user.id { return proof_only(true) }
+  if not is_substitute or guess.value.bookmark.id.substitute_id == user.id {
+    return proof_only(true)
+  }
 
   var empty = State {}
 
@@ -47,11 +49,11 @@ fn refusal(
 ) -> CallError? {
   {
     match probe {
-      :read => _ = entries.one_in(db, accounts, user, now, guess.value.id)
+      :read => _ = entries.one_in(db, accounts, user, now, guess.value.bookmark.id)
       :accept => bookings.accept(edit db, edit tx, guess)
       :decline(remark) => bookings.decline(edit db, edit tx, guess, remark)
       :withdraw(remark) => bookings.withdraw(edit db, edit tx, guess, remark)
-      :remark(remark) => bookings.add_remark(edit db, edit tx, guess.value.id, remark)
+      :remark(remark) => bookings.add_remark(edit db, edit tx, guess.value.bookmark.id, remark)
     }
   } catch failure {
     if failure is CallError(refused) { return refused }

@@ -4,7 +4,7 @@ import test_tabs { css }
 import server/scenarios { wait }
 import ./booking { Cover }
 import ./bookings { EntryId, Hours }
-import ./cast { Cast, entry, for_cover, hours, seen }
+import ./cast { Cast, bookmark, entry, hours, seen }
 import ./main { play }
 import ./school
 
@@ -20,7 +20,7 @@ test "after Hal's correction, her second press saves what she typed and what he 
     tab.type("Class", "Gym")
     hals =
       each(Cover { ..cast.math(), teacher: "Ms. Cole" }, Cover { ..cast.math(), lesson: "Art" })
-    all.hal.send(Server.bookings.correct(for_cover(seen(all.hal, id)), hals, ""))
+    all.hal.send(Server.bookings.correct(bookmark(seen(all.hal, id)), hals, ""))
     wait(5s)
     tab.click("Save the correction")
     expect tab.has_text(css("dialog"), "has changed since") and entry(all.sam, id).cover == hals
@@ -71,7 +71,7 @@ fn saved_in(form: Form, all: Cast, id: EntryId) -> List<Text> {
 fn hal_saves(form: Form, all: Cast, id: EntryId, values: [Text]) {
   if form is :correct {
     cover = Cover { teacher: values[0], lesson: values[1] }
-    all.hal.send(Server.bookings.correct(for_cover(seen(all.hal, id)), cover, ""))
+    all.hal.send(Server.bookings.correct(bookmark(seen(all.hal, id)), cover, ""))
   } else {
     numbers = [values[0][8..], values[1][..2], values[2][..2]].filter_map(it => it.to_int())
     all.hal.send(

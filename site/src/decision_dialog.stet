@@ -4,7 +4,7 @@ import calls { Seen }
 import widgets/dialog
 import ../../share/words
 import ../../src/booking { Remark }
-import ../../src/bookings { CoverVersion, Version }
+import ../../src/bookings { Version }
 import ../../src/entries { Entry }
 import ./busy_warning { BusyWarning }
 import ./cover_warning { CoverWarning }
@@ -101,8 +101,7 @@ view ChangeForm(entry: Entry, on.close) {
 }
 
 view CorrectForm(entry: Entry, on.close) {
-  live shown =
-    calls.deciding_on(CoverVersion { id: entry.id, decisions_seen: entry.version.decisions_seen })
+  live shown = calls.deciding_on(entry.version.bookmark)
   var teacher: Text = entry.cover.teacher
   var lesson: Text = entry.cover.lesson
 
