@@ -18,8 +18,8 @@ import ./payslip { Payslip }
 import ./state { BookingKey, database, State }
 import ./statement { Statement, statement_for }
 import ./statement_rules {
-  are_among, closed_payslip, has_no_addresses, has_nobody_twice, has_row_paying, has_rows,
-  has_statement_for, is_as_saved, shows_what_is_due, shows_what_was_closed,
+  are_among, closed_payslip, has_nobody_twice, has_row_paying, has_rows, has_statement_for,
+  is_as_saved, shows_what_is_due, shows_what_was_closed, tell_only_of,
 }
 
 pub data Month { month: YearMonth, statements: List<Statement>, closed: Closed?, may_close: Bool }
@@ -54,33 +54,19 @@ fn statements_in(
   }
 
   claim if succeeds { has_nobody_twice(result.statements) }
-
-  // A substitute never gets another's.
-  claim if succeeds and db.is_in_order() and user.role == 0 {
-    every statement in result.statements { statement.substitute_id == user.id }
-  }
-
-  // A substitute is told no address, and not whether they have a namesake.
-  claim if succeeds and user.role == 0 { has_no_addresses(result.statements) }
+  claim if succeeds and user.role == 0 { tell_only_of(result.statements, user.id) }
 
   (viewer, here) = (access.viewer(user), access.school_of(db).time_zone())
   month = chosen else here.to_local(now).date.year_month()
   listed = if db.is_closed(month) {
-    closed_statements(db, user, month, here)
+    closed_statements(db, accounts, user, month, here)
   } else {
     open_statements(db, accounts, user, month, now, here)
   }
 
-  namesakes = names.namesakes(db, accounts, viewer)
-  addressed = listed.map(it => Statement {
-    ..it,
-    email: accounts.get(viewer, it.substitute_id)?.name,
-    told_apart_by: namesakes.get(it.substitute_id),
-  })
-
   Month {
     month,
-    statements: addressed.sorted_by(it => (it.name, it.email else "")),
+    statements: listed.sorted_by(it => (it.name, it.email else "")),
     closed: closing_of(db, month, here),
     may_close: viewer.is_office and closing.refusal(db, month, now) is none,
   }
@@ -96,12 +82,18 @@ fn closing_of(db: State, month: YearMonth, here: Zone) -> Closed? {
 }
 
 // A closed month is read from the ledgers, whatever has since been written on its days.
-fn closed_statements(db: State, user: User, month: YearMonth, here: Zone) -> List<Statement> {
+fn closed_statements(
+  db: State,
+  accounts: Accounts,
+  user: User,
+  month: YearMonth,
+  here: Zone,
+) -> List<Statement> {
   claim shows_what_was_closed(db, user, month, result) and has_nobody_twice(result)
-  claim result.all(statement => user.role > 0 or statement.substitute_id == user.id)
+  claim if user.role == 0 { tell_only_of(result, user.id) }
 
   viewer = access.viewer(user)
-  ids = access.substitute_ids(db, viewer)
+  (ids, namesakes) = (access.substitute_ids(db, viewer), names.namesakes(db, accounts, viewer))
   var found = List<Statement>()
   for done, id in ids {
     invariant are_among(found, ids[..done])
@@ -112,7 +104,7 @@ fn closed_statements(db: State, user: User, month: YearMonth, here: Zone) -> Lis
 
     payslips = access.ledger(db, viewer, id).payslips
     slip = payslips.first_where(it => it.month == month) else continue
-    found.push(statement_for(db, viewer, id, slip, here))
+    found.push(statement_for(db, accounts, namesakes, viewer, id, slip, here))
   }
 
   found
@@ -129,10 +121,10 @@ fn open_statements(
 ) -> List<Statement> {
   claim if db.is_in_order() { shows_what_is_due(db, user, month, result) }
   claim has_nobody_twice(result)
-  claim result.all(statement => user.role > 0 or statement.substitute_id == user.id)
+  claim if user.role == 0 { tell_only_of(result, user.id) }
 
   (viewer, rows) = (access.viewer(user), rows_for(db, user, month))
-  ids = access.substitute_ids(db, viewer)
+  (ids, namesakes) = (access.substitute_ids(db, viewer), names.namesakes(db, accounts, viewer))
   var found = List<Statement>()
   for done, id in ids {
     invariant are_among(found, ids[..done])
@@ -147,7 +139,8 @@ fn open_statements(
     stranded = rows
       .filter(((key, saved)) => key.0 == id and entries.is_stranded(saved, member, now, here))
       .map(((key, _)) => EntryId(key))
-    found.push(Statement { ..statement_for(db, viewer, id, slip, here), stranded })
+    statement = statement_for(db, accounts, namesakes, viewer, id, slip, here)
+    found.push(Statement { ..statement, stranded })
   }
 
   found

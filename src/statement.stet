@@ -2,7 +2,7 @@
 import time
 import zone { Zone }
 import ../share/slots { Slot }
-import ./access { Viewer }
+import ./access { Accounts, Viewer }
 import ./account
 import ./booking { Cover }
 import ./bookings { EntryId }
@@ -25,8 +25,8 @@ pub data Statement {
   pay: Pay,
   unanswered: Int,
   stranded: List<EntryId> = [],
-  email: Text? = none,
-  told_apart_by: Text? = none,
+  email: Text?,
+  told_apart_by: Text?,
 }
 
 // A margin note, and the hours that it inked, left owed or ended.
@@ -40,6 +40,8 @@ pub data AdjustmentLine { key month: time.YearMonth, minutes: Int, notes: List<C
 
 pub fn statement_for(
   db: State,
+  accounts: Accounts,
+  namesakes: Map<Text, Text>,
   viewer: Viewer,
   substitute_id: Str,
   slip: Payslip,
@@ -47,7 +49,8 @@ pub fn statement_for(
 ) -> Statement {
   claim result.substitute_id == substitute_id and shows(result, slip)
   claim has_covers(db, result, slip)
-  claim result.email is none and result.told_apart_by is none
+  claim viewer.is_office or result.email is none
+  claim result.told_apart_by == namesakes.get(substitute_id)
   claim every slot: Slot {
     has_item_for(result.items, slot) == payroll.lists(slip.dues, slot)
   }
@@ -69,6 +72,8 @@ pub fn statement_for(
     }),
     pay: slip.pay,
     unanswered: slip.unanswered,
+    email: accounts.get(viewer, substitute_id)?.name,
+    told_apart_by: namesakes.get(substitute_id),
   }
 }
 

@@ -59,8 +59,11 @@ pub spec fn are_among(statements: [Statement], ids: [Text]) -> Bool {
   }
 }
 
-pub spec fn has_no_addresses(statements: [Statement]) -> Bool {
-  every statement in statements { statement.email is none and statement.told_apart_by is none }
+// A substitute never gets another's. They're told no address, and not whether they have a namesake.
+pub spec fn tell_only_of(statements: [Statement], id: Str) -> Bool {
+  every statement in statements {
+    statement.substitute_id == id and statement.email is none and statement.told_apart_by is none
+  }
 }
 
 // A statement lists just the hours that are due, and its total is how many minutes they cover.
@@ -99,13 +102,17 @@ pub spec fn shows(statement: Statement, slip: Payslip) -> Bool {
 // Each teacher and class is as it stood at a note that the payslip names, which no later note
 // changes.
 pub spec fn has_covers(db: State, statement: Statement, slip: Payslip) -> Bool {
+  opaque
+
   statement.items.all(item => is_cover_on(db, slip, item.cited))
     and statement.no_shows.all(cited => is_cover_on(db, slip, cited))
     and statement.adjustments.all(line => line.notes.all(cited => is_cover_on(db, slip, cited)))
 }
 
+// `cover_at` would panic below zero, and the prover has to know that it doesn't.
 pub spec fn is_cover_on(db: State, slip: Payslip, cited: Citation) -> Bool {
-  db.booking_at(cited.id.key())?.cover_at(slip.cover_note(cited.id.number)) == cited.cover
+  number = slip.cover_note(cited.id.number)
+  number >= 0 and db.booking_at(cited.id.key())?.cover_at(number) == cited.cover
 }
 
 spec fn due_shown_by(item: Item) -> Due {
