@@ -179,3 +179,17 @@ test "the mark is wherever the office sees the entry, but not on a lapsed offer"
     ]
   })
 }
+
+test "each link in the header leads to its screen" with test_tabs {
+  play(() => {
+    tab = open_school().hal.open_tab("/account")
+    links: List<(Text, Text)> = [
+      ("Daybook", "/"), ("In pencil", "/pencil"), ("Month's end", "/months"),
+      ("People", "/people"), ("School", "/school"),
+    ]
+    for (label, address) in links {
+      tab.click(label)
+      expect tab.address() == address and tab.texts(css("nav [aria-current]")) == [label]
+    }
+  })
+}

@@ -65,7 +65,10 @@ pub view Shell(children: view()) in Layout {
 view NavLink(section: Str, children: view()) {
   live is_current = (router.segments().first() else "") == section
 
-  <a href="/{section}" aria-current={if @is_current { "page" }}>
+  // A hole in an address can't be empty.
+  address: Href = if section.is_empty() { "/" } else { "/{section}" }
+
+  <a href={address} aria-current={if @is_current { "page" }}>
     children()
   </a>
 }
